@@ -1,0 +1,43 @@
+import random
+import ./samples { points_in, points_of, random_board, random_width }
+
+expect column_mask(0, 1, 2) == 0b110
+expect column_mask(1, 60, 65) == 0b11
+expect column_mask(1, 0, 200) == u64.max_value()
+expect column_mask(2, 0, 127) == 0
+
+test "an area may cross several strips" {
+  area = Area { left: 60, top: 1, right: 129, bottom: 2 }
+  var board = Board.new(130, 4)
+  expect board.is_empty()
+  board.add_area(area)
+  expect points_of(board) == points_in(area) and board.count() == 140 and not board.is_empty()
+  board.clear()
+  expect board.count() == 0
+}
+
+test "boards intersect and subtract as sets do" (seed: u32) {
+  var rng = random.new(seed)
+  first = random_board(edit rng, random_width(edit rng), rng.between(1, 9))
+  second = random_board(edit rng, first.width, first.height)
+  var both = copy first, only_first = copy first
+  both.intersect(second)
+  only_first.subtract(second)
+  expect points_of(both) == points_of(first).filter(point => second.has(point))
+  expect points_of(only_first) == points_of(first).filter(point => not second.has(point))
+}
+
+test "a stamp adds exactly the pixels that land on the board" (seed: u32) {
+  var rng = random.new(seed)
+  before = random_board(edit rng, random_width(edit rng), rng.between(1, 9))
+  image = random_board(edit rng, random_width(edit rng), rng.between(1, 9))
+  corner = Point { x: rng.between(-image.width, before.width), y: rng.between(-9, 9) }
+  expected = points_in(before.area()).filter(point => {
+    before.has(point) or image.has(Point { x: point.x - corner.x, y: point.y - corner.y })
+  })
+
+  var after = copy before
+  after.stamp(image, corner)
+  expect points_of(after) == expected
+  expect after.count() == expected.size  // No bit was set beyond the right edge.
+}

@@ -1,0 +1,21 @@
+// Points and rectangles, in whole pixels. x grows to the right, and y grows downward.
+
+pub data Point { x: Int, y: Int }
+
+pub Point is Shown {
+  fn text(self) -> Text { "{@x},{@y}" }
+}
+
+// A rectangle. It includes all four of its edges.
+pub data Area { left: Int, top: Int, right: Int, bottom: Int }
+
+pub fn Area.of_size(width: Int, height: Int) -> Area {
+  Area { left: 0, top: 0, right: width - 1, bottom: height - 1 }
+}
+
+pub fn Area.width(self) -> Int { @right - @left + 1 }
+pub fn Area.height(self) -> Int { @bottom - @top + 1 }
+
+pub fn Area.has(self, point: Point) -> Bool {
+  @left <= point.x <= @right and @top <= point.y <= @bottom
+}
