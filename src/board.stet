@@ -60,6 +60,17 @@ pub fn Board.add_area(edit self, area: Area) {
   }
 }
 
+// Has `fill` rewrite each strip in turn. Bits that it sets beyond the board's width are dropped.
+pub inline fn Board.rewrite_strips(edit self, fill: fn(Int, edit [u64])) {
+  count = @strip_count()
+  for strip in 0..count {
+    fill(strip, edit @words[strip * @height..(strip + 1) * @height])
+  }
+
+  inside = column_mask(count - 1, 0, @width - 1)
+  for edit word in @words[(count - 1) * @height..] { word &= inside }
+}
+
 // Keeps only the pixels that `other` has too.
 pub simd fn Board.intersect(edit self, other: Board) {
   require other.width == @width, other.height == @height, other.words.size == @words.size

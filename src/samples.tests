@@ -2,6 +2,7 @@
 import random { Rng }
 import ./board { Board }
 import ./geometry { Area, Point }
+import ./joystick { Speed }
 
 // Lists an area's points in reading order.
 pub fn points_in(area: Area) -> List<Point> {
@@ -30,4 +31,15 @@ pub fn random_board(edit rng: Rng, width: Int, height: Int) -> Board {
   }
 
   board
+}
+
+// Most steps are as small as a real game's, and some are larger than a small field.
+pub fn random_speeds(edit rng: Rng) -> List<Speed> {
+  var speeds = List<Speed>()
+  for _ in 0..rng.between(1, 2) {
+    longest = if rng.chance(0.2) { joystick.max_step } else { 3 }
+    speeds.push(Speed { straight: rng.between(1, longest), diagonal: rng.between(0, longest) })
+  }
+
+  speeds
 }

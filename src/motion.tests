@@ -1,0 +1,48 @@
+import random
+import ./geometry { Point }
+import ./joystick { legal_inputs, moved }
+import ./samples { points_in, points_of, random_board, random_speeds, random_width }
+
+fn stepped(flow: Flow, speeds: [Speed], positions: Board) -> Board {
+  var motion = Motion.new(speeds, positions.height)
+  var out = Board.new(positions.width, positions.height)
+  out.add_area(out.area())  // Whatever it held has to be overwritten.
+  motion.step(flow, positions, edit out)
+  out
+}
+
+fn expect_steps_match_single_moves(speeds: [Speed], positions: Board) {
+  field = positions.area()
+  inputs = legal_inputs(speeds)
+  var later = Board.new(positions.width, positions.height), earlier = copy later
+  for from in points_in(field) {
+    for input in inputs {
+      to = moved(field, from, input)
+      if positions.has(from) { later.add(to) }
+      if positions.has(to) { earlier.add(from) }
+    }
+  }
+
+  expect stepped(:forward, speeds, positions) == later
+  expect stepped(:backward, speeds, positions) == earlier
+}
+
+test "a step of the whole board matches moving each position by each input" (seed: u32) {
+  var rng = random.new(seed)
+  positions = random_board(edit rng, random_width(edit rng), rng.between(1, 9))
+  expect_steps_match_single_moves(random_speeds(edit rng), positions)
+}
+
+test "so does a step from one position, when the band by the wall crosses two strips" {
+  var positions = Board.new(66, 5)
+  positions.add(Point { x: each(0, 1, 61, 62, 63, 64, 65), y: each(0, 1, 4) })
+  expect_steps_match_single_moves([Speed { straight: each(4, 63), diagonal: 3 }], positions)
+}
+
+test "a wall can be reached from nearer than a full step, but not left by less" {
+  speeds = [Speed { straight: 3, diagonal: 0 }]
+  var wall = Board.new(8, 1)
+  wall.add(Point { x: 0, y: 0 })
+  expect points_of(stepped(:backward, speeds, wall)).map(point => point.x) == [0, 1, 2, 3]
+  expect points_of(stepped(:forward, speeds, wall)).map(point => point.x) == [0, 3]
+}
