@@ -1,10 +1,18 @@
 // Points and rectangles, in whole pixels. x grows to the right, and y grows downward.
 
+pub const max_side = 4096
+
+// The width or height of a field or a drawing.
+pub type Side = Int where 1 <= it <= max_side
+
 pub data Point { x: Int, y: Int }
 
 pub Point is Shown {
   fn text(self) -> Text { "{@x},{@y}" }
 }
+
+pub fn Point.plus(self, other: Point) -> Point { Point { x: @x + other.x, y: @y + other.y } }
+pub fn Point.minus(self, other: Point) -> Point { Point { x: @x - other.x, y: @y - other.y } }
 
 // A rectangle. It includes all four of its edges.
 pub data Area { left: Int, top: Int, right: Int, bottom: Int }
@@ -15,6 +23,7 @@ pub fn Area.of_size(width: Int, height: Int) -> Area {
 
 pub fn Area.width(self) -> Int { @right - @left + 1 }
 pub fn Area.height(self) -> Int { @bottom - @top + 1 }
+pub fn Area.corner(self) -> Point { Point { x: @left, y: @top } }
 
 pub fn Area.has(self, point: Point) -> Bool {
   @left <= point.x <= @right and @top <= point.y <= @bottom

@@ -3,6 +3,7 @@ import random { Rng }
 import ./board { Board }
 import ./geometry { Area, Point }
 import ./joystick { Speed }
+import ./shape { Shape }
 
 // Lists an area's points in reading order.
 pub fn points_in(area: Area) -> List<Point> {
@@ -42,4 +43,29 @@ pub fn random_speeds(edit rng: Rng) -> List<Speed> {
   }
 
   speeds
+}
+
+// A few are wider than a word. The anchor can be anywhere, and needn't be solid.
+pub fn random_drawing(edit rng: Rng) -> List<Text> {
+  width = if rng.chance(0.1) { rng.between(60, 70) } else { rng.between(1, 4) }
+  height = if width > 4 { 1 } else { rng.between(1, 3) }
+  var symbols = List.filled(width * height, ".")
+  for edit symbol in symbols {
+    if rng.chance(if width > 4 { 0.05 } else { 0.5 }) { symbol = "#" }
+  }
+
+  symbols[rng.below(symbols.size)] = "#"
+  anchor = rng.below(symbols.size)
+  symbols[anchor] = if symbols[anchor] == "#" { "@" } else { "+" }
+  List.filled_by(height, y => symbols[y * width..(y + 1) * width].join(""))
+}
+
+pub fn random_shape(edit rng: Rng) -> Shape {
+  rows = random_drawing(edit rng)
+  Shape.parse(rows.map(row => row[..])) catch problem { panic("{problem.message}") }
+}
+
+// Lists a shape's solid pixels, measured from its anchor.
+pub fn pixels_of(shape: Shape) -> List<Point> {
+  points_in(shape.area).filter(offset => shape.covers(offset))
 }
