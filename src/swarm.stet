@@ -1,0 +1,99 @@
+// Scripted sparks. A spark's place is a formula of its age, so any frame can be drawn without
+// playing the ones before it, which is what working backward needs.
+import ./geometry { Area, Point }
+import ./shape { Shape }
+
+// Distances and angles are fixed-point numbers, in ten-thousandths of a pixel or a degree. So a
+// speed of 0.1 covers exactly one pixel in ten frames.
+pub const unit = 10_000
+
+// These limits keep every position within 64 bits.
+pub const max_count = 1_000_000
+pub const max_amount = 10_000
+pub const max_pull = 100
+
+pub type Count = Int where 1 <= it <= max_count
+pub type Frame = Int where 0 <= it < max_count
+pub type Amount = Int where -max_amount * unit <= it <= max_amount * unit
+pub type Pull = Int where -max_pull * unit <= it <= max_pull * unit
+
+// A swarm fires volleys, and each volley has `count` sparks. 0 degrees is right, and 90 is down.
+pub data Swarm {
+  sprite: Shape,
+  from: (Amount, Amount) = (0, 0),  // where the first spark starts
+  at: Frame = 0,                    // when it starts
+  angle: Amount = 0,
+  speed: Amount = 0,
+  pull: (Pull, Pull) = (0, 0),  // added to a spark's velocity after each frame
+  life: Count = max_count,      // how many frames a spark lasts
+
+  count: Count = 1,
+  gap: (Amount, Amount) = (0, 0),  // added to the start, for each spark of a volley
+  fan: Amount = 0,                 // added to the angle, for each spark of a volley
+
+  volleys: Count = 1,
+  every: Count = 1,                  // frames from one volley to the next
+  drift: (Amount, Amount) = (0, 0),  // added to the start, for each volley
+  spin: Amount = 0,                  // added to the angle, for each volley
+}
+
+type Distance = Int where -(1 << 50) <= it <= 1 << 50
+
+// A spark's motion along one axis.
+pub data Track { start: Distance, velocity: Amount, pull: Pull }
+
+pub data Spark { born: Frame, x: Track, y: Track }
+
+// Calls `visit` with each spark that's fired from frame `first` up to, but not including, `end`.
+pub fn Swarm.each_spark(self, first: Int, end: Int, visit: fn(Spark)) {
+  require end <= max_count
+
+  first_volley = max((first - @at).ceil_div(@every), 0)
+  end_volley = min((end - @at).ceil_div(@every), @volleys)
+  for volley in first_volley..end_volley {
+    for index in 0..@count { visit(@spark(volley, index)) }
+  }
+}
+
+fn Swarm.spark(self, volley: Int, index: Int) -> Spark {
+  angle = (@angle + volley * @spin + index * @fan).floor_mod(360 * unit)
+  radians = (F64(angle) / F64(unit)).to_radians()
+  Spark {
+    born: @at + volley * @every,
+    x: Track {
+      start: @from.0 + volley * @drift.0 + index * @gap.0,
+      velocity: scaled(@speed, radians.cos()),
+      pull: @pull.0,
+    },
+    y: Track {
+      start: @from.1 + volley * @drift.1 + index * @gap.1,
+      velocity: scaled(@speed, radians.sin()),
+      pull: @pull.1,
+    },
+  }
+}
+
+fn scaled(speed: Amount, factor: F64) -> Amount {
+  (F64(speed) * factor).round().to_int() else panic("a sine or cosine is between -1 and 1")
+}
+
+inline fn Track.pixel(self, age: Frame) -> Int {
+  (@start + @velocity * age + @pull * (age * (age - 1) / 2)).floor_div(unit)
+}
+
+inline fn Track.has_left(self, age: Frame, low: Int, high: Int) -> Bool {
+  velocity = @velocity + @pull * age
+  (@pixel(age) < low and velocity <= 0 and @pull <= 0)
+    or (@pixel(age) > high and velocity >= 0 and @pull >= 0)
+}
+
+// Returns the pixel that the spark's anchor is on.
+pub inline fn Spark.position(self, age: Frame) -> Point {
+  Point { x: @x.pixel(age), y: @y.pixel(age) }
+}
+
+// Returns true only if the spark is outside the area and will never be in it again. Once that's
+// true, it stays true.
+pub fn Spark.has_left(self, age: Frame, area: Area) -> Bool {
+  @x.has_left(age, area.left, area.right) or @y.has_left(age, area.top, area.bottom)
+}
