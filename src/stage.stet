@@ -1,0 +1,192 @@
+// A stage, and the text that designers write it in. README.md describes the format.
+import ./geometry { Area, Side, max_side }
+import ./joystick { Speed, max_step }
+import ./lines { Line, Mistake }
+import ./shape { Shape }
+import ./swarm { Amount, Count, Swarm, max_amount, max_count, max_pull, unit }
+
+// The frames are numbered from 0, and the player gives one input between each two.
+pub data Stage {
+  width: Side,
+  height: Side,
+  frames: Count,
+  speeds: List<Speed>,
+  starts: List<Area>,
+  player: Shape,
+  swarms: List<Swarm>,
+}
+
+// Returns the positions that the player's anchor can be in.
+pub fn Stage.field(self) -> Area { Area.of_size(@width, @height) }
+
+// What has been read so far. Each start keeps its line number, since the field may come after it.
+type Draft {
+  size: (Side, Side)? = none,
+  frames: Count? = none,
+  speeds: List<Speed> = [],
+  starts: List<(Int, Area)> = [],
+  player: Shape? = none,
+  sprites: Map<Text, Shape> = Map(),
+  swarms: List<Swarm> = [],
+}
+
+pub fn Stage.parse(text: Str) -> Stage {
+  all = lines.read(text)
+  var draft = Draft {}, at = 0
+  while at < all.size {
+    rest = all[at + 1..]
+    body = rest[..rest.find_where(line => not line.is_indented) else rest.size]
+    draft.add(all[at], body)
+    at += 1 + body.size
+  }
+
+  draft.finish()
+}
+
+// Reads one statement, with the indented lines below it.
+fn Draft.add(edit self, line: Line, body: [Line]) {
+  keyword = line.words[0]
+  if keyword is not "player" | "sprite" | "swarm" and body.first() is some(stray) {
+    fail stray.mistake("only a player, a sprite or a swarm has indented lines")
+  }
+
+  is_repeat = match line.words {
+    ["field", ..] => @size is not none
+    ["frames", ..] => @frames is not none
+    ["player"] => @player is not none
+    ["sprite", name] => @sprites.has(name)
+    else => false
+  }
+
+  if is_repeat {
+    fail line.mistake("this {keyword} statement repeats an earlier one")
+  }
+
+  match line.words {
+    ["field", width, height] =>
+      @size = (line.whole_number(width, 1, max_side), line.whole_number(height, 1, max_side))
+    ["frames", count] => @frames = line.whole_number(count, 1, max_count)
+    ["speed", step] => @speeds.push(read_speed(line, step, step))
+    ["speed", step, "diagonal", diagonal] => @speeds.push(read_speed(line, step, diagonal))
+    ["start", spot] => @starts.push((line.number, read_area(line, spot, spot)))
+    ["start", first, "to", last] => @starts.push((line.number, read_area(line, first, last)))
+    ["player"] => @player = read_shape(line, body)
+    ["sprite", name] => @sprites[name] = read_shape(line, body)
+    ["swarm", name] => {
+      sprite = @sprites.get(name) else fail line.mistake("no sprite \"{name}\" is drawn above")
+      @swarms.push(read_swarm(sprite, body))
+    }
+    else => fail line.mistake("expected {usage(keyword)}")
+  }
+}
+
+table usage(keyword: Str) -> Str {
+  "field"  => "field WIDTH HEIGHT"
+  "frames" => "frames COUNT"
+  "speed"  => "speed PIXELS, or speed PIXELS diagonal PIXELS"
+  "start"  => "start X,Y, or start X,Y to X,Y"
+  "player" => "player, with a drawing indented below it"
+  "sprite" => "sprite NAME, with a drawing indented below it"
+  "swarm"  => "swarm SPRITE, with settings indented below it"
+  else     => "field, frames, speed, start, player, sprite or swarm"
+}
+
+fn Draft.finish(self) -> Stage {
+  (width, height) = @size else fail missing("field")
+  frames = @frames else fail missing("frames")
+  player = @player else fail missing("player")
+  if @speeds.is_empty() { fail missing("speed") }
+  if @starts.is_empty() { fail missing("start") }
+  for (line, area) in @starts {
+    if area.right >= width or area.bottom >= height {
+      fail Mistake { line, message: "the start is outside the field" }
+    }
+  }
+
+  starts = @starts.map(((_, area)) => area)
+  Stage { width, height, frames, speeds: @speeds, starts, player, swarms: @swarms }
+}
+
+fn missing(keyword: Str) -> Mistake {
+  Mistake { line: none, message: "the stage has no {keyword} statement" }
+}
+
+fn read_speed(line: Line, straight: Str, diagonal: Str) -> Speed {
+  Speed {
+    straight: line.whole_number(straight, 1, max_step),
+    diagonal: line.whole_number(diagonal, 0, max_step),
+  }
+}
+
+fn read_area(line: Line, top_left: Str, bottom_right: Str) -> Area {
+  first = line.point(top_left)
+  last = line.point(bottom_right)
+  if first.x > last.x or first.y > last.y {
+    fail line.mistake("expected the top left corner, and then the bottom right one")
+  }
+
+  Area { left: first.x, top: first.y, right: last.x, bottom: last.y }
+}
+
+fn read_shape(heading: Line, body: [Line]) -> Shape {
+  var rows = List<Str>()
+  for line in body {
+    [row] = line.words else fail line.mistake("draw an empty pixel as a period, and not a space")
+    rows.push(row)
+  }
+
+  Shape.parse(rows) catch problem { fail heading.mistake(problem.message) }
+}
+
+fn read_swarm(sprite: Shape, body: [Line]) -> Swarm {
+  var swarm = Swarm { sprite }, seen = List<Str>()
+  for line in body {
+    for setting in line.words.chunks(2) {
+      [name, value] = setting else fail line.mistake("\"{setting[0]}\" has no value")
+      if seen.has(name) { fail line.mistake("this swarm's {name} is already set") }
+      seen.push(name)
+      apply_setting(edit swarm, line, name, value)
+    }
+  }
+
+  swarm
+}
+
+fn apply_setting(edit swarm: Swarm, line: Line, name: Str, value: Str) {
+  match name {
+    "from" => swarm.from = read_vector(line, value, max_amount)
+    "at" => swarm.at = line.whole_number(value, 0, max_count - 1)
+    "angle" => swarm.angle = read_amount(line, value, max_amount)
+    "speed" => swarm.speed = read_amount(line, value, max_amount)
+    "pull" => swarm.pull = read_vector(line, value, max_pull)
+    "life" => swarm.life = line.whole_number(value, 1, max_count)
+    "count" => swarm.count = line.whole_number(value, 1, max_count)
+    "gap" => swarm.gap = read_vector(line, value, max_amount)
+    "fan" => swarm.fan = read_amount(line, value, max_amount)
+    "volleys" => swarm.volleys = line.whole_number(value, 1, max_count)
+    "every" => swarm.every = line.whole_number(value, 1, max_count)
+    "drift" => swarm.drift = read_vector(line, value, max_amount)
+    "spin" => swarm.spin = read_amount(line, value, max_amount)
+    else => fail line.mistake("a swarm has no setting \"{name}\"")
+  }
+}
+
+// Its units are the same as a swarm's.
+type Written = Decimal(4)
+
+fn read_amount(line: Line, word: Str, limit: Int) -> Amount {
+  require 0 <= limit <= max_amount
+
+  if Written.read(word) is some(number) and -limit * unit <= number.units <= limit * unit {
+    return number.units
+  }
+
+  fail line.mistake(
+    "expected a number from -{limit} to {limit} with at most 4 decimals, but found \"{word}\""
+  )
+}
+
+fn read_vector(line: Line, word: Str, limit: Int) -> (Amount, Amount) {
+  (x, y) = line.pair(word)
+  (read_amount(line, x, limit), read_amount(line, y, limit))
+}

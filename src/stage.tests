@@ -1,0 +1,108 @@
+const basics = "field 20 10\nframes 5\nspeed 1\nstart 3,4\nplayer\n  @\nsprite dot\n  @\n"
+
+const everything = """
+  // Statements can come in any order.
+  start 1,2 to 3,4
+  field 20 10  // pixels
+  frames 5
+  speed 1
+  speed 3 diagonal 2
+
+  player
+    #+
+
+  sprite bar
+    @#
+  swarm bar
+    from -1.5,2  at 3  angle 90  speed 0.0001  pull 0,-0.25  life 7
+    count 2  gap 1,2  fan 3
+    volleys 4  every 5  drift 6,7  spin -8
+  """
+
+// Returns the line number and the message, as they're shown to a designer.
+fn complaint(text: Str) -> Text {
+  _ = Stage.parse(text) catch mistake { return "{mistake.line else 0}: {mistake.message}" }
+  "accepted"
+}
+
+test "every statement and setting is read" {
+  swarm = Swarm {
+    sprite: Shape.parse(["@#"]),
+    from: (-15_000, 20_000),
+    at: 3,
+    angle: 900_000,
+    speed: 1,
+    pull: (0, -2500),
+    life: 7,
+    count: 2,
+    gap: (10_000, 20_000),
+    fan: 30_000,
+    volleys: 4,
+    every: 5,
+    drift: (60_000, 70_000),
+    spin: -80_000,
+  }
+
+  expect Stage.parse(everything) == Stage {
+    width: 20,
+    height: 10,
+    frames: 5,
+    speeds: [Speed { straight: 1, diagonal: 1 }, Speed { straight: 3, diagonal: 2 }],
+    starts: [Area { left: 1, top: 2, right: 3, bottom: 4 }],
+    player: Shape.parse(["#+"]),
+    swarms: [swarm],
+  }
+}
+
+test "a file from a Windows editor is read the same" {
+  expect Stage.parse("\u{feff}" + everything.replace("\n", "\r\n")) == Stage.parse(everything)
+}
+
+test "a missing statement is named" {
+  (keyword, text) = each(
+    ("field", "field 20 10\n"),
+    ("frames", "frames 5\n"),
+    ("speed", "speed 1\n"),
+    ("start", "start 3,4\n"),
+    ("player", "player\n  @\n"),
+  )
+
+  expect complaint(basics.replace(text, "")) == "0: the stage has no {keyword} statement"
+}
+
+test "a mistake is pointed out by its line" {
+  (text, expected) = each(
+    ("wave", "9: expected field, frames, speed, start, player, sprite or swarm"),
+    ("speed", "9: expected speed PIXELS, or speed PIXELS diagonal PIXELS"),
+    ("speed 64", "9: expected a whole number from 1 to 63, but found \"64\""),
+    ("speed 1\n  2", "10: only a player, a sprite or a swarm has indented lines"),
+    ("frames 6", "9: this frames statement repeats an earlier one"),
+    ("sprite dot\n  @", "9: this sprite statement repeats an earlier one"),
+    ("start 20,0", "9: the start is outside the field"),
+    ("start 0,0 to 0,10", "9: the start is outside the field"),
+    ("start 2,2 to 1,3", "9: expected the top left corner, and then the bottom right one"),
+    ("start 2", "9: expected X,Y, but found \"2\""),
+    ("sprite a\n  @ #", "10: draw an empty pixel as a period, and not a space"),
+    ("sprite a\n   @\n  ###", "9: all the rows of a drawing have to be the same length"),
+    ("swarm orb", "9: no sprite \"orb\" is drawn above"),
+    ("swarm dot\n  aim 1", "10: a swarm has no setting \"aim\""),
+    ("swarm dot\n  at 1 life", "10: \"life\" has no value"),
+    ("swarm dot\n  at 1\n  at 2", "11: this swarm's at is already set"),
+    ("swarm dot\n  every 0", "10: expected a whole number from 1 to 1000000, but found \"0\""),
+  )
+
+  expect complaint(basics + text) == expected
+}
+
+test "a number that would have to be rounded, or is too large, is refused" {
+  word = each("0.00001", "100.0001", "-101", "nan", "", "99999999999999999999")
+  expect complaint("{basics}swarm dot\n  pull 0,{word}")
+    == "10: expected a number from -100 to 100 with at most 4 decimals, but found \"{word}\""
+}
+
+test "a damaged stage is read or refused, and never panics" (position: u16, new_byte: u8?) {
+  var damaged = copy everything.bytes
+  index = Int(position) % damaged.size
+  if new_byte is some(byte) { damaged[index] = byte } else { damaged.truncate(index) }
+  _ = complaint(damaged.utf8_lossy())
+}
