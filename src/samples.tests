@@ -4,6 +4,8 @@ import ./board { Board }
 import ./geometry { Area, Point }
 import ./joystick { Speed }
 import ./shape { Shape }
+import ./stage { Stage }
+import ./swarm { Swarm, unit }
 
 // Lists an area's points in reading order.
 pub fn points_in(area: Area) -> List<Point> {
@@ -68,4 +70,53 @@ pub fn random_shape(edit rng: Rng) -> Shape {
 // Lists a shape's solid pixels, measured from its anchor.
 pub fn pixels_of(shape: Shape) -> List<Point> {
   points_in(shape.area).filter(offset => shape.covers(offset))
+}
+
+// Each part is from -pixels to pixels, and is often 0.
+fn random_vector(edit rng: Rng, pixels: Int) -> (Int, Int) {
+  x = if rng.chance(0.4) { 0 } else { rng.between(-pixels * unit, pixels * unit) }
+  y = if rng.chance(0.4) { 0 } else { rng.between(-pixels * unit, pixels * unit) }
+  (x, y)
+}
+
+fn random_swarm(edit rng: Rng, width: Int, height: Int, frames: Int) -> Swarm {
+  Swarm {
+    sprite: random_shape(edit rng),
+    from: (rng.between(-3 * unit, (width + 3) * unit), rng.between(-2 * unit, (height + 2) * unit)),
+    at: rng.between(0, frames),
+    angle: if rng.chance(0.5) { 90 * unit * rng.below(4) } else { rng.below(360 * unit) },
+    speed: rng.between(-unit, 3 * unit),
+    pull: if rng.chance(0.3) { random_vector(edit rng, 1) } else { (0, 0) },
+    life: if rng.chance(0.5) { rng.between(1, 6) } else { swarm.max_count },
+    count: rng.between(1, 12),
+    gap: random_vector(edit rng, 3),
+    fan: if rng.chance(0.5) { 0 } else { rng.below(90 * unit) },
+    volleys: rng.between(1, 4),
+    every: rng.between(1, 4),
+    drift: random_vector(edit rng, 3),
+    spin: if rng.chance(0.5) { 0 } else { rng.between(-90 * unit, 90 * unit) },
+  }
+}
+
+// Half of the fields are cramped, so that players get trapped, and half are wider than a word.
+pub fn random_stage(edit rng: Rng) -> Stage {
+  is_wide = rng.chance(0.5)
+  width = if is_wide { random_width(edit rng) } else { rng.between(1, 10) }
+  height = rng.between(1, if is_wide { 3 } else { 10 })
+  frames = rng.between(1, 14)
+  var starts = List<Area>(), swarms = List<Swarm>()
+  for _ in 0..rng.between(1, 2) {
+    (left, top) = (rng.below(width), rng.below(height))
+    starts.push(Area {
+      left,
+      top,
+      right: rng.between(left, width - 1),
+      bottom: rng.between(top, height - 1),
+    })
+  }
+
+  for _ in 0..rng.between(1, 4) { swarms.push(random_swarm(edit rng, width, height, frames)) }
+
+  speeds = random_speeds(edit rng)
+  Stage { width, height, frames, speeds, starts, player: random_shape(edit rng), swarms }
 }
