@@ -46,3 +46,54 @@ pub fn hit_positions(stage: Stage) -> List<Set<Point>> {
     }))))
   })
 }
+
+// Returns each position that one input can lead to.
+pub fn neighbors(stage: Stage, from: Point) -> List<Point> {
+  var found: List<Point> = [from]
+  for speed in stage.speeds {
+    for dx in -1..=1 {
+      for dy in -1..=1 {
+        step = if dx != 0 and dy != 0 { speed.diagonal } else { speed.straight }
+        found.push(Point {
+          x: min(max(from.x + dx * step, 0), stage.width - 1),
+          y: min(max(from.y + dy * step, 0), stage.height - 1),
+        })
+      }
+    }
+  }
+
+  found
+}
+
+// Returns the positions in each frame from which the player can survive to the end.
+pub fn safe_positions(stage: Stage) -> List<Set<Point>> {
+  hit = hit_positions(stage)
+  var safe = List.filled(stage.frames, Set<Point>())
+  for frame in reverse 0..stage.frames {
+    for at in points_in(stage.field()) {
+      can_go_on =
+        frame == stage.frames - 1 or neighbors(stage, at).any(next => safe[frame + 1].has(next))
+      if can_go_on and not hit[frame].has(at) { safe[frame].add(at) }
+    }
+  }
+
+  safe
+}
+
+// Plays every sequence of inputs forward from `starts`. Returns where the players who haven't been
+// hit are, in frame `first` and each one after it.
+pub fn survivors(
+  stage: Stage,
+  hit: [Set<Point>],
+  first: Int,
+  starts: [Point],
+) -> List<List<Point>> {
+  var history = List<List<Point>>(), players = Set.of(starts)
+  for frame in first..stage.frames {
+    alive = players.keys().filter(at => not hit[frame].has(at))
+    players = Set.of(alive.flat_map(at => neighbors(stage, at)))
+    history.push(alive)
+  }
+
+  history
+}

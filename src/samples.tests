@@ -98,6 +98,20 @@ fn random_swarm(edit rng: Rng, width: Int, height: Int, frames: Int) -> Swarm {
   }
 }
 
+// A solid block that flashes for one frame, so that those deep inside it can't get out in time.
+fn random_trap(edit rng: Rng, width: Int, height: Int, frames: Int) -> Swarm {
+  row = "#".repeat(rng.between(width.ceil_div(2), width))
+  first_row = "@{row[1..]}"
+  var rows = List.filled(rng.between(height.ceil_div(2), height), row[..])
+  rows[0] = first_row
+  Swarm {
+    sprite: Shape.parse(rows) catch problem { panic("{problem.message}") },
+    from: (rng.between(0, width - row.size) * unit, rng.between(0, height - rows.size) * unit),
+    at: rng.below(frames),
+    life: 1,
+  }
+}
+
 // Half of the fields are cramped, so that players get trapped, and half are wider than a word.
 pub fn random_stage(edit rng: Rng) -> Stage {
   is_wide = rng.chance(0.5)
@@ -116,6 +130,7 @@ pub fn random_stage(edit rng: Rng) -> Stage {
   }
 
   for _ in 0..rng.between(1, 4) { swarms.push(random_swarm(edit rng, width, height, frames)) }
+  if rng.chance(0.6) { swarms.push(random_trap(edit rng, width, height, frames)) }
 
   speeds = random_speeds(edit rng)
   Stage { width, height, frames, speeds, starts, player: random_shape(edit rng), swarms }

@@ -1,4 +1,5 @@
 // A stage, and the text that designers write it in. README.md describes the format.
+import ./board { Board }
 import ./geometry { Area, Side, max_side }
 import ./joystick { Speed, max_step }
 import ./lines { Line, Mistake }
@@ -18,6 +19,8 @@ pub data Stage {
 
 // Returns the positions that the player's anchor can be in.
 pub fn Stage.field(self) -> Area { Area.of_size(@width, @height) }
+
+pub fn Stage.empty_board(self) -> Board { Board.new(@width, @height) }
 
 // What has been read so far. Each start keeps its line number, since the field may come after it.
 type Draft {

@@ -1,0 +1,79 @@
+// Works backward through a stage. A position is safe in the last frame if it isn't hit there. In an
+// earlier frame, it's safe if it isn't hit and some input leads to a safe position in the next.
+//
+// The stage is cut into segments, and only the first frame of each is kept, as a checkpoint. The
+// rest are worked out again, from the checkpoint that follows them, whenever they're wanted.
+import ./board { Board }
+import ./danger { Danger }
+import ./motion { Motion }
+import ./stage { Stage }
+import ./swarm { Count }
+
+// `checkpoints[i]` has the safe positions in frame `i * interval`.
+pub type Solution { stage: Stage, danger: Danger, interval: Count, checkpoints: List<Board> }
+
+// The checkpoints and one segment are in memory together, and their sum is least when a segment's
+// length is the square root of the stage's.
+pub fn best_interval(stage: Stage) -> Count { stage.frames.isqrt() }
+
+pub fn Solution.new(stage: Stage, interval: Count) -> Solution {
+  segment_count = stage.frames.ceil_div(interval)
+  var solution = Solution {
+    stage,
+    danger: Danger.new(stage, stage.player),
+    interval,
+    checkpoints: List.filled(segment_count, stage.empty_board()),
+  }
+
+  var boards = List<Board>()
+  for segment in reverse 0..segment_count {
+    solution.solve_segment(segment, edit boards)
+    swap(edit solution.checkpoints[segment], edit boards[0])
+  }
+
+  solution
+}
+
+// Sets `boards` to the safe positions in each of a segment's frames. It reads only the next
+// segment's checkpoint.
+fn Solution.solve_segment(self, segment: Int, edit boards: List<Board>) {
+  first = segment * @interval
+  length = min(@interval, @stage.frames - first)
+  var safe = @stage.empty_board(), motion = Motion.new(@stage.speeds, @stage.height)
+  boards.truncate(length)
+  boards.grow_to(length, safe)
+  @danger.draw(first, edit boards)
+
+  // Each board of danger is replaced by that frame's board of safety.
+  for offset in reverse 0..length {
+    if offset + 1 < length {
+      motion.step(:backward, boards[offset + 1], edit safe)
+    } else if @checkpoints.get(segment + 1) is some(next) {
+      motion.step(:backward, next, edit safe)
+    } else {
+      safe.add_area(@stage.field())
+    }
+
+    safe.subtract(boards[offset])
+    swap(edit safe, edit boards[offset])
+  }
+}
+
+pub fn Solution.safe_at(self, frame: Int) -> Board {
+  require 0 <= frame < @stage.frames
+
+  if frame % @interval == 0 { return @checkpoints[frame / @interval] }
+
+  var boards = List<Board>()
+  @solve_segment(frame / @interval, edit boards)
+  boards.swap_remove(frame % @interval)
+}
+
+// Calls `visit` with each frame's number and safe positions, from the first frame to the last.
+pub fn Solution.each_frame(self, visit: fn(Int, Board)) {
+  var boards = List<Board>()
+  for segment in 0..@checkpoints.size {
+    @solve_segment(segment, edit boards)
+    for offset, safe in boards { visit(segment * @interval + offset, safe) }
+  }
+}
