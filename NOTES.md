@@ -8,8 +8,8 @@ are about a different game.
   push slides along it. The rest of the shape may hang over the edge, and can be hit there. If the
   walls stopped the shape instead, a larger shape would stop on different pixels, and could gain a
   safe position, which rule 3 forbids.
-- **When is a hit tested?** Once a frame, on whole pixels. A spark that jumps over the player
-  between two frames misses.
+- **When is a hit tested?** Once a frame, on whole pixels. A spark and a player that pass each other
+  between two frames don't hit, so a wall has to be thick enough for their closing speed.
 - **Can sparks aim at the player?** No. Danger has to depend on the frame alone.
 - **Does the player have inertia, or a reaction time?** No. Any input can follow any other, so
   "safe" means that perfect play survives. Only respawns allow time to react.

@@ -1,12 +1,66 @@
 // dodge: works backward through an arcade stage, to find where the player can still survive.
 import cli
+import io
+import system
+import ./chart { Chart }
+import ./lines { Mistake }
+import ./stage { Stage }
+import ./swarm
 
 // Finds out whether an arcade stage can be survived.
-data Options {}
+type Command =
+  | map(stage: cli.File, MapOptions)  // draw the safe positions in one frame
 
-Options is cli.Cli
+data MapOptions {
+  frame: swarm.Frame = 0,  // which frame to draw
+}
+
+Command is cli.Cli
+MapOptions is cli.Cli
+
+// Each case holds the message for the user.
+type Failure = bad_input(Text) | write_failed(Text)
+
+fn read_text(file: cli.File) -> Text {
+  io.read_text(file.path()) catch e { fail Failure.bad_input("{e.unquoted()}") }
+}
+
+fn mistake_in(file: cli.File, mistake: Mistake) -> Failure {
+  place = if mistake.line is some(line) { "{file.text()}:{line}" } else { "{file.text()}" }
+  :bad_input("{place}: {mistake.message}")
+}
+
+fn read_stage(file: cli.File) -> Stage {
+  text = read_text(file)
+  Stage.parse(text) catch mistake { fail mistake_in(file, mistake) }
+}
+
+fn print(output: [u8]) {
+  io.with_stdout(add => add(output)) catch e { fail Failure.write_failed("{e.unquoted()}") }
+}
+
+fn run_map(file: cli.File, options: MapOptions) -> u8 {
+  stage = read_stage(file)
+  if options.frame >= stage.frames {
+    fail Failure.bad_input("--frame is past the stage's last frame, which is {stage.frames - 1}")
+  }
+
+  print(Chart.new(stage, options.frame).to_text())
+  0
+}
+
+fn run(command: Command) -> u8 {
+  match command {
+    :map(stage, options) => run_map(stage, options)
+  }
+}
 
 fn main() -> u8 {
-  _ = cli.read<Options>("dodge") catch e { return cli.report(e) }
-  0
+  command = cli.read<Command>("dodge") catch e { return cli.report(e) }
+  run(command) catch failure {
+    match failure {
+      :bad_input(message) => io.report(2, "dodge: {system.unquoted_line(message)}")
+      :write_failed(message) => io.report(3, "dodge: {system.unquoted_line(message)}")
+    }
+  }
 }

@@ -41,6 +41,8 @@ pub fn Shape.parse(rows: [Str]) -> Shape {
   Shape { area, solid }
 }
 
+pub fn Shape.dot() -> Shape { Shape { area: Area.of_size(1, 1), solid: [true] } }
+
 // Returns whether the pixel at this offset from the anchor is solid.
 pub fn Shape.covers(self, offset: Point) -> Bool {
   @area.has(offset) and @solid[(offset.y - @area.top) * @area.width() + offset.x - @area.left]

@@ -72,6 +72,15 @@ test "safety narrows toward the one gap in a wall" {
     == [[0, 1, 2, 3, 4, 5], [0, 1, 2, 3, 4], [1, 2, 3], [2]]
 }
 
+test "a player can pass through a thin wall between two frames, but not through a thick one" {
+  (wall, expected) = each(("@", 2), ("#@", 0))
+  stage = Stage.parse(
+    "field 3 1\nframes 5\nspeed 1\nstart 0,0\nplayer\n @\nsprite wall\n {wall}\nswarm wall\n speed 1"
+  )
+
+  expect all_frames(stage, 2)[0].size == expected
+}
+
 test "an hour's stage keeps a few hundred checkpoints" {
   stage = Stage.parse("field 1 1\nframes 216000\nspeed 1\nstart 0,0\nplayer\n @")
   expect best_interval(stage) == 464 and Solution.new(stage, 464).checkpoints.size == 466

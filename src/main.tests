@@ -1,0 +1,54 @@
+// These tests run the real main on a simulated machine.
+import server/scenarios { CommandResult, run_command, start_command, write_file }
+
+const gate: [u8] = embed "../stages/gate.stage"
+
+fn with_tool(scene: fn()) {
+  scenarios.run(main, autostart: false, files: [("gate", gate)], scene)
+}
+
+fn refusal(message: Str) -> CommandResult {
+  CommandResult { exit_code: 2, stderr: "dodge: {message}\n" }
+}
+
+// The wall reaches the floor in frame 9, which leaves six moves to get to columns 13 to 15.
+test "map shows who can still reach the gap" with scenarios {
+  expected = """
+    ........................
+    ........................
+    ############+...+#######
+    ############+...+#######
+    xxxxxxx...............xx
+    xxxxxxx...............xx
+    xxxxxxx...............xx
+    xxxxxxx...............xx
+    xxxxxxx...............xx
+    xxxxxxx...............xx
+
+    """
+
+  with_tool(() => {
+    expect run_command("map gate --frame 3") == CommandResult { stdout: expected }
+  })
+}
+
+test "a bad stage or frame is refused" with scenarios {
+  with_tool(() => {
+    write_file("typo", "field 3 3\nframe 9")
+    write_file("empty", "")
+    expect run_command("map typo")
+      == refusal("typo:2: expected field, frames, speed, start, player, sprite or swarm")
+    expect run_command("map empty") == refusal("empty: the stage has no field statement")
+    expect run_command("map absent") == refusal("absent: no such file or folder")
+    expect run_command("map gate --frame 14")
+      == refusal("--frame is past the stage's last frame, which is 13")
+  })
+}
+
+test "a reader that goes away ends the tool with 141" with scenarios {
+  with_tool(() => {
+    process = start_command("map gate")
+    process.close_output()
+    expect process.wait_for_exit(1m) == 141
+  })
+}
