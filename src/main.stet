@@ -4,12 +4,15 @@ import io
 import system
 import ./chart { Chart }
 import ./lines { Mistake }
+import ./recording { Recording }
+import ./referee
 import ./stage { Stage }
 import ./swarm
 
 // Finds out whether an arcade stage can be survived.
 type Command =
-  | map(stage: cli.File, MapOptions)  // draw the safe positions in one frame
+  | map(stage: cli.File, MapOptions)              // draw the safe positions in one frame
+  | replay(stage: cli.File, recording: cli.File)  // play a recording, and report any hit
 
 data MapOptions {
   frame: swarm.Frame = 0,  // which frame to draw
@@ -49,9 +52,26 @@ fn run_map(file: cli.File, options: MapOptions) -> u8 {
   0
 }
 
+fn run_replay(stage_file: cli.File, recording_file: cli.File) -> u8 {
+  stage = read_stage(stage_file)
+  text = read_text(recording_file)
+  recording = Recording.parse(text, stage) catch mistake {
+    fail mistake_in(recording_file, mistake)
+  }
+
+  if referee.first_hit(stage, recording) is some(hit) {
+    print("Hit in frame {hit.frame} at {hit.position}, by swarm {hit.swarm + 1}.\n")
+    return 1
+  }
+
+  print("Got through {stage.frames.with_noun("frame", "frames")} without a hit.\n")
+  0
+}
+
 fn run(command: Command) -> u8 {
   match command {
     :map(stage, options) => run_map(stage, options)
+    :replay(stage, recording) => run_replay(stage, recording)
   }
 }
 

@@ -32,6 +32,20 @@ test "map shows who can still reach the gap" with scenarios {
   })
 }
 
+test "replay says whether a recording gets through" with scenarios {
+  with_tool(() => {
+    write_file("good", "start 4,9\nright 1 for 9\nwait for 4\n")
+    write_file("late", "start 4,9\nwait for 1\nright 1 for 9\nwait for 3\n")
+    write_file("cheat", "start 4,9\nright 9 for 1\nwait for 12\n")
+    expect run_command("replay gate good")
+      == CommandResult { stdout: "Got through 14 frames without a hit.\n" }
+    expect run_command("replay gate late")
+      == CommandResult { exit_code: 1, stdout: "Hit in frame 9 at 12,9, by swarm 1.\n" }
+    expect run_command("replay gate cheat")
+      == refusal("cheat:2: the stage's joystick can't make this move")
+  })
+}
+
 test "a bad stage or frame is refused" with scenarios {
   with_tool(() => {
     write_file("typo", "field 3 3\nframe 9")

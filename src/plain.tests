@@ -1,6 +1,7 @@
 // A slow and obvious model of the game, written from README.md's words. It has no bitboards and no
 // checkpoints, and it moves each spark one frame at a time.
 import ./geometry { Point }
+import ./recording { Recording }
 import ./samples { pixels_of, points_in }
 import ./stage { Stage }
 
@@ -96,4 +97,20 @@ pub fn survivors(
   }
 
   history
+}
+
+// Returns the first frame in which a recording's player is hit.
+pub fn frame_of_first_hit(stage: Stage, recording: Recording) -> Int? {
+  var at = recording.start
+  for frame, hit in hit_positions(stage) {
+    if hit.has(at) { return frame }
+    if recording.inputs.get(frame) is some(:push(direction, step)) {
+      if direction.word.contains("left") { at.x = max(at.x - step, 0) }
+      if direction.word.contains("right") { at.x = min(at.x + step, stage.width - 1) }
+      if direction.word.contains("up") { at.y = max(at.y - step, 0) }
+      if direction.word.contains("down") { at.y = min(at.y + step, stage.height - 1) }
+    }
+  }
+
+  none
 }

@@ -3,6 +3,7 @@ import random { Rng }
 import ./board { Board }
 import ./geometry { Area, Point }
 import ./joystick { Speed }
+import ./recording { Recording }
 import ./shape { Shape }
 import ./stage { Stage }
 import ./swarm { Swarm, unit }
@@ -134,4 +135,15 @@ pub fn random_stage(edit rng: Rng) -> Stage {
 
   speeds = random_speeds(edit rng)
   Stage { width, height, frames, speeds, starts, player: random_shape(edit rng), swarms }
+}
+
+pub fn random_recording(edit rng: Rng, stage: Stage) -> Recording {
+  legal = joystick.legal_inputs(stage.speeds)
+  var recording = Recording { start: stage.starts[0].corner(), inputs: [] }, input = legal[0]
+  for _ in 1..stage.frames {
+    if rng.chance(0.5) { input = legal[rng.below(legal.size)] }
+    recording.inputs.push(input)
+  }
+
+  recording
 }

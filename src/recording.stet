@@ -1,0 +1,68 @@
+// An input recording, and the text that it's saved as.
+import ./geometry { Point }
+import ./joystick { Direction, Input, legal_inputs }
+import ./lines { Line, Mistake }
+import ./stage { Stage }
+import ./swarm
+
+// `inputs[n]` takes the player from frame n to the next.
+pub data Recording { start: Point, inputs: List<Input> }
+
+// Writes a line for each run of equal inputs.
+pub fn Recording.to_text(self) -> Text {
+  var text = "start {@start}\n"
+  for run in @inputs.chunks_by(input => input) {
+    match run[0] {
+      :wait => text.add("wait for {run.size}\n")
+      :push(direction, step) => text.add("{direction.word} {step} for {run.size}\n")
+    }
+  }
+
+  text
+}
+
+// Reads a recording, and refuses one that isn't a whole, legal game of this stage.
+pub fn Recording.parse(text: Str, stage: Stage) -> Recording {
+  all = lines.read(text)
+  first = all.first() else fail Mistake { line: none, message: "the recording is empty" }
+  ["start", spot] = first.words else fail first.mistake("expected start X,Y")
+  start = first.point(spot)
+  if not stage.starts.any(area => area.has(start)) {
+    fail first.mistake("{start} isn't one of the stage's starting spots")
+  }
+
+  legal = legal_inputs(stage.speeds)
+  needed = stage.frames - 1
+  var inputs = List<Input>()
+  for line in all[1..] {
+    (input, count) = read_run(line)
+    if not legal.has(input) {
+      fail line.mistake("the stage's joystick can't make this move")
+    }
+
+    if count > needed - inputs.size { fail line.mistake("this goes on past the stage's end") }
+    inputs.grow_by(count, input)
+  }
+
+  if inputs.size < needed {
+    fail Mistake {
+      line: none,
+      message: "it has {inputs.size} inputs, but the stage needs {needed}",
+    }
+  }
+
+  Recording { start, inputs }
+}
+
+fn read_run(line: Line) -> (Input, Int) {
+  match line.words {
+    ["wait", "for", count] => (:wait, line.whole_number(count, 1, swarm.max_count))
+    [word, step, "for", count] => {
+      direction = Direction.all.first_where(each => each.word == word)
+        else fail line.mistake("\"{word}\" isn't a direction")
+      input = Input.push(direction, line.whole_number(step, 1, joystick.max_step))
+      (input, line.whole_number(count, 1, swarm.max_count))
+    }
+    else => fail line.mistake("expected wait for FRAMES, or DIRECTION PIXELS for FRAMES")
+  }
+}

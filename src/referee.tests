@@ -1,0 +1,22 @@
+import random
+import ./plain
+import ./samples { random_recording, random_stage }
+
+test "it finds the same first hit as the plain model" (seed: u32) {
+  var rng = random.new(seed)
+  stage = random_stage(edit rng)
+  recording = random_recording(edit rng, stage)
+  expect first_hit(stage, recording)?.frame == plain.frame_of_first_hit(stage, recording)
+}
+
+test "it blames the swarm that hits first, even in the first frame or the last" {
+  frame = each(0, 2)
+  stage = Stage.parse(
+    "field 1 1\nframes 3\nspeed 1\nstart 0,0\nplayer\n @\nsprite dot\n @\n"
+      + "swarm dot\n at 3\nswarm dot\n at {frame}\nswarm dot\n at 2"
+  )
+
+  start = Point { x: 0, y: 0 }
+  expect first_hit(stage, Recording { start, inputs: [:wait, :wait] })
+    == Hit { frame, position: start, swarm: 1 }
+}
