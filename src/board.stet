@@ -45,6 +45,40 @@ pub simd fn Board.count(self) -> Int {
   total
 }
 
+// Cuts the set pixels into rectangles that don't overlap, in reading order. A run of pixels joins
+// the one above it if they have the same ends.
+pub fn Board.areas(self) -> List<Area> {
+  var areas = List<Area>(), latest = Map<(Int, Int), Int>()
+  for y in 0..@height {
+    @each_run(y, (left, right) => {
+      if latest.get((left, right)) is some(index) and areas[index].bottom == y - 1 {
+        areas[index].bottom = y
+      } else {
+        latest[(left, right)] = areas.size
+        areas.push(Area { left, top: y, right, bottom: y })
+      }
+    })
+  }
+
+  areas
+}
+
+// Calls `visit` with the first and last column of each run of set pixels in a row.
+fn Board.each_run(self, y: Int, visit: fn(Int, Int)) {
+  var run_start: Int? = none
+  for strip in 0..@strip_count() {
+    word = @strip(strip)[y]
+    var edges = word ^ ((word <<% 1) | u64(Int(run_start is not none)))
+    while edges != 0 {
+      x = strip * strip_width + edges.trailing_zeros()
+      if run_start.take() is some(left) { visit(left, x - 1) } else { run_start = x }
+      edges &= edges - 1
+    }
+  }
+
+  if run_start is some(left) { visit(left, @width - 1) }
+}
+
 pub fn Board.clear(edit self) { @words.fill(0) }
 
 pub fn Board.add(edit self, point: Point) {

@@ -41,3 +41,22 @@ test "a stamp adds exactly the pixels that land on the board" (seed: u32) {
   expect points_of(after) == expected
   expect after.count() == expected.size  // No bit was set beyond the right edge.
 }
+
+test "rows with the same ends are merged into one area" {
+  areas: List<Area> = [
+    Area { left: 0, top: 0, right: 1, bottom: 1 },
+    Area { left: 60, top: 0, right: 127, bottom: 2 },
+    Area { left: 0, top: 3, right: 1, bottom: 3 },
+  ]
+
+  var board = Board.new(128, 4)
+  for area in areas { board.add_area(area) }
+  expect board.areas() == areas
+}
+
+test "the areas cover each set pixel once, and no other" (seed: u32) {
+  var rng = random.new(seed)
+  board = random_board(edit rng, random_width(edit rng), rng.between(1, 9))
+  covered = board.areas().flat_map(area => points_in(area))
+  expect covered.sorted_by(point => (point.y, point.x)) == points_of(board)
+}

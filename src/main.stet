@@ -6,11 +6,15 @@ import ./chart { Chart }
 import ./lines { Mistake }
 import ./recording { Recording }
 import ./referee
+import ./report
+import ./solver
 import ./stage { Stage }
+import ./survey { Survey }
 import ./swarm
 
 // Finds out whether an arcade stage can be survived.
 type Command =
+  | check(stage: cli.File)                        // report on the whole stage
   | map(stage: cli.File, MapOptions)              // draw the safe positions in one frame
   | replay(stage: cli.File, recording: cli.File)  // play a recording, and report any hit
 
@@ -42,6 +46,13 @@ fn print(output: [u8]) {
   io.with_stdout(add => add(output)) catch e { fail Failure.write_failed("{e.unquoted()}") }
 }
 
+fn run_check(file: cli.File) -> u8 {
+  stage = read_stage(file)
+  found = Survey.new(stage, solver.best_interval(stage))
+  print(report.write(stage, found))
+  if found.unfair.is_empty() { 0 } else { 1 }
+}
+
 fn run_map(file: cli.File, options: MapOptions) -> u8 {
   stage = read_stage(file)
   if options.frame >= stage.frames {
@@ -70,6 +81,7 @@ fn run_replay(stage_file: cli.File, recording_file: cli.File) -> u8 {
 
 fn run(command: Command) -> u8 {
   match command {
+    :check(stage) => run_check(stage)
     :map(stage, options) => run_map(stage, options)
     :replay(stage, recording) => run_replay(stage, recording)
   }

@@ -11,6 +11,52 @@ fn refusal(message: Str) -> CommandResult {
   CommandResult { exit_code: 2, stderr: "dodge: {message}\n" }
 }
 
+// The gate stage, with one piece of its text replaced.
+fn write_gate(name: Str, before: Str, after: Str) {
+  write_file(name, gate.utf8_lossy().replace(before, after))
+}
+
+test "check lists the starts that are too far from the gap" with scenarios {
+  expected = """
+    UNFAIR: the stage can't be survived from 2 of 20 starting spots.
+
+    Unfair starting spots
+      2,9 to 3,9
+
+    """
+
+  with_tool(() => {
+    expect run_command("check gate") == CommandResult { exit_code: 1, stdout: expected }
+  })
+}
+
+test "check passes a stage whose starts are all fair" with scenarios {
+  expected = """
+    FAIR: the stage can be survived from every starting spot.
+
+    """
+
+  with_tool(() => {
+    write_gate("fair", "start 2,9", "start 4,9")
+    expect run_command("check fair") == CommandResult { stdout: expected }
+  })
+}
+
+test "check says when the last player is hit, if the player doesn't fit the gap" with scenarios {
+  expected = """
+    IMPOSSIBLE: whatever they do, every player is hit by frame 9.
+
+    Unfair starting spots
+      2,9 to 21,9
+
+    """
+
+  with_tool(() => {
+    write_gate("wide", "#@#", "###@###")
+    expect run_command("check wide") == CommandResult { exit_code: 1, stdout: expected }
+  })
+}
+
 // The wall reaches the floor in frame 9, which leaves six moves to get to columns 13 to 15.
 test "map shows who can still reach the gap" with scenarios {
   expected = """

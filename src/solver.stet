@@ -34,19 +34,24 @@ pub fn Solution.new(stage: Stage, interval: Count) -> Solution {
   solution
 }
 
+// Sets `boards` to the danger in each of a segment's frames, and reuses their memory.
+fn Solution.draw_segment(self, segment: Int, edit boards: List<Board>) {
+  first = segment * @interval
+  length = min(@interval, @stage.frames - first)
+  boards.truncate(length)
+  boards.grow_to(length, @stage.empty_board())
+  @danger.draw(first, edit boards)
+}
+
 // Sets `boards` to the safe positions in each of a segment's frames. It reads only the next
 // segment's checkpoint.
 fn Solution.solve_segment(self, segment: Int, edit boards: List<Board>) {
-  first = segment * @interval
-  length = min(@interval, @stage.frames - first)
   var safe = @stage.empty_board(), motion = Motion.new(@stage.speeds, @stage.height)
-  boards.truncate(length)
-  boards.grow_to(length, safe)
-  @danger.draw(first, edit boards)
+  @draw_segment(segment, edit boards)
 
   // Each board of danger is replaced by that frame's board of safety.
-  for offset in reverse 0..length {
-    if offset + 1 < length {
+  for offset in reverse 0..boards.size {
+    if offset + 1 < boards.size {
       motion.step(:backward, boards[offset + 1], edit safe)
     } else if @checkpoints.get(segment + 1) is some(next) {
       motion.step(:backward, next, edit safe)
@@ -76,4 +81,22 @@ pub fn Solution.each_frame(self, visit: fn(Int, Board)) {
     @solve_segment(segment, edit boards)
     for offset, safe in boards { visit(segment * @interval + offset, safe) }
   }
+}
+
+// Plays forward from the starting spots, and returns the frame in which the last player is hit, or
+// none if someone survives.
+pub fn Solution.wipeout_frame(self) -> Int? {
+  var players = @stage.start_board(), moved = @stage.empty_board(), boards = List<Board>()
+  var motion = Motion.new(@stage.speeds, @stage.height)
+  for segment in 0..@checkpoints.size {
+    @draw_segment(segment, edit boards)
+    for offset, hit in boards {
+      players.subtract(hit)
+      if players.is_empty() { return segment * @interval + offset }
+      motion.step(:forward, players, edit moved)
+      swap(edit players, edit moved)
+    }
+  }
+
+  none
 }

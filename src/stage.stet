@@ -22,6 +22,12 @@ pub fn Stage.field(self) -> Area { Area.of_size(@width, @height) }
 
 pub fn Stage.empty_board(self) -> Board { Board.new(@width, @height) }
 
+pub fn Stage.start_board(self) -> Board {
+  var board = @empty_board()
+  for area in @starts { board.add_area(area) }
+  board
+}
+
 // What has been read so far. Each start keeps its line number, since the field may come after it.
 type Draft {
   size: (Side, Side)? = none,

@@ -1,0 +1,37 @@
+// Words a survey for a designer.
+import ./geometry { Area, Point }
+import ./stage { Stage }
+import ./survey { Survey }
+
+pub fn write(stage: Stage, survey: Survey) -> Text {
+  var text = "{verdict(stage, survey)}\n"
+  add_section(edit text, "Unfair starting spots", survey.unfair.areas().map(describe_area))
+  text
+}
+
+fn verdict(stage: Stage, survey: Survey) -> Text {
+  if survey.outcome is :impossible(frame) {
+    return "IMPOSSIBLE: whatever they do, every player is hit by frame {frame}."
+  }
+
+  if survey.unfair.is_empty() {
+    return "FAIR: the stage can be survived from every starting spot."
+  }
+
+  share = "{survey.unfair.count()} of {stage.start_board().count()}"
+  "UNFAIR: the stage can't be survived from {share} starting spots."
+}
+
+// A section with no lines is left out.
+fn add_section(edit text: Text, heading: Str, lines: [Text]) {
+  if lines.is_empty() { return }
+
+  text.add("\n{heading}\n")
+  for line in lines { text.add("  {line}\n") }
+}
+
+// Writes an area as a stage's `start` statement does.
+fn describe_area(area: Area) -> Text {
+  last = Point { x: area.right, y: area.bottom }
+  if last == area.corner() { "{last}" } else { "{area.corner()} to {last}" }
+}

@@ -1,0 +1,20 @@
+import random
+import ./geometry { Point }
+import ./plain
+import ./samples { points_in, points_of, random_stage }
+
+fn starts_of(stage: Stage) -> List<Point> {
+  points_in(stage.field()).filter(point => stage.starts.any(area => area.has(point)))
+}
+
+test "the unfair starts and the last player's frame match the plain model" (seed: u32) {
+  var rng = random.new(seed)
+  stage = random_stage(edit rng)
+  survey = Survey.new(stage, rng.between(1, 5))
+  safe = plain.safe_positions(stage)
+  expect points_of(survey.unfair) == starts_of(stage).filter(start => not safe[0].has(start))
+
+  history = plain.survivors(stage, plain.hit_positions(stage), 0, starts_of(stage))
+  wipeout = if survey.outcome is :impossible(frame) { frame } else { none }
+  expect wipeout == history.find_where(alive => alive.is_empty())
+}
