@@ -45,6 +45,20 @@ pub simd fn Board.count(self) -> Int {
   total
 }
 
+// Returns the set pixel that's nearest to `target`. A tie goes to the first in reading order.
+pub fn Board.nearest(self, target: Point) -> Point? {
+  var best: Point? = none, least = Int.max_value()
+  for y in 0..@height {
+    @each_run(y, (left, right) => {
+      x = target.x.clamp(left, right)
+      distance = (x - target.x).pow(2) + (y - target.y).pow(2)
+      if distance < least { (best, least) = (Point { x, y }, distance) }
+    })
+  }
+
+  best
+}
+
 // Cuts the set pixels into rectangles that don't overlap, in reading order. A run of pixels joins
 // the one above it if they have the same ends.
 pub fn Board.areas(self) -> List<Area> {

@@ -60,3 +60,11 @@ test "the areas cover each set pixel once, and no other" (seed: u32) {
   covered = board.areas().flat_map(area => points_in(area))
   expect covered.sorted_by(point => (point.y, point.x)) == points_of(board)
 }
+
+test "the nearest pixel is the first of those at the least distance" (seed: u32) {
+  var rng = random.new(seed)
+  board = random_board(edit rng, random_width(edit rng), rng.between(1, 9))
+  target = Point { x: rng.below(board.width), y: rng.below(board.height) }
+  expect board.nearest(target)
+    == points_of(board).min_by(at => (at.x - target.x).pow(2) + (at.y - target.y).pow(2))
+}

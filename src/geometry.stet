@@ -24,6 +24,7 @@ pub fn Area.of_size(width: Int, height: Int) -> Area {
 pub fn Area.width(self) -> Int { @right - @left + 1 }
 pub fn Area.height(self) -> Int { @bottom - @top + 1 }
 pub fn Area.corner(self) -> Point { Point { x: @left, y: @top } }
+pub fn Area.middle(self) -> Point { Point { x: (@left + @right) / 2, y: (@top + @bottom) / 2 } }
 
 pub fn Area.has(self, point: Point) -> Bool {
   @left <= point.x <= @right and @top <= point.y <= @bottom

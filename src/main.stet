@@ -14,15 +14,20 @@ import ./swarm
 
 // Finds out whether an arcade stage can be survived.
 type Command =
-  | check(stage: cli.File)                        // report on the whole stage
+  | check(stage: cli.File, CheckOptions)          // report on the whole stage
   | map(stage: cli.File, MapOptions)              // draw the safe positions in one frame
   | replay(stage: cli.File, recording: cli.File)  // play a recording, and report any hit
+
+data CheckOptions {
+  record: cli.File?,  // save a recording that gets through, if there is one
+}
 
 data MapOptions {
   frame: swarm.Frame = 0,  // which frame to draw
 }
 
 Command is cli.Cli
+CheckOptions is cli.Cli
 MapOptions is cli.Cli
 
 // Each case holds the message for the user.
@@ -46,9 +51,34 @@ fn print(output: [u8]) {
   io.with_stdout(add => add(output)) catch e { fail Failure.write_failed("{e.unquoted()}") }
 }
 
-fn run_check(file: cli.File) -> u8 {
+fn save(file: cli.File, contents: [u8]) {
+  io.save_or_print(file.path(), add => add(contents)) catch e {
+    fail Failure.write_failed("{e.unquoted()}")
+  }
+}
+
+fn refuse_to_overwrite(stage: cli.File, output: cli.File?) {
+  file = output else return
+  is_stage = io.is_same_file(stage.path(), file.path()) catch e {
+    fail Failure.bad_input("{e.unquoted()}")
+  }
+
+  if is_stage {
+    fail Failure.bad_input("{file.text()} is the stage, and can't be the output too")
+  }
+}
+
+fn run_check(file: cli.File, options: CheckOptions) -> u8 {
   stage = read_stage(file)
+  refuse_to_overwrite(file, options.record)
   found = Survey.new(stage, solver.best_interval(stage))
+  if options.record is some(output) {
+    match found.outcome {
+      :survivable(recording) => save(output, recording)
+      :impossible(_) => Log.line("dodge: nothing gets through, so no recording was saved")
+    }
+  }
+
   print(report.write(stage, found))
   if found.unfair.is_empty() { 0 } else { 1 }
 }
@@ -81,7 +111,7 @@ fn run_replay(stage_file: cli.File, recording_file: cli.File) -> u8 {
 
 fn run(command: Command) -> u8 {
   match command {
-    :check(stage) => run_check(stage)
+    :check(stage, options) => run_check(stage, options)
     :map(stage, options) => run_map(stage, options)
     :replay(stage, recording) => run_replay(stage, recording)
   }

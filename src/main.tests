@@ -1,5 +1,5 @@
 // These tests run the real main on a simulated machine.
-import server/scenarios { CommandResult, run_command, start_command, write_file }
+import server/scenarios { CommandResult, read_file, run_command, start_command, write_file }
 
 const gate: [u8] = embed "../stages/gate.stage"
 
@@ -54,6 +54,27 @@ test "check says when the last player is hit, if the player doesn't fit the gap"
   with_tool(() => {
     write_gate("wide", "#@#", "###@###")
     expect run_command("check wide") == CommandResult { exit_code: 1, stdout: expected }
+  })
+}
+
+test "check saves a recording that replays without a hit" with scenarios {
+  with_tool(() => {
+    expect run_command("check gate --record run").exit_code == 1
+    expect read_file("run") == "start 11,9\nwait for 7\nright 1 for 2\nwait for 4\n"
+    expect run_command("replay gate run").exit_code == 0
+  })
+}
+
+test "no recording is saved for an impossible stage, or over the stage" with scenarios {
+  with_tool(() => {
+    write_gate("wide", "#@#", "###@###")
+    expect run_command("check wide --record run").stderr
+      == "dodge: nothing gets through, so no recording was saved\n"
+    expect read_file("run") is none
+    expect run_command("check gate --record ./gate")
+      == refusal("./gate is the stage, and can't be the output too")
+    expect read_file("gate") == gate.utf8_lossy()
+    expect run_command("check gate --record absent/run").exit_code == 3
   })
 }
 

@@ -9,6 +9,12 @@ import ./swarm { Spark, Swarm }
 // `swarm` is an index into the stage's swarms.
 pub data Hit { frame: Int, position: Point, swarm: Int }
 
+// Returns whether this text is a whole, legal recording of the stage that's never hit.
+pub fn gets_through(stage: Stage, text: Str) -> Bool {
+  recording = Recording.parse(text, stage) catch _ { return false }
+  first_hit(stage, recording) is none
+}
+
 // Returns the earliest hit, or none if the recording gets through.
 pub fn first_hit(stage: Stage, recording: Recording) -> Hit? {
   require recording.inputs.size == stage.frames - 1, stage.field().has(recording.start)

@@ -20,3 +20,12 @@ test "it blames the swarm that hits first, even in the first frame or the last" 
   expect first_hit(stage, Recording { start, inputs: [:wait, :wait] })
     == Hit { frame, position: start, swarm: 1 }
 }
+
+test "a recording that's hit, cut short or illegal doesn't get through" {
+  stage = Stage.parse(
+    "field 3 1\nframes 2\nspeed 1\nstart 0,0\nplayer\n @\nsprite dot\n @\nswarm dot\n at 1"
+  )
+
+  expect gets_through(stage, "start 0,0\nright 1 for 1")
+  expect not gets_through(stage, "start 0,0\n" + each("wait for 1", "", "right 2 for 1"))
+}

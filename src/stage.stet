@@ -1,6 +1,6 @@
 // A stage, and the text that designers write it in. README.md describes the format.
 import ./board { Board }
-import ./geometry { Area, Side, max_side }
+import ./geometry { Area, Point, Side, max_side }
 import ./joystick { Speed, max_step }
 import ./lines { Line, Mistake }
 import ./shape { Shape }
@@ -21,6 +21,9 @@ pub data Stage {
 pub fn Stage.field(self) -> Area { Area.of_size(@width, @height) }
 
 pub fn Stage.empty_board(self) -> Board { Board.new(@width, @height) }
+
+// Where a choice of positions is otherwise even, the one that's nearest to this is taken.
+pub fn Stage.home(self) -> Point { @starts[0].middle() }
 
 pub fn Stage.start_board(self) -> Board {
   var board = @empty_board()

@@ -1,11 +1,14 @@
 // Everything that `check` finds out about a stage.
 import ./board { Board }
+import ./pilot { Pilot }
+import ./referee
 import ./solver { Solution }
 import ./stage { Stage }
 import ./swarm { Count }
 
-// `impossible` holds the frame in which the last player is hit.
-pub type Outcome = survivable | impossible(Int)
+pub type Outcome =
+  | survivable(Text)  // the text of a recording that gets through
+  | impossible(Int)   // the frame in which the last player is hit
 
 pub data Survey {
   unfair: Board,  // the starting spots from which no inputs survive
@@ -14,15 +17,25 @@ pub data Survey {
 
 // `interval` is the number of frames between checkpoints, and has no effect on the result.
 pub fn Survey.new(stage: Stage, interval: Count) -> Survey {
+  claim if result.outcome is :survivable(recording) { referee.gets_through(stage, recording) }
+
   solution = Solution.new(stage, interval)
   var fair = stage.start_board(), unfair = stage.start_board()
   fair.intersect(solution.safe_at(0))
   unfair.subtract(fair)
 
-  if fair.is_empty() {
+  start = fair.nearest(stage.home()) else {
     frame = solution.wipeout_frame() else panic("a player survived from a start that isn't safe")
     return Survey { unfair, outcome: :impossible(frame) }
   }
 
-  Survey { unfair, outcome: :survivable }
+  var pilot = Pilot.new(stage, start)
+  solution.each_frame((frame, safe) => {
+    if frame > 0 { pilot.advance(safe) }
+  })
+
+  recording = pilot.recording.to_text()
+  if not referee.gets_through(stage, recording) { panic("the recording failed its replay") }
+
+  Survey { unfair, outcome: :survivable(recording) }
 }

@@ -1,6 +1,7 @@
 import random
 import ./geometry { Point }
 import ./plain
+import ./recording { Recording }
 import ./samples { points_in, points_of, random_stage }
 
 fn starts_of(stage: Stage) -> List<Point> {
@@ -17,4 +18,12 @@ test "the unfair starts and the last player's frame match the plain model" (seed
   history = plain.survivors(stage, plain.hit_positions(stage), 0, starts_of(stage))
   wipeout = if survey.outcome is :impossible(frame) { frame } else { none }
   expect wipeout == history.find_where(alive => alive.is_empty())
+}
+
+test "the plain model replays the recording without a hit" (seed: u32) {
+  var rng = random.new(seed)
+  stage = random_stage(edit rng)
+  if Survey.new(stage, rng.between(1, 5)).outcome is :survivable(text) {
+    expect plain.frame_of_first_hit(stage, Recording.parse(text, stage)) is none
+  }
 }
