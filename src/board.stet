@@ -45,6 +45,24 @@ pub simd fn Board.count(self) -> Int {
   total
 }
 
+// Returns the smallest area that has every set pixel, or none if there aren't any.
+pub simd fn Board.bounds(self) -> Area? {
+  var area = Area { left: @width, top: @height, right: -1, bottom: -1 }
+  for strip in 0..@strip_count() {
+    words = @strip(strip)
+    var columns: u64 = 0
+    for word in words { columns |= word }
+    if columns == 0 { continue }
+
+    area.left = min(area.left, strip * strip_width + columns.trailing_zeros())
+    area.right = strip * strip_width + columns.bit_width() - 1
+    if words[..area.top].find_where(word => word != 0) is some(y) { area.top = y }
+    if words.find_last_where(word => word != 0) is some(y) { area.bottom = max(area.bottom, y) }
+  }
+
+  if area.right < 0 { none } else { area }
+}
+
 // Returns the set pixel that's nearest to `target`. A tie goes to the first in reading order.
 pub fn Board.nearest(self, target: Point) -> Point? {
   var best: Point? = none, least = Int.max_value()

@@ -68,3 +68,13 @@ test "the nearest pixel is the first of those at the least distance" (seed: u32)
   expect board.nearest(target)
     == points_of(board).min_by(at => (at.x - target.x).pow(2) + (at.y - target.y).pow(2))
 }
+
+test "the bounds touch the outermost pixels" (seed: u32) {
+  var rng = random.new(seed)
+  board = random_board(edit rng, random_width(edit rng), rng.between(1, 9))
+  xs = points_of(board).map(point => point.x)
+  ys = points_of(board).map(point => point.y)
+  bounds = board.bounds()
+  expect (bounds?.left, bounds?.right) == (xs.min(), xs.max())
+  expect (bounds?.top, bounds?.bottom) == (ys.min(), ys.max())
+}

@@ -9,7 +9,7 @@ import ./referee
 import ./report
 import ./solver
 import ./stage { Stage }
-import ./survey { Survey }
+import ./survey { Survey, Wanted }
 import ./swarm
 
 // Finds out whether an arcade stage can be survived.
@@ -20,6 +20,7 @@ type Command =
 
 data CheckOptions {
   record: cli.File?,  // save a recording that gets through, if there is one
+  moments: Size = 5,  // how many of the tightest moments to list
 }
 
 data MapOptions {
@@ -71,7 +72,8 @@ fn refuse_to_overwrite(stage: cli.File, output: cli.File?) {
 fn run_check(file: cli.File, options: CheckOptions) -> u8 {
   stage = read_stage(file)
   refuse_to_overwrite(file, options.record)
-  found = Survey.new(stage, solver.best_interval(stage))
+  wanted = Wanted { squeeze_count: options.moments }
+  found = Survey.new(stage, wanted, solver.best_interval(stage))
   if options.record is some(output) {
     match found.outcome {
       :survivable(recording) => save(output, recording)

@@ -16,9 +16,13 @@ fn write_gate(name: Str, before: Str, after: Str) {
   write_file(name, gate.utf8_lossy().replace(before, after))
 }
 
+// In frame 6, the room is 27 positions below the wall, 6 in the gap and 10 that are through it.
 test "check lists the starts that are too far from the gap" with scenarios {
   expected = """
     UNFAIR: the stage can't be survived from 2 of 20 starting spots.
+
+    Tightest moments
+      frame 6: 43 positions, within 10,3 to 18,9
 
     Unfair starting spots
       2,9 to 3,9
@@ -33,6 +37,9 @@ test "check lists the starts that are too far from the gap" with scenarios {
 test "check passes a stage whose starts are all fair" with scenarios {
   expected = """
     FAIR: the stage can be survived from every starting spot.
+
+    Tightest moments
+      frame 6: 43 positions, within 10,3 to 18,9
 
     """
 

@@ -1,10 +1,12 @@
 // Words a survey for a designer.
 import ./geometry { Area, Point }
+import ./squeezes { Squeeze }
 import ./stage { Stage }
 import ./survey { Survey }
 
 pub fn write(stage: Stage, survey: Survey) -> Text {
   var text = "{verdict(stage, survey)}\n"
+  add_section(edit text, "Tightest moments", survey.squeezes.map(describe_squeeze))
   add_section(edit text, "Unfair starting spots", survey.unfair.areas().map(describe_area))
   text
 }
@@ -28,6 +30,17 @@ fn add_section(edit text: Text, heading: Str, lines: [Text]) {
 
   text.add("\n{heading}\n")
   for line in lines { text.add("  {line}\n") }
+}
+
+fn describe_squeeze(squeeze: Squeeze) -> Text {
+  frames = if squeeze.first == squeeze.last {
+    "frame {squeeze.first}"
+  } else {
+    "frames {squeeze.first} to {squeeze.last}"
+  }
+
+  place = if squeeze.room == 1 { "position, at" } else { "positions, within" }
+  "{frames}: {squeeze.room} {place} {describe_area(squeeze.bounds)}"
 }
 
 // Writes an area as a stage's `start` statement does.

@@ -3,6 +3,7 @@ import ./board { Board }
 import ./pilot { Pilot }
 import ./referee
 import ./solver { Solution }
+import ./squeezes { Squeeze, Squeezes }
 import ./stage { Stage }
 import ./swarm { Count }
 
@@ -10,13 +11,16 @@ pub type Outcome =
   | survivable(Text)  // the text of a recording that gets through
   | impossible(Int)   // the frame in which the last player is hit
 
+pub data Wanted { squeeze_count: Size }
+
 pub data Survey {
   unfair: Board,  // the starting spots from which no inputs survive
   outcome: Outcome,
+  squeezes: List<Squeeze>,
 }
 
 // `interval` is the number of frames between checkpoints, and has no effect on the result.
-pub fn Survey.new(stage: Stage, interval: Count) -> Survey {
+pub fn Survey.new(stage: Stage, wanted: Wanted, interval: Count) -> Survey {
   claim if result.outcome is :survivable(recording) { referee.gets_through(stage, recording) }
 
   solution = Solution.new(stage, interval)
@@ -26,16 +30,23 @@ pub fn Survey.new(stage: Stage, interval: Count) -> Survey {
 
   start = fair.nearest(stage.home()) else {
     frame = solution.wipeout_frame() else panic("a player survived from a start that isn't safe")
-    return Survey { unfair, outcome: :impossible(frame) }
+    return Survey { unfair, outcome: :impossible(frame), squeezes: [] }
   }
 
-  var pilot = Pilot.new(stage, start)
+  var pilot = Pilot.new(stage, start), squeezes = Squeezes.new(stage, fair)
   solution.each_frame((frame, safe) => {
-    if frame > 0 { pilot.advance(safe) }
+    if frame > 0 {
+      pilot.advance(safe)
+      squeezes.advance(frame, safe)
+    }
   })
 
   recording = pilot.recording.to_text()
   if not referee.gets_through(stage, recording) { panic("the recording failed its replay") }
 
-  Survey { unfair, outcome: :survivable(recording) }
+  Survey {
+    unfair,
+    outcome: :survivable(recording),
+    squeezes: squeezes.finish(wanted.squeeze_count),
+  }
 }

@@ -4,6 +4,8 @@ import ./plain
 import ./recording { Recording }
 import ./samples { points_in, points_of, random_stage }
 
+const wanted = Wanted { squeeze_count: 5 }
+
 fn starts_of(stage: Stage) -> List<Point> {
   points_in(stage.field()).filter(point => stage.starts.any(area => area.has(point)))
 }
@@ -11,7 +13,7 @@ fn starts_of(stage: Stage) -> List<Point> {
 test "the unfair starts and the last player's frame match the plain model" (seed: u32) {
   var rng = random.new(seed)
   stage = random_stage(edit rng)
-  survey = Survey.new(stage, rng.between(1, 5))
+  survey = Survey.new(stage, wanted, rng.between(1, 5))
   safe = plain.safe_positions(stage)
   expect points_of(survey.unfair) == starts_of(stage).filter(start => not safe[0].has(start))
 
@@ -23,7 +25,7 @@ test "the unfair starts and the last player's frame match the plain model" (seed
 test "the plain model replays the recording without a hit" (seed: u32) {
   var rng = random.new(seed)
   stage = random_stage(edit rng)
-  if Survey.new(stage, rng.between(1, 5)).outcome is :survivable(text) {
+  if Survey.new(stage, wanted, rng.between(1, 5)).outcome is :survivable(text) {
     expect plain.frame_of_first_hit(stage, Recording.parse(text, stage)) is none
   }
 }
