@@ -19,8 +19,10 @@ type Command =
   | replay(stage: cli.File, recording: cli.File)  // play a recording, and report any hit
 
 data CheckOptions {
-  record: cli.File?,  // save a recording that gets through, if there is one
-  moments: Size = 5,  // how many of the tightest moments to list
+  record: cli.File?,                 // save a recording that gets through, if there is one
+  moments: Size = 5,                 // how many of the tightest moments to list
+  respawn_every: swarm.Count = 600,  // find a place to respawn every N frames
+  grace: Size = 30,                  // how many frames a respawned player may keep still
 }
 
 data MapOptions {
@@ -72,7 +74,12 @@ fn refuse_to_overwrite(stage: cli.File, output: cli.File?) {
 fn run_check(file: cli.File, options: CheckOptions) -> u8 {
   stage = read_stage(file)
   refuse_to_overwrite(file, options.record)
-  wanted = Wanted { squeeze_count: options.moments }
+  wanted = Wanted {
+    squeeze_count: options.moments,
+    respawn_every: options.respawn_every,
+    grace: options.grace,
+  }
+
   found = Survey.new(stage, wanted, solver.best_interval(stage))
   if options.record is some(output) {
     match found.outcome {

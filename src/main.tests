@@ -49,6 +49,37 @@ test "check passes a stage whose starts are all fair" with scenarios {
   })
 }
 
+// From frame 4, the gap's three columns are calm, and so are the three rows above the wall.
+test "check finds places to respawn" with scenarios {
+  expected = """
+    FAIR: the stage can be survived from every starting spot.
+
+    Places to respawn
+      frame 4: 12,0, with 2 pixels to spare (best of 93)
+      frame 8: 12,0, with 6 pixels to spare (best of 177)
+      frame 12: 12,9, with 16 pixels to spare (best of 240)
+
+    """
+
+  with_tool(() => {
+    write_gate("fair", "start 2,9", "start 4,9")
+    expect run_command("check fair --moments 0 --respawn-every 4")
+      == CommandResult { stdout: expected }
+  })
+}
+
+test "check says when a player would have to move at once" with scenarios {
+  with_tool(() => {
+    write_file(
+      "sweep",
+      "field 3 1\nframes 4\nspeed 2\nstart 0,0\nplayer\n @\nsprite dot\n @\nswarm dot\n at 1 speed 1",
+    )
+
+    expect run_command("check sweep --respawn-every 1 --grace 2").stdout
+      .contains("frame 1: nowhere to keep still\n")
+  })
+}
+
 test "check says when the last player is hit, if the player doesn't fit the gap" with scenarios {
   expected = """
     IMPOSSIBLE: whatever they do, every player is hit by frame 9.

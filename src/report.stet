@@ -1,5 +1,6 @@
 // Words a survey for a designer.
 import ./geometry { Area, Point }
+import ./respawns { Respawn }
 import ./squeezes { Squeeze }
 import ./stage { Stage }
 import ./survey { Survey }
@@ -7,6 +8,7 @@ import ./survey { Survey }
 pub fn write(stage: Stage, survey: Survey) -> Text {
   var text = "{verdict(stage, survey)}\n"
   add_section(edit text, "Tightest moments", survey.squeezes.map(describe_squeeze))
+  add_section(edit text, "Places to respawn", survey.respawns.map(describe_respawn))
   add_section(edit text, "Unfair starting spots", survey.unfair.areas().map(describe_area))
   text
 }
@@ -41,6 +43,12 @@ fn describe_squeeze(squeeze: Squeeze) -> Text {
 
   place = if squeeze.room == 1 { "position, at" } else { "positions, within" }
   "{frames}: {squeeze.room} {place} {describe_area(squeeze.bounds)}"
+}
+
+fn describe_respawn(respawn: Respawn) -> Text {
+  best = respawn.best else return "frame {respawn.frame}: nowhere to keep still"
+  clearance = best.clearance.with_noun("pixel", "pixels")
+  "frame {respawn.frame}: {best.position}, with {clearance} to spare (best of {respawn.calm_count})"
 }
 
 // Writes an area as a stage's `start` statement does.

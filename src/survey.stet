@@ -2,6 +2,7 @@
 import ./board { Board }
 import ./pilot { Pilot }
 import ./referee
+import ./respawns { Respawn, Respawns }
 import ./solver { Solution }
 import ./squeezes { Squeeze, Squeezes }
 import ./stage { Stage }
@@ -11,12 +12,13 @@ pub type Outcome =
   | survivable(Text)  // the text of a recording that gets through
   | impossible(Int)   // the frame in which the last player is hit
 
-pub data Wanted { squeeze_count: Size }
+pub data Wanted { squeeze_count: Size, respawn_every: Count, grace: Size }
 
 pub data Survey {
   unfair: Board,  // the starting spots from which no inputs survive
   outcome: Outcome,
   squeezes: List<Squeeze>,
+  respawns: List<Respawn>,
 }
 
 // `interval` is the number of frames between checkpoints, and has no effect on the result.
@@ -30,14 +32,16 @@ pub fn Survey.new(stage: Stage, wanted: Wanted, interval: Count) -> Survey {
 
   start = fair.nearest(stage.home()) else {
     frame = solution.wipeout_frame() else panic("a player survived from a start that isn't safe")
-    return Survey { unfair, outcome: :impossible(frame), squeezes: [] }
+    return Survey { unfair, outcome: :impossible(frame), squeezes: [], respawns: [] }
   }
 
   var pilot = Pilot.new(stage, start), squeezes = Squeezes.new(stage, fair)
+  var respawns = Respawns.new(stage, wanted.respawn_every, wanted.grace)
   solution.each_frame((frame, safe) => {
     if frame > 0 {
       pilot.advance(safe)
       squeezes.advance(frame, safe)
+      respawns.advance(frame, safe)
     }
   })
 
@@ -48,5 +52,6 @@ pub fn Survey.new(stage: Stage, wanted: Wanted, interval: Count) -> Survey {
     unfair,
     outcome: :survivable(recording),
     squeezes: squeezes.finish(wanted.squeeze_count),
+    respawns: respawns.found,
   }
 }

@@ -4,7 +4,7 @@ import ./plain
 import ./recording { Recording }
 import ./samples { points_in, points_of, random_stage }
 
-const wanted = Wanted { squeeze_count: 5 }
+const wanted = Wanted { squeeze_count: 5, respawn_every: 2, grace: 3 }
 
 fn starts_of(stage: Stage) -> List<Point> {
   points_in(stage.field()).filter(point => stage.starts.any(area => area.has(point)))
@@ -28,4 +28,10 @@ test "the plain model replays the recording without a hit" (seed: u32) {
   if Survey.new(stage, wanted, rng.between(1, 5)).outcome is :survivable(text) {
     expect plain.frame_of_first_hit(stage, Recording.parse(text, stage)) is none
   }
+}
+
+test "the distance between checkpoints changes nothing" (seed: u32) {
+  var rng = random.new(seed)
+  stage = random_stage(edit rng)
+  expect Survey.new(stage, wanted, rng.between(1, 5)) == Survey.new(stage, wanted, stage.frames)
 }

@@ -1,0 +1,51 @@
+import random
+import ./plain
+import ./samples { points_in, points_of, random_board, random_stage, random_width }
+import ./solver { Solution }
+
+fn respawns_of(stage: Stage, every: Count, grace: Size) -> List<Respawn> {
+  var respawns = Respawns.new(stage, every, grace)
+  Solution.new(stage, 3).each_frame((frame, safe) => {
+    if frame > 0 { respawns.advance(frame, safe) }
+  })
+
+  respawns.found
+}
+
+test "the calm places are those where a player can keep still and then finish" (seed: u32) {
+  var rng = random.new(seed)
+  stage = random_stage(edit rng)
+  (every, grace) = (rng.between(1, 4), rng.between(0, 5))
+  hit = plain.hit_positions(stage)
+  safe = plain.safe_positions(stage)
+  found = respawns_of(stage, every, grace)
+  expect found.map(respawn => respawn.frame)
+    == List.filled_by((stage.frames - 1) / every, n => (n + 1) * every)
+
+  for respawn in found {
+    wakes = min(respawn.frame + grace, stage.frames - 1)
+    calm = safe[wakes].filter(at => not hit[respawn.frame..wakes].any(danger => danger.has(at)))
+    expect respawn.calm_count == calm.size
+    expect if respawn.best is some(place) { calm.has(place.position) } else { calm.is_empty() }
+  }
+}
+
+test "the best place has the most clearance, and then is nearest home" (seed: u32) {
+  var rng = random.new(seed)
+  rough = random_board(edit rng, random_width(edit rng), rng.between(1, 5))
+  home = Point { x: rng.below(rough.width), y: rng.below(rough.height) }
+  var calm = copy rough
+  calm.add_area(calm.area())
+  calm.subtract(rough)
+
+  obstacles = points_of(rough)
+  places = points_of(calm).map(at => {
+    gaps = obstacles.map(other => max((other.x - at.x).abs(), (other.y - at.y).abs()) - 1)
+    Place { position: at, clearance: min(gaps.min() else 16, 16) }
+  })
+
+  expect best_place(calm, home) == places.min_by(place => {
+    away = place.position.minus(home)
+    (-place.clearance, away.x * away.x + away.y * away.y)
+  })
+}
