@@ -6,11 +6,12 @@ import ./shape { Shape }
 import ./solver { Solution }
 import ./stage { Stage }
 
-table Cell | symbol: Str {
-  safe     | "."
-  doomed   | "x"  // The player isn't hit yet, but no inputs survive.
-  hit      | "+"
-  spark    | "#"  // The player is hit, and there's a spark on this very pixel.
+// A color is 0xRRGGBB.
+table Cell | symbol: Str | color: u32 {
+  safe     | "."         | 0x10_2a_43
+  doomed   | "x"         | 0xd6_33_6c  // The player isn't hit yet, but no inputs survive.
+  hit      | "+"         | 0x9c_6b_1f
+  spark    | "#"         | 0xff_f3_bf  // The player is hit, and there's a spark on this very pixel.
 }
 
 pub type Chart { safe: Board, hit: Board, sparks: Board }
@@ -46,4 +47,31 @@ pub fn Chart.to_text(self) -> Text {
   }
 
   text
+}
+
+// Draws a BMP file, with a pixel for each position. Each pixel is one byte, which picks a color
+// from the palette. The format stores the bottom row first, and pads each row to four bytes.
+pub fn Chart.to_bmp(self) -> List<u8> {
+  row_size = @safe.width.round_up(4)
+  pixels_at = 14 + 40 + 4 * Cell.all.size
+  pixels_size = row_size * @safe.height
+
+  var file = copy "BM".bytes
+  for field in [pixels_at + pixels_size, 0, pixels_at, 40, @safe.width, @safe.height] {
+    file.put_le32(u32(field))
+  }
+
+  file.put_le16(1)  // planes
+  file.put_le16(8)  // bits in a pixel
+
+  // It has no compression and no resolution, and all of its colors matter.
+  for field in [0, pixels_size, 0, 0, Cell.all.size, 0] { file.put_le32(u32(field)) }
+  for cell in Cell.all { file.put_le32(cell.color) }
+
+  for y in reverse 0..@safe.height {
+    for x in 0..@safe.width { file.push(u8(Int(@cell(Point { x, y })))) }
+    file.grow_by(row_size - @safe.width, 0)
+  }
+
+  file
 }

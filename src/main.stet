@@ -27,6 +27,7 @@ data CheckOptions {
 
 data MapOptions {
   frame: swarm.Frame = 0,  // which frame to draw
+  picture: cli.File?,      // save a BMP picture, and don't print
 }
 
 Command is cli.Cli
@@ -98,7 +99,14 @@ fn run_map(file: cli.File, options: MapOptions) -> u8 {
     fail Failure.bad_input("--frame is past the stage's last frame, which is {stage.frames - 1}")
   }
 
-  print(Chart.new(stage, options.frame).to_text())
+  refuse_to_overwrite(file, options.picture)
+  drawn = Chart.new(stage, options.frame)
+  if options.picture is some(output) {
+    save(output, drawn.to_bmp())
+  } else {
+    print(drawn.to_text())
+  }
+
   0
 }
 

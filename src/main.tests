@@ -1,5 +1,7 @@
 // These tests run the real main on a simulated machine.
-import server/scenarios { CommandResult, read_file, run_command, start_command, write_file }
+import server/scenarios {
+  CommandResult, read_file, read_file_bytes, run_command, start_command, write_file,
+}
 
 const gate: [u8] = embed "../stages/gate.stage"
 
@@ -134,6 +136,21 @@ test "map shows who can still reach the gap" with scenarios {
 
   with_tool(() => {
     expect run_command("map gate --frame 3") == CommandResult { stdout: expected }
+  })
+}
+
+test "a picture has a header, a palette and padded rows from the bottom up" with scenarios {
+  with_tool(() => {
+    write_file(
+      "tiny",
+      "field 3 2\nframes 1\nspeed 1\nstart 0,0\nplayer\n #@\nsprite dot\n @\nswarm dot",
+    )
+    expect run_command("map tiny --picture out.bmp") == CommandResult {}
+    file = read_file_bytes("out.bmp") else panic("it wasn't saved")
+    expect file.starts_with("BM") and file.le32(2) == 78 and file.le32(10) == 70
+    expect file.le32(18) == 3 and file.le32(22) == 2
+    expect file[70..] == [0, 0, 0, 0, 3, 2, 0, 0]
+    expect run_command("map tiny --picture tiny").exit_code == 2
   })
 }
 
