@@ -7,6 +7,9 @@ import ./geometry { Area, Point }
 
 pub const strip_width = 64
 
+// Less than this isn't worth handing to another core. An arcade screen has 1,152 words.
+const words_per_job = 4096
+
 pub type Length = Int where 1 <= it <= 1 << 16
 
 // Bit 0 of a word is its leftmost pixel. The bits beyond the board's width are always 0.
@@ -126,15 +129,17 @@ pub fn Board.add_area(edit self, area: Area) {
   }
 }
 
-// Has `fill` rewrite each strip in turn. Bits that it sets beyond the board's width are dropped.
-pub inline fn Board.rewrite_strips(edit self, fill: fn(Int, edit [u64])) {
-  count = @strip_count()
-  for strip in 0..count {
-    fill(strip, edit @words[strip * @height..(strip + 1) * @height])
-  }
+// Has `fill` rewrite the board, on all cores if it's large. Each call gets the number of a strip,
+// and the words of one or more strips from there on. Bits beyond the board's width are dropped.
+pub inline fn Board.rewrite_strips(edit self, fill: pure fn(Int, edit [u64])) {
+  height = @height
+  @words.parallel_chunks(words_per_job.round_up(height), (start, edit words) => {
+    fill(start / height, edit words)
+  })
 
-  inside = column_mask(count - 1, 0, @width - 1)
-  for edit word in @words[(count - 1) * @height..] { word &= inside }
+  last = @strip_count() - 1
+  inside = column_mask(last, 0, @width - 1)
+  for edit word in @words[last * height..] { word &= inside }
 }
 
 // Keeps only the pixels that `other` has too.

@@ -8,32 +8,40 @@ import ./joystick { Speed, Step }
 // Going forward finds where the positions can lead, and going backward finds what can lead to them.
 pub type Flow = forward | backward
 
-// `blank` stands in for the strips beyond the left and right edges. `sideways` is scratch space.
-pub type Motion { speeds: List<Speed>, blank: List<u64>, sideways: List<u64> }
+// `blank` stands in for the strips beyond the left and right edges.
+pub type Motion { speeds: List<Speed>, blank: List<u64> }
 
 pub fn Motion.new(speeds: [Speed], height: Length) -> Motion {
-  Motion { speeds, blank: List.filled(height, u64(0)), sideways: List.filled(height, u64(0)) }
+  Motion { speeds, blank: List.filled(height, u64(0)) }
 }
 
-// Sets `out` to the positions that are one input away from `positions`. Each strip is finished
-// before the next is begun, so that it stays in the cache.
-pub simd fn Motion.step(edit self, flow: Flow, positions: Board, edit out: Board) {
+// Sets `out` to the positions that are one input away from `positions`.
+pub fn Motion.step(self, flow: Flow, positions: Board, edit out: Board) {
   require positions.height == @blank.size
   require out.width == positions.width, out.height == positions.height
 
-  out.rewrite_strips((strip, edit words) => {
+  out.rewrite_strips((first, edit words) => @step_strips(flow, positions, first, edit words))
+}
+
+// Each strip is finished before the next is begun, so that it stays in the cache.
+simd fn Motion.step_strips(self, flow: Flow, positions: Board, first: Int, edit out: [u64]) {
+  height = positions.height
+  var sideways = List.filled(height, u64(0))
+  for index in 0..out.size / height {
+    strip = first + index
     here = positions.strip(strip)
+    edit words = out[index * height..(index + 1) * height]
     words.copy_from(here)
     for speed in @speeds {
       spread_sideways(flow, positions, strip, @blank, speed.straight, edit words)
       spread_upright(flow, here, speed.straight, edit words)
 
       // The four diagonals are a push left or right, and then a push up or down.
-      @sideways.fill(0)
-      spread_sideways(flow, positions, strip, @blank, speed.diagonal, edit @sideways)
-      spread_upright(flow, @sideways, speed.diagonal, edit words)
+      sideways.fill(0)
+      spread_sideways(flow, positions, strip, @blank, speed.diagonal, edit sideways)
+      spread_upright(flow, sideways, speed.diagonal, edit words)
     }
-  })
+  }
 }
 
 // A run of columns or of rows, including both ends.

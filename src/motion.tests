@@ -4,7 +4,7 @@ import ./joystick { legal_inputs, moved }
 import ./samples { points_in, points_of, random_board, random_speeds, random_width }
 
 fn stepped(flow: Flow, speeds: [Speed], positions: Board) -> Board {
-  var motion = Motion.new(speeds, positions.height)
+  motion = Motion.new(speeds, positions.height)
   var out = Board.new(positions.width, positions.height)
   out.add_area(out.area())  // Whatever it held has to be overwritten.
   motion.step(flow, positions, edit out)
@@ -37,6 +37,16 @@ test "so does a step from one position, when the band by the wall crosses two st
   var positions = Board.new(66, 5)
   positions.add(Point { x: each(0, 1, 61, 62, 63, 64, 65), y: each(0, 1, 4) })
   expect_steps_match_single_moves([Speed { straight: each(4, 63), diagonal: 3 }], positions)
+}
+
+test "so does a step of a board that's shared among the cores" {
+  set_time_limit(120s)
+  var rng = random.new(1), positions = Board.new(130, 2048)
+  for _ in 0..9000 {
+    positions.add(Point { x: rng.below(130), y: rng.below(2048) })
+  }
+
+  expect_steps_match_single_moves([Speed { straight: 3, diagonal: 2 }], positions)
 }
 
 test "a wall can be reached from nearer than a full step, but not left by less" {

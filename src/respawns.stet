@@ -50,7 +50,8 @@ fn best_place(calm: Board, home: Point) -> Place? {
   rough.add_area(calm.area())
   rough.subtract(calm)
 
-  var motion = Motion.new([Speed { straight: 1, diagonal: 1 }], calm.height), clearance = 0
+  motion = Motion.new([Speed { straight: 1, diagonal: 1 }], calm.height)
+  var clearance = 0
   while clearance < ample_clearance {
     motion.step(:forward, rough, edit wider)
     if wider.count() == calm.width * calm.height { break }

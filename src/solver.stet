@@ -46,7 +46,8 @@ fn Solution.draw_segment(self, segment: Int, edit boards: List<Board>) {
 // Sets `boards` to the safe positions in each of a segment's frames. It reads only the next
 // segment's checkpoint.
 fn Solution.solve_segment(self, segment: Int, edit boards: List<Board>) {
-  var safe = @stage.empty_board(), motion = Motion.new(@stage.speeds, @stage.height)
+  var safe = @stage.empty_board()
+  motion = Motion.new(@stage.speeds, @stage.height)
   @draw_segment(segment, edit boards)
 
   // Each board of danger is replaced by that frame's board of safety.
@@ -87,7 +88,7 @@ pub fn Solution.each_frame(self, visit: fn(Int, Board)) {
 // none if someone survives.
 pub fn Solution.wipeout_frame(self) -> Int? {
   var players = @stage.start_board(), moved = @stage.empty_board(), boards = List<Board>()
-  var motion = Motion.new(@stage.speeds, @stage.height)
+  motion = Motion.new(@stage.speeds, @stage.height)
   for segment in 0..@checkpoints.size {
     @draw_segment(segment, edit boards)
     for offset, hit in boards {
