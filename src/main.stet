@@ -122,7 +122,7 @@ fn run_replay(stage_file: cli.File, recording_file: cli.File) -> u8 {
     return 1
   }
 
-  print("Got through {stage.frames.with_noun("frame", "frames")} without a hit.\n")
+  print("Got through frames 0 to {stage.frames - 1} without a hit.\n")
   0
 }
 

@@ -160,7 +160,7 @@ test "replay says whether a recording gets through" with scenarios {
     write_file("late", "start 4,9\nwait for 1\nright 1 for 9\nwait for 3\n")
     write_file("cheat", "start 4,9\nright 9 for 1\nwait for 12\n")
     expect run_command("replay gate good")
-      == CommandResult { stdout: "Got through 14 frames without a hit.\n" }
+      == CommandResult { stdout: "Got through frames 0 to 13 without a hit.\n" }
     expect run_command("replay gate late")
       == CommandResult { exit_code: 1, stdout: "Hit in frame 9 at 12,9, by swarm 1.\n" }
     expect run_command("replay gate cheat")

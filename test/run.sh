@@ -1,5 +1,77 @@
 #!/bin/sh
-# Tries the built program, $PROGRAM, from an empty folder.
+# Tries the built program, $PROGRAM, on stages of real size. It runs in an empty folder.
 set -eu
 
-"$PROGRAM" --help | grep -q usage
+stages=$(dirname "$0")/../stages
+
+# Runs dodge, saves what it prints in the file out, and checks its exit code.
+dodge() {
+  expected_code=$1
+  shift
+  code=0
+  "$PROGRAM" "$@" > out 2> err || code=$?
+  if [ "$code" != "$expected_code" ]; then
+    echo "dodge $*: expected exit code $expected_code, but got $code: $(cat err)"
+    exit 1
+  fi
+}
+
+expect_line() {
+  grep -qxF -- "$1" out || { echo "expected '$1', but got: $(head -20 out)"; exit 1; }
+}
+
+# Prints a stage with an endless spiral, given its width, height, frames and sparks in a volley.
+spiral() {
+  cat <<END
+field $1 $2
+frames $3
+speed 1
+speed 3 diagonal 2
+start 0,$(($2 - 1)) to $(($1 - 1)),$(($2 - 1))
+player
+  .#.
+  #@#
+  .#.
+sprite orb
+  .###.
+  #####
+  ##@##
+  #####
+  .###.
+swarm orb
+  from $(($1 / 2)),$(($2 / 4))  speed 1.5  count $4  fan 13.7  volleys 1000000  every 4  spin 7.3
+END
+}
+
+# Checks a spiral, and replays its recording.
+survive_spiral() {
+  spiral "$@" > spiral.stage
+  dodge 0 check spiral.stage --record spiral.inputs
+  dodge 0 replay spiral.stage spiral.inputs
+  expect_line "Got through frames 0 to $(($3 - 1)) without a hit."
+}
+
+dodge 1 check "$stages/foundry.stage" --record foundry.inputs
+expect_line "UNFAIR: the stage can't be survived from 426 of 4608 starting spots."
+dodge 0 replay "$stages/foundry.stage" foundry.inputs
+
+# A player who keeps still doesn't get through.
+printf 'start 111,259\nwait for 2399\n' > idle.inputs
+dodge 1 replay "$stages/foundry.stage" idle.inputs
+
+# The map of frame 0 has the same 426 spots.
+dodge 0 map "$stages/foundry.stage"
+[ "$(sed -n 249,272p out | cut -c 17-208 | tr -d '.\n' | wc -c)" -eq 426 ]
+
+survive_spiral 224 288 36000 30  # ten minutes on an arcade screen
+survive_spiral 4096 4096 300 10  # the largest field
+survive_spiral 64 64 1000000 3   # the longest stage
+
+dodge 2 check absent.stage
+
+# Output that's lost isn't mistaken for a verdict.
+if [ -w /dev/full ]; then
+  code=0
+  "$PROGRAM" check "$stages/gate.stage" > /dev/full 2> err || code=$?
+  [ "$code" = 3 ]
+fi
