@@ -19,11 +19,24 @@ pub fn Board.new(width: Length, height: Length) -> Board {
   Board { width, height, words: List.filled(width.ceil_div(strip_width) * height, u64(0)) }
 }
 
+pub spec fn has_bit(word: u64, bit: Int) -> Bool { 0 <= bit < 64 and (word >> bit) & 1 == 1 }
+
 // Returns the bits of a strip's word that stand for the columns from `left` to `right`.
 pub inline fn column_mask(strip: Int, left: Int, right: Int) -> u64 {
+  claim every bit in 0..64 {
+    has_bit(result, bit) == (left <= strip * strip_width + bit <= right)
+  }
+
   low = max(left - strip * strip_width, 0)
   high = min(right - strip * strip_width, 63)
   if low > high { return 0 }
+  bit_range(low, high)
+}
+
+inline fn bit_range(low: Int, high: Int) -> u64 {
+  require 0 <= low <= high < 64
+  claim every bit in 0..64 { has_bit(result, bit) == (low <= bit <= high) } by bits
+
   (u64.max_value() <<% low) & (u64.max_value() >> (63 - high))
 }
 

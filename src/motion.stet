@@ -2,7 +2,7 @@
 //
 // Away from the walls, every push has an opposite, so a step backward in time is the same as a step
 // forward. They differ only at a wall, where a whole band of positions lands on one line.
-import ./board { Board, Length, column_mask }
+import ./board { Board, Length, column_mask, has_bit }
 import ./joystick { Speed, Step }
 
 // Going forward finds where the positions can lead, and going backward finds what can lead to them.
@@ -102,8 +102,17 @@ inline fn spread_sideways(
 // Returns the pixels of the word `here` that have a set pixel `step` to their left or right.
 inline fn shifted_both_ways(left: u64, here: u64, right: u64, step: Step) -> u64 {
   require step > 0
+  claim every x in 0..64 {
+    has_bit(result, x)
+      == (is_set(left, here, right, x - step) or is_set(left, here, right, x + step))
+  } by bits
 
   (here <<% step) | (left >> (64 - step)) | (here >> step) | (right <<% (64 - step))
+}
+
+// Reads three words as one row of pixels, from -64 to 127.
+spec fn is_set(left: u64, here: u64, right: u64, x: Int) -> Bool {
+  has_bit(left, x + 64) or has_bit(here, x) or has_bit(right, x - 64)
 }
 
 // Adds to `out` the positions that are a push up or down away from those in `words`.

@@ -23,6 +23,12 @@ pub fn Recording.to_text(self) -> Text {
 
 // Reads a recording, and refuses one that isn't a whole, legal game of this stage.
 pub fn Recording.parse(text: Str, stage: Stage) -> Recording {
+  claim if succeeds {
+    stage.starts.any(area => area.has(result.start))
+      and result.inputs.size == stage.frames - 1
+      and every input in result.inputs { legal_inputs(stage.speeds).has(input) }
+  }
+
   all = lines.read(text)
   first = all.first() else fail Mistake { line: none, message: "the recording is empty" }
   ["start", spot] = first.words else fail first.mistake("expected start X,Y")

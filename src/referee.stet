@@ -4,7 +4,7 @@ import ./joystick { moved }
 import ./recording { Recording }
 import ./shape { Shape }
 import ./stage { Stage }
-import ./swarm { Spark, Swarm }
+import ./swarm { Spark, Swarm, never_returns }
 
 // `swarm` is an index into the stage's swarms.
 pub data Hit { frame: Int, position: Point, swarm: Int }
@@ -37,10 +37,29 @@ pub fn first_hit(stage: Stage, recording: Recording) -> Hit? {
 
 // Follows one spark for as long as it could touch a player anywhere on the field.
 fn frame_of_hit(stage: Stage, swarm: Swarm, spark: Spark, path: [Point]) -> Int? {
+  require path.size <= stage.frames
+  require every position in path { stage.field().has(position) }
+  claim if result is some(frame) { is_hit(stage.player, swarm, spark, path, frame) }
+  claim every frame in 0..(result else path.size) {
+    not is_hit(stage.player, swarm, spark, path, frame)
+  }
+
   near = contact_area(stage.player, swarm.sprite)
   range = Area { ..near, right: near.right + stage.width, bottom: near.bottom + stage.height }
   for age in 0..min(swarm.life, path.size - spark.born) {
-    if spark.has_left(age, range) { break }
+    invariant every frame in 0..spark.born + age {
+      not is_hit(stage.player, swarm, spark, path, frame)
+    }
+
+    if spark.has_left(age, range) {
+      prove every frame in spark.born + age..path.size {
+        not is_hit(stage.player, swarm, spark, path, frame)
+      } by {
+        never_returns(spark, age, frame - spark.born, range)
+      }
+
+      break
+    }
 
     offset = spark.position(age).minus(path[spark.born + age])
     if near.has(offset) and overlaps(stage.player, swarm.sprite, offset) { return spark.born + age }
@@ -61,6 +80,8 @@ fn contact_area(player: Shape, sprite: Shape) -> Area {
 
 // Returns whether the shapes share a pixel, when the sprite's anchor is `offset` from the player's.
 fn overlaps(player: Shape, sprite: Shape, offset: Point) -> Bool {
+  claim result == touches(player, sprite, offset)
+
   for y in player.area.top..player.area.bottom + 1 {
     for x in player.area.left..player.area.right + 1 {
       pixel = Point { x, y }
@@ -69,4 +90,16 @@ fn overlaps(player: Shape, sprite: Shape, offset: Point) -> Bool {
   }
 
   false
+}
+
+// The rule of the game: a spark hits if it's burning, and shares a pixel with the player.
+spec fn is_hit(player: Shape, swarm: Swarm, spark: Spark, path: [Point], frame: Int) -> Bool {
+  age = frame - spark.born
+  0 <= age < swarm.life
+    and frame < path.size
+    and touches(player, swarm.sprite, spark.position(age).minus(path[frame]))
+}
+
+spec fn touches(player: Shape, sprite: Shape, offset: Point) -> Bool {
+  any pixel: Point { player.covers(pixel) and sprite.covers(pixel.minus(offset)) }
 }

@@ -5,6 +5,9 @@ import ./geometry { Area, Point, max_side }
 // `area` bounds the shape, and is measured from its anchor. `solid` has its pixels in reading
 // order.
 pub type Shape { pub readonly area: Area, solid: List<Bool> }
+  where -max_side < area.left <= 0 <= area.right < max_side,
+    -max_side < area.top <= 0 <= area.bottom < max_side,
+    solid.size == area.width() * area.height()
 
 pub table DrawingProblem | message: Str {
   too_large              | "a drawing can be at most 4096 pixels wide and high"

@@ -78,6 +78,8 @@ fn scaled(speed: Amount, factor: F64) -> Amount {
 }
 
 inline fn Track.pixel(self, age: Frame) -> Int {
+  claim result == place(self, age).floor_div(unit)
+
   (@start + @velocity * age + @pull * (age * (age - 1) / 2)).floor_div(unit)
 }
 
@@ -96,4 +98,41 @@ pub inline fn Spark.position(self, age: Frame) -> Point {
 // true, it stays true.
 pub fn Spark.has_left(self, age: Frame, area: Area) -> Bool {
   @x.has_left(age, area.left, area.right) or @y.has_left(age, area.top, area.bottom)
+}
+
+// The rasterizer and the referee both stop following a spark that has left, so neither could catch
+// a mistake in that test.
+pub proof fn never_returns(spark: Spark, age: Frame, later: Frame, area: Area) {
+  require age <= later, spark.has_left(age, area)
+  claim not area.has(spark.position(later)) and spark.has_left(later, area)
+
+  keeps_going(spark.x, age, later)
+  keeps_going(spark.y, age, later)
+}
+
+spec fn place(track: Track, age: Int) -> Int {
+  track.start + track.velocity * age + track.pull * (age * (age - 1) / 2)
+}
+
+// The formula agrees with moving a frame at a time.
+pub proof fn moves_by_its_velocity(track: Track, age: Frame) {
+  claim place(track, age + 1) == place(track, age) + track.velocity + track.pull * age
+
+  prove (age + 1) * age / 2 == age * (age - 1) / 2 + age
+}
+
+proof fn keeps_going(track: Track, age: Frame, later: Frame) {
+  require age <= later
+  claim if track.pull >= 0 and track.velocity + track.pull * age >= 0 {
+    place(track, later) >= place(track, age) and track.velocity + track.pull * later >= 0
+  }
+
+  claim if track.pull <= 0 and track.velocity + track.pull * age <= 0 {
+    place(track, later) <= place(track, age) and track.velocity + track.pull * later <= 0
+  }
+
+  if age < later {
+    keeps_going(track, age, later - 1)
+    moves_by_its_velocity(track, later - 1)
+  }
 }
