@@ -117,8 +117,6 @@ spec fn place(track: Track, age: Int) -> Int {
 // The formula agrees with moving a frame at a time.
 pub proof fn moves_by_its_velocity(track: Track, age: Frame) {
   claim place(track, age + 1) == place(track, age) + track.velocity + track.pull * age
-
-  prove (age + 1) * age / 2 == age * (age - 1) / 2 + age
 }
 
 proof fn keeps_going(track: Track, age: Frame, later: Frame) {
