@@ -38,7 +38,9 @@ pub fn first_hit(stage: Stage, recording: Recording) -> Hit? {
 // Follows one spark for as long as it could touch a player anywhere on the field.
 fn frame_of_hit(stage: Stage, swarm: Swarm, spark: Spark, path: [Point]) -> Int? {
   require path.size <= stage.frames
-  require every position in path { stage.field().has(position) }
+
+  // As a guard, this would walk the whole path for each spark.
+  proved require every position in path { stage.field().has(position) }
   claim if result is some(frame) { is_hit(stage.player, swarm, spark, path, frame) }
   claim every frame in 0..(result else path.size) {
     not is_hit(stage.player, swarm, spark, path, frame)

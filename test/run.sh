@@ -4,12 +4,13 @@ set -eu
 
 stages=$(dirname "$0")/../stages
 
-# Runs dodge, saves what it prints in the file out, and checks its exit code.
+# Runs dodge, saves what it prints in the file out, and checks its exit code. No run here
+# takes more than a few seconds, unless something has become quadratic.
 dodge() {
   expected_code=$1
   shift
   code=0
-  "$PROGRAM" "$@" > out 2> err || code=$?
+  timeout 120 "$PROGRAM" "$@" > out 2> err || code=$?
   if [ "$code" != "$expected_code" ]; then
     echo "dodge $*: expected exit code $expected_code, but got $code: $(cat err)"
     exit 1
@@ -63,7 +64,7 @@ dodge 1 replay "$stages/foundry.stage" idle.inputs
 dodge 0 map "$stages/foundry.stage"
 [ "$(sed -n 249,272p out | cut -c 17-208 | tr -d '.\n' | wc -c)" -eq 426 ]
 
-survive_spiral 224 288 36000 30  # ten minutes on an arcade screen
+survive_spiral 224 288 216000 30 # an hour on an arcade screen
 survive_spiral 4096 4096 300 10  # the largest field
 survive_spiral 64 64 1000000 3   # the longest stage
 
