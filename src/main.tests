@@ -22,6 +22,7 @@ fn write_gate(name: Str, before: Str, after: Str) {
 test "check lists the starts that are too far from the gap" with scenarios {
   expected = """
     UNFAIR: the stage can't be survived from 2 of 20 starting spots.
+    A recording gets through, and was replayed without a hit. --record FILE saves it.
 
     Tightest moments
       frame 6: 43 positions, within 10,3 to 18,9
@@ -39,6 +40,7 @@ test "check lists the starts that are too far from the gap" with scenarios {
 test "check passes a stage whose starts are all fair" with scenarios {
   expected = """
     FAIR: the stage can be survived from every starting spot.
+    A recording gets through, and was replayed without a hit. --record FILE saves it.
 
     Tightest moments
       frame 6: 43 positions, within 10,3 to 18,9
@@ -55,6 +57,7 @@ test "check passes a stage whose starts are all fair" with scenarios {
 test "check finds places to respawn" with scenarios {
   expected = """
     FAIR: the stage can be survived from every starting spot.
+    A recording gets through, and was replayed without a hit. --record FILE saves it.
 
     Places to respawn
       frame 4: 12,0, with 2 pixels to spare (best of 93)

@@ -7,6 +7,10 @@ import ./survey { Survey }
 
 pub fn write(stage: Stage, survey: Survey) -> Text {
   var text = "{verdict(stage, survey)}\n"
+  if survey.outcome is :survivable(_) {
+    text.add("A recording gets through, and was replayed without a hit. --record FILE saves it.\n")
+  }
+
   add_section(edit text, "Tightest moments", survey.squeezes.map(describe_squeeze))
   add_section(edit text, "Places to respawn", survey.respawns.map(describe_respawn))
   add_section(edit text, "Unfair starting spots", survey.unfair.areas().map(describe_area))
