@@ -19,7 +19,7 @@ test "any run of frames matches the plain model" (seed: u32) {
     == plain.hit_positions(stage)[first..first + count]
 }
 
-const column = "field 1 4\nframes 300\nspeed 1\nstart 0,0\nsprite dot\n @\n"
+const column = "field 1 4\nframes 300\njoystick 1\nstart 0,0\nsprite dot\n @\n"
 
 test "a spark that comes back after a long time is still drawn" {
   stage = Stage.parse(column + "player\n @\nswarm dot\n from 0,2 angle 270 speed 100 pull 0,1")

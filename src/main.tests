@@ -77,7 +77,7 @@ test "check says when a player would have to move at once" with scenarios {
   with_tool(() => {
     write_file(
       "sweep",
-      "field 3 1\nframes 4\nspeed 2\nstart 0,0\nplayer\n @\nsprite dot\n @\nswarm dot\n at 1 speed 1",
+      "field 3 1\nframes 4\njoystick 2\nstart 0,0\nplayer\n @\nsprite dot\n @\nswarm dot\n at 1 speed 1",
     )
 
     expect run_command("check sweep --respawn-every 1 --grace 2").stdout
@@ -146,7 +146,7 @@ test "a picture has a header, a palette and padded rows from the bottom up" with
   with_tool(() => {
     write_file(
       "tiny",
-      "field 3 2\nframes 1\nspeed 1\nstart 0,0\nplayer\n #@\nsprite dot\n @\nswarm dot",
+      "field 3 2\nframes 1\njoystick 1\nstart 0,0\nplayer\n #@\nsprite dot\n @\nswarm dot",
     )
     expect run_command("map tiny --picture out.bmp") == CommandResult {}
     file = read_file_bytes("out.bmp") else panic("it wasn't saved")
@@ -176,7 +176,7 @@ test "a bad stage or frame is refused" with scenarios {
     write_file("typo", "field 3 3\nframe 9")
     write_file("empty", "")
     expect run_command("map typo")
-      == refusal("typo:2: expected field, frames, speed, start, player, sprite or swarm")
+      == refusal("typo:2: expected field, frames, joystick, start, player, sprite or swarm")
     expect run_command("map empty") == refusal("empty: the stage has no field statement")
     expect run_command("map absent") == refusal("absent: no such file or folder")
     expect run_command("map gate --frame 14")

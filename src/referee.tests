@@ -12,7 +12,7 @@ test "it finds the same first hit as the plain model" (seed: u32) {
 test "it blames the swarm that hits first, even in the first frame or the last" {
   frame = each(0, 2)
   stage = Stage.parse(
-    "field 1 1\nframes 3\nspeed 1\nstart 0,0\nplayer\n @\nsprite dot\n @\n"
+    "field 1 1\nframes 3\njoystick 1\nstart 0,0\nplayer\n @\nsprite dot\n @\n"
       + "swarm dot\n at 3\nswarm dot\n at {frame}\nswarm dot\n at 2"
   )
 
@@ -23,7 +23,7 @@ test "it blames the swarm that hits first, even in the first frame or the last" 
 
 test "a recording that's hit, cut short or illegal doesn't get through" {
   stage = Stage.parse(
-    "field 3 1\nframes 2\nspeed 1\nstart 0,0\nplayer\n @\nsprite dot\n @\nswarm dot\n at 1"
+    "field 3 1\nframes 2\njoystick 1\nstart 0,0\nplayer\n @\nsprite dot\n @\nswarm dot\n at 1"
   )
 
   expect gets_through(stage, "start 0,0\nright 1 for 1")

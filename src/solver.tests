@@ -65,7 +65,7 @@ test "the random stages often have a position that's doomed before it's hit" {
 
 test "safety narrows toward the one gap in a wall" {
   stage = Stage.parse(
-    "field 7 1\nframes 4\nspeed 1\nstart 0,0\nplayer\n @\nsprite wall\n @#.####\nswarm wall\n at 3"
+    "field 7 1\nframes 4\njoystick 1\nstart 0,0\nplayer\n @\nsprite wall\n @#.####\nswarm wall\n at 3"
   )
 
   expect all_frames(stage, 2).map(safe => safe.keys().map(point => point.x))
@@ -75,13 +75,13 @@ test "safety narrows toward the one gap in a wall" {
 test "a player can pass through a thin wall between two frames, but not through a thick one" {
   (wall, expected) = each(("@", 2), ("#@", 0))
   stage = Stage.parse(
-    "field 3 1\nframes 5\nspeed 1\nstart 0,0\nplayer\n @\nsprite wall\n {wall}\nswarm wall\n speed 1"
+    "field 3 1\nframes 5\njoystick 1\nstart 0,0\nplayer\n @\nsprite wall\n {wall}\nswarm wall\n speed 1"
   )
 
   expect all_frames(stage, 2)[0].size == expected
 }
 
 test "an hour's stage keeps a few hundred checkpoints" {
-  stage = Stage.parse("field 1 1\nframes 216000\nspeed 1\nstart 0,0\nplayer\n @")
+  stage = Stage.parse("field 1 1\nframes 216000\njoystick 1\nstart 0,0\nplayer\n @")
   expect best_interval(stage) == 464 and Solution.new(stage, 464).checkpoints.size == 466
 }

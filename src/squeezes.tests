@@ -5,7 +5,7 @@ import ./samples { points_in, random_stage }
 // The player can cross this field in one frame, so a frame's room is all of its safe positions.
 // Each pair is a number of frames, and their room. Returns (first, last, room) for each squeeze.
 fn squeezes_in(runs: [(Int, Int)], count: Int = 9) -> List<(Int, Int, Int)> {
-  speeds = List.filled_by(8, step => "speed {step + 1}\n").join("")
+  speeds = List.filled_by(8, step => "joystick {step + 1}\n").join("")
   stage = Stage.parse("field 9 1\nframes 999\nstart 0,0\n{speeds}player\n @")
   boards = runs.flat_map(((frames, room)) => {
     var board = stage.empty_board()

@@ -55,7 +55,8 @@ pub fn Stage.parse(text: Str) -> Stage {
   draft.finish()
 }
 
-// Reads one statement, with the indented lines below it.
+// Reads one statement, with the indented lines below it. No statement shares its keyword with a
+// swarm's setting, so a setting that loses its indent is refused.
 fn Draft.add(edit self, line: Line, body: [Line]) {
   keyword = line.words[0]
   if keyword is not "player" | "sprite" | "swarm" and body.first() is some(stray) {
@@ -78,8 +79,8 @@ fn Draft.add(edit self, line: Line, body: [Line]) {
     ["field", width, height] =>
       @size = (line.whole_number(width, 1, max_side), line.whole_number(height, 1, max_side))
     ["frames", count] => @frames = line.whole_number(count, 1, max_count)
-    ["speed", step] => @speeds.push(read_speed(line, step, step))
-    ["speed", step, "diagonal", diagonal] => @speeds.push(read_speed(line, step, diagonal))
+    ["joystick", step] => @speeds.push(read_speed(line, step, step))
+    ["joystick", step, "diagonal", diagonal] => @speeds.push(read_speed(line, step, diagonal))
     ["start", spot] => @starts.push((line.number, read_area(line, spot, spot)))
     ["start", first, "to", last] => @starts.push((line.number, read_area(line, first, last)))
     ["player"] => @player = read_shape(line, body)
@@ -93,21 +94,21 @@ fn Draft.add(edit self, line: Line, body: [Line]) {
 }
 
 table usage(keyword: Str) -> Str {
-  "field"  => "field WIDTH HEIGHT"
-  "frames" => "frames COUNT"
-  "speed"  => "speed PIXELS, or speed PIXELS diagonal PIXELS"
-  "start"  => "start X,Y, or start X,Y to X,Y"
-  "player" => "player, with a drawing indented below it"
-  "sprite" => "sprite NAME, with a drawing indented below it"
-  "swarm"  => "swarm SPRITE, with settings indented below it"
-  else     => "field, frames, speed, start, player, sprite or swarm"
+  "field"    => "field WIDTH HEIGHT"
+  "frames"   => "frames COUNT"
+  "joystick" => "joystick PIXELS, or joystick PIXELS diagonal PIXELS"
+  "start"    => "start X,Y, or start X,Y to X,Y"
+  "player"   => "player, with a drawing indented below it"
+  "sprite"   => "sprite NAME, with a drawing indented below it"
+  "swarm"    => "swarm SPRITE, with settings indented below it"
+  else       => "field, frames, joystick, start, player, sprite or swarm"
 }
 
 fn Draft.finish(self) -> Stage {
   (width, height) = @size else fail missing("field")
   frames = @frames else fail missing("frames")
   player = @player else fail missing("player")
-  if @speeds.is_empty() { fail missing("speed") }
+  if @speeds.is_empty() { fail missing("joystick") }
   if @starts.is_empty() { fail missing("start") }
   for (line, area) in @starts {
     if area.right >= width or area.bottom >= height {

@@ -1,12 +1,12 @@
-const basics = "field 20 10\nframes 5\nspeed 1\nstart 3,4\nplayer\n  @\nsprite dot\n  @\n"
+const basics = "field 20 10\nframes 5\njoystick 1\nstart 3,4\nplayer\n  @\nsprite dot\n  @\n"
 
 const everything = """
   // Statements can come in any order.
   start 1,2 to 3,4
   field 20 10  // pixels
   frames 5
-  speed 1
-  speed 3 diagonal 2
+  joystick 1
+  joystick 3 diagonal 2
 
   player
     #+
@@ -62,7 +62,7 @@ test "a missing statement is named" {
   (keyword, text) = each(
     ("field", "field 20 10\n"),
     ("frames", "frames 5\n"),
-    ("speed", "speed 1\n"),
+    ("joystick", "joystick 1\n"),
     ("start", "start 3,4\n"),
     ("player", "player\n  @\n"),
   )
@@ -72,10 +72,11 @@ test "a missing statement is named" {
 
 test "a mistake is pointed out by its line" {
   (text, expected) = each(
-    ("wave", "9: expected field, frames, speed, start, player, sprite or swarm"),
-    ("speed", "9: expected speed PIXELS, or speed PIXELS diagonal PIXELS"),
-    ("speed 64", "9: expected a whole number from 1 to 63, but found \"64\""),
-    ("speed 1\n  2", "10: only a player, a sprite or a swarm has indented lines"),
+    ("swarm dot\nspeed 2", "10: expected field, frames, joystick, start, player, sprite or swarm"),
+    ("wave", "9: expected field, frames, joystick, start, player, sprite or swarm"),
+    ("joystick", "9: expected joystick PIXELS, or joystick PIXELS diagonal PIXELS"),
+    ("joystick 64", "9: expected a whole number from 1 to 63, but found \"64\""),
+    ("joystick 1\n  2", "10: only a player, a sprite or a swarm has indented lines"),
     ("frames 6", "9: this frames statement repeats an earlier one"),
     ("sprite dot\n  @", "9: this sprite statement repeats an earlier one"),
     ("start 20,0", "9: the start is outside the field"),

@@ -1,8 +1,8 @@
 // Forty seconds on an upright arcade screen, at 60 frames a second.
 field 224 288
 frames 2400
-speed 1
-speed 2 diagonal 1
+joystick 1
+joystick 2 diagonal 1
 start 16,248 to 207,271
 
 player

@@ -1,7 +1,7 @@
 // A wall falls, and only those who can reach its gap in time get through.
 field 24 10
 frames 14
-speed 1
+joystick 1
 start 2,9 to 21,9
 
 player

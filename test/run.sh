@@ -26,8 +26,8 @@ spiral() {
   cat <<END
 field $1 $2
 frames $3
-speed 1
-speed 3 diagonal 2
+joystick 1
+joystick 3 diagonal 2
 start 0,$(($2 - 1)) to $(($1 - 1)),$(($2 - 1))
 player
   .#.
