@@ -23,3 +23,18 @@ are about a different game.
    finish the stage.
 6. Keeping only checkpoints never changes an answer.
 7. A mistake in a stage or a recording is refused and pointed out, and never gets a verdict.
+
+## Other rules
+- A tight moment is a run of frames with equal room, and more room on each side that has a frame.
+  A wide-open field isn't one, and nor is frame 0 by itself. One that's under 60 frames from a
+  tighter one is left out, and a tie goes to the earlier. Its area is that of its first frame.
+- Home is the middle of the first `start` statement. The recording begins at the fair start that's
+  nearest to home. It waits whenever waiting is safe, so it dodges at the last moment.
+- The best place to respawn has the most pixels to spare, up to 16, and then is nearest to home.
+  The field's edge doesn't count against it. A grace period is cut short by the stage's end.
+- Having nowhere to respawn is reported, but doesn't change the verdict or the exit code.
+- An impossible stage gets no tight moments, respawns or recording, and a file that `--record`
+  names is left as it was.
+- `--record` and `--picture` replace a file that exists, unless it's the stage.
+- Sparks that would be fired after the last frame are ignored.
+- `replay` numbers the swarms from 1, in the order that they're written.
