@@ -52,6 +52,15 @@ survive_spiral() {
   expect_line "Got through frames 0 to $(($3 - 1)) without a hit."
 }
 
+# Checks a whole game, given its width, height, frames and scale. The last argument is the checksum
+# of the report and the recording, as the program wrote them before it was tuned.
+survive_game() {
+  awk -v width="$1" -v height="$2" -v frames="$3" -v scale="$4" -v seed=1 \
+    -f "$(dirname "$0")/game.awk" > game.stage
+  dodge 0 check game.stage --record game.inputs
+  [ "$(cat out game.inputs | cksum)" = "$5" ] || { echo "the answers changed: $(head out)"; exit 1; }
+}
+
 dodge 1 check "$stages/foundry.stage" --record foundry.inputs
 expect_line "UNFAIR: the stage can't be survived from 426 of 4608 starting spots."
 dodge 0 replay "$stages/foundry.stage" foundry.inputs
@@ -67,6 +76,9 @@ dodge 0 map "$stages/foundry.stage"
 survive_spiral 224 288 216000 30 # an hour on an arcade screen
 survive_spiral 4096 4096 300 10  # the largest field
 survive_spiral 64 64 1000000 3   # the longest stage
+
+survive_game 224 288 216000 1 "337372506 327675"
+survive_game 1920 1080 36000 4 "1506419208 44148"
 
 dodge 2 check absent.stage
 
