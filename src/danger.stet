@@ -7,19 +7,21 @@ import ./swarm { Spark, Swarm }
 
 type Layer {
   swarm: Swarm,
-  shadow: Shadow,
   range: Area,  // A spark outside this can't touch the player anywhere on the field.
   life: Int,  // By this age, each of the swarm's sparks has burned out or left the range for good.
 }
 
-pub type Danger { layers: List<Layer> }
+// `shadows` has one for each sprite that a swarm uses.
+pub type Danger { shadows: Map<Size, Shadow>, layers: List<Layer> }
 
 pub fn Danger.new(stage: Stage, player: Shape) -> Danger {
-  Danger { layers: stage.swarms.map(swarm => Layer.new(stage, swarm, player)) }
+  used = Set.of(stage.swarms.map(swarm => swarm.sprite)).keys()
+  shadows = Map.of(used, sprite => (sprite, Shadow.new(stage.sprites[sprite], player)))
+  layers = stage.swarms.map(swarm => Layer.new(stage, swarm, shadows[swarm.sprite]))
+  Danger { shadows, layers }
 }
 
-fn Layer.new(stage: Stage, swarm: Swarm, player: Shape) -> Layer {
-  shadow = Shadow.new(swarm.sprite, player)
+fn Layer.new(stage: Stage, swarm: Swarm, shadow: Shadow) -> Layer {
   range = Area {
     left: -shadow.area.right,
     top: -shadow.area.bottom,
@@ -34,7 +36,7 @@ fn Layer.new(stage: Stage, swarm: Swarm, player: Shape) -> Layer {
     while life < limit and not spark.has_left(life, range) { life += 1 }
   })
 
-  Layer { swarm, shadow, range, life }
+  Layer { swarm, range, life }
 }
 
 // Draws consecutive frames on all cores, starting with `first`. Only the sparks that are in flight
@@ -43,7 +45,10 @@ pub fn Danger.draw(self, first: Int, edit boards: [Board]) {
   in_flight = @layers.map(layer => layer.in_flight(first, first + boards.size))
   boards.parallel_each((offset, edit board) => {
     board.clear()
-    for index, layer in @layers { layer.draw(in_flight[index], first + offset, edit board) }
+    for index, layer in @layers {
+      if in_flight[index].is_empty() { continue }
+      layer.draw(@shadows[layer.swarm.sprite], in_flight[index], first + offset, edit board)
+    }
   })
 }
 
@@ -57,13 +62,13 @@ fn Layer.in_flight(self, first: Int, end: Int) -> List<Spark> {
   sparks
 }
 
-simd fn Layer.draw(self, sparks: [Spark], frame: Int, edit board: Board) {
+simd fn Layer.draw(self, shadow: Shadow, sparks: [Spark], frame: Int, edit board: Board) {
   first_alive = sparks.partition_point(spark => frame - spark.born >= @life)
   first_unborn = sparks.partition_point(spark => spark.born <= frame)
   for spark in sparks[first_alive..first_unborn] {
     position = spark.position(frame - spark.born)
     if @range.has(position) {
-      board.stamp(@shadow.pixels, position.plus(@shadow.area.corner()))
+      board.stamp(shadow.pixels, position.plus(shadow.area.corner()))
     }
   }
 }

@@ -11,7 +11,7 @@ fn rounded(value: F64) -> Int { value.round().to_int() else panic("it's a small 
 pub fn lit_pixels(stage: Stage) -> List<Set<Point>> {
   var lit = List.filled(stage.frames, Set<Point>())
   for swarm in stage.swarms {
-    sprite = pixels_of(swarm.sprite)
+    sprite = pixels_of(stage.sprites[swarm.sprite])
     for volley in 0..swarm.volleys {
       for index in 0..swarm.count {
         angle = (swarm.angle + volley * swarm.spin + index * swarm.fan).floor_mod(3_600_000)

@@ -37,25 +37,22 @@ pub fn first_hit(stage: Stage, recording: Recording) -> Hit? {
 
 // Follows one spark for as long as it could touch a player anywhere on the field.
 fn frame_of_hit(stage: Stage, swarm: Swarm, spark: Spark, path: [Point]) -> Int? {
-  require path.size <= stage.frames
+  require path.size <= stage.frames, swarm.sprite < stage.sprites.size
 
   // As a guard, this would walk the whole path for each spark.
   proved require every position in path { stage.field().has(position) }
-  claim if result is some(frame) { is_hit(stage.player, swarm, spark, path, frame) }
-  claim every frame in 0..(result else path.size) {
-    not is_hit(stage.player, swarm, spark, path, frame)
-  }
+  claim if result is some(frame) { is_hit(stage, swarm, spark, path, frame) }
+  claim every frame in 0..(result else path.size) { not is_hit(stage, swarm, spark, path, frame) }
 
-  near = contact_area(stage.player, swarm.sprite)
+  sprite = stage.sprites[swarm.sprite]
+  near = contact_area(stage.player, sprite)
   range = Area { ..near, right: near.right + stage.width, bottom: near.bottom + stage.height }
   for age in 0..min(swarm.life, path.size - spark.born) {
-    invariant every frame in 0..spark.born + age {
-      not is_hit(stage.player, swarm, spark, path, frame)
-    }
+    invariant every frame in 0..spark.born + age { not is_hit(stage, swarm, spark, path, frame) }
 
     if spark.has_left(age, range) {
       prove every frame in spark.born + age..path.size {
-        not is_hit(stage.player, swarm, spark, path, frame)
+        not is_hit(stage, swarm, spark, path, frame)
       } by {
         never_returns(spark, age, frame - spark.born, range)
       }
@@ -64,7 +61,7 @@ fn frame_of_hit(stage: Stage, swarm: Swarm, spark: Spark, path: [Point]) -> Int?
     }
 
     offset = spark.position(age).minus(path[spark.born + age])
-    if near.has(offset) and overlaps(stage.player, swarm.sprite, offset) { return spark.born + age }
+    if near.has(offset) and overlaps(stage.player, sprite, offset) { return spark.born + age }
   }
 
   none
@@ -95,11 +92,12 @@ fn overlaps(player: Shape, sprite: Shape, offset: Point) -> Bool {
 }
 
 // The rule of the game: a spark hits if it's burning, and shares a pixel with the player.
-spec fn is_hit(player: Shape, swarm: Swarm, spark: Spark, path: [Point], frame: Int) -> Bool {
+spec fn is_hit(stage: Stage, swarm: Swarm, spark: Spark, path: [Point], frame: Int) -> Bool {
   age = frame - spark.born
   0 <= age < swarm.life
     and frame < path.size
-    and touches(player, swarm.sprite, spark.position(age).minus(path[frame]))
+    and swarm.sprite < stage.sprites.size
+    and touches(stage.player, stage.sprites[swarm.sprite], spark.position(age).minus(path[frame]))
 }
 
 spec fn touches(player: Shape, sprite: Shape, offset: Point) -> Bool {

@@ -80,9 +80,9 @@ fn random_vector(edit rng: Rng, pixels: Int) -> (Int, Int) {
   (x, y)
 }
 
-fn random_swarm(edit rng: Rng, width: Int, height: Int, frames: Int) -> Swarm {
+fn random_swarm(edit rng: Rng, sprite: Size, width: Int, height: Int, frames: Int) -> Swarm {
   Swarm {
-    sprite: random_shape(edit rng),
+    sprite,
     from: (rng.between(-3 * unit, (width + 3) * unit), rng.between(-2 * unit, (height + 2) * unit)),
     at: rng.between(0, frames),
     angle: if rng.chance(0.5) { 90 * unit * rng.below(4) } else { rng.below(360 * unit) },
@@ -100,13 +100,20 @@ fn random_swarm(edit rng: Rng, width: Int, height: Int, frames: Int) -> Swarm {
 }
 
 // A solid block that flashes for one frame, so that those deep inside it can't get out in time.
-fn random_trap(edit rng: Rng, width: Int, height: Int, frames: Int) -> Swarm {
+fn random_trap(
+  edit rng: Rng,
+  edit sprites: List<Shape>,
+  width: Int,
+  height: Int,
+  frames: Int,
+) -> Swarm {
   row = "#".repeat(rng.between(width.ceil_div(2), width))
   first_row = "@{row[1..]}"
   var rows = List.filled(rng.between(height.ceil_div(2), height), row[..])
   rows[0] = first_row
+  sprites.push(Shape.parse(rows) catch problem { panic("{problem.message}") })
   Swarm {
-    sprite: Shape.parse(rows) catch problem { panic("{problem.message}") },
+    sprite: sprites.size - 1,
     from: (rng.between(0, width - row.size) * unit, rng.between(0, height - rows.size) * unit),
     at: rng.below(frames),
     life: 1,
@@ -130,11 +137,18 @@ pub fn random_stage(edit rng: Rng) -> Stage {
     })
   }
 
-  for _ in 0..rng.between(1, 4) { swarms.push(random_swarm(edit rng, width, height, frames)) }
-  if rng.chance(0.6) { swarms.push(random_trap(edit rng, width, height, frames)) }
+  var sprites = List<Shape>()
+  for _ in 0..rng.between(1, 4) {
+    if sprites.is_empty() or rng.chance(0.8) { sprites.push(random_shape(edit rng)) }
+    swarms.push(random_swarm(edit rng, sprites.size - 1, width, height, frames))
+  }
+
+  if rng.chance(0.6) {
+    swarms.push(random_trap(edit rng, edit sprites, width, height, frames))
+  }
 
   speeds = random_speeds(edit rng)
-  Stage { width, height, frames, speeds, starts, player: random_shape(edit rng), swarms }
+  Stage { width, height, frames, speeds, starts, player: random_shape(edit rng), sprites, swarms }
 }
 
 pub fn random_recording(edit rng: Rng, stage: Stage) -> Recording {

@@ -14,6 +14,7 @@ pub data Stage {
   speeds: List<Speed>,
   starts: List<Area>,
   player: Shape,
+  sprites: List<Shape>,
   swarms: List<Swarm>,
 }
 
@@ -86,7 +87,7 @@ fn Draft.add(edit self, line: Line, body: [Line]) {
     ["player"] => @player = read_shape(line, body)
     ["sprite", name] => @sprites[name] = read_shape(line, body)
     ["swarm", name] => {
-      sprite = @sprites.get(name) else fail line.mistake("no sprite \"{name}\" is drawn above")
+      sprite = @sprites.position(name) else fail line.mistake("no sprite \"{name}\" is drawn above")
       @swarms.push(read_swarm(sprite, body))
     }
     else => fail line.mistake("expected {usage(keyword)}")
@@ -117,7 +118,8 @@ fn Draft.finish(self) -> Stage {
   }
 
   starts = @starts.map(((_, area)) => area)
-  Stage { width, height, frames, speeds: @speeds, starts, player, swarms: @swarms }
+  sprites = @sprites.values()
+  Stage { width, height, frames, speeds: @speeds, starts, player, sprites, swarms: @swarms }
 }
 
 fn missing(keyword: Str) -> Mistake {
@@ -151,7 +153,7 @@ fn read_shape(heading: Line, body: [Line]) -> Shape {
   Shape.parse(rows) catch problem { fail heading.mistake(problem.message) }
 }
 
-fn read_swarm(sprite: Shape, body: [Line]) -> Swarm {
+fn read_swarm(sprite: Size, body: [Line]) -> Swarm {
   var swarm = Swarm { sprite }, seen = List<Str>()
   for line in body {
     for setting in line.words.chunks(2) {

@@ -27,7 +27,7 @@ fn complaint(text: Str) -> Text {
 
 test "every statement and setting is read" {
   swarm = Swarm {
-    sprite: Shape.parse(["@#"]),
+    sprite: 0,
     from: (-15_000, 20_000),
     at: 3,
     angle: 900_000,
@@ -50,6 +50,7 @@ test "every statement and setting is read" {
     speeds: [Speed { straight: 1, diagonal: 1 }, Speed { straight: 3, diagonal: 2 }],
     starts: [Area { left: 1, top: 2, right: 3, bottom: 4 }],
     player: Shape.parse(["#+"]),
+    sprites: [Shape.parse(["@#"])],
     swarms: [swarm],
   }
 }

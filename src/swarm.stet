@@ -1,7 +1,6 @@
 // Scripted sparks. A spark's place is a formula of its age, so any frame can be drawn without
 // playing the ones before it, which is what working backward needs.
 import ./geometry { Area, Point }
-import ./shape { Shape }
 
 // Distances and angles are fixed-point numbers, in ten-thousandths of a pixel or a degree. So a
 // speed of 0.1 covers exactly one pixel in ten frames.
@@ -19,7 +18,7 @@ pub type Pull = Int where -max_pull * unit <= it <= max_pull * unit
 
 // A swarm fires volleys, and each volley has `count` sparks. 0 degrees is right, and 90 is down.
 pub data Swarm {
-  sprite: Shape,
+  sprite: Size,                     // an index into the stage's sprites
   from: (Amount, Amount) = (0, 0),  // where the first spark starts
   at: Frame = 0,                    // when it starts
   angle: Amount = 0,
