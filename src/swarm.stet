@@ -1,6 +1,7 @@
 // Scripted sparks. A spark's place is a formula of its age, so any frame can be drawn without
 // playing the ones before it, which is what working backward needs.
 import ./geometry { Area, Point }
+import ./heading { full_turn }
 
 // Distances and angles are fixed-point numbers, in ten-thousandths of a pixel or a degree. So a
 // speed of 0.1 covers exactly one pixel in ten frames.
@@ -44,7 +45,7 @@ pub data Track { start: Distance, velocity: Amount, pull: Pull }
 pub data Spark { born: Frame, x: Track, y: Track }
 
 // Calls `visit` with each spark that's fired from frame `first` up to, but not including, `end`.
-pub fn Swarm.each_spark(self, first: Int, end: Int, visit: fn(Spark)) {
+pub inline fn Swarm.each_spark(self, first: Int, end: Int, visit: fn(Spark)) {
   require end <= max_count
 
   first_volley = max((first - @at).ceil_div(@every), 0)
@@ -54,26 +55,14 @@ pub fn Swarm.each_spark(self, first: Int, end: Int, visit: fn(Spark)) {
   }
 }
 
-fn Swarm.spark(self, volley: Int, index: Int) -> Spark {
-  angle = (@angle + volley * @spin + index * @fan).floor_mod(360 * unit)
-  radians = (F64(angle) / F64(unit)).to_radians()
+inline fn Swarm.spark(self, volley: Int, index: Int) -> Spark {
+  angle = (@angle + volley * @spin + index * @fan).floor_mod(full_turn)
+  (dx, dy) = heading.velocity(@speed, angle)
   Spark {
     born: @at + volley * @every,
-    x: Track {
-      start: @from.0 + volley * @drift.0 + index * @gap.0,
-      velocity: scaled(@speed, radians.cos()),
-      pull: @pull.0,
-    },
-    y: Track {
-      start: @from.1 + volley * @drift.1 + index * @gap.1,
-      velocity: scaled(@speed, radians.sin()),
-      pull: @pull.1,
-    },
+    x: Track { start: @from.0 + volley * @drift.0 + index * @gap.0, velocity: dx, pull: @pull.0 },
+    y: Track { start: @from.1 + volley * @drift.1 + index * @gap.1, velocity: dy, pull: @pull.1 },
   }
-}
-
-fn scaled(speed: Amount, factor: F64) -> Amount {
-  (F64(speed) * factor).round().to_int() else panic("a sine or cosine is between -1 and 1")
 }
 
 inline fn Track.pixel(self, age: Frame) -> Int {

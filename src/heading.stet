@@ -1,0 +1,54 @@
+// Turns a speed and an angle into a velocity. A stage can have millions of sparks, and each is made
+// several times, so this looks up its sines and cosines.
+
+// An angle is in ten-thousandths of a degree.
+pub const full_turn = 3_600_000
+
+pub type Angle = Int where 0 <= it < full_turn
+
+// A speed, or one part of a velocity, in any unit.
+pub type Rate = Int where -100_000_000 <= it <= 100_000_000
+
+// Any angle is the sum of a coarse one and a fine one.
+const fine_count = 2048
+const fine_turns = List.filled_by(fine_count, angle => cos_and_sin(angle))
+
+const coarse_turns =
+  List.filled_by(full_turn.ceil_div(fine_count), step => cos_and_sin(step * fine_count))
+
+fn cos_and_sin(angle: Int) -> (F64, F64) {
+  radians = (F64(angle) / 10_000.0).to_radians()
+  (radians.cos(), radians.sin())
+}
+
+// Returns the velocity's x and y, each rounded to a whole number.
+pub inline fn velocity(speed: Rate, angle: Angle) -> (Rate, Rate) {
+  tested claim same as plain_velocity
+
+  (coarse_cos, coarse_sin) = coarse_turns[angle / fine_count]
+  (fine_cos, fine_sin) = fine_turns[angle % fine_count]
+  if rounded_estimate(F64(speed) * (coarse_cos * fine_cos - coarse_sin * fine_sin)) is some(x)
+      and rounded_estimate(F64(speed) * (coarse_sin * fine_cos + coarse_cos * fine_sin))
+        is some(y) {
+    return (x, y)
+  }
+
+  plain_velocity(speed, angle)
+}
+
+// Returns none if the estimate is within about a thousandth of a half, where its error could change
+// the result. That error is under a millionth, even at the highest speed.
+inline fn rounded_estimate(estimate: F64) -> Rate? {
+  scaled = try (estimate * 1024.0).to_int(-(1 << 40), 1 << 40)
+  nearest = (scaled + 510) >> 10
+  if nearest == (scaled + 514) >> 10 { Rate.of(nearest) } else { none }
+}
+
+fn plain_velocity(speed: Rate, angle: Angle) -> (Rate, Rate) {
+  (cos, sin) = cos_and_sin(angle)
+  (times(speed, cos), times(speed, sin))
+}
+
+fn times(speed: Rate, factor: F64) -> Rate {
+  (F64(speed) * factor).round().to_int() else panic("a sine or cosine is between -1 and 1")
+}
