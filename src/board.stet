@@ -1,49 +1,84 @@
 // A bitboard: a set of pixels, with one bit for each.
 //
-// The board is cut into upright strips that are 64 pixels wide, and each strip has a word for each
+// The board is cut into upright strips that are 32 pixels wide, and each strip has a word for each
 // row, from the top down. So moving a picture up or down only changes an index, and moving it
-// sideways shifts a run of words by one amount. Both make loops that can be vectorized.
+// sideways shifts a run of words by one amount. Sixteen words of a strip make a tile, which is one
+// cache line and one vector.
 import ./geometry { Area, Point }
 
-pub const strip_width = 64
+pub const strip_width = 32
+pub const tile_height = 16
 
-// Less than this isn't worth handing to another core. An arcade screen has 1,152 words.
-const words_per_job = 4096
+// The margin around a board, which lets the hot loops read and write past its edges.
+pub const margin_strips = 3
+pub const margin_rows = 80
 
 pub type Length = Int where 1 <= it <= 1 << 16
+pub type Stride = Int where 1 <= it <= 1 << 17
+pub type Tile = [u32; tile_height]
 
-// Bit 0 of a word is its leftmost pixel. The bits beyond the board's width are always 0.
-pub type Board { pub readonly width: Length, pub readonly height: Length, words: List<u64> }
-
-pub fn Board.new(width: Length, height: Length) -> Board {
-  Board { width, height, words: List.filled(width.ceil_div(strip_width) * height, u64(0)) }
+// Bit 0 of a word is its leftmost pixel. The last strip's bits beyond the board's width are 0.
+//
+// The margin isn't part of the set, and may hold anything, so don't compare boards with `==`.
+pub type Board {
+  pub readonly width: Length,
+  pub readonly height: Length,
+  pub readonly stride: Stride,  // the words from one strip to the next
+  pub words: List<u32>,
 }
 
-pub spec fn has_bit(word: u64, bit: Int) -> Bool { 0 <= bit < 64 and (word >> bit) & 1 == 1 }
+pub fn Board.new(width: Length, height: Length) -> Board {
+  // With an odd number of tiles to a strip, those that are side by side don't compete for a cache
+  // set.
+  stride = ((height + margin_rows).ceil_div(tile_height) | 1) * tile_height
+  strips = width.ceil_div(strip_width) + 2 * margin_strips
+  Board { width, height, stride, words: List.filled(strips * stride + margin_rows, u32(0)) }
+}
+
+// Returns where one row of a strip is in `words`. Both can be in the margin.
+pub inline fn Board.index(self, strip: Int, y: Int) -> Int {
+  (strip + margin_strips) * @stride + margin_rows + y
+}
+
+pub inline fn load(words: [u32], at: Int) -> Tile {
+  require 0 <= at <= words.size - tile_height
+
+  var tile = [u32(0); tile_height]
+  for k in 0..tile_height { tile[k] = words[at + k] }
+  tile
+}
+
+pub inline fn store(edit words: [u32], at: Int, tile: Tile) {
+  require 0 <= at <= words.size - tile_height
+
+  for k in 0..tile_height { words[at + k] = tile[k] }
+}
+
+pub spec fn has_bit(word: u32, bit: Int) -> Bool { 0 <= bit < 32 and (word >> bit) & 1 == 1 }
 
 // Returns the bits of a strip's word that stand for the columns from `left` to `right`.
-pub inline fn column_mask(strip: Int, left: Int, right: Int) -> u64 {
-  claim every bit in 0..64 {
+pub inline fn column_mask(strip: Int, left: Int, right: Int) -> u32 {
+  claim every bit in 0..32 {
     has_bit(result, bit) == (left <= strip * strip_width + bit <= right)
   }
 
   low = max(left - strip * strip_width, 0)
-  high = min(right - strip * strip_width, 63)
+  high = min(right - strip * strip_width, 31)
   if low > high { return 0 }
   bit_range(low, high)
 }
 
-inline fn bit_range(low: Int, high: Int) -> u64 {
-  require 0 <= low <= high < 64
-  claim every bit in 0..64 { has_bit(result, bit) == (low <= bit <= high) } by bits
+inline fn bit_range(low: Int, high: Int) -> u32 {
+  require 0 <= low <= high < 32
+  claim every bit in 0..32 { has_bit(result, bit) == (low <= bit <= high) } by bits
 
-  (u64.max_value() <<% low) & (u64.max_value() >> (63 - high))
+  (u32.max_value() <<% low) & (u32.max_value() >> (31 - high))
 }
 
 pub inline fn Board.strip_count(self) -> Int { (@width + strip_width - 1) / strip_width }
 
-pub inline fn Board.strip(self, strip: Int) -> [u64] {
-  @words[strip * @height..(strip + 1) * @height]
+pub inline fn Board.strip(self, strip: Int) -> edit [u32] {
+  @words[@index(strip, 0)..@index(strip, @height)]
 }
 
 pub fn Board.area(self) -> Area { Area.of_size(@width, @height) }
@@ -53,11 +88,16 @@ pub fn Board.has(self, point: Point) -> Bool {
     and (@strip(point.x / strip_width)[point.y] >> (point.x % strip_width)) & 1 == 1
 }
 
-pub fn Board.is_empty(self) -> Bool { @words.all(word => word == 0) }
+pub fn Board.is_empty(self) -> Bool { @count() == 0 }
 
 pub simd fn Board.count(self) -> Int {
   var total = 0
-  for word in @words { total = total +% word.count_ones() }  // This is at most 2^32.
+  for strip in 0..@strip_count() {
+    var in_strip: u32 = 0  // This is at most 2^21.
+    for word in @strip(strip) { in_strip = in_strip +% u32(word.count_ones()) }
+    total += in_strip
+  }
+
   total
 }
 
@@ -66,7 +106,7 @@ pub simd fn Board.bounds(self) -> Area? {
   var area = Area { left: @width, top: @height, right: -1, bottom: -1 }
   for strip in 0..@strip_count() {
     words = @strip(strip)
-    var columns: u64 = 0
+    var columns: u32 = 0
     for word in words { columns |= word }
     if columns == 0 { continue }
 
@@ -116,7 +156,7 @@ fn Board.each_run(self, y: Int, visit: fn(Int, Int)) {
   var run_start: Int? = none
   for strip in 0..@strip_count() {
     word = @strip(strip)[y]
-    var edges = word ^ ((word <<% 1) | u64(Int(run_start is not none)))
+    var edges = word ^ ((word <<% 1) | u32(Int(run_start is not none)))
     while edges != 0 {
       x = strip * strip_width + edges.trailing_zeros()
       if run_start.take() is some(left) { visit(left, x - 1) } else { run_start = x }
@@ -127,7 +167,12 @@ fn Board.each_run(self, y: Int, visit: fn(Int, Int)) {
   if run_start is some(left) { visit(left, @width - 1) }
 }
 
-pub fn Board.clear(edit self) { @words.fill(0) }
+pub simd fn Board.clear(edit self) {
+  for strip in 0..@strip_count() {
+    edit words = @words[@index(strip, 0)..@index(strip, @height.round_up(tile_height))]
+    for at in 0..words.size / tile_height { store(edit words, at * tile_height, [0; tile_height]) }
+  }
+}
 
 pub fn Board.add(edit self, point: Point) {
   @add_area(Area { left: point.x, top: point.y, right: point.x, bottom: point.y })
@@ -138,35 +183,37 @@ pub fn Board.add_area(edit self, area: Area) {
 
   for strip in area.left / strip_width..=area.right / strip_width {
     mask = column_mask(strip, area.left, area.right)
-    for y in area.top..=area.bottom { @words[strip * @height + y] |= mask }
+    for edit word in @strip(strip)[area.top..area.bottom + 1] { word |= mask }
   }
 }
 
-// Has `fill` rewrite the board, on all cores if it's large. Each call gets the number of a strip,
-// and the words of one or more strips from there on. Bits beyond the board's width are dropped.
-pub inline fn Board.rewrite_strips(edit self, fill: pure fn(Int, edit [u64])) {
-  height = @height
-  @words.parallel_chunks(words_per_job.round_up(height), (start, edit words) => {
-    fill(start / height, edit words)
-  })
-
+// Drops any bits that have been set beyond the board's width.
+pub inline fn Board.trim(edit self) {
   last = @strip_count() - 1
   inside = column_mask(last, 0, @width - 1)
-  for edit word in @words[last * height..] { word &= inside }
+  if inside == u32.max_value() { return }
+
+  for edit word in @strip(last) { word &= inside }
 }
 
 // Keeps only the pixels that `other` has too.
 pub simd fn Board.intersect(edit self, other: Board) {
-  require other.width == @width, other.height == @height, other.words.size == @words.size
-
-  for i in 0..@words.size { @words[i] &= other.words[i] }
+  @combine(other, (ours, theirs) => ours & theirs)
 }
 
 // Removes the pixels that `other` has.
 pub simd fn Board.subtract(edit self, other: Board) {
-  require other.width == @width, other.height == @height, other.words.size == @words.size
+  @combine(other, (ours, theirs) => ours & ~theirs)
+}
 
-  for i in 0..@words.size { @words[i] &= ~other.words[i] }
+inline fn Board.combine(edit self, other: Board, merged: fn(u32, u32) -> u32) {
+  require other.width == @width, other.height == @height
+
+  for strip in 0..@strip_count() {
+    edit ours = @strip(strip)
+    theirs = other.strip(strip)[..ours.size]
+    for y in 0..ours.size { ours[y] = merged(ours[y], theirs[y]) }
+  }
 }
 
 // Adds an image with its top left corner at `corner`. Whatever falls outside the board is cut off.
@@ -189,11 +236,10 @@ pub inline fn Board.stamp(edit self, image: Board, corner: Point) {
   }
 }
 
-inline fn Board.add_rows(edit self, strip: Int, top: Int, rows: [u64], shifted: fn(u64) -> u64) {
+inline fn Board.add_rows(edit self, strip: Int, top: Int, rows: [u32], shifted: fn(u32) -> u32) {
   if not (0 <= strip < @strip_count()) { return }
 
   inside = column_mask(strip, 0, @width - 1)
-  start = strip * @height + top
-  edit words = @words[start..start + rows.size]
+  edit words = @strip(strip)[top..top + rows.size]
   for y in 0..rows.size { words[y] |= shifted(rows[y]) & inside }
 }

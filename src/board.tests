@@ -2,9 +2,9 @@ import random
 import ./samples { points_in, points_of, random_board, random_width }
 
 expect column_mask(0, 1, 2) == 0b110
-expect column_mask(1, 60, 65) == 0b11
-expect column_mask(1, 0, 200) == u64.max_value()
-expect column_mask(2, 0, 127) == 0
+expect column_mask(1, 28, 33) == 0b11
+expect column_mask(1, 0, 200) == u32.max_value()
+expect column_mask(2, 0, 63) == 0
 
 test "an area may cross several strips" {
   area = Area { left: 60, top: 1, right: 129, bottom: 2 }

@@ -1,7 +1,6 @@
 // What the player can do between one frame and the next.
 import ./geometry { Area, Point }
 
-// One move is at most one shift of a 64-bit word.
 pub const max_step = 63
 
 pub type Step = Int where 0 <= it <= max_step

@@ -2,35 +2,29 @@
 //
 // Away from the walls, every push has an opposite, so a step backward in time is the same as a step
 // forward. They differ only at a wall, where a whole band of positions lands on one line.
-import ./board { Board, Length, column_mask, has_bit }
+import ./board { Board, Length, column_mask, has_bit, strip_width }
 import ./joystick { Speed, Step }
 
 // Going forward finds where the positions can lead, and going backward finds what can lead to them.
 pub type Flow = forward | backward
 
 // `blank` stands in for the strips beyond the left and right edges.
-pub type Motion { speeds: List<Speed>, blank: List<u64> }
+pub type Motion { speeds: List<Speed>, blank: List<u32> }
 
 pub fn Motion.new(speeds: [Speed], height: Length) -> Motion {
-  Motion { speeds, blank: List.filled(height, u64(0)) }
+  Motion { speeds, blank: List.filled(height, u32(0)) }
 }
 
 // Sets `out` to the positions that are one input away from `positions`.
-pub fn Motion.step(self, flow: Flow, positions: Board, edit out: Board) {
+pub simd fn Motion.step(self, flow: Flow, positions: Board, edit out: Board) {
   require positions.height == @blank.size
   require out.width == positions.width, out.height == positions.height
 
-  out.rewrite_strips((first, edit words) => @step_strips(flow, positions, first, edit words))
-}
-
-// Each strip is finished before the next is begun, so that it stays in the cache.
-simd fn Motion.step_strips(self, flow: Flow, positions: Board, first: Int, edit out: [u64]) {
-  height = positions.height
-  var sideways = List.filled(height, u64(0))
-  for index in 0..out.size / height {
-    strip = first + index
+  // Each strip is finished before the next is begun, so that it stays in the cache.
+  var sideways = List.filled(positions.height, u32(0))
+  for strip in 0..positions.strip_count() {
     here = positions.strip(strip)
-    edit words = out[index * height..(index + 1) * height]
+    edit words = out.strip(strip)
     words.copy_from(here)
     for speed in @speeds {
       spread_sideways(flow, positions, strip, @blank, speed.straight, edit words)
@@ -42,6 +36,8 @@ simd fn Motion.step_strips(self, flow: Flow, positions: Board, first: Int, edit 
       spread_upright(flow, sideways, speed.diagonal, edit words)
     }
   }
+
+  out.trim()
 }
 
 // A run of columns or of rows, including both ends.
@@ -67,29 +63,25 @@ inline fn spread_sideways(
   flow: Flow,
   positions: Board,
   strip: Int,
-  blank: [u64],
+  blank: [u32],
   step: Step,
-  edit out: [u64],
+  edit out: [u32],
 ) {
   if step == 0 { return }
 
-  here = positions.strip(strip)[..out.size]
-  left = (if strip > 0 { positions.strip(strip - 1) } else { blank })[..out.size]
-  right = (if strip + 1 < positions.strip_count() {
-    positions.strip(strip + 1)
-  } else {
-    blank
-  })[..out.size]
-
-  for y in 0..out.size {
-    out[y] |= shifted_both_ways(left[y], here[y], right[y], step)
+  for offset in [-step, step] {
+    source = strip + offset.floor_div(strip_width)
+    left = strip_or_blank(positions, source, blank)[..out.size]
+    right = strip_or_blank(positions, source + 1, blank)[..out.size]
+    skipped = offset.floor_mod(strip_width)
+    for y in 0..out.size { out[y] |= straddling(left[y], right[y], skipped) }
   }
 
   each_wall(flow, positions.width, step, (from, to) => {
     targets = column_mask(strip, to.first, to.last)
     if targets == 0 { return }
 
-    for source in from.first / board.strip_width..=from.last / board.strip_width {
+    for source in from.first / strip_width..=from.last / strip_width {
       tested = column_mask(source, from.first, from.last)
       words = positions.strip(source)[..out.size]
       for y in 0..out.size {
@@ -99,24 +91,22 @@ inline fn spread_sideways(
   })
 }
 
-// Returns the pixels of the word `here` that have a set pixel `step` to their left or right.
-inline fn shifted_both_ways(left: u64, here: u64, right: u64, step: Step) -> u64 {
-  require step > 0
-  claim every x in 0..64 {
-    has_bit(result, x)
-      == (is_set(left, here, right, x - step) or is_set(left, here, right, x + step))
-  } by bits
-
-  (here <<% step) | (left >> (64 - step)) | (here >> step) | (right <<% (64 - step))
+inline fn strip_or_blank(positions: Board, strip: Int, blank: [u32]) -> [u32] {
+  if 0 <= strip < positions.strip_count() { positions.strip(strip) } else { blank }
 }
 
-// Reads three words as one row of pixels, from -64 to 127.
-spec fn is_set(left: u64, here: u64, right: u64, x: Int) -> Bool {
-  has_bit(left, x + 64) or has_bit(here, x) or has_bit(right, x - 64)
+// Reads two words as one row of pixels, and returns the word that follows the first `skipped`.
+inline fn straddling(left: u32, right: u32, skipped: Int) -> u32 {
+  require 0 <= skipped < 32
+  claim every x in 0..32 {
+    has_bit(result, x) == (has_bit(left, x + skipped) or has_bit(right, x + skipped - 32))
+  } by bits
+
+  (left >> skipped) | ((right <<% 1) <<% (31 - skipped))
 }
 
 // Adds to `out` the positions that are a push up or down away from those in `words`.
-inline fn spread_upright(flow: Flow, words: [u64], step: Step, edit out: [u64]) {
+inline fn spread_upright(flow: Flow, words: [u32], step: Step, edit out: [u32]) {
   require words.size == out.size
 
   if step == 0 { return }
@@ -125,7 +115,7 @@ inline fn spread_upright(flow: Flow, words: [u64], step: Step, edit out: [u64]) 
   for y in step..out.size { out[y - step] |= words[y] }
 
   each_wall(flow, out.size, step, (from, to) => {
-    var columns: u64 = 0
+    var columns: u32 = 0
     for y in from.first..=from.last { columns |= words[y] }
     for y in to.first..=to.last { out[y] |= columns }
   })

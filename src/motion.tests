@@ -23,8 +23,8 @@ fn expect_steps_match_single_moves(speeds: [Speed], positions: Board) {
     }
   }
 
-  expect stepped(:forward, speeds, positions) == later
-  expect stepped(:backward, speeds, positions) == earlier
+  expect stepped(:forward, speeds, positions).areas() == later.areas()
+  expect stepped(:backward, speeds, positions).areas() == earlier.areas()
 }
 
 test "a step of the whole board matches moving each position by each input" (seed: u32) {
@@ -39,7 +39,7 @@ test "so does a step from one position, when the band by the wall crosses two st
   expect_steps_match_single_moves([Speed { straight: each(4, 63), diagonal: 3 }], positions)
 }
 
-test "so does a step of a board that's shared among the cores" {
+test "so does a step of a tall board" {
   set_time_limit(120s)
   var rng = random.new(1), positions = Board.new(130, 2048)
   for _ in 0..9000 {

@@ -24,7 +24,7 @@ pub fn points_of(board: Board) -> List<Point> {
 
 // Half of the widths end on or beside the boundary between two words.
 pub fn random_width(edit rng: Rng) -> Int {
-  if rng.chance(0.5) { 64 * rng.between(1, 2) + rng.between(-1, 2) } else { rng.between(1, 140) }
+  if rng.chance(0.5) { 32 * rng.between(1, 4) + rng.between(-1, 2) } else { rng.between(1, 140) }
 }
 
 pub fn random_board(edit rng: Rng, width: Int, height: Int) -> Board {
