@@ -3,41 +3,60 @@
 // Away from the walls, every push has an opposite, so a step backward in time is the same as a step
 // forward. They differ only at a wall, where a whole band of positions lands on one line.
 import ./board { Board, Length, column_mask, has_bit, strip_width }
+import ./fused { Strokes }
 import ./joystick { Speed, Step }
 
 // Going forward finds where the positions can lead, and going backward finds what can lead to them.
 pub type Flow = forward | backward
 
 // `blank` stands in for the strips beyond the left and right edges.
-pub type Motion { speeds: List<Speed>, blank: List<u32> }
+pub type Motion { speeds: List<Speed>, strokes: Strokes?, blank: List<u32> }
 
 pub fn Motion.new(speeds: [Speed], height: Length) -> Motion {
-  Motion { speeds, blank: List.filled(height, u32(0)) }
+  Motion { speeds, strokes: Strokes.of(speeds), blank: List.filled(height, u32(0)) }
 }
 
-// Sets `out` to the positions that are one input away from `positions`.
-pub simd fn Motion.step(self, flow: Flow, positions: Board, edit out: Board) {
+// Replaces the hit positions in `board` with the unhit ones that are one input away from
+// `positions`. Going forward, it returns how many those are. Going backward, it returns how many
+// other unhit ones there are, which are the doomed ones. Only the margin of `positions` changes.
+pub fn Motion.advance(self, flow: Flow, edit positions: Board, edit board: Board) -> Int {
+  if @strokes is some(strokes) and fused.fits(positions) {
+    return match flow {
+      :forward => strokes.forward(edit positions, edit board)
+      :backward => strokes.backward(edit positions, edit board)
+    }
+  }
+
+  @plain_advance(flow, positions, edit board)
+}
+
+simd fn Motion.plain_advance(self, flow: Flow, positions: Board, edit board: Board) -> Int {
   require positions.height == @blank.size
-  require out.width == positions.width, out.height == positions.height
+  require board.width == positions.width, board.height == positions.height
+
+  unhit = board.width * board.height - board.count()
+  var spread = copy @blank, sideways = copy @blank
 
   // Each strip is finished before the next is begun, so that it stays in the cache.
-  var sideways = List.filled(positions.height, u32(0))
   for strip in 0..positions.strip_count() {
     here = positions.strip(strip)
-    edit words = out.strip(strip)
-    words.copy_from(here)
+    spread.copy_from(here)
     for speed in @speeds {
-      spread_sideways(flow, positions, strip, @blank, speed.straight, edit words)
-      spread_upright(flow, here, speed.straight, edit words)
+      spread_sideways(flow, positions, strip, @blank, speed.straight, edit spread)
+      spread_upright(flow, here, speed.straight, edit spread)
 
       // The four diagonals are a push left or right, and then a push up or down.
       sideways.fill(0)
       spread_sideways(flow, positions, strip, @blank, speed.diagonal, edit sideways)
-      spread_upright(flow, sideways, speed.diagonal, edit words)
+      spread_upright(flow, sideways, speed.diagonal, edit spread)
     }
+
+    edit words = board.strip(strip)[..spread.size]
+    for y in 0..spread.size { words[y] = spread[y] & ~words[y] }
   }
 
-  out.trim()
+  board.trim()
+  if flow is :forward { board.count() } else { unhit - board.count() }
 }
 
 // A run of columns or of rows, including both ends.

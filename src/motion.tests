@@ -1,14 +1,12 @@
-import random
+import random { Rng }
 import ./geometry { Point }
 import ./joystick { legal_inputs, moved }
 import ./samples { points_in, points_of, random_board, random_speeds, random_width }
 
-fn stepped(flow: Flow, speeds: [Speed], positions: Board) -> Board {
-  motion = Motion.new(speeds, positions.height)
-  var out = Board.new(positions.width, positions.height)
-  out.add_area(out.area())  // Whatever it held has to be overwritten.
-  motion.step(flow, positions, edit out)
-  out
+fn stepped(flow: Flow, speeds: [Speed], take positions: Board) -> Board {
+  var board = Board.new(positions.width, positions.height)
+  _ = Motion.new(speeds, positions.height).advance(flow, edit positions, edit board)
+  board
 }
 
 fn expect_steps_match_single_moves(speeds: [Speed], positions: Board) {
@@ -55,4 +53,37 @@ test "a wall can be reached from nearer than a full step, but not left by less" 
   wall.add(Point { x: 0, y: 0 })
   expect points_of(stepped(:backward, speeds, wall)).map(point => point.x) == [0, 1, 2, 3]
   expect points_of(stepped(:forward, speeds, wall)).map(point => point.x) == [0, 3]
+}
+
+// Fills the margin with noise, which no answer may depend on.
+fn with_dirty_margin(edit rng: Rng, clean: Board) -> Board {
+  var board = copy clean
+  for edit word in board.words { word = u32(rng.below(1 << 32)) }
+  for strip in 0..board.strip_count() { board.strip(strip).copy_from(clean.strip(strip)) }
+  board
+}
+
+test "the fused pass gives the plain one's positions and count" (seed: u32) {
+  var rng = random.new(seed)
+  longest = [3, 16, 31][rng.below(3)]
+  even = rng.between(1, longest)
+  var speeds: List<Speed> = [Speed { straight: even, diagonal: even }]
+  if rng.chance(0.8) {
+    other = Speed { straight: rng.between(1, longest), diagonal: rng.between(0, longest) }
+    speeds.insert(rng.below(2), other)
+  }
+
+  (width, height) = (max(random_width(edit rng), 33), rng.between(1, 50))
+  positions = random_board(edit rng, width, height)
+  hits = random_board(edit rng, width, height)
+  motion = Motion.new(speeds, height)
+  expect motion.strokes is not none
+  for flow in Flow.all {
+    var from = with_dirty_margin(edit rng, positions), board = with_dirty_margin(edit rng, hits)
+    var expected = copy hits
+    expect motion.advance(flow, edit from, edit board)
+      == motion.plain_advance(flow, positions, edit expected)
+    expect board.areas() == expected.areas() and board.count() == expected.count()
+    expect from.areas() == positions.areas()
+  }
 }

@@ -53,8 +53,8 @@ fn best_place(calm: Board, home: Point) -> Place? {
   motion = Motion.new([Speed { straight: 1, diagonal: 1 }], calm.height)
   var clearance = 0
   while clearance < ample_clearance {
-    motion.step(:forward, rough, edit wider)
-    if wider.count() == calm.width * calm.height { break }
+    wider.clear()
+    if motion.advance(:forward, edit rough, edit wider) == calm.width * calm.height { break }
     swap(edit rough, edit wider)
     clearance += 1
   }

@@ -46,23 +46,21 @@ fn Solution.draw_segment(self, segment: Int, edit boards: List<Board>) {
 // Sets `boards` to the safe positions in each of a segment's frames. It reads only the next
 // segment's checkpoint.
 fn Solution.solve_segment(self, segment: Int, edit boards: List<Board>) {
-  var safe = @stage.empty_board()
   motion = Motion.new(@stage.speeds, @stage.height)
   @draw_segment(segment, edit boards)
 
   // Each board of danger is replaced by that frame's board of safety.
-  for offset in reverse 0..boards.size {
-    if offset + 1 < boards.size {
-      motion.step(:backward, boards[offset + 1], edit safe)
-    } else if @checkpoints.get(segment + 1) is some(next) {
-      motion.step(:backward, next, edit safe)
-    } else {
-      safe.add_area(@stage.field())
-    }
-
-    safe.subtract(boards[offset])
-    swap(edit safe, edit boards[offset])
+  var after = @checkpoints.get(segment + 1) else full_board(@stage)
+  _ = motion.advance(:backward, edit after, edit boards[boards.size - 1])
+  for offset in reverse 0..boards.size - 1 {
+    _ = motion.advance(:backward, edit boards[offset + 1], edit boards[offset])
   }
+}
+
+fn full_board(stage: Stage) -> Board {
+  var board = stage.empty_board()
+  board.add_area(stage.field())
+  board
 }
 
 pub fn Solution.safe_at(self, frame: Int) -> Board {
@@ -94,7 +92,8 @@ pub fn Solution.wipeout_frame(self) -> Int? {
     for offset, hit in boards {
       players.subtract(hit)
       if players.is_empty() { return segment * @interval + offset }
-      motion.step(:forward, players, edit moved)
+      moved.clear()
+      _ = motion.advance(:forward, edit players, edit moved)
       swap(edit players, edit moved)
     }
   }

@@ -39,7 +39,8 @@ pub fn Squeezes.new(stage: Stage, fair: Board) -> Squeezes {
 
 // Takes the safe positions of each frame after the first, in order.
 pub fn Squeezes.advance(edit self, frame: Int, safe: Board) {
-  @motion.step(:forward, @room, edit @scratch)
+  @scratch.clear()
+  _ = @motion.advance(:forward, edit @room, edit @scratch)
   @scratch.intersect(safe)
   swap(edit @room, edit @scratch)
 
