@@ -1,6 +1,6 @@
 // Shows one frame, with what happens to a player at each position.
 import ./board { Board }
-import ./danger { Danger }
+import ./danger { Danger, Painter }
 import ./geometry { Point }
 import ./shape { Shape }
 import ./solver { Solution }
@@ -27,9 +27,10 @@ pub fn Chart.new(stage: Stage, frame: Int) -> Chart {
 }
 
 fn hit_positions(stage: Stage, player: Shape, frame: Int) -> Board {
-  var boards = List.filled(1, stage.empty_board())
-  Danger.new(stage, player).draw(frame, edit boards)
-  boards.swap_remove(0)
+  danger = Danger.new(stage, player)
+  var board = stage.empty_board(), painter = Painter.new(danger)
+  painter.draw(frame, edit board)
+  board
 }
 
 fn Chart.cell(self, point: Point) -> Cell {

@@ -1,74 +1,166 @@
 // Rasterizes a stage's danger: for each frame, a board of the positions where the player is hit.
+import parallel
 import ./board { Board }
-import ./geometry { Area }
+import ./flock { Flock }
+import ./geometry { Area, Point }
 import ./shape { Shadow, Shape }
 import ./stage { Stage }
-import ./swarm { Spark, Swarm }
+import ./stamps { Places, Stamp }
+import ./swarm { Frame, Spark, Swarm }
+
+// A painter takes on and drops sparks once in this many frames.
+const window_length = 64
+
+type Look { shadow: Shadow, stamps: List<Stamp> }
 
 type Layer {
-  swarm: Swarm,
-  range: Area,  // A spark outside this can't touch the player anywhere on the field.
-  life: Int,  // By this age, each of the swarm's sparks has burned out or left the range for good.
+  swarm: read Swarm,
+  look: Size,
+  life: Int,  // By this age, none of the swarm's sparks can ever touch the player again.
+  end: Int,   // the frame by which that's true of this layer, and of all those before it
 }
 
-// `shadows` has one for each sprite that a swarm uses.
-pub type Danger { shadows: Map<Size, Shadow>, layers: List<Layer> }
+// The layers are in the order that they begin.
+pub type Danger { frames: Int, looks: List<Look>, layers: List<Layer> }
 
 pub fn Danger.new(stage: Stage, player: Shape) -> Danger {
-  used = Set.of(stage.swarms.map(swarm => swarm.sprite)).keys()
-  shadows = Map.of(used, sprite => (sprite, Shadow.new(stage.sprites[sprite], player)))
-  layers = stage.swarms.map(swarm => Layer.new(stage, swarm, shadows[swarm.sprite]))
-  Danger { shadows, layers }
+  var sprites = Map<Size, Look>()
+  for swarm in stage.swarms {
+    _ = sprites.get_or_insert_by(swarm.sprite, () => {
+      shadow = Shadow.new(stage.sprites[swarm.sprite], player)
+      Look { stamps: stamps.cut(shadow), shadow }
+    })
+  }
+
+  lives =
+    parallel.map(stage.swarms, swarm => life_of(stage, swarm, sprites[swarm.sprite].shadow.area))
+  var layers = List<Layer>(), end = 0
+  for index in stage.swarms.sorted_indexes((a, b) => a.at < b.at) {
+    swarm = stage.swarms[index]
+    end = max(end, swarm.born(swarm.volleys * swarm.count - 1) + lives[index])
+    look = sprites.position(swarm.sprite) else panic("each swarm's sprite was added")
+    layers.push(Layer { swarm, look, life: lives[index], end })
+  }
+
+  Danger { frames: stage.frames, looks: sprites.values(), layers }
 }
 
-fn Layer.new(stage: Stage, swarm: Swarm, shadow: Shadow) -> Layer {
+// Returns an age by which each spark has burned out, or is too far away for good. It may be a
+// little more than the least such age.
+fn life_of(stage: Stage, swarm: Swarm, shadow: Area) -> Int {
   range = Area {
-    left: -shadow.area.right,
-    top: -shadow.area.bottom,
-    right: stage.width - 1 - shadow.area.left,
-    bottom: stage.height - 1 - shadow.area.top,
+    left: -shadow.right,
+    top: -shadow.bottom,
+    right: stage.width - 1 - shadow.left,
+    bottom: stage.height - 1 - shadow.top,
   }
 
   // Only a spark that outlasts all the earlier ones takes more than one test.
   var life = 0
   swarm.each_spark(0, stage.frames, spark => {
     limit = min(swarm.life, stage.frames - spark.born)
-    while life < limit and not spark.has_left(life, range) { life += 1 }
-  })
-
-  Layer { swarm, range, life }
-}
-
-// Draws consecutive frames on all cores, starting with `first`. Only the sparks that are in flight
-// during those frames are held in memory.
-pub fn Danger.draw(self, first: Int, edit boards: [Board]) {
-  in_flight = @layers.map(layer => layer.in_flight(first, first + boards.size))
-  boards.parallel_each((offset, edit board) => {
-    board.clear()
-    for index, layer in @layers {
-      if in_flight[index].is_empty() { continue }
-      layer.draw(@shadows[layer.swarm.sprite], in_flight[index], first + offset, edit board)
+    while life < limit and not spark.has_left(life, range) {
+      life = min(life + 1 + life / 16, limit)
     }
   })
+
+  life
 }
 
-// Lists the sparks that may matter from frame `first` up to `end`, oldest first.
-fn Layer.in_flight(self, first: Int, end: Int) -> List<Spark> {
-  var sparks = List<Spark>()
-  @swarm.each_spark(first - @life + 1, end, spark => {
-    if spark.born >= first or not spark.has_left(first - spark.born, @range) { sparks.push(spark) }
-  })
+// Consecutive sparks of one layer, which matter from frame `first` up to `end`.
+type Batch { first: Int, end: Int, look: Size, sparks: Sparks }
 
-  sparks
+type Sparks =
+  | near(Flock)
+  | far(List<Spark>, life: Int)  // These go too far for a flock's lanes.
+
+// Draws frames in any order, and is fastest if each is next to the last. It holds only the sparks
+// that are in flight in one window of frames. Their key is a layer's number, and its first spark's.
+pub type Painter {
+  danger: read Danger,
+  window: Int? = none,
+  batches: Map<(Int, Int), Batch> = Map(),
 }
 
-simd fn Layer.draw(self, shadow: Shadow, sparks: [Spark], frame: Int, edit board: Board) {
-  first_alive = sparks.partition_point(spark => frame - spark.born >= @life)
-  first_unborn = sparks.partition_point(spark => spark.born <= frame)
-  for spark in sparks[first_alive..first_unborn] {
-    position = spark.position(frame - spark.born)
-    if @range.has(position) {
-      board.stamp(shadow.pixels, position.plus(shadow.area.corner()))
+pub fn Painter.new(danger: Danger) -> Painter { Painter { danger } }
+
+// Sets `board` to the positions that are hit. It can be a part of the field, from `origin` on.
+pub fn Painter.draw(
+  edit self,
+  frame: Frame,
+  edit board: Board,
+  origin: Point = Point { x: 0, y: 0 },
+) {
+  require frame < @danger.frames
+
+  if @window != frame / window_length { @move_to(frame / window_length) }
+  board.clear()
+  @add_sparks(frame, origin, edit board)
+}
+
+fn Painter.move_to(edit self, window: Int) {
+  first = window * window_length
+  end = min(first + window_length, @danger.frames)
+  @window = window
+  @batches.retain((_, batch) => batch.first < end and first < batch.end)
+
+  layers = @danger.layers[..]
+  for number in layers.partition_point(layer => layer.end <= first)..layers.size {
+    layer = layers[number]
+    if layer.swarm.at >= end { break }
+
+    oldest = layer.swarm.fired_before(first - layer.life + 1)
+    unborn = layer.swarm.fired_before(end)
+    if oldest >= unborn { continue }
+    for spark in oldest.round_down(flock.max_size)..unborn by flock.max_size {
+      _ = @batches.get_or_insert_by((number, spark), () => layer.batch(spark, @danger.frames))
     }
+  }
+}
+
+fn Layer.batch(self, first: Int, frames: Int) -> Batch {
+  end = min(first + flock.max_size, @swarm.fired_before(frames))
+  sparks = if flock.can_hold(@swarm, @life) {
+    Sparks.near(Flock.new(@swarm, first, end, @life))
+  } else {
+    var list = List<Spark>()
+    @swarm.each_numbered(first, end, spark => list.push(spark))
+    Sparks.far(list, @life)
+  }
+
+  Batch { first: @swarm.born(first), end: @swarm.born(end - 1) + @life, look: @look, sparks }
+}
+
+simd fn Painter.add_sparks(self, frame: Frame, origin: Point, edit board: Board) {
+  var places = Places {}
+  for _, batch in @batches {
+    if not (batch.first <= frame < batch.end) { continue }
+
+    look = @danger.looks[batch.look]
+    match batch.sparks {
+      :near(sparks) => for stamp in look.stamps {
+        sparks.draw(frame, stamp, origin, edit places, edit board)
+      }
+      :far(sparks, life) => add_far_sparks(sparks, life, look.shadow, frame, origin, edit board)
+    }
+  }
+
+  board.trim()
+}
+
+simd fn add_far_sparks(
+  sparks: [Spark],
+  life: Int,
+  shadow: Shadow,
+  frame: Frame,
+  origin: Point,
+  edit board: Board,
+) {
+  for spark in sparks {
+    if not (0 <= frame - spark.born < life) { continue }
+    board.stamp(
+      shadow.pixels,
+      spark.position(frame - spark.born).plus(shadow.area.corner()).minus(origin),
+    )
   }
 }

@@ -1,13 +1,17 @@
 import random
 import ./plain
+import ./plain_boards
 import ./samples { points_of, random_stage }
+import ./swarm { unit }
 
 fn drawn(stage: Stage, first: Int, count: Int) -> List<Board> {
-  var used = Board.new(stage.width, stage.height)
-  used.add_area(stage.field())  // Whatever the boards held has to be overwritten.
-  var boards = List.filled(count, used)
-  Danger.new(stage, stage.player).draw(first, edit boards)
-  boards
+  danger = Danger.new(stage, stage.player)
+  var painter = Painter.new(danger), board = stage.empty_board()
+  board.add_area(stage.field())  // Whatever the board held has to be overwritten.
+  List.filled_by(count, offset => {
+    painter.draw(first + offset, edit board)
+    board
+  })
 }
 
 test "any run of frames matches the plain model" (seed: u32) {
@@ -17,6 +21,36 @@ test "any run of frames matches the plain model" (seed: u32) {
   count = rng.between(1, stage.frames - first)
   expect drawn(stage, first, count).map(board => Set.of(points_of(board)))
     == plain.hit_positions(stage)[first..first + count]
+}
+
+test "any part of any frame of a long stage matches stamping each spark by itself" (seed: u32) {
+  var rng = random.new(seed)
+  stage = samples.random_game(edit rng)
+  danger = Danger.new(stage, stage.player)
+  var painter = Painter.new(danger), frame = rng.below(stage.frames)
+  for _ in 0..4 {
+    frame = (frame + rng.between(-90, 90)).clamp(0, stage.frames - 1)
+    origin = Point { x: rng.below(stage.width), y: rng.below(stage.height) }
+    var board = Board.new(rng.between(1, stage.width - origin.x), stage.height - origin.y)
+    var expected = copy board
+    expected.stamp(plain_boards.hit_board(stage, frame), Point { x: -origin.x, y: -origin.y })
+    painter.draw(frame, edit board, origin)
+    expect board.areas() == expected.areas() and board.count() == expected.count()
+  }
+}
+
+test "a shadow that's cut into several stamps is drawn whole" (x: i8, y: i8) {
+  row = "#.#".repeat(70)
+  var rows = List.filled(170, row[..])
+  first_row = "@{row[1..]}"
+  rows[0] = first_row
+  stage = Stage {
+    ..Stage.parse("field 70 40\nframes 1\njoystick 1\nstart 0,0\nplayer\n @"),
+    sprites: [Shape.parse(rows)],
+    swarms: [Swarm { sprite: 0, from: ((Int(x) - 85) * unit, (Int(y) - 65) * unit) }],
+  }
+
+  expect drawn(stage, 0, 1)[0].areas() == plain_boards.hit_board(stage, 0).areas()
 }
 
 const column = "field 1 4\nframes 300\njoystick 1\nstart 0,0\nsprite dot\n @\n"
@@ -30,4 +64,19 @@ test "a spark that comes back after a long time is still drawn" {
 test "a spark beyond the edge hits the part of the player that hangs over it" {
   stage = Stage.parse(column + "player\n @#\nswarm dot\n from 1,3")
   expect points_of(drawn(stage, 299, 1)[0]).map(point => point.y) == [3]
+}
+
+test "a spark that goes too far for a flock is drawn only where it is" {
+  stage = Stage.parse(column + "player\n @\nswarm dot\n from 0,2 angle 270 speed 7400 pull 0,50")
+  expect not flock.can_hold(stage.swarms[0], 298)
+  frames = drawn(stage, 0, 300)
+  expect frames.count(board => not board.is_empty()) == 2 and points_of(frames[297])[0].y == 2
+}
+
+test "a spark that's fired late in the longest stage is in the right place" {
+  stage =
+    Stage.parse(column.replace("300", "1000000") + "player\n @\nswarm dot\n at 999996 pull 0,1")
+
+  frames = drawn(stage, 999_995, 5).map(board => points_of(board).map(point => point.y))
+  expect frames == [[], [0], [0], [1], [3]]
 }

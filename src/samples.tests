@@ -161,3 +161,37 @@ pub fn random_recording(edit rng: Rng, stage: Stage) -> Recording {
 
   recording
 }
+
+// A stage that's too large for the plain model. It has hundreds of frames, blocks that are several
+// tiles across, and swarms with more sparks than a flock holds.
+pub fn random_game(edit rng: Rng) -> Stage {
+  (width, height, frames) = (rng.between(20, 150), rng.between(10, 70), rng.between(1, 200))
+  var sprites = List<Shape>(), swarms = List<Swarm>()
+  for _ in 0..rng.between(1, 5) {
+    if rng.chance(0.3) {
+      swarms.push(Swarm {
+        ..random_trap(edit rng, edit sprites, width, height, frames),
+        life: rng.between(1, 40),
+        speed: rng.between(-unit, unit),
+      })
+    } else {
+      sprites.push(random_shape(edit rng))
+      swarm = random_swarm(edit rng, sprites.size - 1, width, height, frames)
+      swarms.push(Swarm { ..swarm, volleys: rng.between(1, 12), every: rng.between(1, 12) })
+    }
+  }
+
+  start = Area.of_size(rng.between(1, width), rng.between(1, height))
+  var speeds = random_speeds(edit rng)
+  if rng.chance(0.6) { speeds[0] = Speed { straight: 1, diagonal: 1 } }
+  Stage {
+    width,
+    height,
+    frames,
+    speeds,
+    starts: [start],
+    player: random_shape(edit rng),
+    sprites,
+    swarms,
+  }
+}

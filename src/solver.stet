@@ -4,13 +4,13 @@
 // The stage is cut into segments, and only the first frame of each is kept, as a checkpoint. The
 // rest are worked out again, from the checkpoint that follows them, whenever they're wanted.
 import ./board { Board }
-import ./danger { Danger }
+import ./danger { Danger, Painter }
 import ./motion { Motion }
 import ./stage { Stage }
 import ./swarm { Count }
 
 // `checkpoints[i]` has the safe positions in frame `i * interval`.
-pub type Solution { stage: Stage, danger: Danger, interval: Count, checkpoints: List<Board> }
+pub type Solution { stage: read Stage, danger: Danger, interval: Count, checkpoints: List<Board> }
 
 // The checkpoints and one segment are in memory together, and their sum is least when a segment's
 // length is the square root of the stage's.
@@ -40,7 +40,10 @@ fn Solution.draw_segment(self, segment: Int, edit boards: List<Board>) {
   length = min(@interval, @stage.frames - first)
   boards.truncate(length)
   boards.grow_to(length, @stage.empty_board())
-  @danger.draw(first, edit boards)
+  boards.parallel_chunks(length.ceil_div(4), (start, edit part) => {
+    var painter = Painter.new(@danger)
+    for offset in 0..part.size { painter.draw(first + start + offset, edit part[offset]) }
+  })
 }
 
 // Sets `boards` to the safe positions in each of a segment's frames. It reads only the next

@@ -44,16 +44,42 @@ pub data Track { start: Distance, velocity: Amount, pull: Pull }
 
 pub data Spark { born: Frame, x: Track, y: Track }
 
+// A swarm's sparks are numbered from 0, in the order that they're fired. This returns the number of
+// the first that isn't fired before the frame.
+pub fn Swarm.fired_before(self, frame: Int) -> Int {
+  (frame - @at).ceil_div(@every).clamp(0, @volleys) * @count
+}
+
+// Returns the frame in which a spark is fired, which may be after the stage has ended.
+pub fn Swarm.born(self, number: Int) -> Int { @at + number / @count * @every }
+
 // Calls `visit` with each spark that's fired from frame `first` up to, but not including, `end`.
 pub inline fn Swarm.each_spark(self, first: Int, end: Int, visit: fn(Spark)) {
   require end <= max_count
 
-  first_volley = max((first - @at).ceil_div(@every), 0)
-  end_volley = min((end - @at).ceil_div(@every), @volleys)
-  for volley in first_volley..end_volley {
-    for index in 0..@count { visit(@spark(volley, index)) }
+  @each_numbered(@fired_before(first), @fired_before(end), visit)
+}
+
+// Calls `visit` with each spark that's numbered from `first` up to, but not including, `end`.
+pub inline fn Swarm.each_numbered(self, first: Int, end: Int, visit: fn(Spark)) {
+  var volley = first / @count, index = first % @count
+  for _ in first..end {
+    visit(@spark(volley, index))
+    index += 1
+    if index == @count { (volley, index) = (volley + 1, 0) }
   }
 }
+
+// Returns a distance from 0,0 that no spark passes along either axis, up to this age.
+pub fn Swarm.farthest_place(self, age: Int) -> Int {
+  longer(@from)
+    + (@count - 1) * longer(@gap)
+    + (@volleys - 1) * longer(@drift)
+    + @speed.abs() * age
+    + longer(@pull) * age * age / 2
+}
+
+fn longer(vector: (Int, Int)) -> Int { max(vector.0.abs(), vector.1.abs()) }
 
 inline fn Swarm.spark(self, volley: Int, index: Int) -> Spark {
   angle = (@angle + volley * @spin + index * @fan).floor_mod(full_turn)
