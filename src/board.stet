@@ -88,7 +88,13 @@ pub fn Board.has(self, point: Point) -> Bool {
     and (@strip(point.x / strip_width)[point.y] >> (point.x % strip_width)) & 1 == 1
 }
 
-pub fn Board.is_empty(self) -> Bool { @count() == 0 }
+pub fn Board.is_empty(self) -> Bool {
+  for strip in 0..@strip_count() {
+    if @strip(strip).any(word => word != 0) { return false }
+  }
+
+  true
+}
 
 pub simd fn Board.count(self) -> Int {
   var total = 0
@@ -185,6 +191,29 @@ pub fn Board.add_area(edit self, area: Area) {
     mask = column_mask(strip, area.left, area.right)
     for edit word in @strip(strip)[area.top..area.bottom + 1] { word |= mask }
   }
+}
+
+// Removes a word's pixels from `count` rows, where the first has its bit 0 at `corner`. Whatever
+// falls outside the board is ignored.
+pub inline fn Board.remove_rows(edit self, corner: Point, count: Int, word: u32) {
+  (top, end) = (max(corner.y, 0), min(corner.y + count, @height))
+  if top >= end { return }
+
+  spread = u64(word) << corner.x.floor_mod(strip_width)
+  for part in 0..2 {
+    strip = corner.x.floor_div(strip_width) + part
+    if not (0 <= strip < @strip_count()) { continue }
+    for edit row in @strip(strip)[top..end] { row &= ~u32.wrap(spread >> (part * strip_width)) }
+  }
+}
+
+// Swaps the set and the unset pixels.
+pub simd fn Board.invert(edit self) {
+  for strip in 0..@strip_count() {
+    for edit word in @strip(strip) { word = ~word }
+  }
+
+  @trim()
 }
 
 // Drops any bits that have been set beyond the board's width.

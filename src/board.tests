@@ -16,11 +16,15 @@ test "an area may cross several strips" {
   expect board.count() == 0
 }
 
-test "boards intersect and subtract as sets do" (seed: u32) {
+test "boards invert, intersect and subtract as sets do" (seed: u32) {
   var rng = random.new(seed)
   first = random_board(edit rng, random_width(edit rng), rng.between(1, 9))
   second = random_board(edit rng, first.width, first.height)
   var both = copy first, only_first = copy first
+  var others = copy first
+  others.invert()
+  expect points_of(others) == points_in(first.area()).filter(point => not first.has(point))
+  expect others.count() + first.count() == first.width * first.height
   both.intersect(second)
   only_first.subtract(second)
   expect points_of(both) == points_of(first).filter(point => second.has(point))
