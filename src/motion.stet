@@ -30,7 +30,7 @@ pub fn Motion.advance(self, flow: Flow, edit positions: Board, edit board: Board
   @plain_advance(flow, positions, edit board)
 }
 
-simd fn Motion.plain_advance(self, flow: Flow, positions: Board, edit board: Board) -> Int {
+pub simd fn Motion.plain_advance(self, flow: Flow, positions: Board, edit board: Board) -> Int {
   require positions.height == @blank.size
   require board.width == positions.width, board.height == positions.height
 

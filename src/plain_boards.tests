@@ -1,6 +1,7 @@
 // The plain way to use bitboards: each spark is stamped by itself, and every frame is kept. It's
 // quick enough for stages that are too large for the model in plain.tests.
 import ./board { Board }
+import ./motion { Flow, Motion }
 import ./shape { Shadow }
 import ./stage { Stage }
 
@@ -21,3 +22,27 @@ fn draw(stage: Stage, shadows: [Shadow], frame: Int) -> Board {
 }
 
 pub fn hit_board(stage: Stage, frame: Int) -> Board { draw(stage, shadows_of(stage), frame) }
+
+pub fn hit_boards(stage: Stage) -> List<Board> {
+  shadows = shadows_of(stage)
+  List.filled_by(stage.frames, frame => draw(stage, shadows, frame))
+}
+
+// Returns each frame's safe positions going backward, or its reachable ones going forward.
+pub fn every_frame(stage: Stage, hits: [Board], flow: Flow) -> List<Board> {
+  motion = Motion.new(stage.speeds, stage.height)
+  var boards = copy hits, opening = stage.start_board()
+  if flow is :backward {
+    boards.reverse()
+    opening.add_area(stage.field())
+  }
+
+  opening.subtract(boards[0])
+  boards[0] = opening
+  for step in 1..boards.size {
+    _ = motion.plain_advance(flow, boards[step - 1], edit boards[step])
+  }
+
+  if flow is :backward { boards.reverse() }
+  boards
+}

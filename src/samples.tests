@@ -6,6 +6,7 @@ import ./joystick { Speed }
 import ./recording { Recording }
 import ./shape { Shape }
 import ./stage { Stage }
+import ./sweep { Plan }
 import ./swarm { Swarm, unit }
 
 // Lists an area's points in reading order.
@@ -193,5 +194,14 @@ pub fn random_game(edit rng: Rng) -> Stage {
     player: random_shape(edit rng),
     sprites,
     swarms,
+  }
+}
+
+// Its seams are close together, and its budget is often too small for any checkpoint.
+pub fn random_plan(edit rng: Rng) -> Plan {
+  Plan {
+    interval: rng.between(1, 16),
+    stretch_count: rng.between(1, 9),
+    budget: [0, 500, 1 << 20][rng.below(3)],
   }
 }
