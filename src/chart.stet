@@ -3,8 +3,8 @@ import ./board { Board }
 import ./danger { Danger, Painter }
 import ./geometry { Point }
 import ./shape { Shape }
-import ./solver { Solution }
 import ./stage { Stage }
+import ./sweep { Plan, Sweep }
 
 // A color is 0xRRGGBB.
 table Cell | symbol: Str | color: u32 {
@@ -19,15 +19,15 @@ pub type Chart { safe: Board, hit: Board, sparks: Board }
 pub fn Chart.new(stage: Stage, frame: Int) -> Chart {
   require 0 <= frame < stage.frames
 
+  danger = Danger.new(stage, stage.player)
   Chart {
-    safe: Solution.new(stage, solver.best_interval(stage)).safe_at(frame),
-    hit: hit_positions(stage, stage.player, frame),
-    sparks: hit_positions(stage, Shape.dot(), frame),
+    safe: Sweep.new(stage, danger, :backward, Plan.new(stage)).positions_at(frame),
+    hit: hit_positions(stage, danger, frame),
+    sparks: hit_positions(stage, Danger.new(stage, Shape.dot()), frame),
   }
 }
 
-fn hit_positions(stage: Stage, player: Shape, frame: Int) -> Board {
-  danger = Danger.new(stage, player)
+fn hit_positions(stage: Stage, danger: Danger, frame: Int) -> Board {
   var board = stage.empty_board(), painter = Painter.new(danger)
   painter.draw(frame, edit board)
   board

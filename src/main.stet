@@ -7,10 +7,10 @@ import ./lines { Mistake }
 import ./recording { Recording }
 import ./referee
 import ./report
-import ./solver
 import ./stage { Stage }
 import ./survey { Survey, Wanted }
 import ./swarm
+import ./sweep { Plan }
 
 // Finds out whether an arcade stage can be survived.
 type Command =
@@ -81,7 +81,7 @@ fn run_check(file: cli.File, options: CheckOptions) -> u8 {
     grace: options.grace,
   }
 
-  found = Survey.new(stage, wanted, solver.best_interval(stage))
+  found = Survey.new(stage, wanted, Plan.new(stage))
   if options.record is some(output) {
     match found.outcome {
       :survivable(recording) => save(output, recording)

@@ -1,11 +1,13 @@
 import random
+import ./danger { Danger }
 import ./plain
 import ./samples { points_in, points_of, random_board, random_stage, random_width }
-import ./solver { Solution }
+import ./sweep { Plan, Sweep }
 
 fn respawns_of(stage: Stage, every: Count, grace: Size) -> List<Respawn> {
   var respawns = Respawns.new(stage, every, grace)
-  Solution.new(stage, 3).each_frame((frame, safe) => {
+  danger = Danger.new(stage, stage.player)
+  Sweep.new(stage, danger, :backward, Plan.new(stage)).each_frame((frame, safe) => {
     if frame > 0 { respawns.advance(frame, safe) }
   })
 

@@ -1,12 +1,13 @@
 // Everything that `check` finds out about a stage.
 import ./board { Board }
+import ./danger { Danger }
 import ./pilot { Pilot }
 import ./referee
 import ./respawns { Respawn, Respawns }
-import ./solver { Solution }
 import ./squeezes { Squeeze, Squeezes }
 import ./stage { Stage }
 import ./swarm { Count }
+import ./sweep { Plan, Sweep }
 
 pub type Outcome =
   | survivable(Text)  // the text of a recording that gets through
@@ -21,23 +22,25 @@ pub data Survey {
   respawns: List<Respawn>,
 }
 
-// `interval` is the number of frames between checkpoints, and has no effect on the result.
-pub fn Survey.new(stage: Stage, wanted: Wanted, interval: Count) -> Survey {
+// The plan has no effect on the result.
+pub fn Survey.new(stage: Stage, wanted: Wanted, plan: Plan) -> Survey {
   claim if result.outcome is :survivable(recording) { referee.gets_through(stage, recording) }
 
-  solution = Solution.new(stage, interval)
+  danger = Danger.new(stage, stage.player)
+  backward = Sweep.new(stage, danger, :backward, plan)
   var fair = stage.start_board(), unfair = stage.start_board()
-  fair.intersect(solution.safe_at(0))
+  fair.intersect(backward.positions_at(0))
   unfair.subtract(fair)
 
   start = fair.nearest(stage.home()) else {
-    frame = solution.wipeout_frame() else panic("a player survived from a start that isn't safe")
+    frame = Sweep.new(stage, danger, :forward, plan).counts.find(0)
+      else panic("a player survived from a start that isn't safe")
     return Survey { unfair, outcome: :impossible(frame), squeezes: [], respawns: [] }
   }
 
   var pilot = Pilot.new(stage, start), squeezes = Squeezes.new(stage, fair)
   var respawns = Respawns.new(stage, wanted.respawn_every, wanted.grace)
-  solution.each_frame((frame, safe) => {
+  backward.each_frame((frame, safe) => {
     if frame > 0 {
       pilot.advance(safe)
       squeezes.advance(frame, safe)

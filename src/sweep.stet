@@ -29,9 +29,9 @@ pub data Plan {
 
 // Checkpoints are tiny for a real game. If a stage's aren't, they're thinned out until they take no
 // more than √n whole boards, which leaves about √n frames between them at the worst.
-pub fn Plan.new(stage: Stage, interval: Count) -> Plan {
+pub fn Plan.new(stage: Stage) -> Plan {
   Plan {
-    interval,
+    interval: max(stage.frames.isqrt() / 3, 1),
     stretch_count: (stage.frames / 64).clamp(1, 16),
     budget: max(stage.frames.isqrt() * stage.width * stage.height / 8, 16 << 20),
   }
@@ -183,12 +183,32 @@ pub fn Sweep.checkpoint_for(self, frame: Int) -> (Int, read Checkpoint) {
 
 // Returns a walker with a frame's positions, which goes on in the sweep's direction.
 pub fn Sweep.walker_at(self, frame: Int) -> Walker {
+  if @has_died_before(frame) {
+    var walker = Walker.new(@stage, @danger, @flow, frame, Checkpoint.nothing_lost())
+    walker.remove_all()
+    return walker
+  }
+
   (from, checkpoint) = @checkpoint_for(frame)
   var walker = Walker.new(@stage, @danger, @flow, from, checkpoint)
   walker.advance_to(frame)
   walker
 }
 
-pub fn Sweep.positions_at(self, frame: Int) -> Board {
-  if @has_died_before(frame) { @stage.empty_board() } else { @walker_at(frame).positions }
+pub fn Sweep.positions_at(self, frame: Int) -> Board { @walker_at(frame).positions }
+
+// Calls `visit` with each frame's number and safe positions, from the first frame to the last.
+pub fn Sweep.each_frame(self, visit: fn(Int, Board)) {
+  var first = 0
+  while first < @stage.frames {
+    last = if @has_died_before(first) { first } else { @checkpoint_for(first).0 }
+    var walker = @walker_at(last), boards = List<Board>()
+    for frame in reverse first..last + 1 {
+      walker.advance_to(frame)
+      boards.push(walker.positions)
+    }
+
+    for frame in first..last + 1 { visit(frame, boards[last - frame]) }
+    first = last + 1
+  }
 }

@@ -2,12 +2,87 @@ import random
 import ./geometry { Point }
 import ./plain
 import ./plain_boards
-import ./samples { points_in, points_of, random_game, random_plan, random_stage }
+import ./samples { points_in, points_of, random_drawing, random_game, random_plan, random_stage }
+import ./shape { Shape }
 
 fn all_frames(stage: Stage, flow: Flow, plan: Plan) -> List<List<Point>> {
   danger = Danger.new(stage, stage.player)
   sweep = Sweep.new(stage, danger, flow, plan)
   List.filled_by(stage.frames, frame => points_of(sweep.positions_at(frame)))
+}
+
+fn safe_frames(
+  stage: Stage,
+  plan: Plan = Plan { interval: 3, stretch_count: 2, budget: 1000 },
+) -> List<Set<Point>> {
+  all_frames(stage, :backward, plan).map(points => Set.of(points))
+}
+
+test "every frame matches the plain model, however far apart the checkpoints are" (seed: u32) {
+  var rng = random.new(seed)
+  stage = random_stage(edit rng)
+  expected = plain.safe_positions(stage)
+  for interval in [1, rng.between(1, 16), stage.frames] {
+    expect safe_frames(stage, Plan { ..random_plan(edit rng), interval }) == expected
+  }
+}
+
+// This one searches forward, so it doesn't share the solver's way of reasoning.
+test "a position is safe exactly if some inputs survive from it" (seed: u32) {
+  var rng = random.new(seed)
+  stage = random_stage(edit rng)
+  frame = rng.below(stage.frames)
+  hit = plain.hit_positions(stage)
+  safe = safe_frames(stage, random_plan(edit rng))[frame]
+  for from in rng.sample(points_in(stage.field()), 8) {
+    history = plain.survivors(stage, hit, frame, [from])
+    expect safe.has(from) == not history[history.size - 1].is_empty()
+  }
+}
+
+test "making the player larger never adds a safe position" (seed: u32) {
+  var rng = random.new(seed)
+  stage = random_stage(edit rng)
+  rows = random_drawing(edit rng)
+  (left, right) = ("#".repeat(rng.below(2)), "#".repeat(rng.below(2)))
+  var grown = rows.map(row => left + row.replace("+", "@") + right)
+  if rng.chance(0.5) {
+    grown.insert(rng.below(2) * grown.size, "#".repeat(grown[0].size))
+  }
+
+  small = safe_frames(Stage { ..stage, player: Shape.parse(rows.map(row => row[..])) })
+  large = safe_frames(Stage { ..stage, player: Shape.parse(grown.map(row => row[..])) })
+  for frame in 0..stage.frames { expect small[frame].has_all(large[frame]) }
+}
+
+test "the random stages often have a position that's doomed before it's hit" {
+  var trapping = 0
+  for seed in 0..100 {
+    var rng = random.new(seed)
+    stage = random_stage(edit rng)
+    unhit = plain.hit_positions(stage).sum(hit => stage.width * stage.height - hit.size)
+    if safe_frames(stage).sum(safe => safe.size) < unhit { trapping += 1 }
+  }
+
+  expect trapping >= 30
+}
+
+test "safety narrows toward the one gap in a wall" {
+  stage = Stage.parse(
+    "field 7 1\nframes 4\njoystick 1\nstart 0,0\nplayer\n @\nsprite wall\n @#.####\nswarm wall\n at 3"
+  )
+
+  expect safe_frames(stage).map(safe => safe.keys().map(point => point.x))
+    == [[0, 1, 2, 3, 4, 5], [0, 1, 2, 3, 4], [1, 2, 3], [2]]
+}
+
+test "a player can pass through a thin wall between two frames, but not through a thick one" {
+  (wall, expected) = each(("@", 2), ("#@", 0))
+  stage = Stage.parse(
+    "field 3 1\nframes 5\njoystick 1\nstart 0,0\nplayer\n @\nsprite wall\n {wall}\nswarm wall\n speed 1"
+  )
+
+  expect safe_frames(stage)[0].size == expected
 }
 
 test "a forward sweep has the plain model's survivors" (seed: u32) {

@@ -21,8 +21,10 @@ pub fn Walker.new(
   danger: Danger,
   flow: Flow,
   frame: Int,
-  from: Checkpoint,
+  lost: Checkpoint,
 ) -> Walker {
+  from danger
+
   var painter = Painter.new(danger), positions = stage.empty_board()
   painter.draw(frame, edit positions)
   positions.invert()
@@ -35,7 +37,7 @@ pub fn Walker.new(
     scratch: stage.empty_board(),
   }
 
-  walker.remove_lost(from)
+  walker.remove_lost(lost)
   walker
 }
 
@@ -43,6 +45,8 @@ pub fn Walker.new(
 pub fn Walker.remove_lost(edit self, checkpoint: Checkpoint) {
   checkpoint.remove_lost(@positions.height, Point { x: 0, y: 0 }, edit @positions)
 }
+
+pub fn Walker.remove_all(edit self) { @positions.clear() }
 
 // Goes on by one frame, and returns the count that `Motion.advance` does.
 pub fn Walker.advance(edit self) -> Int {
