@@ -127,13 +127,20 @@ pub simd fn Board.bounds(self) -> Area? {
 
 // Returns the set pixel that's nearest to `target`. A tie goes to the first in reading order.
 pub fn Board.nearest(self, target: Point) -> Point? {
-  var best: Point? = none, least = Int.max_value()
-  for y in 0..@height {
-    @each_run(y, (left, right) => {
-      x = target.x.clamp(left, right)
-      distance = (x - target.x).pow(2) + (y - target.y).pow(2)
-      if distance < least { (best, least) = (Point { x, y }, distance) }
-    })
+  require 0 <= target.y < @height
+
+  // It looks at the rows from the target's outward, until they're all too far.
+  var best: Point? = none, least = (Int.max_value(), 0)
+  for away in 0..@height {
+    if away * away > least.0 { break }
+    for y in [target.y - away, target.y + away] {
+      if not (0 <= y < @height) { continue }
+      @each_run(y, (left, right) => {
+        x = target.x.clamp(left, right)
+        rank = ((x - target.x).pow(2) + away * away, y)
+        if rank < least { (best, least) = (Point { x, y }, rank) }
+      })
+    }
   }
 
   best

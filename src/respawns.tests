@@ -2,16 +2,11 @@ import random
 import ./danger { Danger }
 import ./plain
 import ./samples { points_in, points_of, random_board, random_stage, random_width }
-import ./sweep { Plan, Sweep }
+import ./sweep { Plan }
 
 fn respawns_of(stage: Stage, every: Count, grace: Size) -> List<Respawn> {
-  var respawns = Respawns.new(stage, every, grace)
   danger = Danger.new(stage, stage.player)
-  Sweep.new(stage, danger, :backward, Plan.new(stage)).each_frame((frame, safe) => {
-    if frame > 0 { respawns.advance(frame, safe) }
-  })
-
-  respawns.found
+  find(stage, Sweep.new(stage, danger, :backward, Plan.new(stage)), every, grace)
 }
 
 test "the calm places are those where a player can keep still and then finish" (seed: u32) {
@@ -34,7 +29,14 @@ test "the calm places are those where a player can keep still and then finish" (
 
 test "the best place has the most clearance, and then is nearest home" (seed: u32) {
   var rng = random.new(seed)
-  rough = random_board(edit rng, random_width(edit rng), rng.between(1, 5))
+  var rough = random_board(edit rng, random_width(edit rng), rng.between(1, 5))
+  if rng.chance(0.5) {
+    rough = Board.new(rng.between(1, 45), rng.between(1, 45))
+    for _ in 0..rng.below(8) {
+      rough.add(Point { x: rng.below(rough.width), y: rng.below(rough.height) })
+    }
+  }
+
   home = Point { x: rng.below(rough.width), y: rng.below(rough.height) }
   var calm = copy rough
   calm.add_area(calm.area())

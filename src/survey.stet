@@ -3,7 +3,7 @@ import ./board { Board }
 import ./danger { Danger }
 import ./pilot { Pilot }
 import ./referee
-import ./respawns { Respawn, Respawns }
+import ./respawns { Respawn }
 import ./squeezes { Squeeze, Squeezes }
 import ./stage { Stage }
 import ./swarm { Count }
@@ -39,12 +39,10 @@ pub fn Survey.new(stage: Stage, wanted: Wanted, plan: Plan) -> Survey {
   }
 
   var pilot = Pilot.new(stage, start), squeezes = Squeezes.new(stage, fair)
-  var respawns = Respawns.new(stage, wanted.respawn_every, wanted.grace)
   backward.each_frame((frame, safe) => {
     if frame > 0 {
       pilot.advance(safe)
       squeezes.advance(frame, safe)
-      respawns.advance(frame, safe)
     }
   })
 
@@ -55,6 +53,6 @@ pub fn Survey.new(stage: Stage, wanted: Wanted, plan: Plan) -> Survey {
     unfair,
     outcome: :survivable(recording),
     squeezes: squeezes.finish(wanted.squeeze_count),
-    respawns: respawns.found,
+    respawns: respawns.find(stage, backward, wanted.respawn_every, wanted.grace),
   }
 }
