@@ -39,14 +39,15 @@ fn add_section(edit text: Text, heading: Str, lines: [Text]) {
 }
 
 fn describe_squeeze(squeeze: Squeeze) -> Text {
-  frames = if squeeze.first == squeeze.last {
-    "frame {squeeze.first}"
+  dip = squeeze.dip
+  frames = if dip.first == dip.last {
+    "frame {dip.first}"
   } else {
-    "frames {squeeze.first} to {squeeze.last}"
+    "frames {dip.first} to {dip.last}"
   }
 
-  place = if squeeze.room == 1 { "position, at" } else { "positions, within" }
-  "{frames}: {squeeze.room} {place} {describe_area(squeeze.bounds)}"
+  place = if dip.room == 1 { "position, at" } else { "positions, within" }
+  "{frames}: {dip.room} {place} {describe_area(squeeze.bounds)}"
 }
 
 fn describe_respawn(respawn: Respawn) -> Text {

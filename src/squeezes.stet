@@ -1,81 +1,66 @@
 // Finds a stage's tightest moments.
-//
-// A frame's room is the positions that some winning game passes through: they're safe, and they can
-// be reached from a starting spot. Counting every safe position would hide a tight corridor
-// whenever there's an open space on the far side of a wall.
-import ./board { Board }
+import parallel
 import ./geometry { Area }
-import ./motion { Motion }
-import ./stage { Stage }
+import ./rooms { Rooms }
 
 // Two squeezes that are closer than this many frames feel like one.
 const separation = 60
 
-// A run of frames with the same amount of room, and more both before and after it. `bounds` is
-// around the room in the first of those frames.
-pub data Squeeze { first: Int, last: Int, room: Int, bounds: Area }
+// A run of frames with the same amount of room, and more both before and after it.
+pub data Dip { first: Int, last: Int, room: Int }
 
-pub type Squeezes {
-  motion: Motion,
-  room: Board,  // the room in the latest frame
-  scratch: Board,
-  size: Int,                 // how many positions that is
-  current: Squeeze? = none,  // This is one, unless the room goes on to shrink again.
-  found: List<Squeeze> = [],
-}
-
-// `fair` has the starting spots that are safe, and can't be empty.
-pub fn Squeezes.new(stage: Stage, fair: Board) -> Squeezes {
-  var squeezes = Squeezes {
-    motion: Motion.new(stage.speeds, stage.height),
-    room: fair,
-    scratch: stage.empty_board(),
-    size: fair.count(),
-  }
-
-  if squeezes.size < stage.width * stage.height { squeezes.begin(0) }
-  squeezes
-}
-
-// Takes the safe positions of each frame after the first, in order.
-pub fn Squeezes.advance(edit self, frame: Int, safe: Board) {
-  @scratch.clear()
-  _ = @motion.advance(:forward, edit @room, edit @scratch)
-  @scratch.intersect(safe)
-  swap(edit @room, edit @scratch)
-
-  before = replace(edit @size, @room.count())
-  if @size < before {
-    @begin(frame)
-  } else if @size > before {
-    @end()
-  } else if edit @current is some(squeeze) {
-    squeeze.last = frame
-  }
-}
-
-fn Squeezes.begin(edit self, frame: Int) {
-  bounds = @room.bounds() else panic("a winning game passes through every frame")
-  @current = Squeeze { first: frame, last: frame, room: @size, bounds }
-}
-
-// A small start that opens up at once is the designer's choice, and not a squeeze.
-fn Squeezes.end(edit self) {
-  if @current.take() is some(squeeze) and squeeze.last > 0 { @found.push(squeeze) }
-}
+// `bounds` is around the room in the dip's first frame.
+pub data Squeeze { dip: Dip, bounds: Area }
 
 // Returns the tightest squeezes, in that order, leaving out any that's close to a tighter one.
-pub fn Squeezes.finish(take self, count: Int) -> List<Squeeze> {
-  @end()
-  var chosen = List<Squeeze>()
-  for squeeze in @found.sorted_by(each => each.room) {
+// `whole_field` is the room that a wide-open field has.
+pub fn find(edit rooms: Rooms, whole_field: Int, count: Size) -> List<Squeeze> {
+  require count > 0
+
+  // The choice can only depend on frames with no more room than its last dip has, so it's final
+  // once those are exact. If that takes several rounds, each looks further down the list, so few
+  // do.
+  var considered = min(count, rooms.most.size), round = 0
+  loop {
+    var chosen = tightest(rooms.most, whole_field, considered)
+    limit = if chosen.size == considered { chosen[considered - 1].room } else { whole_field }
+    if not rooms.settle(limit) {
+      return parallel.map(chosen.first_items(count), dip => Squeeze {
+        dip,
+        bounds: rooms.bounds(dip.first),
+      })
+    }
+
+    round += 1
+    if round >= 3 { considered = min(2 * considered, rooms.most.size) }
+  }
+}
+
+fn tightest(rooms: [u32], whole_field: Int, count: Int) -> List<Dip> {
+  var dips = dips_in(rooms, whole_field), chosen = List<Dip>()
+  dips.sort_by_int(dip => dip.room)
+  for dip in dips {
     if chosen.size == count { break }
-    if chosen.all(other => are_apart(squeeze, other)) { chosen.push(squeeze) }
+    if chosen.all(other => are_apart(dip, other)) { chosen.push(dip) }
   }
 
   chosen
 }
 
-fn are_apart(a: Squeeze, b: Squeeze) -> Bool {
+fn dips_in(rooms: [u32], whole_field: Int) -> List<Dip> {
+  var dips = List<Dip>(), before = whole_field, first = 0
+  for last, room in rooms {
+    after: Int = rooms.get(last + 1) else u32.max_value()
+    if after == room { continue }
+
+    // A small start that opens up at once is the designer's choice, and not a squeeze.
+    if room < before and room < after and last > 0 { dips.push(Dip { first, last, room }) }
+    (before, first) = (room, last + 1)
+  }
+
+  dips
+}
+
+fn are_apart(a: Dip, b: Dip) -> Bool {
   a.first - b.last >= separation or b.first - a.last >= separation
 }

@@ -4,7 +4,8 @@ import ./danger { Danger }
 import ./pilot { Pilot }
 import ./referee
 import ./respawns { Respawn }
-import ./squeezes { Squeeze, Squeezes }
+import ./rooms { Rooms }
+import ./squeezes { Squeeze }
 import ./stage { Stage }
 import ./swarm { Count }
 import ./sweep { Plan, Sweep }
@@ -38,12 +39,9 @@ pub fn Survey.new(stage: Stage, wanted: Wanted, plan: Plan) -> Survey {
     return Survey { unfair, outcome: :impossible(frame), squeezes: [], respawns: [] }
   }
 
-  var pilot = Pilot.new(stage, start), squeezes = Squeezes.new(stage, fair)
+  var pilot = Pilot.new(stage, start)
   backward.each_frame((frame, safe) => {
-    if frame > 0 {
-      pilot.advance(safe)
-      squeezes.advance(frame, safe)
-    }
+    if frame > 0 { pilot.advance(safe) }
   })
 
   recording = pilot.recording.to_text()
@@ -52,7 +50,21 @@ pub fn Survey.new(stage: Stage, wanted: Wanted, plan: Plan) -> Survey {
   Survey {
     unfair,
     outcome: :survivable(recording),
-    squeezes: squeezes.finish(wanted.squeeze_count),
+    squeezes: find_squeezes(stage, danger, backward, plan, wanted.squeeze_count),
     respawns: respawns.find(stage, backward, wanted.respawn_every, wanted.grace),
   }
+}
+
+fn find_squeezes(
+  stage: Stage,
+  danger: Danger,
+  backward: Sweep,
+  plan: Plan,
+  count: Size,
+) -> List<Squeeze> {
+  if count == 0 { return [] }
+
+  forward = Sweep.new(stage, danger, :forward, plan)
+  var rooms = Rooms.new(backward, forward)
+  squeezes.find(edit rooms, stage.width * stage.height, count)
 }

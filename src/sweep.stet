@@ -195,6 +195,15 @@ pub fn Sweep.walker_at(self, frame: Int) -> Walker {
   walker
 }
 
+// Returns a checkpoint for each frame from `first` to `last`.
+pub fn Sweep.checkpoints(self, first: Int, last: Int) -> List<Checkpoint> {
+  var walker = @walker_at(if @flow is :forward { first } else { last })
+  var checkpoints: List<Checkpoint> = [walker.pack()]
+  for _ in first..last { checkpoints.push(walker.advance_and_pack().1) }
+  if @flow is :backward { checkpoints.reverse() }
+  checkpoints
+}
+
 pub fn Sweep.positions_at(self, frame: Int) -> Board { @walker_at(frame).positions }
 
 // Calls `visit` with each frame's number and safe positions, from the first frame to the last.

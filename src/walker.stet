@@ -60,6 +60,11 @@ pub fn Walker.advance_to(edit self, frame: Int) {
   while @frame != frame { _ = @advance() }
 }
 
+pub fn Walker.pack(edit self) -> Checkpoint {
+  @painter.draw(@frame, edit @scratch)
+  Checkpoint.new(@scratch, @positions)
+}
+
 // Like `advance`, and also packs the new frame.
 pub fn Walker.advance_and_pack(edit self) -> (Int, Checkpoint) {
   @draw_next()
