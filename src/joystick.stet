@@ -26,6 +26,13 @@ fn Speed.step(self, direction: Direction) -> Step {
   if direction.dx != 0 and direction.dy != 0 { @diagonal } else { @straight }
 }
 
+// Returns the most pixels that one input covers along either axis.
+pub fn longest_step(speeds: [Speed]) -> Step {
+  var longest: Step = 0
+  for speed in speeds { longest = max(longest, max(speed.straight, speed.diagonal)) }
+  longest
+}
+
 // Lists every input that a joystick with these speeds allows, with waiting first.
 pub fn legal_inputs(speeds: [Speed]) -> List<Input> {
   var inputs: List<Input> = [:wait]

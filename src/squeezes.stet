@@ -36,7 +36,8 @@ pub fn find(edit rooms: Rooms, whole_field: Int, count: Size) -> List<Squeeze> {
   }
 }
 
-fn tightest(rooms: [u32], whole_field: Int, count: Int) -> List<Dip> {
+// Chooses dips in the same way, given each frame's room.
+pub fn tightest(rooms: [u32], whole_field: Int, count: Int) -> List<Dip> {
   var dips = dips_in(rooms, whole_field), chosen = List<Dip>()
   dips.sort_by_int(dip => dip.room)
   for dip in dips {

@@ -1,7 +1,9 @@
 // Everything that `check` finds out about a stage.
+import parallel
 import ./board { Board }
 import ./danger { Danger }
-import ./pilot { Pilot }
+import ./geometry { Point }
+import ./pilot
 import ./referee
 import ./respawns { Respawn }
 import ./rooms { Rooms }
@@ -25,10 +27,16 @@ pub data Survey {
 
 // The plan has no effect on the result.
 pub fn Survey.new(stage: Stage, wanted: Wanted, plan: Plan) -> Survey {
-  claim if result.outcome is :survivable(recording) { referee.gets_through(stage, recording) }
+  tested claim if result.outcome is :survivable(recording) {
+    referee.gets_through(stage, recording)
+  }
 
   danger = Danger.new(stage, stage.player)
-  backward = Sweep.new(stage, danger, :backward, plan)
+  backward = Sweep.new(stage, danger, :backward, Plan {
+    ..plan,
+    interval: min(plan.interval, pilot.best_leg),
+  })
+
   var fair = stage.start_board(), unfair = stage.start_board()
   fair.intersect(backward.positions_at(0))
   unfair.subtract(fair)
@@ -39,20 +47,29 @@ pub fn Survey.new(stage: Stage, wanted: Wanted, plan: Plan) -> Survey {
     return Survey { unfair, outcome: :impossible(frame), squeezes: [], respawns: [] }
   }
 
-  var pilot = Pilot.new(stage, start)
-  backward.each_frame((frame, safe) => {
-    if frame > 0 { pilot.advance(safe) }
-  })
-
-  recording = pilot.recording.to_text()
-  if not referee.gets_through(stage, recording) { panic("the recording failed its replay") }
+  // The pilot uses only one core, so the others get on with the rest.
+  (recording, (found_squeezes, found_respawns)) = parallel.both_complete(
+    () => record(stage, danger, backward, start),
+    () => (
+      find_squeezes(stage, danger, backward, plan, wanted.squeeze_count),
+      respawns.find(stage, backward, wanted.respawn_every, wanted.grace),
+    ),
+  )
 
   Survey {
     unfair,
     outcome: :survivable(recording),
-    squeezes: find_squeezes(stage, danger, backward, plan, wanted.squeeze_count),
-    respawns: respawns.find(stage, backward, wanted.respawn_every, wanted.grace),
+    squeezes: found_squeezes,
+    respawns: found_respawns,
   }
+}
+
+fn record(stage: Stage, danger: Danger, backward: Sweep, start: Point) -> Text {
+  tested claim referee.gets_through(stage, result)
+
+  recording = pilot.fly(stage, danger, backward, start).to_text()
+  if not referee.gets_through(stage, recording) { panic("the recording failed its replay") }
+  recording
 }
 
 fn find_squeezes(

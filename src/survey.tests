@@ -1,8 +1,9 @@
 import random
-import ./geometry { Point }
+import ./joystick { Input, legal_inputs, moved }
 import ./plain
+import ./plain_boards
 import ./recording { Recording }
-import ./samples { points_in, points_of, random_plan, random_stage }
+import ./samples { points_in, points_of, random_game, random_plan, random_stage }
 
 const wanted = Wanted { squeeze_count: 5, respawn_every: 2, grace: 3 }
 
@@ -35,4 +36,54 @@ test "the distance between checkpoints changes nothing" (seed: u32) {
   stage = random_stage(edit rng)
   single = Plan { interval: stage.frames, stretch_count: 1, budget: 0 }
   expect Survey.new(stage, wanted, random_plan(edit rng)) == Survey.new(stage, wanted, single)
+}
+
+// Waits if that's safe, or else holds the stick, or else takes the first safe input.
+fn plain_recording(stage: Stage, safe: [Board], start: Point) -> Recording {
+  var inputs = List<Input>(), at = start
+  for board in safe[1..] {
+    var choices: List<Input> = [:wait, inputs.last() else Input.wait]
+    choices.append(legal_inputs(stage.speeds))
+    input = choices.first_where(each => board.has(moved(stage.field(), at, each)))
+      else panic("it's stuck")
+    at = moved(stage.field(), at, input)
+    inputs.push(input)
+  }
+
+  Recording { start, inputs }
+}
+
+test "a long stage's survey matches one that keeps every frame" (seed: u32) {
+  var rng = random.new(seed)
+  stage = random_game(edit rng)
+  asked = Wanted {
+    squeeze_count: rng.between(1, 2),
+    respawn_every: rng.between(5, 90),
+    grace: rng.below(20),
+  }
+
+  survey = Survey.new(stage, asked, random_plan(edit rng))
+  hits = plain_boards.hit_boards(stage)
+  safe = plain_boards.every_frame(stage, hits, :backward)
+  var rooms = plain_boards.every_frame(stage, hits, :forward)
+  if rooms.find_where(reached => reached.is_empty()) is some(frame) {
+    expect survey.outcome == :impossible(frame)
+    return
+  }
+
+  for frame in 0..stage.frames { rooms[frame].intersect(safe[frame]) }
+  start = rooms[0].nearest(stage.home()) else panic("someone survives")
+  expect survey.outcome == :survivable(plain_recording(stage, safe, start).to_text())
+
+  counts = rooms.map(room => u32(room.count()))
+  expect survey.squeezes.map(squeeze => squeeze.dip)
+    == squeezes.tightest(counts, stage.width * stage.height, asked.squeeze_count)
+  for squeeze in survey.squeezes { expect rooms[squeeze.dip.first].bounds() == squeeze.bounds }
+
+  expect survey.respawns.size == (stage.frames - 1) / asked.respawn_every
+  for respawn in survey.respawns {
+    var calm = copy safe[respawn.frame]
+    for later in safe[respawn.frame..].first_items(asked.grace + 1) { calm.intersect(later) }
+    expect respawn.calm_count == calm.count()
+  }
 }

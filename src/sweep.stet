@@ -205,19 +205,3 @@ pub fn Sweep.checkpoints(self, first: Int, last: Int) -> List<Checkpoint> {
 }
 
 pub fn Sweep.positions_at(self, frame: Int) -> Board { @walker_at(frame).positions }
-
-// Calls `visit` with each frame's number and safe positions, from the first frame to the last.
-pub fn Sweep.each_frame(self, visit: fn(Int, Board)) {
-  var first = 0
-  while first < @stage.frames {
-    last = if @has_died_before(first) { first } else { @checkpoint_for(first).0 }
-    var walker = @walker_at(last), boards = List<Board>()
-    for frame in reverse first..last + 1 {
-      walker.advance_to(frame)
-      boards.push(walker.positions)
-    }
-
-    for frame in first..last + 1 { visit(frame, boards[last - frame]) }
-    first = last + 1
-  }
-}
