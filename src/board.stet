@@ -40,18 +40,18 @@ pub inline fn Board.index(self, strip: Int, y: Int) -> Int {
   (strip + margin_strips) * @stride + margin_rows + y
 }
 
-pub inline fn load(words: [u32], at: Int) -> Tile {
-  require 0 <= at <= words.size - tile_height
+pub inline fn load<n>(words: [u32], at: Int) -> [u32; n] {
+  require 0 <= at <= words.size - n
 
-  var tile = [u32(0); tile_height]
-  for k in 0..tile_height { tile[k] = words[at + k] }
-  tile
+  var rows = [u32(0); n]
+  for k in 0..n { rows[k] = words[at + k] }
+  rows
 }
 
-pub inline fn store(edit words: [u32], at: Int, tile: Tile) {
-  require 0 <= at <= words.size - tile_height
+pub inline fn store<n>(edit words: [u32], at: Int, rows: [u32; n]) {
+  require 0 <= at <= words.size - n
 
-  for k in 0..tile_height { words[at + k] = tile[k] }
+  for k in 0..n { words[at + k] = rows[k] }
 }
 
 pub spec fn has_bit(word: u32, bit: Int) -> Bool { 0 <= bit < 32 and (word >> bit) & 1 == 1 }
@@ -183,7 +183,9 @@ fn Board.each_run(self, y: Int, visit: fn(Int, Int)) {
 pub simd fn Board.clear(edit self) {
   for strip in 0..@strip_count() {
     edit words = @words[@index(strip, 0)..@index(strip, @height.round_up(tile_height))]
-    for at in 0..words.size / tile_height { store(edit words, at * tile_height, [0; tile_height]) }
+    for at in 0..words.size / tile_height {
+      store(edit words, at * tile_height, [u32(0); tile_height])
+    }
   }
 }
 

@@ -39,7 +39,7 @@ pub simd fn Checkpoint.new(hits: Board, kept: Board) -> Checkpoint {
 
     for tile in 0..tiles {
       top = tile * tile_height
-      (above, here) = (load(lost, top), load(lost, top + 1))
+      (above, here) = (load<tile_height>(lost, top), load<tile_height>(lost, top + 1))
       var changed: u32 = 0
       for k in 0..tile_height {
         changed |= if above[k] != here[k] { u32(1) << k } else { 0 }

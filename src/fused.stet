@@ -9,6 +9,9 @@ import ./geometry { max_side }
 import ./joystick { Speed }
 import ./motion { Flow }
 
+// Going along two tiles at once halves the jumps between strips, which miss the cache.
+const band_height = 2 * tile_height
+
 type Shift = Int where 1 <= it < strip_width
 
 // A joystick that can push by `even` in all eight directions, and has one more speed.
@@ -46,14 +49,14 @@ pub simd fn Strokes.backward(self, edit later: Board, edit board: Board) -> Int 
     top = later.words[later.index(strip, 0)]
     bottom = later.words[later.index(strip, later.height - 1)]
     pad(edit later, strip, @reach_in_tiles(), top, bottom)
-    fill_last_tile(edit board, strip)
+    fill_last_band(edit board, strip)
   }
 
-  var doomed: Tile = [0; tile_height]
-  for band in 0..board.height.ceil_div(tile_height) {
-    @spread_band(:backward, later, band * tile_height, (_, at, spread, inside) => {
-      var tile = load(board.words, at)
-      for k in 0..tile_height {
+  var doomed = [u32(0); band_height]
+  for top in 0..board.height by band_height {
+    @spread_band<band_height>(:backward, later, top, (_, at, spread, inside) => {
+      var tile = load<band_height>(board.words, at)
+      for k in 0..band_height {
         doomed[k] = doomed[k] +% u32((inside & ~tile[k] & ~spread[k]).count_ones())
         tile[k] = inside & ~tile[k] & spread[k]
       }
@@ -72,7 +75,7 @@ pub simd fn Strokes.forward(self, edit earlier: Board, edit board: Board) -> Int
 
   for strip in 0..earlier.strip_count() {
     pad(edit earlier, strip, 2 * @reach_in_tiles(), 0, 0)
-    fill_last_tile(edit board, strip)
+    fill_last_band(edit board, strip)
   }
 
   // A push past the top or the bottom lands on that wall. These are found first, while the board
@@ -87,7 +90,7 @@ pub simd fn Strokes.forward(self, edit earlier: Board, edit board: Board) -> Int
         board.height + beyond * tile_height
       }
 
-      @spread_band(:forward, earlier, top, (strip, _, spread, inside) => {
+      @spread_band<tile_height>(:forward, earlier, top, (strip, _, spread, inside) => {
         var columns: u32 = 0
         for k in 0..tile_height { columns |= spread[k] }
         landed[side][strip] |= columns & inside & ~board.words[board.index(strip, walls[side])]
@@ -95,11 +98,11 @@ pub simd fn Strokes.forward(self, edit earlier: Board, edit board: Board) -> Int
     }
   }
 
-  var alive: Tile = [0; tile_height]
-  for band in 0..board.height.ceil_div(tile_height) {
-    @spread_band(:forward, earlier, band * tile_height, (_, at, spread, inside) => {
-      var tile = load(board.words, at)
-      for k in 0..tile_height {
+  var alive = [u32(0); band_height]
+  for top in 0..board.height by band_height {
+    @spread_band<band_height>(:forward, earlier, top, (_, at, spread, inside) => {
+      var tile = load<band_height>(board.words, at)
+      for k in 0..band_height {
         tile[k] = inside & ~tile[k] & spread[k]
         alive[k] = alive[k] +% u32(tile[k].count_ones())
       }
@@ -120,10 +123,10 @@ pub simd fn Strokes.forward(self, edit earlier: Board, edit board: Board) -> Int
   count
 }
 
-// A lane counts at most a sixteenth of a field's 2^24 pixels, so it never wraps.
-inline fn total(counts: Tile) -> Int {
+// A lane counts at most a field's 2^24 pixels, so it never wraps.
+inline fn total(counts: [u32; band_height]) -> Int {
   var sum = 0
-  for k in 0..tile_height { sum += counts[k] }
+  for k in 0..band_height { sum += counts[k] }
   sum
 }
 
@@ -136,26 +139,26 @@ inline fn pad(edit positions: Board, strip: Int, tiles: Int, above: u32, below: 
   }
 }
 
-// Marks the rows of a strip's last tile that are below the field as hit, so that they don't count.
-inline fn fill_last_tile(edit hits: Board, strip: Int) {
-  if hits.height % tile_height == 0 { return }
-  store(edit hits.words, hits.index(strip, hits.height), [u32.max_value(); tile_height])
+// Marks the rows of a strip's last band that are below the field as hit, so that they don't count.
+inline fn fill_last_band(edit hits: Board, strip: Int) {
+  if hits.height % band_height == 0 { return }
+  store(edit hits.words, hits.index(strip, hits.height), [u32.max_value(); band_height])
 }
 
-// Finds what's one input away from `positions`, in the sixteen rows from `top`. For each strip, it
+// Finds what's one input away from `positions`, in the n rows from `top`. For each strip, it
 // calls `keep` with the strip's number, the tile's index, the tile, and the columns on the field.
-inline fn Strokes.spread_band(
+inline fn Strokes.spread_band<n>(
   self,
   flow: Flow,
   positions: Board,
   top: Int,
-  keep: fn(Int, Int, Tile, u32),
+  keep: fn(Int, Int, [u32; n], u32),
 ) {
   last = positions.strip_count() - 1
   var at = positions.index(0, top)
 
   // `pending` lacks only what comes from the strip on its right, and `carry` is for that strip.
-  first = @lift(positions.words, at)
+  first = @lift<n>(positions.words, at)
   var pending = @within(first), carry = @over_right(first)
   pending = either(pending, match flow {
     :backward => @over_right(first.mapped(word => if word & 1 != 0 { u32.max_value() } else { 0 }))
@@ -163,7 +166,7 @@ inline fn Strokes.spread_band(
   })
 
   for strip in 1..last {
-    next = @lift(positions.words, at + positions.stride)
+    next = @lift<n>(positions.words, at + positions.stride)
     keep(strip - 1, at, either(pending, @over_left(next)), u32.max_value())
     (pending, carry) = (either(carry, @within(next)), @over_right(next))
     at += positions.stride
@@ -172,7 +175,7 @@ inline fn Strokes.spread_band(
   // The right wall can be in the middle of a word.
   inside = column_mask(last, 0, positions.width - 1)
   wall = inside ^ (inside >> 1)
-  var next = @lift(positions.words, at + positions.stride)
+  var next = @lift<n>(positions.words, at + positions.stride)
   if flow is :backward {
     next = next.mapped(word => if word & wall != 0 { word | ~inside } else { word })
   }
@@ -192,38 +195,38 @@ inline fn Strokes.spread_band(
 
 // A tile after the up-and-down part of each push. `even`, `straight` and `diagonal` have yet to be
 // pushed sideways by that stroke, and `upright` is finished.
-type Lifted { even: Tile, straight: Tile, diagonal: Tile, upright: Tile }
+type Lifted<n> { even: [u32; n], straight: [u32; n], diagonal: [u32; n], upright: [u32; n] }
 
-inline fn Strokes.lift(self, words: [u32], at: Int) -> Lifted {
-  require strip_width <= at <= words.size - strip_width - tile_height
+inline fn Strokes.lift<n>(self, words: [u32], at: Int) -> Lifted<n> {
+  require strip_width <= at <= words.size - strip_width - n
 
-  here = load(words, at)
+  here = load<n>(words, at)
   Lifted {
-    even: either(here, either(load(words, at - @even), load(words, at + @even))),
+    even: either(here, either(load<n>(words, at - @even), load<n>(words, at + @even))),
     straight: here,
-    diagonal: either(load(words, at - @diagonal), load(words, at + @diagonal)),
-    upright: either(load(words, at - @straight), load(words, at + @straight)),
+    diagonal: either(load<n>(words, at - @diagonal), load<n>(words, at + @diagonal)),
+    upright: either(load<n>(words, at - @straight), load<n>(words, at + @straight)),
   }
 }
 
 // Returns the positions that end up in their own tile.
-inline fn Strokes.within(self, lifted: Lifted) -> Tile {
+inline fn Strokes.within<n>(self, lifted: Lifted<n>) -> [u32; n] {
   pushed = @pushed(lifted, (word, step) => (word <<% step) | (word >> step))
   either(either(lifted.even, lifted.upright), pushed)
 }
 
 // These return the positions that end up in the tile on the left, or on the right.
-inline fn Strokes.over_left(self, lifted: Lifted) -> Tile {
+inline fn Strokes.over_left<n>(self, lifted: Lifted<n>) -> [u32; n] {
   @pushed(lifted, (word, step) => word <<% (strip_width - step))
 }
 
-inline fn Strokes.over_right(self, lifted: Lifted) -> Tile {
+inline fn Strokes.over_right<n>(self, lifted: Lifted<n>) -> [u32; n] {
   @pushed(lifted, (word, step) => word >> (strip_width - step))
 }
 
-inline fn Strokes.pushed(self, lifted: Lifted, push: fn(u32, Shift) -> u32) -> Tile {
-  var tile: Tile = [0; tile_height]
-  for k in 0..tile_height {
+inline fn Strokes.pushed<n>(self, lifted: Lifted<n>, push: fn(u32, Shift) -> u32) -> [u32; n] {
+  var tile: [u32; n] = [0; n]
+  for k in 0..n {
     tile[k] = push(lifted.even[k], @even)
       | push(lifted.straight[k], @straight)
       | push(lifted.diagonal[k], @diagonal)
@@ -232,7 +235,7 @@ inline fn Strokes.pushed(self, lifted: Lifted, push: fn(u32, Shift) -> u32) -> T
   tile
 }
 
-inline fn Lifted.mapped(self, f: fn(u32) -> u32) -> Lifted {
+inline fn Lifted.mapped<n>(self, f: fn(u32) -> u32) -> Lifted<n> {
   Lifted {
     even: mapped(@even, f),
     straight: mapped(@straight, f),
@@ -241,14 +244,14 @@ inline fn Lifted.mapped(self, f: fn(u32) -> u32) -> Lifted {
   }
 }
 
-inline fn mapped(tile: Tile, f: fn(u32) -> u32) -> Tile {
-  var out: Tile = [0; tile_height]
-  for k in 0..tile_height { out[k] = f(tile[k]) }
+inline fn mapped<n>(tile: [u32; n], f: fn(u32) -> u32) -> [u32; n] {
+  var out: [u32; n] = [0; n]
+  for k in 0..n { out[k] = f(tile[k]) }
   out
 }
 
-inline fn either(a: Tile, b: Tile) -> Tile {
-  var out: Tile = [0; tile_height]
-  for k in 0..tile_height { out[k] = a[k] | b[k] }
+inline fn either<n>(a: [u32; n], b: [u32; n]) -> [u32; n] {
+  var out: [u32; n] = [0; n]
+  for k in 0..n { out[k] = a[k] | b[k] }
   out
 }

@@ -97,7 +97,7 @@ inline fn Stamp.press_sized(self, strips: Int, tiles: Int, places: Places, edit 
     for tile in 0..tiles {
       var carry: Tile = [0; tile_height]
       for strip in 0..strips {
-        picture = load(image, strip * image_stride + first_row + tile * tile_height)
+        picture = load<tile_height>(image, strip * image_stride + first_row + tile * tile_height)
         var moved: Tile = [0; tile_height]
         for k in 0..tile_height {
           moved[k] = carry[k] | (picture[k] <<% shift)
@@ -113,7 +113,7 @@ inline fn Stamp.press_sized(self, strips: Int, tiles: Int, places: Places, edit 
 }
 
 inline fn add_tile(edit words: [u32], at: Int, added: Tile) {
-  var tile = load(words, at)
+  var tile = load<tile_height>(words, at)
   for k in 0..tile_height { tile[k] |= added[k] }
   store(edit words, at, tile)
 }
