@@ -1,6 +1,6 @@
 // Shows one frame, with what happens to a player at each position.
 import ./board { Board }
-import ./danger { Danger, Painter }
+import ./danger { Danger }
 import ./geometry { Point }
 import ./shape { Shape }
 import ./stage { Stage }
@@ -22,15 +22,9 @@ pub fn Chart.new(stage: Stage, frame: Int) -> Chart {
   danger = Danger.new(stage, stage.player)
   Chart {
     safe: Sweep.new(stage, danger, :backward, Plan.new(stage)).positions_at(frame),
-    hit: hit_positions(stage, danger, frame),
-    sparks: hit_positions(stage, Danger.new(stage, Shape.dot()), frame),
+    hit: danger.hit_board(stage, frame),
+    sparks: Danger.new(stage, Shape.dot()).hit_board(stage, frame),
   }
-}
-
-fn hit_positions(stage: Stage, danger: Danger, frame: Int) -> Board {
-  var board = stage.empty_board(), painter = Painter.new(danger)
-  painter.draw(frame, edit board)
-  board
 }
 
 fn Chart.cell(self, point: Point) -> Cell {

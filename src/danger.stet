@@ -11,6 +11,9 @@ import ./swarm { Frame, Spark, Swarm }
 // A painter takes on and drops sparks once in this many frames.
 const window_length = 64
 
+// It's fastest to draw this many frames together, if their boards all fit in the nearest cache.
+pub const frames_at_once = 4
+
 type Look { shadow: Shadow, stamps: List<Stamp> }
 
 type Layer {
@@ -84,23 +87,38 @@ pub type Painter {
 
 pub fn Painter.new(danger: Danger) -> Painter { Painter { danger } }
 
-// Sets `board` to the positions that are hit. It can be a part of the field, from `origin` on.
-pub fn Painter.draw(
+// Sets each board to the positions that are hit in one frame, from `first` on. The boards show the
+// field from `origin`, and only have to be right in the part of them that's `wanted`.
+pub fn Painter.draw_part(
   edit self,
-  frame: Frame,
-  edit board: Board,
-  origin: Point = Point { x: 0, y: 0 },
+  first: Frame,
+  origin: Point,
+  wanted: Area,
+  edit boards: [Board],
 ) {
-  require frame < @danger.frames
+  require first < @danger.frames, 1 <= boards.size <= frames_at_once
 
-  if @window != frame / window_length { @move_to(frame / window_length) }
-  board.clear()
-  @add_sparks(frame, origin, edit board)
+  if @window != first / window_length { @move_to(first / window_length) }
+  for edit board in boards { board.clear() }
+  if boards.size == frames_at_once {
+    @add_sparks<frames_at_once>(first, origin, wanted, edit boards)
+  } else {
+    for index in 0..boards.size {
+      @add_sparks<1>(first + index, origin, wanted, edit boards[index..index + 1])
+    }
+  }
+
+  for edit board in boards { board.trim() }
+}
+
+// Does the same for the whole field.
+pub fn Painter.draw(edit self, first: Frame, edit boards: [Board]) {
+  @draw_part(first, Point { x: 0, y: 0 }, boards[0].area(), edit boards)
 }
 
 fn Painter.move_to(edit self, window: Int) {
   first = window * window_length
-  end = min(first + window_length, @danger.frames)
+  end = min(first + window_length + frames_at_once - 1, @danger.frames)
   @window = window
   @batches.retain((_, batch) => batch.first < end and first < batch.end)
 
@@ -131,21 +149,28 @@ fn Layer.batch(self, first: Int, frames: Int) -> Batch {
   Batch { first: @swarm.born(first), end: @swarm.born(end - 1) + @life, look: @look, sparks }
 }
 
-simd fn Painter.add_sparks(self, frame: Frame, origin: Point, edit board: Board) {
-  var places = Places {}
+fn Painter.add_sparks<n>(self, first: Frame, origin: Point, wanted: Area, edit boards: [Board]) {
+  // Each stamp is pressed only after the next has been placed, so that it needn't wait for its
+  // places.
+  var places = [Places<n> {}; 2], turn = 0, waiting: read Stamp? = none
   for _, batch in @batches {
-    if not (batch.first <= frame < batch.end) { continue }
+    if first + n <= batch.first or batch.end <= first { continue }
 
     look = @danger.looks[batch.look]
     match batch.sparks {
       :near(sparks) => for stamp in look.stamps {
-        sparks.draw(frame, stamp, origin, edit places, edit board)
+        sparks.place(first, stamp, origin, wanted, boards[0].stride, edit places[turn])
+        turn = 1 - turn
+        if waiting is some(earlier) { earlier.press(places[turn], edit boards) }
+        waiting = stamp
       }
-      :far(sparks, life) => add_far_sparks(sparks, life, look.shadow, frame, origin, edit board)
+      :far(sparks, life) => for index in 0..n {
+        add_far_sparks(sparks, life, look.shadow, first + index, origin, edit boards[index])
+      }
     }
   }
 
-  board.trim()
+  if waiting is some(earlier) { earlier.press(places[1 - turn], edit boards) }
 }
 
 simd fn add_far_sparks(
@@ -163,4 +188,11 @@ simd fn add_far_sparks(
       spark.position(frame - spark.born).plus(shadow.area.corner()).minus(origin),
     )
   }
+}
+
+// Returns one frame's hit positions.
+pub fn Danger.hit_board(self, stage: Stage, frame: Frame) -> Board {
+  var painter = Painter.new(self), boards = List.filled(1, stage.empty_board())
+  painter.draw(frame, edit boards)
+  boards.swap_remove(0)
 }

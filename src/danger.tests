@@ -6,12 +6,14 @@ import ./swarm { unit }
 
 fn drawn(stage: Stage, first: Int, count: Int) -> List<Board> {
   danger = Danger.new(stage, stage.player)
-  var painter = Painter.new(danger), board = stage.empty_board()
-  board.add_area(stage.field())  // Whatever the board held has to be overwritten.
-  List.filled_by(count, offset => {
-    painter.draw(first + offset, edit board)
-    board
-  })
+  var painter = Painter.new(danger), used = stage.empty_board()
+  used.add_area(stage.field())  // Whatever the boards held has to be overwritten.
+  var boards = List.filled(count, used)
+  for offset in 0..count by frames_at_once {
+    painter.draw(first + offset, edit boards[offset..min(offset + frames_at_once, count)])
+  }
+
+  boards
 }
 
 test "any run of frames matches the plain model" (seed: u32) {
@@ -31,11 +33,23 @@ test "any part of any frame of a long stage matches stamping each spark by itsel
   for _ in 0..4 {
     frame = (frame + rng.between(-90, 90)).clamp(0, stage.frames - 1)
     origin = Point { x: rng.below(stage.width), y: rng.below(stage.height) }
-    var board = Board.new(rng.between(1, stage.width - origin.x), stage.height - origin.y)
-    var expected = copy board
-    expected.stamp(plain_boards.hit_board(stage, frame), Point { x: -origin.x, y: -origin.y })
-    painter.draw(frame, edit board, origin)
-    expect board.areas() == expected.areas() and board.count() == expected.count()
+    var wanted = Board.new(rng.between(1, stage.width - origin.x), stage.height - origin.y)
+    area = Area { ..wanted.area(), left: rng.below(wanted.width), top: rng.below(wanted.height) }
+    wanted.add_area(area)
+    var boards =
+      List.filled(min(rng.between(1, 5), min(frames_at_once, stage.frames - frame)), wanted)
+    painter.draw_part(frame, origin, area, edit boards)
+    for offset in 0..boards.size {
+      var expected = Board.new(wanted.width, wanted.height)
+      expected.stamp(plain_boards.hit_board(stage, frame + offset), Point {
+        x: -origin.x,
+        y: -origin.y,
+      })
+
+      expected.intersect(wanted)
+      boards[offset].intersect(wanted)
+      expect boards[offset].areas() == expected.areas()
+    }
   }
 }
 

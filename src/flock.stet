@@ -3,10 +3,11 @@
 // A spark's place is `start + velocity * age + pull * age * (age - 1) / 2`. With `frame - born` for
 // the age, that's `base + rate * frame`, plus a term for the pull that the whole swarm shares. The
 // lanes work that out modulo 2^32, which is exact for as long as the place itself fits.
-import ./board { Board, Tile, tile_height }
-import ./geometry { Point }
+import masks
+import ./board { Stride, Tile, store, tile_height }
+import ./geometry { Area, Point }
 import ./stamps { Places, Stamp }
-import ./swarm { Frame, Swarm, Track, unit }
+import ./swarm { Frame, Pull, Swarm, Track, unit }
 
 pub const max_size = stamps.max_places
 
@@ -15,7 +16,8 @@ type Axis { base: Tile = [0; tile_height], rate: Tile = [0; tile_height] }
 // A lane with no spark is born after every stage has ended.
 type Lanes { born: Tile = [swarm.max_count; tile_height], x: Axis = Axis {}, y: Axis = Axis {} }
 
-pub type Flock { groups: List<Lanes>, pull: (Int, Int), life: u32 }
+pub type Flock { groups: List<Lanes>, pull: (Pull, Pull), life: u32 }
+  where groups.size <= max_size / tile_height
 
 // Returns whether every spark of the swarm stays within 2^30 units of 0,0 up to this age. That's
 // about 100,000 pixels, and leaves room to add any field and any shadow.
@@ -43,41 +45,62 @@ inline fn Axis.set(edit self, lane: Int, track: Track, born: Frame) {
   @rate[lane] = u32.wrap(track.velocity - track.pull * born)
 }
 
-// Stamps each spark that's burning in this frame, on a board whose top left is at `origin`.
-// `places` is only scratch space.
-pub inline fn Flock.draw(
+// Finds where the stamp goes for each burning spark, in n frames from `first` on. The boards have
+// their top left at `origin`, and a stamp that doesn't touch `wanted` is left out. That's measured
+// from the origin, and has to be on the boards.
+pub simd fn Flock.place<n>(
   self,
-  frame: Frame,
+  first: Frame,
   stamp: Stamp,
   origin: Point,
-  edit places: Places,
-  edit board: Board,
+  wanted: Area,
+  stride: Stride,
+  edit places: Places<n>,
 ) {
-  pulled = frame * (frame - 1) / 2
-  shared_x = u32.wrap(@pull.0 * pulled + (stamp.area.right - origin.x) * unit)
-  shared_y = u32.wrap(@pull.1 * pulled + (stamp.area.bottom - origin.y) * unit)
-  end_x = u32((board.width + stamp.area.width() - 1) * unit)
-  end_y = u32((board.height + stamp.area.height() - 1) * unit)
-  now = u32(frame)
+  // Positions are those of the stamp's bottom right corner, measured from the wanted area's top
+  // left. A negative one has wrapped to a large one, so one test covers both ends of a range.
+  offset = stamp.corner.minus(origin).minus(wanted.corner())
+  (right, bottom) = (offset.x + stamp.width - 1, offset.y + stamp.height - 1)
+  end_x = u32((wanted.width() + stamp.width - 1) * unit)
+  end_y = u32((wanted.height() + stamp.height - 1) * unit)
+  (left, top) = (u32(wanted.left), u32(wanted.top))
 
-  places.used = 0
-  for group, lanes in @groups {
-    var xs: Tile = [0; tile_height], ys: Tile = [0; tile_height], used: u32 = 0
-    for k in 0..tile_height {
-      xs[k] = lanes.x.base[k] +% lanes.x.rate[k] *% now +% shared_x
-      ys[k] = lanes.y.base[k] +% lanes.y.rate[k] *% now +% shared_y
-    }
-
-    // A negative number has wrapped to a large one, so one test covers both ends of each range.
-    for k in 0..tile_height {
-      is_seen = (now -% lanes.born[k] < @life) & (xs[k] < end_x) & (ys[k] < end_y)
-      used |= if is_seen { u32(1) << k } else { 0 }
-    }
-
-    for k in 0..tile_height { (xs[k], ys[k]) = (xs[k] / unit, ys[k] / unit) }
-    places.set(group * tile_height, stamp, board.stride, xs, ys)
-    places.used |= u64(used) << (group * tile_height)
+  var shared_x = [u32(0); n], shared_y = [u32(0); n]
+  for index in 0..n {
+    pulled = (first + index) * (first + index - 1) / 2
+    shared_x[index] = u32.wrap(@pull.0 * pulled + right * unit)
+    shared_y[index] = u32.wrap(@pull.1 * pulled + bottom * unit)
   }
 
-  stamp.press(places, edit board)
+  (places.used, places.spilling) = (0, 0)
+  for group, lanes in @groups {
+    if first + n <= lanes.born[0] or Int(lanes.born[tile_height - 1]) + @life <= first { continue }
+
+    var xs: Tile = [0; tile_height], ys: Tile = [0; tile_height], ages: Tile = [0; tile_height]
+    for k in 0..tile_height {
+      xs[k] = lanes.x.base[k] +% lanes.x.rate[k] *% u32(first)
+      ys[k] = lanes.y.base[k] +% lanes.y.rate[k] *% u32(first)
+      ages[k] = u32(first) -% lanes.born[k]
+    }
+
+    var any_place: Tile = [0; tile_height], most_shift: Tile = [0; tile_height]
+    for index in 0..n {
+      var found: Tile = [0; tile_height]
+      for k in 0..tile_height {
+        (x, y) = (xs[k] +% shared_x[index], ys[k] +% shared_y[index])
+        is_seen = (ages[k] < @life) & (x < end_x) & (y < end_y)
+        place = stamp.place(stride, x / unit +% left, y / unit +% top)
+        found[k] = if is_seen { place } else { 0 }
+        any_place[k] |= found[k]
+        most_shift[k] = max(most_shift[k], found[k] % 32)
+        (xs[k], ys[k], ages[k]) = (xs[k] +% lanes.x.rate[k], ys[k] +% lanes.y.rate[k], ages[k] +% 1)
+      }
+
+      store(edit places.on_board[index], group * tile_height, found)
+    }
+
+    places.used |= u64(masks.bitmask_x16(k => any_place[k] != 0)) << (group * tile_height)
+    places.spilling |= u64(masks.bitmask_x16(k => stamp.spills_at(most_shift[k])))
+      << (group * tile_height)
+  }
 }

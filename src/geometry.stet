@@ -29,12 +29,3 @@ pub fn Area.middle(self) -> Point { Point { x: (@left + @right) / 2, y: (@top + 
 pub fn Area.has(self, point: Point) -> Bool {
   @left <= point.x <= @right and @top <= point.y <= @bottom
 }
-
-pub fn Area.moved_by(self, offset: Point) -> Area {
-  Area {
-    left: @left + offset.x,
-    top: @top + offset.y,
-    right: @right + offset.x,
-    bottom: @bottom + offset.y,
-  }
-}

@@ -5,8 +5,8 @@
 // walls, which is wrong, but that error travels no faster than the pilot, and never meets it.
 import ./board { Board }
 import ./checkpoint { Checkpoint }
-import ./danger { Danger, Painter }
-import ./geometry { Point }
+import ./danger { Danger, Painter, frames_at_once }
+import ./geometry { Area, Point }
 import ./joystick { Input, legal_inputs, moved }
 import ./motion { Motion }
 import ./recording { Recording }
@@ -21,9 +21,9 @@ type Pilot {
   legal: List<Input>,
   painter: Painter,
   position: Point,
-  inputs: List<Input> = [],       // Its size is the frame that the pilot is in.
-  spot: Board = Board.new(1, 1),  // a view of just the pilot's position
-  views: List<Board> = [],        // one for each frame of the leg
+  inputs: List<Input> = [],  // Its size is the frame that the pilot is in.
+  longest_leg: Int = 0,
+  views: List<Board> = [],  // one for each frame of the leg
 }
 
 // `start` has to be safe in frame 0, and `safe` is the stage's backward sweep.
@@ -38,48 +38,28 @@ pub fn fly(stage: Stage, danger: Danger, safe: Sweep, start: Point) -> Recording
   pilot.inputs.reserve_exact(stage.frames - 1)
   while pilot.inputs.size < stage.frames - 1 {
     (last, doomed) = safe.checkpoint_for(pilot.inputs.size + 1)
-    if pilot.can_wait(last, doomed) {
-      pilot.inputs.grow_to(last, :wait)
-    } else {
-      pilot.dodge(last, doomed)
-    }
+    pilot.fly_leg(last, doomed)
   }
 
   Recording { start, inputs: take pilot.inputs }
 }
 
-// Returns whether it's safe to keep still until frame `last`, whose checkpoint is `doomed`.
-fn Pilot.can_wait(edit self, last: Int, doomed: Checkpoint) -> Bool {
-  for frame in @inputs.size + 1..=last {
-    @painter.draw(frame, edit @spot, @position)
-    if not @spot.is_empty() { return false }
-  }
-
-  @spot.invert()
-  doomed.remove_lost(@stage.height, @position, edit @spot)
-  not @spot.is_empty()
-}
-
 // Flies until frame `last`, whose checkpoint is `doomed`.
-fn Pilot.dodge(edit self, last: Int, doomed: Checkpoint) {
-  first = @inputs.size + 1
-  length = last - first + 1
-  if length > @views.size {
-    side = 2 * length * joystick.longest_step(@stage.speeds) + 1
-    @views = List.filled(length, Board.new(min(side, @stage.width), min(side, @stage.height)))
-  }
-
+fn Pilot.fly_leg(edit self, last: Int, doomed: Checkpoint) {
+  length = last - @inputs.size
+  origin = @draw_views(length)
   edit views = @views[..length]
-  (width, height) = (views[0].width, views[0].height)
-  origin = Point {
-    x: (@position.x - width / 2).clamp(0, @stage.width - width),
-    y: (@position.y - height / 2).clamp(0, @stage.height - height),
-  }
-
-  for offset in 0..length { @painter.draw(first + offset, edit views[offset], origin) }
   views[length - 1].invert()
   doomed.remove_lost(@stage.height, origin, edit views[length - 1])
-  motion = Motion.new(@stage.speeds, height)
+
+  // The last view now has the safe positions, and the others still have the hits.
+  here = @position.minus(origin)
+  if views[length - 1].has(here) and not views[..length - 1].any(hits => hits.has(here)) {
+    @inputs.grow_by(length, :wait)
+    return
+  }
+
+  motion = Motion.new(@stage.speeds, views[0].height)
   for offset in reverse 0..length - 1 {
     _ = motion.advance(:backward, edit views[offset + 1], edit views[offset])
   }
@@ -89,6 +69,39 @@ fn Pilot.dodge(edit self, last: Int, doomed: Checkpoint) {
     @position = moved(@stage.field(), @position, input)
     @inputs.push(input)
   }
+}
+
+// Draws the hits in the next `length` frames, wherever the pilot could be by then. Returns where
+// the views' top left is on the field.
+fn Pilot.draw_views(edit self, length: Int) -> Point {
+  step = joystick.longest_step(@stage.speeds)
+  side = 2 * length * step + 1
+  (width, height) = (min(side, @stage.width), min(side, @stage.height))
+  if length > @longest_leg {
+    @longest_leg = length
+    @views = List.filled(length.round_up(frames_at_once), Board.new(width, height))
+  }
+
+  view = @views[0].area()
+  origin = Point {
+    x: (@position.x - view.width() / 2).clamp(0, @stage.width - view.width()),
+    y: (@position.y - view.height() / 2).clamp(0, @stage.height - view.height()),
+  }
+
+  here = @position.minus(origin)
+  for offset in 0..length by frames_at_once {
+    end = offset + frames_at_once
+    in_reach = Area {
+      left: max(here.x - end * step, 0),
+      top: max(here.y - end * step, 0),
+      right: min(here.x + end * step, view.right),
+      bottom: min(here.y + end * step, view.bottom),
+    }
+
+    @painter.draw_part(@inputs.size + 1 + offset, origin, in_reach, edit @views[offset..end])
+  }
+
+  origin
 }
 
 // Returns an input that leads to a safe position. To keep the recording short, it waits if it can,

@@ -14,7 +14,7 @@
 import parallel
 import ./board { Board }
 import ./checkpoint { Checkpoint }
-import ./danger { Danger, Painter }
+import ./danger { Danger }
 import ./motion { Flow }
 import ./stage { Stage }
 import ./swarm { Count }
@@ -105,8 +105,8 @@ pub fn Sweep.new(stage: Stage, danger: Danger, flow: Flow, plan: Plan) -> Sweep 
 fn Sweep.opening(self) -> (Int, Checkpoint) {
   if @flow is :backward { return (0, Checkpoint.nothing_lost()) }
 
-  var hits = @stage.empty_board(), painter = Painter.new(@danger), starts = @stage.start_board()
-  painter.draw(0, edit hits)
+  hits = @danger.hit_board(@stage, 0)
+  var starts = @stage.start_board()
   starts.subtract(hits)
   (starts.count(), Checkpoint.new(hits, starts))
 }

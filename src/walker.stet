@@ -1,10 +1,13 @@
 // Follows a set of positions through a stage, a frame at a time, in either direction.
 import ./board { Board }
 import ./checkpoint { Checkpoint }
-import ./danger { Danger, Painter }
+import ./danger { Danger, Painter, frames_at_once }
 import ./geometry { Point }
 import ./motion { Flow, Motion }
 import ./stage { Stage }
+
+// Boards with more pixels than this push each other out of the cache, so they're drawn singly.
+const small_field = 200_000
 
 pub type Walker {
   flow: Flow,
@@ -12,7 +15,8 @@ pub type Walker {
   painter: Painter,
   pub readonly frame: Int,
   pub readonly positions: Board,
-  scratch: Board,
+  // Frame f's are at f modulo the size, from when they're drawn until they're used.
+  hits: List<Board>,
 }
 
 // Begins with a checkpoint's positions.
@@ -25,18 +29,19 @@ pub fn Walker.new(
 ) -> Walker {
   from danger
 
-  var painter = Painter.new(danger), positions = stage.empty_board()
-  painter.draw(frame, edit positions)
-  positions.invert()
+  at_once = if stage.width * stage.height <= small_field { frames_at_once } else { 1 }
   var walker = Walker {
     flow,
     motion: Motion.new(stage.speeds, stage.height),
-    painter,
+    painter: Painter.new(danger),
     frame,
-    positions,
-    scratch: stage.empty_board(),
+    positions: stage.empty_board(),
+    hits: List.filled_by(at_once, _ => stage.empty_board()),
   }
 
+  walker.draw_hits()
+  swap(edit walker.positions, edit walker.hits[frame % at_once])
+  walker.positions.invert()
   walker.remove_lost(lost)
   walker
 }
@@ -49,37 +54,39 @@ pub fn Walker.remove_lost(edit self, checkpoint: Checkpoint) {
 pub fn Walker.remove_all(edit self) { @positions.clear() }
 
 // Goes on by one frame, and returns the count that `Motion.advance` does.
-pub fn Walker.advance(edit self) -> Int {
-  @draw_next()
-  @move()
-}
+pub fn Walker.advance(edit self) -> Int { @move(@next_frame()) }
 
 pub fn Walker.advance_to(edit self, frame: Int) {
   require if @flow is :forward { frame >= @frame } else { frame <= @frame }
 
-  while @frame != frame { _ = @advance() }
-}
-
-pub fn Walker.pack(edit self) -> Checkpoint {
-  @painter.draw(@frame, edit @scratch)
-  Checkpoint.new(@scratch, @positions)
+  for _ in 0..(frame - @frame).abs() { _ = @advance() }
 }
 
 // Like `advance`, and also packs the new frame.
 pub fn Walker.advance_and_pack(edit self) -> (Int, Checkpoint) {
-  @draw_next()
-  hits = copy @scratch
-  count = @move()
+  slot = @next_frame()
+  hits = copy @hits[slot]
+  count = @move(slot)
   (count, Checkpoint.new(hits, @positions))
 }
 
-fn Walker.draw_next(edit self) {
-  @frame += if @flow is :forward { 1 } else { -1 }
-  @painter.draw(@frame, edit @scratch)
+pub fn Walker.pack(edit self) -> Checkpoint {
+  @draw_hits()
+  Checkpoint.new(@hits[@frame % @hits.size], @positions)
 }
 
-fn Walker.move(edit self) -> Int {
-  count = @motion.advance(@flow, edit @positions, edit @scratch)
-  swap(edit @positions, edit @scratch)
+// Goes on to the next frame, and returns where its hits are.
+fn Walker.next_frame(edit self) -> Int {
+  before = @frame
+  @frame += if @flow is :forward { 1 } else { -1 }
+  if @frame / @hits.size != before / @hits.size { @draw_hits() }
+  @frame % @hits.size
+}
+
+fn Walker.draw_hits(edit self) { @painter.draw(@frame.round_down(@hits.size), edit @hits) }
+
+fn Walker.move(edit self, slot: Int) -> Int {
+  count = @motion.advance(@flow, edit @positions, edit @hits[slot])
+  swap(edit @positions, edit @hits[slot])
   count
 }
