@@ -29,3 +29,13 @@ pub fn Area.middle(self) -> Point { Point { x: (@left + @right) / 2, y: (@top + 
 pub fn Area.has(self, point: Point) -> Bool {
   @left <= point.x <= @right and @top <= point.y <= @bottom
 }
+
+// Returns the area of every sum of a point of each.
+pub inline fn Area.widened_by(self, other: Area) -> Area {
+  Area {
+    left: @left + other.left,
+    top: @top + other.top,
+    right: @right + other.right,
+    bottom: @bottom + other.bottom,
+  }
+}

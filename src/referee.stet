@@ -1,10 +1,11 @@
 // Replays a recording pixel by pixel. It uses no bitboards, so that it can catch the solver out.
+import parallel
 import ./geometry { Area, Point }
-import ./joystick { moved }
 import ./recording { Recording }
 import ./shape { Shape }
 import ./stage { Stage }
-import ./swarm { Spark, Swarm, never_returns }
+import ./swarm { Spark, Swarm }
+import ./trail { Trail, run_length }
 
 // `swarm` is an index into the stage's swarms.
 pub data Hit { frame: Int, position: Point, swarm: Int }
@@ -19,49 +20,53 @@ pub fn gets_through(stage: Stage, text: Str) -> Bool {
 pub fn first_hit(stage: Stage, recording: Recording) -> Hit? {
   require recording.inputs.size == stage.frames - 1, stage.field().has(recording.start)
 
-  var path: List<Point> = [recording.start]
-  for frame, input in recording.inputs { path.push(moved(stage.field(), path[frame], input)) }
+  trail = Trail.new(stage, recording)
+  frames = parallel.map(stage.swarms, swarm => frame_of_swarms_hit(stage, swarm, trail))
+  index = try frames.find_min_by(frame => frame else stage.frames)
+  frame = try frames[index]
+  Hit { frame, position: trail.at(frame), swarm: index }
+}
 
-  var earliest: Hit? = none
-  for index, swarm in stage.swarms {
-    swarm.each_spark(0, stage.frames, spark => {
-      end = earliest?.frame else stage.frames
-      if frame_of_hit(stage, swarm, spark, path[..end]) is some(frame) {
-        earliest = Hit { frame, position: path[frame], swarm: index }
-      }
-    })
-  }
+fn frame_of_swarms_hit(stage: Stage, swarm: Swarm, trail: Trail) -> Int? {
+  proved require every frame in 0..trail.size() { stage.field().has(trail.at(frame)) }
+
+  var earliest: Int? = none
+  swarm.each_spark(0, stage.frames, spark => {
+    earliest = frame_of_hit(stage, swarm, spark, trail, earliest else stage.frames) else earliest
+  })
 
   earliest
 }
 
-// Follows one spark for as long as it could touch a player anywhere on the field.
-fn frame_of_hit(stage: Stage, swarm: Swarm, spark: Spark, path: [Point]) -> Int? {
-  require path.size <= stage.frames, swarm.sprite < stage.sprites.size
+// Follows one spark up to frame `end`, for as long as it could touch a player anywhere on the
+// field.
+inline fn frame_of_hit(stage: Stage, swarm: Swarm, spark: Spark, trail: Trail, end: Int) -> Int? {
+  require 0 <= end <= trail.size() <= stage.frames, swarm.sprite < stage.sprites.size
 
-  // As a guard, this would walk the whole path for each spark.
-  proved require every position in path { stage.field().has(position) }
-  claim if result is some(frame) { is_hit(stage, swarm, spark, path, frame) }
-  claim every frame in 0..(result else path.size) { not is_hit(stage, swarm, spark, path, frame) }
+  // As a guard, this would walk the whole trail for each spark.
+  proved require every frame in 0..trail.size() { stage.field().has(trail.at(frame)) }
+  tested claim if result is some(frame) {
+    frame < end and is_hit(stage, swarm, spark, trail, frame)
+  }
+
+  tested claim every frame in 0..(result else end) { not is_hit(stage, swarm, spark, trail, frame) }
 
   sprite = stage.sprites[swarm.sprite]
   near = contact_area(stage.player, sprite)
   range = Area { ..near, right: near.right + stage.width, bottom: near.bottom + stage.height }
-  for age in 0..min(swarm.life, path.size - spark.born) {
-    invariant every frame in 0..spark.born + age { not is_hit(stage, swarm, spark, path, frame) }
-
-    if spark.has_left(age, range) {
-      prove every frame in spark.born + age..path.size {
-        not is_hit(stage, swarm, spark, path, frame)
-      } by {
-        never_returns(spark, age, frame - spark.born, range)
+  end_age = min(swarm.life, end - spark.born)
+  var first = 0
+  while first < end_age and not spark.has_left(first, range) {
+    run = (spark.born + first) / run_length
+    last = min((run + 1) * run_length - spark.born, end_age)
+    if spark.may_enter(first, last - first, near.widened_by(trail.bounds(run))) {
+      for age in first..last {
+        offset = spark.position(age).minus(trail.at(spark.born + age))
+        if near.has(offset) and overlaps(stage.player, sprite, offset) { return spark.born + age }
       }
-
-      break
     }
 
-    offset = spark.position(age).minus(path[spark.born + age])
-    if near.has(offset) and overlaps(stage.player, sprite, offset) { return spark.born + age }
+    first = last
   }
 
   none
@@ -92,12 +97,16 @@ fn overlaps(player: Shape, sprite: Shape, offset: Point) -> Bool {
 }
 
 // The rule of the game: a spark hits if it's burning, and shares a pixel with the player.
-spec fn is_hit(stage: Stage, swarm: Swarm, spark: Spark, path: [Point], frame: Int) -> Bool {
+spec fn is_hit(stage: Stage, swarm: Swarm, spark: Spark, trail: Trail, frame: Int) -> Bool {
   age = frame - spark.born
   0 <= age < swarm.life
-    and frame < path.size
+    and frame < trail.size()
     and swarm.sprite < stage.sprites.size
-    and touches(stage.player, stage.sprites[swarm.sprite], spark.position(age).minus(path[frame]))
+    and touches(
+      stage.player,
+      stage.sprites[swarm.sprite],
+      spark.position(age).minus(trail.at(frame)),
+    )
 }
 
 spec fn touches(player: Shape, sprite: Shape, offset: Point) -> Bool {

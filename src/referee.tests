@@ -1,12 +1,35 @@
 import random
+import ./joystick { moved }
 import ./plain
-import ./samples { random_recording, random_stage }
+import ./plain_boards
+import ./samples { random_game, random_recording, random_stage }
 
 test "it finds the same first hit as the plain model" (seed: u32) {
   var rng = random.new(seed)
   stage = random_stage(edit rng)
   recording = random_recording(edit rng, stage)
   expect first_hit(stage, recording)?.frame == plain.frame_of_first_hit(stage, recording)
+}
+
+test "it finds the first hit in a stage of many runs" (seed: u32) {
+  var rng = random.new(seed)
+  stage = random_game(edit rng)
+  recording = random_recording(edit rng, stage)
+  var path: List<Point> = [recording.start]
+  for frame, input in recording.inputs { path.push(moved(stage.field(), path[frame], input)) }
+
+  hits = plain_boards.hit_boards(stage)
+  expected = List.filled_by(stage.frames, frame => hits[frame].has(path[frame])).find(true)
+  expect first_hit(stage, recording)?.frame == expected
+  expect first_hit(stage, recording)?.position == expected.map(frame => path[frame])
+}
+
+test "it blames the first of two swarms that hit together" {
+  stage = Stage.parse(
+    "field 1 1\nframes 1\njoystick 1\nstart 0,0\nplayer\n @\nsprite dot\n @\nswarm dot\nswarm dot"
+  )
+
+  expect first_hit(stage, Recording { start: Point { x: 0, y: 0 }, inputs: [] })?.swarm == 0
 }
 
 test "it blames the swarm that hits first, even in the first frame or the last" {

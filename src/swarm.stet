@@ -91,16 +91,31 @@ inline fn Swarm.spark(self, volley: Int, index: Int) -> Spark {
   }
 }
 
+inline fn Track.place(self, age: Frame) -> Int {
+  claim result == place(self, age)
+
+  @start + @velocity * age + @pull * ((age * (age - 1)) >> 1)
+}
+
 inline fn Track.pixel(self, age: Frame) -> Int {
   claim result == place(self, age).floor_div(unit)
 
-  (@start + @velocity * age + @pull * (age * (age - 1) / 2)).floor_div(unit)
+  @place(age).floor_div(unit)
 }
 
 inline fn Track.has_left(self, age: Frame, low: Int, high: Int) -> Bool {
   velocity = @velocity + @pull * age
-  (@pixel(age) < low and velocity <= 0 and @pull <= 0)
-    or (@pixel(age) > high and velocity >= 0 and @pull >= 0)
+  ((@pixel(age) < low) & (velocity <= 0) & (@pull <= 0))
+    | ((@pixel(age) > high) & (velocity >= 0) & (@pull >= 0))
+}
+
+// Returns false only if the pixel is outside `low..=high` for `length` frames from this age.
+inline fn Track.may_enter(self, age: Frame, length: Count, low: Int, high: Int) -> Bool {
+  by_velocity = (@velocity + @pull * age) * length
+  by_pull = @pull * length * length
+  least = @place(age) + min(by_velocity, 0) + min(by_pull, 0)
+  most = @place(age) + max(by_velocity, 0) + max(by_pull, 0)
+  (least < (high + 1) * unit) & (most >= low * unit)
 }
 
 // Returns the pixel that the spark's anchor is on.
@@ -110,8 +125,14 @@ pub inline fn Spark.position(self, age: Frame) -> Point {
 
 // Returns true only if the spark is outside the area and will never be in it again. Once that's
 // true, it stays true.
-pub fn Spark.has_left(self, age: Frame, area: Area) -> Bool {
-  @x.has_left(age, area.left, area.right) or @y.has_left(age, area.top, area.bottom)
+pub inline fn Spark.has_left(self, age: Frame, area: Area) -> Bool {
+  @x.has_left(age, area.left, area.right) | @y.has_left(age, area.top, area.bottom)
+}
+
+// Returns false only if the spark is outside the area for `length` frames from this age.
+pub inline fn Spark.may_enter(self, age: Frame, length: Count, area: Area) -> Bool {
+  @x.may_enter(age, length, area.left, area.right)
+    & @y.may_enter(age, length, area.top, area.bottom)
 }
 
 // The rasterizer and the referee both stop following a spark that has left, so neither could catch

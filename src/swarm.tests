@@ -46,6 +46,14 @@ test "a spark that's thrown out of the area hasn't left if it will fall back" {
   expect spark.has_left(13, area)
 }
 
+test "a spark may enter an area that it only touches at the top of its flight" {
+  thrown = Swarm { sprite: 0, angle: 270 * unit, speed: 5 * unit, pull: (0, unit) }
+  [spark] = sparks_of(thrown) else panic("there's one spark")
+  top = Area { left: 0, top: -15, right: 0, bottom: -15 }
+  expect spark.may_enter(0, 12, top) and not spark.may_enter(0, 2, top)
+  expect not spark.may_enter(0, 12, Area { ..top, left: 1, right: 1 })
+}
+
 test "the largest numbers don't overflow" {
   most = each(-1, 1) * max_amount * unit
   swarm = Swarm {

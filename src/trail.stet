@@ -1,0 +1,50 @@
+// Where a recording's player is in each frame.
+import ./geometry { Area, Point }
+import ./joystick { moved }
+import ./recording { Recording }
+import ./stage { Stage }
+
+// The frames are grouped into runs of this many, so that a spark that's far from all of a run's
+// positions needn't be tested against each.
+pub const run_length = 32
+
+pub type Trail { spots: List<(u16, u16)>, boxes: List<Area> }
+
+pub fn Trail.new(stage: Stage, recording: Recording) -> Trail {
+  require stage.field().has(recording.start)
+
+  var trail = Trail { spots: [], boxes: [] }, position = recording.start
+  trail.spots.reserve_exact(recording.inputs.size + 1)
+  trail.add(position)
+  for input in recording.inputs {
+    position = moved(stage.field(), position, input)
+    trail.add(position)
+  }
+
+  trail
+}
+
+fn Trail.add(edit self, position: Point) {
+  Point { x, y } = position
+  if @spots.size % run_length == 0 { @boxes.push(Area { left: x, top: y, right: x, bottom: y }) }
+  edit box = @boxes[@spots.size / run_length]
+  box = Area {
+    left: min(box.left, x),
+    top: min(box.top, y),
+    right: max(box.right, x),
+    bottom: max(box.bottom, y),
+  }
+
+  @spots.push((u16(x), u16(y)))
+}
+
+pub fn Trail.size(self) -> Int { @spots.size }
+
+pub inline fn Trail.at(self, frame: Int) -> Point {
+  require 0 <= frame < @size()
+
+  Point { x: @spots[frame].0, y: @spots[frame].1 }
+}
+
+// Returns an area that has every position in a run.
+pub inline fn Trail.bounds(self, run: Int) -> Area { @boxes[run] }
