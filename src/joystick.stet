@@ -20,7 +20,8 @@ pub table Direction | word: Str    | dx: Int | dy: Int {
   down_right        | "down-right" | 1       | 1
 }
 
-pub type Input = wait | push(Direction, Step)
+// A recording has one for each frame, so its step is kept in a byte.
+pub type Input = wait | push(Direction, u8)
 
 fn Speed.step(self, direction: Direction) -> Step {
   if direction.dx != 0 and direction.dy != 0 { @diagonal } else { @straight }
@@ -39,7 +40,7 @@ pub fn legal_inputs(speeds: [Speed]) -> List<Input> {
   for speed in speeds {
     for direction in Direction.all {
       step = speed.step(direction)
-      if step > 0 { inputs.push_unique(:push(direction, step)) }
+      if step > 0 { inputs.push_unique(:push(direction, u8(step))) }
     }
   }
 

@@ -7,17 +7,24 @@ pub data Mistake { line: Int?, message: Text }
 // `words` is never empty.
 pub data Line { number: Int, is_indented: Bool, words: List<Str> }
 
-// Splits a file into lines, and leaves out the comments and the blank ones.
-pub fn read(text: Str) -> List<Line> {
-  var lines = List<Line>()
-  for index, line in text.trim_prefix("\u{feff}").lines() {
-    (content, _) = line.cut_text("//")
+// Gives a file's lines one at a time, and leaves out the comments and the blank ones.
+pub type Reader { lines: List<Str>, number: Size = 0 }
+
+pub fn read(text: Str) -> Reader { Reader { lines: text.trim_prefix("\u{feff}").lines() } }
+
+pub fn Reader.next(edit self) -> Line? {
+  while @number < @lines.size {
+    (content, _) = @lines[@number].cut_text("//")
+    @number += 1
     if content.is_blank() { continue }
-    is_indented = content[0].is_space()
-    lines.push(Line { number: index + 1, is_indented, words: content.words().list() })
+    return Line {
+      number: @number,
+      is_indented: content[0].is_space(),
+      words: content.words().list(),
+    }
   }
 
-  lines
+  none
 }
 
 pub fn Line.mistake(self, message: Text) -> Mistake { Mistake { line: @number, message } }

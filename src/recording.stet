@@ -29,8 +29,8 @@ pub fn Recording.parse(text: Str, stage: Stage) -> Recording {
       and every input in result.inputs { legal_inputs(stage.speeds).has(input) }
   }
 
-  all = lines.read(text)
-  first = all.first() else fail Mistake { line: none, message: "the recording is empty" }
+  var reader = lines.read(text)
+  first = reader.next() else fail Mistake { line: none, message: "the recording is empty" }
   ["start", spot] = first.words else fail first.mistake("expected start X,Y")
   start = first.point(spot)
   if not stage.starts.any(area => area.has(start)) {
@@ -40,7 +40,8 @@ pub fn Recording.parse(text: Str, stage: Stage) -> Recording {
   legal = legal_inputs(stage.speeds)
   needed = stage.frames - 1
   var inputs = List<Input>()
-  for line in all[1..] {
+  inputs.reserve_exact(needed)
+  while reader.next() is some(line) {
     (input, count) = read_run(line)
     if not legal.has(input) {
       fail line.mistake("the stage's joystick can't make this move")
@@ -66,7 +67,7 @@ fn read_run(line: Line) -> (Input, Int) {
     [word, step, "for", count] => {
       direction = Direction.all.first_where(each => each.word == word)
         else fail line.mistake("\"{word}\" isn't a direction")
-      input = Input.push(direction, line.whole_number(step, 1, joystick.max_step))
+      input = Input.push(direction, u8(line.whole_number(step, 1, joystick.max_step)))
       (input, line.whole_number(count, 1, swarm.max_count))
     }
     else => fail line.mistake("expected wait for FRAMES, or DIRECTION PIXELS for FRAMES")

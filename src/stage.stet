@@ -44,15 +44,19 @@ type Draft {
 }
 
 pub fn Stage.parse(text: Str) -> Stage {
-  all = lines.read(text)
-  var draft = Draft {}, at = 0
-  while at < all.size {
-    rest = all[at + 1..]
-    body = rest[..rest.find_where(line => not line.is_indented) else rest.size]
-    draft.add(all[at], body)
-    at += 1 + body.size
+  var reader = lines.read(text), draft = Draft {}
+  var heading = reader.next() else return draft.finish()
+  var body = List<Line>()
+  while reader.next() is some(line) {
+    if line.is_indented {
+      body.push(line)
+    } else {
+      draft.add(replace(edit heading, line), body)
+      body.clear()
+    }
   }
 
+  draft.add(heading, body)
   draft.finish()
 }
 
@@ -105,7 +109,7 @@ table usage(keyword: Str) -> Str {
   else       => "field, frames, joystick, start, player, sprite or swarm"
 }
 
-fn Draft.finish(self) -> Stage {
+fn Draft.finish(take self) -> Stage {
   (width, height) = @size else fail missing("field")
   frames = @frames else fail missing("frames")
   player = @player else fail missing("player")
@@ -119,7 +123,16 @@ fn Draft.finish(self) -> Stage {
 
   starts = @starts.map(((_, area)) => area)
   sprites = @sprites.values()
-  Stage { width, height, frames, speeds: @speeds, starts, player, sprites, swarms: @swarms }
+  Stage {
+    width,
+    height,
+    frames,
+    speeds: take @speeds,
+    starts,
+    player,
+    sprites,
+    swarms: take @swarms,
+  }
 }
 
 fn missing(keyword: Str) -> Mistake {
