@@ -13,17 +13,18 @@ import ./sweep { Sweep }
 // One job holds a checkpoint for each of this many frames.
 const frames_per_job = 32
 
-// Each frame's room is from `most - doubt` to `most`.
+// A frame's room is `most` if it's exact. Otherwise it can be less, by as many as are doomed.
 pub type Rooms {
   safe: read Sweep,
-  reached: read Sweep,
+  reached: Sweep,
   pub readonly most: List<u32>,
-  doubt: List<u32>,
+  is_exact: List<Bool>,
 }
 
 // The stage has to be one that can be survived.
-pub fn Rooms.new(safe: Sweep, reached: Sweep) -> Rooms {
-  Rooms { safe, reached, most: reached.counts, doubt: safe.counts }
+pub fn Rooms.new(safe: Sweep, take reached: Sweep) -> Rooms {
+  most = replace(edit reached.counts, [])
+  Rooms { safe, reached, most, is_exact: safe.counts.map(doomed => doomed == 0) }
 }
 
 // Counts the room exactly in each frame where it may be `limit` or less. Returns false if there was
@@ -31,7 +32,7 @@ pub fn Rooms.new(safe: Sweep, reached: Sweep) -> Rooms {
 pub fn Rooms.settle(edit self, limit: Int) -> Bool {
   var jobs = List<(Int, Int)>()
   for frame in 0..@most.size {
-    if Int(@most[frame]) - @doubt[frame] > limit or @doubt[frame] == 0 { continue }
+    if Int(@most[frame]) - @safe.counts[frame] > limit or @is_exact[frame] { continue }
     if edit jobs.last() is some(job) and frame - job.0 < frames_per_job {
       job.1 = frame
     } else {
@@ -47,7 +48,7 @@ pub fn Rooms.settle(edit self, limit: Int) -> Bool {
 
   for index, (first, last) in jobs {
     @most[first..last + 1].copy_from(counted[index])
-    @doubt[first..last + 1].fill(0)
+    @is_exact[first..last + 1].fill(true)
   }
 
   not jobs.is_empty()

@@ -7,14 +7,14 @@ import ./rooms { Rooms }
 const separation = 60
 
 // A run of frames with the same amount of room, and more both before and after it.
-pub data Dip { first: Int, last: Int, room: Int }
+pub data Dip { first: u32, last: u32, room: u32 }
 
 // `bounds` is around the room in the dip's first frame.
 pub data Squeeze { dip: Dip, bounds: Area }
 
 // Returns the tightest squeezes, in that order, leaving out any that's close to a tighter one.
 // `whole_field` is the room that a wide-open field has.
-pub fn find(edit rooms: Rooms, whole_field: Int, count: Size) -> List<Squeeze> {
+pub fn find(take rooms: Rooms, whole_field: Int, count: Size) -> List<Squeeze> {
   require count > 0
 
   // The choice can only depend on frames with no more room than its last dip has, so it's final
@@ -22,8 +22,8 @@ pub fn find(edit rooms: Rooms, whole_field: Int, count: Size) -> List<Squeeze> {
   // do.
   var considered = min(count, rooms.most.size), round = 0
   loop {
-    var chosen = tightest(rooms.most, whole_field, considered)
-    limit = if chosen.size == considered { chosen[considered - 1].room } else { whole_field }
+    chosen = tightest(rooms.most, whole_field, considered)
+    limit = if chosen.size == considered { Int(chosen[considered - 1].room) } else { whole_field }
     if not rooms.settle(limit) {
       return parallel.map(chosen.first_items(count), dip => Squeeze {
         dip,
@@ -55,7 +55,10 @@ fn dips_in(rooms: [u32], whole_field: Int) -> List<Dip> {
     if after == room { continue }
 
     // A small start that opens up at once is the designer's choice, and not a squeeze.
-    if room < before and room < after and last > 0 { dips.push(Dip { first, last, room }) }
+    if room < before and room < after and last > 0 {
+      dips.push(Dip { first: u32(first), last: u32(last), room })
+    }
+
     (before, first) = (room, last + 1)
   }
 
@@ -63,5 +66,5 @@ fn dips_in(rooms: [u32], whole_field: Int) -> List<Dip> {
 }
 
 fn are_apart(a: Dip, b: Dip) -> Bool {
-  a.first - b.last >= separation or b.first - a.last >= separation
+  a.first >= b.last + separation or b.first >= a.last + separation
 }

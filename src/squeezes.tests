@@ -2,7 +2,7 @@
 // each squeeze.
 fn squeezes_in(runs: [(Int, Int)], count: Int = 9) -> List<(Int, Int, Int)> {
   rooms = runs.flat_map(((frames, room)) => List.filled(frames, u32(room)))
-  tightest(rooms, 9, count).map(dip => (dip.first, dip.last, dip.room))
+  tightest(rooms, 9, count).map(dip => (Int(dip.first), Int(dip.last), Int(dip.room)))
 }
 
 test "a squeeze is the bottom of a dip, and not the way down or up" {

@@ -47,13 +47,22 @@ pub fn Survey.new(stage: Stage, wanted: Wanted, plan: Plan) -> Survey {
     return Survey { unfair, outcome: :impossible(frame), squeezes: [], respawns: [] }
   }
 
-  // The pilot uses only one core, so the others get on with the rest.
-  (recording, (found_squeezes, found_respawns)) = parallel.both_complete(
+  // The pilot needs only one core, and so does the last part of finding the squeezes. So each has
+  // other work beside it.
+  var forward: Sweep? = none
+  (recording, _) = parallel.both_complete(
     () => record(stage, danger, backward, start),
-    () => (
-      find_squeezes(stage, danger, backward, plan, wanted.squeeze_count),
-      respawns.find(stage, backward, wanted.respawn_every, wanted.grace),
-    ),
+    () => {
+      if wanted.squeeze_count > 0 { forward = Sweep.new(stage, danger, :forward, plan) }
+    },
+  )
+
+  (found_squeezes, found_respawns) = parallel.both_complete(
+    () => {
+      reached = forward.take() else return List<Squeeze>()
+      squeezes.find(Rooms.new(backward, reached), stage.width * stage.height, wanted.squeeze_count)
+    },
+    () => respawns.find(stage, backward, wanted.respawn_every, wanted.grace),
   )
 
   Survey {
@@ -70,18 +79,4 @@ fn record(stage: Stage, danger: Danger, backward: Sweep, start: Point) -> Text {
   recording = pilot.fly(stage, danger, backward, start).to_text()
   if not referee.gets_through(stage, recording) { panic("the recording failed its replay") }
   recording
-}
-
-fn find_squeezes(
-  stage: Stage,
-  danger: Danger,
-  backward: Sweep,
-  plan: Plan,
-  count: Size,
-) -> List<Squeeze> {
-  if count == 0 { return [] }
-
-  forward = Sweep.new(stage, danger, :forward, plan)
-  var rooms = Rooms.new(backward, forward)
-  squeezes.find(edit rooms, stage.width * stage.height, count)
 }

@@ -28,11 +28,12 @@ pub data Plan {
 }
 
 // Checkpoints are tiny for a real game. If a stage's aren't, they're thinned out until they take no
-// more than √n whole boards, which leaves about √n frames between them at the worst.
+// more than √n whole boards, which leaves about √n frames between them at the worst. More stretches
+// keep the cores busy to the end, but have more seams to mend.
 pub fn Plan.new(stage: Stage) -> Plan {
   Plan {
     interval: max(stage.frames.isqrt() / 3, 1),
-    stretch_count: (stage.frames / 64).clamp(1, 16),
+    stretch_count: max((stage.frames.isqrt() / 7).round_up(4), 1),
     budget: max(stage.frames.isqrt() * stage.width * stage.height / 8, 16 << 20),
   }
 }
@@ -54,11 +55,11 @@ pub type Sweep {
 
   // For each frame: forward, how many positions can be reached, and backward, how many are doomed.
   // They mean nothing beyond a frame that has no positions.
-  pub readonly counts: List<u32>,
+  pub counts: List<u32>,
 }
 
 pub fn Sweep.new(stage: Stage, danger: Danger, flow: Flow, plan: Plan) -> Sweep {
-  var sweep = Sweep { stage, danger, flow, stretches: [], counts: [] }
+  sweep = Sweep { stage, danger, flow, stretches: [], counts: [] }
   steps = stage.frames - 1
   length = max(steps.ceil_div(plan.stretch_count), 1)
   var stretches = List.filled_by(max(steps.ceil_div(length), 1), index => Stretch {
@@ -71,18 +72,20 @@ pub fn Sweep.new(stage: Stage, danger: Danger, flow: Flow, plan: Plan) -> Sweep 
   (first_count, opening) = sweep.opening()
   counts[0] = u32(first_count)
   budget = plan.budget / stretches.size
+  var round = 0
   loop {
     seeds = List.filled_by(stretches.size, index => {
-      if index == 0 {
-        opening
-      } else {
-        stretches[index - 1].checkpoints.last() else Checkpoint.nothing_lost()
-      }
+      if index == 0 { return opening }
+      stretches[index - 1].checkpoints.last() else Checkpoint.nothing_lost()
     })
 
-    stale =
+    var stale =
       List.filled_by(seeds.size, index => stretches[index].checkpoints.first() != seeds[index])
-    if not stale.has(true) { break }
+    first_stale = stale.find(true) else break
+
+    // A stage that remembers for a whole stretch could have them all run again in every round. So
+    // from the third on, only the first stale one runs, since its seed is known to be right.
+    if round >= 2 { stale[first_stale + 1..].fill(false) }
 
     edit later_counts = counts[1..]
     parallel.each_index(stretches.size, index => {
@@ -95,6 +98,8 @@ pub fn Sweep.new(stage: Stage, danger: Danger, flow: Flow, plan: Plan) -> Sweep 
     if stretches.find_where(stretch => stretch.dies_out) is some(index) {
       stretches.truncate(index + 1)
     }
+
+    round += 1
   }
 
   if flow is :backward { counts.reverse() }
