@@ -14,7 +14,7 @@ import ./stage { Stage }
 import ./sweep { Sweep }
 
 // Shorter legs have smaller views, but take more checkpoints.
-pub const best_leg = 15
+pub const best_leg = 20
 
 type Pilot {
   stage: read Stage,

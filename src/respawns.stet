@@ -48,10 +48,9 @@ fn find_in_one_walk(stage: Stage, safe: Sweep, frames: [Int], grace: Size) -> Li
       open.push_back(Window { frame: frames[unopened], calm: walker.positions })
     }
 
-    if open.first() is some(window) and window.frame == frame {
-      best = best_place(window.calm, stage.home())
-      found.push(Respawn { frame, calm_count: window.calm.count(), best })
-      _ = open.pop_front()
+    if open.first()?.frame == frame and open.pop_front() is some(window) {
+      calm_count = window.calm.count()
+      found.push(Respawn { frame, calm_count, best: best_place(take window.calm, stage.home()) })
     }
   }
 
@@ -60,10 +59,10 @@ fn find_in_one_walk(stage: Stage, safe: Sweep, frames: [Int], grace: Size) -> Li
 }
 
 // Wears the calm positions away from their edges, and picks from the last to go.
-fn best_place(calm: Board, home: Point) -> Place? {
+fn best_place(take calm: Board, home: Point) -> Place? {
   if calm.is_empty() { return none }
 
-  var rough = copy calm, wider = Board.new(calm.width, calm.height)
+  var wider = Board.new(calm.width, calm.height), rough = calm
   rough.invert()
 
   // A pixel that has been widened by `clearance` is a square, and pushing that by as much as its
@@ -71,7 +70,7 @@ fn best_place(calm: Board, home: Point) -> Place? {
   var clearance = 0, too_much = ample_clearance + 1
   while clearance + 1 < too_much {
     step = min(2 * clearance + 1, (too_much - clearance) * 3 / 4)
-    motion = Motion.new([Speed { straight: step, diagonal: step }], calm.height)
+    motion = Motion.new([Speed { straight: step, diagonal: step }], rough.height)
     wider.clear()
     if motion.advance(:backward, edit rough, edit wider) == 0 {
       too_much = clearance + step
