@@ -45,9 +45,7 @@ inline fn frame_of_hit(stage: Stage, swarm: Swarm, spark: Spark, trail: Trail, e
 
   // As a guard, this would walk the whole trail for each spark.
   proved require every frame in 0..trail.size() { stage.field().has(trail.at(frame)) }
-  tested claim if result is some(frame) {
-    frame < end and is_hit(stage, swarm, spark, trail, frame)
-  }
+  claim if result is some(frame) { frame < end and is_hit(stage, swarm, spark, trail, frame) }
 
   tested claim every frame in 0..(result else end) { not is_hit(stage, swarm, spark, trail, frame) }
 

@@ -27,9 +27,7 @@ pub data Survey {
 
 // The plan has no effect on the result.
 pub fn Survey.new(stage: Stage, wanted: Wanted, plan: Plan) -> Survey {
-  tested claim if result.outcome is :survivable(recording) {
-    referee.gets_through(stage, recording)
-  }
+  claim if result.outcome is :survivable(recording) { referee.gets_through(stage, recording) }
 
   danger = Danger.new(stage, stage.player)
   backward = Sweep.new(stage, danger, :backward, Plan {
@@ -74,7 +72,7 @@ pub fn Survey.new(stage: Stage, wanted: Wanted, plan: Plan) -> Survey {
 }
 
 fn record(stage: Stage, danger: Danger, backward: Sweep, start: Point) -> Text {
-  tested claim referee.gets_through(stage, result)
+  claim referee.gets_through(stage, result)
 
   recording = pilot.fly(stage, danger, backward, start).to_text()
   if not referee.gets_through(stage, recording) { panic("the recording failed its replay") }
