@@ -14,17 +14,26 @@ const window_length = 64
 // It's fastest to draw this many frames together, if their boards all fit in the nearest cache.
 pub const frames_at_once = 4
 
+// Following a spark for this many frames too long costs only a few times as much as making it.
+const spare_life = 256
+
 type Look { shadow: Shadow, stamps: List<Stamp> }
 
+// Consecutive sparks of one swarm, numbered from `first` up to `end`, that last about as long.
 type Layer {
   swarm: read Swarm,
   look: Size,
-  life: Int,  // By this age, none of the swarm's sparks can ever touch the player again.
-  end: Int,   // the frame by which that's true of this layer, and of all those before it
+  first: Int,
+  end: Int,
+  life: Int,  // By this age, none of them can ever touch the player again.
 }
 
-// The layers are in the order that they begin.
-pub type Danger { frames: Int, looks: List<Look>, layers: List<Layer> }
+pub type Danger {
+  frames: Int,
+  looks: List<Look>,
+  layers: List<Layer>,  // in the order that they begin
+  all_gone: List<u32>,  // for each layer, the frame by which it and all those before it are over
+}
 
 pub fn Danger.new(stage: Stage, player: Shape) -> Danger {
   var sprites = Map<Size, Look>()
@@ -35,22 +44,24 @@ pub fn Danger.new(stage: Stage, player: Shape) -> Danger {
     })
   }
 
-  lives =
-    parallel.map(stage.swarms, swarm => life_of(stage, swarm, sprites[swarm.sprite].shadow.area))
-  var layers = List<Layer>(), end = 0
-  for index in stage.swarms.sorted_indexes((a, b) => a.at < b.at) {
-    swarm = stage.swarms[index]
-    end = max(end, swarm.born(swarm.volleys * swarm.count - 1) + lives[index])
-    look = sprites.position(swarm.sprite) else panic("each swarm's sprite was added")
-    layers.push(Layer { swarm, look, life: lives[index], end })
-  }
+  var layers = parallel
+    .map(stage.swarms, swarm => {
+      look = sprites.position(swarm.sprite) else panic("each swarm's sprite was added")
+      layers_of(stage, swarm, look, sprites[swarm.sprite].shadow.area)
+    })
+    .flatten()
 
-  Danger { frames: stage.frames, looks: sprites.values(), layers }
+  layers.sort_by_int(layer => layer.first_frame())
+  var all_gone = layers.map(layer => u32(layer.end_frame()))
+  for index in 1..all_gone.size { all_gone[index] = max(all_gone[index], all_gone[index - 1]) }
+  Danger { frames: stage.frames, looks: sprites.values(), layers, all_gone }
 }
 
-// Returns an age by which each spark has burned out, or is too far away for good. It may be a
-// little more than the least such age.
-fn life_of(stage: Stage, swarm: Swarm, shadow: Area) -> Int {
+// Most swarms are one layer. One is cut up if some of its sparks would otherwise be followed long
+// after they've left, for the sake of others that stay.
+fn layers_of(stage: Stage, swarm: Swarm, look: Size, shadow: Area) -> List<Layer> {
+  from swarm
+
   range = Area {
     left: -shadow.right,
     top: -shadow.bottom,
@@ -58,17 +69,42 @@ fn life_of(stage: Stage, swarm: Swarm, shadow: Area) -> Int {
     bottom: stage.height - 1 - shadow.top,
   }
 
+  fired = swarm.fired_before(stage.frames)
+  var layers = List<Layer>(), shortest = 0
+  for first in 0..fired by flock.max_size {
+    end = min(first + flock.max_size, fired)
+    life = life_of(stage, swarm, first, end, range)
+    shortest = min(shortest, life)
+    if edit layers.last() is some(layer) and max(layer.life, life) <= 2 * shortest + spare_life {
+      (layer.end, layer.life) = (end, max(layer.life, life))
+    } else {
+      layers.push(Layer { swarm, look, first, end, life })
+      shortest = life
+    }
+  }
+
+  layers.retain(layer => layer.life > 0)
+  layers.shrink_to_fit()
+  layers
+}
+
+// Returns an age by which each of these sparks has burned out, or has left the range for good. It
+// may be a little more than the least such age.
+fn life_of(stage: Stage, swarm: Swarm, first: Int, end: Int, range: Area) -> Int {
   // Only a spark that outlasts all the earlier ones takes more than one test.
   var life = 0
-  swarm.each_spark(0, stage.frames, spark => {
+  swarm.each_numbered(first, end, spark => {
     limit = min(swarm.life, stage.frames - spark.born)
     while life < limit and not spark.has_left(life, range) {
-      life = min(life + 1 + life / 16, limit)
+      life = min(life + frames_at_once + life / 16, limit)
     }
   })
 
   life
 }
+
+fn Layer.first_frame(self) -> Int { @swarm.born(@first) }
+fn Layer.end_frame(self) -> Int { @swarm.born(@end - 1) + @life }
 
 // Consecutive sparks of one layer, which matter from frame `first` up to `end`.
 type Batch { first: Int, end: Int, look: Size, sparks: Sparks }
@@ -122,22 +158,21 @@ fn Painter.move_to(edit self, window: Int) {
   @window = window
   @batches.retain((_, batch) => batch.first < end and first < batch.end)
 
-  layers = @danger.layers[..]
-  for number in layers.partition_point(layer => layer.end <= first)..layers.size {
-    layer = layers[number]
-    if layer.swarm.at >= end { break }
+  for number in @danger.all_gone.partition_point(frame => frame <= first)..@danger.layers.size {
+    layer = @danger.layers[number]
+    if layer.first_frame() >= end { break }
 
-    oldest = layer.swarm.fired_before(first - layer.life + 1)
-    unborn = layer.swarm.fired_before(end)
+    oldest = max(layer.swarm.fired_before(first - layer.life + 1), layer.first)
+    unborn = min(layer.swarm.fired_before(end), layer.end)
     if oldest >= unborn { continue }
     for spark in oldest.round_down(flock.max_size)..unborn by flock.max_size {
-      _ = @batches.get_or_insert_by((number, spark), () => layer.batch(spark, @danger.frames))
+      _ = @batches.get_or_insert_by((number, spark), () => layer.batch(spark))
     }
   }
 }
 
-fn Layer.batch(self, first: Int, frames: Int) -> Batch {
-  end = min(first + flock.max_size, @swarm.fired_before(frames))
+fn Layer.batch(self, first: Int) -> Batch {
+  end = min(first + flock.max_size, @end)
   sparks = if flock.can_hold(@swarm, @life) {
     Sparks.near(Flock.new(@swarm, first, end, @life))
   } else {

@@ -94,3 +94,25 @@ test "a spark that's fired late in the longest stage is in the right place" {
   frames = drawn(stage, 999_995, 5).map(board => points_of(board).map(point => point.y))
   expect frames == [[], [0], [0], [1], [3]]
 }
+
+test "sparks that stay on the field don't keep the rest of their swarm in flight" {
+  stage = Stage.parse(
+    column.replace("300", "9000") + "player\n @\nswarm dot\n from 0,-3000 count 5000 gap 0,3"
+  )
+
+  layers = Danger.new(stage, stage.player).layers.map(layer => (layer.first, layer.end))
+  expect layers == [(960, 1024)]
+  expect points_of(drawn(stage, 8999, 1)[0]).map(point => point.y) == [0, 3]
+}
+
+test "a swarm that's cut into layers is drawn whole" {
+  stage = Stage.parse(
+    column.replace("300", "1500")
+      + "player\n @\nswarm dot\n from 0,{each("-1200 gap 0,7", "0 gap 0,-7")} count 200"
+      + " angle 90 speed 1 volleys 2 every 100\nswarm dot\n at 50 life 2"
+  )
+
+  expect Danger.new(stage, stage.player).layers.size > stage.swarms.size
+  expect drawn(stage, 0, stage.frames).map(points_of)
+    == plain_boards.hit_boards(stage).map(points_of)
+}
