@@ -123,7 +123,7 @@ pub type Painter {
 
 pub fn Painter.new(danger: Danger) -> Painter { Painter { danger } }
 
-// Sets each board to the positions that are hit in one frame, from `first` on. The boards show the
+// Adds to each board the positions that are hit in one frame, from `first` on. The boards show the
 // field from `origin`, and only have to be right in the part of them that's `wanted`.
 pub fn Painter.draw_part(
   edit self,
@@ -135,7 +135,6 @@ pub fn Painter.draw_part(
   require first < @danger.frames, 1 <= boards.size <= frames_at_once
 
   if @window != first / window_length { @move_to(first / window_length) }
-  for edit board in boards { board.clear() }
   if boards.size == frames_at_once {
     @add_sparks<frames_at_once>(first, origin, wanted, edit boards)
   } else {

@@ -6,9 +6,7 @@ import ./swarm { unit }
 
 fn drawn(stage: Stage, first: Int, count: Int) -> List<Board> {
   danger = Danger.new(stage, stage.player)
-  var painter = Painter.new(danger), used = stage.empty_board()
-  used.add_area(stage.field())  // Whatever the boards held has to be overwritten.
-  var boards = List.filled(count, used)
+  var painter = Painter.new(danger), boards = List.filled(count, stage.empty_board())
   for offset in 0..count by frames_at_once {
     painter.draw(first + offset, edit boards[offset..min(offset + frames_at_once, count)])
   }
@@ -36,8 +34,8 @@ test "any part of any frame of a long stage matches stamping each spark by itsel
     var wanted = Board.new(rng.between(1, stage.width - origin.x), stage.height - origin.y)
     area = Area { ..wanted.area(), left: rng.below(wanted.width), top: rng.below(wanted.height) }
     wanted.add_area(area)
-    var boards =
-      List.filled(min(rng.between(1, 5), min(frames_at_once, stage.frames - frame)), wanted)
+    count = min(rng.between(1, 5), min(frames_at_once, stage.frames - frame))
+    var boards = List.filled(count, Board.new(wanted.width, wanted.height))
     painter.draw_part(frame, origin, area, edit boards)
     for offset in 0..boards.size {
       var expected = Board.new(wanted.width, wanted.height)

@@ -7,7 +7,7 @@
 import ./board { Board, Tile, column_mask, load, store, strip_width, tile_height }
 import ./geometry { max_side }
 import ./joystick { Speed }
-import ./motion { Flow }
+import ./motion { Flow, Source }
 
 // Going along two tiles at once halves the jumps between strips, which miss the cache.
 const band_height = 2 * tile_height
@@ -41,7 +41,7 @@ inline fn Strokes.reach_in_tiles(self) -> Int {
 
 // Replaces the hit positions in `board` with the unhit ones that can lead to one of `later`.
 // Returns how many unhit ones can't. It overwrites the margin of `later`.
-pub simd fn Strokes.backward(self, edit later: Board, edit board: Board) -> Int {
+pub simd fn Strokes.backward(self, edit later: Board, edit board: Board, source: Source) -> Int {
   require fits(later), board.width == later.width, board.height == later.height
 
   // A push past a wall lands on the wall, so it's as if the wall's row went on forever.
@@ -54,7 +54,7 @@ pub simd fn Strokes.backward(self, edit later: Board, edit board: Board) -> Int 
 
   var doomed = [u32(0); band_height]
   for top in 0..board.height by band_height {
-    @spread_band<band_height>(:backward, later, top, (_, at, spread, inside) => {
+    @spread_band<band_height>(:backward, edit later, source, top, (_, at, spread, inside) => {
       var tile = load<band_height>(board.words, at)
       for k in 0..band_height {
         doomed[k] = doomed[k] +% u32((inside & ~tile[k] & ~spread[k]).count_ones())
@@ -65,12 +65,13 @@ pub simd fn Strokes.backward(self, edit later: Board, edit board: Board) -> Int 
     })
   }
 
+  if source is :cleared { clear_last_band(edit later) }
   total(doomed)
 }
 
 // Replaces the hit positions in `board` with the unhit ones that one of `earlier` can lead to.
 // Returns how many those are. It overwrites the margin of `earlier`.
-pub simd fn Strokes.forward(self, edit earlier: Board, edit board: Board) -> Int {
+pub simd fn Strokes.forward(self, edit earlier: Board, edit board: Board, source: Source) -> Int {
   require fits(earlier), board.width == earlier.width, board.height == earlier.height
 
   for strip in 0..earlier.strip_count() {
@@ -90,7 +91,7 @@ pub simd fn Strokes.forward(self, edit earlier: Board, edit board: Board) -> Int
         board.height + beyond * tile_height
       }
 
-      @spread_band<tile_height>(:forward, earlier, top, (strip, _, spread, inside) => {
+      @spread_band<tile_height>(:forward, edit earlier, :kept, top, (strip, _, spread, inside) => {
         var columns: u32 = 0
         for k in 0..tile_height { columns |= spread[k] }
         landed[side][strip] |= columns & inside & ~board.words[board.index(strip, walls[side])]
@@ -100,7 +101,7 @@ pub simd fn Strokes.forward(self, edit earlier: Board, edit board: Board) -> Int
 
   var alive = [u32(0); band_height]
   for top in 0..board.height by band_height {
-    @spread_band<band_height>(:forward, earlier, top, (_, at, spread, inside) => {
+    @spread_band<band_height>(:forward, edit earlier, source, top, (_, at, spread, inside) => {
       var tile = load<band_height>(board.words, at)
       for k in 0..band_height {
         tile[k] = inside & ~tile[k] & spread[k]
@@ -111,6 +112,7 @@ pub simd fn Strokes.forward(self, edit earlier: Board, edit board: Board) -> Int
     })
   }
 
+  if source is :cleared { clear_last_band(edit earlier) }
   var count = total(alive)
   for side in 0..2 {
     for strip in 0..board.strip_count() {
@@ -145,12 +147,21 @@ inline fn fill_last_band(edit hits: Board, strip: Int) {
   store(edit hits.words, hits.index(strip, hits.height), [u32.max_value(); band_height])
 }
 
+inline fn clear_last_band(edit positions: Board) {
+  top = (positions.height - 1).round_down(band_height)
+  for strip in 0..positions.strip_count() {
+    store(edit positions.words, positions.index(strip, top), [u32(0); band_height])
+  }
+}
+
 // Finds what's one input away from `positions`, in the n rows from `top`. For each strip, it
 // calls `keep` with the strip's number, the tile's index, the tile, and the columns on the field.
+// If the source is cleared, that's done to the band above, which no later band reads.
 inline fn Strokes.spread_band<n>(
   self,
   flow: Flow,
-  positions: Board,
+  edit positions: Board,
+  source: Source,
   top: Int,
   keep: fn(Int, Int, [u32; n], u32),
 ) {
@@ -167,6 +178,7 @@ inline fn Strokes.spread_band<n>(
 
   for strip in 1..last {
     next = @lift<n>(positions.words, at + positions.stride)
+    if source is :cleared { store(edit positions.words, at - n, [u32(0); n]) }
     keep(strip - 1, at, either(pending, @over_left(next)), u32.max_value())
     (pending, carry) = (either(carry, @within(next)), @over_right(next))
     at += positions.stride
@@ -191,6 +203,10 @@ inline fn Strokes.spread_band<n>(
   })
 
   keep(last, at + positions.stride, pending, inside)
+  if source is :cleared {
+    store(edit positions.words, at - n, [u32(0); n])
+    store(edit positions.words, at + positions.stride - n, [u32(0); n])
+  }
 }
 
 // A tile after the up-and-down part of each push. `even`, `straight` and `diagonal` have yet to be
@@ -211,8 +227,9 @@ inline fn Strokes.lift<n>(self, words: [u32], at: Int) -> Lifted<n> {
 
 // Returns the positions that end up in their own tile.
 inline fn Strokes.within<n>(self, lifted: Lifted<n>) -> [u32; n] {
-  pushed = @pushed(lifted, (word, step) => (word <<% step) | (word >> step))
-  either(either(lifted.even, lifted.upright), pushed)
+  rightward = @pushed(lifted, (word, step) => word <<% step)
+  leftward = @pushed(lifted, (word, step) => word >> step)
+  either(either(either(lifted.upright, lifted.even), leftward), rightward)
 }
 
 // These return the positions that end up in the tile on the left, or on the right.

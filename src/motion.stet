@@ -9,6 +9,9 @@ import ./joystick { Speed, Step }
 // Going forward finds where the positions can lead, and going backward finds what can lead to them.
 pub type Flow = forward | backward
 
+// What becomes of the board that a step reads. Clearing it on the way is cheaper than afterward.
+pub type Source = kept | cleared
+
 // `blank` stands in for the strips beyond the left and right edges.
 pub type Motion { speeds: List<Speed>, strokes: Strokes?, blank: List<u32> }
 
@@ -18,16 +21,24 @@ pub fn Motion.new(speeds: [Speed], height: Length) -> Motion {
 
 // Replaces the hit positions in `board` with the unhit ones that are one input away from
 // `positions`. Going forward, it returns how many those are. Going backward, it returns how many
-// other unhit ones there are, which are the doomed ones. Only the margin of `positions` changes.
-pub fn Motion.advance(self, flow: Flow, edit positions: Board, edit board: Board) -> Int {
+// other unhit ones there are, which are the doomed ones. The margin of `positions` may change.
+pub fn Motion.advance(
+  self,
+  flow: Flow,
+  edit positions: Board,
+  edit board: Board,
+  source: Source = :kept,
+) -> Int {
   if @strokes is some(strokes) and fused.fits(positions) {
     return match flow {
-      :forward => strokes.forward(edit positions, edit board)
-      :backward => strokes.backward(edit positions, edit board)
+      :forward => strokes.forward(edit positions, edit board, source)
+      :backward => strokes.backward(edit positions, edit board, source)
     }
   }
 
-  @plain_advance(flow, positions, edit board)
+  count = @plain_advance(flow, positions, edit board)
+  if source is :cleared { positions.clear() }
+  count
 }
 
 pub simd fn Motion.plain_advance(self, flow: Flow, positions: Board, edit board: Board) -> Int {

@@ -73,17 +73,19 @@ test "the fused pass gives the plain one's positions and count" (seed: u32) {
     speeds.insert(rng.below(2), other)
   }
 
-  (width, height) = (max(random_width(edit rng), 33), rng.between(1, 50))
+  (width, height) = (max(random_width(edit rng), 33), rng.between(1, 100))
   positions = random_board(edit rng, width, height)
   hits = random_board(edit rng, width, height)
   motion = Motion.new(speeds, height)
   expect motion.strokes is not none
   for flow in Flow.all {
-    var from = with_dirty_margin(edit rng, positions), board = with_dirty_margin(edit rng, hits)
     var expected = copy hits
-    expect motion.advance(flow, edit from, edit board)
-      == motion.plain_advance(flow, positions, edit expected)
-    expect board.areas() == expected.areas() and board.count() == expected.count()
-    expect from.areas() == positions.areas()
+    count = motion.plain_advance(flow, positions, edit expected)
+    for source in Source.all {
+      var from = with_dirty_margin(edit rng, positions), board = with_dirty_margin(edit rng, hits)
+      expect motion.advance(flow, edit from, edit board, source) == count
+      expect board.areas() == expected.areas() and board.count() == expected.count()
+      expect if source is :kept { from.areas() == positions.areas() } else { from.is_empty() }
+    }
   }
 }

@@ -98,6 +98,7 @@ fn Pilot.draw_views(edit self, length: Int) -> Point {
       bottom: min(here.y + end * step, view.bottom),
     }
 
+    for edit board in @views[offset..end] { board.clear() }
     @painter.draw_part(@inputs.size + 1 + offset, origin, in_reach, edit @views[offset..end])
   }
 

@@ -17,6 +17,7 @@ pub type Walker {
   pub readonly positions: Board,
   // Frame f's are at f modulo the size, from when they're drawn until they're used.
   hits: List<Board>,
+  cleared_count: Int = 0,  // how many of those have been used, which leaves them empty
 }
 
 // Begins with a checkpoint's positions.
@@ -37,6 +38,7 @@ pub fn Walker.new(
     frame,
     positions: stage.empty_board(),
     hits: List.filled_by(at_once, _ => stage.empty_board()),
+    cleared_count: at_once,
   }
 
   walker.draw_hits()
@@ -83,10 +85,18 @@ fn Walker.next_frame(edit self) -> Int {
   @frame % @hits.size
 }
 
-fn Walker.draw_hits(edit self) { @painter.draw(@frame.round_down(@hits.size), edit @hits) }
+fn Walker.draw_hits(edit self) {
+  if @cleared_count < @hits.size {
+    for edit board in @hits { board.clear() }
+  }
+
+  @painter.draw(@frame.round_down(@hits.size), edit @hits)
+  @cleared_count = 0
+}
 
 fn Walker.move(edit self, slot: Int) -> Int {
-  count = @motion.advance(@flow, edit @positions, edit @hits[slot])
+  count = @motion.advance(@flow, edit @positions, edit @hits[slot], :cleared)
   swap(edit @positions, edit @hits[slot])
+  @cleared_count += 1
   count
 }
