@@ -22,8 +22,8 @@ pub fn Chart.new(stage: Stage, frame: Int) -> Chart {
   danger = Danger.new(stage, stage.player)
   Chart {
     safe: Sweep.new(stage, danger, :backward, Plan.new(stage)).positions_at(frame),
-    hit: danger.hit_board(stage, frame),
-    sparks: Danger.new(stage, Shape.dot()).hit_board(stage, frame),
+    hit: danger.hit_board(frame),
+    sparks: Danger.new(stage, Shape.dot()).hit_board(frame),
   }
 }
 

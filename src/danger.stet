@@ -21,47 +21,48 @@ type Look { shadow: Shadow, stamps: List<Stamp> }
 
 // Consecutive sparks of one swarm, numbered from `first` up to `end`, that last about as long.
 type Layer {
-  swarm: read Swarm,
-  look: Size,
+  swarm: Size,  // an index into the stage's swarms
   first: Int,
   end: Int,
   life: Int,  // By this age, none of them can ever touch the player again.
 }
 
 pub type Danger {
-  frames: Int,
-  looks: List<Look>,
+  stage: read Stage,
+  looks: List<Look?>,   // one for each sprite that a swarm uses
   layers: List<Layer>,  // in the order that they begin
   all_gone: List<u32>,  // for each layer, the frame by which it and all those before it are over
 }
 
 pub fn Danger.new(stage: Stage, player: Shape) -> Danger {
-  var sprites = Map<Size, Look>()
+  from stage
+
+  var looks: List<Look?> = List.filled(stage.sprites.size, none)
   for swarm in stage.swarms {
-    _ = sprites.get_or_insert_by(swarm.sprite, () => {
-      shadow = Shadow.new(stage.sprites[swarm.sprite], player)
-      Look { stamps: stamps.cut(shadow), shadow }
-    })
+    if looks[swarm.sprite] is not none { continue }
+    shadow = Shadow.new(stage.sprites[swarm.sprite], player)
+    looks[swarm.sprite] = Look { stamps: stamps.cut(shadow), shadow }
   }
 
-  var layers = parallel
-    .map(stage.swarms, swarm => {
-      look = sprites.position(swarm.sprite) else panic("each swarm's sprite was added")
-      layers_of(stage, swarm, look, sprites[swarm.sprite].shadow.area)
-    })
-    .flatten()
+  indexes = List.filled_by(stage.swarms.size, index => index)
+  var layers = parallel.map(indexes, index => layers_of(stage, index, looks)).flatten()
+  layers.sort_by_int(layer => stage.swarms[layer.swarm].born(layer.first))
 
-  layers.sort_by_int(layer => layer.first_frame())
-  var all_gone = layers.map(layer => u32(layer.end_frame()))
+  var all_gone =
+    layers.map(layer => u32(stage.swarms[layer.swarm].born(layer.end - 1) + layer.life))
   for index in 1..all_gone.size { all_gone[index] = max(all_gone[index], all_gone[index - 1]) }
-  Danger { frames: stage.frames, looks: sprites.values(), layers, all_gone }
+  Danger { stage, looks, layers, all_gone }
+}
+
+fn look_of(looks: [Look?], sprite: Size) -> read Look {
+  looks[sprite] else panic("each swarm's sprite has a look")
 }
 
 // Most swarms are one layer. One is cut up if some of its sparks would otherwise be followed long
 // after they've left, for the sake of others that stay.
-fn layers_of(stage: Stage, swarm: Swarm, look: Size, shadow: Area) -> List<Layer> {
-  from swarm
-
+fn layers_of(stage: Stage, index: Size, looks: [Look?]) -> List<Layer> {
+  swarm = stage.swarms[index]
+  shadow = look_of(looks, swarm.sprite).shadow.area
   range = Area {
     left: -shadow.right,
     top: -shadow.bottom,
@@ -78,7 +79,7 @@ fn layers_of(stage: Stage, swarm: Swarm, look: Size, shadow: Area) -> List<Layer
     if edit layers.last() is some(layer) and max(layer.life, life) <= 2 * shortest + spare_life {
       (layer.end, layer.life) = (end, max(layer.life, life))
     } else {
-      layers.push(Layer { swarm, look, first, end, life })
+      layers.push(Layer { swarm: index, first, end, life })
       shortest = life
     }
   }
@@ -103,11 +104,8 @@ fn life_of(stage: Stage, swarm: Swarm, first: Int, end: Int, range: Area) -> Int
   life
 }
 
-fn Layer.first_frame(self) -> Int { @swarm.born(@first) }
-fn Layer.end_frame(self) -> Int { @swarm.born(@end - 1) + @life }
-
 // Consecutive sparks of one layer, which matter from frame `first` up to `end`.
-type Batch { first: Int, end: Int, look: Size, sparks: Sparks }
+type Batch { first: Int, end: Int, sprite: Size, sparks: Sparks }
 
 type Sparks =
   | near(Flock)
@@ -132,7 +130,7 @@ pub fn Painter.draw_part(
   wanted: Area,
   edit boards: [Board],
 ) {
-  require first < @danger.frames, 1 <= boards.size <= frames_at_once
+  require first < @danger.stage.frames, 1 <= boards.size <= frames_at_once
 
   if @window != first / window_length { @move_to(first / window_length) }
   if boards.size == frames_at_once {
@@ -153,34 +151,35 @@ pub fn Painter.draw(edit self, first: Frame, edit boards: [Board]) {
 
 fn Painter.move_to(edit self, window: Int) {
   first = window * window_length
-  end = min(first + window_length + frames_at_once - 1, @danger.frames)
+  end = min(first + window_length + frames_at_once - 1, @danger.stage.frames)
   @window = window
   @batches.retain((_, batch) => batch.first < end and first < batch.end)
 
   for number in @danger.all_gone.partition_point(frame => frame <= first)..@danger.layers.size {
     layer = @danger.layers[number]
-    if layer.first_frame() >= end { break }
+    swarm = @danger.stage.swarms[layer.swarm]
+    if swarm.born(layer.first) >= end { break }
 
-    oldest = max(layer.swarm.fired_before(first - layer.life + 1), layer.first)
-    unborn = min(layer.swarm.fired_before(end), layer.end)
+    oldest = max(swarm.fired_before(first - layer.life + 1), layer.first)
+    unborn = min(swarm.fired_before(end), layer.end)
     if oldest >= unborn { continue }
     for spark in oldest.round_down(flock.max_size)..unborn by flock.max_size {
-      _ = @batches.get_or_insert_by((number, spark), () => layer.batch(spark))
+      _ = @batches.get_or_insert_by((number, spark), () => layer.batch(swarm, spark))
     }
   }
 }
 
-fn Layer.batch(self, first: Int) -> Batch {
+fn Layer.batch(self, swarm: Swarm, first: Int) -> Batch {
   end = min(first + flock.max_size, @end)
-  sparks = if flock.can_hold(@swarm, @life) {
-    Sparks.near(Flock.new(@swarm, first, end, @life))
+  sparks = if flock.can_hold(swarm, @life) {
+    Sparks.near(Flock.new(swarm, first, end, @life))
   } else {
     var list = List<Spark>()
-    @swarm.each_numbered(first, end, spark => list.push(spark))
+    swarm.each_numbered(first, end, spark => list.push(spark))
     Sparks.far(list, @life)
   }
 
-  Batch { first: @swarm.born(first), end: @swarm.born(end - 1) + @life, look: @look, sparks }
+  Batch { first: swarm.born(first), end: swarm.born(end - 1) + @life, sprite: swarm.sprite, sparks }
 }
 
 fn Painter.add_sparks<n>(self, first: Frame, origin: Point, wanted: Area, edit boards: [Board]) {
@@ -190,7 +189,7 @@ fn Painter.add_sparks<n>(self, first: Frame, origin: Point, wanted: Area, edit b
   for _, batch in @batches {
     if first + n <= batch.first or batch.end <= first { continue }
 
-    look = @danger.looks[batch.look]
+    look = look_of(@danger.looks, batch.sprite)
     match batch.sparks {
       :near(sparks) => for stamp in look.stamps {
         sparks.place(first, stamp, origin, wanted, boards[0].stride, edit places[turn])
@@ -225,8 +224,8 @@ simd fn add_far_sparks(
 }
 
 // Returns one frame's hit positions.
-pub fn Danger.hit_board(self, stage: Stage, frame: Frame) -> Board {
-  var painter = Painter.new(self), boards = List.filled(1, stage.empty_board())
+pub fn Danger.hit_board(self, frame: Frame) -> Board {
+  var painter = Painter.new(self), boards = List.filled(1, @stage.empty_board())
   painter.draw(frame, edit boards)
   boards.swap_remove(0)
 }

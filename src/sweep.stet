@@ -110,7 +110,7 @@ pub fn Sweep.new(stage: Stage, danger: Danger, flow: Flow, plan: Plan) -> Sweep 
 fn Sweep.opening(self) -> (Int, Checkpoint) {
   if @flow is :backward { return (0, Checkpoint.nothing_lost()) }
 
-  hits = @danger.hit_board(@stage, 0)
+  hits = @danger.hit_board(0)
   var starts = @stage.start_board()
   starts.subtract(hits)
   (starts.count(), Checkpoint.new(hits, starts))
