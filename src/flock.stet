@@ -76,24 +76,34 @@ pub simd fn Flock.place<n>(
   for group, lanes in @groups {
     if first + n <= lanes.born[0] or Int(lanes.born[tile_height - 1]) + @life <= first { continue }
 
-    var xs: Tile = [0; tile_height], ys: Tile = [0; tile_height], ages: Tile = [0; tile_height]
+    var xs = [[u32(0); tile_height]; n], ys = [[u32(0); tile_height]; n]
+    var x: Tile = [0; tile_height], y: Tile = [0; tile_height], is_near: Tile = [0; tile_height]
     for k in 0..tile_height {
-      xs[k] = lanes.x.base[k] +% lanes.x.rate[k] *% u32(first)
-      ys[k] = lanes.y.base[k] +% lanes.y.rate[k] *% u32(first)
-      ages[k] = u32(first) -% lanes.born[k]
+      x[k] = lanes.x.base[k] +% lanes.x.rate[k] *% u32(first)
+      y[k] = lanes.y.base[k] +% lanes.y.rate[k] *% u32(first)
     }
+
+    for index in 0..n {
+      for k in 0..tile_height {
+        (xs[index][k], ys[index][k]) = (x[k] +% shared_x[index], y[k] +% shared_y[index])
+        is_near[k] = if (xs[index][k] < end_x) & (ys[index][k] < end_y) { 1 } else { is_near[k] }
+        (x[k], y[k]) = (x[k] +% lanes.x.rate[k], y[k] +% lanes.y.rate[k])
+      }
+    }
+
+    // The divisions below are most of the work, and the pilot's small views seldom need them.
+    if masks.bitmask_x16(k => is_near[k] != 0) == 0 { continue }
 
     var any_place: Tile = [0; tile_height], most_shift: Tile = [0; tile_height]
     for index in 0..n {
       var found: Tile = [0; tile_height]
       for k in 0..tile_height {
-        (x, y) = (xs[k] +% shared_x[index], ys[k] +% shared_y[index])
-        is_seen = (ages[k] < @life) & (x < end_x) & (y < end_y)
-        place = stamp.place(stride, x / unit +% left, y / unit +% top)
+        age = u32(first + index) -% lanes.born[k]
+        is_seen = (age < @life) & (xs[index][k] < end_x) & (ys[index][k] < end_y)
+        place = stamp.place(stride, xs[index][k] / unit +% left, ys[index][k] / unit +% top)
         found[k] = if is_seen { place } else { 0 }
         any_place[k] |= found[k]
         most_shift[k] = max(most_shift[k], found[k] % 32)
-        (xs[k], ys[k], ages[k]) = (xs[k] +% lanes.x.rate[k], ys[k] +% lanes.y.rate[k], ages[k] +% 1)
       }
 
       store(edit places.on_board[index], group * tile_height, found)
