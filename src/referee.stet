@@ -4,7 +4,7 @@ import ./geometry { Area, Point }
 import ./recording { Recording }
 import ./shape { Shape }
 import ./stage { Stage }
-import ./swarm { Spark, Swarm }
+import ./swarm { Spark, Swarm, never_returns, stays_outside }
 import ./trail { Trail, run_length }
 
 // `swarm` is an index into the stage's swarms.
@@ -47,7 +47,7 @@ inline fn frame_of_hit(stage: Stage, swarm: Swarm, spark: Spark, trail: Trail, e
   proved require every frame in 0..trail.size() { stage.field().has(trail.at(frame)) }
   claim if result is some(frame) { frame < end and is_hit(stage, swarm, spark, trail, frame) }
 
-  tested claim every frame in 0..(result else end) { not is_hit(stage, swarm, spark, trail, frame) }
+  claim every frame in 0..(result else end) { not is_hit(stage, swarm, spark, trail, frame) }
 
   sprite = stage.sprites[swarm.sprite]
   near = contact_area(stage.player, sprite)
@@ -55,16 +55,38 @@ inline fn frame_of_hit(stage: Stage, swarm: Swarm, spark: Spark, trail: Trail, e
   end_age = min(swarm.life, end - spark.born)
   var first = 0
   while first < end_age and not spark.has_left(first, range) {
+    invariant 0 <= first
+    invariant every frame in 0..spark.born + first { not is_hit(stage, swarm, spark, trail, frame) }
+
     run = (spark.born + first) / run_length
     last = min((run + 1) * run_length - spark.born, end_age)
-    if spark.may_enter(first, last - first, near.widened_by(trail.bounds(run))) {
+    around_player = near.widened_by(trail.bounds(run))
+    if spark.may_enter(first, last - first, around_player) {
       for age in first..last {
+        invariant every frame in 0..spark.born + age {
+          not is_hit(stage, swarm, spark, trail, frame)
+        }
+
         offset = spark.position(age).minus(trail.at(spark.born + age))
         if near.has(offset) and overlaps(stage.player, sprite, offset) { return spark.born + age }
+      }
+    } else {
+      prove every frame in spark.born + first..spark.born + last {
+        not is_hit(stage, swarm, spark, trail, frame)
+      } by {
+        stays_outside(spark, first, last - first, frame - spark.born, around_player)
       }
     }
 
     first = last
+  }
+
+  if first < end_age {
+    prove every frame in spark.born + first..end {
+      not is_hit(stage, swarm, spark, trail, frame)
+    } by {
+      never_returns(spark, first, frame - spark.born, range)
+    }
   }
 
   none

@@ -145,6 +145,36 @@ pub proof fn never_returns(spark: Spark, age: Frame, later: Frame, area: Area) {
   keeps_going(spark.y, age, later)
 }
 
+// The referee skips the frames in which a spark can't enter the area around the player.
+pub proof fn stays_outside(spark: Spark, age: Frame, length: Count, later: Frame, area: Area) {
+  require age <= later < age + length, not spark.may_enter(age, length, area)
+  claim not area.has(spark.position(later))
+
+  moves_at_most(spark.x, age, length, later)
+  moves_at_most(spark.y, age, length, later)
+}
+
+proof fn moves_at_most(track: Track, age: Frame, length: Count, later: Frame) {
+  require age <= later < age + length
+  claim min((track.velocity + track.pull * age) * length, 0) + min(track.pull * length * length, 0)
+    <= place(track, later) - place(track, age)
+    <= max((track.velocity + track.pull * age) * length, 0) + max(track.pull * length * length, 0)
+
+  elapsed = later - age
+  velocity = track.velocity + track.pull * age
+  pulled = elapsed * (elapsed - 1) / 2
+  prove later * (later - 1) / 2 == age * (age - 1) / 2 + age * elapsed + pulled
+  prove place(track, later) - place(track, age) == velocity * elapsed + track.pull * pulled
+  prove 0 <= pulled <= length * length
+  scales(velocity, elapsed, length)
+  scales(track.pull, pulled, length * length)
+}
+
+proof fn scales(rate: Int, part: Int, whole: Int) {
+  require 0 <= part <= whole
+  claim min(rate * whole, 0) <= rate * part <= max(rate * whole, 0)
+}
+
 spec fn place(track: Track, age: Int) -> Int {
   track.start + track.velocity * age + track.pull * (age * (age - 1) / 2)
 }

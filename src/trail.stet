@@ -9,6 +9,10 @@ import ./stage { Stage }
 pub const run_length = 32
 
 pub type Trail { spots: List<(u16, u16)>, boxes: List<Area> }
+  claim @boxes.size == @spots.size.ceil_div(run_length)
+  claim every frame in 0..@spots.size {
+    @boxes[frame / run_length].has(Point { x: @spots[frame].0, y: @spots[frame].1 })
+  }
 
 pub fn Trail.new(stage: Stage, recording: Recording) -> Trail {
   require stage.field().has(recording.start)
@@ -47,4 +51,10 @@ pub inline fn Trail.at(self, frame: Int) -> Point {
 }
 
 // Returns an area that has every position in a run.
-pub inline fn Trail.bounds(self, run: Int) -> Area { @boxes[run] }
+pub inline fn Trail.bounds(self, run: Int) -> Area {
+  claim every frame in 0..@size() {
+    if frame / run_length == run { result.has(@at(frame)) }
+  }
+
+  @boxes[run]
+}
