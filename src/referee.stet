@@ -55,7 +55,6 @@ inline fn frame_of_hit(stage: Stage, swarm: Swarm, spark: Spark, trail: Trail, e
   end_age = min(swarm.life, end - spark.born)
   var first = 0
   while first < end_age and not spark.has_left(first, range) {
-    invariant 0 <= first
     invariant every frame in 0..spark.born + first { not is_hit(stage, swarm, spark, trail, frame) }
 
     run = (spark.born + first) / run_length

@@ -164,8 +164,10 @@ proof fn moves_at_most(track: Track, age: Frame, length: Count, later: Frame) {
   velocity = track.velocity + track.pull * age
   pulled = elapsed * (elapsed - 1) / 2
   prove later * (later - 1) / 2 == age * (age - 1) / 2 + age * elapsed + pulled
-  prove place(track, later) - place(track, age) == velocity * elapsed + track.pull * pulled
   prove 0 <= pulled <= length * length
+
+  // The distance moved has a part from the velocity and a part from the pull, and each is bounded.
+  prove place(track, later) - place(track, age) == velocity * elapsed + track.pull * pulled
   scales(velocity, elapsed, length)
   scales(track.pull, pulled, length * length)
 }
