@@ -93,13 +93,20 @@ that it covers along each axis, and a diagonal is written as in `up-left 2 for 5
     wait for 4
 
 ## Time and memory
-A stage of n frames keeps about 2√n one-bit frames in memory. On four cores, `check` takes:
+`check` cuts a stage into stretches, and works through them on all cores. It keeps only checkpoints,
+which are packed small, and thins them out if they grow large. On four cores with AVX-512, it takes:
 
-| Field | Frames | Time | Memory | With every frame kept |
-|-|-|-|-|-|
-| 224 by 288 | 216,000 (an hour) | 4 s | 18 MB | 2 GB |
-| 1920 by 1080 | 36,000 | 5 to 7 s | 100 MB | 9 GB |
-| 4096 by 4096 | 50,000 | 1 min | 900 MB | 105 GB |
+| Field | Frames | Sparks | Time | Memory | With every frame kept |
+|-|-|-|-|-|-|
+| 224 by 288 | 216,000 (an hour) | a whole game | 0.4 s | 15 MB | 2 GB |
+| 1920 by 1080 | 36,000 | a whole game | 0.7 s | 16 MB | 9 GB |
+| 4096 by 4096 | 50,000 | one endless spiral | 11 s | 40 MB | 105 GB |
+
+test/game.awk writes the two games. With only AVX2, they take 0.55 s and 1.2 s.
+
+The fastest step needs a field that's over 32 pixels wide, and one or two speeds of under 32 pixels,
+of which one is the same along its diagonals. Other stages use a general step, which is slower. So
+is a stage that keeps a part of the field cut off for long, since its stretches wait for each other.
 
 ## How far to trust it
 **Checked on every run:** before a recording is handed over, its text is read back and replayed
@@ -109,13 +116,17 @@ pixel by pixel, with no bitboards. If that failed, the program would stop with n
 - For each spark that it follows, the replay finds the first frame in which that spark shares a
   pixel with the player, and finds none only if there's none. Listing the sparks, tracing the
   player's path and choosing the earliest hit are only tested.
-- A spark that's dropped for having left the field's surroundings could never have come back.
+- A spark that's found to have left the field's surroundings can never come back. Using that to
+  choose which sparks to draw in a frame is only tested.
 - A recording is accepted only if it begins on a starting spot, has exactly the stage's length and
   uses only inputs from the joystick's list. Making that list is only tested.
 - No move takes the player's anchor off the field.
-- The column masks and the sideways shift of one word are right in every bit.
+- The column masks, and the general step's sideways shift of one word, are right in every bit. The
+  fastest step is only tested, against the general one.
 
 **Only tested,** on random stages, against a plain model with no bitboards or checkpoints: that a
 position is marked safe exactly if some inputs survive from it, that a larger player never gains a
 safe position, that checkpoints change no answer, and the unfair starts, the room in each frame and
-the respawns. Choosing the tightest moments, reading files and drawing maps are tested by examples.
+the respawns. Longer stages are tested against plain bitboards that keep every frame. The table of
+sines and cosines, which the solver and the replay share, is tested against working them out.
+Choosing the tightest moments, reading files and drawing maps are tested by examples.
