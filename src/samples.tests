@@ -182,6 +182,21 @@ pub fn random_game(edit rng: Rng) -> Stage {
     }
   }
 
+  // In some, bars fill the field from the top down, and leave no way through if they have time.
+  if rng.chance(0.2) {
+    sprites.push(Shape.parse(["@" + "#".repeat(width)]) catch problem {
+      panic("{problem.message}")
+    })
+
+    swarms.push(Swarm {
+      sprite: sprites.size - 1,
+      at: rng.below(frames),
+      life: height,
+      volleys: height,
+      drift: (0, unit),
+    })
+  }
+
   start = Area.of_size(rng.between(1, width), rng.between(1, height))
   var speeds = random_speeds(edit rng)
   if rng.chance(0.6) { speeds[0] = Speed { straight: 1, diagonal: 1 } }
