@@ -1,4 +1,4 @@
-import random
+import random { Rng }
 import ./geometry { Point }
 import ./plain
 import ./plain_boards
@@ -40,19 +40,41 @@ test "a position is safe exactly if some inputs survive from it" (seed: u32) {
   }
 }
 
-test "making the player larger never adds a safe position" (seed: u32) {
-  var rng = random.new(seed)
-  stage = random_stage(edit rng)
+// Returns a shape, and a larger one with the same anchor.
+fn small_and_large(edit rng: Rng, most_added: Int) -> (Shape, Shape) {
   rows = random_drawing(edit rng)
-  (left, right) = ("#".repeat(rng.below(2)), "#".repeat(rng.below(2)))
+  (left, right) = ("#".repeat(rng.between(0, most_added)), "#".repeat(rng.between(0, most_added)))
   var grown = rows.map(row => left + row.replace("+", "@") + right)
-  if rng.chance(0.5) {
+  for _ in 0..rng.between(0, most_added) {
     grown.insert(rng.below(2) * grown.size, "#".repeat(grown[0].size))
   }
 
-  small = safe_frames(Stage { ..stage, player: Shape.parse(rows.map(row => row[..])) })
-  large = safe_frames(Stage { ..stage, player: Shape.parse(grown.map(row => row[..])) })
+  (Shape.parse(rows.map(row => row[..])), Shape.parse(grown.map(row => row[..])))
+}
+
+test "making the player larger never adds a safe position" (seed: u32) {
+  var rng = random.new(seed)
+  stage = random_stage(edit rng)
+  players = small_and_large(edit rng, 1)
+  small = safe_frames(Stage { ..stage, player: players.0 })
+  large = safe_frames(Stage { ..stage, player: players.1 })
   for frame in 0..stage.frames { expect small[frame].has_all(large[frame]) }
+}
+
+// Growing by 20 pixels gives a stamp more tiles and strips, so the two are drawn by different code.
+test "nor does it on a long stage that's several tiles high" (seed: u32) {
+  var rng = random.new(seed)
+  stage = random_game(edit rng)
+  players = small_and_large(edit rng, [1, 4, 20][rng.below(3)])
+  (small, large) = (Stage { ..stage, player: players.0 }, Stage { ..stage, player: players.1 })
+  (small_danger, large_danger) = (Danger.new(small, small.player), Danger.new(large, large.player))
+  small_sweep = Sweep.new(small, small_danger, :backward, random_plan(edit rng))
+  large_sweep = Sweep.new(large, large_danger, :backward, random_plan(edit rng))
+  for frame in 0..stage.frames by 5 {
+    var gained = large_sweep.positions_at(frame)
+    gained.subtract(small_sweep.positions_at(frame))
+    expect gained.is_empty()
+  }
 }
 
 test "the random stages often have a position that's doomed before it's hit" {
