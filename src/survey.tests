@@ -1,8 +1,10 @@
 import random
-import ./joystick { Input, legal_inputs, moved }
+import ./joystick { Input, Speed, legal_inputs, moved }
+import ./motion { Motion }
 import ./plain
 import ./plain_boards
 import ./recording { Recording }
+import ./respawns { Place }
 import ./samples { points_in, points_of, random_game, random_plan, random_stage }
 
 const wanted = Wanted { squeeze_count: 5, respawn_every: 2, grace: 3 }
@@ -53,6 +55,23 @@ fn plain_recording(stage: Stage, safe: [Board], start: Point) -> Recording {
   Recording { start, inputs }
 }
 
+// Wears the calm positions away a pixel at a time, and takes the nearest to home of the last to go.
+fn plain_place(take calm: Board, home: Point) -> Place? {
+  one_pixel = Motion.new([Speed { straight: 1, diagonal: 1 }], calm.height)
+  var clearance = 0
+  while clearance < 16 {
+    var rough = copy calm, inner = Board.new(calm.width, calm.height)
+    rough.invert()
+    _ = one_pixel.plain_advance(:forward, rough, edit inner)
+    inner.invert()
+    if inner.is_empty() { break }
+    (calm, clearance) = (inner, clearance + 1)
+  }
+
+  position = try points_of(calm).min_by(at => (at.x - home.x).pow(2) + (at.y - home.y).pow(2))
+  Place { position, clearance }
+}
+
 test "a long stage's survey matches one that keeps every frame" (seed: u32) {
   var rng = random.new(seed)
   stage = random_game(edit rng)
@@ -81,9 +100,11 @@ test "a long stage's survey matches one that keeps every frame" (seed: u32) {
   for squeeze in survey.squeezes { expect rooms[squeeze.dip.first].bounds() == squeeze.bounds }
 
   expect survey.respawns.size == (stage.frames - 1) / asked.respawn_every
-  for respawn in survey.respawns {
+  for index, respawn in survey.respawns {
+    expect respawn.frame == (index + 1) * asked.respawn_every
     var calm = copy safe[respawn.frame]
     for later in safe[respawn.frame..].first_items(asked.grace + 1) { calm.intersect(later) }
     expect respawn.calm_count == calm.count()
+    expect respawn.best == plain_place(calm, stage.home())
   }
 }
