@@ -31,6 +31,9 @@ pub data Plan {
 // more than √n whole boards, which leaves about √n frames between them at the worst. More stretches
 // keep the cores busy to the end, but have more seams to mend.
 pub fn Plan.new(stage: Stage) -> Plan {
+  // The budget is 16 MB, or else no more than a thousand whole boards, however long the stage is.
+  claim result.budget <= max(16 << 20, 1000 * stage.width * stage.height / 8)
+
   Plan {
     interval: max(stage.frames.isqrt() / 3, 1),
     stretch_count: max((stage.frames.isqrt() / 7).round_up(4), 1),

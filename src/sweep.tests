@@ -151,3 +151,33 @@ test "checkpoints are thinned out to stay within their budget" {
   used = sweep.stretches.sum(stretch => stretch.checkpoints.sum(checkpoint => checkpoint.size()))
   expect 50 < used <= 200
 }
+
+// Most of the field is a lattice of one-pixel cells that can't be reached, so no two rows of a
+// checkpoint are alike. Each takes over 10 KB, so one for each frame would take over 30 MB.
+test "main's budget holds when checkpoints don't pack" {
+  set_time_limit(120s)
+  lattice = " {"#".repeat(256)}\n {"#.".repeat(128)}\n".repeat(128)
+  stage = Stage.parse(
+    "field 256 257\nframes 3000\njoystick 1\nstart 0,0\nplayer\n @\n"
+      + "sprite lattice\n @{lattice[2..]}swarm lattice\n from 0,1"
+  )
+
+  danger = Danger.new(stage, stage.player)
+  sweep = Sweep.new(stage, danger, :forward, Plan { ..Plan.new(stage), interval: 1 })
+  sizes = sweep.stretches.flat_map(stretch => stretch.checkpoints.map(each => each.size()))
+  expect sizes.all(size => size > 10_000) and sizes.sum() <= 16 << 20
+}
+
+// Thinning out stops at a stretch's two ends, so those have to fit too, at 5 bytes for each word.
+test "main's plan keeps memory small for each stage that README.md lists" {
+  (width, height, frames, megabytes) =
+    each((224, 288, 216_000, 16), (1920, 1080, 36_000, 48), (4096, 4096, 50_000, 450))
+
+  plan = Plan.new(
+    Stage.parse("field {width} {height}\nframes {frames}\njoystick 1\nstart 0,0\nplayer\n @")
+  )
+
+  expect plan.budget <= megabytes << 20
+  expect 2 * plan.stretch_count * width * height / 32 * 5 <= plan.budget
+  expect frames / plan.interval < 1500
+}
