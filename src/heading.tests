@@ -15,3 +15,9 @@ test "so is any other" (seed: u32) {
     expect velocity(speed, angle) == plain_velocity(speed, angle)
   }
 }
+
+// This is all that the proof of `velocity` takes as given.
+test "the tables are close for every angle that there is" {
+  set_time_limit(120s)
+  for angle in 0..full_turn { expect tables_are_close(angle) }
+}
