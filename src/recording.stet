@@ -1,6 +1,6 @@
 // An input recording, and the text that it's saved as.
 import ./geometry { Point }
-import ./joystick { Direction, Input, legal_inputs }
+import ./joystick { Direction, Input, is_legal, legal_inputs }
 import ./lines { Line, Mistake }
 import ./stage { Stage }
 import ./swarm
@@ -26,7 +26,7 @@ pub fn Recording.parse(text: Str, stage: Stage) -> Recording {
   claim if succeeds {
     stage.starts.any(area => area.has(result.start))
       and result.inputs.size == stage.frames - 1
-      and every input in result.inputs { legal_inputs(stage.speeds).has(input) }
+      and every input in result.inputs { is_legal(stage.speeds, input) }
   }
 
   var reader = lines.read(text)

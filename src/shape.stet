@@ -46,8 +46,22 @@ pub fn Shape.parse(rows: [Str]) -> Shape {
 
 pub fn Shape.dot() -> Shape { Shape { area: Area.of_size(1, 1), solid: [true] } }
 
+pub spec fn Shape.is_solid(self, x: Int, y: Int) -> Bool {
+  opaque
+
+  claim if result {
+    @area.left <= x <= @area.right and @area.top <= y <= @area.bottom
+  }
+
+  @area.left <= x <= @area.right
+    and @area.top <= y <= @area.bottom
+    and @solid.get((y - @area.top) * (@area.right - @area.left + 1) + x - @area.left) == true
+}
+
 // Returns whether the pixel at this offset from the anchor is solid.
 pub fn Shape.covers(self, offset: Point) -> Bool {
+  claim result == @is_solid(offset.x, offset.y)
+
   @area.has(offset) and @solid[(offset.y - @area.top) * @area.width() + offset.x - @area.left]
 }
 

@@ -44,8 +44,54 @@ pub data Track { start: Distance, velocity: Amount, pull: Pull }
 
 pub data Spark { born: Frame, x: Track, y: Track }
 
-// A swarm's sparks are numbered from 0, in the order that they're fired. This returns the number of
-// the first that isn't fired before the frame.
+// A track, with no limit on its numbers.
+pub spec data Course { start: Int, velocity: Int, pull: Int }
+
+pub spec fn Course.place(self, age: Int) -> Int {
+  @start + @velocity * age + @pull * (age * (age - 1) / 2)
+}
+
+pub spec fn Course.pixel(self, age: Int) -> Int {
+  opaque
+  @place(age).floor_div(unit)
+}
+
+// What a swarm's settings mean. Its sparks are numbered from 0, in the order that they're fired.
+pub spec fn Swarm.size(self) -> Int {
+  opaque
+
+  claim 1 <= result <= max_count * max_count
+
+  @volleys * @count
+}
+
+pub spec fn Swarm.birth(self, number: Int) -> Int {
+  opaque
+
+  claim if number >= 0 { result >= 0 }
+
+  @at + number / @count * @every
+}
+
+pub spec fn Swarm.course_x(self, number: Int) -> Course {
+  opaque
+  start = @from.0 + number / @count * @drift.0 + number % @count * @gap.0
+  Course { start, velocity: @first_velocity(number).0, pull: @pull.0 }
+}
+
+pub spec fn Swarm.course_y(self, number: Int) -> Course {
+  opaque
+  start = @from.1 + number / @count * @drift.1 + number % @count * @gap.1
+  Course { start, velocity: @first_velocity(number).1, pull: @pull.1 }
+}
+
+// `velocity` always returns, but a proof doesn't know that a sine is at most 1.
+spec fn Swarm.first_velocity(self, number: Int) -> (Int, Int) {
+  angle = (@angle + number / @count * @spin + number % @count * @fan).floor_mod(full_turn)
+  if heading.velocity(@speed, angle) returns _ { heading.velocity(@speed, angle) } else { (0, 0) }
+}
+
+// Returns the number of the first spark that isn't fired before the frame.
 pub fn Swarm.fired_before(self, frame: Int) -> Int {
   (frame - @at).ceil_div(@every).clamp(0, @volleys) * @count
 }

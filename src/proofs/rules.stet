@@ -1,0 +1,121 @@
+// What follows from the rules of the game alone.
+part of rules
+
+pub spec fn is_safe_after(stage: Stage, frame: Int, x: Int, y: Int, input: Input) -> Bool {
+  is_legal(stage.speeds, input)
+    and is_safe(
+      stage,
+      frame + 1,
+      stopped(x + input.dx(), stage.width),
+      stopped(y + input.dy(), stage.height),
+    )
+}
+
+pub proof fn safe_is_unhit(stage: Stage, frame: Int, x: Int, y: Int) {
+  about is_safe(stage, frame, x, y)
+  claim if is_safe(stage, frame, x, y) { is_unhit(stage, frame, x, y) and frame < stage.frames }
+
+  unfold is_safe(stage, frame, x, y)
+}
+
+// These two say why working backward finds the safe positions.
+pub proof fn safe_at_the_end(stage: Stage, x: Int, y: Int) {
+  claim is_safe(stage, stage.frames - 1, x, y) == is_unhit(stage, stage.frames - 1, x, y)
+
+  if is_unhit(stage, stage.frames - 1, x, y) { safe_by(stage, stage.frames - 1, x, y, []) }
+}
+
+pub proof fn safe_before_the_end(stage: Stage, frame: Int, x: Int, y: Int) {
+  require 0 <= frame < stage.frames - 1
+  claim is_safe(stage, frame, x, y)
+    == (is_unhit(stage, frame, x, y)
+      and any input: Input { is_safe_after(stage, frame, x, y, input) })
+
+  prove if is_safe(stage, frame, x, y) {
+    any input: Input { is_safe_after(stage, frame, x, y, input) }
+  } by {
+    unfold is_safe(stage, frame, x, y)
+    prove every inputs: List<Input> {
+      if survives(stage, frame, x, y, inputs) {
+        inputs.size > 0 and is_safe_after(stage, frame, x, y, inputs[0])
+      }
+    } by {
+      safe_by(
+        stage,
+        frame + 1,
+        stopped(x + inputs[0].dx(), stage.width),
+        stopped(y + inputs[0].dy(), stage.height),
+        inputs[1..],
+      )
+    }
+  }
+
+  prove every input: Input {
+    if is_unhit(stage, frame, x, y) and is_safe_after(stage, frame, x, y, input) {
+      is_safe(stage, frame, x, y)
+    }
+  } by {
+    safe_by_first(stage, frame, x, y, input)
+  }
+}
+
+pub proof fn safe_by(stage: Stage, frame: Int, x: Int, y: Int, inputs: [Input]) {
+  require 0 <= frame, survives(stage, frame, x, y, inputs)
+  claim is_safe(stage, frame, x, y)
+
+  unfold is_safe(stage, frame, x, y)
+}
+
+proof fn safe_by_first(stage: Stage, frame: Int, x: Int, y: Int, first: Input) {
+  require 0 <= frame, is_unhit(stage, frame, x, y), is_safe_after(stage, frame, x, y, first)
+  claim is_safe(stage, frame, x, y)
+
+  (next_x, next_y) = (stopped(x + first.dx(), stage.width), stopped(y + first.dy(), stage.height))
+  unfold is_safe(stage, frame + 1, next_x, next_y)
+  prove every rest: List<Input> {
+    if survives(stage, frame + 1, next_x, next_y, rest) { is_safe(stage, frame, x, y) }
+  } by {
+    prove ([first] + rest)[1..] == rest
+    safe_by(stage, frame, x, y, [first] + rest)
+  }
+}
+
+// Whatever inputs get the larger player through get the smaller one through too.
+pub proof fn larger_is_never_safer(small: Stage, large: Stage, frame: Int, x: Int, y: Int) {
+  require has_larger_player(small, large), 0 <= frame, is_safe(large, frame, x, y)
+  claim is_safe(small, frame, x, y)
+
+  unfold is_safe(large, frame, x, y)
+  prove every inputs: List<Input> {
+    if survives(large, frame, x, y, inputs) { is_safe(small, frame, x, y) }
+  } by {
+    smaller_survives(small, large, frame, x, y, inputs)
+    safe_by(small, frame, x, y, inputs)
+  }
+}
+
+proof fn smaller_survives(small: Stage, large: Stage, frame: Int, x: Int, y: Int, inputs: [Input]) {
+  require has_larger_player(small, large), survives(large, frame, x, y, inputs)
+  decreases inputs.size
+  claim survives(small, frame, x, y, inputs)
+
+  larger_is_hit_too(small, large, frame, x, y)
+  if inputs.size > 0 {
+    smaller_survives(
+      small,
+      large,
+      frame + 1,
+      stopped(x + inputs[0].dx(), small.width),
+      stopped(y + inputs[0].dy(), small.height),
+      inputs[1..],
+    )
+  }
+}
+
+proof fn larger_is_hit_too(small: Stage, large: Stage, frame: Int, x: Int, y: Int) {
+  require has_larger_player(small, large)
+  claim if is_hit(small, frame, x, y) { is_hit(large, frame, x, y) }
+
+  unfold is_hit(small, frame, x, y)
+  unfold is_hit(large, frame, x, y)
+}
