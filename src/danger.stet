@@ -94,7 +94,7 @@ fn layers_of(stage: Stage, index: Size, looks: [Look?]) -> List<Layer> {
 fn life_of(stage: Stage, swarm: Swarm, first: Int, end: Int, range: Area) -> Int {
   // Only a spark that outlasts all the earlier ones takes more than one test.
   var life = 0
-  swarm.each_numbered(first, end, spark => {
+  swarm.each_numbered(first, end, (_, spark) => {
     limit = min(swarm.life, stage.frames - spark.born)
     while life < limit and not spark.has_left(life, range) {
       life = min(life + frames_at_once + life / 16, limit)
@@ -175,7 +175,7 @@ fn Layer.batch(self, swarm: Swarm, first: Int) -> Batch {
     Sparks.near(Flock.new(swarm, first, end, @life))
   } else {
     var list = List<Spark>()
-    swarm.each_numbered(first, end, spark => list.push(spark))
+    swarm.each_numbered(first, end, (_, spark) => list.push(spark))
     Sparks.far(list, @life)
   }
 

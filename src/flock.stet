@@ -27,14 +27,14 @@ pub fn can_hold(swarm: Swarm, life: Int) -> Bool { swarm.farthest_place(life) < 
 pub fn Flock.new(swarm: Swarm, first: Int, end: Int, life: Int) -> Flock {
   require 0 <= end - first <= max_size, can_hold(swarm, life)
 
-  var groups = List.filled((end - first).ceil_div(tile_height), Lanes {}), index = 0
-  swarm.each_numbered(first, end, spark => {
+  var groups = List.filled((end - first).ceil_div(tile_height), Lanes {})
+  swarm.each_numbered(first, end, (number, spark) => {
+    index = number - first
     edit lanes = groups[index / tile_height]
     lane = index % tile_height
     lanes.born[lane] = u32(spark.born)
     lanes.x.set(lane, spark.x, spark.born)
     lanes.y.set(lane, spark.y, spark.born)
-    index += 1
   })
 
   Flock { groups, pull: swarm.pull, life: u32(life) }

@@ -26,6 +26,10 @@ pub fn Area.height(self) -> Int { @bottom - @top + 1 }
 pub fn Area.corner(self) -> Point { Point { x: @left, y: @top } }
 pub fn Area.middle(self) -> Point { Point { x: (@left + @right) / 2, y: (@top + @bottom) / 2 } }
 
+pub spec fn Area.holds(self, x: Int, y: Int) -> Bool {
+  @left <= x <= @right and @top <= y <= @bottom
+}
+
 pub fn Area.has(self, point: Point) -> Bool {
   @left <= point.x <= @right and @top <= point.y <= @bottom
 }

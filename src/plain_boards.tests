@@ -13,7 +13,7 @@ fn draw(stage: Stage, shadows: [Shadow], frame: Int) -> Board {
   var board = stage.empty_board()
   for swarm in stage.swarms {
     shadow = shadows[swarm.sprite]
-    swarm.each_spark(frame - swarm.life + 1, frame + 1, spark => {
+    swarm.each_spark(frame - swarm.life + 1, frame + 1, (_, spark) => {
       board.stamp(shadow.pixels, spark.position(frame - spark.born).plus(shadow.area.corner()))
     })
   }

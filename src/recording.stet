@@ -1,12 +1,32 @@
 // An input recording, and the text that it's saved as.
 import ./geometry { Point }
-import ./joystick { Direction, Input, is_legal, legal_inputs }
+import ./joystick { Direction, Input, is_legal, legal_inputs, stopped }
 import ./lines { Line, Mistake }
+import ./rules
 import ./stage { Stage }
 import ./swarm
 
 // `inputs[n]` takes the player from frame n to the next.
 pub data Recording { start: Point, inputs: List<Input> }
+
+// Where the recording's player is in a frame.
+pub spec fn Recording.position(self, stage: Stage, frame: Int) -> (Int, Int) {
+  if not (0 < frame <= @inputs.size) { return (@start.x, @start.y) }
+
+  (x, y) = @position(stage, frame - 1)
+  input = @inputs[frame - 1]
+  (stopped(x + input.dx(), stage.width), stopped(y + input.dy(), stage.height))
+}
+
+pub spec fn Recording.is_hit(self, stage: Stage, frame: Int) -> Bool {
+  (x, y) = @position(stage, frame)
+  rules.is_hit(stage, frame, x, y)
+}
+
+// Whether it begins on a starting spot, and survives to the end by legal inputs.
+pub spec fn Recording.wins(self, stage: Stage) -> Bool {
+  stage.is_start(@start.x, @start.y) and rules.survives(stage, 0, @start.x, @start.y, @inputs)
+}
 
 // Writes a line for each run of equal inputs.
 pub fn Recording.to_text(self) -> Text {
@@ -24,7 +44,7 @@ pub fn Recording.to_text(self) -> Text {
 // Reads a recording, and refuses one that isn't a whole, legal game of this stage.
 pub fn Recording.parse(text: Str, stage: Stage) -> Recording {
   claim if succeeds {
-    stage.starts.any(area => area.has(result.start))
+    stage.is_start(result.start.x, result.start.y)
       and result.inputs.size == stage.frames - 1
       and every input in result.inputs { is_legal(stage.speeds, input) }
   }

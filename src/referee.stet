@@ -1,7 +1,9 @@
 // Replays a recording pixel by pixel. It uses no bitboards, so that it can catch the solver out.
 import parallel
 import ./geometry { Area, Point }
+import ./joystick { is_legal }
 import ./recording { Recording }
+import ./rules { spark_hits, survives, swarm_hits, touches }
 import ./shape { Shape }
 import ./stage { Stage }
 import ./swarm { Spark, Swarm, never_returns, stays_outside }
@@ -12,26 +14,71 @@ pub data Hit { frame: Int, position: Point, swarm: Int }
 
 // Returns whether this text is a whole, legal recording of the stage that's never hit.
 pub fn gets_through(stage: Stage, text: Str) -> Bool {
+  claim if result { Recording.parse(text, stage).wins(stage) }
+
   recording = Recording.parse(text, stage) catch _ { return false }
-  first_hit(stage, recording) is none
+  if first_hit(stage, recording) is not none { return false }
+
+  proof survives_from(stage, recording, 0)
+  true
 }
 
 // Returns the earliest hit, or none if the recording gets through.
 pub fn first_hit(stage: Stage, recording: Recording) -> Hit? {
   require recording.inputs.size == stage.frames - 1, stage.field().has(recording.start)
+  claim every frame in 0..(result?.frame else stage.frames) { not recording.is_hit(stage, frame) }
+  claim if result is some(Hit { frame, position, swarm }) {
+    0 <= frame < stage.frames
+      and (position.x, position.y) == recording.position(stage, frame)
+      and 0 <= swarm < stage.swarms.size
+      and swarm_hits(stage, stage.swarms[swarm], frame, position.x, position.y)
+  }
 
   trail = Trail.new(stage, recording)
   frames = parallel.map(stage.swarms, swarm => frame_of_swarms_hit(stage, swarm, trail))
+  prove every frame in 0..stage.frames {
+    if recording.is_hit(stage, frame) {
+      any first in frames { (first else stage.frames) <= frame }
+    }
+  } by {
+    unfold rules.is_hit(stage, frame, trail.at(frame).x, trail.at(frame).y)
+  }
+
   index = try frames.find_min_by(frame => frame else stage.frames)
   frame = try frames[index]
   Hit { frame, position: trail.at(frame), swarm: index }
 }
 
 fn frame_of_swarms_hit(stage: Stage, swarm: Swarm, trail: Trail) -> Int? {
+  require trail.size() == stage.frames
   proved require every frame in 0..trail.size() { stage.field().has(trail.at(frame)) }
+  claim if result is some(frame) {
+    0 <= frame < trail.size()
+      and swarm_hits(stage, swarm, frame, trail.at(frame).x, trail.at(frame).y)
+  }
+
+  claim every frame in 0..(result else trail.size()) {
+    not swarm_hits(stage, swarm, frame, trail.at(frame).x, trail.at(frame).y)
+  }
 
   var earliest: Int? = none
-  swarm.each_spark(0, stage.frames, spark => {
+  swarm.each_spark(0, stage.frames, (number, spark) => {
+    invariant if earliest is some(frame) {
+      0 <= frame < trail.size()
+        and swarm_hits(stage, swarm, frame, trail.at(frame).x, trail.at(frame).y)
+    }
+
+    invariant every earlier in 0..number {
+      every frame in 0..(earliest else trail.size()) {
+        not spark_hits(stage, swarm, earlier, frame, trail.at(frame).x, trail.at(frame).y)
+      }
+    }
+
+    prove every frame in 0..trail.size() {
+      is_hit(stage, swarm, spark, trail, frame)
+        == spark_hits(stage, swarm, number, frame, trail.at(frame).x, trail.at(frame).y)
+    }
+
     earliest = frame_of_hit(stage, swarm, spark, trail, earliest else stage.frames) else earliest
   })
 
@@ -103,10 +150,22 @@ fn contact_area(player: Shape, sprite: Shape) -> Area {
 
 // Returns whether the shapes share a pixel, when the sprite's anchor is `offset` from the player's.
 fn overlaps(player: Shape, sprite: Shape, offset: Point) -> Bool {
-  claim result == touches(player, sprite, offset)
+  claim result == touches(player, sprite, offset.x, offset.y) by {
+    unfold touches(player, sprite, offset.x, offset.y)
+  }
 
   for y in player.area.top..player.area.bottom + 1 {
+    invariant every row in player.area.top..y {
+      every x: Int {
+        not (player.is_solid(x, row) and sprite.is_solid(x - offset.x, row - offset.y))
+      }
+    }
+
     for x in player.area.left..player.area.right + 1 {
+      invariant every column in player.area.left..x {
+        not (player.is_solid(column, y) and sprite.is_solid(column - offset.x, y - offset.y))
+      }
+
       pixel = Point { x, y }
       if player.covers(pixel) and sprite.covers(pixel.minus(offset)) { return true }
     }
@@ -115,7 +174,7 @@ fn overlaps(player: Shape, sprite: Shape, offset: Point) -> Bool {
   false
 }
 
-// The rule of the game: a spark hits if it's burning, and shares a pixel with the player.
+// This is `spark_hits`, for a spark that has been made and a player on the trail.
 spec fn is_hit(stage: Stage, swarm: Swarm, spark: Spark, trail: Trail, frame: Int) -> Bool {
   age = frame - spark.born
   0 <= age < swarm.life
@@ -124,10 +183,24 @@ spec fn is_hit(stage: Stage, swarm: Swarm, spark: Spark, trail: Trail, frame: In
     and touches(
       stage.player,
       stage.sprites[swarm.sprite],
-      spark.position(age).minus(trail.at(frame)),
+      spark.x.course().pixel(age) - trail.at(frame).x,
+      spark.y.course().pixel(age) - trail.at(frame).y,
     )
 }
 
-spec fn touches(player: Shape, sprite: Shape, offset: Point) -> Bool {
-  any pixel: Point { player.covers(pixel) and sprite.covers(pixel.minus(offset)) }
+proof fn survives_from(stage: Stage, recording: Recording, frame: Int) {
+  require 0 <= frame <= recording.inputs.size, recording.inputs.size == stage.frames - 1
+  require stage.field().has(recording.start)
+  require every input in recording.inputs { is_legal(stage.speeds, input) }
+  require every each in 0..stage.frames { not recording.is_hit(stage, each) }
+  decreases stage.frames - frame
+
+  spec position = recording.position(stage, frame)
+  claim survives(stage, frame, position.0, position.1, recording.inputs[frame..])
+
+  prove not recording.is_hit(stage, frame)
+  if frame < recording.inputs.size {
+    survives_from(stage, recording, frame + 1)
+    prove recording.inputs[frame..][1..] == recording.inputs[frame + 1..]
+  }
 }

@@ -11,6 +11,12 @@ import ./swarm { Swarm }
 // Whether the shapes share a pixel, when the sprite's anchor is dx,dy from the player's.
 pub spec fn touches(player: Shape, sprite: Shape, dx: Int, dy: Int) -> Bool {
   opaque
+
+  claim if result {
+    player.area.left - sprite.area.right <= dx <= player.area.right - sprite.area.left
+      and player.area.top - sprite.area.bottom <= dy <= player.area.bottom - sprite.area.top
+  }
+
   any x: Int {
     any y: Int { player.is_solid(x, y) and sprite.is_solid(x - dx, y - dy) }
   }

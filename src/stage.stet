@@ -26,6 +26,10 @@ pub fn Stage.empty_board(self) -> Board { Board.new(@width, @height) }
 // Where a choice of positions is otherwise even, the one that's nearest to this is taken.
 pub fn Stage.home(self) -> Point { @starts[0].middle() }
 
+pub spec fn Stage.is_start(self, x: Int, y: Int) -> Bool {
+  any area in @starts { area.holds(x, y) }
+}
+
 pub fn Stage.start_board(self) -> Board {
   var board = @empty_board()
   for area in @starts { board.add_area(area) }

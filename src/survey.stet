@@ -4,6 +4,7 @@ import ./board { Board }
 import ./danger { Danger }
 import ./geometry { Point }
 import ./pilot
+import ./recording { Recording }
 import ./referee
 import ./respawns { Respawn }
 import ./rooms { Rooms }
@@ -27,7 +28,9 @@ pub data Survey {
 
 // The plan has no effect on the result.
 pub fn Survey.new(stage: Stage, wanted: Wanted, plan: Plan) -> Survey {
-  claim if result.outcome is :survivable(recording) { referee.gets_through(stage, recording) }
+  claim if result.outcome is :survivable(recording) {
+    Recording.parse(recording, stage).wins(stage)
+  }
 
   danger = Danger.new(stage, stage.player)
   backward = Sweep.new(stage, danger, :backward, Plan {
@@ -72,7 +75,7 @@ pub fn Survey.new(stage: Stage, wanted: Wanted, plan: Plan) -> Survey {
 }
 
 fn record(stage: Stage, danger: Danger, backward: Sweep, start: Point) -> Text {
-  claim referee.gets_through(stage, result)
+  claim Recording.parse(result, stage).wins(stage)
 
   recording = pilot.fly(stage, danger, backward, start).to_text()
   if not referee.gets_through(stage, recording) { panic("the recording failed its replay") }

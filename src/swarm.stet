@@ -91,26 +91,50 @@ spec fn Swarm.first_velocity(self, number: Int) -> (Int, Int) {
   if heading.velocity(@speed, angle) returns _ { heading.velocity(@speed, angle) } else { (0, 0) }
 }
 
+pub spec fn Track.course(self) -> Course {
+  Course { start: @start, velocity: @velocity, pull: @pull }
+}
+
+// Whether this is the swarm's spark with that number.
+pub spec fn Swarm.fires(self, number: Int, spark: Spark) -> Bool {
+  spark.born == @birth(number)
+    and spark.x.course() == @course_x(number)
+    and spark.y.course() == @course_y(number)
+}
+
 // Returns the number of the first spark that isn't fired before the frame.
 pub fn Swarm.fired_before(self, frame: Int) -> Int {
+  claim 0 <= result <= @size() by { unfold @size() }
+  claim every number in 0..@size() { (number < result) == (@birth(number) < frame) } by {
+    fired_in_order(self, number, frame)
+  }
+
   (frame - @at).ceil_div(@every).clamp(0, @volleys) * @count
 }
 
 // Returns the frame in which a spark is fired, which may be after the stage has ended.
-pub fn Swarm.born(self, number: Int) -> Int { @at + number / @count * @every }
+pub fn Swarm.born(self, number: Int) -> Int {
+  claim result == @birth(number) by { unfold @birth(number) }
 
-// Calls `visit` with each spark that's fired from frame `first` up to, but not including, `end`.
-pub inline fn Swarm.each_spark(self, first: Int, end: Int, visit: fn(Spark)) {
+  @at + number / @count * @every
+}
+
+// Calls `visit` with each spark that's fired from frame `first` up to `end`, and its number.
+pub inline fn Swarm.each_spark(self, first: Int, end: Int, visit: fn(Int, Spark)) {
   require end <= max_count
 
   @each_numbered(@fired_before(first), @fired_before(end), visit)
 }
 
-// Calls `visit` with each spark that's numbered from `first` up to, but not including, `end`.
-pub inline fn Swarm.each_numbered(self, first: Int, end: Int, visit: fn(Spark)) {
+// Calls `visit` with each spark that's numbered from `first` up to `end`, and its number.
+pub inline fn Swarm.each_numbered(self, first: Int, end: Int, visit: fn(Int, Spark)) {
+  require first >= 0
+
   var volley = first / @count, index = first % @count
-  for _ in first..end {
-    visit(@spark(volley, index))
+  for number in first..end {
+    invariant volley == number / @count and index == number % @count
+
+    visit(number, @spark(volley, index))
     index += 1
     if index == @count { (volley, index) = (volley + 1, 0) }
   }
@@ -128,6 +152,14 @@ pub fn Swarm.farthest_place(self, age: Int) -> Int {
 fn longer(vector: (Int, Int)) -> Int { max(vector.0.abs(), vector.1.abs()) }
 
 inline fn Swarm.spark(self, volley: Int, index: Int) -> Spark {
+  claim every number: Int {
+    if volley == number / @count and index == number % @count { @fires(number, result) }
+  } by {
+    unfold @birth(number)
+    unfold @course_x(number)
+    unfold @course_y(number)
+  }
+
   angle = (@angle + volley * @spin + index * @fan).floor_mod(full_turn)
   (dx, dy) = heading.velocity(@speed, angle)
   Spark {
@@ -166,6 +198,9 @@ inline fn Track.may_enter(self, age: Frame, length: Count, low: Int, high: Int) 
 
 // Returns the pixel that the spark's anchor is on.
 pub inline fn Spark.position(self, age: Frame) -> Point {
+  claim result.x == @x.course().pixel(age) by { unfold @x.course().pixel(age) }
+  claim result.y == @y.course().pixel(age) by { unfold @y.course().pixel(age) }
+
   Point { x: @x.pixel(age), y: @y.pixel(age) }
 }
 
@@ -223,9 +258,7 @@ proof fn scales(rate: Int, part: Int, whole: Int) {
   claim min(rate * whole, 0) <= rate * part <= max(rate * whole, 0)
 }
 
-spec fn place(track: Track, age: Int) -> Int {
-  track.start + track.velocity * age + track.pull * (age * (age - 1) / 2)
-}
+spec fn place(track: Track, age: Int) -> Int { track.course().place(age) }
 
 // The formula agrees with moving a frame at a time.
 pub proof fn moves_by_its_velocity(track: Track, age: Frame) {
@@ -246,4 +279,13 @@ proof fn keeps_going(track: Track, age: Frame, later: Frame) {
     keeps_going(track, age, later - 1)
     moves_by_its_velocity(track, later - 1)
   }
+}
+
+proof fn fired_in_order(swarm: Swarm, number: Int, frame: Int) {
+  require 0 <= number < swarm.size()
+  claim (swarm.birth(number) < frame)
+    == (number < (frame - swarm.at).ceil_div(swarm.every).clamp(0, swarm.volleys) * swarm.count)
+
+  unfold swarm.size()
+  unfold swarm.birth(number)
 }

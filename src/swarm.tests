@@ -1,6 +1,6 @@
 fn sparks_of(swarm: Swarm, first: Int = 0, end: Int = max_count) -> List<Spark> {
   var sparks = List<Spark>()
-  swarm.each_spark(first, end, spark => sparks.push(spark))
+  swarm.each_spark(first, end, (_, spark) => sparks.push(spark))
   sparks
 }
 

@@ -14,13 +14,25 @@ pub type Trail { spots: List<(u16, u16)>, boxes: List<Area> }
     @boxes[frame / run_length].has(Point { x: @spots[frame].0, y: @spots[frame].1 })
   }
 
+// Whether it has the recording's position in each frame, and those are on the field.
+pub spec fn Trail.follows(self, stage: Stage, recording: Recording) -> Bool {
+  every frame in 0..@size() {
+    (@at(frame).x, @at(frame).y) == recording.position(stage, frame)
+      and stage.field().has(@at(frame))
+  }
+}
+
 pub fn Trail.new(stage: Stage, recording: Recording) -> Trail {
   require stage.field().has(recording.start)
+  claim result.size() == recording.inputs.size + 1 and result.follows(stage, recording)
 
   var trail = Trail { spots: [], boxes: [] }, position = recording.start
   trail.spots.reserve_exact(recording.inputs.size + 1)
   trail.add(position)
-  for input in recording.inputs {
+  for frame, input in recording.inputs {
+    invariant trail.size() == frame + 1 and trail.at(frame) == position
+    invariant trail.follows(stage, recording)
+
     position = moved(stage.field(), position, input)
     trail.add(position)
   }
@@ -29,6 +41,9 @@ pub fn Trail.new(stage: Stage, recording: Recording) -> Trail {
 }
 
 fn Trail.add(edit self, position: Point) {
+  claim @spots.size == old @spots.size + 1 and @at(old @spots.size) == position
+  claim every frame in 0..old @spots.size { @spots[frame] == (old @spots)[frame] }
+
   Point { x, y } = position
   if @spots.size % run_length == 0 { @boxes.push(Area { left: x, top: y, right: x, bottom: y }) }
   edit box = @boxes[@spots.size / run_length]
