@@ -4,6 +4,8 @@
 // row, from the top down. So moving a picture up or down only changes an index, and moving it
 // sideways shifts a run of words by one amount. Sixteen words of a strip make a tile, which is one
 // cache line and one vector.
+part proofs/board
+
 import ./geometry { Area, Point }
 
 pub const strip_width = 32
@@ -26,22 +28,68 @@ pub type Board {
   pub readonly stride: Stride,  // the words from one strip to the next
   pub words: List<u32>,
 }
+  where stride == stride_for(height),
+    words.size
+      == ((width + strip_width - 1) / strip_width + 2 * margin_strips) * stride + margin_rows
+
+// With an odd number of tiles to a strip, those that are side by side don't compete for a cache
+// set.
+inline fn stride_for(height: Length) -> Stride {
+  claim height + margin_rows <= result < height + margin_rows + 2 * tile_height
+  claim result % tile_height == 0
+
+  ((height + margin_rows).ceil_div(tile_height) | 1) * tile_height
+}
 
 pub fn Board.new(width: Length, height: Length) -> Board {
-  // With an odd number of tiles to a strip, those that are side by side don't compete for a cache
-  // set.
-  stride = ((height + margin_rows).ceil_div(tile_height) | 1) * tile_height
+  claim result.has_size(width, height) and result.is_blank()
+  claim every word in result.words { word == 0 }
+
+  stride = stride_for(height)
   strips = width.ceil_div(strip_width) + 2 * margin_strips
   Board { width, height, stride, words: List.filled(strips * stride + margin_rows, u32(0)) }
 }
 
+// Whether the set has this pixel.
+pub spec fn Board.holds(self, x: Int, y: Int) -> Bool {
+  0 <= x < @width and 0 <= y < @height and has_bit(@word(x / strip_width, y), x % strip_width)
+}
+
+pub spec fn Board.word(self, strip: Int, y: Int) -> u32 {
+  @words.get(strip_start(@stride, strip) + y) else 0
+}
+
+pub spec fn Board.has_size(self, width: Int, height: Int) -> Bool {
+  @width == width and @height == height
+}
+
+pub spec fn Board.is_like(self, other: Board) -> Bool { @has_size(other.width, other.height) }
+
+// Whether the bits beyond the board's width are 0.
+pub spec fn Board.is_trimmed(self) -> Bool {
+  last = @strip_count() - 1
+  every y in 0..@height {
+    every bit in @width - last * strip_width..32 { not has_bit(@word(last, y), bit) }
+  }
+}
+
+pub spec fn Board.is_blank(self) -> Bool {
+  every strip in 0..@strip_count() {
+    every y in 0..@height { @word(strip, y) == 0 }
+  }
+}
+
 // Returns where one row of a strip is in `words`. Both can be in the margin.
 pub inline fn Board.index(self, strip: Int, y: Int) -> Int {
+  claim result == strip_start(@stride, strip) + y by { unfold strip_start(@stride, strip) }
+
   (strip + margin_strips) * @stride + margin_rows + y
 }
 
 pub inline fn load<n>(words: [u32], at: Int) -> [u32; n] {
   require 0 <= at <= words.size - n
+
+  claim every k in 0..n { result[k] == words[at + k] }
 
   var rows = [u32(0); n]
   for k in 0..n { rows[k] = words[at + k] }
@@ -50,6 +98,10 @@ pub inline fn load<n>(words: [u32], at: Int) -> [u32; n] {
 
 pub inline fn store<n>(edit words: [u32], at: Int, rows: [u32; n]) {
   require 0 <= at <= words.size - n
+
+  claim every i in 0..words.size {
+    words[i] == if at <= i < at + n { rows[i - at] } else { (old words)[i] }
+  }
 
   for k in 0..n { words[at + k] = rows[k] }
 }
@@ -84,12 +136,20 @@ pub inline fn Board.strip(self, strip: Int) -> edit [u32] {
 pub fn Board.area(self) -> Area { Area.of_size(@width, @height) }
 
 pub fn Board.has(self, point: Point) -> Bool {
+  claim result == @holds(point.x, point.y)
+
   @area().has(point)
     and (@strip(point.x / strip_width)[point.y] >> (point.x % strip_width)) & 1 == 1
 }
 
 pub fn Board.is_empty(self) -> Bool {
+  claim result == @is_blank()
+
   for strip in 0..@strip_count() {
+    invariant every done in 0..strip {
+      every y in 0..@height { @word(done, y) == 0 }
+    }
+
     if @strip(strip).any(word => word != 0) { return false }
   }
 
@@ -181,45 +241,145 @@ fn Board.each_run(self, y: Int, visit: fn(Int, Int)) {
 }
 
 pub simd fn Board.clear(edit self) {
+  claim @is_blank()
+
   for strip in 0..@strip_count() {
-    edit words = @words[@index(strip, 0)..@index(strip, @height.round_up(tile_height))]
-    for at in 0..words.size / tile_height {
-      store(edit words, at * tile_height, [u32(0); tile_height])
+    invariant every done in 0..strip {
+      every y in 0..@height { @word(done, y) == 0 }
     }
+
+    edit words = @words[@index(strip, 0)..@index(strip, @height.round_up(tile_height))]
+    clear_tiles(edit words)
+  }
+}
+
+inline fn clear_tiles(edit words: [u32]) {
+  claim every i in 0..words.size / tile_height * tile_height { words[i] == 0 }
+
+  for at in 0..words.size / tile_height {
+    invariant every i in 0..at * tile_height { words[i] == 0 }
+
+    store(edit words, at * tile_height, [u32(0); tile_height])
   }
 }
 
 pub fn Board.add(edit self, point: Point) {
+  claim every x: Int {
+    every y: Int {
+      @holds(x, y) == ((old self).holds(x, y) or (x == point.x and y == point.y))
+    }
+  }
+
+  claim if (old self).is_trimmed() { @is_trimmed() }
+
   @add_area(Area { left: point.x, top: point.y, right: point.x, bottom: point.y })
 }
 
 pub fn Board.add_area(edit self, area: Area) {
   require 0 <= area.left <= area.right < @width, 0 <= area.top <= area.bottom < @height
-
-  for strip in area.left / strip_width..=area.right / strip_width {
-    mask = column_mask(strip, area.left, area.right)
-    for edit word in @strip(strip)[area.top..area.bottom + 1] { word |= mask }
+  claim every x: Int {
+    every y: Int { @holds(x, y) == ((old self).holds(x, y) or area.holds(x, y)) }
   }
+
+  claim if (old self).is_trimmed() { @is_trimmed() }
+
+  for strip in area.left / strip_width..area.right / strip_width + 1 {
+    invariant every each in 0..@strip_count() {
+      every y in 0..@height {
+        every bit in 0..32 {
+          has_bit(@word(each, y), bit)
+            == (has_bit((old self).word(each, y), bit)
+              or (each < strip and area.holds(each * strip_width + bit, y)))
+        }
+      }
+    }
+
+    mask = column_mask(strip, area.left, area.right)
+    @mask_rows(strip, area.top, area.bottom + 1, ~mask, mask)
+  }
+}
+
+// In the rows of a strip from `top` up to `end`, keeps only the `kept` bits, and then flips some.
+inline fn Board.mask_rows(edit self, strip: Int, top: Int, end: Int, kept: u32, flipped: u32) {
+  claim every each in 0..@strip_count() {
+    every y in 0..@height {
+      every bit in 0..32 {
+        had = has_bit((old self).word(each, y), bit)
+        has_bit(@word(each, y), bit)
+          == if each == strip and top <= y < end {
+            (had and has_bit(kept, bit)) != has_bit(flipped, bit)
+          } else {
+            had
+          }
+      }
+    }
+  }
+
+  for edit word in @strip(strip)[top..end] { word = (word & kept) ^ flipped }
 }
 
 // Removes a word's pixels from `count` rows, where the first has its bit 0 at `corner`. Whatever
 // falls outside the board is ignored.
 pub inline fn Board.remove_rows(edit self, corner: Point, count: Int, word: u32) {
+  claim every x: Int {
+    every y: Int {
+      @holds(x, y)
+        == ((old self).holds(x, y)
+          and not (corner.y <= y < corner.y + count and has_bit(word, x - corner.x)))
+    }
+  }
+
+  claim if (old self).is_trimmed() { @is_trimmed() }
+
   (top, end) = (max(corner.y, 0), min(corner.y + count, @height))
   if top >= end { return }
 
-  spread = u64(word) << corner.x.floor_mod(strip_width)
   for part in 0..2 {
+    invariant every each in 0..@strip_count() {
+      every y in 0..@height {
+        every bit in 0..32 {
+          is_removed = each < corner.x.floor_div(strip_width) + part
+            and top <= y < end
+            and has_bit(word, each * strip_width + bit - corner.x)
+          has_bit(@word(each, y), bit)
+            == (has_bit((old self).word(each, y), bit) and not is_removed)
+        }
+      }
+    }
+
     strip = corner.x.floor_div(strip_width) + part
     if not (0 <= strip < @strip_count()) { continue }
-    for edit row in @strip(strip)[top..end] { row &= ~u32.wrap(spread >> (part * strip_width)) }
+    @mask_rows(strip, top, end, ~shifted_part(word, corner.x.floor_mod(strip_width), part), 0)
   }
+}
+
+// Moves a word's pixels to the right. Returns those that are then in this strip, if `part` is 0, or
+// in the next.
+inline fn shifted_part(word: u32, shift: Int, part: Int) -> u32 {
+  require 0 <= shift < strip_width, 0 <= part < 2
+  claim every bit in 0..32 {
+    has_bit(result, bit) == has_bit(word, part * strip_width + bit - shift)
+  } by bits
+
+  u32.wrap((u64(word) << shift) >> (part * strip_width))
 }
 
 // Swaps the set and the unset pixels.
 pub simd fn Board.invert(edit self) {
+  claim every x in 0..@width {
+    every y in 0..@height { @holds(x, y) == not (old self).holds(x, y) }
+  }
+
+  claim @is_trimmed()
+
   for strip in 0..@strip_count() {
-    for edit word in @strip(strip) { word = ~word }
+    invariant every x in 0..@width {
+      every y in 0..@height {
+        @holds(x, y) == ((old self).holds(x, y) != (x / strip_width < strip))
+      }
+    }
+
+    @mask_rows(strip, 0, @height, u32.max_value(), u32.max_value())
   }
 
   @trim()
@@ -227,30 +387,57 @@ pub simd fn Board.invert(edit self) {
 
 // Drops any bits that have been set beyond the board's width.
 pub inline fn Board.trim(edit self) {
+  claim every x: Int {
+    every y: Int { @holds(x, y) == (old self).holds(x, y) }
+  }
+
+  claim @is_trimmed()
+
   last = @strip_count() - 1
   inside = column_mask(last, 0, @width - 1)
   if inside == u32.max_value() { return }
 
-  for edit word in @strip(last) { word &= inside }
+  @mask_rows(last, 0, @height, inside, 0)
 }
 
 // Keeps only the pixels that `other` has too.
 pub simd fn Board.intersect(edit self, other: Board) {
-  @combine(other, (ours, theirs) => ours & theirs)
+  claim every x: Int {
+    every y: Int {
+      @holds(x, y) == ((old self).holds(x, y) and other.holds(x, y))
+    }
+  }
+
+  claim if (old self).is_trimmed() { @is_trimmed() }
+
+  @keep_where(other, true)
 }
 
 // Removes the pixels that `other` has.
 pub simd fn Board.subtract(edit self, other: Board) {
-  @combine(other, (ours, theirs) => ours & ~theirs)
+  claim every x: Int {
+    every y: Int {
+      @holds(x, y) == ((old self).holds(x, y) and not other.holds(x, y))
+    }
+  }
+
+  claim if (old self).is_trimmed() { @is_trimmed() }
+
+  @keep_where(other, false)
 }
 
-inline fn Board.combine(edit self, other: Board, merged: fn(u32, u32) -> u32) {
+inline fn Board.keep_where(edit self, other: Board, is_set: Bool) {
   require other.width == @width, other.height == @height
+  claim @is_filtered(old self, other, is_set, @strip_count())
 
   for strip in 0..@strip_count() {
+    invariant @is_filtered(old self, other, is_set, strip)
+
     edit ours = @strip(strip)
     theirs = other.strip(strip)[..ours.size]
-    for y in 0..ours.size { ours[y] = merged(ours[y], theirs[y]) }
+    for y in 0..ours.size {
+      ours[y] &= if is_set { theirs[y] } else { ~theirs[y] }
+    }
   }
 }
 

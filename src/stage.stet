@@ -31,8 +31,23 @@ pub spec fn Stage.is_start(self, x: Int, y: Int) -> Bool {
 }
 
 pub fn Stage.start_board(self) -> Board {
+  claim result.has_size(@width, @height) and result.is_trimmed()
+  claim every x: Int {
+    every y: Int { result.holds(x, y) == @is_start(x, y) }
+  }
+
   var board = @empty_board()
-  for area in @starts { board.add_area(area) }
+  for done, area in @starts {
+    invariant board.is_trimmed()
+    invariant every x: Int {
+      every y: Int {
+        board.holds(x, y) == any each in @starts[..done] { each.holds(x, y) }
+      }
+    }
+
+    board.add_area(area)
+  }
+
   board
 }
 

@@ -1,0 +1,45 @@
+// What proofs need to know about where a board's words are, and about a word's bits.
+part of board
+
+// Where a strip's row 0 is. It's opaque, so that other proofs see no multiplication.
+pub spec fn strip_start(stride: Int, strip: Int) -> Int {
+  opaque
+  (strip + margin_strips) * stride + margin_rows
+}
+
+pub proof fn strips_are_apart(stride: Int, left: Int, right: Int) {
+  about strip_start(stride, left), strip_start(stride, right)
+  claim if stride > 0 and left < right {
+    strip_start(stride, left) + stride <= strip_start(stride, right)
+  }
+
+  claim if left + 1 == right {
+    strip_start(stride, left) + stride == strip_start(stride, right)
+  }
+
+  unfold strip_start(stride, left)
+  unfold strip_start(stride, right)
+}
+
+pub proof fn strip_is_inside(board: Board, strip: Int, y: Int) {
+  about board.word(strip, y)
+  claim board.height + margin_rows <= board.stride
+  claim if -margin_strips <= strip < board.strip_count() + margin_strips {
+    margin_rows <= strip_start(board.stride, strip) <= board.words.size - board.stride
+  }
+
+  unfold strip_start(board.stride, strip)
+}
+
+// Whether the first `done` strips have kept only the bits that are `is_set` in `other`.
+spec fn Board.is_filtered(self, before: Board, other: Board, is_set: Bool, done: Int) -> Bool {
+  every strip in 0..@strip_count() {
+    every y in 0..@height {
+      every bit in 0..32 {
+        has_bit(@word(strip, y), bit)
+          == (has_bit(before.word(strip, y), bit)
+            and (strip >= done or has_bit(other.word(strip, y), bit) == is_set))
+      }
+    }
+  }
+}
