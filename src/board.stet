@@ -65,6 +65,11 @@ pub spec fn Board.has_size(self, width: Int, height: Int) -> Bool {
 
 pub spec fn Board.is_like(self, other: Board) -> Bool { @has_size(other.width, other.height) }
 
+// How many of a strip's bits are on the board.
+pub spec fn Board.bits_in(self, strip: Int) -> Int {
+  min(@width - strip * strip_width, strip_width)
+}
+
 // Whether the bits beyond the board's width are 0.
 pub spec fn Board.is_trimmed(self) -> Bool {
   last = @strip_count() - 1
