@@ -17,6 +17,7 @@ pub type Source = kept | cleared
 // `blank` stands in for the strips beyond the left and right edges.
 pub type Motion { pub readonly speeds: List<Speed>, strokes: Strokes?, blank: List<u32> }
   claim every word in @blank { word == 0 }
+  claim if @strokes is some(strokes) { strokes.stand_for(@speeds) }
 
 pub fn Motion.new(speeds: [Speed], height: Length) -> Motion {
   Motion { speeds, strokes: Strokes.of(speeds), blank: List.filled(height, u32(0)) }
@@ -54,6 +55,18 @@ pub fn Motion.advance(
   edit board: Board,
   source: Source = :kept,
 ) -> Int {
+  claim if flow is :backward and (old positions).is_trimmed() {
+    is_step_back(@speeds, old positions, old board, board) and board.is_trimmed()
+  }
+
+  claim if flow is :backward {
+    if source is :cleared {
+      positions.is_blank()
+    } else {
+      fused.has_same_rows(positions, old positions, 0)
+    }
+  }
+
   if @strokes is some(strokes) and fused.fits(positions) {
     return match flow {
       :forward => strokes.forward(edit positions, edit board, source)
