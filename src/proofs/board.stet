@@ -43,3 +43,18 @@ spec fn Board.is_filtered(self, before: Board, other: Board, is_set: Bool, done:
     }
   }
 }
+
+// What a loop over a word's set bits relies on.
+pub proof fn lowest_bit(word: u32) {
+  require word != 0
+
+  spec lowest = word.trailing_zeros()
+  claim has_bit(word, lowest) by bits
+  claim every bit in 0..32 {
+    if bit < lowest { not has_bit(word, bit) }
+  } by bits
+
+  claim every bit in 0..32 {
+    has_bit(word & (word -% 1), bit) == (has_bit(word, bit) and bit != lowest)
+  } by bits
+}
