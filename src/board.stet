@@ -366,7 +366,7 @@ inline fn shifted_part(word: u32, shift: Int, part: Int) -> u32 {
     has_bit(result, bit) == has_bit(word, part * strip_width + bit - shift)
   } by bits
 
-  u32.wrap((u64(word) << shift) >> (part * strip_width))
+  if part == 0 { word <<% shift } else { (word >> 1) >> (31 - shift) }
 }
 
 // Swaps the set and the unset pixels.
@@ -448,6 +448,16 @@ inline fn Board.keep_where(edit self, other: Board, is_set: Bool) {
 
 // Adds an image with its top left corner at `corner`. Whatever falls outside the board is cut off.
 pub inline fn Board.stamp(edit self, image: Board, corner: Point) {
+  claim if image.is_trimmed() {
+    every x in 0..@width {
+      every y in 0..@height {
+        @holds(x, y) == ((old self).holds(x, y) or image.holds(x - corner.x, y - corner.y))
+      }
+    }
+  }
+
+  claim if image.is_trimmed() and (old self).is_trimmed() { @is_trimmed() }
+
   first_row = max(0, -corner.y)
   end_row = min(image.height, @height - corner.y)
   if first_row >= end_row { return }
@@ -455,21 +465,51 @@ pub inline fn Board.stamp(edit self, image: Board, corner: Point) {
   top = corner.y + first_row
   shift = corner.x.floor_mod(strip_width)
   for part in 0..image.strip_count() {
+    invariant not image.is_trimmed() or every each in 0..@strip_count() {
+      every y in 0..@height {
+        every bit in 0..32 {
+          x = each * strip_width + bit
+          is_added = x < @width
+            and x - corner.x < part * strip_width
+            and image.holds(x - corner.x, y - corner.y)
+          has_bit(@word(each, y), bit) == (has_bit((old self).word(each, y), bit) or is_added)
+        }
+      }
+    }
+
     rows = image.strip(part)[first_row..end_row]
+    prove not image.is_trimmed() or every y in 0..rows.size {
+      every bit in 0..32 {
+        has_bit(rows[y], bit) == image.holds(part * strip_width + bit, first_row + y)
+      }
+    }
+
     strip = corner.x.floor_div(strip_width) + part
-    @add_rows(strip, top, rows, word => word <<% shift)
+    @add_rows(strip, top, rows, shift, 0)
 
     spills_over = shift > 0 and shift + image.width - part * strip_width > strip_width
-    if spills_over {
-      @add_rows(strip + 1, top, rows, word => word >> (strip_width - shift))
-    }
+    if spills_over { @add_rows(strip + 1, top, rows, shift, 1) }
   }
 }
 
-inline fn Board.add_rows(edit self, strip: Int, top: Int, rows: [u32], shifted: fn(u32) -> u32) {
+// Adds one `shifted_part` of each row to a strip, from `top` down.
+inline fn Board.add_rows(edit self, strip: Int, top: Int, rows: [u32], shift: Int, part: Int) {
+  require 0 <= shift < strip_width, 0 <= part < 2
+  claim every each in 0..@strip_count() {
+    every y in 0..@height {
+      every bit in 0..32 {
+        is_added = each == strip
+          and top <= y < top + rows.size
+          and bit < @bits_in(strip)
+          and has_bit(rows[y - top], part * strip_width + bit - shift)
+        has_bit(@word(each, y), bit) == (has_bit((old self).word(each, y), bit) or is_added)
+      }
+    }
+  }
+
   if not (0 <= strip < @strip_count()) { return }
 
   inside = column_mask(strip, 0, @width - 1)
   edit words = @strip(strip)[top..top + rows.size]
-  for y in 0..rows.size { words[y] |= shifted(rows[y]) & inside }
+  for y in 0..rows.size { words[y] |= shifted_part(rows[y], shift, part) & inside }
 }

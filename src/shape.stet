@@ -1,6 +1,7 @@
 // The hitbox of the player or of a spark.
 import ./board { Board }
 import ./geometry { Area, Point, max_side }
+import ./rules { touches }
 
 // `area` bounds the shape, and is measured from its anchor. `solid` has its pixels in reading
 // order.
@@ -65,24 +66,68 @@ pub fn Shape.covers(self, offset: Point) -> Bool {
   @area.has(offset) and @solid[(offset.y - @area.top) * @area.width() + offset.x - @area.left]
 }
 
-fn Shape.each_pixel(self, visit: fn(Point)) {
-  for y in @area.top..=@area.bottom {
-    for x in @area.left..=@area.right {
-      if @covers(Point { x, y }) { visit(Point { x, y }) }
+// Returns a board that's as large as the shape's area, and has its solid pixels.
+fn Shape.to_board(self) -> Board {
+  claim result.is_trimmed() and result.has_size(@area.width(), @area.height())
+  claim every x in 0..result.width {
+    every y in 0..result.height {
+      result.holds(x, y) == @is_solid(@area.left + x, @area.top + y)
     }
   }
+
+  var image = Board.new(@area.width(), @area.height())
+  for row in 0..image.height {
+    invariant image.is_trimmed()
+    invariant every x in 0..image.width {
+      every y in 0..image.height {
+        image.holds(x, y) == (y < row and @is_solid(@area.left + x, @area.top + y))
+      }
+    }
+
+    for column in 0..image.width {
+      invariant image.is_trimmed()
+      invariant every x in 0..image.width {
+        every y in 0..image.height {
+          image.holds(x, y)
+            == (is_before(x, y, column, row) and @is_solid(@area.left + x, @area.top + y))
+        }
+      }
+
+      pixel = Point { x: column, y: row }
+      if @covers(pixel.plus(@area.corner())) { image.add(pixel) }
+    }
+  }
+
+  image
+}
+
+spec fn is_before(x: Int, y: Int, column: Int, row: Int) -> Bool {
+  y < row or (y == row and x < column)
 }
 
 // The places where the player's anchor can't be, around one spark. `area` bounds them, and is
 // measured from the spark's anchor.
 pub data Shadow { area: Area, pixels: Board }
 
+// Whether a player is hit when their anchor is dx,dy from the spark's.
+pub spec fn Shadow.holds(self, dx: Int, dy: Int) -> Bool {
+  @pixels.holds(dx - @area.left, dy - @area.top)
+}
+
+pub spec fn Shadow.is_of(self, sprite: Shape, player: Shape) -> Bool {
+  @pixels.is_trimmed()
+    and @pixels.has_size(@area.right - @area.left + 1, @area.bottom - @area.top + 1)
+    and every dx: Int {
+      every dy: Int { touches(player, sprite, dx, dy) == @holds(-dx, -dy) }
+    }
+}
+
 // Smears a sprite by the player's shape. That's done once, so that from then on the player is a
 // single pixel, and drawing a spark's danger is a single stamp.
 pub fn Shadow.new(sprite: Shape, player: Shape) -> Shadow {
-  var image = Board.new(sprite.area.width(), sprite.area.height())
-  sprite.each_pixel(offset => image.add(offset.minus(sprite.area.corner())))
+  claim result.is_of(sprite, player)
 
+  image = sprite.to_board()
   area = Area {
     left: sprite.area.left - player.area.right,
     top: sprite.area.top - player.area.bottom,
@@ -91,9 +136,48 @@ pub fn Shadow.new(sprite: Shape, player: Shape) -> Shadow {
   }
 
   var pixels = Board.new(area.width(), area.height())
-  player.each_pixel(offset => {
-    pixels.stamp(image, sprite.area.corner().minus(offset).minus(area.corner()))
-  })
+  for y in player.area.top..player.area.bottom + 1 {
+    invariant pixels.is_trimmed() and is_smeared(pixels, area, sprite, player, player.area.left, y)
+
+    for x in player.area.left..player.area.right + 1 {
+      invariant pixels.is_trimmed() and is_smeared(pixels, area, sprite, player, x, y)
+
+      offset = Point { x, y }
+      if player.covers(offset) {
+        pixels.stamp(image, sprite.area.corner().minus(offset).minus(area.corner()))
+      }
+    }
+  }
+
+  prove every dx: Int {
+    every dy: Int {
+      touches(player, sprite, dx, dy) == pixels.holds(-dx - area.left, -dy - area.top)
+    }
+  } by {
+    unfold touches(player, sprite, dx, dy)
+  }
 
   Shadow { area, pixels }
+}
+
+// Whether `pixels` is the shadow that the player's pixels before this column and row would have.
+spec fn is_smeared(
+  pixels: Board,
+  area: Area,
+  sprite: Shape,
+  player: Shape,
+  column: Int,
+  row: Int,
+) -> Bool {
+  every x in 0..pixels.width {
+    every y in 0..pixels.height {
+      pixels.holds(x, y) == any part_x: Int {
+        any part_y: Int {
+          is_before(part_x, part_y, column, row)
+            and player.is_solid(part_x, part_y)
+            and sprite.is_solid(area.left + x + part_x, area.top + y + part_y)
+        }
+      }
+    }
+  }
 }
