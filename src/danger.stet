@@ -187,11 +187,15 @@ fn Painter.add_sparks<n>(self, first: Frame, origin: Point, wanted: Area, edit b
   // places.
   var places = [Places<n> {}; 2], turn = 0, waiting: read Stamp? = none
   for _, batch in @batches {
+    invariant 0 <= turn <= 1 and if waiting is some(earlier) { places[1 - turn].suit(earlier) }
+
     if first + n <= batch.first or batch.end <= first { continue }
 
     look = look_of(@danger.looks, batch.sprite)
     match batch.sparks {
       :near(sparks) => for stamp in look.stamps {
+        invariant 0 <= turn <= 1 and if waiting is some(earlier) { places[1 - turn].suit(earlier) }
+
         sparks.place(first, stamp, origin, wanted, boards[0].stride, edit places[turn])
         turn = 1 - turn
         if waiting is some(earlier) { earlier.press(places[turn], edit boards) }

@@ -6,7 +6,7 @@
 import masks
 import ./board { Stride, Tile, store, tile_height }
 import ./geometry { Area, Point }
-import ./stamps { Places, Stamp }
+import ./stamps { Places, Stamp, has_copy }
 import ./swarm { Frame, Pull, Swarm, Track, unit }
 
 pub const max_size = stamps.max_places
@@ -57,6 +57,8 @@ pub simd fn Flock.place<n>(
   stride: Stride,
   edit places: Places<n>,
 ) {
+  claim places.suit(stamp)
+
   // Positions are those of the stamp's bottom right corner, measured from the wanted area's top
   // left. A negative one has wrapped to a large one, so one test covers both ends of a range.
   offset = stamp.corner.minus(origin).minus(wanted.corner())
@@ -74,6 +76,9 @@ pub simd fn Flock.place<n>(
 
   (places.used, places.spilling) = (0, 0)
   for group, lanes in @groups {
+    invariant places.suit(stamp)
+      and every number in group * tile_height..max_size { not has_copy(places.used, number) }
+
     if first + n <= lanes.born[0] or Int(lanes.born[tile_height - 1]) + @life <= first { continue }
 
     var xs = [[u32(0); tile_height]; n], ys = [[u32(0); tile_height]; n]
@@ -94,8 +99,23 @@ pub simd fn Flock.place<n>(
     // The divisions below are most of the work, and the pilot's small views seldom need them.
     if masks.bitmask_x16(k => is_near[k] != 0) == 0 { continue }
 
+    spec before = places.on_board
     var any_place: Tile = [0; tile_height], most_shift: Tile = [0; tile_height]
     for index in 0..n {
+      invariant every each in 0..n {
+        every number in 0..group * tile_height {
+          places.on_board[each][number] == before[each][number]
+        }
+      }
+
+      invariant every k in 0..tile_height {
+        most_shift[k] < 32
+          and (if most_shift[k] > 0 { any_place[k] != 0 })
+          and every each in 0..index {
+            places.on_board[each][group * tile_height + k] % 32 <= most_shift[k]
+          }
+      }
+
       var found: Tile = [0; tile_height]
       for k in 0..tile_height {
         age = u32(first + index) -% lanes.born[k]

@@ -58,3 +58,9 @@ pub proof fn lowest_bit(word: u32) {
     has_bit(word & (word -% 1), bit) == (has_bit(word, bit) and bit != lowest)
   } by bits
 }
+
+// A strip and a row can be read back from their index.
+pub proof fn divides_back(strip: Int, rows: Int, y: Int) {
+  require strip >= 0, 0 <= y < rows
+  claim (strip * rows + y) / rows == strip and (strip * rows + y) % rows == y
+}

@@ -249,16 +249,10 @@ proof fn packs_row(
   claim frame.is_packed(after, number, next, strip, row + 1)
 
   unfold frame.is_packed(before, previous, cursor, strip, row)
-  divides_back(strip - cursor.strip, height + 1, row)
+  board.divides_back(strip - cursor.strip, height + 1, row)
   prove cursor.after(height, number - previous, difference) == next
   writes_entry(frame, before, after, cursor, next, number - previous, difference)
   unfold frame.is_packed(after, number, next, strip, row + 1)
-}
-
-proof fn divides_back(quotient: Int, divisor: Int, remainder: Int) {
-  require quotient >= 0, 0 <= remainder < divisor
-  claim (quotient * divisor + remainder) / divisor == quotient
-    and (quotient * divisor + remainder) % divisor == remainder
 }
 
 proof fn writes_entry(
