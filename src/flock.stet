@@ -3,11 +3,13 @@
 // A spark's place is `start + velocity * age + pull * age * (age - 1) / 2`. With `frame - born` for
 // the age, that's `base + rate * frame`, plus a term for the pull that the whole swarm shares. The
 // lanes work that out modulo 2^32, which is exact for as long as the place itself fits.
+part proofs/flock
+
 import masks
 import ./board { Stride, Tile, store, tile_height }
-import ./geometry { Area, Point }
+import ./geometry { Area, Point, max_side }
 import ./stamps { Places, Stamp, has_copy }
-import ./swarm { Frame, Pull, Swarm, Track, unit }
+import ./swarm { Cohort, Count, Course, Frame, Pull, Swarm, Track, stays_near, unit }
 
 pub const max_size = stamps.max_places
 
@@ -16,33 +18,77 @@ type Axis { base: Tile = [0; tile_height], rate: Tile = [0; tile_height] }
 // A lane with no spark is born after every stage has ended.
 type Lanes { born: Tile = [swarm.max_count; tile_height], x: Axis = Axis {}, y: Axis = Axis {} }
 
-pub type Flock { groups: List<Lanes>, pull: (Pull, Pull), life: u32 }
-  where groups.size <= max_size / tile_height
+pub type Flock {
+  groups: List<Lanes>,
+  pull: (Pull, Pull),
+  life: u32,
+  pub readonly cohort: ProofOnly<Cohort>,
+} where groups.size <= max_size / tile_height
+  claim @pull == @cohort.swarm.pull
+    and @life == @cohort.life
+    and has_lanes(@groups, @cohort, @cohort.end)
 
 // Returns whether every spark of the swarm stays within 2^30 units of 0,0 up to this age. That's
 // about 100,000 pixels, and leaves room to add any field and any shadow.
 pub fn can_hold(swarm: Swarm, life: Int) -> Bool { swarm.farthest_place(life) < 1 << 30 }
 
 // Takes the swarm's sparks that are numbered from `first` up to `end`. Each lasts `life` frames.
-pub fn Flock.new(swarm: Swarm, first: Int, end: Int, life: Int) -> Flock {
-  require 0 <= end - first <= max_size, can_hold(swarm, life)
+pub fn Flock.new(swarm: Swarm, first: Int, end: Int, life: Count) -> Flock {
+  require 0 <= end - first <= max_size,
+    can_hold(swarm, life),
+    0 <= first,
+    end <= swarm.volleys * swarm.count
+  spec cohort = Cohort { swarm, first, end, life }
+  claim result.cohort == cohort
 
+  proof unfold swarm.size()
   var groups = List.filled((end - first).ceil_div(tile_height), Lanes {})
   swarm.each_numbered(first, end, (number, spark) => {
-    index = number - first
-    edit lanes = groups[index / tile_height]
-    lane = index % tile_height
+    invariant has_lanes(groups, cohort, number)
+
+    if max(spark.x.velocity.abs(), spark.y.velocity.abs()) > swarm.speed.abs() {
+      panic("a sine or cosine is between -1 and 1")
+    }
+
+    proof stays_near(swarm, number, life, 1 << 30)
+    edit lanes = groups[(number - first) / tile_height]
+    lane = (number - first) % tile_height
     lanes.born[lane] = u32(spark.born)
     lanes.x.set(lane, spark.x, spark.born)
     lanes.y.set(lane, spark.y, spark.born)
   })
 
-  Flock { groups, pull: swarm.pull, life: u32(life) }
+  Flock { groups, pull: swarm.pull, life: u32(life), cohort: proof_only(cohort) }
 }
 
 inline fn Axis.set(edit self, lane: Int, track: Track, born: Frame) {
+  claim follows(@base[lane], @rate[lane], track.course(), born) by {
+    unfold follows(@base[lane], @rate[lane], track.course(), born)
+  }
+
+  claim every k in 0..tile_height {
+    k == lane or (@base[k], @rate[k]) == ((old @base)[k], (old @rate)[k])
+  }
+
   @base[lane] = u32.wrap(track.start - track.velocity * born + track.pull * (born * (born + 1) / 2))
   @rate[lane] = u32.wrap(track.velocity - track.pull * born)
+}
+
+// Whether one of the sparks puts a pixel of this stamp on the field's x,y.
+pub spec fn is_stamped(cohort: Cohort, stamp: Stamp, frame: Int, x: Int, y: Int) -> Bool {
+  any number in cohort.first..cohort.end { puts_pixel(cohort, number, stamp, frame, x, y) }
+}
+
+pub spec fn puts_pixel(
+  cohort: Cohort,
+  number: Int,
+  stamp: Stamp,
+  frame: Int,
+  x: Int,
+  y: Int,
+) -> Bool {
+  (left, top) = (cohort.x(number, frame) + stamp.corner.x, cohort.y(number, frame) + stamp.corner.y)
+  cohort.is_burning(number, frame) and stamp.holds(x - left, y - top)
 }
 
 // Finds where the stamp goes for each burning spark, in n frames from `first` on. The boards have
@@ -57,7 +103,20 @@ pub simd fn Flock.place<n>(
   stride: Stride,
   edit places: Places<n>,
 ) {
+  spec sight = Sight { stamp, origin, wanted, stride }
   claim places.suit(stamp)
+  claim every index in 0..min(n, swarm.max_count - first) {
+    every x in wanted.left..wanted.right + 1 {
+      every y in wanted.top..wanted.bottom + 1 {
+        if sight.is_in_range() {
+          stamp.any_covers(stride, places.used, places.on_board[index], x, y)
+            == is_stamped(@cohort, stamp, first + index, origin.x + x, origin.y + y)
+        }
+      }
+    }
+  } by {
+    covers_the_sparks(self, sight, places, first, index, x, y)
+  }
 
   // Positions are those of the stamp's bottom right corner, measured from the wanted area's top
   // left. A negative one has wrapped to a large one, so one test covers both ends of a range.
@@ -69,35 +128,32 @@ pub simd fn Flock.place<n>(
 
   var shared_x = [u32(0); n], shared_y = [u32(0); n]
   for index in 0..n {
-    pulled = (first + index) * (first + index - 1) / 2
-    shared_x[index] = u32.wrap(@pull.0 * pulled + right * unit)
-    shared_y[index] = u32.wrap(@pull.1 * pulled + bottom * unit)
+    shared_x[index] = shared_term(@pull.0, first + index, right)
+    shared_y[index] = shared_term(@pull.1, first + index, bottom)
   }
 
   (places.used, places.spilling) = (0, 0)
   for group, lanes in @groups {
-    invariant places.suit(stamp)
-      and every number in group * tile_height..max_size { not has_copy(places.used, number) }
+    invariant places.suit(stamp) and @has_placed(sight, places, first, group)
 
-    if first + n <= lanes.born[0] or Int(lanes.born[tile_height - 1]) + @life <= first { continue }
-
-    var xs = [[u32(0); tile_height]; n], ys = [[u32(0); tile_height]; n]
-    var x: Tile = [0; tile_height], y: Tile = [0; tile_height], is_near: Tile = [0; tile_height]
-    for k in 0..tile_height {
-      x[k] = lanes.x.base[k] +% lanes.x.rate[k] *% u32(first)
-      y[k] = lanes.y.base[k] +% lanes.y.rate[k] *% u32(first)
+    if first + n <= lanes.born[0] or Int(lanes.born[tile_height - 1]) + @life <= first {
+      proof none_is_burning(self, sight, group, first, n)
+      continue
     }
 
-    for index in 0..n {
-      for k in 0..tile_height {
-        (xs[index][k], ys[index][k]) = (x[k] +% shared_x[index], y[k] +% shared_y[index])
-        is_near[k] = if (xs[index][k] < end_x) & (ys[index][k] < end_y) { 1 } else { is_near[k] }
-        (x[k], y[k]) = (x[k] +% lanes.x.rate[k], y[k] +% lanes.y.rate[k])
+    xs = lanes.x.positions(first, shared_x)
+    ys = lanes.y.positions(first, shared_y)
+    prove every index in 0..n {
+      every k in 0..tile_height {
+        @lane_place(sight, lanes, k, first + index)
+          == sight.place(u32(first + index) -% lanes.born[k] < @life, xs[index][k], ys[index][k])
       }
+    } by {
+      unfold @lane_place(sight, lanes, k, first + index)
     }
 
     // The divisions below are most of the work, and the pilot's small views seldom need them.
-    if masks.bitmask_x16(k => is_near[k] != 0) == 0 { continue }
+    if not is_any_near(xs, ys, end_x, end_y) { continue }
 
     spec before = places.on_board
     var any_place: Tile = [0; tile_height], most_shift: Tile = [0; tile_height]
@@ -109,11 +165,16 @@ pub simd fn Flock.place<n>(
       }
 
       invariant every k in 0..tile_height {
-        most_shift[k] < 32
-          and (if most_shift[k] > 0 { any_place[k] != 0 })
-          and every each in 0..index {
-            places.on_board[each][group * tile_height + k] % 32 <= most_shift[k]
-          }
+        most_shift[k] < 32 and if most_shift[k] > 0 { any_place[k] != 0 }
+      }
+
+      invariant every each in 0..index {
+        every number in group * tile_height..(group + 1) * tile_height {
+          (k, place) = (number % tile_height, places.on_board[each][number])
+          place == @lane_place(sight, lanes, k, first + each)
+            and place % 32 <= most_shift[k]
+            and if place != 0 { any_place[k] != 0 }
+        }
       }
 
       var found: Tile = [0; tile_height]
@@ -126,6 +187,7 @@ pub simd fn Flock.place<n>(
         most_shift[k] = max(most_shift[k], found[k] % 32)
       }
 
+      prove every k in 0..tile_height { found[k] == @lane_place(sight, lanes, k, first + index) }
       store(edit places.on_board[index], group * tile_height, found)
     }
 
@@ -133,4 +195,69 @@ pub simd fn Flock.place<n>(
     places.spilling |= u64(masks.bitmask_x16(k => stamp.spills_at(most_shift[k])))
       << (group * tile_height)
   }
+}
+
+// Returns the part of a position that's the same for the whole swarm. `offset` is in pixels.
+inline fn shared_term(pull: Pull, frame: Int, offset: Int) -> u32 {
+  claim result == shared_part(pull, frame, offset) by { unfold shared_part(pull, frame, offset) }
+
+  u32.wrap(pull * (frame * (frame - 1) / 2) + offset * unit)
+}
+
+// Returns each lane's position, in n frames from `first` on.
+inline fn Axis.positions<n>(self, first: Frame, shared: [u32; n]) -> [Tile; n] {
+  claim every index in 0..n {
+    every k in 0..tile_height {
+      result[index][k] == own_part(@base[k], @rate[k], first + index) +% shared[index]
+    }
+  }
+
+  var positions = [[u32(0); tile_height]; n], own: Tile = [0; tile_height]
+  for k in 0..tile_height { own[k] = @base[k] +% @rate[k] *% u32(first) }
+  prove every k in 0..tile_height { own[k] == own_part(@base[k], @rate[k], first) } by {
+    unfold own_part(@base[k], @rate[k], first)
+  }
+
+  for index in 0..n {
+    invariant every k in 0..tile_height { own[k] == own_part(@base[k], @rate[k], first + index) }
+    invariant every done in 0..index {
+      every k in 0..tile_height {
+        positions[done][k] == own_part(@base[k], @rate[k], first + done) +% shared[done]
+      }
+    }
+
+    for k in 0..tile_height {
+      positions[index][k] = own[k] +% shared[index]
+      own[k] = own[k] +% @rate[k]
+    }
+
+    prove every k in 0..tile_height {
+      own[k] == own_part(@base[k], @rate[k], first + index + 1)
+    } by {
+      grows_by_rate(@base[k], @rate[k], first + index)
+    }
+  }
+
+  positions
+}
+
+inline fn is_any_near<n>(xs: [Tile; n], ys: [Tile; n], end_x: u32, end_y: u32) -> Bool {
+  claim result or every index in 0..n {
+    every k in 0..tile_height { xs[index][k] >= end_x or ys[index][k] >= end_y }
+  }
+
+  var is_near: Tile = [0; tile_height]
+  for index in 0..n {
+    invariant every done in 0..index {
+      every k in 0..tile_height {
+        is_near[k] != 0 or xs[done][k] >= end_x or ys[done][k] >= end_y
+      }
+    }
+
+    for k in 0..tile_height {
+      is_near[k] = if (xs[index][k] < end_x) & (ys[index][k] < end_y) { 1 } else { is_near[k] }
+    }
+  }
+
+  masks.bitmask_x16(k => is_near[k] != 0) != 0
 }

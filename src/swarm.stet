@@ -102,6 +102,21 @@ pub spec fn Swarm.fires(self, number: Int, spark: Spark) -> Bool {
     and spark.y.course() == @course_y(number)
 }
 
+// Consecutive sparks of a swarm, each of which is followed for `life` frames.
+pub spec data Cohort { swarm: Swarm, first: Int, end: Int, life: Int }
+
+pub spec fn Cohort.is_burning(self, number: Int, frame: Int) -> Bool {
+  @first <= number < @end and 0 <= frame - @swarm.birth(number) < @life
+}
+
+pub spec fn Cohort.x(self, number: Int, frame: Int) -> Int {
+  @swarm.course_x(number).pixel(frame - @swarm.birth(number))
+}
+
+pub spec fn Cohort.y(self, number: Int, frame: Int) -> Int {
+  @swarm.course_y(number).pixel(frame - @swarm.birth(number))
+}
+
 // Returns the number of the first spark that isn't fired before the frame.
 pub fn Swarm.fired_before(self, frame: Int) -> Int {
   claim 0 <= result <= @size() by { unfold @size() }
@@ -142,6 +157,8 @@ pub inline fn Swarm.each_numbered(self, first: Int, end: Int, visit: fn(Int, Spa
 
 // Returns a distance from 0,0 that no spark passes along either axis, up to this age.
 pub fn Swarm.farthest_place(self, age: Int) -> Int {
+  claim result == @farthest(age) by { unfold @farthest(age) }
+
   longer(@from)
     + (@count - 1) * longer(@gap)
     + (@volleys - 1) * longer(@drift)
@@ -288,4 +305,64 @@ proof fn fired_in_order(swarm: Swarm, number: Int, frame: Int) {
 
   unfold swarm.size()
   unfold swarm.birth(number)
+}
+
+pub proof fn born_in_order(swarm: Swarm, earlier: Int, later: Int) {
+  about swarm.birth(earlier), swarm.birth(later)
+  claim if 0 <= earlier <= later { swarm.birth(earlier) <= swarm.birth(later) }
+
+  unfold swarm.birth(earlier)
+  unfold swarm.birth(later)
+}
+
+// This is `farthest_place`, with no limit on its numbers.
+pub spec fn Swarm.farthest(self, age: Int) -> Int {
+  opaque
+  start = longer(@from) + (@count - 1) * longer(@gap) + (@volleys - 1) * longer(@drift)
+  start + @speed.abs() * age + longer(@pull) * age * age / 2
+}
+
+pub spec fn Course.stays_within(self, limit: Int, life: Int) -> Bool {
+  opaque
+  every age in 0..life { -limit < @place(age) < limit }
+}
+
+pub proof fn stays_near(swarm: Swarm, number: Int, life: Int, limit: Int) {
+  spec (x, y) = (swarm.course_x(number), swarm.course_y(number))
+
+  require 0 <= number < swarm.size(), swarm.farthest(life) < limit
+  require x.velocity.abs() <= swarm.speed.abs(), y.velocity.abs() <= swarm.speed.abs()
+
+  claim x.stays_within(limit, life) and y.stays_within(limit, life)
+
+  unfold swarm.size()
+  unfold swarm.farthest(life)
+  unfold swarm.course_x(number)
+  unfold swarm.course_y(number)
+  (volley, index) = (number / swarm.count, number % swarm.count)
+  product_at_most(volley, swarm.drift.0, swarm.volleys - 1, longer(swarm.drift))
+  product_at_most(volley, swarm.drift.1, swarm.volleys - 1, longer(swarm.drift))
+  product_at_most(index, swarm.gap.0, swarm.count - 1, longer(swarm.gap))
+  product_at_most(index, swarm.gap.1, swarm.count - 1, longer(swarm.gap))
+  course_stays_near(x, swarm.speed.abs(), longer(swarm.pull), life, limit)
+  course_stays_near(y, swarm.speed.abs(), longer(swarm.pull), life, limit)
+}
+
+proof fn course_stays_near(course: Course, speed: Int, pull: Int, life: Int, limit: Int) {
+  require course.velocity.abs() <= speed, course.pull.abs() <= pull
+  require course.start.abs() + speed * life + pull * life * life / 2 < limit
+  claim course.stays_within(limit, life)
+
+  prove every age in 0..life { -limit < course.place(age) < limit } by {
+    pulled = age * (age - 1) / 2
+    product_at_most(age, course.velocity, life, speed)
+    product_at_most(2 * pulled, course.pull, life * life, pull)
+  }
+
+  unfold course.stays_within(limit, life)
+}
+
+proof fn product_at_most(count: Int, amount: Int, most_count: Int, most_amount: Int) {
+  require 0 <= count <= most_count, amount.abs() <= most_amount
+  claim (count * amount).abs() <= most_count * most_amount
 }

@@ -1,0 +1,251 @@
+// Why sums that wrap at 2^32 put each spark where the rules do.
+part of flock
+
+spec fn wrapped(number: Int) -> u32 { u32(number.floor_mod(1 << 32)) }
+
+// A lane's position is the sum of these two parts.
+spec fn own_part(base: u32, rate: u32, frame: Int) -> u32 {
+  opaque
+  wrapped(base + rate * frame)
+}
+
+spec fn shared_part(pull: Int, frame: Int, offset: Int) -> u32 {
+  opaque
+  wrapped(pull * (frame * (frame - 1) / 2) + offset * unit)
+}
+
+proof fn grows_by_rate(base: u32, rate: u32, frame: Int) {
+  claim own_part(base, rate, frame + 1) == own_part(base, rate, frame) +% rate
+
+  unfold own_part(base, rate, frame)
+  unfold own_part(base, rate, frame + 1)
+}
+
+// Whether a lane has the course of a spark that's born in this frame.
+spec fn follows(base: u32, rate: u32, course: Course, born: Int) -> Bool {
+  opaque
+  base == wrapped(course.start - course.velocity * born + course.pull * (born * (born + 1) / 2))
+    and rate == wrapped(course.velocity - course.pull * born)
+}
+
+spec fn Lanes.has_spark(self, k: Int, cohort: Cohort, number: Int) -> Bool {
+  (x, y) = (cohort.swarm.course_x(number), cohort.swarm.course_y(number))
+  born = cohort.swarm.birth(number)
+  0 <= k < tile_height
+    and @born[k] == born
+    and born < swarm.max_count
+    and follows(@x.base[k], @x.rate[k], x, born)
+    and x.stays_within(1 << 30, cohort.life)
+    and follows(@y.base[k], @y.rate[k], y, born)
+    and y.stays_within(1 << 30, cohort.life)
+}
+
+// Whether the lanes have the cohort's sparks that are numbered below `end`, and no others.
+spec fn has_lanes(groups: [Lanes], cohort: Cohort, end: Int) -> Bool {
+  0 <= cohort.first
+    and cohort.end - cohort.first <= groups.size * tile_height
+    and cohort.life <= swarm.max_count
+    and every group, lanes in groups {
+      every k in 0..tile_height {
+        number = cohort.first + group * tile_height + k
+        if number < end {
+          lanes.has_spark(k, cohort, number)
+        } else {
+          lanes.born[k] == swarm.max_count
+        }
+      }
+    }
+}
+
+// What `Flock.place` is asked to look for.
+pub spec data Sight { stamp: Stamp, origin: Point, wanted: Area, stride: Stride }
+
+pub spec fn Sight.is_in_range(self) -> Bool {
+  @stamp.corner.x.abs() <= 2 * max_side
+    and @stamp.corner.y.abs() <= 2 * max_side
+    and 0 <= @origin.x < max_side
+    and 0 <= @origin.y < max_side
+    and 0 <= @wanted.left <= @wanted.right < max_side
+    and 0 <= @wanted.top <= @wanted.bottom < min(@stride - board.margin_rows, max_side)
+}
+
+// From a spark's anchor to its stamp's bottom right corner, less where the wanted area begins.
+spec fn Sight.right(self) -> Int {
+  @stamp.corner.x - @origin.x - @wanted.left + @stamp.width - 1
+}
+
+spec fn Sight.bottom(self) -> Int {
+  @stamp.corner.y - @origin.y - @wanted.top + @stamp.height - 1
+}
+
+spec fn Sight.place(self, is_burning: Bool, x: u32, y: u32) -> u32 {
+  is_near = x < (@wanted.right - @wanted.left + @stamp.width) * unit
+    and y < (@wanted.bottom - @wanted.top + @stamp.height) * unit
+  if not (is_burning and is_near) { return 0 }
+  @stamp.place(@stride, x / unit +% wrapped(@wanted.left), y / unit +% wrapped(@wanted.top))
+}
+
+spec fn Flock.lane_place(self, sight: Sight, lanes: Lanes, k: Int, frame: Int) -> u32 {
+  opaque
+
+  require 0 <= k < tile_height
+
+  x = own_part(lanes.x.base[k], lanes.x.rate[k], frame)
+    +% shared_part(@pull.0, frame, sight.right())
+  y = own_part(lanes.y.base[k], lanes.y.rate[k], frame)
+    +% shared_part(@pull.1, frame, sight.bottom())
+  sight.place(wrapped(frame) -% lanes.born[k] < @life, x, y)
+}
+
+// Whether the places are those of the first `done` groups. One that isn't used would be 0.
+spec fn Flock.has_placed<n>(self, sight: Sight, places: Places<n>, first: Int, done: Int) -> Bool {
+  every number in 0..max_size {
+    (group, is_used) = (number / tile_height, has_copy(places.used, number))
+    if group >= min(done, @groups.size) {
+      not is_used
+    } else {
+      every index in 0..n {
+        @lane_place(sight, @groups[group], number % tile_height, first + index)
+          == if is_used { places.on_board[index][number] } else { 0 }
+      }
+    }
+  }
+}
+
+// A group's sparks are in the order of their birth, so its first and last speak for it.
+proof fn none_is_burning(flock: Flock, sight: Sight, group: Int, first: Frame, count: Int) {
+  require 0 <= group < flock.groups.size, count <= swarm.max_count
+
+  spec lanes = flock.groups[group]
+
+  require first + count <= lanes.born[0] or lanes.born[tile_height - 1] + flock.life <= first
+
+  claim every frame in first..first + count {
+    every k in 0..tile_height { flock.lane_place(sight, lanes, k, frame) == 0 }
+  } by {
+    prove lanes.born[0] <= lanes.born[k] <= lanes.born[tile_height - 1] <= swarm.max_count
+    unfold flock.lane_place(sight, lanes, k, frame)
+  }
+}
+
+proof fn sums_to_place(base: u32, rate: u32, course: Course, born: Int, frame: Int, offset: Int) {
+  require follows(base, rate, course, born), 0 <= born <= frame
+  claim own_part(base, rate, frame) +% shared_part(course.pull, frame, offset)
+    == wrapped(course.place(frame - born) + offset * unit)
+
+  age = frame - born
+  whole_base = course.start - course.velocity * born + course.pull * (born * (born + 1) / 2)
+  whole_rate = course.velocity - course.pull * born
+  pulled = course.pull * (frame * (frame - 1) / 2)
+  prove age * (age - 1) / 2 == frame * (frame - 1) / 2 - born * frame + born * (born + 1) / 2
+
+  // This is the formula at the top of flock.stet.
+  prove course.place(age) == whole_base + whole_rate * frame + pulled
+  wraps_alike(whole_base, whole_rate, frame, pulled + offset * unit)
+  unfold follows(base, rate, course, born)
+  unfold own_part(base, rate, frame)
+  unfold shared_part(course.pull, frame, offset)
+}
+
+proof fn wraps_alike(base: Int, rate: Int, frame: Int, shared: Int) {
+  claim wrapped(wrapped(base) + wrapped(rate) * frame) +% wrapped(shared)
+    == wrapped(base + rate * frame + shared)
+
+  prove wrapped(rate) * frame == rate * frame - (1 << 32) * (rate.floor_div(1 << 32) * frame)
+}
+
+// A position that's in range is exact, and any other comes out too large.
+proof fn finds_pixel(
+  base: u32,
+  rate: u32,
+  course: Course,
+  born: Int,
+  life: Int,
+  frame: Int,
+  offset: Int,
+) {
+  require follows(base, rate, course, born),
+    course.stays_within(1 << 30, life),
+    0 <= born <= frame < born + life,
+    offset.abs() <= 8 * max_side
+
+  spec position = own_part(base, rate, frame) +% shared_part(course.pull, frame, offset)
+  spec pixel = course.pixel(frame - born) + offset
+  claim if pixel >= 0 { position / unit == pixel } else { position >= 1 << 31 }
+
+  sums_to_place(base, rate, course, born, frame, offset)
+  unfold course.stays_within(1 << 30, life)
+  unfold course.pixel(frame - born)
+}
+
+proof fn covers_its_spark(flock: Flock, sight: Sight, lane: Int, frame: Frame, x: Int, y: Int) {
+  require sight.is_in_range(), sight.wanted.holds(x, y), 0 <= lane < flock.groups.size * tile_height
+
+  spec (lanes, k) = (flock.groups[lane / tile_height], lane % tile_height)
+  spec number = flock.cohort.first + lane
+  claim sight.stamp.covers(sight.stride, flock.lane_place(sight, lanes, k, frame), x, y)
+    == puts_pixel(flock.cohort, number, sight.stamp, frame, sight.origin.x + x, sight.origin.y + y)
+
+  prove (wrapped(frame) -% lanes.born[k] < flock.life) == flock.cohort.is_burning(number, frame)
+  if flock.cohort.is_burning(number, frame) {
+    fired_by = flock.cohort.swarm
+    born = fired_by.birth(number)
+    finds_pixel(
+      lanes.x.base[k],
+      lanes.x.rate[k],
+      fired_by.course_x(number),
+      born,
+      flock.life,
+      frame,
+      sight.right(),
+    )
+    finds_pixel(
+      lanes.y.base[k],
+      lanes.y.rate[k],
+      fired_by.course_y(number),
+      born,
+      flock.life,
+      frame,
+      sight.bottom(),
+    )
+  }
+
+  unfold flock.lane_place(sight, lanes, k, frame)
+}
+
+proof fn covers_the_sparks<n>(
+  flock: Flock,
+  sight: Sight,
+  places: Places<n>,
+  first: Frame,
+  index: Int,
+  x: Int,
+  y: Int,
+) {
+  require sight.is_in_range(),
+    sight.wanted.holds(x, y),
+    0 <= index < n,
+    first + index < swarm.max_count
+  require flock.has_placed(sight, places, first, flock.groups.size)
+
+  spec (frame, field_x, field_y) = (first + index, sight.origin.x + x, sight.origin.y + y)
+  spec is_covered = sight.stamp.any_covers(sight.stride, places.used, places.on_board[index], x, y)
+  spec is_due = is_stamped(flock.cohort, sight.stamp, frame, field_x, field_y)
+  claim is_covered == is_due
+
+  prove every lane in 0..max_size {
+    if has_copy(places.used, lane)
+        and sight.stamp.covers(sight.stride, places.on_board[index][lane], x, y) {
+      is_due
+    }
+  } by {
+    covers_its_spark(flock, sight, lane, frame, x, y)
+  }
+
+  prove every number in flock.cohort.first..flock.cohort.end {
+    if puts_pixel(flock.cohort, number, sight.stamp, frame, field_x, field_y) { is_covered }
+  } by {
+    covers_its_spark(flock, sight, number - flock.cohort.first, frame, x, y)
+    prove has_copy(places.used, number - flock.cohort.first)
+  }
+}
