@@ -112,8 +112,9 @@ pub simd fn Motion.plain_advance(self, flow: Flow, positions: Board, edit board:
   if flow is :forward { board.count() } else { unhit - board.count() }
 }
 
-// Sets `spread` to the part of one strip that's an input away from `positions`.
-inline fn Motion.spread_strip(
+// Sets `spread` to the part of one strip that's an input away from `positions`. If this is inline,
+// a whole run is a tenth slower.
+simd fn Motion.spread_strip(
   self,
   flow: Flow,
   positions: Board,
