@@ -19,11 +19,11 @@ pub type Chart { safe: Board, hit: Board, sparks: Board }
 pub fn Chart.new(stage: Stage, frame: Int) -> Chart {
   require 0 <= frame < stage.frames
 
-  danger = Danger.new(stage, stage.player)
+  danger = Danger.new(stage)
   Chart {
     safe: Sweep.new(stage, danger, :backward, Plan.new(stage)).positions_at(frame),
     hit: danger.hit_board(frame),
-    sparks: Danger.new(stage, Shape.dot()).hit_board(frame),
+    sparks: Danger.new(Stage { ..stage, player: Shape.dot() }).hit_board(frame),
   }
 }
 

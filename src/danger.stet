@@ -1,12 +1,15 @@
 // Rasterizes a stage's danger: for each frame, a board of the positions where the player is hit.
+part proofs/layers
+
 import parallel
 import ./board { Board }
 import ./flock { Flock }
 import ./geometry { Area, Point }
+import ./rules { spark_hits }
 import ./shape { Shadow, Shape }
 import ./stage { Stage }
 import ./stamps { Places, Stamp }
-import ./swarm { Frame, Spark, Swarm }
+import ./swarm { Frame, Spark, Swarm, never_returns }
 
 // A painter takes on and drops sparks once in this many frames.
 const window_length = 64
@@ -28,30 +31,77 @@ type Layer {
 }
 
 pub type Danger {
-  stage: read Stage,
+  pub readonly stage: read Stage,
   looks: List<Look?>,   // one for each sprite that a swarm uses
   layers: List<Layer>,  // in the order that they begin
   all_gone: List<u32>,  // for each layer, the frame by which it and all those before it are over
 }
+  claim has_looks(@stage, @looks, @stage.swarms.size)
+  claim are_layers(@stage, @layers) and are_in_order(@stage, @layers, @all_gone)
 
-pub fn Danger.new(stage: Stage, player: Shape) -> Danger {
-  from stage
+pub fn Danger.new(stage: Stage) -> Danger {
+  looks = make_looks(stage)
+  layers = make_layers(stage, looks)
+  Danger { stage, looks, all_gone: find_all_gone(stage, layers), layers }
+}
+
+fn make_looks(stage: Stage) -> List<Look?> {
+  claim has_looks(stage, result, stage.swarms.size)
 
   var looks: List<Look?> = List.filled(stage.sprites.size, none)
-  for swarm in stage.swarms {
-    if looks[swarm.sprite] is not none { continue }
-    shadow = Shadow.new(stage.sprites[swarm.sprite], player)
-    looks[swarm.sprite] = Look { stamps: stamps.cut(shadow), shadow }
+  for done, swarm in stage.swarms {
+    invariant has_looks(stage, looks, done)
+
+    if looks[swarm.sprite] is none {
+      looks[swarm.sprite] = Look.new(stage.sprites[swarm.sprite], stage.player)
+    }
   }
 
-  indexes = List.filled_by(stage.swarms.size, index => index)
-  var layers = parallel.map(indexes, index => layers_of(stage, index, looks)).flatten()
-  layers.sort_by_int(layer => stage.swarms[layer.swarm].born(layer.first))
+  looks
+}
 
-  var all_gone =
-    layers.map(layer => u32(stage.swarms[layer.swarm].born(layer.end - 1) + layer.life))
-  for index in 1..all_gone.size { all_gone[index] = max(all_gone[index], all_gone[index - 1]) }
-  Danger { stage, looks, layers, all_gone }
+fn Look.new(sprite: Shape, player: Shape) -> Look {
+  claim result.is_of(sprite, player) by { unfold result.is_of(sprite, player) }
+
+  shadow = Shadow.new(sprite, player)
+  Look { stamps: stamps.cut(shadow), shadow }
+}
+
+fn make_layers(stage: Stage, looks: [Look?]) -> List<Layer> {
+  proved require has_looks(stage, looks, stage.swarms.size)
+  claim are_layers(stage, result) and begin_in_order(stage, result)
+
+  by_swarm = parallel.filled_by(stage.swarms.size, index => layers_of(stage, index, looks))
+  var layers = List<Layer>()
+  for index, own in by_swarm {
+    invariant every layer in layers { layer.is_valid(stage) }
+    invariant every done in 0..index { has_sparks(stage, layers, done, stage.swarms[done].size()) }
+
+    layers.extend(own)
+  }
+
+  spec unsorted = layers
+  layers.sort_by_int(layer => stage.swarms[layer.swarm].born(layer.first))
+  prove every layer in unsorted { layers.has(layer) }
+  layers
+}
+
+fn find_all_gone(stage: Stage, layers: [Layer]) -> List<u32> {
+  proved require begin_in_order(stage, layers)
+  claim are_in_order(stage, layers, result)
+
+  var all_gone = List<u32>(), latest = 0
+  for done, layer in layers {
+    invariant all_gone.size == done and every each in 0..done { layers[each].gone(stage) <= latest }
+    invariant every last in 0..done {
+      every each in 0..last + 1 { layers[each].gone(stage) <= all_gone[last] }
+    }
+
+    latest = max(latest, stage.swarms[layer.swarm].born(layer.end - 1) + layer.life)
+    all_gone.push(u32(latest))
+  }
+
+  all_gone
 }
 
 fn look_of(looks: [Look?], sprite: Size) -> read Look {
@@ -61,6 +111,11 @@ fn look_of(looks: [Look?], sprite: Size) -> read Look {
 // Most swarms are one layer. One is cut up if some of its sparks would otherwise be followed long
 // after they've left, for the sake of others that stay.
 fn layers_of(stage: Stage, index: Size, looks: [Look?]) -> List<Layer> {
+  require index < stage.swarms.size
+  proved require has_looks(stage, looks, stage.swarms.size)
+  claim every layer in result { layer.is_valid(stage) }
+  claim has_sparks(stage, result, index, stage.swarms[index].size())
+
   swarm = stage.swarms[index]
   shadow = look_of(looks, swarm.sprite).shadow.area
   range = Area {
@@ -70,9 +125,17 @@ fn layers_of(stage: Stage, index: Size, looks: [Look?]) -> List<Layer> {
     bottom: stage.height - 1 - shadow.top,
   }
 
+  proof hits_only_in_range(stage, swarm, look_of(looks, swarm.sprite), range)
   fired = swarm.fired_before(stage.frames)
   var layers = List<Layer>(), shortest = 0
-  for first in 0..fired by flock.max_size {
+  for batch in 0..fired.ceil_div(flock.max_size) {
+    spec done = min(batch * flock.max_size, fired)
+
+    invariant every layer in layers { layer.swarm == index and layer.is_valid(stage) }
+    invariant has_sparks(stage, layers, index, done)
+    invariant if layers.last() is some(layer) { layer.end == done }
+
+    first = batch * flock.max_size
     end = min(first + flock.max_size, fired)
     life = life_of(stage, swarm, first, end, range)
     shortest = min(shortest, life)
@@ -92,13 +155,25 @@ fn layers_of(stage: Stage, index: Size, looks: [Look?]) -> List<Layer> {
 // Returns an age by which each of these sparks has burned out, or has left the range for good. It
 // may be a little more than the least such age.
 fn life_of(stage: Stage, swarm: Swarm, first: Int, end: Int, range: Area) -> Int {
+  proved require is_range(stage, swarm, range)
+  claim 0 <= result <= swarm.life
+    and every number in first..end { is_over(stage, swarm, number, result) }
+
   // Only a spark that outlasts all the earlier ones takes more than one test.
   var life = 0
-  swarm.each_numbered(first, end, (_, spark) => {
+  swarm.each_numbered(first, end, (number, spark) => {
+    invariant 0 <= life <= swarm.life
+      and every done in first..number { is_over(stage, swarm, done, life) }
+
+    spec before = life
     limit = min(swarm.life, stage.frames - spark.born)
     while life < limit and not spark.has_left(life, range) {
+      invariant before <= life <= swarm.life
+
       life = min(life + frames_at_once + life / 16, limit)
     }
+
+    proof is_gone_for_good(stage, swarm, number, spark, life, range)
   })
 
   life

@@ -5,7 +5,7 @@ import ./samples { points_of, random_stage }
 import ./swarm { unit }
 
 fn drawn(stage: Stage, first: Int, count: Int) -> List<Board> {
-  danger = Danger.new(stage, stage.player)
+  danger = Danger.new(stage)
   var painter = Painter.new(danger), boards = List.filled(count, stage.empty_board())
   for offset in 0..count by frames_at_once {
     painter.draw(first + offset, edit boards[offset..min(offset + frames_at_once, count)])
@@ -26,7 +26,7 @@ test "any run of frames matches the plain model" (seed: u32) {
 test "any part of any frame of a long stage matches stamping each spark by itself" (seed: u32) {
   var rng = random.new(seed)
   stage = samples.random_game(edit rng)
-  danger = Danger.new(stage, stage.player)
+  danger = Danger.new(stage)
   var painter = Painter.new(danger), frame = rng.below(stage.frames)
   for _ in 0..4 {
     frame = (frame + rng.between(-90, 90)).clamp(0, stage.frames - 1)
@@ -98,7 +98,7 @@ test "sparks that stay on the field don't keep the rest of their swarm in flight
     column.replace("300", "9000") + "player\n @\nswarm dot\n from 0,-3000 count 5000 gap 0,3"
   )
 
-  layers = Danger.new(stage, stage.player).layers.map(layer => (layer.first, layer.end))
+  layers = Danger.new(stage).layers.map(layer => (layer.first, layer.end))
   expect layers == [(960, 1024)]
   expect points_of(drawn(stage, 8999, 1)[0]).map(point => point.y) == [0, 3]
 }
@@ -110,7 +110,7 @@ test "a swarm that's cut into layers is drawn whole" {
       + " angle 90 speed 1 volleys 2 every 100\nswarm dot\n at 50 life 2"
   )
 
-  expect Danger.new(stage, stage.player).layers.size > stage.swarms.size
+  expect Danger.new(stage).layers.size > stage.swarms.size
   expect drawn(stage, 0, stage.frames).map(points_of)
     == plain_boards.hit_boards(stage).map(points_of)
 }

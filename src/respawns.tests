@@ -5,7 +5,7 @@ import ./samples { points_in, points_of, random_board, random_stage, random_widt
 import ./sweep { Plan }
 
 fn respawns_of(stage: Stage, every: Count, grace: Size) -> List<Respawn> {
-  danger = Danger.new(stage, stage.player)
+  danger = Danger.new(stage)
   find(stage, Sweep.new(stage, danger, :backward, Plan.new(stage)), every, grace)
 }
 

@@ -11,7 +11,7 @@ test "the room is where the plain model's survivors are safe" (seed: u32) {
   safe = plain.safe_positions(stage)
   if not starts.any(start => safe[0].has(start)) { return }
 
-  danger = Danger.new(stage, stage.player)
+  danger = Danger.new(stage)
   backward = Sweep.new(stage, danger, :backward, random_plan(edit rng))
   forward = Sweep.new(stage, danger, :forward, random_plan(edit rng))
   var rooms = Rooms.new(backward, forward), frame = 0

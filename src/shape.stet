@@ -116,6 +116,8 @@ pub spec fn Shadow.holds(self, dx: Int, dy: Int) -> Bool {
 
 pub spec fn Shadow.is_of(self, sprite: Shape, player: Shape) -> Bool {
   @pixels.is_trimmed()
+    and -2 * max_side < min(@area.left, @area.top)
+    and max(@area.right, @area.bottom) < 2 * max_side
     and @pixels.has_size(@area.right - @area.left + 1, @area.bottom - @area.top + 1)
     and every dx: Int {
       every dy: Int { touches(player, sprite, dx, dy) == @holds(-dx, -dy) }

@@ -32,7 +32,7 @@ pub fn Survey.new(stage: Stage, wanted: Wanted, plan: Plan) -> Survey {
     Recording.parse(recording, stage).wins(stage)
   }
 
-  danger = Danger.new(stage, stage.player)
+  danger = Danger.new(stage)
   backward = Sweep.new(stage, danger, :backward, Plan {
     ..plan,
     interval: min(plan.interval, pilot.best_leg),

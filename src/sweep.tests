@@ -6,7 +6,7 @@ import ./samples { points_in, points_of, random_drawing, random_game, random_pla
 import ./shape { Shape }
 
 fn all_frames(stage: Stage, flow: Flow, plan: Plan) -> List<List<Point>> {
-  danger = Danger.new(stage, stage.player)
+  danger = Danger.new(stage)
   sweep = Sweep.new(stage, danger, flow, plan)
   List.filled_by(stage.frames, frame => points_of(sweep.positions_at(frame)))
 }
@@ -67,7 +67,7 @@ test "nor does it on a long stage that's several tiles high" (seed: u32) {
   stage = random_game(edit rng)
   players = small_and_large(edit rng, [1, 4, 20][rng.below(3)])
   (small, large) = (Stage { ..stage, player: players.0 }, Stage { ..stage, player: players.1 })
-  (small_danger, large_danger) = (Danger.new(small, small.player), Danger.new(large, large.player))
+  (small_danger, large_danger) = (Danger.new(small), Danger.new(large))
   small_sweep = Sweep.new(small, small_danger, :backward, random_plan(edit rng))
   large_sweep = Sweep.new(large, large_danger, :backward, random_plan(edit rng))
   for frame in 0..stage.frames by 5 {
@@ -119,7 +119,7 @@ test "a sweep of a long stage matches one that keeps every frame" (seed: u32) {
   var rng = random.new(seed)
   stage = random_game(edit rng)
   flow = Flow.all[rng.below(2)]
-  danger = Danger.new(stage, stage.player)
+  danger = Danger.new(stage)
   sweep = Sweep.new(stage, danger, flow, random_plan(edit rng))
   hits = plain_boards.hit_boards(stage)
   expected = plain_boards.every_frame(stage, hits, flow)
@@ -146,7 +146,7 @@ test "checkpoints are thinned out to stay within their budget" {
     "field 5 1\nframes 1000\njoystick 1\nstart 0,0\nplayer\n @\nsprite dot\n @\nswarm dot\n from 2,0"
   )
 
-  danger = Danger.new(stage, stage.player)
+  danger = Danger.new(stage)
   sweep = Sweep.new(stage, danger, :forward, Plan { interval: 1, stretch_count: 2, budget: 200 })
   used = sweep.stretches.sum(stretch => stretch.checkpoints.sum(checkpoint => checkpoint.size()))
   expect 50 < used <= 200
@@ -162,7 +162,7 @@ test "main's budget holds when checkpoints don't pack" {
       + "sprite lattice\n @{lattice[2..]}swarm lattice\n from 0,1"
   )
 
-  danger = Danger.new(stage, stage.player)
+  danger = Danger.new(stage)
   sweep = Sweep.new(stage, danger, :forward, Plan { ..Plan.new(stage), interval: 1 })
   sizes = sweep.stretches.flat_map(stretch => stretch.checkpoints.map(each => each.size()))
   expect sizes.all(size => size > 10_000) and sizes.sum() <= 16 << 20

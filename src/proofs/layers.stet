@@ -1,0 +1,139 @@
+// Why a stage's layers have every spark, for as long as it can hit a player.
+part of danger
+
+spec fn Look.is_of(self, sprite: Shape, player: Shape) -> Bool {
+  opaque
+  @shadow.is_of(sprite, player) and stamps.are_pieces(@stamps, @shadow)
+}
+
+// Whether each look is right, and the first `count` swarms have one.
+spec fn has_looks(stage: Stage, looks: [Look?], count: Int) -> Bool {
+  looks.size == stage.sprites.size
+    and (every sprite, made in looks {
+      if made is some(look) { look.is_of(stage.sprites[sprite], stage.player) }
+    })
+    and every index, swarm in stage.swarms {
+      if index < count {
+        swarm.sprite < looks.size and looks[swarm.sprite] is not none
+      }
+    }
+}
+
+// Whether one of the swarm's sparks has to be in this area to touch a player on the field.
+spec fn is_range(stage: Stage, swarm: Swarm, range: Area) -> Bool {
+  opaque
+  every number: Int {
+    every frame in 0..stage.frames {
+      age = frame - swarm.birth(number)
+      if can_hit(stage, swarm, number, frame) {
+        range.holds(swarm.course_x(number).pixel(age), swarm.course_y(number).pixel(age))
+      }
+    }
+  }
+}
+
+spec fn can_hit(stage: Stage, swarm: Swarm, number: Int, frame: Int) -> Bool {
+  opaque
+
+  claim if result { 0 <= frame - swarm.birth(number) < swarm.life }
+
+  any x in 0..stage.width {
+    any y in 0..stage.height { spark_hits(stage, swarm, number, frame, x, y) }
+  }
+}
+
+// Whether a spark can hit nobody from this age on.
+spec fn is_over(stage: Stage, swarm: Swarm, number: Int, age: Int) -> Bool {
+  every frame in 0..stage.frames {
+    if can_hit(stage, swarm, number, frame) { frame - swarm.birth(number) < age }
+  }
+}
+
+spec fn Layer.is_valid(self, stage: Stage) -> Bool {
+  @swarm < stage.swarms.size
+    and 0 <= @first < @end <= stage.swarms[@swarm].size()
+    and @first % flock.max_size == 0
+    and 0 <= @life <= stage.swarms[@swarm].life
+}
+
+spec fn Layer.has_spark(self, index: Int, number: Int, age: Int) -> Bool {
+  @swarm == index and @first <= number < @end and age < @life
+}
+
+// Whether a layer has each of one swarm's first `count` sparks, whenever that can hit.
+spec fn has_sparks(stage: Stage, layers: [Layer], index: Int, count: Int) -> Bool {
+  swarm = stage.swarms.get(index) else return false
+  every number in 0..count {
+    every frame in 0..stage.frames {
+      if can_hit(stage, swarm, number, frame) {
+        any layer in layers { layer.has_spark(index, number, frame - swarm.birth(number)) }
+      }
+    }
+  }
+}
+
+spec fn are_layers(stage: Stage, layers: [Layer]) -> Bool {
+  (every layer in layers { layer.is_valid(stage) })
+    and every index, swarm in stage.swarms { has_sparks(stage, layers, index, swarm.size()) }
+}
+
+// The frame in which a layer's first spark is fired, and the one by which its last is over.
+spec fn Layer.begins(self, stage: Stage) -> Int {
+  swarm = stage.swarms.get(@swarm) else return 0
+  swarm.birth(@first)
+}
+
+spec fn Layer.gone(self, stage: Stage) -> Int {
+  swarm = stage.swarms.get(@swarm) else return 0
+  swarm.birth(@end - 1) + @life
+}
+
+spec fn begin_in_order(stage: Stage, layers: [Layer]) -> Bool {
+  every later in 0..layers.size {
+    every earlier in 0..later { layers[earlier].begins(stage) <= layers[later].begins(stage) }
+  }
+}
+
+spec fn are_in_order(stage: Stage, layers: [Layer], all_gone: [u32]) -> Bool {
+  begin_in_order(stage, layers) and all_gone.size == layers.size and every last in 0..layers.size {
+    every each in 0..last + 1 { layers[each].gone(stage) <= all_gone[last] }
+  }
+}
+
+proof fn hits_only_in_range(stage: Stage, swarm: Swarm, look: Look, range: Area) {
+  spec area = look.shadow.area
+
+  require swarm.sprite < stage.sprites.size
+    and look.is_of(stage.sprites[swarm.sprite], stage.player)
+  require range.left == -area.right, range.right == stage.width - 1 - area.left
+  require range.top == -area.bottom, range.bottom == stage.height - 1 - area.top
+
+  claim is_range(stage, swarm, range)
+
+  unfold look.is_of(stage.sprites[swarm.sprite], stage.player)
+  unfold is_range(stage, swarm, range)
+}
+
+proof fn is_gone_for_good(
+  stage: Stage,
+  swarm: Swarm,
+  number: Size,
+  spark: Spark,
+  age: Size,
+  range: Area,
+) {
+  require is_range(stage, swarm, range), swarm.fires(number, spark)
+
+  spec limit = min(swarm.life, stage.frames - spark.born)
+
+  require age >= limit or spark.has_left(age, range)
+
+  claim is_over(stage, swarm, number, age)
+
+  unfold is_range(stage, swarm, range)
+  prove every frame in spark.born + age..spark.born + limit {
+    not can_hit(stage, swarm, number, frame)
+  } by {
+    never_returns(spark, age, frame - spark.born, range)
+  }
+}
