@@ -1,15 +1,15 @@
 // Rasterizes a stage's danger: for each frame, a board of the positions where the player is hit.
-part proofs/layers
+part proofs/layers, proofs/painter
 
 import parallel
 import ./board { Board }
-import ./flock { Flock }
-import ./geometry { Area, Point }
-import ./rules { spark_hits }
+import ./flock { Flock, is_stamped, puts_pixel }
+import ./geometry { Area, Point, max_side }
+import ./rules { is_hit, spark_hits }
 import ./shape { Shadow, Shape }
 import ./stage { Stage }
 import ./stamps { Places, Stamp }
-import ./swarm { Frame, Spark, Swarm, never_returns }
+import ./swarm { Cohort, Frame, Spark, Swarm, never_returns }
 
 // A painter takes on and drops sparks once in this many frames.
 const window_length = 64
@@ -187,14 +187,44 @@ type Sparks =
   | far(List<Spark>, life: Int)  // These go too far for a flock's lanes.
 
 // Draws frames in any order, and is fastest if each is next to the last. It holds only the sparks
-// that are in flight in one window of frames. Their key is a layer's number, and its first spark's.
+// that are in flight in one window of frames. Their key is a layer's number, and which 64 of its
+// swarm's sparks they are.
 pub type Painter {
-  danger: read Danger,
+  pub readonly danger: read Danger,
   window: Int? = none,
   batches: Map<(Int, Int), Batch> = Map(),
 }
+  claim are_batches(@danger, @batches)
+  claim if @window is some(window) { has_window(@danger, @batches, window, @danger.layers.size) }
 
 pub fn Painter.new(danger: Danger) -> Painter { Painter { danger } }
+
+// What a painter is asked to draw, and the boards as they were before.
+pub spec data Canvas { stage: Stage, first: Int, origin: Point, wanted: Area, boards: List<Board> }
+
+// Whether the boards are alike, and the wanted part is on them and on the field.
+pub spec fn Canvas.fits(self) -> Bool {
+  model = @boards.first() else return false
+  (every board in @boards { board.is_like(model) })
+    and 0 <= @origin.x
+    and 0 <= @wanted.left <= @wanted.right < min(model.width, @stage.width - @origin.x)
+    and 0 <= @origin.y
+    and 0 <= @wanted.top <= @wanted.bottom < min(model.height, @stage.height - @origin.y)
+}
+
+// Whether one of the boards has gained exactly the hit positions, in the part that's wanted.
+pub spec fn Canvas.is_painted(self, index: Int, board: Board) -> Bool {
+  before = @boards.get(index) else return false
+  board.is_like(before)
+    and if @fits() and @first + index < @stage.frames {
+      every x in @wanted.left..@wanted.right + 1 {
+        every y in @wanted.top..@wanted.bottom + 1 {
+          board.holds(x, y)
+            == (before.holds(x, y) or is_hit(@stage, @first + index, @origin.x + x, @origin.y + y))
+        }
+      }
+    }
+}
 
 // Adds to each board the positions that are hit in one frame, from `first` on. The boards show the
 // field from `origin`, and only have to be right in the part of them that's `wanted`.
@@ -206,31 +236,65 @@ pub fn Painter.draw_part(
   edit boards: [Board],
 ) {
   require first < @danger.stage.frames, 1 <= boards.size <= frames_at_once
+  spec canvas = Canvas { stage: old @danger.stage, first, origin, wanted, boards: old boards }
+  claim every index, board in boards { canvas.is_painted(index, board) }
 
   if @window != first / window_length { @move_to(first / window_length) }
   if boards.size == frames_at_once {
     @add_sparks<frames_at_once>(first, origin, wanted, edit boards)
   } else {
     for index in 0..boards.size {
+      invariant every each, board in boards {
+        if each < index {
+          canvas.is_painted(each, board)
+        } else {
+          identical(board, (old boards)[each])
+        }
+      }
+
       @add_sparks<1>(first + index, origin, wanted, edit boards[index..index + 1])
     }
   }
 
-  for edit board in boards { board.trim() }
+  for index in 0..boards.size {
+    invariant every each, board in boards { canvas.is_painted(each, board) }
+
+    boards[index].trim()
+  }
 }
 
-// Does the same for the whole field.
+// Whether the board has exactly the positions that are hit in this frame.
+pub spec fn has_hits(stage: Stage, frame: Int, board: Board) -> Bool {
+  every x in 0..stage.width {
+    every y in 0..stage.height { board.holds(x, y) == is_hit(stage, frame, x, y) }
+  }
+}
+
+// Like `draw_part`, for the whole field.
 pub fn Painter.draw(edit self, first: Frame, edit boards: [Board]) {
+  spec stage = old @danger.stage
+  spec are_whole = every board in old boards { board.has_size(stage.width, stage.height) }
+  claim every index, board in boards { board.is_like((old boards)[index]) }
+  claim every index in 0..min(boards.size, stage.frames - first) {
+    if are_whole and (old boards)[index].is_blank() {
+      has_hits(stage, first + index, boards[index])
+    }
+  }
+
   @draw_part(first, Point { x: 0, y: 0 }, boards[0].area(), edit boards)
 }
 
 fn Painter.move_to(edit self, window: Int) {
+  proved require window >= 0
+  claim @window == window
+
   first = window * window_length
   end = min(first + window_length + frames_at_once - 1, @danger.stage.frames)
-  @window = window
   @batches.retain((_, batch) => batch.first < end and first < batch.end)
 
   for number in @danger.all_gone.partition_point(frame => frame <= first)..@danger.layers.size {
+    invariant are_batches(@danger, @batches) and has_window(@danger, @batches, window, number)
+
     layer = @danger.layers[number]
     swarm = @danger.stage.swarms[layer.swarm]
     if swarm.born(layer.first) >= end { break }
@@ -238,19 +302,32 @@ fn Painter.move_to(edit self, window: Int) {
     oldest = max(swarm.fired_before(first - layer.life + 1), layer.first)
     unborn = min(swarm.fired_before(end), layer.end)
     if oldest >= unborn { continue }
-    for spark in oldest.round_down(flock.max_size)..unborn by flock.max_size {
-      _ = @batches.get_or_insert_by((number, spark), () => layer.batch(swarm, spark))
+    for part in oldest / flock.max_size..(unborn - 1) / flock.max_size + 1 {
+      invariant are_batches(@danger, @batches) and has_window(@danger, @batches, window, number)
+      invariant every done in oldest / flock.max_size..part { @batches.has((number, done)) }
+
+      _ = @batches.get_or_insert_by((number, part), () => layer.batch(swarm, part))
     }
   }
+
+  @window = window
 }
 
-fn Layer.batch(self, swarm: Swarm, first: Int) -> Batch {
+fn Layer.batch(self, swarm: Swarm, part: Int) -> Batch {
+  claim result.is_of(@cohort(swarm, part)) by { unfold result.is_of(@cohort(swarm, part)) }
+
+  first = part * flock.max_size
   end = min(first + flock.max_size, @end)
   sparks = if flock.can_hold(swarm, @life) {
     Sparks.near(Flock.new(swarm, first, end, @life))
   } else {
     var list = List<Spark>()
-    swarm.each_numbered(first, end, (_, spark) => list.push(spark))
+    swarm.each_numbered(first, end, (number, spark) => {
+      invariant list.size == number - first and are_sparks(swarm, first, list)
+
+      list.push(spark)
+    })
+
     Sparks.far(list, @life)
   }
 
@@ -258,31 +335,115 @@ fn Layer.batch(self, swarm: Swarm, first: Int) -> Batch {
 }
 
 fn Painter.add_sparks<n>(self, first: Frame, origin: Point, wanted: Area, edit boards: [Board]) {
+  proved require boards.size == n
+  proved require @window is some(window)
+    and is_in_window(window, first)
+    and is_in_window(window, first + n - 1)
+  spec canvas = Canvas { stage: @danger.stage, first, origin, wanted, boards: old boards }
+  claim every index, board in boards { canvas.is_painted(index, board) }
+
   // Each stamp is pressed only after the next has been placed, so that it needn't wait for its
   // places.
   var places = [Places<n> {}; 2], turn = 0, waiting: read Stamp? = none
-  for _, batch in @batches {
-    invariant 0 <= turn <= 1 and if waiting is some(earlier) { places[1 - turn].suit(earlier) }
+  spec var drawn: List<(Int, Int)> = []
+  proof shows_nothing(canvas, @danger, Easel { boards, waiting, places: places[1] })
+  for _key, batch in @batches {
+    invariant 0 <= turn <= 1
+      and canvas.shows(@danger, Easel { boards, waiting, places: places[1 - turn] }, drawn)
+    invariant every key: (Int, Int) { drawn.has(key) == (@batches.has(key) and not _rest.has(key)) }
 
-    if first + n <= batch.first or batch.end <= first { continue }
+    spec cohort = @danger.cohort(_key)
+    spec before = Easel { boards, waiting, places: places[1 - turn] }
+    spec earlier_keys = drawn
+    spec drawn = drawn + [_key]
+    proof unfold batch.is_of(cohort)
+    if first + n <= batch.first or batch.end <= first {
+      proof skips_batch(canvas, @danger, before, earlier_keys, _key)
+      continue
+    }
 
     look = look_of(@danger.looks, batch.sprite)
     match batch.sparks {
-      :near(sparks) => for stamp in look.stamps {
-        invariant 0 <= turn <= 1 and if waiting is some(earlier) { places[1 - turn].suit(earlier) }
+      :near(sparks) => {
+        proof adds_no_stamps(canvas, before, cohort, look.stamps)
+        for done, stamp in look.stamps {
+          invariant 0 <= turn <= 1
+            and canvas.adds_stamps(
+              before,
+              Easel { boards, waiting, places: places[1 - turn] },
+              cohort,
+              look.stamps,
+              done,
+            )
 
-        sparks.place(first, stamp, origin, wanted, boards[0].stride, edit places[turn])
-        turn = 1 - turn
-        if waiting is some(earlier) { earlier.press(places[turn], edit boards) }
-        waiting = stamp
+          spec so_far = Easel { boards, waiting, places: places[1 - turn] }
+          proof stamp_is_in_range(
+            look,
+            @danger.stage.sprites[batch.sprite],
+            @danger.stage.player,
+            done,
+          )
+          sparks.place(first, stamp, origin, wanted, boards[0].stride, edit places[turn])
+          turn = 1 - turn
+          if waiting is some(earlier) { earlier.press(places[turn], edit boards) }
+          waiting = stamp
+          proof adds_next_stamp(
+            canvas,
+            before,
+            so_far,
+            Easel { boards, waiting, places: places[1 - turn] },
+            cohort,
+            look.stamps,
+            done,
+          )
+        }
+
+        proof adds_all_stamps(
+          canvas,
+          before,
+          Easel { boards, waiting, places: places[1 - turn] },
+          cohort,
+          look,
+        )
       }
-      :far(sparks, life) => for index in 0..n {
-        add_far_sparks(sparks, life, look.shadow, first + index, origin, edit boards[index])
+      :far(sparks, life) => {
+        for index in 0..n {
+          invariant every each, board in boards {
+            if each < index {
+              has_gained(
+                before.boards[each],
+                board,
+                sparks,
+                life,
+                look.shadow,
+                first + each,
+                origin,
+              )
+            } else {
+              identical(board, before.boards[each])
+            }
+          }
+
+          add_far_sparks(sparks, life, look.shadow, first + index, origin, edit boards[index])
+        }
+
+        proof adds_far_sparks(canvas, before, boards, cohort, look, sparks)
       }
     }
+
+    proof shows_batch(
+      canvas,
+      @danger,
+      before,
+      Easel { boards, waiting, places: places[1 - turn] },
+      earlier_keys,
+      _key,
+    )
   }
 
+  spec unpressed = Easel { boards, waiting, places: places[1 - turn] }
   if waiting is some(earlier) { earlier.press(places[1 - turn], edit boards) }
+  proof shows_all(canvas, self, unpressed, boards, drawn)
 }
 
 simd fn add_far_sparks(
@@ -293,7 +454,11 @@ simd fn add_far_sparks(
   origin: Point,
   edit board: Board,
 ) {
-  for spark in sparks {
+  claim has_gained(old board, board, sparks, life, shadow, frame, origin)
+
+  for done, spark in sparks {
+    invariant has_gained(old board, board, sparks[..done], life, shadow, frame, origin)
+
     if not (0 <= frame - spark.born < life) { continue }
     board.stamp(
       shadow.pixels,
@@ -304,6 +469,8 @@ simd fn add_far_sparks(
 
 // Returns one frame's hit positions.
 pub fn Danger.hit_board(self, frame: Frame) -> Board {
+  claim result.has_size(@stage.width, @stage.height) and has_hits(@stage, frame, result)
+
   var painter = Painter.new(self), boards = List.filled(1, @stage.empty_board())
   painter.draw(frame, edit boards)
   boards.swap_remove(0)

@@ -1,0 +1,551 @@
+// Why a painter draws exactly the positions that are hit.
+part of danger
+
+spec fn Layer.cohort(self, swarm: Swarm, part: Int) -> Cohort {
+  first = part * flock.max_size
+  Cohort { swarm, first, end: min(first + flock.max_size, @end), life: @life }
+}
+
+spec fn Danger.has_key(self, key: (Int, Int)) -> Bool {
+  @layers.get(key.0) is some(layer) and layer.first <= key.1 * flock.max_size < layer.end
+}
+
+// The sparks that a batch's key stands for.
+spec fn Danger.cohort(self, key: (Int, Int)) -> Cohort {
+  require @has_key(key)
+  claim @stage.swarms.has(result.swarm) and is_cohort(@stage, result)
+
+  @layers[key.0].cohort(@stage.swarms[@layers[key.0].swarm], key.1)
+}
+
+spec fn is_cohort(stage: Stage, cohort: Cohort) -> Bool {
+  0 <= cohort.first < cohort.end <= cohort.swarm.size()
+    and cohort.life <= cohort.swarm.life
+    and cohort.swarm.sprite < stage.sprites.size
+}
+
+spec fn cohort_hits(stage: Stage, cohort: Cohort, frame: Int, x: Int, y: Int) -> Bool {
+  any number in cohort.first..cohort.end {
+    cohort.is_burning(number, frame) and spark_hits(stage, cohort.swarm, number, frame, x, y)
+  }
+}
+
+spec fn Danger.key_hits(self, key: (Int, Int), frame: Int, x: Int, y: Int) -> Bool {
+  @has_key(key) and cohort_hits(@stage, @cohort(key), frame, x, y)
+}
+
+spec fn are_sparks(swarm: Swarm, first: Int, sparks: [Spark]) -> Bool {
+  every index, spark in sparks { swarm.fires(first + index, spark) }
+}
+
+spec fn Batch.is_of(self, cohort: Cohort) -> Bool {
+  opaque
+  Cohort { swarm, first, end, life } = cohort
+  @first == swarm.birth(first)
+    and @end == swarm.birth(end - 1) + life
+    and @sprite == swarm.sprite
+    and match @sparks {
+      :near(sparks) => sparks.cohort == cohort
+      :far(sparks, their_life) => their_life == life
+        and sparks.size == max(end - first, 0)
+        and are_sparks(swarm, first, sparks)
+    }
+}
+
+spec fn are_batches(danger: Danger, batches: Map<(Int, Int), Batch>) -> Bool {
+  every key, batch in batches { danger.has_key(key) and batch.is_of(danger.cohort(key)) }
+}
+
+// A window runs a little into the next, for the frames that are drawn together with its last.
+spec fn is_in_window(window: Int, frame: Int) -> Bool {
+  0 <= frame - window * window_length < window_length + frames_at_once - 1
+}
+
+// Whether there's a batch for each spark of the first `count` layers that burns in the window.
+spec fn has_window(
+  danger: Danger,
+  batches: Map<(Int, Int), Batch>,
+  window: Int,
+  count: Int,
+) -> Bool {
+  first = window * window_length
+  end = min(first + window_length + frames_at_once - 1, danger.stage.frames)
+  every index, layer in danger.layers {
+    every number in layer.first..layer.end {
+      born = danger.stage.swarms[layer.swarm].birth(number)
+      if index < count and born < end and first < born + layer.life {
+        batches.has((index, number / flock.max_size))
+      }
+    }
+  }
+}
+
+// The boards, and a stamp that has been placed but not yet pressed.
+spec data Easel<n> { boards: List<Board>, waiting: Stamp?, places: Places<n> }
+
+spec fn Easel.holds<n>(self, index: Int, x: Int, y: Int) -> Bool {
+  board = @boards.get(index) else return false
+  board.holds(x, y)
+    or (index < n
+      and @waiting is some(stamp)
+      and stamp.any_covers(board.stride, @places.used, @places.on_board[index], x, y))
+}
+
+spec fn Canvas.is_on<n>(self, easel: Easel<n>) -> Bool {
+  @boards.size == n
+    and easel.boards.size == n
+    and (every index in 0..n { easel.boards[index].is_like(@boards[index]) })
+    and if easel.waiting is some(stamp) { easel.places.suit(stamp) }
+}
+
+// Whether this pixel of this board has to be right.
+spec fn Canvas.wants(self, index: Int, x: Int, y: Int) -> Bool {
+  @fits() and 0 <= index < @boards.size and @first + index < @stage.frames and @wanted.holds(x, y)
+}
+
+// Whether the easel has gained just the hits of the batches with these keys.
+spec fn Canvas.shows<n>(self, danger: Danger, easel: Easel<n>, keys: [(Int, Int)]) -> Bool {
+  opaque
+
+  claim if result { @is_on(easel) }
+
+  @is_on(easel) and every index in 0..n {
+    every x: Int {
+      every y: Int {
+        if @wants(index, x, y) {
+          easel.holds(index, x, y)
+            == (@boards[index].holds(x, y) or any key in keys {
+              danger.key_hits(key, @first + index, @origin.x + x, @origin.y + y)
+            })
+        }
+      }
+    }
+  }
+}
+
+// Whether it has gained just one cohort's hits.
+spec fn Canvas.adds_cohort<n>(self, before: Easel<n>, after: Easel<n>, cohort: Cohort) -> Bool {
+  opaque
+  @is_on(after) and every index in 0..n {
+    every x: Int {
+      every y: Int {
+        if @wants(index, x, y) {
+          after.holds(index, x, y)
+            == (before.holds(index, x, y)
+              or cohort_hits(@stage, cohort, @first + index, @origin.x + x, @origin.y + y))
+        }
+      }
+    }
+  }
+}
+
+// Whether it has gained just the first `count` pieces of the cohort's shadows.
+spec fn Canvas.adds_stamps<n>(
+  self,
+  before: Easel<n>,
+  after: Easel<n>,
+  cohort: Cohort,
+  pieces: [Stamp],
+  count: Int,
+) -> Bool {
+  opaque
+
+  claim if result { @is_on(after) }
+
+  @is_on(after) and every index in 0..n {
+    every x: Int {
+      every y: Int {
+        if @wants(index, x, y) {
+          after.holds(index, x, y)
+            == (before.holds(index, x, y) or any piece, stamp in pieces {
+              piece < count
+                and is_stamped(cohort, stamp, @first + index, @origin.x + x, @origin.y + y)
+            })
+        }
+      }
+    }
+  }
+}
+
+spec fn casts_shadow(spark: Spark, life: Int, shadow: Shadow, frame: Int, x: Int, y: Int) -> Bool {
+  age = frame - spark.born
+  0 <= age < life and shadow.holds(x - spark.x.course().pixel(age), y - spark.y.course().pixel(age))
+}
+
+// Whether a board has gained just the shadows of these sparks.
+spec fn has_gained(
+  before: Board,
+  after: Board,
+  sparks: [Spark],
+  life: Int,
+  shadow: Shadow,
+  frame: Int,
+  origin: Point,
+) -> Bool {
+  after.is_like(before)
+    and if shadow.pixels.is_trimmed() {
+      every x in 0..after.width {
+        every y in 0..after.height {
+          after.holds(x, y)
+            == (before.holds(x, y) or any spark in sparks {
+              casts_shadow(spark, life, shadow, frame, origin.x + x, origin.y + y)
+            })
+        }
+      }
+    }
+}
+
+proof fn stamp_is_in_range(look: Look, sprite: Shape, player: Shape, piece: Size) {
+  require look.is_of(sprite, player), piece < look.stamps.size
+  claim max(look.stamps[piece].corner.x.abs(), look.stamps[piece].corner.y.abs()) <= 2 * max_side
+
+  unfold look.is_of(sprite, player)
+}
+
+proof fn adds_no_stamps<n>(canvas: Canvas, easel: Easel<n>, cohort: Cohort, pieces: [Stamp]) {
+  require canvas.is_on(easel)
+  claim canvas.adds_stamps(easel, easel, cohort, pieces, 0)
+
+  unfold canvas.adds_stamps(easel, easel, cohort, pieces, 0)
+}
+
+proof fn adds_next_stamp<n>(
+  canvas: Canvas,
+  before: Easel<n>,
+  so_far: Easel<n>,
+  after: Easel<n>,
+  cohort: Cohort,
+  pieces: [Stamp],
+  done: Size,
+) {
+  require done < pieces.size, canvas.adds_stamps(before, so_far, cohort, pieces, done)
+  require is_flushed(so_far, after.boards),
+    after.waiting == pieces[done],
+    after.places.suit(pieces[done])
+  require every index in 0..n {
+    every x: Int {
+      every y: Int {
+        if canvas.wants(index, x, y) {
+          pieces[done].any_covers(
+            canvas.boards[0].stride,
+            after.places.used,
+            after.places.on_board[index],
+            x,
+            y,
+          )
+            == is_stamped(
+              cohort,
+              pieces[done],
+              canvas.first + index,
+              canvas.origin.x + x,
+              canvas.origin.y + y,
+            )
+        }
+      }
+    }
+  }
+
+  claim canvas.adds_stamps(before, after, cohort, pieces, done + 1)
+
+  flushes(canvas, so_far, after.boards)
+  unfold canvas.adds_stamps(before, so_far, cohort, pieces, done)
+  unfold canvas.adds_stamps(before, after, cohort, pieces, done + 1)
+}
+
+// Whether these are the easel's boards, once any waiting stamp has been pressed.
+spec fn is_flushed<n>(easel: Easel<n>, boards: [Board]) -> Bool {
+  stamp = easel.waiting else return boards == easel.boards
+  stamp.is_pressed(easel.places, easel.places.used, easel.boards, boards)
+}
+
+proof fn flushes<n>(canvas: Canvas, easel: Easel<n>, boards: [Board]) {
+  require canvas.is_on(easel), is_flushed(easel, boards)
+  claim boards.size == n and every index in 0..n { boards[index].is_like(canvas.boards[index]) }
+  claim every index in 0..n {
+    every x: Int {
+      every y: Int {
+        if canvas.wants(index, x, y) { boards[index].holds(x, y) == easel.holds(index, x, y) }
+      }
+    }
+  }
+}
+
+proof fn adds_all_stamps<n>(
+  canvas: Canvas,
+  before: Easel<n>,
+  after: Easel<n>,
+  cohort: Cohort,
+  look: Look,
+) {
+  spec stage = canvas.stage
+
+  require is_cohort(stage, cohort), look.is_of(stage.sprites[cohort.swarm.sprite], stage.player)
+  require canvas.adds_stamps(before, after, cohort, look.stamps, look.stamps.size)
+
+  claim canvas.adds_cohort(before, after, cohort)
+
+  unfold canvas.adds_stamps(before, after, cohort, look.stamps, look.stamps.size)
+  prove every index in 0..n {
+    every x: Int {
+      every y: Int {
+        if canvas.wants(index, x, y) {
+          after.holds(index, x, y)
+            == (before.holds(index, x, y)
+              or cohort_hits(
+                stage,
+                cohort,
+                canvas.first + index,
+                canvas.origin.x + x,
+                canvas.origin.y + y,
+              ))
+        }
+      }
+    }
+  } by {
+    stamps_are_hits(
+      stage,
+      cohort,
+      look,
+      canvas.first + index,
+      canvas.origin.x + x,
+      canvas.origin.y + y,
+    )
+  }
+
+  unfold canvas.adds_cohort(before, after, cohort)
+}
+
+proof fn stamps_are_hits(stage: Stage, cohort: Cohort, look: Look, frame: Int, x: Int, y: Int) {
+  require is_cohort(stage, cohort), look.is_of(stage.sprites[cohort.swarm.sprite], stage.player)
+  claim cohort_hits(stage, cohort, frame, x, y)
+    == any stamp in look.stamps { is_stamped(cohort, stamp, frame, x, y) }
+
+  prove every number in cohort.first..cohort.end {
+    (cohort.is_burning(number, frame) and spark_hits(stage, cohort.swarm, number, frame, x, y))
+      == any stamp in look.stamps { puts_pixel(cohort, number, stamp, frame, x, y) }
+  } by {
+    look_is_touch(
+      look,
+      stage.sprites[cohort.swarm.sprite],
+      stage.player,
+      x - cohort.x(number, frame),
+      y - cohort.y(number, frame),
+    )
+  }
+}
+
+// This holds for offsets of any size, and not just those that fit in an Int.
+proof fn look_is_touch(look: Look, sprite: Shape, player: Shape, dx: Int, dy: Int) {
+  require look.is_of(sprite, player)
+  claim rules.touches(player, sprite, -dx, -dy) == look.shadow.holds(dx, dy)
+  claim stamps.any_holds(look.stamps, dx, dy) == look.shadow.holds(dx, dy)
+
+  unfold look.is_of(sprite, player)
+}
+
+proof fn adds_far_sparks<n>(
+  canvas: Canvas,
+  before: Easel<n>,
+  boards: [Board],
+  cohort: Cohort,
+  look: Look,
+  sparks: [Spark],
+) {
+  spec stage = canvas.stage
+  spec after = Easel { ..before, boards }
+
+  require is_cohort(stage, cohort), look.is_of(stage.sprites[cohort.swarm.sprite], stage.player)
+  require sparks.size == cohort.end - cohort.first, are_sparks(cohort.swarm, cohort.first, sparks)
+  require canvas.is_on(before), boards.size == n
+  require every index, board in boards {
+    has_gained(
+      before.boards[index],
+      board,
+      sparks,
+      cohort.life,
+      look.shadow,
+      canvas.first + index,
+      canvas.origin,
+    )
+  }
+
+  claim canvas.adds_cohort(before, after, cohort)
+
+  prove look.shadow.pixels.is_trimmed() by {
+    unfold look.is_of(stage.sprites[cohort.swarm.sprite], stage.player)
+  }
+
+  prove every index in 0..n {
+    every x: Int {
+      every y: Int {
+        if canvas.wants(index, x, y) {
+          after.holds(index, x, y)
+            == (before.holds(index, x, y)
+              or cohort_hits(
+                stage,
+                cohort,
+                canvas.first + index,
+                canvas.origin.x + x,
+                canvas.origin.y + y,
+              ))
+        }
+      }
+    }
+  } by {
+    shadows_are_hits(
+      stage,
+      cohort,
+      look,
+      sparks,
+      canvas.first + index,
+      canvas.origin.x + x,
+      canvas.origin.y + y,
+    )
+  }
+
+  unfold canvas.adds_cohort(before, after, cohort)
+}
+
+proof fn shadows_are_hits(
+  stage: Stage,
+  cohort: Cohort,
+  look: Look,
+  sparks: [Spark],
+  frame: Int,
+  x: Int,
+  y: Int,
+) {
+  require is_cohort(stage, cohort), look.is_of(stage.sprites[cohort.swarm.sprite], stage.player)
+  require sparks.size == cohort.end - cohort.first, are_sparks(cohort.swarm, cohort.first, sparks)
+  claim cohort_hits(stage, cohort, frame, x, y)
+    == any spark in sparks { casts_shadow(spark, cohort.life, look.shadow, frame, x, y) }
+
+  prove every number in cohort.first..cohort.end {
+    (cohort.is_burning(number, frame) and spark_hits(stage, cohort.swarm, number, frame, x, y))
+      == casts_shadow(sparks[number - cohort.first], cohort.life, look.shadow, frame, x, y)
+  } by {
+    look_is_touch(
+      look,
+      stage.sprites[cohort.swarm.sprite],
+      stage.player,
+      x - cohort.x(number, frame),
+      y - cohort.y(number, frame),
+    )
+  }
+}
+
+proof fn shows_nothing<n>(canvas: Canvas, danger: Danger, easel: Easel<n>) {
+  require easel.boards == canvas.boards, easel.boards.size == n, easel.waiting is none
+  claim canvas.shows(danger, easel, [])
+
+  unfold canvas.shows(danger, easel, [])
+}
+
+proof fn shows_batch<n>(
+  canvas: Canvas,
+  danger: Danger,
+  before: Easel<n>,
+  after: Easel<n>,
+  keys: [(Int, Int)],
+  key: (Int, Int),
+) {
+  require canvas.stage == danger.stage, danger.has_key(key), canvas.shows(danger, before, keys)
+  require canvas.adds_cohort(before, after, danger.cohort(key))
+  claim canvas.shows(danger, after, keys + [key])
+
+  unfold canvas.shows(danger, before, keys)
+  unfold canvas.adds_cohort(before, after, danger.cohort(key))
+  unfold canvas.shows(danger, after, keys + [key])
+}
+
+proof fn skips_batch<n>(
+  canvas: Canvas,
+  danger: Danger,
+  easel: Easel<n>,
+  keys: [(Int, Int)],
+  key: (Int, Int),
+) {
+  require canvas.stage == danger.stage, danger.has_key(key), canvas.shows(danger, easel, keys)
+
+  spec cohort = danger.cohort(key)
+
+  require canvas.first + n <= cohort.swarm.birth(cohort.first)
+    or cohort.swarm.birth(cohort.end - 1) + cohort.life <= canvas.first
+
+  claim canvas.shows(danger, easel, keys + [key])
+
+  unfold canvas.adds_cohort(easel, easel, cohort)
+  shows_batch(canvas, danger, easel, easel, keys, key)
+}
+
+proof fn shows_all<n>(
+  canvas: Canvas,
+  painter: Painter,
+  easel: Easel<n>,
+  boards: [Board],
+  keys: [(Int, Int)],
+) {
+  require canvas.stage == painter.danger.stage, canvas.first >= 0
+  require painter.window is some(window)
+    and is_in_window(window, canvas.first)
+    and is_in_window(window, canvas.first + n - 1)
+  require canvas.shows(painter.danger, easel, keys), is_flushed(easel, boards)
+  require every key, _ in painter.batches { keys.has(key) }
+  claim every index, board in boards { canvas.is_painted(index, board) }
+
+  flushes(canvas, easel, boards)
+  unfold canvas.shows(painter.danger, easel, keys)
+  prove every index in 0..n {
+    every x: Int {
+      every y: Int {
+        if canvas.wants(index, x, y) {
+          easel.holds(index, x, y)
+            == (canvas.boards[index].holds(x, y)
+              or is_hit(
+                canvas.stage,
+                canvas.first + index,
+                canvas.origin.x + x,
+                canvas.origin.y + y,
+              ))
+        }
+      }
+    }
+  } by {
+    batches_are_hits(painter, keys, canvas.first + index, canvas.origin.x + x, canvas.origin.y + y)
+  }
+}
+
+proof fn batches_are_hits(painter: Painter, keys: [(Int, Int)], frame: Int, x: Int, y: Int) {
+  spec (danger, stage) = (painter.danger, painter.danger.stage)
+
+  require 0 <= frame < stage.frames, 0 <= x < stage.width, 0 <= y < stage.height
+  require painter.window is some(window) and is_in_window(window, frame)
+  require every key, _ in painter.batches { keys.has(key) }
+
+  spec is_drawn = any key in keys { danger.key_hits(key, frame, x, y) }
+  claim is_hit(stage, frame, x, y) == is_drawn
+
+  prove every index, layer in danger.layers {
+    every number in layer.first..layer.end {
+      swarm = stage.swarms[layer.swarm]
+      if spark_hits(stage, swarm, number, frame, x, y)
+          and frame - swarm.birth(number) < layer.life {
+        is_drawn
+      }
+    }
+  } by {
+    key = (index, number / flock.max_size)
+    prove painter.batches.has(key) and keys.has(key)
+    prove danger.key_hits(key, frame, x, y)
+  }
+
+  prove every swarm in stage.swarms {
+    every number in 0..swarm.size() {
+      if spark_hits(stage, swarm, number, frame, x, y) { is_drawn }
+    }
+  } by {
+    unfold can_hit(stage, swarm, number, frame)
+  }
+
+  unfold is_hit(stage, frame, x, y)
+}
