@@ -1,9 +1,11 @@
 // Follows a set of positions through a stage, a frame at a time, in either direction.
 import ./board { Board }
 import ./checkpoint { Checkpoint }
-import ./danger { Danger, Painter, frames_at_once }
+import ./danger { Danger, Painter, frames_at_once, has_hits }
 import ./geometry { Point }
+import ./marking { Half, board_meets, checkpoint_meets }
 import ./motion { Flow, Motion }
+import ./rules { is_hit }
 import ./stage { Stage }
 
 // Boards with more pixels than this push each other out of the cache, so they're drawn singly.
@@ -20,6 +22,49 @@ pub type Walker {
   cleared_count: Int = 0,  // how many of those have been used, which leaves them empty
 }
 
+pub spec fn Walker.stage(self) -> Stage { @painter.danger.stage }
+
+pub spec fn Walker.meets(self, half: Half) -> Bool {
+  board_meets(half, @stage(), @frame, @positions)
+}
+
+// Whether it's going backward, with its boards in order. Nothing is claimed of going forward.
+pub spec fn Walker.goes_back(self) -> Bool { @has_boards() and @has_hits_below(@slot()) }
+
+spec fn Walker.slot(self) -> Int {
+  if @hits.size == 1 { 0 } else { @frame % frames_at_once }
+}
+
+spec fn Walker.has_boards(self) -> Bool {
+  stage = @stage()
+  @flow is :backward
+    and 0 <= @frame < stage.frames
+    and @motion.speeds == stage.speeds
+    and @positions.has_size(stage.width, stage.height)
+    and @positions.is_trimmed()
+    and (@hits.size == 1 or @hits.size == frames_at_once)
+    and every board in @hits { board.is_like(@positions) }
+}
+
+// Whether the slots below `end` have their frames' hits, and the cleared ones come next.
+spec fn Walker.has_hits_below(self, end: Int) -> Bool {
+  0 <= @cleared_count <= @hits.size - end and every slot, board in @hits {
+    frame = @frame - @slot() + slot
+    if slot < end {
+      frame >= @stage().frames or has_hits(@stage(), frame, board)
+    } else {
+      slot >= end + @cleared_count or board.is_blank()
+    }
+  }
+}
+
+// Whether it has gone back to this frame, and is as right as it was before.
+pub spec fn Walker.has_gone_back(self, before: Walker, frame: Int) -> Bool {
+  @goes_back() and @stage() == before.stage() and @frame == frame and every half: Half {
+    if before.meets(half) { @meets(half) }
+  }
+}
+
 // Begins with a checkpoint's positions.
 pub fn Walker.new(
   stage: Stage,
@@ -29,6 +74,11 @@ pub fn Walker.new(
   lost: Checkpoint,
 ) -> Walker {
   from danger
+  claim if flow is :backward and danger.stage == stage and 0 <= frame < stage.frames {
+    result.goes_back() and result.stage() == stage and result.frame == frame and every half: Half {
+      result.meets(half) == checkpoint_meets(half, stage, frame, lost)
+    }
+  }
 
   at_once = if stage.width * stage.height <= small_field { frames_at_once } else { 1 }
   var walker = Walker {
@@ -45,6 +95,10 @@ pub fn Walker.new(
   swap(edit walker.positions, edit walker.hits[frame % at_once])
   walker.positions.invert()
   walker.remove_lost(lost)
+  proof if flow is :backward and danger.stage == stage and 0 <= frame < stage.frames {
+    marking.packing_keeps_halves(stage, frame, walker.positions, lost)
+  }
+
   walker
 }
 
@@ -56,20 +110,40 @@ pub fn Walker.remove_lost(edit self, checkpoint: Checkpoint) {
 pub fn Walker.remove_all(edit self) { @positions.clear() }
 
 // Goes on by one frame, and returns the count that `Motion.advance` does.
-pub fn Walker.advance(edit self) -> Int { @move(@next_frame()) }
+pub fn Walker.advance(edit self) -> Int {
+  claim if (old self).goes_back() { @has_gone_back(old self, old @frame - 1) }
+
+  @move(@next_frame())
+}
 
 pub fn Walker.advance_to(edit self, frame: Int) {
   require if @flow is :forward { frame >= @frame } else { frame <= @frame }
+  claim if (old self).goes_back() { @has_gone_back(old self, frame) }
 
-  for _ in 0..(frame - @frame).abs() { _ = @advance() }
+  while @frame != frame {
+    invariant if (old self).goes_back() { @has_gone_back(old self, @frame) }
+
+    _ = @advance()
+  }
 }
 
 // Like `advance`, and also packs the new frame.
 pub fn Walker.advance_and_pack(edit self) -> (Int, Checkpoint) {
+  claim if (old self).goes_back() {
+    @has_gone_back(old self, old @frame - 1) and every half: Half {
+      @meets(half) == checkpoint_meets(half, @stage(), @frame, result.1)
+    }
+  }
+
   slot = @next_frame()
   hits = copy @hits[slot]
   count = @move(slot)
-  (count, Checkpoint.new(hits, @positions))
+  checkpoint = Checkpoint.new(hits, @positions)
+  proof if (old self).goes_back() {
+    marking.packing_keeps_halves(@stage(), @frame, @positions, checkpoint)
+  }
+
+  (count, checkpoint)
 }
 
 pub fn Walker.pack(edit self) -> Checkpoint {
@@ -79,6 +153,11 @@ pub fn Walker.pack(edit self) -> Checkpoint {
 
 // Goes on to the next frame, and returns where its hits are.
 fn Walker.next_frame(edit self) -> Int {
+  require @flow is :forward or @frame > 0
+  claim if (old self).goes_back() {
+    @frame == old @frame - 1 and result == @slot() and @has_boards() and @has_hits_below(result + 1)
+  }
+
   before = @frame
   @frame += if @flow is :forward { 1 } else { -1 }
   if @frame / @hits.size != before / @hits.size { @draw_hits() }
@@ -86,15 +165,53 @@ fn Walker.next_frame(edit self) -> Int {
 }
 
 fn Walker.draw_hits(edit self) {
+  spec can_draw = (old self).has_boards()
+    and (old @cleared_count < old @hits.size or every board in old @hits { board.is_blank() })
+  claim if can_draw { @has_boards() and @has_hits_below(@hits.size) }
+
   if @cleared_count < @hits.size {
-    for edit board in @hits { board.clear() }
+    for slot in 0..@hits.size {
+      invariant every each, board in @hits {
+        board.is_like((old @hits)[each]) and (each >= slot or board.is_blank())
+      }
+
+      @hits[slot].clear()
+    }
   }
 
-  @painter.draw(@frame.round_down(@hits.size), edit @hits)
+  first = @frame.round_down(@hits.size)
+  prove if can_draw { first == @frame - @slot() }
+  @painter.draw(first, edit @hits)
   @cleared_count = 0
 }
 
 fn Walker.move(edit self, slot: Int) -> Int {
+  spec can_move = (old self).has_boards()
+    and slot == (old self).slot()
+    and (old self).has_hits_below(slot + 1)
+    and old @frame < (old self).stage().frames - 1
+  claim if can_move { @goes_back() }
+  claim if can_move {
+    every x: Int {
+      every y: Int {
+        not (@positions.holds(x, y) and is_hit(@stage(), @frame, x, y))
+      }
+    }
+  }
+
+  claim every half: Half {
+    if can_move and board_meets(half, @stage(), @frame + 1, old @positions) { @meets(half) }
+  } by {
+    marking.stepping_keeps_half(
+      half,
+      @stage(),
+      @frame,
+      old @positions,
+      (old @hits)[slot],
+      @positions,
+    )
+  }
+
   count = @motion.advance(@flow, edit @positions, edit @hits[slot], :cleared)
   swap(edit @positions, edit @hits[slot])
   @cleared_count += 1
