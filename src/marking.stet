@@ -46,6 +46,18 @@ pub spec fn marks_safe(stage: Stage, frame: Int, board: Board) -> Bool {
   }
 }
 
+pub proof fn both_halves_are_exact(stage: Stage, frame: Int, board: Board) {
+  about marks_safe(stage, frame, board)
+  claim if board.has_size(stage.width, stage.height)
+      and board_meets(:has_all_safe, stage, frame, board)
+      and board_meets(:has_only_safe, stage, frame, board) {
+    marks_safe(stage, frame, board)
+  }
+
+  unfold board_meets(:has_all_safe, stage, frame, board)
+  unfold board_meets(:has_only_safe, stage, frame, board)
+}
+
 pub proof fn packing_keeps_halves(stage: Stage, frame: Int, board: Board, checkpoint: Checkpoint) {
   require every x in 0..stage.width {
     every y in 0..stage.height { board.holds(x, y) == is_kept(stage, frame, checkpoint, x, y) }

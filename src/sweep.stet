@@ -11,11 +11,15 @@
 // it meets one of its own checkpoints. That's repeated until every seam matches, so it's exact.
 //
 // A step is a frame, counted in the order that the sweep meets them.
+part proofs/sweep
+
 import parallel
 import ./board { Board }
 import ./checkpoint { Checkpoint }
 import ./danger { Danger }
+import ./marking { Half, board_meets, checkpoint_meets, marks_safe }
 import ./motion { Flow }
+import ./rules { is_safe }
 import ./stage { Stage }
 import ./swarm { Count }
 import ./walker { Walker }
@@ -45,7 +49,7 @@ pub fn Plan.new(stage: Stage) -> Plan {
 type Stretch {
   first: Int,
   last: Int,
-  interval: Int,
+  interval: Int where it >= 1,
   checkpoints: List<Checkpoint> = [],  // one at each interval from `first`, and one at `last`
   dies_out: Bool = false,  // If so, `last` has been moved back to a step with no positions.
 }
@@ -61,7 +65,19 @@ pub type Sweep {
   pub counts: List<u32>,
 }
 
+// Whether this is the stage's backward sweep, and each checkpoint has exactly the safe positions.
+pub spec fn Sweep.solves(self, stage: Stage) -> Bool {
+  @flow is :backward
+    and @stage == stage
+    and @danger.stage == stage
+    and are_joined(stage, @stretches)
+    and every stretch in @stretches { stretch.is_exact(stage) }
+}
+
 pub fn Sweep.new(stage: Stage, danger: Danger, flow: Flow, plan: Plan) -> Sweep {
+  spec is_covered = flow is :backward and danger.stage == stage
+  claim if is_covered { result.solves(stage) }
+
   sweep = Sweep { stage, danger, flow, stretches: [], counts: [] }
   steps = stage.frames - 1
   length = max(steps.ceil_div(plan.stretch_count), 1)
@@ -76,22 +92,39 @@ pub fn Sweep.new(stage: Stage, danger: Danger, flow: Flow, plan: Plan) -> Sweep 
   counts[0] = u32(first_count)
   budget = plan.budget / stretches.size
   var round = 0
+  proof if is_covered { nothing_lost_has_all(stage, opening) }
   loop {
+    invariant if is_covered {
+      are_joined(stage, stretches) and every stretch in stretches { stretch.is_sound(stage) }
+    }
+
     seeds = List.filled_by(stretches.size, index => {
       if index == 0 { return opening }
       stretches[index - 1].checkpoints.last() else Checkpoint.nothing_lost()
     })
 
+    prove if is_covered {
+      every index, seed in seeds { stretches[index].can_begin_with(stage, seed) }
+    }
+
     var stale =
       List.filled_by(seeds.size, index => stretches[index].checkpoints.first() != seeds[index])
-    first_stale = stale.find(true) else break
+    first_stale = stale.find(true) else {
+      proof if is_covered { matching_seams_are_exact(stage, stretches, stretches.size) }
+      break
+    }
 
     // A stage that remembers for a whole stretch could have them all run again in every round. So
     // from the third on, only the first stale one runs, since its seed is known to be right.
     if round >= 2 { stale[first_stale + 1..].fill(false) }
 
+    spec before = stretches
     edit later_counts = counts[1..]
     parallel.each_index(stretches.size, index => {
+      invariant if is_covered {
+        every each, done in stretches { done.is_sound(stage) and done.replaces(before[each]) }
+      }
+
       edit stretch = stretches[index]
       edit its_counts = later_counts.chunk_up_to(index, length)
       if stale[index] { stretch.run(sweep, seeds[index], budget, edit its_counts) }
@@ -122,36 +155,82 @@ fn Sweep.opening(self) -> (Int, Checkpoint) {
 // Runs the stretch from a new first checkpoint, until it meets an old one. `counts` begins with the
 // step after the first.
 fn Stretch.run(edit self, sweep: Sweep, seed: Checkpoint, budget: Int, edit counts: [u32]) {
+  spec stage = sweep.stage
+  spec is_covered = sweep.flow is :backward
+    and sweep.danger.stage == stage
+    and (old self).is_sound(stage)
+    and (old self).can_begin_with(stage, seed)
+  claim if is_covered { @is_sound(stage) and @replaces(old self) }
+
   var walker = Walker.new(sweep.stage, sweep.danger, sweep.flow, sweep.renumber(@first), seed)
   @keep(0, seed)
   var used = @checkpoints.sum(each => each.size())
+  proof if is_covered { begins_run(stage, old self, self, seed) }
   for step in @first + 1..@last + 1 {
+    invariant @last == old @last and @dies_out == old @dies_out
+    invariant if is_covered {
+      walker.goes_back()
+        and walker.stage() == stage
+        and walker.frame == frame_of(stage, step - 1)
+        and walker.meets(:has_all_safe)
+    }
+
+    invariant if is_covered { @is_running(stage, step - 1, walker.meets(:has_only_safe)) }
+
+    spec was_exact = walker.meets(:has_only_safe)
     if (step - @first) % @interval != 0 and step != @last {
       counts[step - @first - 1] = u32(walker.advance())
+      proof if is_covered {
+        passes_step(stage, self, step, was_exact, walker.meets(:has_only_safe))
+      }
+
       continue
     }
 
     (count, checkpoint) = walker.advance_and_pack()
     counts[step - @first - 1] = u32(count)
     slot = (step - @first).ceil_div(@interval)
-    if @checkpoints.get(slot) == checkpoint { return }
+    proof if is_covered { finds_slot(self, step) }
+    if @checkpoints.get(slot) == checkpoint {
+      proof if is_covered { meets_old_run(stage, self, step, slot, was_exact) }
+      return
+    }
 
     used += checkpoint.size() - (@checkpoints.get(slot)?.size() else 0)
+    spec unkept = self
     @keep(slot, checkpoint)
+    proof if is_covered {
+      keeps_step(stage, unkept, self, step, slot, was_exact, walker.meets(:has_only_safe))
+    }
+
+    spec kept = self
     if walker.positions.is_empty() {
       (@last, @dies_out) = (step, true)
       @checkpoints.truncate(slot + 1)
+      proof if is_covered {
+        blank_is_dead(stage, walker.frame, walker.positions)
+        dies_at(stage, kept, self, step, slot, walker.meets(:has_only_safe))
+      }
+
       return
     }
 
     if used > budget and @interval < @last - @first {
       @thin_out()
+      proof if is_covered {
+        thins_out(stage, kept, self, step, walker.meets(:has_only_safe))
+      }
+
       used = @checkpoints.sum(each => each.size())
     }
   }
+
+  proof if is_covered { ends_run(stage, self, walker.meets(:has_only_safe)) }
 }
 
 fn Stretch.keep(edit self, slot: Int, take checkpoint: Checkpoint) {
+  claim @has_replaced(old self, slot) and @checkpoints[slot] == checkpoint
+
   if slot == @checkpoints.size {
     @checkpoints.push(checkpoint)
   } else {
@@ -161,8 +240,17 @@ fn Stretch.keep(edit self, slot: Int, take checkpoint: Checkpoint) {
 
 // Doubles the interval, and drops every other checkpoint but the one at `last`.
 fn Stretch.thin_out(edit self) {
+  claim if old @checkpoints.size <= (old self).last_slot() + 1 { @is_thinned(old self) }
+
+  proof unfold slot_for(@interval, @last - @first)
   last_slot = (@last - @first).ceil_div(@interval)
   for slot, checkpoint in take replace(edit @checkpoints, []) {
+    invariant if old @checkpoints.size <= last_slot + 1 {
+      @checkpoints.size
+          == (if 0 < slot and slot == last_slot + 1 { slot / 2 + 1 } else { (slot + 1) / 2 })
+        and every each, kept in @checkpoints { kept == (old @checkpoints)[min(2 * each, slot - 1)] }
+    }
+
     if slot % 2 == 0 or slot == last_slot { @checkpoints.push(checkpoint) }
   }
 
@@ -182,18 +270,36 @@ fn Sweep.has_died_before(self, frame: Int) -> Bool {
 // Returns the last checkpoint that the sweep made on its way to a frame, and that one's frame.
 pub fn Sweep.checkpoint_for(self, frame: Int) -> (Int, read Checkpoint) {
   require 0 <= frame < @stage.frames, not @has_died_before(frame)
+  claim if @solves(@stage) {
+    frame <= result.0 < @stage.frames
+      and every half: Half { checkpoint_meets(half, @stage, result.0, result.1) }
+  }
 
   step = @renumber(frame)
   stretch = @stretches[@stretches.partition_point(each => each.first <= step) - 1]
   slot = (step - stretch.first) / stretch.interval
+  proof unfold steps_to(stretch.interval, slot)
   (@renumber(stretch.first + slot * stretch.interval), stretch.checkpoints[slot])
 }
 
 // Returns a walker with a frame's positions, which goes on in the sweep's direction.
 pub fn Sweep.walker_at(self, frame: Int) -> Walker {
+  claim if @solves(@stage) and 0 <= frame < @stage.frames {
+    result.goes_back()
+      and result.stage() == @stage
+      and result.frame == frame
+      and every half: Half { result.meets(half) }
+  }
+
   if @has_died_before(frame) {
     var walker = Walker.new(@stage, @danger, @flow, frame, Checkpoint.nothing_lost())
     walker.remove_all()
+    proof if @solves(@stage) and 0 <= frame < @stage.frames {
+      dead_before(@stage, frame, frame_of(@stage, @stretches[@stretches.size - 1].last))
+      unfold board_meets(:has_all_safe, @stage, frame, walker.positions)
+      unfold board_meets(:has_only_safe, @stage, frame, walker.positions)
+    }
+
     return walker
   }
 
@@ -212,4 +318,8 @@ pub fn Sweep.checkpoints(self, first: Int, last: Int) -> List<Checkpoint> {
   checkpoints
 }
 
-pub fn Sweep.positions_at(self, frame: Int) -> Board { @walker_at(frame).positions }
+pub fn Sweep.positions_at(self, frame: Int) -> Board {
+  claim if @solves(@stage) and 0 <= frame < @stage.frames { marks_safe(@stage, frame, result) }
+
+  @walker_at(frame).positions
+}

@@ -1,0 +1,323 @@
+// Why a backward sweep is exact once its seams match, whatever its plan.
+//
+// Every checkpoint has all the safe positions, even if it comes from a guess. Within a stretch, one
+// that's exact makes all the later ones exact. The first stretch begins exactly, and a seam that
+// matches passes that on to the next.
+part of sweep
+
+spec fn frame_of(stage: Stage, step: Int) -> Int { stage.frames - 1 - step }
+
+spec fn is_dead(stage: Stage, frame: Int) -> Bool {
+  every x in 0..stage.width {
+    every y in 0..stage.height { not is_safe(stage, frame, x, y) }
+  }
+}
+
+// The step that a slot's checkpoint is for.
+spec fn Stretch.step(self, slot: Int) -> Int { min(@first + steps_to(@interval, slot), @last) }
+
+// It's opaque, so that other proofs see no multiplication.
+spec fn steps_to(interval: Int, slot: Int) -> Int {
+  opaque
+
+  claim if slot == 0 { result == 0 }
+  claim if interval > 0 { (result > 0) == (slot > 0) and (result < 0) == (slot < 0) }
+
+  slot * interval
+}
+
+proof fn slots_are_in_order(interval: Int, earlier: Int, later: Int) {
+  about steps_to(interval, earlier), steps_to(interval, later)
+  claim if interval > 0 and earlier < later {
+    steps_to(interval, earlier) < steps_to(interval, later)
+  }
+
+  unfold steps_to(interval, earlier)
+  unfold steps_to(interval, later)
+}
+
+spec fn Stretch.last_slot(self) -> Int { slot_for(@interval, @last - @first) }
+
+// The first slot that's at least this many steps into a stretch.
+spec fn slot_for(interval: Int, steps: Int) -> Int {
+  opaque
+
+  require interval > 0
+  claim steps_to(interval, result - 1) < steps <= steps_to(interval, result) by {
+    unfold steps_to(interval, result - 1)
+    unfold steps_to(interval, result)
+  }
+
+  (steps + interval - 1).floor_div(interval)
+}
+
+spec fn Stretch.meets(self, half: Half, stage: Stage, slot: Int) -> Bool {
+  @checkpoints.get(slot) is some(checkpoint)
+    and checkpoint_meets(half, stage, frame_of(stage, @step(slot)), checkpoint)
+}
+
+spec fn Stretch.is_complete(self) -> Bool { @checkpoints.size == @last_slot() + 1 }
+
+// What's true of a stretch at all times.
+spec fn Stretch.loses_nothing(self, stage: Stage) -> Bool {
+  0 <= @first <= @last < stage.frames
+    and (not @dies_out or is_dead(stage, frame_of(stage, @last)))
+    and every slot in 0..@checkpoints.size { @meets(:has_all_safe, stage, slot) }
+}
+
+// What's true of it between two runs.
+spec fn Stretch.is_sound(self, stage: Stage) -> Bool {
+  @loses_nothing(stage)
+    and (@checkpoints.size == 0 or @is_complete())
+    and every later in 0..@checkpoints.size {
+      every earlier in 0..later {
+        if @meets(:has_only_safe, stage, earlier) { @meets(:has_only_safe, stage, later) }
+      }
+    }
+}
+
+// What's true of it when a run has got to `step`. The checkpoints so far are that run's, and any
+// others are an earlier run's. `is_exact` says whether the walker is.
+spec fn Stretch.is_running(self, stage: Stage, step: Int, is_exact: Bool) -> Bool {
+  opaque
+
+  claim if result {
+    @first <= step <= @last and @checkpoints.size <= @last_slot() + 1
+  }
+
+  count = @checkpoints.size
+  is_first_run =
+    step < @last and steps_to(@interval, count - 1) <= step - @first < steps_to(@interval, count)
+  @loses_nothing(stage)
+    and @first <= step <= @last
+    and (is_first_run or @is_complete())
+    and (every slot in 0..count {
+      if @step(slot) <= step and @meets(:has_only_safe, stage, slot) { is_exact }
+    })
+    and every later in 0..count {
+      every earlier in 0..later {
+        is_same_run = @step(later) <= step or step < @step(earlier)
+        if is_same_run and @meets(:has_only_safe, stage, earlier) {
+          @meets(:has_only_safe, stage, later)
+        }
+      }
+    }
+}
+
+spec fn Stretch.is_exact(self, stage: Stage) -> Bool {
+  @loses_nothing(stage)
+    and every slot in 0..@checkpoints.size { @meets(:has_only_safe, stage, slot) }
+}
+
+spec fn Stretch.can_begin_with(self, stage: Stage, seed: Checkpoint) -> Bool {
+  checkpoint_meets(:has_all_safe, stage, frame_of(stage, @first), seed)
+}
+
+spec fn Stretch.replaces(self, before: Stretch) -> Bool {
+  @first == before.first and (@dies_out or (@last == before.last and not before.dies_out))
+}
+
+// Whether the stretches go from the first step to the last, or until no positions are left.
+spec fn are_joined(stage: Stage, stretches: [Stretch]) -> Bool {
+  final = stretches.last() else return false
+  stretches[0].first == 0
+    and (final.dies_out or final.last == stage.frames - 1)
+    and every index in 1..stretches.size { stretches[index].first == stretches[index - 1].last }
+}
+
+spec fn Stretch.has_replaced(self, before: Stretch, slot: Int) -> Bool {
+  self == Stretch { ..before, checkpoints: @checkpoints }
+    and 0 <= slot <= before.checkpoints.size
+    and @checkpoints.size == max(before.checkpoints.size, slot + 1)
+    and every each, checkpoint in @checkpoints {
+      each == slot or checkpoint == before.checkpoints[each]
+    }
+}
+
+spec fn Stretch.is_thinned(self, before: Stretch) -> Bool {
+  count = before.checkpoints.size
+  (@first, @last, @dies_out) == (before.first, before.last, before.dies_out)
+    and @interval == 2 * before.interval
+    and @checkpoints.size
+      == (if count > 0 and before.is_complete() { count / 2 + 1 } else { (count + 1) / 2 })
+    and every slot, checkpoint in @checkpoints {
+      checkpoint == before.checkpoints[min(2 * slot, count - 1)]
+    }
+}
+
+proof fn nothing_lost_has_all(stage: Stage, checkpoint: Checkpoint) {
+  require checkpoint == Checkpoint.nothing_lost()
+  claim every frame in 0..stage.frames {
+    checkpoint_meets(:has_all_safe, stage, frame, checkpoint)
+  } by {
+    unfold checkpoint_meets(:has_all_safe, stage, frame, checkpoint)
+  }
+
+  claim checkpoint_meets(:has_only_safe, stage, stage.frames - 1, checkpoint)
+
+  prove every x in 0..stage.width {
+    every y in 0..stage.height {
+      if rules.is_unhit(stage, stage.frames - 1, x, y) { is_safe(stage, stage.frames - 1, x, y) }
+    }
+  } by {
+    rules.safe_at_the_end(stage, x, y)
+  }
+
+  unfold checkpoint_meets(:has_only_safe, stage, stage.frames - 1, checkpoint)
+}
+
+proof fn blank_is_dead(stage: Stage, frame: Int, board: Board) {
+  require board.is_blank(), board_meets(:has_all_safe, stage, frame, board)
+  claim is_dead(stage, frame)
+
+  unfold board_meets(:has_all_safe, stage, frame, board)
+}
+
+proof fn dead_before(stage: Stage, frame: Int, dead: Int) {
+  require 0 <= frame <= dead < stage.frames, is_dead(stage, dead)
+  decreases dead - frame
+  claim is_dead(stage, frame)
+
+  if frame < dead {
+    dead_before(stage, frame + 1, dead)
+    prove every x in 0..stage.width {
+      every y in 0..stage.height { not is_safe(stage, frame, x, y) }
+    } by {
+      rules.safe_before_the_end(stage, frame, x, y)
+    }
+  }
+}
+
+proof fn begins_run(stage: Stage, before: Stretch, after: Stretch, seed: Checkpoint) {
+  require before.is_sound(stage),
+    before.can_begin_with(stage, seed),
+    after.has_replaced(before, 0) and after.checkpoints[0] == seed
+
+  spec is_exact = checkpoint_meets(:has_only_safe, stage, frame_of(stage, after.first), seed)
+  claim after.is_running(stage, after.first, is_exact)
+
+  unfold after.is_running(stage, after.first, is_exact)
+}
+
+proof fn passes_step(stage: Stage, stretch: Stretch, step: Int, was_exact: Bool, is_exact: Bool) {
+  require stretch.is_running(stage, step - 1, was_exact), is_exact or not was_exact
+  require step < stretch.last, (step - stretch.first) % stretch.interval != 0
+  claim stretch.is_running(stage, step, is_exact)
+
+  prove every slot in 0..stretch.checkpoints.size + 1 {
+    steps_to(stretch.interval, slot) != step - stretch.first
+  } by {
+    unfold steps_to(stretch.interval, slot)
+    board.divides_back(slot, stretch.interval, 0)
+  }
+
+  unfold stretch.is_running(stage, step - 1, was_exact)
+  unfold stretch.is_running(stage, step, is_exact)
+}
+
+spec fn Stretch.is_slot_of(self, slot: Int, step: Int) -> Bool {
+  0 <= slot <= @last_slot() and @step(slot - 1) < step and @step(slot) == step
+}
+
+proof fn finds_slot(stretch: Stretch, step: Int) {
+  require 0 <= stretch.first < step <= stretch.last,
+    (step - stretch.first) % stretch.interval == 0 or step == stretch.last
+
+  spec slot = (step - stretch.first).ceil_div(stretch.interval)
+  claim stretch.is_slot_of(slot, step)
+
+  unfold steps_to(stretch.interval, slot - 1)
+  unfold steps_to(stretch.interval, slot)
+}
+
+proof fn meets_old_run(stage: Stage, stretch: Stretch, step: Int, slot: Int, was_exact: Bool) {
+  require stretch.is_running(stage, step - 1, was_exact),
+    stretch.is_slot_of(slot, step),
+    slot < stretch.checkpoints.size
+  require stretch.meets(:has_only_safe, stage, slot) or not was_exact
+  claim stretch.is_sound(stage)
+
+  unfold stretch.is_running(stage, step - 1, was_exact)
+}
+
+proof fn keeps_step(
+  stage: Stage,
+  before: Stretch,
+  after: Stretch,
+  step: Int,
+  slot: Int,
+  was_exact: Bool,
+  is_exact: Bool,
+) {
+  require before.is_running(stage, step - 1, was_exact),
+    before.is_slot_of(slot, step),
+    after.has_replaced(before, slot)
+  require after.meets(:has_all_safe, stage, slot),
+    after.meets(:has_only_safe, stage, slot) == is_exact,
+    is_exact or not was_exact
+  claim after.is_running(stage, step, is_exact)
+
+  unfold before.is_running(stage, step - 1, was_exact)
+  unfold after.is_running(stage, step, is_exact)
+}
+
+proof fn dies_at(
+  stage: Stage,
+  before: Stretch,
+  after: Stretch,
+  step: Int,
+  slot: Int,
+  is_exact: Bool,
+) {
+  require before.is_running(stage, step, is_exact),
+    before.is_slot_of(slot, step),
+    slot < before.checkpoints.size,
+    is_dead(stage, frame_of(stage, step))
+  require after
+    == Stretch { ..before, last: step, dies_out: true, checkpoints: before.checkpoints[..slot + 1] }
+  claim after.is_sound(stage)
+
+  unfold before.is_running(stage, step, is_exact)
+}
+
+proof fn thins_out(stage: Stage, before: Stretch, after: Stretch, step: Int, is_exact: Bool) {
+  require before.is_running(stage, step, is_exact), after.is_thinned(before)
+  claim after.is_running(stage, step, is_exact)
+
+  prove every slot: Int {
+    steps_to(after.interval, slot) == steps_to(before.interval, 2 * slot)
+  } by {
+    unfold steps_to(after.interval, slot)
+    unfold steps_to(before.interval, 2 * slot)
+  }
+
+  unfold before.is_running(stage, step, is_exact)
+  prove every slot in 0..after.checkpoints.size {
+    after.step(slot) == before.step(min(2 * slot, before.checkpoints.size - 1))
+  }
+
+  unfold after.is_running(stage, step, is_exact)
+}
+
+proof fn ends_run(stage: Stage, stretch: Stretch, is_exact: Bool) {
+  require stretch.is_running(stage, stretch.last, is_exact)
+  claim stretch.is_sound(stage)
+
+  unfold stretch.is_running(stage, stretch.last, is_exact)
+}
+
+proof fn matching_seams_are_exact(stage: Stage, stretches: [Stretch], count: Int) {
+  require are_joined(stage, stretches), 0 <= count <= stretches.size
+  require every stretch in stretches { stretch.is_sound(stage) and stretch.checkpoints.size > 0 }
+  require stretches[0].meets(:has_only_safe, stage, 0)
+  require every index in 1..stretches.size {
+    stretches[index].checkpoints.first() == stretches[index - 1].checkpoints.last()
+  }
+
+  claim every index in 0..count { stretches[index].is_exact(stage) }
+
+  if count > 0 {
+    matching_seams_are_exact(stage, stretches, count - 1)
+    prove stretches[count - 1].meets(:has_only_safe, stage, 0)
+  }
+}
