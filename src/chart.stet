@@ -2,6 +2,7 @@
 import ./board { Board }
 import ./danger { Danger }
 import ./geometry { Point }
+import ./rules { has_larger_player, is_hit, is_safe }
 import ./shape { Shape }
 import ./stage { Stage }
 import ./sweep { Plan, Sweep }
@@ -16,8 +17,20 @@ table Cell | symbol: Str | color: u32 {
 
 pub type Chart { safe: Board, hit: Board, sparks: Board }
 
+// Whether each cell is safe, doomed or hit, just as the rules say.
+pub spec fn Chart.shows(self, stage: Stage, frame: Int) -> Bool {
+  @safe.has_size(stage.width, stage.height) and every x in 0..stage.width {
+    every y in 0..stage.height {
+      cell = @cell(Point { x, y })
+      (cell is :safe) == is_safe(stage, frame, x, y)
+        and (cell is :hit | :spark) == is_hit(stage, frame, x, y)
+    }
+  }
+}
+
 pub fn Chart.new(stage: Stage, frame: Int) -> Chart {
   require 0 <= frame < stage.frames
+  claim result.shows(stage, frame)
 
   danger = Danger.new(stage)
   Chart {
@@ -69,4 +82,16 @@ pub fn Chart.to_bmp(self) -> List<u8> {
   }
 
   file
+}
+
+// Making the player's shape larger never adds a safe position.
+pub proof fn larger_player_gains_nothing(small: Stage, large: Stage, frame: Int, point: Point) {
+  require has_larger_player(small, large), 0 <= frame < small.frames, small.field().has(point)
+  claim if Chart.new(small, frame) returns before and Chart.new(large, frame) returns after {
+    if after.cell(point) is :safe { before.cell(point) is :safe }
+  }
+
+  if is_safe(large, frame, point.x, point.y) {
+    rules.larger_is_never_safer(small, large, frame, point.x, point.y)
+  }
 }

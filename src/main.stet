@@ -2,11 +2,13 @@
 import cli
 import io
 import system
+import ./board
 import ./chart { Chart }
 import ./lines { Mistake }
 import ./recording { Recording }
 import ./referee
 import ./report
+import ./rules
 import ./stage { Stage }
 import ./survey { Survey, Wanted }
 import ./swarm
@@ -73,6 +75,11 @@ fn refuse_to_overwrite(stage: cli.File, output: cli.File?) {
 }
 
 fn run_check(file: cli.File, options: CheckOptions) -> u8 {
+  // The exit code is 0 exactly if the stage can be survived from every starting spot.
+  claim if succeeds {
+    any read_stage(_) returned read { (result == 0) == rules.is_fair(read) }
+  }
+
   stage = read_stage(file)
   refuse_to_overwrite(file, options.record)
   wanted = Wanted {
@@ -90,6 +97,7 @@ fn run_check(file: cli.File, options: CheckOptions) -> u8 {
   }
 
   print(report.write(stage, found))
+  proof board.blank_holds_nothing(found.unfair)
   if found.unfair.is_empty() { 0 } else { 1 }
 }
 
@@ -111,6 +119,13 @@ fn run_map(file: cli.File, options: MapOptions) -> u8 {
 }
 
 fn run_replay(stage_file: cli.File, recording_file: cli.File) -> u8 {
+  // The exit code is 0 exactly if the recording is never hit.
+  claim if succeeds {
+    any Recording.parse(_, read) returned played {
+      (result == 0) == every frame in 0..read.frames { not played.is_hit(read, frame) }
+    }
+  }
+
   stage = read_stage(stage_file)
   text = read_text(recording_file)
   recording = Recording.parse(text, stage) catch mistake {

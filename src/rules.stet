@@ -74,6 +74,14 @@ pub spec fn is_safe(stage: Stage, frame: Int, x: Int, y: Int) -> Bool {
   any inputs: List<Input> { survives(stage, frame, x, y, inputs) }
 }
 
+pub spec fn is_fair(stage: Stage) -> Bool {
+  every x: Int {
+    every y: Int {
+      if stage.is_start(x, y) { is_safe(stage, 0, x, y) }
+    }
+  }
+}
+
 // Whether two stages differ only in that the second's player has more solid pixels, or the same.
 pub spec fn has_larger_player(small: Stage, large: Stage) -> Bool {
   large == Stage { ..small, player: large.player } and every x: Int {

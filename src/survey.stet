@@ -8,6 +8,7 @@ import ./recording { Recording }
 import ./referee
 import ./respawns { Respawn }
 import ./rooms { Rooms }
+import ./rules { is_safe }
 import ./squeezes { Squeeze }
 import ./stage { Stage }
 import ./swarm { Count }
@@ -28,6 +29,21 @@ pub data Survey {
 
 // The plan has no effect on the result.
 pub fn Survey.new(stage: Stage, wanted: Wanted, plan: Plan) -> Survey {
+  claim every x: Int {
+    every y: Int {
+      result.unfair.holds(x, y) == (stage.is_start(x, y) and not is_safe(stage, 0, x, y))
+    }
+  }
+
+  claim result.unfair.is_trimmed()
+  claim if result.outcome is :impossible(_) {
+    every x: Int {
+      every y: Int {
+        if stage.is_start(x, y) { not is_safe(stage, 0, x, y) }
+      }
+    }
+  }
+
   claim if result.outcome is :survivable(recording) {
     Recording.parse(recording, stage).wins(stage)
   }
@@ -42,11 +58,13 @@ pub fn Survey.new(stage: Stage, wanted: Wanted, plan: Plan) -> Survey {
   fair.intersect(backward.positions_at(0))
   unfair.subtract(fair)
 
-  start = fair.nearest(stage.home()) else {
+  if fair.is_empty() {
     frame = Sweep.new(stage, danger, :forward, plan).counts.find(0)
       else panic("a player survived from a start that isn't safe")
     return Survey { unfair, outcome: :impossible(frame), squeezes: [], respawns: [] }
   }
+
+  start = fair.nearest(stage.home()) else panic("a board with any pixels has a nearest one")
 
   // The pilot needs only one core, and so does the last part of finding the squeezes. So each has
   // other work beside it.

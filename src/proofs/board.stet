@@ -64,3 +64,19 @@ pub proof fn divides_back(strip: Int, rows: Int, y: Int) {
   require strip >= 0, 0 <= y < rows
   claim (strip * rows + y) / rows == strip and (strip * rows + y) % rows == y
 }
+
+pub proof fn blank_holds_nothing(board: Board) {
+  require board.is_trimmed()
+  claim board.is_blank() == every x: Int {
+    every y: Int { not board.holds(x, y) }
+  }
+
+  prove every strip in 0..board.strip_count() {
+    every y in 0..board.height {
+      word = board.word(strip, y)
+      if word != 0 { board.holds(strip * strip_width + word.trailing_zeros(), y) }
+    }
+  } by {
+    lowest_bit(board.word(strip, y))
+  }
+}
