@@ -193,14 +193,19 @@ pub simd fn Board.bounds(self) -> Area? {
 // Returns the set pixel that's nearest to `target`. A tie goes to the first in reading order.
 pub fn Board.nearest(self, target: Point) -> Point? {
   require 0 <= target.y < @height
+  claim if @is_trimmed() and result is some(point) { @holds(point.x, point.y) }
 
   // It looks at the rows from the target's outward, until they're all too far.
   var best: Point? = none, least = (Int.max_value(), 0)
   for away in 0..@height {
+    invariant if @is_trimmed() and best is some(point) { @holds(point.x, point.y) }
+
     if away * away > least.0 { break }
     for y in [target.y - away, target.y + away] {
       if not (0 <= y < @height) { continue }
       @each_run(y, (left, right) => {
+        invariant if @is_trimmed() and best is some(point) { @holds(point.x, point.y) }
+
         x = target.x.clamp(left, right)
         rank = ((x - target.x).pow(2) + away * away, y)
         if rank < least { (best, least) = (Point { x, y }, rank) }
@@ -233,13 +238,28 @@ pub fn Board.areas(self) -> List<Area> {
 fn Board.each_run(self, y: Int, visit: fn(Int, Int)) {
   var run_start: Int? = none
   for strip in 0..@strip_count() {
+    invariant @is_in_run(run_start, strip * strip_width, y)
+
     word = @strip(strip)[y]
     var edges = word ^ ((word <<% 1) | u32(Int(run_start is not none)))
+    spec var done = 0
     while edges != 0 {
+      invariant 0 <= done <= 32 and @is_in_run(run_start, strip * strip_width + done, y)
+      invariant if @is_trimmed() {
+        every bit in 0..32 {
+          has_bit(edges, bit) == (done <= bit and @is_edge(strip * strip_width + bit, y))
+        }
+      }
+
+      proof lowest_bit(edges)
+      proof run_goes_on(self, run_start, strip, done, edges.trailing_zeros(), y)
+      spec done = edges.trailing_zeros() + 1
       x = strip * strip_width + edges.trailing_zeros()
       if run_start.take() is some(left) { visit(left, x - 1) } else { run_start = x }
       edges &= edges - 1
     }
+
+    proof run_goes_on(self, run_start, strip, done, strip_width, y)
   }
 
   if run_start is some(left) { visit(left, @width - 1) }

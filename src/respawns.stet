@@ -1,11 +1,15 @@
 // Finds safe places to respawn. A player who has just come back needs time to react, so a place
 // only counts if it's calm: the player can keep still there for a grace period, and then still
 // finish the stage.
+part proofs/respawns
+
 import parallel
 import ./board { Board }
 import ./geometry { Point }
 import ./joystick { Speed }
-import ./motion { Motion }
+import ./marking
+import ./motion { Motion, leads_to }
+import ./rules { can_keep_still, is_safe }
 import ./stage { Stage }
 import ./swarm { Count }
 import ./sweep { Sweep }
@@ -18,13 +22,31 @@ pub data Place { position: Point, clearance: Int }
 
 pub data Respawn { frame: Int, calm_count: Int, best: Place? }
 
+// Whether a player at its place, or off it by the clearance, can keep still and then finish.
+pub spec fn Respawn.is_calm(self, stage: Stage, grace: Int) -> Bool {
+  Place { position, clearance } = @best else return true
+  stage.field().has(position) and clearance >= 0 and every x in 0..stage.width {
+    every y in 0..stage.height {
+      if is_within(x, y, position.x, position.y, clearance) {
+        can_keep_still(stage, @frame, grace, x, y)
+      }
+    }
+  }
+}
+
+spec fn is_within(x: Int, y: Int, middle_x: Int, middle_y: Int, clearance: Int) -> Bool {
+  (x - middle_x).abs() <= clearance and (y - middle_y).abs() <= clearance
+}
+
 // `calm` has the positions that are safe in every frame so far, on the way back to `frame`.
 type Window { frame: Int, calm: Board }
 
 // Finds a place in each frame that's a multiple of `every`, apart from frame 0. `safe` is the
 // stage's backward sweep.
 pub fn find(stage: Stage, safe: Sweep, every: Count, grace: Size) -> List<Respawn> {
-  frames = List.filled_by((stage.frames - 1) / every, index => (index + 1) * every)
+  claim if safe.solves(stage) { result.all(respawn => respawn.is_calm(stage, grace)) }
+
+  frames = List.filled_by((stage.frames - 1) / every, index => Size((index + 1) * every))
 
   // If the grace periods are close or overlap, one walk does several of them.
   per_walk = 4 * (grace + 16) / every + 1
@@ -36,21 +58,48 @@ pub fn find(stage: Stage, safe: Sweep, every: Count, grace: Size) -> List<Respaw
 }
 
 // Works backward, so each window opens at the end of its grace period.
-fn find_in_one_walk(stage: Stage, safe: Sweep, frames: [Int], grace: Size) -> List<Respawn> {
+fn find_in_one_walk(stage: Stage, safe: Sweep, frames: [Size], grace: Size) -> List<Respawn> {
+  claim if safe.solves(stage) {
+    every respawn in result { respawn.is_calm(stage, grace) }
+  }
+
   wakes = frames.map(frame => min(frame + grace, stage.frames - 1))
   var walker = safe.walker_at(wakes[frames.size - 1]), unopened = frames.size
   var open = Deque<Window>(), found = List<Respawn>()
   for frame in reverse frames[0]..walker.frame + 1 {
+    invariant if safe.solves(stage) {
+      walker.is_exact(stage) and are_open(stage, grace, open.items(), frame)
+    }
+
+    invariant if safe.solves(stage) {
+      every respawn in found { respawn.is_calm(stage, grace) }
+    }
+
     walker.advance_to(frame)
-    for i in 0..open.size { open[i].calm.intersect(walker.positions) }
+    prove if safe.solves(stage) { marking.marks_safe(stage, frame, walker.positions) }
+    for i in 0..open.size {
+      invariant if safe.solves(stage) {
+        every each, window in open.items() {
+          window.is_safe_from(stage, grace, if each < i { frame } else { frame + 1 })
+        }
+      }
+
+      open[i].calm.intersect(walker.positions)
+    }
+
     while unopened > 0 and wakes[unopened - 1] == frame {
+      invariant if safe.solves(stage) { are_open(stage, grace, open.items(), frame) }
+
       unopened -= 1
       open.push_back(Window { frame: frames[unopened], calm: walker.positions })
     }
 
     if open.first()?.frame == frame and open.pop_front() is some(window) {
       calm_count = window.calm.count()
-      found.push(Respawn { frame, calm_count, best: best_place(take window.calm, stage.home()) })
+      spec closed = window
+      respawn = Respawn { frame, calm_count, best: best_place(take window.calm, stage.home()) }
+      proof if safe.solves(stage) { closes_window(stage, grace, closed, respawn) }
+      found.push(respawn)
     }
   }
 
@@ -60,8 +109,11 @@ fn find_in_one_walk(stage: Stage, safe: Sweep, frames: [Int], grace: Size) -> Li
 
 // Wears the calm positions away from their edges, and picks from the last to go.
 fn best_place(take calm: Board, home: Point) -> Place? {
+  claim if result is some(place) { place.is_clear(calm) }
+
   if calm.is_empty() { return none }
 
+  spec whole = calm
   var wider = Board.new(calm.width, calm.height), rough = calm
   rough.invert()
 
@@ -69,12 +121,16 @@ fn best_place(take calm: Board, home: Point) -> Place? {
   // side leaves no gap. So the steps grow until one is too far, and then they shrink.
   var clearance = 0, too_much = ample_clearance + 1
   while clearance + 1 < too_much {
+    invariant clearance >= 0 and wider.is_like(whole) and is_worn(rough, whole, clearance)
+
+    spec before = rough
     step = min(2 * clearance + 1, (too_much - clearance) * 3 / 4)
     motion = Motion.new([Speed { straight: step, diagonal: step }], rough.height)
     wider.clear()
     if motion.advance(:backward, edit rough, edit wider) == 0 {
       too_much = clearance + step
     } else {
+      proof wears_further(whole, before, wider, clearance, step)
       swap(edit rough, edit wider)
       clearance += step
     }

@@ -74,6 +74,15 @@ pub spec fn is_safe(stage: Stage, frame: Int, x: Int, y: Int) -> Bool {
   any inputs: List<Input> { survives(stage, frame, x, y, inputs) }
 }
 
+// Whether a player can wait for `grace` frames, or until the end if that's sooner, and survive.
+pub spec fn can_keep_still(stage: Stage, frame: Int, grace: Int, x: Int, y: Int) -> Bool {
+  opaque
+  any inputs: List<Input> {
+    survives(stage, frame, x, y, inputs)
+      and every index in 0..min(grace, inputs.size) { inputs[index] is :wait }
+  }
+}
+
 pub spec fn is_fair(stage: Stage) -> Bool {
   every x: Int {
     every y: Int {

@@ -285,10 +285,7 @@ pub fn Sweep.checkpoint_for(self, frame: Int) -> (Int, read Checkpoint) {
 // Returns a walker with a frame's positions, which goes on in the sweep's direction.
 pub fn Sweep.walker_at(self, frame: Int) -> Walker {
   claim if @solves(@stage) and 0 <= frame < @stage.frames {
-    result.goes_back()
-      and result.stage() == @stage
-      and result.frame == frame
-      and every half: Half { result.meets(half) }
+    result.is_exact(@stage) and result.frame == frame
   }
 
   if @has_died_before(frame) {

@@ -58,6 +58,10 @@ spec fn Walker.has_hits_below(self, end: Int) -> Bool {
   }
 }
 
+pub spec fn Walker.is_exact(self, stage: Stage) -> Bool {
+  @goes_back() and @stage() == stage and every half: Half { @meets(half) }
+}
+
 // Whether it has gone back to this frame, and is as right as it was before.
 pub spec fn Walker.has_gone_back(self, before: Walker, frame: Int) -> Bool {
   @goes_back() and @stage() == before.stage() and @frame == frame and every half: Half {

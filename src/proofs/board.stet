@@ -80,3 +80,25 @@ pub proof fn blank_holds_nothing(board: Board) {
     lowest_bit(board.word(strip, y))
   }
 }
+
+spec fn Board.is_edge(self, x: Int, y: Int) -> Bool { @holds(x, y) != @holds(x - 1, y) }
+
+// Whether the pixels from `start` up to `end` are set, or else the one before `end` isn't.
+spec fn Board.is_in_run(self, start: Int?, end: Int, y: Int) -> Bool {
+  if not @is_trimmed() { return true }
+
+  left = start else return not @holds(end - 1, y)
+  left < end and @holds(end - 1, y) and every x in left..end { @holds(x, y) }
+}
+
+proof fn run_goes_on(board: Board, start: Int?, strip: Int, first: Int, end: Int, y: Int) {
+  require first <= end, board.is_in_run(start, strip * strip_width + first, y)
+  require if board.is_trimmed() {
+    every bit in first..end { not board.is_edge(strip * strip_width + bit, y) }
+  }
+
+  decreases end - first
+  claim board.is_in_run(start, strip * strip_width + end, y)
+
+  if first < end { run_goes_on(board, start, strip, first, end - 1, y) }
+}

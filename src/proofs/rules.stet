@@ -80,6 +80,33 @@ proof fn safe_by_first(stage: Stage, frame: Int, x: Int, y: Int, first: Input) {
   }
 }
 
+pub proof fn safe_throughout(stage: Stage, frame: Int, grace: Int, x: Int, y: Int) {
+  require 0 <= frame < stage.frames, grace >= 0
+  require every later in frame..min(frame + grace + 1, stage.frames) { is_safe(stage, later, x, y) }
+  decreases grace
+  claim can_keep_still(stage, frame, grace, x, y)
+
+  prove is_safe(stage, frame, x, y)
+
+  unfold can_keep_still(stage, frame, grace, x, y)
+  if grace == 0 or frame == stage.frames - 1 {
+    unfold is_safe(stage, frame, x, y)
+    return
+  }
+
+  safe_throughout(stage, frame + 1, grace - 1, x, y)
+  unfold can_keep_still(stage, frame + 1, grace - 1, x, y)
+  prove every rest: List<Input> {
+    waits = every index in 0..min(grace - 1, rest.size) { rest[index] is :wait }
+    if survives(stage, frame + 1, x, y, rest) and waits {
+      can_keep_still(stage, frame, grace, x, y)
+    }
+  } by {
+    prove ([Input.wait] + rest)[1..] == rest
+    prove survives(stage, frame, x, y, [Input.wait] + rest)
+  }
+}
+
 // Whatever inputs get the larger player through get the smaller one through too.
 pub proof fn larger_is_never_safer(small: Stage, large: Stage, frame: Int, x: Int, y: Int) {
   require has_larger_player(small, large), 0 <= frame, is_safe(large, frame, x, y)
