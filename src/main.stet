@@ -39,6 +39,12 @@ MapOptions is cli.Cli
 // Each case holds the message for the user.
 type Failure = bad_input(Text) | write_failed(Text)
 
+// Nothing is printed or saved until a stage has been read, with no mistake in it.
+claim before print(_) { read_stage returned _ }
+claim before save(_, _) { read_stage returned _ }
+claim never uses Stdout except [print, save, cli.read, cli.report]
+claim never uses files except [files.read, save, refuse_to_overwrite]
+
 fn read_text(file: cli.File) -> Text {
   io.read_text(file.path()) catch e { fail Failure.bad_input("{e.unquoted()}") }
 }
@@ -49,6 +55,10 @@ fn mistake_in(file: cli.File, mistake: Mistake) -> Failure {
 }
 
 fn read_stage(file: cli.File) -> Stage {
+  claim if succeeds {
+    any Stage.parse(_) returned parsed { parsed == result }
+  }
+
   text = read_text(file)
   Stage.parse(text) catch mistake { fail mistake_in(file, mistake) }
 }
@@ -119,6 +129,8 @@ fn run_map(file: cli.File, options: MapOptions) -> u8 {
 }
 
 fn run_replay(stage_file: cli.File, recording_file: cli.File) -> u8 {
+  claim before print(_) { Recording.parse returned _ }
+
   // The exit code is 0 exactly if the recording is never hit.
   claim if succeeds {
     any Recording.parse(_, read) returned played {
@@ -150,6 +162,8 @@ fn run(command: Command) -> u8 {
 }
 
 fn main() -> u8 {
+  claim if mistake_in called { result == 2 }
+
   command = cli.read<Command>("dodge") catch e { return cli.report(e) }
   run(command) catch failure {
     match failure {

@@ -51,6 +51,17 @@ pub fn Stage.start_board(self) -> Board {
   board
 }
 
+// Whether the player can start and move, each start is on the field, and each swarm has a sprite.
+pub spec fn Stage.is_playable(self) -> Bool {
+  @starts.size > 0
+    and @speeds.size > 0
+    and (every area in @starts {
+      0 <= area.left <= area.right < @width and 0 <= area.top <= area.bottom < @height
+    })
+    and (every speed in @speeds { speed.straight > 0 })
+    and every swarm in @swarms { swarm.sprite < @sprites.size }
+}
+
 // What has been read so far. Each start keeps its line number, since the field may come after it.
 type Draft {
   size: (Side, Side)? = none,
@@ -61,8 +72,15 @@ type Draft {
   sprites: Map<Text, Shape> = Map(),
   swarms: List<Swarm> = [],
 }
+  claim every start in @starts {
+    0 <= start.1.left <= start.1.right and 0 <= start.1.top <= start.1.bottom
+  }
+  claim every swarm in @swarms { swarm.sprite < @sprites.size }
+  claim every speed in @speeds { speed.straight > 0 }
 
 pub fn Stage.parse(text: Str) -> Stage {
+  claim if succeeds { result.is_playable() }
+
   var reader = lines.read(text), draft = Draft {}
   var heading = reader.next() else return draft.finish()
   var body = List<Line>()
@@ -129,6 +147,8 @@ table usage(keyword: Str) -> Str {
 }
 
 fn Draft.finish(take self) -> Stage {
+  claim if succeeds { result.is_playable() }
+
   (width, height) = @size else fail missing("field")
   frames = @frames else fail missing("frames")
   player = @player else fail missing("player")
