@@ -46,11 +46,29 @@ fn Chart.cell(self, point: Point) -> Cell {
   if @sparks.has(point) { :spark } else { :hit }
 }
 
+// Whether the text has a period for each safe position, and nowhere else, as far as it goes.
+pub spec fn Chart.is_drawn_in(self, text: [u8]) -> Bool {
+  every at, symbol in text {
+    (symbol == '.') == @safe.holds(at % (@safe.width + 1), at / (@safe.width + 1))
+  }
+}
+
 // Draws a line for each row of the field, with a character for each position.
 pub fn Chart.to_text(self) -> Text {
+  claim result.size == @safe.height * (@safe.width + 1) and @is_drawn_in(result.bytes)
+
   var text = ""
   for y in 0..@safe.height {
-    for x in 0..@safe.width { text.add(@cell(Point { x, y }).symbol) }
+    invariant text.size == y * (@safe.width + 1) and @is_drawn_in(text.bytes)
+
+    for x in 0..@safe.width {
+      invariant text.size == y * (@safe.width + 1) + x and @is_drawn_in(text.bytes)
+
+      proof board.divides_back(y, @safe.width + 1, x)
+      text.add(@cell(Point { x, y }).symbol)
+    }
+
+    proof board.divides_back(y, @safe.width + 1, @safe.width)
     text.add("\n")
   }
 
