@@ -184,6 +184,16 @@ test "a bad stage or frame is refused" with scenarios {
   })
 }
 
+test "every command refuses a bad stage, and saves nothing" with scenarios {
+  command = each("check bad --record out", "map bad --picture out", "replay bad good")
+  with_tool(() => {
+    write_file("bad", "field 3 3\nframes 1\njoystick 1\nstart 3,0\nplayer\n @")
+    write_file("good", "start 3,0")
+    expect run_command(command) == refusal("bad:4: the start is outside the field")
+    expect read_file_bytes("out") is none
+  })
+}
+
 test "a reader that goes away ends the tool with 141" with scenarios {
   with_tool(() => {
     process = start_command("map gate")

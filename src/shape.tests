@@ -16,6 +16,12 @@ test "a bad drawing is refused" {
   expect Shape.parse([".+."]) fails :nothing_solid
   expect Shape.parse(["@" + "#".repeat(max_side)]) fails :too_large
   expect Shape.parse(["@" + "#".repeat(max_side - 1)]).area.width() == max_side
+
+  var column = List.filled(max_side, "#"[..])
+  column[0] = "@"
+  expect Shape.parse(column).area.height() == max_side
+  column.push("#")
+  expect Shape.parse(column) fails :too_large
 }
 
 test "a shadow has exactly the anchors from which the player overlaps the sprite" (seed: u32) {

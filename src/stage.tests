@@ -78,11 +78,14 @@ test "a mistake is pointed out by its line" {
     ("joystick", "9: expected joystick PIXELS, or joystick PIXELS diagonal PIXELS"),
     ("joystick 64", "9: expected a whole number from 1 to 63, but found \"64\""),
     ("joystick 1\n  2", "10: only a player, a sprite or a swarm has indented lines"),
+    ("field 5 5", "9: this field statement repeats an earlier one"),
+    ("player\n  @#", "9: this player statement repeats an earlier one"),
     ("frames 6", "9: this frames statement repeats an earlier one"),
     ("sprite dot\n  @", "9: this sprite statement repeats an earlier one"),
     ("start 20,0", "9: the start is outside the field"),
     ("start 0,0 to 0,10", "9: the start is outside the field"),
     ("start 2,2 to 1,3", "9: expected the top left corner, and then the bottom right one"),
+    ("start 2,2 to 3,1", "9: expected the top left corner, and then the bottom right one"),
     ("start 2", "9: expected X,Y, but found \"2\""),
     ("sprite a\n  @ #", "10: draw an empty pixel as a period, and not a space"),
     ("sprite a\n   @\n  ###", "9: all the rows of a drawing have to be the same length"),
