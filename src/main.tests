@@ -100,6 +100,37 @@ test "check says when the last player is hit, if the player doesn't fit the gap"
   })
 }
 
+// Home is the first start, which is 3,0. Only 4,0 is free in frame 630, which is the last of the
+// default grace period.
+test "check words a single position, and has README.md's defaults" with scenarios {
+  expected = """
+    UNFAIR: the stage can't be survived from 1 of 2 starting spots.
+    A recording gets through, and was replayed without a hit. --record FILE saves it.
+
+    Tightest moments
+      frames 630 to 631: 1 position, at 4,0
+      frame 1235: 1 position, at 4,0
+
+    Places to respawn
+      frame 600: 4,0, with 0 pixels to spare (best of 1)
+      frame 1200: 3,0, with 16 pixels to spare (best of 5)
+
+    Unfair starting spots
+      0,0
+
+    """
+
+  with_tool(() => {
+    write_file(
+      "ledge",
+      "field 5 1\nframes 1300\njoystick 1\nstart 3,0\nstart 0,0\nplayer\n @\nsprite dot\n @\n"
+        + "sprite bar\n @###\nswarm dot\n life 1\nswarm bar\n at 630 life 2\nswarm bar\n at 1235 life 1",
+    )
+
+    expect run_command("check ledge") == CommandResult { exit_code: 1, stdout: expected }
+  })
+}
+
 test "check saves a recording that replays without a hit" with scenarios {
   with_tool(() => {
     expect run_command("check gate --record run").exit_code == 1

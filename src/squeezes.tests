@@ -1,3 +1,9 @@
+import random
+import ./danger { Danger }
+import ./plain_boards
+import ./stage { Stage }
+import ./sweep { Plan, Sweep }
+
 // Each pair is a number of frames, and their room on a field of 9. Returns (first, last, room) for
 // each squeeze.
 fn squeezes_in(runs: [(Int, Int)], count: Int = 9) -> List<(Int, Int, Int)> {
@@ -26,4 +32,33 @@ test "the tightest come first, and a tie goes to the earliest" {
 test "a squeeze within 60 frames of a tighter one is left out" {
   expect squeezes_in([(9, 9), (1, 3), (58, 9), (1, 2)]) == [(68, 68, 2)]
   expect squeezes_in([(9, 9), (1, 3), (59, 9), (1, 2)]) == [(69, 69, 2), (9, 9, 3)]
+  expect squeezes_in([(9, 9), (1, 2), (58, 9), (1, 3)]) == [(9, 9, 2)]
+  expect squeezes_in([(9, 9), (1, 2), (59, 9), (1, 3)]) == [(9, 9, 2), (69, 69, 3)]
+}
+
+// Bars flash along a corridor, and doom many positions. So the first estimates of the room are
+// poor, and it can take several rounds to settle the choice.
+test "counting only some frames exactly gives the same squeezes as counting all" (seed: u32) {
+  var rng = random.new(seed)
+  var text = "field 60 1\nframes 700\njoystick 1\nstart 0,0 to 59,0\nplayer\n @\n"
+  for bar in 0..30 {
+    length = rng.between(1, 40)
+    text.add("sprite bar{bar}\n @{"#".repeat(length - 1)}\nswarm bar{bar}\n")
+    text.add(" from {rng.below(60 - length)},0 at {rng.below(700)} life {rng.between(1, 30)}\n")
+  }
+
+  stage = Stage.parse(text)
+  hits = plain_boards.hit_boards(stage)
+  safe = plain_boards.every_frame(stage, hits, :backward)
+  var reached = plain_boards.every_frame(stage, hits, :forward)
+  for frame in 0..stage.frames { reached[frame].intersect(safe[frame]) }
+  counts = reached.map(room => u32(room.count()))
+
+  (danger, plan) = (Danger.new(stage), Plan.new(stage))
+  backward = Sweep.new(stage, danger, :backward, plan)
+  forward = Sweep.new(stage, danger, :forward, plan)
+  for count in 1..8 {
+    found = find(Rooms.new(backward, forward), 60, count)
+    expect found.map(squeeze => squeeze.dip) == tightest(counts, 60, count)
+  }
 }
