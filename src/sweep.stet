@@ -31,12 +31,16 @@ pub data Plan {
   budget: Size,          // bytes for all of the checkpoints
 }
 
+// Whether the budget is within 16 MB, or else a thousand whole boards, however long the stage is.
+pub fn Plan.is_thrifty(self, stage: Stage) -> Bool {
+  @budget <= max(16 << 20, 1000 * stage.width * stage.height / 8)
+}
+
 // Checkpoints are tiny for a real game. If a stage's aren't, they're thinned out until they take no
 // more than √n whole boards, which leaves about √n frames between them at the worst. More stretches
 // keep the cores busy to the end, but have more seams to mend.
 pub fn Plan.new(stage: Stage) -> Plan {
-  // The budget is 16 MB, or else no more than a thousand whole boards, however long the stage is.
-  claim result.budget <= max(16 << 20, 1000 * stage.width * stage.height / 8)
+  claim result.is_thrifty(stage)
 
   Plan {
     interval: max(stage.frames.isqrt() / 3, 1),
@@ -75,6 +79,7 @@ pub spec fn Sweep.solves(self, stage: Stage) -> Bool {
 }
 
 pub fn Sweep.new(stage: Stage, danger: Danger, flow: Flow, plan: Plan) -> Sweep {
+  require plan.is_thrifty(stage)
   spec is_covered = flow is :backward and danger.stage == stage
   claim if is_covered { result.solves(stage) }
 
