@@ -13,13 +13,13 @@ pub data Dip { first: u32, last: u32, room: u32 }
 pub data Squeeze { dip: Dip, bounds: Area }
 
 // Returns the tightest squeezes, in that order, leaving out any that's close to a tighter one.
-// `whole_field` is the room that a wide-open field has.
-pub fn find(take rooms: Rooms, whole_field: Int, count: Size) -> List<Squeeze> {
+// `whole_field` is the room that a wide-open field has. `patience` affects only the speed.
+pub fn find(take rooms: Rooms, whole_field: Int, count: Size, patience: Int = 3) -> List<Squeeze> {
   require count > 0
 
   // The choice can only depend on frames with no more room than its last dip has, so it's final
-  // once those are exact. If that takes several rounds, each looks further down the list, so few
-  // do.
+  // once those are exact. After `patience` rounds, each looks further down the list, so that there
+  // are few more.
   var considered = min(count, rooms.most.size), round = 0
   loop {
     chosen = tightest(rooms.most, whole_field, considered)
@@ -32,7 +32,7 @@ pub fn find(take rooms: Rooms, whole_field: Int, count: Size) -> List<Squeeze> {
     }
 
     round += 1
-    if round >= 3 { considered = min(2 * considered, rooms.most.size) }
+    if round >= patience { considered = min(2 * considered, rooms.most.size) }
   }
 }
 

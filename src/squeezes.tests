@@ -58,7 +58,7 @@ test "counting only some frames exactly gives the same squeezes as counting all"
   backward = Sweep.new(stage, danger, :backward, plan)
   forward = Sweep.new(stage, danger, :forward, plan)
   for count in 1..8 {
-    found = find(Rooms.new(backward, forward), 60, count)
+    found = find(Rooms.new(backward, forward), 60, count, patience: rng.between(1, 3))
     expect found.map(squeeze => squeeze.dip) == tightest(counts, 60, count)
   }
 }
