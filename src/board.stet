@@ -86,7 +86,7 @@ pub spec fn Board.is_blank(self) -> Bool {
 
 // Returns where one row of a strip is in `words`. Both can be in the margin.
 pub inline fn Board.index(self, strip: Int, y: Int) -> Int {
-  claim result == strip_start(@stride, strip) + y by { unfold strip_start(@stride, strip) }
+  claim result == strip_start(@stride, strip) + y
 
   (strip + margin_strips) * @stride + margin_rows + y
 }
@@ -151,10 +151,6 @@ pub fn Board.is_empty(self) -> Bool {
   claim result == @is_blank()
 
   for strip in 0..@strip_count() {
-    invariant every done in 0..strip {
-      every y in 0..@height { @word(done, y) == 0 }
-    }
-
     if @strip(strip).any(word => word != 0) { return false }
   }
 
@@ -282,8 +278,6 @@ inline fn clear_tiles(edit words: [u32]) {
   claim every i in 0..words.size / tile_height * tile_height { words[i] == 0 }
 
   for at in 0..words.size / tile_height {
-    invariant every i in 0..at * tile_height { words[i] == 0 }
-
     store(edit words, at * tile_height, [u32(0); tile_height])
   }
 }

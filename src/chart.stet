@@ -59,16 +59,12 @@ pub fn Chart.to_text(self) -> Text {
 
   var text = ""
   for y in 0..@safe.height {
-    invariant text.size == y * (@safe.width + 1) and @is_drawn_in(text.bytes)
-
     for x in 0..@safe.width {
       invariant text.size == y * (@safe.width + 1) + x and @is_drawn_in(text.bytes)
 
-      proof board.divides_back(y, @safe.width + 1, x)
       text.add(@cell(Point { x, y }).symbol)
     }
 
-    proof board.divides_back(y, @safe.width + 1, @safe.width)
     text.add("\n")
   }
 

@@ -54,16 +54,12 @@ pub simd fn Checkpoint.new(hits: Board, kept: Board) -> Checkpoint {
   var previous = 0
   spec frame = Frame { hits, kept }
   spec var cursor = Cursor {}
-  proof packs_nothing(frame)
   for strip in 0..hits.strip_count() {
-    invariant frame.is_packed(checkpoint.bytes, previous, cursor, strip, 0)
     invariant lost[0] == 0 and every i in height + 1..lost.size { lost[i] == 0 }
 
     find_lost(hits, kept, strip, edit lost[1..height + 1])
     prove every i in 0..lost.size { lost[i] == frame.lost(strip, i - 1) }
     for tile in 0..tiles {
-      invariant frame.is_packed(checkpoint.bytes, previous, cursor, strip, tile * tile_height)
-
       top = tile * tile_height
       var changed = changed_rows(lost, top)
       spec var done = 0
@@ -89,8 +85,6 @@ pub simd fn Checkpoint.new(hits: Board, kept: Board) -> Checkpoint {
 
       proof skips_rows(frame, checkpoint.bytes, previous, cursor, strip, top, done, tile_height)
     }
-
-    proof ends_strip(frame, checkpoint.bytes, previous, cursor, strip, tiles * tile_height)
   }
 
   proof packs_all(frame, checkpoint, previous, cursor)
@@ -169,8 +163,6 @@ pub fn Checkpoint.remove_lost(self, field_height: Length, origin: Point, edit bo
 
   var at = 0, word: u32 = 0, strip = 0, y = 0
   while at < @bytes.size {
-    invariant if (old board).is_trimmed() { board.is_trimmed() }
-    invariant 0 <= at <= @bytes.size
     invariant every column in 0..board.width {
       every row in 0..board.height {
         (field_x, field_y) = (origin.x + column, origin.y + row)
@@ -206,7 +198,6 @@ inline fn Checkpoint.read_entry(self, edit at: Int) -> (Int, u32) {
   var gap = Int(head >> 4), difference: u32 = 0
   at += 1
   if gap == long_gap {
-    prove @bytes[old at..][1..] == @bytes[at..]
     gap = Int(leb128.read(@bytes, edit at) else panic("a long gap is followed by its count"))
   }
 

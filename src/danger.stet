@@ -49,9 +49,7 @@ fn make_looks(stage: Stage) -> List<Look?> {
   claim has_looks(stage, result, stage.swarms.size)
 
   var looks: List<Look?> = List.filled(stage.sprites.size, none)
-  for done, swarm in stage.swarms {
-    invariant has_looks(stage, looks, done)
-
+  for swarm in stage.swarms {
     if looks[swarm.sprite] is none {
       looks[swarm.sprite] = Look.new(stage.sprites[swarm.sprite], stage.player)
     }
@@ -61,7 +59,7 @@ fn make_looks(stage: Stage) -> List<Look?> {
 }
 
 fn Look.new(sprite: Shape, player: Shape) -> Look {
-  claim result.is_of(sprite, player) by { unfold result.is_of(sprite, player) }
+  claim result.is_of(sprite, player)
 
   shadow = Shadow.new(sprite, player)
   Look { stamps: stamps.cut(shadow), shadow }
@@ -80,9 +78,7 @@ fn make_layers(stage: Stage, looks: [Look?]) -> List<Layer> {
     layers.extend(own)
   }
 
-  spec unsorted = layers
   layers.sort_by_int(layer => stage.swarms[layer.swarm].born(layer.first))
-  prove every layer in unsorted { layers.has(layer) }
   layers
 }
 
@@ -93,9 +89,6 @@ fn find_all_gone(stage: Stage, layers: [Layer]) -> List<u32> {
   var all_gone = List<u32>(), latest = 0
   for done, layer in layers {
     invariant all_gone.size == done and every each in 0..done { layers[each].gone(stage) <= latest }
-    invariant every last in 0..done {
-      every each in 0..last + 1 { layers[each].gone(stage) <= all_gone[last] }
-    }
 
     latest = max(latest, stage.swarms[layer.swarm].born(layer.end - 1) + layer.life)
     all_gone.push(u32(latest))
@@ -162,9 +155,6 @@ fn life_of(stage: Stage, swarm: Swarm, first: Int, end: Int, range: Area) -> Int
   // Only a spark that outlasts all the earlier ones takes more than one test.
   var life = 0
   swarm.each_numbered(first, end, (number, spark) => {
-    invariant 0 <= life <= swarm.life
-      and every done in first..number { is_over(stage, swarm, done, life) }
-
     spec before = life
     limit = min(swarm.life, stage.frames - spark.born)
     while life < limit and not spark.has_left(life, range) {
@@ -256,11 +246,7 @@ pub fn Painter.draw_part(
     }
   }
 
-  for index in 0..boards.size {
-    invariant every each, board in boards { canvas.is_painted(each, board) }
-
-    boards[index].trim()
-  }
+  for index in 0..boards.size { boards[index].trim() }
 }
 
 // Whether the board has exactly the positions that are hit in this frame.
@@ -314,7 +300,7 @@ fn Painter.move_to(edit self, window: Int) {
 }
 
 fn Layer.batch(self, swarm: Swarm, part: Int) -> Batch {
-  claim result.is_of(@cohort(swarm, part)) by { unfold result.is_of(@cohort(swarm, part)) }
+  claim result.is_of(@cohort(swarm, part))
 
   first = part * flock.max_size
   end = min(first + flock.max_size, @end)
@@ -456,9 +442,7 @@ simd fn add_far_sparks(
 ) {
   claim has_gained(old board, board, sparks, life, shadow, frame, origin)
 
-  for done, spark in sparks {
-    invariant has_gained(old board, board, sparks[..done], life, shadow, frame, origin)
-
+  for spark in sparks {
     if not (0 <= frame - spark.born < life) { continue }
     board.stamp(
       shadow.pixels,

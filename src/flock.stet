@@ -41,7 +41,6 @@ pub fn Flock.new(swarm: Swarm, first: Int, end: Int, life: Count) -> Flock {
   spec cohort = Cohort { swarm, first, end, life }
   claim result.cohort == cohort
 
-  proof unfold swarm.size()
   var groups = List.filled((end - first).ceil_div(tile_height), Lanes {})
   swarm.each_numbered(first, end, (number, spark) => {
     invariant has_lanes(groups, cohort, number)
@@ -62,9 +61,7 @@ pub fn Flock.new(swarm: Swarm, first: Int, end: Int, life: Count) -> Flock {
 }
 
 inline fn Axis.set(edit self, lane: Int, track: Track, born: Frame) {
-  claim follows(@base[lane], @rate[lane], track.course(), born) by {
-    unfold follows(@base[lane], @rate[lane], track.course(), born)
-  }
+  claim follows(@base[lane], @rate[lane], track.course(), born)
 
   claim every k in 0..tile_height {
     k == lane or (@base[k], @rate[k]) == ((old @base)[k], (old @rate)[k])
@@ -148,8 +145,6 @@ pub simd fn Flock.place<n>(
         @lane_place(sight, lanes, k, first + index)
           == sight.place(u32(first + index) -% lanes.born[k] < @life, xs[index][k], ys[index][k])
       }
-    } by {
-      unfold @lane_place(sight, lanes, k, first + index)
     }
 
     // The divisions below are most of the work, and the pilot's small views seldom need them.
@@ -199,7 +194,7 @@ pub simd fn Flock.place<n>(
 
 // Returns the part of a position that's the same for the whole swarm. `offset` is in pixels.
 inline fn shared_term(pull: Pull, frame: Int, offset: Int) -> u32 {
-  claim result == shared_part(pull, frame, offset) by { unfold shared_part(pull, frame, offset) }
+  claim result == shared_part(pull, frame, offset)
 
   u32.wrap(pull * (frame * (frame - 1) / 2) + offset * unit)
 }
@@ -214,17 +209,10 @@ inline fn Axis.positions<n>(self, first: Frame, shared: [u32; n]) -> [Tile; n] {
 
   var positions = [[u32(0); tile_height]; n], own: Tile = [0; tile_height]
   for k in 0..tile_height { own[k] = @base[k] +% @rate[k] *% u32(first) }
-  prove every k in 0..tile_height { own[k] == own_part(@base[k], @rate[k], first) } by {
-    unfold own_part(@base[k], @rate[k], first)
-  }
+  prove every k in 0..tile_height { own[k] == own_part(@base[k], @rate[k], first) }
 
   for index in 0..n {
     invariant every k in 0..tile_height { own[k] == own_part(@base[k], @rate[k], first + index) }
-    invariant every done in 0..index {
-      every k in 0..tile_height {
-        positions[done][k] == own_part(@base[k], @rate[k], first + done) +% shared[done]
-      }
-    }
 
     for k in 0..tile_height {
       positions[index][k] = own[k] +% shared[index]

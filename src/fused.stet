@@ -102,7 +102,6 @@ inline fn Strokes.extend_walls(self, edit later: Board) {
 
     top = later.words[later.index(strip, 0)]
     bottom = later.words[later.index(strip, later.height - 1)]
-    prove top == later.word(strip, 0) and bottom == later.word(strip, later.height - 1)
     pad(edit later, strip, @reach_in_tiles(), top, bottom)
   }
 }
@@ -237,8 +236,6 @@ inline fn fill_last_band(edit hits: Board) {
 
   if hits.height % band_height == 0 { return }
   for strip in 0..hits.strip_count() {
-    invariant has_same_rows(hits, old hits, 0)
-
     store(edit hits.words, hits.index(strip, hits.height), [u32.max_value(); band_height])
   }
 }

@@ -31,6 +31,7 @@ pub inline fn velocity(speed: Rate, angle: Angle) -> (Rate, Rate) {
   (cos, sin) = looked_up(angle)
   if rounded_estimate(F64(speed) * cos) is some(x)
       and rounded_estimate(F64(speed) * sin) is some(y) {
+    // Each part is rounded as it would be without the tables.
     proof if tables_are_close(angle) {
       rounds_alike(speed, cos, cos_and_sin(angle).0)
       rounds_alike(speed, sin, cos_and_sin(angle).1)

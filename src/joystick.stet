@@ -61,8 +61,6 @@ pub fn legal_inputs(speeds: [Speed]) -> List<Input> {
 
   var inputs: List<Input> = [:wait]
   for done, speed in speeds {
-    invariant every input: Input { inputs.has(input) == is_legal(speeds[..done], input) }
-
     for listed, direction in Direction.all {
       invariant every input: Input {
         is_new =

@@ -53,9 +53,6 @@ pub proof fn both_halves_are_exact(stage: Stage, frame: Int, board: Board) {
       and board_meets(:has_only_safe, stage, frame, board) {
     marks_safe(stage, frame, board)
   }
-
-  unfold board_meets(:has_all_safe, stage, frame, board)
-  unfold board_meets(:has_only_safe, stage, frame, board)
 }
 
 pub proof fn packing_keeps_halves(stage: Stage, frame: Int, board: Board, checkpoint: Checkpoint) {
@@ -65,9 +62,6 @@ pub proof fn packing_keeps_halves(stage: Stage, frame: Int, board: Board, checkp
 
   claim every half: Half {
     board_meets(half, stage, frame, board) == checkpoint_meets(half, stage, frame, checkpoint)
-  } by {
-    unfold board_meets(half, stage, frame, board)
-    unfold checkpoint_meets(half, stage, frame, checkpoint)
   }
 }
 
@@ -84,7 +78,6 @@ pub proof fn stepping_keeps_half(
   require board_meets(half, stage, frame + 1, later)
   claim board_meets(half, stage, frame, earlier)
 
-  unfold board_meets(half, stage, frame + 1, later)
   prove every x in 0..stage.width {
     every y in 0..stage.height {
       half.allows(earlier.holds(x, y), is_safe(stage, frame, x, y))
@@ -93,6 +86,4 @@ pub proof fn stepping_keeps_half(
     rules.safe_before_the_end(stage, frame, x, y)
     unfold leads_to(stage.speeds, later, x, y)
   }
-
-  unfold board_meets(half, stage, frame, earlier)
 }

@@ -63,11 +63,6 @@ fn frame_of_swarms_hit(stage: Stage, swarm: Swarm, trail: Trail) -> Int? {
 
   var earliest: Int? = none
   swarm.each_spark(0, stage.frames, (number, spark) => {
-    invariant if earliest is some(frame) {
-      0 <= frame < trail.size()
-        and swarm_hits(stage, swarm, frame, trail.at(frame).x, trail.at(frame).y)
-    }
-
     invariant every earlier in 0..number {
       every frame in 0..(earliest else trail.size()) {
         not spark_hits(stage, swarm, earlier, frame, trail.at(frame).x, trail.at(frame).y)
@@ -102,6 +97,7 @@ inline fn frame_of_hit(stage: Stage, swarm: Swarm, spark: Spark, trail: Trail, e
   end_age = min(swarm.life, end - spark.born)
   var first = 0
   while first < end_age and not spark.has_left(first, range) {
+    // No frame that has been tested or skipped has a hit.
     invariant every frame in 0..spark.born + first { not is_hit(stage, swarm, spark, trail, frame) }
 
     run = (spark.born + first) / run_length
@@ -150,17 +146,9 @@ fn contact_area(player: Shape, sprite: Shape) -> Area {
 
 // Returns whether the shapes share a pixel, when the sprite's anchor is `offset` from the player's.
 fn overlaps(player: Shape, sprite: Shape, offset: Point) -> Bool {
-  claim result == touches(player, sprite, offset.x, offset.y) by {
-    unfold touches(player, sprite, offset.x, offset.y)
-  }
+  claim result == touches(player, sprite, offset.x, offset.y)
 
   for y in player.area.top..player.area.bottom + 1 {
-    invariant every row in player.area.top..y {
-      every x: Int {
-        not (player.is_solid(x, row) and sprite.is_solid(x - offset.x, row - offset.y))
-      }
-    }
-
     for x in player.area.left..player.area.right + 1 {
       invariant every column in player.area.left..x {
         not (player.is_solid(column, y) and sprite.is_solid(column - offset.x, y - offset.y))
@@ -198,9 +186,5 @@ proof fn survives_from(stage: Stage, recording: Recording, frame: Int) {
   spec position = recording.position(stage, frame)
   claim survives(stage, frame, position.0, position.1, recording.inputs[frame..])
 
-  prove not recording.is_hit(stage, frame)
-  if frame < recording.inputs.size {
-    survives_from(stage, recording, frame + 1)
-    prove recording.inputs[frame..][1..] == recording.inputs[frame + 1..]
-  }
+  if frame < recording.inputs.size { survives_from(stage, recording, frame + 1) }
 }

@@ -85,7 +85,6 @@ fn Shape.to_board(self) -> Board {
     }
 
     for column in 0..image.width {
-      invariant image.is_trimmed()
       invariant every x in 0..image.width {
         every y in 0..image.height {
           image.holds(x, y)
@@ -155,8 +154,6 @@ pub fn Shadow.new(sprite: Shape, player: Shape) -> Shadow {
     every dy: Int {
       touches(player, sprite, dx, dy) == pixels.holds(-dx - area.left, -dy - area.top)
     }
-  } by {
-    unfold touches(player, sprite, dx, dy)
   }
 
   Shadow { area, pixels }

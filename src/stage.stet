@@ -38,7 +38,6 @@ pub fn Stage.start_board(self) -> Board {
 
   var board = @empty_board()
   for done, area in @starts {
-    invariant board.is_trimmed()
     invariant every x: Int {
       every y: Int {
         board.holds(x, y) == any each in @starts[..done] { each.holds(x, y) }

@@ -59,8 +59,6 @@ pub fn cut(shadow: Shadow) -> List<Stamp> {
 
   var stamps = List<Stamp>()
   for column in 0..shadow.pixels.width.ceil_div(max_width) {
-    invariant are_first_pieces(stamps, shadow, column, 0)
-
     for row in 0..shadow.pixels.height.ceil_div(max_height) {
       invariant are_first_pieces(stamps, shadow, column, row)
 
@@ -78,8 +76,6 @@ fn Stamp.new(shadow: Shadow, from: Point) -> Stamp {
     every y in 0..max_height {
       result.holds(x, y) == shadow.pixels.holds(from.x + x, from.y + y)
     }
-  } by {
-    unfold result.holds(x, y)
   }
 
   width = min(shadow.pixels.width - from.x, max_width)
@@ -154,8 +150,6 @@ pub spec fn Places.suit<n>(self, stamp: Stamp) -> Bool {
 pub inline fn Stamp.place(self, stride: Stride, x: u32, y: u32) -> u32 {
   claim if x < 1 << 13 and y + 1 - @height < stride - margin_rows {
     left_of(stride, result) == x + 1 - @width and top_of(stride, result) == y + 1 - @height
-  } by {
-    place_reads_back(stride, x + max_width + 1 - @width, y + max_height + 1 - @height)
   }
 
   left = x +% u32(max_width + 1 - @width)
@@ -299,7 +293,6 @@ inline fn Stamp.press_once(
     panic("a stamp stays within the margin")
   }
 
-  proof begins(pressing)
   for tile in 0..tiles {
     invariant pressing.has_reached(words, tile, 0)
 
@@ -322,8 +315,6 @@ inline fn Stamp.press_once(
     proof if spills {
       adds_tile(pressing, before_spill, words, tile, strips, at + strips * stride, carry)
     }
-
-    proof ends_row(pressing, words, tile, strips + Int(spills))
   }
 
   proof if board.stride == stride { ends(pressing, old board, board) }

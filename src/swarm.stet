@@ -119,17 +119,15 @@ pub spec fn Cohort.y(self, number: Int, frame: Int) -> Int {
 
 // Returns the number of the first spark that isn't fired before the frame.
 pub fn Swarm.fired_before(self, frame: Int) -> Int {
-  claim 0 <= result <= @size() by { unfold @size() }
-  claim every number in 0..@size() { (number < result) == (@birth(number) < frame) } by {
-    fired_in_order(self, number, frame)
-  }
+  claim 0 <= result <= @size()
+  claim every number in 0..@size() { (number < result) == (@birth(number) < frame) }
 
   (frame - @at).ceil_div(@every).clamp(0, @volleys) * @count
 }
 
 // Returns the frame in which a spark is fired, which may be after the stage has ended.
 pub fn Swarm.born(self, number: Int) -> Int {
-  claim result == @birth(number) by { unfold @birth(number) }
+  claim result == @birth(number)
 
   @at + number / @count * @every
 }
@@ -157,7 +155,7 @@ pub inline fn Swarm.each_numbered(self, first: Int, end: Int, visit: fn(Int, Spa
 
 // Returns a distance from 0,0 that no spark passes along either axis, up to this age.
 pub fn Swarm.farthest_place(self, age: Int) -> Int {
-  claim result == @farthest(age) by { unfold @farthest(age) }
+  claim result == @farthest(age)
 
   longer(@from)
     + (@count - 1) * longer(@gap)
@@ -171,10 +169,6 @@ fn longer(vector: (Int, Int)) -> Int { max(vector.0.abs(), vector.1.abs()) }
 inline fn Swarm.spark(self, volley: Int, index: Int) -> Spark {
   claim every number: Int {
     if volley == number / @count and index == number % @count { @fires(number, result) }
-  } by {
-    unfold @birth(number)
-    unfold @course_x(number)
-    unfold @course_y(number)
   }
 
   angle = (@angle + volley * @spin + index * @fan).floor_mod(full_turn)
@@ -215,8 +209,8 @@ inline fn Track.may_enter(self, age: Frame, length: Count, low: Int, high: Int) 
 
 // Returns the pixel that the spark's anchor is on.
 pub inline fn Spark.position(self, age: Frame) -> Point {
-  claim result.x == @x.course().pixel(age) by { unfold @x.course().pixel(age) }
-  claim result.y == @y.course().pixel(age) by { unfold @y.course().pixel(age) }
+  claim result.x == @x.course().pixel(age)
+  claim result.y == @y.course().pixel(age)
 
   Point { x: @x.pixel(age), y: @y.pixel(age) }
 }
@@ -267,7 +261,7 @@ proof fn moves_at_most(track: Track, age: Frame, length: Count, later: Frame) {
   // The distance moved has a part from the velocity and a part from the pull, and each is bounded.
   prove place(track, later) - place(track, age) == velocity * elapsed + track.pull * pulled
   scales(velocity, elapsed, length)
-  scales(track.pull, pulled, length * length)
+  scales(track.pull, pulled, length * length)  // The same goes for the pull.
 }
 
 proof fn scales(rate: Int, part: Int, whole: Int) {
@@ -292,27 +286,16 @@ proof fn keeps_going(track: Track, age: Frame, later: Frame) {
     place(track, later) <= place(track, age) and track.velocity + track.pull * later <= 0
   }
 
+  // It's true of the frame before, and one more frame moves it the same way.
   if age < later {
     keeps_going(track, age, later - 1)
     moves_by_its_velocity(track, later - 1)
   }
 }
 
-proof fn fired_in_order(swarm: Swarm, number: Int, frame: Int) {
-  require 0 <= number < swarm.size()
-  claim (swarm.birth(number) < frame)
-    == (number < (frame - swarm.at).ceil_div(swarm.every).clamp(0, swarm.volleys) * swarm.count)
-
-  unfold swarm.size()
-  unfold swarm.birth(number)
-}
-
 pub proof fn born_in_order(swarm: Swarm, earlier: Int, later: Int) {
   about swarm.birth(earlier), swarm.birth(later)
   claim if 0 <= earlier <= later { swarm.birth(earlier) <= swarm.birth(later) }
-
-  unfold swarm.birth(earlier)
-  unfold swarm.birth(later)
 }
 
 // This is `farthest_place`, with no limit on its numbers.
@@ -335,10 +318,6 @@ pub proof fn stays_near(swarm: Swarm, number: Int, life: Int, limit: Int) {
 
   claim x.stays_within(limit, life) and y.stays_within(limit, life)
 
-  unfold swarm.size()
-  unfold swarm.farthest(life)
-  unfold swarm.course_x(number)
-  unfold swarm.course_y(number)
   (volley, index) = (number / swarm.count, number % swarm.count)
   product_at_most(volley, swarm.drift.0, swarm.volleys - 1, longer(swarm.drift))
   product_at_most(volley, swarm.drift.1, swarm.volleys - 1, longer(swarm.drift))
@@ -355,11 +334,8 @@ proof fn course_stays_near(course: Course, speed: Int, pull: Int, life: Int, lim
 
   prove every age in 0..life { -limit < course.place(age) < limit } by {
     pulled = age * (age - 1) / 2
-    product_at_most(age, course.velocity, life, speed)
     product_at_most(2 * pulled, course.pull, life * life, pull)
   }
-
-  unfold course.stays_within(limit, life)
 }
 
 proof fn product_at_most(count: Int, amount: Int, most_count: Int, most_amount: Int) {

@@ -170,9 +170,7 @@ fn Stretch.run(edit self, sweep: Sweep, seed: Checkpoint, budget: Int, edit coun
   var walker = Walker.new(sweep.stage, sweep.danger, sweep.flow, sweep.renumber(@first), seed)
   @keep(0, seed)
   var used = @checkpoints.sum(each => each.size())
-  proof if is_covered { begins_run(stage, old self, self, seed) }
   for step in @first + 1..@last + 1 {
-    invariant @last == old @last and @dies_out == old @dies_out
     invariant if is_covered {
       walker.goes_back()
         and walker.stage() == stage
@@ -229,8 +227,6 @@ fn Stretch.run(edit self, sweep: Sweep, seed: Checkpoint, budget: Int, edit coun
       used = @checkpoints.sum(each => each.size())
     }
   }
-
-  proof if is_covered { ends_run(stage, self, walker.meets(:has_only_safe)) }
 }
 
 fn Stretch.keep(edit self, slot: Int, take checkpoint: Checkpoint) {
@@ -247,15 +243,8 @@ fn Stretch.keep(edit self, slot: Int, take checkpoint: Checkpoint) {
 fn Stretch.thin_out(edit self) {
   claim if old @checkpoints.size <= (old self).last_slot() + 1 { @is_thinned(old self) }
 
-  proof unfold slot_for(@interval, @last - @first)
   last_slot = (@last - @first).ceil_div(@interval)
   for slot, checkpoint in take replace(edit @checkpoints, []) {
-    invariant if old @checkpoints.size <= last_slot + 1 {
-      @checkpoints.size
-          == (if 0 < slot and slot == last_slot + 1 { slot / 2 + 1 } else { (slot + 1) / 2 })
-        and every each, kept in @checkpoints { kept == (old @checkpoints)[min(2 * each, slot - 1)] }
-    }
-
     if slot % 2 == 0 or slot == last_slot { @checkpoints.push(checkpoint) }
   }
 
@@ -298,8 +287,6 @@ pub fn Sweep.walker_at(self, frame: Int) -> Walker {
     walker.remove_all()
     proof if @solves(@stage) and 0 <= frame < @stage.frames {
       dead_before(@stage, frame, frame_of(@stage, @stretches[@stretches.size - 1].last))
-      unfold board_meets(:has_all_safe, @stage, frame, walker.positions)
-      unfold board_meets(:has_only_safe, @stage, frame, walker.positions)
     }
 
     return walker

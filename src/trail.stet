@@ -31,7 +31,6 @@ pub fn Trail.new(stage: Stage, recording: Recording) -> Trail {
   trail.add(position)
   for frame, input in recording.inputs {
     invariant trail.size() == frame + 1 and trail.at(frame) == position
-    invariant trail.follows(stage, recording)
 
     position = moved(stage.field(), position, input)
     trail.add(position)

@@ -16,9 +16,6 @@ pub proof fn strips_are_apart(stride: Int, left: Int, right: Int) {
   claim if left + 1 == right {
     strip_start(stride, left) + stride == strip_start(stride, right)
   }
-
-  unfold strip_start(stride, left)
-  unfold strip_start(stride, right)
 }
 
 pub proof fn strip_is_inside(board: Board, strip: Int, y: Int) {
@@ -27,8 +24,6 @@ pub proof fn strip_is_inside(board: Board, strip: Int, y: Int) {
   claim if -margin_strips <= strip < board.strip_count() + margin_strips {
     margin_rows <= strip_start(board.stride, strip) <= board.words.size - board.stride
   }
-
-  unfold strip_start(board.stride, strip)
 }
 
 // Whether the first `done` strips have kept only the bits that are `is_set` in `other`.
@@ -76,8 +71,6 @@ pub proof fn blank_holds_nothing(board: Board) {
       word = board.word(strip, y)
       if word != 0 { board.holds(strip * strip_width + word.trailing_zeros(), y) }
     }
-  } by {
-    lowest_bit(board.word(strip, y))
   }
 }
 

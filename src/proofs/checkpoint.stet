@@ -100,12 +100,8 @@ proof fn entry_reads_back(
     first_entry(entry + rest.bytes) == Entry { gap, difference, size: entry.size }
   } by {
     bytes = entry + rest.bytes
-    if gap >= long_gap { leb128.reads_back(bytes[1..], u64(gap)) }
     joins_up(head & 15, bytes, 1 + written_gap(gap).size, difference)
-    unfold first_entry(bytes)
   }
-
-  unfold adds_entry(before, after, gap, difference)
 }
 
 proof fn joins_up(present: u8, bytes: [u8], first: Int, word: u32) {
@@ -114,8 +110,6 @@ proof fn joins_up(present: u8, bytes: [u8], first: Int, word: u32) {
   }
 
   claim joined_bytes(present, bytes, first, 4) == word
-
-  unfold joined_bytes(present, bytes, first, 4) 5
 }
 
 // The two boards that are being packed.
@@ -182,13 +176,6 @@ spec fn Frame.is_packed(
     }
 }
 
-proof fn packs_nothing(frame: Frame) {
-  claim frame.is_packed([], 0, Cursor {}, 0, 0)
-
-  unfold frame.is_written([], Cursor {})
-  unfold frame.is_packed([], 0, Cursor {}, 0, 0)
-}
-
 proof fn skips_rows(
   frame: Frame,
   bytes: [u8],
@@ -206,25 +193,7 @@ proof fn skips_rows(
 
   if first < end {
     skips_rows(frame, bytes, previous, cursor, strip, top, first, end - 1)
-    prove not frame.changes_at(strip, top + (end - 1))
-    unfold frame.is_packed(bytes, previous, cursor, strip, top + end - 1)
-    unfold frame.is_packed(bytes, previous, cursor, strip, top + end)
   }
-}
-
-proof fn ends_strip(
-  frame: Frame,
-  bytes: [u8],
-  previous: Int,
-  cursor: Cursor,
-  strip: Int,
-  row: Int,
-) {
-  require strip >= 0, row > frame.hits.height, frame.is_packed(bytes, previous, cursor, strip, row)
-  claim frame.is_packed(bytes, previous, cursor, strip + 1, 0)
-
-  unfold frame.is_packed(bytes, previous, cursor, strip, row)
-  unfold frame.is_packed(bytes, previous, cursor, strip + 1, 0)
 }
 
 proof fn packs_row(
@@ -248,11 +217,8 @@ proof fn packs_row(
 
   claim frame.is_packed(after, number, next, strip, row + 1)
 
-  unfold frame.is_packed(before, previous, cursor, strip, row)
   board.divides_back(strip - cursor.strip, height + 1, row)
-  prove cursor.after(height, number - previous, difference) == next
   writes_entry(frame, before, after, cursor, next, number - previous, difference)
-  unfold frame.is_packed(after, number, next, strip, row + 1)
 }
 
 proof fn writes_entry(
@@ -277,8 +243,6 @@ proof fn writes_entry(
 
   claim frame.is_written(after, next)
 
-  unfold frame.is_written(before, cursor)
-  unfold adds_entry(before, after, gap, difference)
   height = frame.hits.height
   prove every rest: Rest {
     every x in 0..frame.hits.width {
@@ -290,14 +254,10 @@ proof fn writes_entry(
     }
   } by {
     longer = Rest { bytes: after[before.size..] + rest.bytes }
-    prove after + rest.bytes == before + longer.bytes
-    prove longer.bytes[after.size - before.size..] == rest.bytes
     prove loses(before + longer.bytes, height, Cursor {}, x, y)
       == (frame.is_lost_before(cursor.strip, cursor.y, x, y)
         or loses(longer.bytes, height, cursor, x, y))
   }
-
-  unfold frame.is_written(after, next)
 }
 
 proof fn packs_all(frame: Frame, checkpoint: Checkpoint, previous: Int, cursor: Cursor) {
@@ -311,12 +271,9 @@ proof fn packs_all(frame: Frame, checkpoint: Checkpoint, previous: Int, cursor: 
       checkpoint.has_lost(hits.height, x, y) == not (hits.holds(x, y) or frame.kept.holds(x, y))
     }
   } by {
-    unfold frame.is_packed(checkpoint.bytes, previous, cursor, hits.strip_count(), 0)
     unfold frame.is_written(checkpoint.bytes, cursor)
     nothing = Rest { bytes: [] }
     prove loses(checkpoint.bytes + nothing.bytes, hits.height, Cursor {}, x, y)
       == frame.is_lost_before(cursor.strip, cursor.y, x, y)
-    unfold checkpoint.has_lost(hits.height, x, y)
-    unfold frame.lost(x / strip_width, y)
   }
 }

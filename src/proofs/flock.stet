@@ -16,9 +16,6 @@ spec fn shared_part(pull: Int, frame: Int, offset: Int) -> u32 {
 
 proof fn grows_by_rate(base: u32, rate: u32, frame: Int) {
   claim own_part(base, rate, frame + 1) == own_part(base, rate, frame) +% rate
-
-  unfold own_part(base, rate, frame)
-  unfold own_part(base, rate, frame + 1)
 }
 
 // Whether a lane has the course of a spark that's born in this frame.
@@ -122,9 +119,6 @@ proof fn none_is_burning(flock: Flock, sight: Sight, group: Int, first: Frame, c
 
   claim every frame in first..first + count {
     every k in 0..tile_height { flock.lane_place(sight, lanes, k, frame) == 0 }
-  } by {
-    prove lanes.born[0] <= lanes.born[k] <= lanes.born[tile_height - 1] <= swarm.max_count
-    unfold flock.lane_place(sight, lanes, k, frame)
   }
 }
 
@@ -142,9 +136,6 @@ proof fn sums_to_place(base: u32, rate: u32, course: Course, born: Int, frame: I
   // This is the formula at the top of flock.stet.
   prove course.place(age) == whole_base + whole_rate * frame + pulled
   wraps_alike(whole_base, whole_rate, frame, pulled + offset * unit)
-  unfold follows(base, rate, course, born)
-  unfold own_part(base, rate, frame)
-  unfold shared_part(course.pull, frame, offset)
 }
 
 proof fn wraps_alike(base: Int, rate: Int, frame: Int, shared: Int) {
@@ -174,8 +165,6 @@ proof fn finds_pixel(
   claim if pixel >= 0 { position / unit == pixel } else { position >= 1 << 31 }
 
   sums_to_place(base, rate, course, born, frame, offset)
-  unfold course.stays_within(1 << 30, life)
-  unfold course.pixel(frame - born)
 }
 
 proof fn covers_its_spark(flock: Flock, sight: Sight, lane: Int, frame: Frame, x: Int, y: Int) {
@@ -209,8 +198,6 @@ proof fn covers_its_spark(flock: Flock, sight: Sight, lane: Int, frame: Frame, x
       sight.bottom(),
     )
   }
-
-  unfold flock.lane_place(sight, lanes, k, frame)
 }
 
 proof fn covers_the_sparks<n>(
@@ -246,6 +233,5 @@ proof fn covers_the_sparks<n>(
     if puts_pixel(flock.cohort, number, sight.stamp, frame, field_x, field_y) { is_covered }
   } by {
     covers_its_spark(flock, sight, number - flock.cohort.first, frame, x, y)
-    prove has_copy(places.used, number - flock.cohort.first)
   }
 }

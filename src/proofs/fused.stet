@@ -38,7 +38,6 @@ pub proof fn strokes_are_inputs(strokes: Strokes, speeds: [Speed], later: Board,
   claim if strokes.stand_for(speeds) { strokes.leads(later, x, y) == leads_to(speeds, later, x, y) }
 
   motion.inputs_are_pushes(speeds, later, x, y)
-  unfold strokes.leads_before(later, x, y, (x / strip_width + 2) * strip_width)
 }
 
 // Whether the rows above `end` have the unhit positions that lead to `later`, and the rest have
@@ -208,12 +207,8 @@ proof fn sees_the_same(strokes: Strokes, whole: Board, later: Board, top: Int) {
     }
   }
 
-  unfold Band { strokes, later, top }.is_ready()
   prove every x in 0..later.width {
     every y in top..later.height { strokes.leads(later, x, y) == strokes.leads(whole, x, y) }
-  } by {
-    unfold strokes.leads_before(later, x, y, (x / strip_width + 2) * strip_width)
-    unfold strokes.leads_before(whole, x, y, (x / strip_width + 2) * strip_width)
   }
 }
 
@@ -231,7 +226,6 @@ proof fn lifts_strip<n>(band: Band, board: Board, strip: Int, lifted: Lifted<n>)
   spec end = min((strip + 1) * strip_width, board.width)
   claim band.lifts_before(lifted, strip, end)
 
-  unfold band.is_ready()
   start = strip_start(board.stride, strip)
   prove every i in max(start + band.top - band.strokes.reach(), 0)..min(
     start + board.height + band.strokes.reach(),
@@ -241,11 +235,7 @@ proof fn lifts_strip<n>(band: Band, board: Board, strip: Int, lifted: Lifted<n>)
       x = strip * strip_width + bit
       has_bit(board.words[i], bit) == (x < end and lands_on(band.later, x, i - start))
     }
-  } by {
-    prove board.words[i] == board.word(strip, i - start)
   }
-
-  unfold band.lifts_before(lifted, strip, end)
 }
 
 // `outside` is the strip on the far side of a wall that's in `strip`.
@@ -263,12 +253,9 @@ proof fn lifts_beyond<n>(band: Band, lifted: Lifted<n>, strip: Int, wall_bit: In
         and has_bit(beyond.straight[k], bit) == has_bit(lifted.straight[k], wall_bit)
         and has_bit(beyond.diagonal[k], bit) == has_bit(lifted.diagonal[k], wall_bit)
     }
-  } by {
-    fills_from(wall_bit, 0)
   }
 
   unfold band.lifts_before(lifted, strip, (strip + 1) * strip_width)
-  unfold band.lifts_before(beyond, outside, (outside + 1) * strip_width)
 }
 
 proof fn lifts_right_wall<n>(band: Band, lifted: Lifted<n>, inside: u32, wall: u32) {
@@ -311,9 +298,6 @@ proof fn fills_from(wall_bit: Int, inside: u32) {
 proof fn carries<n>(band: Band, lifted: Lifted<n>, strip: Int) {
   require band.lifts(lifted, strip)
   claim band.gathers(band.strokes.over_right(lifted), strip + 1, strip + 1)
-
-  unfold band.lifts_before(lifted, strip, (strip + 1) * strip_width)
-  unfold band.gathers(band.strokes.over_right(lifted), strip + 1, strip + 1)
 }
 
 proof fn adds_own<n>(band: Band, carry: [u32; n], lifted: Lifted<n>, strip: Int) {
@@ -362,7 +346,6 @@ proof fn keeps_one_more(
   )
   claim band.has_kept(hits, after, strip + 1)
 
-  unfold band.gathers(spread, strip, strip + 2)
   prove every each in 0..before.strip_count() {
     every y in 0..before.height {
       after.word(each, y)

@@ -109,9 +109,6 @@ proof fn hits_only_in_range(stage: Stage, swarm: Swarm, look: Look, range: Area)
   require range.top == -area.bottom, range.bottom == stage.height - 1 - area.top
 
   claim is_range(stage, swarm, range)
-
-  unfold look.is_of(stage.sprites[swarm.sprite], stage.player)
-  unfold is_range(stage, swarm, range)
 }
 
 proof fn is_gone_for_good(
@@ -130,7 +127,6 @@ proof fn is_gone_for_good(
 
   claim is_over(stage, swarm, number, age)
 
-  unfold is_range(stage, swarm, range)
   prove every frame in spark.born + age..spark.born + limit {
     not can_hit(stage, swarm, number, frame)
   } by {

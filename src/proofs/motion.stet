@@ -50,6 +50,4 @@ proof fn leads_by(speeds: [Speed], input: Input, positions: Board, x: Int, y: In
   claim if is_legal(speeds, input) and lands_on(positions, x + input.dx(), y + input.dy()) {
     leads_to(speeds, positions, x, y)
   }
-
-  unfold leads_to(speeds, positions, x, y)
 }

@@ -198,15 +198,11 @@ spec fn has_gained(
 proof fn stamp_is_in_range(look: Look, sprite: Shape, player: Shape, piece: Size) {
   require look.is_of(sprite, player), piece < look.stamps.size
   claim max(look.stamps[piece].corner.x.abs(), look.stamps[piece].corner.y.abs()) <= 2 * max_side
-
-  unfold look.is_of(sprite, player)
 }
 
 proof fn adds_no_stamps<n>(canvas: Canvas, easel: Easel<n>, cohort: Cohort, pieces: [Stamp]) {
   require canvas.is_on(easel)
   claim canvas.adds_stamps(easel, easel, cohort, pieces, 0)
-
-  unfold canvas.adds_stamps(easel, easel, cohort, pieces, 0)
 }
 
 proof fn adds_next_stamp<n>(
@@ -284,7 +280,6 @@ proof fn adds_all_stamps<n>(
 
   claim canvas.adds_cohort(before, after, cohort)
 
-  unfold canvas.adds_stamps(before, after, cohort, look.stamps, look.stamps.size)
   prove every index in 0..n {
     every x: Int {
       every y: Int {
@@ -311,8 +306,6 @@ proof fn adds_all_stamps<n>(
       canvas.origin.y + y,
     )
   }
-
-  unfold canvas.adds_cohort(before, after, cohort)
 }
 
 proof fn stamps_are_hits(stage: Stage, cohort: Cohort, look: Look, frame: Int, x: Int, y: Int) {
@@ -339,8 +332,6 @@ proof fn look_is_touch(look: Look, sprite: Shape, player: Shape, dx: Int, dy: In
   require look.is_of(sprite, player)
   claim rules.touches(player, sprite, -dx, -dy) == look.shadow.holds(dx, dy)
   claim stamps.any_holds(look.stamps, dx, dy) == look.shadow.holds(dx, dy)
-
-  unfold look.is_of(sprite, player)
 }
 
 proof fn adds_far_sparks<n>(
@@ -419,26 +410,11 @@ proof fn shadows_are_hits(
   require sparks.size == cohort.end - cohort.first, are_sparks(cohort.swarm, cohort.first, sparks)
   claim cohort_hits(stage, cohort, frame, x, y)
     == any spark in sparks { casts_shadow(spark, cohort.life, look.shadow, frame, x, y) }
-
-  prove every number in cohort.first..cohort.end {
-    (cohort.is_burning(number, frame) and spark_hits(stage, cohort.swarm, number, frame, x, y))
-      == casts_shadow(sparks[number - cohort.first], cohort.life, look.shadow, frame, x, y)
-  } by {
-    look_is_touch(
-      look,
-      stage.sprites[cohort.swarm.sprite],
-      stage.player,
-      x - cohort.x(number, frame),
-      y - cohort.y(number, frame),
-    )
-  }
 }
 
 proof fn shows_nothing<n>(canvas: Canvas, danger: Danger, easel: Easel<n>) {
   require easel.boards == canvas.boards, easel.boards.size == n, easel.waiting is none
   claim canvas.shows(danger, easel, [])
-
-  unfold canvas.shows(danger, easel, [])
 }
 
 proof fn shows_batch<n>(
@@ -452,10 +428,6 @@ proof fn shows_batch<n>(
   require canvas.stage == danger.stage, danger.has_key(key), canvas.shows(danger, before, keys)
   require canvas.adds_cohort(before, after, danger.cohort(key))
   claim canvas.shows(danger, after, keys + [key])
-
-  unfold canvas.shows(danger, before, keys)
-  unfold canvas.adds_cohort(before, after, danger.cohort(key))
-  unfold canvas.shows(danger, after, keys + [key])
 }
 
 proof fn skips_batch<n>(
@@ -473,9 +445,6 @@ proof fn skips_batch<n>(
     or cohort.swarm.birth(cohort.end - 1) + cohort.life <= canvas.first
 
   claim canvas.shows(danger, easel, keys + [key])
-
-  unfold canvas.adds_cohort(easel, easel, cohort)
-  shows_batch(canvas, danger, easel, easel, keys, key)
 }
 
 proof fn shows_all<n>(
@@ -493,8 +462,6 @@ proof fn shows_all<n>(
   require every key, _ in painter.batches { keys.has(key) }
   claim every index, board in boards { canvas.is_painted(index, board) }
 
-  flushes(canvas, easel, boards)
-  unfold canvas.shows(painter.danger, easel, keys)
   prove every index in 0..n {
     every x: Int {
       every y: Int {

@@ -62,7 +62,6 @@ proof fn wears_further(
     }
   } by {
     motion.inputs_are_pushes(speeds, rough, x, y)
-    prove not motion.pushes_onto(speeds[0], rough, x, y)
     squares_leave_no_gap(calm, rough, clearance, step, x, y)
   }
 }

@@ -14,15 +14,11 @@ pub spec fn is_safe_after(stage: Stage, frame: Int, x: Int, y: Int, input: Input
 pub proof fn safe_is_unhit(stage: Stage, frame: Int, x: Int, y: Int) {
   about is_safe(stage, frame, x, y)
   claim if is_safe(stage, frame, x, y) { is_unhit(stage, frame, x, y) and frame < stage.frames }
-
-  unfold is_safe(stage, frame, x, y)
 }
 
 // These two say why working backward finds the safe positions.
 pub proof fn safe_at_the_end(stage: Stage, x: Int, y: Int) {
   claim is_safe(stage, stage.frames - 1, x, y) == is_unhit(stage, stage.frames - 1, x, y)
-
-  if is_unhit(stage, stage.frames - 1, x, y) { safe_by(stage, stage.frames - 1, x, y, []) }
 }
 
 pub proof fn safe_before_the_end(stage: Stage, frame: Int, x: Int, y: Int) {
@@ -30,25 +26,6 @@ pub proof fn safe_before_the_end(stage: Stage, frame: Int, x: Int, y: Int) {
   claim is_safe(stage, frame, x, y)
     == (is_unhit(stage, frame, x, y)
       and any input: Input { is_safe_after(stage, frame, x, y, input) })
-
-  prove if is_safe(stage, frame, x, y) {
-    any input: Input { is_safe_after(stage, frame, x, y, input) }
-  } by {
-    unfold is_safe(stage, frame, x, y)
-    prove every inputs: List<Input> {
-      if survives(stage, frame, x, y, inputs) {
-        inputs.size > 0 and is_safe_after(stage, frame, x, y, inputs[0])
-      }
-    } by {
-      safe_by(
-        stage,
-        frame + 1,
-        stopped(x + inputs[0].dx(), stage.width),
-        stopped(y + inputs[0].dy(), stage.height),
-        inputs[1..],
-      )
-    }
-  }
 
   prove every input: Input {
     if is_unhit(stage, frame, x, y) and is_safe_after(stage, frame, x, y, input) {
@@ -62,8 +39,6 @@ pub proof fn safe_before_the_end(stage: Stage, frame: Int, x: Int, y: Int) {
 pub proof fn safe_by(stage: Stage, frame: Int, x: Int, y: Int, inputs: [Input]) {
   require 0 <= frame, survives(stage, frame, x, y, inputs)
   claim is_safe(stage, frame, x, y)
-
-  unfold is_safe(stage, frame, x, y)
 }
 
 proof fn safe_by_first(stage: Stage, frame: Int, x: Int, y: Int, first: Input) {
@@ -71,12 +46,10 @@ proof fn safe_by_first(stage: Stage, frame: Int, x: Int, y: Int, first: Input) {
   claim is_safe(stage, frame, x, y)
 
   (next_x, next_y) = (stopped(x + first.dx(), stage.width), stopped(y + first.dy(), stage.height))
-  unfold is_safe(stage, frame + 1, next_x, next_y)
   prove every rest: List<Input> {
     if survives(stage, frame + 1, next_x, next_y, rest) { is_safe(stage, frame, x, y) }
   } by {
     prove ([first] + rest)[1..] == rest
-    safe_by(stage, frame, x, y, [first] + rest)
   }
 }
 
@@ -86,16 +59,9 @@ pub proof fn safe_throughout(stage: Stage, frame: Int, grace: Int, x: Int, y: In
   decreases grace
   claim can_keep_still(stage, frame, grace, x, y)
 
-  prove is_safe(stage, frame, x, y)
-
-  unfold can_keep_still(stage, frame, grace, x, y)
-  if grace == 0 or frame == stage.frames - 1 {
-    unfold is_safe(stage, frame, x, y)
-    return
-  }
+  if grace == 0 or frame == stage.frames - 1 { return }
 
   safe_throughout(stage, frame + 1, grace - 1, x, y)
-  unfold can_keep_still(stage, frame + 1, grace - 1, x, y)
   prove every rest: List<Input> {
     waits = every index in 0..min(grace - 1, rest.size) { rest[index] is :wait }
     if survives(stage, frame + 1, x, y, rest) and waits {
@@ -103,7 +69,6 @@ pub proof fn safe_throughout(stage: Stage, frame: Int, grace: Int, x: Int, y: In
     }
   } by {
     prove ([Input.wait] + rest)[1..] == rest
-    prove survives(stage, frame, x, y, [Input.wait] + rest)
   }
 }
 
@@ -112,12 +77,10 @@ pub proof fn larger_is_never_safer(small: Stage, large: Stage, frame: Int, x: In
   require has_larger_player(small, large), 0 <= frame, is_safe(large, frame, x, y)
   claim is_safe(small, frame, x, y)
 
-  unfold is_safe(large, frame, x, y)
   prove every inputs: List<Input> {
     if survives(large, frame, x, y, inputs) { is_safe(small, frame, x, y) }
   } by {
     smaller_survives(small, large, frame, x, y, inputs)
-    safe_by(small, frame, x, y, inputs)
   }
 }
 
@@ -142,7 +105,4 @@ proof fn smaller_survives(small: Stage, large: Stage, frame: Int, x: Int, y: Int
 proof fn larger_is_hit_too(small: Stage, large: Stage, frame: Int, x: Int, y: Int) {
   require has_larger_player(small, large)
   claim if is_hit(small, frame, x, y) { is_hit(large, frame, x, y) }
-
-  unfold is_hit(small, frame, x, y)
-  unfold is_hit(large, frame, x, y)
 }

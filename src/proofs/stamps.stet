@@ -68,20 +68,6 @@ pub spec fn left_of(stride: Stride, place: u32) -> Int {
   strip_of(stride, place) * strip_width + Int(place) % strip_width
 }
 
-// `left` and `top` are measured from the margin's corner.
-proof fn place_reads_back(stride: Stride, left: Int, top: Int) {
-  require 0 <= left < 1 << 14, 0 <= top < stride
-
-  spec place = (left / strip_width * stride + top) * strip_width + left % strip_width
-  claim 0 <= left / strip_width * stride <= 1 << 26
-  claim left_of(stride, u32(place)) == left - max_width
-    and top_of(stride, u32(place)) == top - max_height
-
-  board.divides_back(left / strip_width, stride, top)
-  unfold strip_of(stride, u32(place))
-  unfold top_of(stride, u32(place))
-}
-
 // Whether the boards have gained just the copies in `mask`. They have to have the same stride.
 pub spec fn Stamp.is_pressed<n>(
   self,
@@ -174,12 +160,6 @@ spec fn Pressing.has_reached(self, words: [u32], tile: Int, strip: Int) -> Bool 
   }
 }
 
-proof fn begins(pressing: Pressing) {
-  claim pressing.has_reached(pressing.before, 0, 0)
-
-  unfold pressing.has_reached(pressing.before, 0, 0)
-}
-
 proof fn loads_picture(
   stamp: Stamp,
   image: [u32],
@@ -202,9 +182,6 @@ proof fn loads_picture(
       has_bit(picture[k], bit)
         == stamp.holds(strip * strip_width + bit, (tile - 1) * tile_height + first_row + k)
     }
-  } by {
-    cases strip
-    unfold stamp.holds(strip * strip_width + bit, (tile - 1) * tile_height + first_row + k)
   }
 }
 
@@ -226,26 +203,11 @@ proof fn adds_tile(
   claim pressing.has_reached(after, tile, strip + 1)
 
   finds_word(pressing.stride, pressing.place, strip)
-  unfold pressing.has_reached(before, tile, strip)
-  unfold pressing.has_reached(after, tile, strip + 1)
 }
 
 proof fn finds_word(stride: Stride, place: u32, strip: Int) {
   claim Int(place) / strip_width + strip * stride
     == strip_start(stride, strip_of(stride, place) + strip) + top_of(stride, place)
-
-  unfold strip_of(stride, place)
-  unfold top_of(stride, place)
-  unfold strip_start(stride, strip_of(stride, place) + strip)
-}
-
-proof fn ends_row(pressing: Pressing, words: [u32], tile: Int, strips: Int) {
-  require pressing.has_reached(words, tile, strips),
-    Int(pressing.place) % strip_width + pressing.stamp.width <= strips * strip_width
-  claim pressing.has_reached(words, tile + 1, 0)
-
-  unfold pressing.has_reached(words, tile, strips)
-  unfold pressing.has_reached(words, tile + 1, 0)
 }
 
 proof fn ends(pressing: Pressing, was: Board, now: Board) {
@@ -259,6 +221,4 @@ proof fn ends(pressing: Pressing, was: Board, now: Board) {
         == (was.holds(x, y) or pressing.stamp.covers(pressing.stride, pressing.place, x, y))
     }
   }
-
-  unfold pressing.has_reached(now.words, pressing.stamp.tiles, 0)
 }

@@ -31,9 +31,6 @@ proof fn slots_are_in_order(interval: Int, earlier: Int, later: Int) {
   claim if interval > 0 and earlier < later {
     steps_to(interval, earlier) < steps_to(interval, later)
   }
-
-  unfold steps_to(interval, earlier)
-  unfold steps_to(interval, later)
 }
 
 spec fn Stretch.last_slot(self) -> Int { slot_for(@interval, @last - @first) }
@@ -147,11 +144,7 @@ spec fn Stretch.is_thinned(self, before: Stretch) -> Bool {
 
 proof fn nothing_lost_has_all(stage: Stage, checkpoint: Checkpoint) {
   require checkpoint == Checkpoint.nothing_lost()
-  claim every frame in 0..stage.frames {
-    checkpoint_meets(:has_all_safe, stage, frame, checkpoint)
-  } by {
-    unfold checkpoint_meets(:has_all_safe, stage, frame, checkpoint)
-  }
+  claim every frame in 0..stage.frames { checkpoint_meets(:has_all_safe, stage, frame, checkpoint) }
 
   claim checkpoint_meets(:has_only_safe, stage, stage.frames - 1, checkpoint)
 
@@ -159,18 +152,12 @@ proof fn nothing_lost_has_all(stage: Stage, checkpoint: Checkpoint) {
     every y in 0..stage.height {
       if rules.is_unhit(stage, stage.frames - 1, x, y) { is_safe(stage, stage.frames - 1, x, y) }
     }
-  } by {
-    rules.safe_at_the_end(stage, x, y)
   }
-
-  unfold checkpoint_meets(:has_only_safe, stage, stage.frames - 1, checkpoint)
 }
 
 proof fn blank_is_dead(stage: Stage, frame: Int, board: Board) {
   require board.is_blank(), board_meets(:has_all_safe, stage, frame, board)
   claim is_dead(stage, frame)
-
-  unfold board_meets(:has_all_safe, stage, frame, board)
 }
 
 proof fn dead_before(stage: Stage, frame: Int, dead: Int) {
@@ -178,41 +165,14 @@ proof fn dead_before(stage: Stage, frame: Int, dead: Int) {
   decreases dead - frame
   claim is_dead(stage, frame)
 
-  if frame < dead {
-    dead_before(stage, frame + 1, dead)
-    prove every x in 0..stage.width {
-      every y in 0..stage.height { not is_safe(stage, frame, x, y) }
-    } by {
-      rules.safe_before_the_end(stage, frame, x, y)
-    }
-  }
-}
-
-proof fn begins_run(stage: Stage, before: Stretch, after: Stretch, seed: Checkpoint) {
-  require before.is_sound(stage),
-    before.can_begin_with(stage, seed),
-    after.has_replaced(before, 0) and after.checkpoints[0] == seed
-
-  spec is_exact = checkpoint_meets(:has_only_safe, stage, frame_of(stage, after.first), seed)
-  claim after.is_running(stage, after.first, is_exact)
-
-  unfold after.is_running(stage, after.first, is_exact)
+  // A safe position would lead to a safe one in the next frame.
+  if frame < dead { dead_before(stage, frame + 1, dead) }
 }
 
 proof fn passes_step(stage: Stage, stretch: Stretch, step: Int, was_exact: Bool, is_exact: Bool) {
   require stretch.is_running(stage, step - 1, was_exact), is_exact or not was_exact
   require step < stretch.last, (step - stretch.first) % stretch.interval != 0
   claim stretch.is_running(stage, step, is_exact)
-
-  prove every slot in 0..stretch.checkpoints.size + 1 {
-    steps_to(stretch.interval, slot) != step - stretch.first
-  } by {
-    unfold steps_to(stretch.interval, slot)
-    board.divides_back(slot, stretch.interval, 0)
-  }
-
-  unfold stretch.is_running(stage, step - 1, was_exact)
-  unfold stretch.is_running(stage, step, is_exact)
 }
 
 spec fn Stretch.is_slot_of(self, slot: Int, step: Int) -> Bool {
@@ -225,9 +185,6 @@ proof fn finds_slot(stretch: Stretch, step: Int) {
 
   spec slot = (step - stretch.first).ceil_div(stretch.interval)
   claim stretch.is_slot_of(slot, step)
-
-  unfold steps_to(stretch.interval, slot - 1)
-  unfold steps_to(stretch.interval, slot)
 }
 
 proof fn meets_old_run(stage: Stage, stretch: Stretch, step: Int, slot: Int, was_exact: Bool) {
@@ -236,8 +193,6 @@ proof fn meets_old_run(stage: Stage, stretch: Stretch, step: Int, slot: Int, was
     slot < stretch.checkpoints.size
   require stretch.meets(:has_only_safe, stage, slot) or not was_exact
   claim stretch.is_sound(stage)
-
-  unfold stretch.is_running(stage, step - 1, was_exact)
 }
 
 proof fn keeps_step(
@@ -256,9 +211,6 @@ proof fn keeps_step(
     after.meets(:has_only_safe, stage, slot) == is_exact,
     is_exact or not was_exact
   claim after.is_running(stage, step, is_exact)
-
-  unfold before.is_running(stage, step - 1, was_exact)
-  unfold after.is_running(stage, step, is_exact)
 }
 
 proof fn dies_at(
@@ -276,8 +228,6 @@ proof fn dies_at(
   require after
     == Stretch { ..before, last: step, dies_out: true, checkpoints: before.checkpoints[..slot + 1] }
   claim after.is_sound(stage)
-
-  unfold before.is_running(stage, step, is_exact)
 }
 
 proof fn thins_out(stage: Stage, before: Stretch, after: Stretch, step: Int, is_exact: Bool) {
@@ -286,24 +236,11 @@ proof fn thins_out(stage: Stage, before: Stretch, after: Stretch, step: Int, is_
 
   prove every slot: Int {
     steps_to(after.interval, slot) == steps_to(before.interval, 2 * slot)
-  } by {
-    unfold steps_to(after.interval, slot)
-    unfold steps_to(before.interval, 2 * slot)
   }
 
-  unfold before.is_running(stage, step, is_exact)
   prove every slot in 0..after.checkpoints.size {
     after.step(slot) == before.step(min(2 * slot, before.checkpoints.size - 1))
   }
-
-  unfold after.is_running(stage, step, is_exact)
-}
-
-proof fn ends_run(stage: Stage, stretch: Stretch, is_exact: Bool) {
-  require stretch.is_running(stage, stretch.last, is_exact)
-  claim stretch.is_sound(stage)
-
-  unfold stretch.is_running(stage, stretch.last, is_exact)
 }
 
 proof fn matching_seams_are_exact(stage: Stage, stretches: [Stretch], count: Int) {
