@@ -331,105 +331,82 @@ fn Painter.add_sparks<n>(self, first: Frame, origin: Point, wanted: Area, edit b
   // Each stamp is pressed only after the next has been placed, so that it needn't wait for its
   // places.
   var places = [Places<n> {}; 2], turn = 0, waiting: read Stamp? = none
+  spec var easel = Easel { boards, waiting, places: places[1] }
   spec var drawn: List<(Int, Int)> = []
-  proof shows_nothing(canvas, @danger, Easel { boards, waiting, places: places[1] })
+  proof shows_nothing(canvas, @danger, easel)
   for _key, batch in @batches {
-    invariant 0 <= turn <= 1
-      and canvas.shows(@danger, Easel { boards, waiting, places: places[1 - turn] }, drawn)
+    invariant 0 <= turn <= 1 and easel == Easel { boards, waiting, places: places[1 - turn] }
+    invariant canvas.shows(@danger, easel, drawn)
     invariant every key: (Int, Int) { drawn.has(key) == (@batches.has(key) and not _rest.has(key)) }
 
-    spec cohort = @danger.cohort(_key)
-    spec before = Easel { boards, waiting, places: places[1 - turn] }
-    spec earlier_keys = drawn
+    spec (cohort, before, earlier_keys) = (@danger.cohort(_key), easel, drawn)
     spec drawn = drawn + [_key]
     proof unfold batch.is_of(cohort)
     if first + n <= batch.first or batch.end <= first {
-      proof skips_batch(canvas, @danger, before, earlier_keys, _key)
+      proof skips_batch(canvas, @danger, easel, earlier_keys, _key)
       continue
     }
 
     look = look_of(@danger.looks, batch.sprite)
     match batch.sparks {
       :near(sparks) => {
-        proof adds_no_stamps(canvas, before, cohort, look.stamps)
+        spec sprite = canvas.stage.sprites[batch.sprite]
+        proof adds_no_stamps(canvas, easel, cohort, look.stamps)
         for done, stamp in look.stamps {
-          invariant 0 <= turn <= 1
-            and canvas.adds_stamps(
-              before,
-              Easel { boards, waiting, places: places[1 - turn] },
-              cohort,
-              look.stamps,
-              done,
-            )
+          invariant 0 <= turn <= 1 and easel == Easel { boards, waiting, places: places[1 - turn] }
+          invariant canvas.adds_stamps(before, easel, cohort, look.stamps, done)
 
-          spec so_far = Easel { boards, waiting, places: places[1 - turn] }
-          proof stamp_is_in_range(
-            look,
-            @danger.stage.sprites[batch.sprite],
-            @danger.stage.player,
-            done,
-          )
           sparks.place(first, stamp, origin, wanted, boards[0].stride, edit places[turn])
           turn = 1 - turn
           if waiting is some(earlier) { earlier.press(places[turn], edit boards) }
           waiting = stamp
-          proof adds_next_stamp(
-            canvas,
-            before,
-            so_far,
-            Easel { boards, waiting, places: places[1 - turn] },
-            cohort,
-            look.stamps,
-            done,
-          )
+
+          spec so_far = easel
+          spec easel = Easel { boards, waiting, places: places[1 - turn] }
+          proof stamp_is_in_range(look, sprite, canvas.stage.player, done)
+          proof adds_next_stamp(canvas, before, so_far, easel, cohort, look.stamps, done)
         }
 
-        proof adds_all_stamps(
-          canvas,
-          before,
-          Easel { boards, waiting, places: places[1 - turn] },
-          cohort,
-          look,
-        )
+        proof adds_all_stamps(canvas, before, easel, cohort, look)
       }
       :far(sparks, life) => {
-        for index in 0..n {
-          invariant every each, board in boards {
-            if each < index {
-              has_gained(
-                before.boards[each],
-                board,
-                sparks,
-                life,
-                look.shadow,
-                first + each,
-                origin,
-              )
-            } else {
-              identical(board, before.boards[each])
-            }
-          }
-
-          add_far_sparks(sparks, life, look.shadow, first + index, origin, edit boards[index])
-        }
-
+        add_far_frames(sparks, life, look.shadow, first, origin, edit boards)
+        spec easel = Easel { ..before, boards }
         proof adds_far_sparks(canvas, before, boards, cohort, look, sparks)
       }
     }
 
-    proof shows_batch(
-      canvas,
-      @danger,
-      before,
-      Easel { boards, waiting, places: places[1 - turn] },
-      earlier_keys,
-      _key,
-    )
+    proof shows_batch(canvas, @danger, before, easel, earlier_keys, _key)
   }
 
-  spec unpressed = Easel { boards, waiting, places: places[1 - turn] }
   if waiting is some(earlier) { earlier.press(places[1 - turn], edit boards) }
-  proof shows_all(canvas, self, unpressed, boards, drawn)
+  proof shows_all(canvas, self, easel, boards, drawn)
+}
+
+fn add_far_frames(
+  sparks: [Spark],
+  life: Int,
+  shadow: Shadow,
+  first: Frame,
+  origin: Point,
+  edit boards: [Board],
+) {
+  claim every index, board in boards {
+    has_gained((old boards)[index], board, sparks, life, shadow, first + index, origin)
+  }
+
+  for index in 0..boards.size {
+    invariant every each, board in boards {
+      was = (old boards)[each]
+      if each < index {
+        has_gained(was, board, sparks, life, shadow, first + each, origin)
+      } else {
+        identical(board, was)
+      }
+    }
+
+    add_far_sparks(sparks, life, shadow, first + index, origin, edit boards[index])
+  }
 }
 
 simd fn add_far_sparks(
