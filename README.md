@@ -109,24 +109,44 @@ of which one is the same along its diagonals. Other stages use a general step, w
 is a stage that keeps a part of the field cut off for long, since its stretches wait for each other.
 
 ## How far to trust it
-**Checked on every run:** before a recording is handed over, its text is read back and replayed
-pixel by pixel, with no bitboards. If that failed, the program would stop with no verdict.
+src/rules.stet says what it means to be hit and to survive, with no bitboards. The proofs tie the
+code that runs to those rules, including the vector code. Their lemmas are in src/proofs/.
 
-**Proved:**
-- For each spark that it follows, the replay finds the first frame in which that spark shares a
-  pixel with the player, and finds none only if there's none. Listing the sparks, tracing the
-  player's path and choosing the earliest hit are only tested.
-- A spark that's found to have left the field's surroundings can never come back. Using that to
-  choose which sparks to draw in a frame is only tested.
-- A recording is accepted only if it begins on a starting spot, has exactly the stage's length and
-  uses only inputs from the joystick's list. Making that list is only tested.
-- No move takes the player's anchor off the field.
-- The column masks, and the general step's sideways shift of one word, are right in every bit. The
-  fastest step is only tested, against the general one.
+**Proved,** for every stage:
+- The map marks a position safe exactly if some legal inputs survive from it to the end. That covers
+  drawing the sparks, both kinds of step backward, packing the checkpoints and mending the seams.
+- Making the player's shape larger never adds a safe position to the map.
+- A starting spot is found to be unfair exactly if no inputs survive from it. `check` gives exit
+  code 0 exactly if there's no such spot, and finds a stage impossible only if they all are.
+- A player at a place to respawn, or off it by the pixels to spare, can keep still for the grace
+  period and then finish.
+- All of that holds however the stage is cut into stretches, and whichever checkpoints are kept.
+- `replay` accepts a recording only if it begins on a starting spot, has exactly the stage's length
+  and uses only legal inputs. It then finds the earliest hit, and finds none only if there's none.
+- No verdict is printed and no file is saved until the files have been read with no mistake found.
+  A stage that's accepted has a joystick, starts that are on the field and a sprite for each swarm.
 
-**Only tested,** on random stages, against a plain model with no bitboards or checkpoints: that a
-position is marked safe exactly if some inputs survive from it, that a larger player never gains a
-safe position, that checkpoints change no answer, and the unfair starts, the room in each frame and
-the respawns. Longer stages are tested against plain bitboards that keep every frame. The table of
-sines and cosines, which the solver and the replay share, is tested against working them out.
-Choosing the tightest moments, reading files and drawing maps are tested by examples.
+**Where the proofs stop:**
+- They begin with the stage as it has been read, and end with what's found. Reading the files and
+  options as they're meant, finding each kind of mistake, wording the report, laying out the picture
+  and writing the output are only tested.
+- They're about runs that finish. That the program doesn't panic or hang is only tested.
+- The rules take a spark's first velocity from the same tables as the program does. It's proved to
+  be what working out the sine and cosine gives, at any speed, if the tables are close for that
+  angle. A test tries that for each of the 3,600,000 angles.
+
+**Checked on every run:** before a recording is handed over, its text is read back and replayed by
+the proved replay. If that failed, the program would stop with no verdict. That the pilot always
+finds a recording is only tested. Each sweep also checks that its budget for checkpoints is within
+16 MB, or else a thousand whole frames.
+
+**Only tested,** on random stages, against a plain model with no bitboards, and on longer ones
+against plain bitboards that keep every frame:
+- Everything that goes forward in time: the tightest moments, and the frame by which every player of
+  an impossible stage is hit.
+- That a place to respawn is found if there is one, that it's the best, and how many there are.
+- Which recording is chosen.
+- That checkpoints change none of these.
+
+Examples test that checkpoints are thinned out to their budget, and the budget's size for the three
+stages above. Time and memory are measured by hand.
