@@ -111,3 +111,13 @@ test "a damaged stage is read or refused, and never panics" (position: u16, new_
   if new_byte is some(byte) { damaged[index] = byte } else { damaged.truncate(index) }
   _ = complaint(damaged.utf8_lossy())
 }
+
+test "a slant that's drawn with spaces is refused, and not read as an upright bar" {
+  expect complaint(basics + "sprite slash\n    #\n   @\n  #")
+    == "11: indent a drawing's rows alike, and draw an empty pixel as a period"
+}
+
+test "a row that's left blank is refused, and not closed up" {
+  expect complaint(basics + "sprite gate\n  @##\n{each("", "     ")}\n  ###")
+    == "12: draw an empty row as periods, and not as a blank line"
+}
