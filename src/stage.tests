@@ -1,3 +1,6 @@
+import random
+import ./samples { pixels_of, random_drawing }
+
 const basics = "field 20 10\nframes 5\njoystick 1\nstart 3,4\nplayer\n  @\nsprite dot\n  @\n"
 
 const everything = """
@@ -120,4 +123,29 @@ test "a slant that's drawn with spaces is refused, and not read as an upright ba
 test "a row that's left blank is refused, and not closed up" {
   expect complaint(basics + "sprite gate\n  @##\n{each("", "     ")}\n  ###")
     == "12: draw an empty row as periods, and not as a blank line"
+}
+
+test "a drawing is read as it looks or refused, whichever empty pixels are blank" (seed: u32) {
+  var rng = random.new(seed)
+  rows = random_drawing(edit rng)
+  indent = [" ", "    ", "\t"][rng.below(3)]
+  blank_share = [0.0, 0.5, 1.0][rng.below(3)]
+  var text = "{basics}sprite drawn\n\n", has_blanks = false
+  for row in rows {
+    text.add(indent)
+    for symbol in row.chars {
+      is_blank = symbol == '.' and rng.chance(blank_share)
+      text.push_char(if is_blank { ' ' } else { symbol })
+      has_blanks = has_blanks or is_blank
+    }
+
+    text.add(["\n", "  \n", "\n  // a comment\n"][rng.below(3)])
+  }
+
+  stage = Stage.parse(text) catch _ {
+    expect has_blanks
+    return
+  }
+
+  expect pixels_of(stage.sprites[1]) == pixels_of(Shape.parse(rows.map(row => row[..])))
 }
