@@ -64,6 +64,8 @@ the input, and 3 if output couldn't be written.
       count 12  fan 30
       volleys 40  every 10  spin 7
 
+A drawing's rows all have the same length and the same indent, with no blank line between them.
+
 A position is where the player's anchor is, and 0,0 is the top left. Between two frames, the player
 waits, or pushes in one direction at one speed. The field's edges stop the anchor. The player is hit
 in a frame if one of their solid pixels is also a spark's.

@@ -4,8 +4,12 @@ import ./geometry { Point }
 // `line` is none if the mistake is about the whole file.
 pub data Mistake { line: Int?, message: Text }
 
-// `words` is never empty.
-pub data Line { number: Int, is_indented: Bool, words: List<Str> }
+pub data Line {
+  number: Int,
+  follows_blank: Bool,  // whether there's a blank line between it and the last one with words
+  indent: Str,
+  words: List<Str>,  // never empty
+}
 
 // Gives a file's lines one at a time, and leaves out the comments and the blank ones.
 pub type Reader { lines: List<Str>, number: Size = 0 }
@@ -13,13 +17,19 @@ pub type Reader { lines: List<Str>, number: Size = 0 }
 pub fn read(text: Str) -> Reader { Reader { lines: text.trim_prefix("\u{feff}").lines() } }
 
 pub fn Reader.next(edit self) -> Line? {
+  var follows_blank = false
   while @number < @lines.size {
-    (content, _) = @lines[@number].cut_text("//")
+    (content, comment) = @lines[@number].cut_text("//")
     @number += 1
-    if content.is_blank() { continue }
+    if content.is_blank() {
+      if comment is none { follows_blank = true }
+      continue
+    }
+
     return Line {
       number: @number,
-      is_indented: content[0].is_space(),
+      follows_blank,
+      indent: content[..content.size - content.trim_start().size],
       words: content.words().list(),
     }
   }

@@ -84,7 +84,7 @@ pub fn Stage.parse(text: Str) -> Stage {
   var heading = reader.next() else return draft.finish()
   var body = List<Line>()
   while reader.next() is some(line) {
-    if line.is_indented {
+    if not line.indent.is_empty() {
       body.push(line)
     } else {
       draft.add(replace(edit heading, line), body)
@@ -201,7 +201,20 @@ fn read_shape(heading: Line, body: [Line]) -> Shape {
     rows.push(row)
   }
 
-  Shape.parse(rows) catch problem { fail heading.mistake(problem.message) }
+  drawn = Shape.parse(rows) catch problem { fail heading.mistake(problem.message) }
+
+  // The rows were read without the blanks around them, so those mustn't be part of the picture.
+  for line in body[1..] {
+    if line.indent != body[0].indent {
+      fail line.mistake("indent a drawing's rows alike, and draw an empty pixel as a period")
+    }
+
+    if line.follows_blank {
+      fail line.mistake("draw an empty row as periods, and not as a blank line")
+    }
+  }
+
+  drawn
 }
 
 fn read_swarm(sprite: Size, body: [Line]) -> Swarm {
