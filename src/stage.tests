@@ -149,3 +149,7 @@ test "a drawing is read as it looks or refused, whichever empty pixels are blank
 
   expect pixels_of(stage.sprites[1]) == pixels_of(Shape.parse(rows.map(row => row[..])))
 }
+
+test "a comment ends at a carriage return, and doesn't hide the swarm below it" {
+  expect Stage.parse(basics + "// the first wave\rswarm dot\r  from 3,4\r").swarms.size == 1
+}
