@@ -14,7 +14,10 @@ pub data Line {
 // Gives a file's lines one at a time, and leaves out the comments and the blank ones.
 pub type Reader { lines: List<Str>, number: Size = 0 }
 
-pub fn read(text: Str) -> Reader { Reader { lines: text.trim_prefix("\u{feff}").lines() } }
+// A line ends at LF, CR LF or CR, as it does in an editor.
+pub fn read(text: Str) -> Reader {
+  Reader { lines: text.trim_prefix("\u{feff}").lines().flat_map(line => line.split('\r').list()) }
+}
 
 pub fn Reader.next(edit self) -> Line? {
   var follows_blank = false
