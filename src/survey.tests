@@ -108,3 +108,20 @@ test "a long stage's survey matches one that keeps every frame" (seed: u32) {
     expect respawn.best == plain_place(calm, stage.home())
   }
 }
+
+// The pilot draws four frames at a time, so a last leg of 18 goes two past the end.
+test "the longest stage gets a recording, if a far spark burns in a last leg of 18 frames" {
+  set_time_limit(120s)
+  stage = Stage.parse(
+    "field 1 1\nframes 1000000\njoystick 1\nstart 0,0\nplayer\n @\nsprite dot\n @\n"
+      + "swarm dot\n from 1,0 at 999999 speed -1 count 20 gap 10000,0"
+  )
+
+  survey = Survey.new(
+    stage,
+    Wanted { squeeze_count: 0, respawn_every: stage.frames, grace: 0 },
+    Plan { ..Plan.new(stage), interval: 18 },
+  )
+
+  expect survey.outcome == :survivable("start 0,0\nwait for 999999\n")
+}
