@@ -93,6 +93,20 @@ test "a spark that's fired late in the longest stage is in the right place" {
   expect frames == [[], [0], [0], [1], [3]]
 }
 
+test "frames that are drawn together can go past the end of any stage, with near or far sparks" {
+  frames = each(5, 64, 999_998, 999_999, 1_000_000)
+  first = frames - each(1..=frames_at_once)
+  stage = Stage.parse(
+    column.replace("300", "{frames}")
+      + "player\n @\nswarm dot\n at {frames - 4} angle 90 speed 1 count {each(1, 20)} gap 10000,0"
+  )
+
+  boards = drawn(stage, first, frames_at_once)
+  for frame in first..frames {
+    expect points_of(boards[frame - first]) == [Point { x: 0, y: frame - (frames - 4) }]
+  }
+}
+
 test "sparks that stay on the field don't keep the rest of their swarm in flight" {
   stage = Stage.parse(
     column.replace("300", "9000") + "player\n @\nswarm dot\n from 0,-3000 count 5000 gap 0,3"
