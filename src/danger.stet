@@ -413,7 +413,7 @@ simd fn add_far_sparks(
   sparks: [Spark],
   life: Int,
   shadow: Shadow,
-  frame: Frame,
+  frame: Size,  // It can be a little past the longest stage's end.
   origin: Point,
   edit board: Board,
 ) {
