@@ -3,6 +3,7 @@
 set -eu
 
 stages=$(dirname "$0")/../stages
+time_limit=120
 
 # Runs dodge, saves what it prints in the file out, and checks its exit code. No run here
 # takes more than a few seconds, unless something has become quadratic.
@@ -10,7 +11,7 @@ dodge() {
   expected_code=$1
   shift
   code=0
-  timeout 120 "$PROGRAM" "$@" > out 2> err || code=$?
+  timeout "$time_limit" "$PROGRAM" "$@" > out 2> err || code=$?
   if [ "$code" != "$expected_code" ]; then
     echo "dodge $*: expected exit code $expected_code, but got $code: $(cat err)"
     exit 1
@@ -79,6 +80,23 @@ survive_spiral 64 64 1000000 3   # the longest stage
 
 survive_game 224 288 216000 1 "337372506 327675"
 survive_game 1920 1080 36000 4 "1506419208 44148"
+
+# Each of these takes about a second, and minutes if its time is quadratic.
+time_limit=30
+
+# Prints the longest stage, with a swarm that flashes in each frame. The first has the settings
+# that are given, and so does one in every so many after it.
+flashes() {
+  printf 'field 40 8\nframes 1000000\njoystick 1\nstart 0,0\nplayer\n @\nsprite dot\n @\n'
+  awk -v settings="$1" -v period="$2" 'BEGIN {
+    for (at = 0; at < 1000000; at++)
+      print "swarm dot\n from 5,5 at", at, (at % period ? "life 2" : settings)
+  }'
+}
+
+# One spark that stays doesn't slow the search for the swarms that are in flight.
+flashes "life 1000000" 1000000 > flashes.stage
+dodge 0 check flashes.stage
 
 dodge 2 check absent.stage
 
