@@ -98,6 +98,12 @@ flashes() {
 flashes "life 1000000" 1000000 > flashes.stage
 dodge 0 check flashes.stage
 
+# Nor do swarms all through the stage that last in any other way.
+for settings in "life 300000" "life 2 volleys 1000000" "life 2 volleys 2 every 300000"; do
+  flashes "$settings" 100000 > flashes.stage
+  dodge 0 check flashes.stage
+done
+
 dodge 2 check absent.stage
 
 # Output that's lost isn't mistaken for a verdict.
