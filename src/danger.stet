@@ -20,6 +20,9 @@ pub const frames_at_once = 4
 // Following a spark for this many frames too long costs only a few times as much as making it.
 const spare_life = 256
 
+// A painter passes over this many layers with one test, if they're all over.
+const group_size = 64
+
 type Look { shadow: Shadow, stamps: List<Stamp> }
 
 // Consecutive sparks of one swarm, numbered from `first` up to `end`, that last about as long.
@@ -34,10 +37,11 @@ pub type Danger {
   pub readonly stage: read Stage,
   looks: List<Look?>,   // one for each sprite that a swarm uses
   layers: List<Layer>,  // in the order that they begin
-  all_gone: List<u32>,  // for each layer, the frame by which it and all those before it are over
+  all_gone: List<u32>,  // for each group of layers, the frame by which they're all over
 }
   claim has_looks(@stage, @looks, @stage.swarms.size)
-  claim are_layers(@stage, @layers) and are_in_order(@stage, @layers, @all_gone)
+  claim are_layers(@stage, @layers) and begin_in_order(@stage, @layers)
+  claim are_gone_by(@stage, @layers, @all_gone)
 
 pub fn Danger.new(stage: Stage) -> Danger {
   looks = make_looks(stage)
@@ -83,15 +87,14 @@ fn make_layers(stage: Stage, looks: [Look?]) -> List<Layer> {
 }
 
 fn find_all_gone(stage: Stage, layers: [Layer]) -> List<u32> {
-  proved require begin_in_order(stage, layers)
-  claim are_in_order(stage, layers, result)
+  claim are_gone_by(stage, layers, result)
 
-  var all_gone = List<u32>(), latest = 0
-  for done, layer in layers {
-    invariant all_gone.size == done and every each in 0..done { layers[each].gone(stage) <= latest }
+  var all_gone = List.filled(layers.size.ceil_div(group_size), u32(0))
+  for number, layer in layers {
+    invariant every each in 0..number { layers[each].gone(stage) <= all_gone[each / group_size] }
 
-    latest = max(latest, stage.swarms[layer.swarm].born(layer.end - 1) + layer.life)
-    all_gone.push(u32(latest))
+    edit latest = all_gone[number / group_size]
+    latest = max(latest, u32(stage.swarms[layer.swarm].born(layer.end - 1) + layer.life))
   }
 
   all_gone
@@ -278,21 +281,28 @@ fn Painter.move_to(edit self, window: Int) {
   end = min(first + window_length + frames_at_once - 1, @danger.stage.frames)
   @batches.retain((_, batch) => batch.first < end and first < batch.end)
 
-  for number in @danger.all_gone.partition_point(frame => frame <= first)..@danger.layers.size {
-    invariant are_batches(@danger, @batches) and has_window(@danger, @batches, window, number)
+  for group, gone in @danger.all_gone {
+    invariant are_batches(@danger, @batches)
+    invariant has_window(@danger, @batches, window, group * group_size)
 
-    layer = @danger.layers[number]
-    swarm = @danger.stage.swarms[layer.swarm]
-    if swarm.born(layer.first) >= end { break }
+    if gone <= first { continue }
+    leader = @danger.layers[group * group_size]
+    if @danger.stage.swarms[leader.swarm].born(leader.first) >= end { break }
 
-    oldest = max(swarm.fired_before(first - layer.life + 1), layer.first)
-    unborn = min(swarm.fired_before(end), layer.end)
-    if oldest >= unborn { continue }
-    for part in oldest / flock.max_size..(unborn - 1) / flock.max_size + 1 {
+    for number in group * group_size..min((group + 1) * group_size, @danger.layers.size) {
       invariant are_batches(@danger, @batches) and has_window(@danger, @batches, window, number)
-      invariant every done in oldest / flock.max_size..part { @batches.has((number, done)) }
 
-      _ = @batches.get_or_insert_by((number, part), () => layer.batch(swarm, part))
+      layer = @danger.layers[number]
+      swarm = @danger.stage.swarms[layer.swarm]
+      oldest = max(swarm.fired_before(first - layer.life + 1), layer.first)
+      unborn = min(swarm.fired_before(end), layer.end)
+      if oldest >= unborn { continue }
+      for part in oldest / flock.max_size..(unborn - 1) / flock.max_size + 1 {
+        invariant are_batches(@danger, @batches) and has_window(@danger, @batches, window, number)
+        invariant every done in oldest / flock.max_size..part { @batches.has((number, done)) }
+
+        _ = @batches.get_or_insert_by((number, part), () => layer.batch(swarm, part))
+      }
     }
   }
 

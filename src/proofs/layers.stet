@@ -94,10 +94,9 @@ spec fn begin_in_order(stage: Stage, layers: [Layer]) -> Bool {
   }
 }
 
-spec fn are_in_order(stage: Stage, layers: [Layer], all_gone: [u32]) -> Bool {
-  begin_in_order(stage, layers) and all_gone.size == layers.size and every last in 0..layers.size {
-    every each in 0..last + 1 { layers[each].gone(stage) <= all_gone[last] }
-  }
+spec fn are_gone_by(stage: Stage, layers: [Layer], all_gone: [u32]) -> Bool {
+  all_gone.size == (layers.size + group_size - 1) / group_size
+    and every number, layer in layers { layer.gone(stage) <= all_gone[number / group_size] }
 }
 
 proof fn hits_only_in_range(stage: Stage, swarm: Swarm, look: Look, range: Area) {
