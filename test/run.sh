@@ -104,6 +104,15 @@ for settings in "life 300000" "life 2 volleys 1000000" "life 2 volleys 2 every 3
   dodge 0 check flashes.stage
 done
 
+# Long grace periods overlap. Here a wall covers all but 0,0, in the last frame alone.
+{
+  printf 'field 8 8\nframes 1000000\njoystick 1\nstart 7,7\nplayer\n @\nsprite wall\n +#######\n'
+  for _ in 1 2 3 4 5 6 7; do echo ' ########'; done
+  printf 'swarm wall\n at 999999\n'
+} > corner.stage
+dodge 0 check corner.stage --respawn-every 60 --grace 1000000
+expect_line "  frame 60: 0,0, with 0 pixels to spare (best of 1)"
+
 dodge 2 check absent.stage
 
 # Output that's lost isn't mistaken for a verdict.
