@@ -113,6 +113,18 @@ done
 dodge 0 check corner.stage --respawn-every 60 --grace 1000000
 expect_line "  frame 60: 0,0, with 0 pixels to spare (best of 1)"
 
+# It doesn't matter how many of them overlap, or whether the stage's end cuts them short.
+for every in 1 7 500; do
+  for grace in 0 5000 300000 72057594037927936; do
+    dodge 0 check corner.stage --respawn-every "$every" --grace "$grace"
+    expected=$(awk -v every="$every" -v grace="$grace" 'BEGIN {
+      for (frame = every; frame < 1000000; frame += every) count += frame + grace >= 999999
+      print count
+    }')
+    [ "$(grep -c '(best of 1)' out)" = "$expected" ] || { echo "wrong: $every $grace"; exit 1; }
+  done
+done
+
 dodge 2 check absent.stage
 
 # Output that's lost isn't mistaken for a verdict.
