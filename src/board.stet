@@ -445,6 +445,20 @@ pub simd fn Board.subtract(edit self, other: Board) {
   @keep_where(other, false)
 }
 
+// Adds the pixels that `other` has.
+pub fn Board.unite(edit self, other: Board) {
+  require other.width == @width, other.height == @height
+  claim every x: Int {
+    every y: Int {
+      @holds(x, y) == ((old self).holds(x, y) or other.holds(x, y))
+    }
+  }
+
+  @invert()
+  @subtract(other)
+  @invert()
+}
+
 inline fn Board.keep_where(edit self, other: Board, is_set: Bool) {
   require other.width == @width, other.height == @height
   claim @is_filtered(old self, other, is_set, @strip_count())
