@@ -13,6 +13,7 @@ import ./rules { can_keep_still, is_safe }
 import ./stage { Stage }
 import ./swarm { Count }
 import ./sweep { Sweep }
+import ./tally { Tally }
 
 // A place with this much clearance is as good as any, so from there on the one nearest home wins.
 const ample_clearance = 16
@@ -38,9 +39,6 @@ spec fn is_within(x: Int, y: Int, middle_x: Int, middle_y: Int, clearance: Int) 
   (x - middle_x).abs() <= clearance and (y - middle_y).abs() <= clearance
 }
 
-// `calm` has the positions that are safe in every frame so far, on the way back to `frame`.
-type Window { frame: Int, calm: Board }
-
 // Finds a place in each frame that's a multiple of `every`, apart from frame 0. `safe` is the
 // stage's backward sweep.
 pub fn find(stage: Stage, safe: Sweep, every: Count, grace: Size) -> List<Respawn> {
@@ -57,18 +55,20 @@ pub fn find(stage: Stage, safe: Sweep, every: Count, grace: Size) -> List<Respaw
     .flatten()
 }
 
-// Works backward, so each window opens at the end of its grace period.
+// Works backward, so each grace period opens at its end. Any number of them can overlap, so they
+// don't get a board each. A position that has been safe since one opened has been since all those
+// that opened after it, and the tally says how many periods that makes.
 fn find_in_one_walk(stage: Stage, safe: Sweep, frames: [Size], grace: Size) -> List<Respawn> {
   claim if safe.solves(stage) {
     every respawn in result { respawn.is_calm(stage, grace) }
   }
 
   wakes = frames.map(frame => min(frame + grace, stage.frames - 1))
-  var walker = safe.walker_at(wakes[frames.size - 1]), unopened = frames.size
-  var open = Deque<Window>(), found = List<Respawn>()
+  var walker = safe.walker_at(wakes[frames.size - 1]), tally = Tally.zeros
+  var unopened = frames.size, unclosed = frames.size, found = List<Respawn>()
   for frame in reverse frames[0]..walker.frame + 1 {
     invariant if safe.solves(stage) {
-      walker.is_exact(stage) and are_open(stage, grace, open.items(), frame)
+      walker.is_exact(stage) and counts_safe_periods(stage, tally, wakes, unopened, frame)
     }
 
     invariant if safe.solves(stage) {
@@ -77,28 +77,24 @@ fn find_in_one_walk(stage: Stage, safe: Sweep, frames: [Size], grace: Size) -> L
 
     walker.advance_to(frame)
     prove if safe.solves(stage) { marking.marks_safe(stage, frame, walker.positions) }
-    for i in 0..open.size {
-      invariant if safe.solves(stage) {
-        every each, window in open.items() {
-          window.is_safe_from(stage, grace, if each < i { frame } else { frame + 1 })
-        }
-      }
-
-      open[i].calm.intersect(walker.positions)
-    }
+    tally.keep_only(walker.positions)
 
     while unopened > 0 and wakes[unopened - 1] == frame {
-      invariant if safe.solves(stage) { are_open(stage, grace, open.items(), frame) }
+      invariant if safe.solves(stage) { counts_safe_periods(stage, tally, wakes, unopened, frame) }
+      invariant every x: Int {
+        every y: Int { tally.at(x, y) == 0 or walker.positions.holds(x, y) }
+      }
 
       unopened -= 1
-      open.push_back(Window { frame: frames[unopened], calm: walker.positions })
+      tally = tally.plus(walker.positions)
     }
 
-    if open.first()?.frame == frame and open.pop_front() is some(window) {
-      calm_count = window.calm.count()
-      spec closed = window
-      respawn = Respawn { frame, calm_count, best: best_place(take window.calm, stage.home()) }
-      proof if safe.solves(stage) { closes_window(stage, grace, closed, respawn) }
+    if frames[unclosed - 1] == frame {
+      unclosed -= 1
+      calm = tally.over(unclosed - unopened, stage.empty_board())
+      spec closed = calm
+      respawn = Respawn { frame, calm_count: calm.count(), best: best_place(calm, stage.home()) }
+      proof if safe.solves(stage) { closes_period(stage, grace, closed, respawn) }
       found.push(respawn)
     }
   }

@@ -1,19 +1,26 @@
 // Why a place to respawn is calm, and so is all that's within its clearance.
 part of respawns
 
-// Whether its positions are safe in each frame from `first` to the end of its grace period.
-spec fn Window.is_safe_from(self, stage: Stage, grace: Int, first: Int) -> Bool {
-  @calm.has_size(stage.width, stage.height) and every x in 0..stage.width {
+spec fn stays_safe(stage: Stage, first: Int, last: Int, x: Int, y: Int) -> Bool {
+  every frame in first..last + 1 { is_safe(stage, frame, x, y) }
+}
+
+// Whether a position whose count is n is safe from frame `first` to the end of each of the n grace
+// periods that opened last. Those end at `wakes[newest]` and the ones after it.
+spec fn counts_safe_periods(
+  stage: Stage,
+  tally: Tally,
+  wakes: [Int],
+  newest: Int,
+  first: Int,
+) -> Bool {
+  every x in 0..stage.width {
     every y in 0..stage.height {
-      every frame in first..min(@frame + grace + 1, stage.frames) {
-        if @calm.holds(x, y) { is_safe(stage, frame, x, y) }
+      every period, wake in wakes {
+        if newest <= period < newest + tally.at(x, y) { stays_safe(stage, first, wake, x, y) }
       }
     }
   }
-}
-
-spec fn are_open(stage: Stage, grace: Int, windows: [Window], frame: Int) -> Bool {
-  every window in windows { window.is_safe_from(stage, grace, frame) }
 }
 
 spec fn has_clearance(calm: Board, middle_x: Int, middle_y: Int, clearance: Int) -> Bool {
@@ -102,18 +109,24 @@ spec fn pushed_toward(target: Int, middle: Int, clearance: Int, step: Int) -> In
   }
 }
 
-proof fn closes_window(stage: Stage, grace: Size, window: Window, respawn: Respawn) {
-  require 0 <= window.frame < stage.frames,
-    window.is_safe_from(stage, grace, window.frame),
-    respawn.frame == window.frame
-  require if respawn.best is some(place) { place.is_clear(window.calm) }
+proof fn closes_period(stage: Stage, grace: Size, calm: Board, respawn: Respawn) {
+  require 0 <= respawn.frame < stage.frames, calm.has_size(stage.width, stage.height)
+  require every x in 0..stage.width {
+    every y in 0..stage.height {
+      every frame in respawn.frame..min(respawn.frame + grace + 1, stage.frames) {
+        if calm.holds(x, y) { is_safe(stage, frame, x, y) }
+      }
+    }
+  }
+
+  require if respawn.best is some(place) { place.is_clear(calm) }
   claim respawn.is_calm(stage, grace)
 
   prove every x in 0..stage.width {
     every y in 0..stage.height {
-      if window.calm.holds(x, y) { can_keep_still(stage, window.frame, grace, x, y) }
+      if calm.holds(x, y) { can_keep_still(stage, respawn.frame, grace, x, y) }
     }
   } by {
-    rules.safe_throughout(stage, window.frame, grace, x, y)
+    rules.safe_throughout(stage, respawn.frame, grace, x, y)
   }
 }
