@@ -90,6 +90,30 @@ fn run_check(file: cli.File, options: CheckOptions) -> u8 {
     any read_stage(_) returned read { (result == 0) == rules.is_fair(read) }
   }
 
+  // What's saved is a recording that wins, in a file that was checked not to be the stage.
+  claim before save(_, contents) {
+    any read_stage(_) returned read {
+      any Survey.new(_, _, _) returned survey {
+        survey.outcome is :survivable(text)
+          and text.bytes == contents
+          and Recording.parse(text, read).wins(read)
+      }
+    }
+  }
+
+  claim before save(output, _) {
+    any refuse_to_overwrite(kept, asked) returned _ {
+      identical(kept, file) and asked is some(named) and identical(named, output)
+    }
+  }
+
+  // The places that are reported allow the grace period that was asked for.
+  claim before report.write(_, survey) {
+    any read_stage(_) returned read {
+      every respawn in survey.respawns { respawn.is_calm(read, options.grace) }
+    }
+  }
+
   stage = read_stage(file)
   refuse_to_overwrite(file, options.record)
   wanted = Wanted {
@@ -112,6 +136,21 @@ fn run_check(file: cli.File, options: CheckOptions) -> u8 {
 }
 
 fn run_map(file: cli.File, options: MapOptions) -> u8 {
+  // What's drawn is the frame that was asked for.
+  claim before Chart.to_text(shown) {
+    any read_stage(_) returned read { shown.shows(read, options.frame) }
+  }
+
+  claim before Chart.to_bmp(shown) {
+    any read_stage(_) returned read { shown.shows(read, options.frame) }
+  }
+
+  claim before save(output, _) {
+    any refuse_to_overwrite(kept, asked) returned _ {
+      identical(kept, file) and asked is some(named) and identical(named, output)
+    }
+  }
+
   stage = read_stage(file)
   if options.frame >= stage.frames {
     fail Failure.bad_input("--frame is past the stage's last frame, which is {stage.frames - 1}")
