@@ -91,8 +91,6 @@ fn find_all_gone(stage: Stage, layers: [Layer]) -> List<u32> {
 
   var all_gone = List.filled(layers.size.ceil_div(group_size), u32(0))
   for number, layer in layers {
-    invariant every each in 0..number { layers[each].gone(stage) <= all_gone[each / group_size] }
-
     edit latest = all_gone[number / group_size]
     latest = max(latest, u32(stage.swarms[layer.swarm].born(layer.end - 1) + layer.life))
   }
@@ -406,15 +404,6 @@ fn add_far_frames(
   }
 
   for index in 0..boards.size {
-    invariant every each, board in boards {
-      was = (old boards)[each]
-      if each < index {
-        has_gained(was, board, sparks, life, shadow, first + each, origin)
-      } else {
-        identical(board, was)
-      }
-    }
-
     add_far_sparks(sparks, life, shadow, first + index, origin, edit boards[index])
   }
 }

@@ -71,10 +71,6 @@ fn find_in_one_walk(stage: Stage, safe: Sweep, frames: [Size], grace: Size) -> L
       walker.is_exact(stage) and counts_safe_periods(stage, tally, wakes, unopened, frame)
     }
 
-    invariant if safe.solves(stage) {
-      every respawn in found { respawn.is_calm(stage, grace) }
-    }
-
     walker.advance_to(frame)
     prove if safe.solves(stage) { marking.marks_safe(stage, frame, walker.positions) }
     tally.keep_only(walker.positions)
