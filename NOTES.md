@@ -9,10 +9,18 @@ are about a different game.
   walls stopped the shape instead, a larger shape would stop on different pixels, and could gain a
   safe position, which rule 3 forbids.
 - **When is a hit tested?** Once a frame, on whole pixels. A spark and a player that pass each other
-  between two frames don't hit, so a wall has to be thick enough for their closing speed.
+  between two frames don't hit, so a wall has to be thick enough for their closing speed. A falling
+  wall that's one pixel thick is FAIR even with no gap. The alternative is to test the whole path.
 - **Can sparks aim at the player?** No. Danger has to depend on the frame alone.
 - **Does the player have inertia, or a reaction time?** No. Any input can follow any other, so
   "safe" means that perfect play survives. Only respawns allow time to react.
+- **Which way does a velocity that's exactly halfway round?** As the floating-point sine happens to
+  fall. At speed 0.0001, a spark at 60 degrees moves right, but one at 120 doesn't move left. That's
+  a pixel in 10,000 frames. The alternative is to use the cabinet's own sine table.
+- **Should a stage have a limit on its sparks, or a lower one on its drawings?** There's none, so
+  a million volleys of a million sparks run for hours, or until memory runs out. A 4096-pixel player
+  with a sprite as large would take about half an hour. The alternative is to refuse what the cabinet
+  can't run.
 
 ## Rules that must always hold
 1. A position is marked safe only if some legal sequence of inputs survives from it to the end.
@@ -37,4 +45,5 @@ are about a different game.
   names is left as it was.
 - `--record` and `--picture` replace a file that exists, unless it's the stage.
 - Sparks that would be fired after the last frame are ignored.
+- A line of a stage or a recording ends at LF, CR LF or CR.
 - `replay` numbers the swarms from 1, in the order that they're written.

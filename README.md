@@ -11,7 +11,7 @@ respawn and an input recording that gets through.
     ./dodge map stages/foundry.stage --frame 2000 --picture tmp/frame.bmp
 
 The exit code is 0 if all is well, 1 for an unfair start or a replay that's hit, 2 for a mistake in
-the input, and 3 if output couldn't be written.
+the input, and 3 if output couldn't be written. A closed pipe ends it quietly, with 141.
 
 ## The report
 `./dodge check stages/gate.stage --respawn-every 8` prints:
@@ -102,13 +102,17 @@ which are packed small, and thins them out if they grow large. On four cores wit
 |-|-|-|-|-|-|
 | 224 by 288 | 216,000 (an hour) | a whole game | 0.4 s | 15 MB | 2 GB |
 | 1920 by 1080 | 36,000 | a whole game | 0.7 s | 16 MB | 9 GB |
-| 4096 by 4096 | 50,000 | one endless spiral | 11 s | 40 MB | 105 GB |
+| 4096 by 4096 | 50,000 | one endless spiral | 11 s | 45 MB | 105 GB |
 
 test/game.awk writes the two games. With only AVX2, they take 0.55 s and 1.2 s.
 
 The fastest step needs a field that's over 32 pixels wide, and one or two speeds of under 32 pixels,
 of which one is the same along its diagonals. Other stages use a general step, which is slower. So
 is a stage that keeps a part of the field cut off for long, since its stretches wait for each other.
+
+Time and memory also grow with the sparks in flight: six million at once take 400 MB. Preparing a
+sprite takes time for each pair of its pixels and the player's, which comes to half a second if both
+are 512 pixels square, and 8 s at 1024.
 
 ## How far to trust it
 src/rules.stet says what it means to be hit and to survive, with no bitboards. The proofs tie the
@@ -123,6 +127,8 @@ code that runs to those rules, including the vector code. Their lemmas are in sr
 - A player at a place to respawn, or off it by the pixels to spare, can keep still for the grace
   period and then finish.
 - All of that holds however the stage is cut into stretches, and whichever checkpoints are kept.
+- The recording that's saved is the one that was replayed. No file is saved without a check that it
+  isn't the stage, though that check itself is only tested.
 - `replay` accepts a recording only if it begins on a starting spot, has exactly the stage's length
   and uses only legal inputs. It then finds the earliest hit, and finds none only if there's none.
 - No verdict is printed and no file is saved until the files have been read with no mistake found.
@@ -151,4 +157,5 @@ against plain bitboards that keep every frame:
 - That checkpoints change none of these.
 
 Examples test that checkpoints are thinned out to their budget, and the budget's size for the three
-stages above. Time and memory are measured by hand.
+stages above. test/run.sh puts time limits on stages with a million swarms, and on long grace periods.
+Otherwise, time and memory are measured by hand.
