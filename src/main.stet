@@ -4,6 +4,7 @@ import io
 import system
 import ./board
 import ./chart { Chart }
+import ./hand { Hand, Margin }
 import ./lines { Mistake }
 import ./recording { Recording }
 import ./referee
@@ -15,6 +16,11 @@ import ./swarm
 import ./sweep { Plan }
 
 // Finds out whether an arcade stage can be survived.
+data Arguments {
+  margin: Margin = 0,  // make the player larger by N pixels all around
+  command: Command,
+}
+
 type Command =
   | check(stage: cli.File, CheckOptions)          // report on the whole stage
   | map(stage: cli.File, MapOptions)              // draw the safe positions in one frame
@@ -32,7 +38,7 @@ data MapOptions {
   picture: cli.File?,      // save a BMP picture, and don't print
 }
 
-Command is cli.Cli
+Arguments is cli.Cli { command as "COMMAND" }
 CheckOptions is cli.Cli
 MapOptions is cli.Cli
 
@@ -54,13 +60,14 @@ fn mistake_in(file: cli.File, mistake: Mistake) -> Failure {
   :bad_input("{place}: {mistake.message}")
 }
 
-fn read_stage(file: cli.File) -> Stage {
+fn read_stage(file: cli.File, hand: Hand) -> Stage {
   claim if succeeds {
-    any Stage.parse(_) returned parsed { parsed == result }
+    any Stage.parse(_) returned parsed { result.is_for(parsed, hand) }
   }
 
   text = read_text(file)
-  Stage.parse(text) catch mistake { fail mistake_in(file, mistake) }
+  written = Stage.parse(text) catch mistake { fail mistake_in(file, mistake) }
+  written.for_hand(hand)
 }
 
 fn print(output: [u8]) {
@@ -84,15 +91,15 @@ fn refuse_to_overwrite(stage: cli.File, output: cli.File?) {
   }
 }
 
-fn run_check(file: cli.File, options: CheckOptions) -> u8 {
+fn run_check(file: cli.File, hand: Hand, options: CheckOptions) -> u8 {
   // The exit code is 0 exactly if the stage can be survived from every starting spot.
   claim if succeeds {
-    any read_stage(_) returned read { (result == 0) == rules.is_fair(read) }
+    any read_stage(_, _) returned read { (result == 0) == rules.is_fair(read) }
   }
 
   // What's saved is a recording that wins, in a file that was checked not to be the stage.
   claim before save(_, contents) {
-    any read_stage(_) returned read {
+    any read_stage(_, _) returned read {
       any Survey.new(_, _, _) returned survey {
         survey.outcome is :survivable(text)
           and text.bytes == contents
@@ -108,13 +115,13 @@ fn run_check(file: cli.File, options: CheckOptions) -> u8 {
   }
 
   // The places that are reported allow the grace period that was asked for.
-  claim before report.write(_, survey) {
-    any read_stage(_) returned read {
+  claim before report.write(_, _, survey) {
+    any read_stage(_, _) returned read {
       every respawn in survey.respawns { respawn.is_calm(read, options.grace) }
     }
   }
 
-  stage = read_stage(file)
+  stage = read_stage(file, hand)
   refuse_to_overwrite(file, options.record)
   wanted = Wanted {
     squeeze_count: options.moments,
@@ -130,19 +137,19 @@ fn run_check(file: cli.File, options: CheckOptions) -> u8 {
     }
   }
 
-  print(report.write(stage, found))
+  print(report.write(stage, hand, found))
   proof board.blank_holds_nothing(found.unfair)
   if found.unfair.is_empty() { 0 } else { 1 }
 }
 
-fn run_map(file: cli.File, options: MapOptions) -> u8 {
+fn run_map(file: cli.File, hand: Hand, options: MapOptions) -> u8 {
   // What's drawn is the frame that was asked for.
   claim before Chart.to_text(shown) {
-    any read_stage(_) returned read { shown.shows(read, options.frame) }
+    any read_stage(_, _) returned read { shown.shows(read, options.frame) }
   }
 
   claim before Chart.to_bmp(shown) {
-    any read_stage(_) returned read { shown.shows(read, options.frame) }
+    any read_stage(_, _) returned read { shown.shows(read, options.frame) }
   }
 
   claim before save(output, _) {
@@ -151,7 +158,7 @@ fn run_map(file: cli.File, options: MapOptions) -> u8 {
     }
   }
 
-  stage = read_stage(file)
+  stage = read_stage(file, hand)
   if options.frame >= stage.frames {
     fail Failure.bad_input("--frame is past the stage's last frame, which is {stage.frames - 1}")
   }
@@ -167,7 +174,7 @@ fn run_map(file: cli.File, options: MapOptions) -> u8 {
   0
 }
 
-fn run_replay(stage_file: cli.File, recording_file: cli.File) -> u8 {
+fn run_replay(stage_file: cli.File, recording_file: cli.File, hand: Hand) -> u8 {
   claim before print(_) { Recording.parse returned _ }
 
   // The exit code is 0 exactly if the recording is never hit.
@@ -177,7 +184,7 @@ fn run_replay(stage_file: cli.File, recording_file: cli.File) -> u8 {
     }
   }
 
-  stage = read_stage(stage_file)
+  stage = read_stage(stage_file, hand)
   text = read_text(recording_file)
   recording = Recording.parse(text, stage) catch mistake {
     fail mistake_in(recording_file, mistake)
@@ -192,19 +199,23 @@ fn run_replay(stage_file: cli.File, recording_file: cli.File) -> u8 {
   0
 }
 
-fn run(command: Command) -> u8 {
-  match command {
-    :check(stage, options) => run_check(stage, options)
-    :map(stage, options) => run_map(stage, options)
-    :replay(stage, recording) => run_replay(stage, recording)
+fn run(arguments: Arguments) -> u8 {
+  // Every command judges the stage for the hand that was asked for.
+  claim before read_stage(_, used) { used.margin == arguments.margin }
+
+  hand = Hand { margin: arguments.margin }
+  match arguments.command {
+    :check(stage, options) => run_check(stage, hand, options)
+    :map(stage, options) => run_map(stage, hand, options)
+    :replay(stage, recording) => run_replay(stage, recording, hand)
   }
 }
 
 fn main() -> u8 {
   claim if mistake_in called { result == 2 }
 
-  command = cli.read<Command>("dodge") catch e { return cli.report(e) }
-  run(command) catch failure {
+  arguments = cli.read<Arguments>("dodge") catch e { return cli.report(e) }
+  run(arguments) catch failure {
     match failure {
       :bad_input(message) => io.report(2, "dodge: {system.unquoted_line(message)}")
       :write_failed(message) => io.report(3, "dodge: {system.unquoted_line(message)}")

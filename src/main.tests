@@ -232,3 +232,35 @@ test "a reader that goes away ends the tool with 141" with scenarios {
     expect process.wait_for_exit(1m) == 141
   })
 }
+
+test "a margin gives the answers for a player who's drawn that much larger" with scenarios {
+  with_tool(() => {
+    write_gate("large", "#@#", "#####\n  ##@##\n  #####")
+    expect run_command("map gate --frame 3 --margin 1") == run_command("map large --frame 3")
+
+    drawn = run_command("check large --respawn-every 4 --record drawn").stdout
+    (verdict, some(rest)) = drawn.cut('\n') else panic("a report has several lines")
+    expect run_command("check gate --respawn-every 4 --record widened --margin 1").stdout
+      == "{verdict}\nJudged with hold 1 and margin 1.\n{rest}"
+    expect read_file("widened") == read_file("drawn")
+  })
+}
+
+test "replay finds a hit in the margin" with scenarios {
+  with_tool(() => {
+    write_file("run", "start 10,9\nright 1 for 2\nright 1 for 1\nwait for 9\nleft 1 for 1\n")
+    expect run_command("replay gate run").exit_code == 0
+    expect run_command("replay gate run --margin 1")
+      == CommandResult { exit_code: 1, stdout: "Hit in frame 8 at 13,9, by swarm 1.\n" }
+  })
+}
+
+test "an option that's out of range is refused" with scenarios {
+  command = each("check gate", "map gate", "replay gate run")
+  option = each("--margin -1", "--margin 64")
+  with_tool(() => {
+    write_file("run", "start 13,9\nwait for 13\n")
+    refused = run_command("{command} {option}")
+    expect refused.exit_code == 2 and refused.stdout == ""
+  })
+}

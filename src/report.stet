@@ -1,12 +1,17 @@
 // Words a survey for a designer.
 import ./geometry { Area, Point }
+import ./hand { Hand }
 import ./respawns { Respawn }
 import ./squeezes { Squeeze }
 import ./stage { Stage }
 import ./survey { Survey }
 
-pub fn write(stage: Stage, survey: Survey) -> Text {
+pub fn write(stage: Stage, hand: Hand, survey: Survey) -> Text {
   var text = "{verdict(stage, survey)}\n"
+  if hand != Hand {} {
+    text.add("Judged with hold {hand.hold} and margin {hand.margin}.\n")
+  }
+
   if survey.outcome is :survivable(_) {
     text.add("A recording gets through, and was replayed without a hit. --record FILE saves it.\n")
   }

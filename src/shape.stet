@@ -1,13 +1,17 @@
 // The hitbox of the player or of a spark.
 import ./board { Board }
 import ./geometry { Area, Point, max_side }
+import ./hand { Margin, max_margin }
 import ./rules { touches }
+
+// No pixel is this far from its anchor, even in the largest drawing with the widest margin.
+const max_reach = max_side + max_margin
 
 // `area` bounds the shape, and is measured from its anchor. `solid` has its pixels in reading
 // order.
 pub type Shape { pub readonly area: Area, solid: List<Bool> }
-  where -max_side < area.left <= 0 <= area.right < max_side,
-    -max_side < area.top <= 0 <= area.bottom < max_side,
+  where -max_reach < area.left <= 0 <= area.right < max_reach,
+    -max_reach < area.top <= 0 <= area.bottom < max_reach,
     solid.size == area.width() * area.height()
 
 pub table DrawingProblem | message: Str {
@@ -66,6 +70,48 @@ pub fn Shape.covers(self, offset: Point) -> Bool {
   @area.has(offset) and @solid[(offset.y - @area.top) * @area.width() + offset.x - @area.left]
 }
 
+// Whether x,y is within `margin` of a solid pixel, along both axes.
+pub spec fn Shape.is_near(self, margin: Int, x: Int, y: Int) -> Bool {
+  any solid_x: Int {
+    any solid_y: Int {
+      @is_solid(solid_x, solid_y)
+        and (x - solid_x).abs() <= margin
+        and (y - solid_y).abs() <= margin
+    }
+  }
+}
+
+pub spec fn Shape.is_widened(self, drawn: Shape, margin: Int) -> Bool {
+  every x: Int {
+    every y: Int { @is_solid(x, y) == drawn.is_near(margin, x, y) }
+  }
+}
+
+// Adds a margin to a drawing, by smearing it with a square.
+pub fn Shape.widened(self, margin: Margin) -> Shape {
+  claim result.is_widened(self, margin)
+
+  if margin == 0 { return self }
+
+  Shadow { area, pixels } = Shadow.new(self, Shape.square(margin))
+  solid = List.filled_by(pixels.width * pixels.height, index => {
+    pixels.has(Point { x: index % pixels.width, y: index / pixels.width })
+  })
+
+  Shape { area, solid }
+}
+
+fn Shape.square(radius: Margin) -> Shape {
+  claim every x: Int {
+    every y: Int {
+      result.is_solid(x, y) == (x.abs() <= radius and y.abs() <= radius)
+    }
+  }
+
+  area = Area { left: -radius, top: -radius, right: radius, bottom: radius }
+  Shape { area, solid: List.filled(area.width() * area.height(), true) }
+}
+
 // Returns a board that's as large as the shape's area, and has its solid pixels.
 fn Shape.to_board(self) -> Board {
   claim result.is_trimmed() and result.has_size(@area.width(), @area.height())
@@ -115,8 +161,8 @@ pub spec fn Shadow.holds(self, dx: Int, dy: Int) -> Bool {
 
 pub spec fn Shadow.is_of(self, sprite: Shape, player: Shape) -> Bool {
   @pixels.is_trimmed()
-    and -2 * max_side < min(@area.left, @area.top)
-    and max(@area.right, @area.bottom) < 2 * max_side
+    and -2 * max_reach < min(@area.left, @area.top)
+    and max(@area.right, @area.bottom) < 2 * max_reach
     and @pixels.has_size(@area.right - @area.left + 1, @area.bottom - @area.top + 1)
     and every dx: Int {
       every dy: Int { touches(player, sprite, dx, dy) == @holds(-dx, -dy) }

@@ -1,5 +1,5 @@
 import random
-import ./samples { pixels_of, points_of, random_shape }
+import ./samples { pixels_of, points_in, points_of, random_shape }
 
 test "a shape's pixels are measured from its anchor" {
   expect pixels_of(Shape.parse(["#..", ".@#"])).map(pixel => "{pixel}") == ["-1,-1", "0,0", "1,0"]
@@ -34,4 +34,19 @@ test "a shadow has exactly the anchors from which the player overlaps the sprite
 
   shadow = Shadow.new(sprite, player)
   expect Set.of(points_of(shadow.pixels).map(point => point.plus(shadow.area.corner()))) == expected
+}
+
+test "a margin adds each pixel that's within it of a solid one, along both axes" (seed: u32) {
+  var rng = random.new(seed)
+  drawn = random_shape(edit rng)
+  margin = rng.between(0, 9)
+  around = points_in(Area { left: -margin, top: -margin, right: margin, bottom: margin })
+  expected = pixels_of(drawn).flat_map(pixel => around.map(offset => pixel.plus(offset)))
+  expect Set.of(pixels_of(drawn.widened(margin))) == Set.of(expected)
+}
+
+test "the widest drawing can have the widest margin" {
+  widened = Shape.parse(["@" + "#".repeat(max_side - 1)]).widened(63)
+  expect widened.area == Area { left: -63, top: -63, right: 4158, bottom: 63 }
+  expect not widened.solid.has(false)
 }

@@ -1,6 +1,7 @@
 // A stage, and the text that designers write it in. README.md describes the format.
 import ./board { Board }
 import ./geometry { Area, Point, Side, max_side }
+import ./hand { Hand }
 import ./joystick { Speed, max_step }
 import ./lines { Line, Mistake }
 import ./shape { Shape }
@@ -16,6 +17,18 @@ pub data Stage {
   player: Shape,
   sprites: List<Shape>,
   swarms: List<Swarm>,
+}
+
+// Whether this is the stage that was written, as it is for this hand.
+pub spec fn Stage.is_for(self, written: Stage, hand: Hand) -> Bool {
+  self == Stage { ..written, player: @player } and @player.is_widened(written.player, hand.margin)
+}
+
+pub fn Stage.for_hand(take self, hand: Hand) -> Stage {
+  claim result.is_for(old self, hand)
+
+  @player = @player.widened(hand.margin)
+  self
 }
 
 // Returns the positions that the player's anchor can be in.

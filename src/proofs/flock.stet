@@ -58,8 +58,8 @@ spec fn has_lanes(groups: [Lanes], cohort: Cohort, end: Int) -> Bool {
 pub spec data Sight { stamp: Stamp, origin: Point, wanted: Area, stride: Stride }
 
 pub spec fn Sight.is_in_range(self) -> Bool {
-  @stamp.corner.x.abs() <= 2 * max_side
-    and @stamp.corner.y.abs() <= 2 * max_side
+  @stamp.corner.x.abs() <= 3 * max_side
+    and @stamp.corner.y.abs() <= 3 * max_side
     and 0 <= @origin.x < max_side
     and 0 <= @origin.y < max_side
     and 0 <= @wanted.left <= @wanted.right < max_side

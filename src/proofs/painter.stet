@@ -197,7 +197,7 @@ spec fn has_gained(
 
 proof fn stamp_is_in_range(look: Look, sprite: Shape, player: Shape, piece: Size) {
   require look.is_of(sprite, player), piece < look.stamps.size
-  claim max(look.stamps[piece].corner.x.abs(), look.stamps[piece].corner.y.abs()) <= 2 * max_side
+  claim max(look.stamps[piece].corner.x.abs(), look.stamps[piece].corner.y.abs()) <= 3 * max_side
 }
 
 proof fn adds_no_stamps<n>(canvas: Canvas, easel: Easel<n>, cohort: Cohort, pieces: [Stamp]) {
