@@ -23,9 +23,11 @@ pub spec fn Recording.is_hit(self, stage: Stage, frame: Int) -> Bool {
   rules.is_hit(stage, frame, x, y)
 }
 
-// Whether it begins on a starting spot, and survives to the end by legal inputs.
+// Whether it begins on a starting spot, and survives by legal inputs that obey the hold.
 pub spec fn Recording.wins(self, stage: Stage) -> Bool {
-  stage.is_start(@start.x, @start.y) and rules.survives(stage, 0, @start.x, @start.y, @inputs)
+  stage.is_start(@start.x, @start.y)
+    and rules.survives(stage, 0, @start.x, @start.y, @inputs)
+    and rules.obeys(stage.hold, @inputs)
 }
 
 // Writes a line for each run of equal inputs.
@@ -46,6 +48,7 @@ pub fn Recording.parse(text: Str, stage: Stage) -> Recording {
   claim if succeeds {
     stage.is_start(result.start.x, result.start.y)
       and result.inputs.size == stage.frames - 1
+      and rules.obeys(stage.hold, result.inputs)
       and every input in result.inputs { is_legal(stage.speeds, input) }
   }
 
@@ -61,8 +64,17 @@ pub fn Recording.parse(text: Str, stage: Stage) -> Recording {
   needed = stage.frames - 1
   var inputs = List<Input>()
   inputs.reserve_exact(needed)
+
+  // Where the latest input began. It can go on for several lines.
+  var begun_frame = 0, begun_line = 0
   while reader.next() is some(line) {
     (input, count) = read_run(line)
+    if inputs.last() != input {
+      kept = inputs.size - begun_frame
+      if 0 < kept < stage.hold { fail too_short(begun_line, kept, stage.hold) }
+      (begun_frame, begun_line) = (inputs.size, line.number)
+    }
+
     if not legal.has(input) {
       fail line.mistake("the stage's joystick can't make this move")
     }
@@ -79,6 +91,11 @@ pub fn Recording.parse(text: Str, stage: Stage) -> Recording {
   }
 
   Recording { start, inputs }
+}
+
+fn too_short(line: Int, kept: Int, hold: Int) -> Mistake {
+  frames = kept.with_noun("frame", "frames")
+  Mistake { line, message: "this input lasts {frames}, but the hold is {hold}" }
 }
 
 fn read_run(line: Line) -> (Input, Int) {

@@ -34,3 +34,35 @@ test "a recording that isn't a whole, legal game is refused" {
   _ = Recording.parse(text, stage) catch e { complaint = "{e.line else 0}: {e.message}" }
   expect complaint == expected
 }
+
+test "the first input that's shorter than the hold is refused, at the line where it begins" {
+  (text, expected) = each(
+    ("wait for 3\nup 3 for 1", "accepted"),
+    ("up 3 for 1\n// and again\nup 3 for 2\nwait for 1", "accepted"),
+    ("wait for 1\nwait for 1\nup 3 for 2", "2: this input lasts 2 frames, but the hold is 3"),
+    ("up 3 for 1\nwait for 1\nup 3 for 2", "2: this input lasts 1 frame, but the hold is 3"),
+    ("up 3 for 2\nup 1 for 2", "2: this input lasts 2 frames, but the hold is 3"),
+    ("wait for 2", "0: it has 2 inputs, but the stage needs 4"),
+  )
+
+  stage = Stage { ..Stage.parse("{small}\njoystick 1"), hold: 3 }
+  var complaint = "accepted"
+  _ = Recording.parse("start 1,1\n{text}", stage) catch e {
+    complaint = "{e.line else 0}: {e.message}"
+  }
+
+  expect complaint == expected
+}
+
+test "a recording is refused exactly if an input before its last is too short" (seed: u32) {
+  var rng = random.new(seed)
+  stage = Stage { ..random_stage(edit rng), hold: rng.between(1, 4) }
+  recording = random_recording(edit rng, stage)
+  var lengths = List<Int>()
+  for run in recording.inputs.chunks_by(input => input) { lengths.push(run.size) }
+  _ = lengths.pop()
+
+  var refused_line: Int? = none
+  _ = Recording.parse(recording.to_text(), stage) catch e { refused_line = e.line else 0 }
+  expect refused_line == lengths.find_where(length => length < stage.hold).map(index => index + 2)
+}

@@ -69,9 +69,22 @@ pub spec fn survives(stage: Stage, frame: Int, x: Int, y: Int, inputs: [Input]) 
   is_legal(stage.speeds, inputs[0]) and survives(stage, frame + 1, next_x, next_y, inputs[1..])
 }
 
+// Whether each input, once begun, is kept for `hold` frames, or to the end.
+pub spec fn obeys(hold: Int, inputs: [Input]) -> Bool {
+  opaque
+  every begun in 0..inputs.size {
+    every later in begun..min(begun + hold, inputs.size) {
+      if begun == 0 or inputs[begun - 1] != inputs[begun] { inputs[later] == inputs[begun] }
+    }
+  }
+}
+
+// Whether a player who begins an input at x,y can survive.
 pub spec fn is_safe(stage: Stage, frame: Int, x: Int, y: Int) -> Bool {
   opaque
-  any inputs: List<Input> { survives(stage, frame, x, y, inputs) }
+  any inputs: List<Input> {
+    survives(stage, frame, x, y, inputs) and obeys(stage.hold, inputs)
+  }
 }
 
 // Whether a player can wait for `grace` frames, or until the end if that's sooner, and survive.
@@ -79,6 +92,7 @@ pub spec fn can_keep_still(stage: Stage, frame: Int, grace: Int, x: Int, y: Int)
   opaque
   any inputs: List<Input> {
     survives(stage, frame, x, y, inputs)
+      and obeys(stage.hold, inputs)
       and every index in 0..min(grace, inputs.size) { inputs[index] is :wait }
   }
 }

@@ -1,7 +1,7 @@
 // A stage, and the text that designers write it in. README.md describes the format.
 import ./board { Board }
 import ./geometry { Area, Point, Side, max_side }
-import ./hand { Hand }
+import ./hand { Hand, Hold }
 import ./joystick { Speed, max_step }
 import ./lines { Line, Mistake }
 import ./shape { Shape }
@@ -17,17 +17,20 @@ pub data Stage {
   player: Shape,
   sprites: List<Shape>,
   swarms: List<Swarm>,
+  hold: Hold = 1,
 }
 
 // Whether this is the stage that was written, as it is for this hand.
 pub spec fn Stage.is_for(self, written: Stage, hand: Hand) -> Bool {
-  self == Stage { ..written, player: @player } and @player.is_widened(written.player, hand.margin)
+  self == Stage { ..written, player: @player, hold: hand.hold }
+    and @player.is_widened(written.player, hand.margin)
 }
 
 pub fn Stage.for_hand(take self, hand: Hand) -> Stage {
   claim result.is_for(old self, hand)
 
   @player = @player.widened(hand.margin)
+  @hold = hand.hold
   self
 }
 
