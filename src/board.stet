@@ -138,6 +138,11 @@ pub inline fn Board.strip(self, strip: Int) -> edit [u32] {
   @words[@index(strip, 0)..@index(strip, @height)]
 }
 
+// A strip, and enough of the margin below it to make whole tiles.
+pub inline fn Board.tiles(self, strip: Int) -> edit [u32] {
+  @words[@index(strip, 0)..@index(strip, @height.round_up(tile_height))]
+}
+
 pub fn Board.area(self) -> Area { Area.of_size(@width, @height) }
 
 pub fn Board.has(self, point: Point) -> Bool {

@@ -24,11 +24,11 @@ pub table Direction | word: Str    | dx: Int | dy: Int {
 pub type Input = wait | push(Direction, u8)
 
 // The pixels that an input covers along each axis, if no wall is in the way.
-pub spec fn Input.dx(self) -> Int {
+pub fn Input.dx(self) -> Int {
   if self is :push(direction, step) { direction.dx * step } else { 0 }
 }
 
-pub spec fn Input.dy(self) -> Int {
+pub fn Input.dy(self) -> Int {
   if self is :push(direction, step) { direction.dy * step } else { 0 }
 }
 

@@ -2,11 +2,11 @@
 //
 // Away from the walls, every push has an opposite, so a step backward in time is the same as a step
 // forward. They differ only at a wall, where a whole band of positions lands on one line.
-part proofs/motion
+part push, proofs/motion
 
-import ./board { Board, Length, column_mask, has_bit, strip_width }
+import ./board { Board, Length, column_mask, has_bit, load, store, strip_width, tile_height }
 import ./fused { Strokes }
-import ./joystick { Input, Speed, Step, is_legal, stopped }
+import ./joystick { Input, Speed, Step, is_legal, max_step, stopped }
 
 // Going forward finds where the positions can lead, and going backward finds what can lead to them.
 pub type Flow = forward | backward
@@ -206,15 +206,18 @@ data Span { first: Int, last: Int }
 // Calls `link(from, to)` for each of an axis's two walls. If any position in `from` is set, then
 // all of those in `to` are one push away.
 inline fn each_wall(flow: Flow, length: Length, step: Step, link: fn(Span, Span)) {
+  for is_far in [false, true] { at_wall(flow, length, step, is_far, link) }
+}
+
+// The same for one wall.
+inline fn at_wall(flow: Flow, length: Length, step: Int, is_far: Bool, link: fn(Span, Span)) {
   depth = min(step, length)
-  for is_far in [false, true] {
-    at = if is_far { length - 1 } else { 0 }
-    wall = Span { first: at, last: at }
-    band = Span { first: max(at - depth + 1, 0), last: min(at + depth - 1, length - 1) }
-    match flow {
-      :forward => link(band, wall)
-      :backward => link(wall, band)
-    }
+  at = if is_far { length - 1 } else { 0 }
+  wall = Span { first: at, last: at }
+  band = Span { first: max(at - depth + 1, 0), last: min(at + depth - 1, length - 1) }
+  match flow {
+    :forward => link(band, wall)
+    :backward => link(wall, band)
   }
 }
 

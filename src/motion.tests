@@ -89,3 +89,26 @@ test "the fused pass gives the plain one's positions and count" (seed: u32) {
     }
   }
 }
+
+test "a push of the whole board matches moving each position by that input" (seed: u32) {
+  var rng = random.new(seed)
+  (width, height) = (random_width(edit rng), rng.between(1, [3, 20, 70][rng.below(3)]))
+  (clean, clean_hits) =
+    (random_board(edit rng, width, height), random_board(edit rng, width, height))
+  (positions, hits) = (with_dirty_margin(edit rng, clean), with_dirty_margin(edit rng, clean_hits))
+  inputs = legal_inputs(random_speeds(edit rng))
+  for input in rng.sample(inputs, 4) {
+    var later = Board.new(width, height), earlier = copy later
+    for from in points_in(positions.area()) {
+      to = moved(positions.area(), from, input)
+      if positions.has(from) and not hits.has(to) { later.add(to) }
+      if positions.has(to) and not hits.has(from) { earlier.add(from) }
+    }
+
+    var board = with_dirty_margin(edit rng, hits)
+    push(:forward, input, positions, hits, edit board)
+    expect board.areas() == later.areas() and board.count() == later.count()
+    push(:backward, input, positions, hits, edit board)
+    expect board.areas() == earlier.areas() and board.count() == earlier.count()
+  }
+}

@@ -1,0 +1,95 @@
+// Moves a whole board of positions by one input, as a hold needs.
+part of motion
+
+// A strip is pushed sideways into a column, which has this many rows beyond each wall.
+const overhang = max_step + 1 + tile_height
+
+// Sets `board` to the unhit positions that are this input away from `positions`.
+pub simd fn push(flow: Flow, input: Input, positions: Board, hits: Board, edit board: Board) {
+  require board.width == positions.width, board.height == positions.height
+  require hits.width == positions.width, hits.height == positions.height
+  require input.dx().abs() <= max_step, input.dy().abs() <= max_step
+  claim board.is_trimmed()
+  claim if flow is :backward {
+    every x in 0..board.width {
+      every y in 0..board.height {
+        board.holds(x, y)
+          == (not hits.holds(x, y) and lands_on(positions, x + input.dx(), y + input.dy()))
+      }
+    }
+  }
+
+  (dx, dy) = (input.dx(), input.dy())
+  var column = List.filled(positions.height + 2 * overhang, u32(0))
+  for strip in 0..positions.strip_count() {
+    push_sideways(flow, positions, strip, dx, edit column[overhang..])
+    top = push_upright(flow, positions.height, dy, edit column)
+    store_unhit(column[top..], hits, strip, edit board)
+  }
+}
+
+// Begins `out` with the part of one strip that's a push of `dx` away from `positions`.
+inline fn push_sideways(flow: Flow, positions: Board, strip: Int, dx: Int, edit out: [u32]) {
+  shift_strip(positions, strip, if flow is :backward { dx } else { -dx }, edit out)
+  if dx == 0 { return }
+
+  edit rows = out[..positions.height]
+  at_wall(flow, positions.width, dx.abs(), dx > 0, (from, to) => {
+    link_columns(positions, strip, from, to, edit rows)
+  })
+}
+
+// Begins `out` with each pixel of one strip that has a position `offset` to its right.
+inline fn shift_strip(positions: Board, strip: Int, offset: Int, edit out: [u32]) {
+  source = strip + offset.floor_div(strip_width)
+  skipped = offset.floor_mod(strip_width)
+  lefts = positions.tiles(source)
+  rights = positions.tiles(source + 1)[..lefts.size]
+  left_inside = column_mask(source, 0, positions.width - 1)
+  right_inside = column_mask(source + 1, 0, positions.width - 1)
+  combine_tiles(lefts, rights, edit out[..lefts.size], (left, right) => {
+    straddling(left & left_inside, right & right_inside, skipped)
+  })
+}
+
+// Returns where to read the column from, for the rows that are a push of `dy` away from its own.
+inline fn push_upright(flow: Flow, height: Length, dy: Int, edit column: [u32]) -> Int {
+  (top, bottom) = (overhang, overhang + height - 1)
+  (above, below) = if flow is :backward { (column[top], column[bottom]) } else { (0, 0) }
+  for beyond in 1..dy.abs() + 1 {
+    column[top - beyond] = above
+    column[bottom + beyond] = below
+  }
+
+  if flow is :backward { return top + dy }
+
+  wall = if dy > 0 { bottom } else { top }
+  var landed: u32 = 0
+  for y in min(wall - dy, wall)..max(wall - dy, wall) + 1 { landed |= column[y] }
+  column[wall - dy] = landed
+  top - dy
+}
+
+// Sets one strip of the board to the unhit positions that `rows` begins with.
+inline fn store_unhit(rows: [u32], hits: Board, strip: Int, edit board: Board) {
+  inside = column_mask(strip, 0, board.width - 1)
+  edit words = board.tiles(strip)
+  combine_tiles(rows[..words.size], hits.tiles(strip)[..words.size], edit words, (row, hit) => {
+    row & inside & ~hit
+  })
+}
+
+// Going a whole tile at a time is twice as fast as a plain loop, on a strip of a few hundred rows.
+inline fn combine_tiles(
+  firsts: [u32],
+  seconds: [u32],
+  edit out: [u32],
+  combine: fn(u32, u32) -> u32,
+) {
+  for at in 0..out.size / tile_height {
+    var tile = load<tile_height>(firsts, at * tile_height)
+    second = load<tile_height>(seconds, at * tile_height)
+    for k in 0..tile_height { tile[k] = combine(tile[k], second[k]) }
+    store(edit out, at * tile_height, tile)
+  }
+}
