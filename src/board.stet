@@ -451,7 +451,7 @@ pub simd fn Board.subtract(edit self, other: Board) {
 }
 
 // Adds the pixels that `other` has.
-pub fn Board.unite(edit self, other: Board) {
+pub simd fn Board.unite(edit self, other: Board) {
   require other.width == @width, other.height == @height
   claim every x: Int {
     every y: Int {
@@ -459,9 +459,11 @@ pub fn Board.unite(edit self, other: Board) {
     }
   }
 
-  @invert()
-  @subtract(other)
-  @invert()
+  for strip in 0..@strip_count() {
+    edit ours = @strip(strip)
+    theirs = other.strip(strip)[..ours.size]
+    for y in 0..ours.size { ours[y] |= theirs[y] }
+  }
 }
 
 inline fn Board.keep_where(edit self, other: Board, is_set: Bool) {

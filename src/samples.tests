@@ -152,6 +152,11 @@ pub fn random_stage(edit rng: Rng) -> Stage {
   Stage { width, height, frames, speeds, starts, player: random_shape(edit rng), sprites, swarms }
 }
 
+// Most holds are a small part of the stage, and some are longer than all of it.
+pub fn with_random_hold(edit rng: Rng, stage: Stage) -> Stage {
+  Stage { ..stage, hold: rng.between(2, if rng.chance(0.1) { 30 } else { 4 }) }
+}
+
 pub fn random_recording(edit rng: Rng, stage: Stage) -> Recording {
   legal = joystick.legal_inputs(stage.speeds)
   var recording = Recording { start: stage.starts[0].corner(), inputs: [] }, input = legal[0]

@@ -34,6 +34,9 @@ pub fn Stage.for_hand(take self, hand: Hand) -> Stage {
   self
 }
 
+// The most frames that a stint can last. stints.stet says what that is.
+pub fn Stage.longest_stint(self) -> Int { 2 * @hold - 1 }
+
 // Returns the positions that the player's anchor can be in.
 pub fn Stage.field(self) -> Area { Area.of_size(@width, @height) }
 
