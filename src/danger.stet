@@ -431,7 +431,15 @@ simd fn add_far_sparks(
 pub fn Danger.hit_board(self, frame: Frame) -> Board {
   claim result.has_size(@stage.width, @stage.height) and has_hits(@stage, frame, result)
 
-  var painter = Painter.new(self), boards = List.filled(1, @stage.empty_board())
-  painter.draw(frame, edit boards)
+  var painter = Painter.new(self)
+  painter.hit_board(frame)
+}
+
+pub fn Painter.hit_board(edit self, frame: Frame) -> Board {
+  spec stage = old @danger.stage
+  claim result.has_size(stage.width, stage.height) and has_hits(stage, frame, result)
+
+  var boards = List.filled(1, @danger.stage.empty_board())
+  @draw(frame, edit boards)
   boards.swap_remove(0)
 }

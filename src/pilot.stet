@@ -37,8 +37,8 @@ pub fn fly(stage: Stage, danger: Danger, safe: Sweep, start: Point) -> Recording
 
   pilot.inputs.reserve_exact(stage.frames - 1)
   while pilot.inputs.size < stage.frames - 1 {
-    (last, doomed) = safe.checkpoint_for(pilot.inputs.size + 1)
-    pilot.fly_leg(last, doomed)
+    (last, bookmark) = safe.bookmark_for(pilot.inputs.size + 1)
+    pilot.fly_leg(last, bookmark.lost)
   }
 
   Recording { start, inputs: take pilot.inputs }

@@ -37,6 +37,11 @@ pub fn Stage.for_hand(take self, hand: Hand) -> Stage {
 // The most frames that a stint can last. stints.stet says what that is.
 pub fn Stage.longest_stint(self) -> Int { 2 * @hold - 1 }
 
+// How many frames a walker has to remember. With no hold, a faster step needs only its positions.
+pub fn Stage.scene_count(self) -> Int {
+  if @hold == 1 { 0 } else { @longest_stint() }
+}
+
 // Returns the positions that the player's anchor can be in.
 pub fn Stage.field(self) -> Area { Area.of_size(@width, @height) }
 

@@ -5,12 +5,23 @@
 // exactly if it can be cut into stints. Between two of them a player owes nothing, and is just a
 // position. So a frame needs one board, as it does with no hold, but that depends on 2N - 1 others.
 import ./board { Board }
+import ./checkpoint { Checkpoint }
+import ./danger { Painter }
+import ./geometry { Point }
 import ./joystick { legal_inputs }
 import ./motion { Flow }
 import ./stage { Stage }
 
 // One frame's hits, and its positions between two stints.
 pub data Scene { hits: Board, positions: Board }
+
+pub fn Scene.unpack(edit painter: Painter, frame: Int, lost: Checkpoint) -> Scene {
+  hits = painter.hit_board(frame)
+  var positions = copy hits
+  positions.invert()
+  lost.remove_lost(hits.height, Point { x: 0, y: 0 }, edit positions)
+  Scene { hits, positions }
+}
 
 // Returns the unhit positions from which one input, kept for `shortest` frames or more, links to a
 // scene's positions with no hit on the way. The scenes are one frame away, two frames, and so on.

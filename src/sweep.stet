@@ -1,4 +1,4 @@
-// Goes through a whole stage on all cores, and keeps only checkpoints and a count for each frame.
+// Goes through a whole stage on all cores, and keeps only bookmarks and a count for each frame.
 //
 // Backward, it finds the safe positions. A position is safe in the last frame if it isn't hit
 // there. In an earlier frame, it's safe if it isn't hit and some input leads to a safe position in
@@ -8,16 +8,17 @@
 // Each frame depends on the one before, but a wrong set of positions is usually forgotten within a
 // second of play. So the stage is cut into stretches, which all begin at once from the guess that
 // nothing is lost. Then each is run again from where the one before it really ended, but only until
-// it meets one of its own checkpoints. That's repeated until every seam matches, so it's exact.
+// it meets one of its own bookmarks. That's repeated until every seam matches, so it's exact.
 //
 // A step is a frame, counted in the order that the sweep meets them.
 part proofs/sweep
 
 import parallel
 import ./board { Board }
+import ./bookmark { Bookmark }
 import ./checkpoint { Checkpoint }
 import ./danger { Danger }
-import ./marking { Half, board_meets, checkpoint_meets, marks_safe }
+import ./marking { Half, board_meets, marks_safe }
 import ./motion { Flow }
 import ./rules { is_safe }
 import ./stage { Stage }
@@ -26,26 +27,31 @@ import ./walker { Walker }
 
 // How the work and the memory are divided. No answer depends on it.
 pub data Plan {
-  interval: Count,       // steps between checkpoints, for as long as they fit
+  interval: Count,       // steps between bookmarks, for as long as they fit
   stretch_count: Count,  // the most stretches that there can be
-  budget: Size,          // bytes for all of the checkpoints
+  budget: Size,          // bytes for all of the bookmarks
 }
 
 // Whether the budget is within 16 MB, or else a thousand whole boards, however long the stage is.
+// A hold is allowed up to seven times that.
 pub fn Plan.is_thrifty(self, stage: Stage) -> Bool {
-  @budget <= max(16 << 20, 1000 * stage.width * stage.height / 8)
+  @budget <= max(16 << 20, 1000 * stage.width * stage.height / 8) * stage.longest_stint().isqrt()
 }
 
-// Checkpoints are tiny for a real game. If a stage's aren't, they're thinned out until they take no
+// Bookmarks are tiny for a real game. If a stage's aren't, they're thinned out until they take no
 // more than √n whole boards, which leaves about √n frames between them at the worst. More stretches
 // keep the cores busy to the end, but have more seams to mend.
+//
+// A hold makes bookmarks larger. That's shared evenly between their budget and the frames between
+// them. Those make a seam slower to mend, so there are fewer stretches.
 pub fn Plan.new(stage: Stage) -> Plan {
   claim result.is_thrifty(stage)
 
   Plan {
     interval: max(stage.frames.isqrt() / 3, 1),
-    stretch_count: max((stage.frames.isqrt() / 7).round_up(4), 1),
-    budget: max(stage.frames.isqrt() * stage.width * stage.height / 8, 16 << 20),
+    stretch_count: max((stage.frames.isqrt() / 7).ceil_div(stage.hold).round_up(4), 1),
+    budget: max(stage.frames.isqrt() * stage.width * stage.height / 8, 16 << 20)
+      * stage.longest_stint().isqrt(),
   }
 }
 
@@ -54,8 +60,8 @@ type Stretch {
   first: Int,
   last: Int,
   interval: Int where it >= 1,
-  checkpoints: List<Checkpoint> = [],  // one at each interval from `first`, and one at `last`
-  dies_out: Bool = false,  // If so, `last` has been moved back to a step with no positions.
+  bookmarks: List<Bookmark> = [],  // one at each interval from `first`, and one at `last`
+  dies_out: Bool = false,          // If so, `last` has been moved back to a step with no positions.
 }
 
 pub type Sweep {
@@ -65,11 +71,11 @@ pub type Sweep {
   stretches: List<Stretch>,
 
   // For each frame: forward, how many positions can be reached, and backward, how many are doomed.
-  // They mean nothing beyond a frame that has no positions.
+  // They mean nothing beyond a frame in which the sweep has died out.
   pub counts: List<u32>,
 }
 
-// Whether this is the stage's backward sweep, and each checkpoint has exactly the safe positions.
+// Whether this is the stage's backward sweep, and each bookmark has exactly the safe positions.
 pub spec fn Sweep.solves(self, stage: Stage) -> Bool {
   @flow is :backward
     and @stage == stage
@@ -96,6 +102,7 @@ pub fn Sweep.new(stage: Stage, danger: Danger, flow: Flow, plan: Plan) -> Sweep 
   (first_count, opening) = sweep.opening()
   counts[0] = u32(first_count)
   budget = plan.budget / stretches.size
+  guess = Bookmark.nothing_lost(stage)
   var round = 0
   proof if is_covered { nothing_lost_has_all(stage, opening) }
   loop {
@@ -105,7 +112,7 @@ pub fn Sweep.new(stage: Stage, danger: Danger, flow: Flow, plan: Plan) -> Sweep 
 
     seeds = List.filled_by(stretches.size, index => {
       if index == 0 { return opening }
-      stretches[index - 1].checkpoints.last() else Checkpoint.nothing_lost()
+      stretches[index - 1].bookmarks.last() else guess
     })
 
     prove if is_covered {
@@ -113,7 +120,7 @@ pub fn Sweep.new(stage: Stage, danger: Danger, flow: Flow, plan: Plan) -> Sweep 
     }
 
     var stale =
-      List.filled_by(seeds.size, index => stretches[index].checkpoints.first() != seeds[index])
+      List.filled_by(seeds.size, index => stretches[index].bookmarks.first() != seeds[index])
     first_stale = stale.find(true) else {
       proof if is_covered { matching_seams_are_exact(stage, stretches, stretches.size) }
       break
@@ -147,19 +154,19 @@ pub fn Sweep.new(stage: Stage, danger: Danger, flow: Flow, plan: Plan) -> Sweep 
   Sweep { stage, danger, flow, stretches, counts }
 }
 
-// Returns the first step's count and checkpoint.
-fn Sweep.opening(self) -> (Int, Checkpoint) {
-  if @flow is :backward { return (0, Checkpoint.nothing_lost()) }
+// Returns the first step's count and bookmark.
+fn Sweep.opening(self) -> (Int, Bookmark) {
+  if @flow is :backward { return (0, Bookmark.nothing_lost(@stage)) }
 
   hits = @danger.hit_board(0)
   var starts = @stage.start_board()
   starts.subtract(hits)
-  (starts.count(), Checkpoint.new(hits, starts))
+  (starts.count(), Bookmark.filled(@stage, Checkpoint.new(hits, starts)))
 }
 
-// Runs the stretch from a new first checkpoint, until it meets an old one. `counts` begins with the
+// Runs the stretch from a new first bookmark, until it meets an old one. `counts` begins with the
 // step after the first.
-fn Stretch.run(edit self, sweep: Sweep, seed: Checkpoint, budget: Int, edit counts: [u32]) {
+fn Stretch.run(edit self, sweep: Sweep, seed: Bookmark, budget: Int, edit counts: [u32]) {
   spec stage = sweep.stage
   spec is_covered = sweep.flow is :backward
     and sweep.danger.stage == stage
@@ -169,7 +176,7 @@ fn Stretch.run(edit self, sweep: Sweep, seed: Checkpoint, budget: Int, edit coun
 
   var walker = Walker.new(sweep.stage, sweep.danger, sweep.flow, sweep.renumber(@first), seed)
   @keep(0, seed)
-  var used = @checkpoints.sum(each => each.size())
+  var used = @bookmarks.sum(each => each.size())
   for step in @first + 1..@last + 1 {
     invariant if is_covered {
       walker.goes_back()
@@ -190,26 +197,26 @@ fn Stretch.run(edit self, sweep: Sweep, seed: Checkpoint, budget: Int, edit coun
       continue
     }
 
-    (count, checkpoint) = walker.advance_and_pack()
+    (count, bookmark) = walker.advance_and_mark()
     counts[step - @first - 1] = u32(count)
     slot = (step - @first).ceil_div(@interval)
     proof if is_covered { finds_slot(self, step) }
-    if @checkpoints.get(slot) == checkpoint {
+    if @bookmarks.get(slot) == bookmark {
       proof if is_covered { meets_old_run(stage, self, step, slot, was_exact) }
       return
     }
 
-    used += checkpoint.size() - (@checkpoints.get(slot)?.size() else 0)
+    used += bookmark.size() - (@bookmarks.get(slot)?.size() else 0)
     spec unkept = self
-    @keep(slot, checkpoint)
+    @keep(slot, bookmark)
     proof if is_covered {
       keeps_step(stage, unkept, self, step, slot, was_exact, walker.meets(:has_only_safe))
     }
 
     spec kept = self
-    if walker.positions.is_empty() {
+    if walker.has_died() {
       (@last, @dies_out) = (step, true)
-      @checkpoints.truncate(slot + 1)
+      @bookmarks.truncate(slot + 1)
       proof if is_covered {
         blank_is_dead(stage, walker.frame, walker.positions)
         dies_at(stage, kept, self, step, slot, walker.meets(:has_only_safe))
@@ -224,28 +231,24 @@ fn Stretch.run(edit self, sweep: Sweep, seed: Checkpoint, budget: Int, edit coun
         thins_out(stage, kept, self, step, walker.meets(:has_only_safe))
       }
 
-      used = @checkpoints.sum(each => each.size())
+      used = @bookmarks.sum(each => each.size())
     }
   }
 }
 
-fn Stretch.keep(edit self, slot: Int, take checkpoint: Checkpoint) {
-  claim @has_replaced(old self, slot) and @checkpoints[slot] == checkpoint
+fn Stretch.keep(edit self, slot: Int, take bookmark: Bookmark) {
+  claim @has_replaced(old self, slot) and @bookmarks[slot] == bookmark
 
-  if slot == @checkpoints.size {
-    @checkpoints.push(checkpoint)
-  } else {
-    @checkpoints[slot] = checkpoint
-  }
+  if slot == @bookmarks.size { @bookmarks.push(bookmark) } else { @bookmarks[slot] = bookmark }
 }
 
-// Doubles the interval, and drops every other checkpoint but the one at `last`.
+// Doubles the interval, and drops every other bookmark but the one at `last`.
 fn Stretch.thin_out(edit self) {
-  claim if old @checkpoints.size <= (old self).last_slot() + 1 { @is_thinned(old self) }
+  claim if old @bookmarks.size <= (old self).last_slot() + 1 { @is_thinned(old self) }
 
   last_slot = (@last - @first).ceil_div(@interval)
-  for slot, checkpoint in take replace(edit @checkpoints, []) {
-    if slot % 2 == 0 or slot == last_slot { @checkpoints.push(checkpoint) }
+  for slot, bookmark in take replace(edit @bookmarks, []) {
+    if slot % 2 == 0 or slot == last_slot { @bookmarks.push(bookmark) }
   }
 
   @interval *= 2
@@ -261,19 +264,19 @@ fn Sweep.has_died_before(self, frame: Int) -> Bool {
   @renumber(frame) > @stretches[@stretches.size - 1].last
 }
 
-// Returns the last checkpoint that the sweep made on its way to a frame, and that one's frame.
-pub fn Sweep.checkpoint_for(self, frame: Int) -> (Int, read Checkpoint) {
+// Returns the last bookmark that the sweep made on its way to a frame, and that one's frame.
+pub fn Sweep.bookmark_for(self, frame: Int) -> (Int, read Bookmark) {
   require 0 <= frame < @stage.frames, not @has_died_before(frame)
   claim if @solves(@stage) {
     frame <= result.0 < @stage.frames
-      and every half: Half { checkpoint_meets(half, @stage, result.0, result.1) }
+      and every half: Half { result.1.meets(half, @stage, result.0) }
   }
 
   step = @renumber(frame)
   stretch = @stretches[@stretches.partition_point(each => each.first <= step) - 1]
   slot = (step - stretch.first) / stretch.interval
   proof unfold steps_to(stretch.interval, slot)
-  (@renumber(stretch.first + slot * stretch.interval), stretch.checkpoints[slot])
+  (@renumber(stretch.first + slot * stretch.interval), stretch.bookmarks[slot])
 }
 
 // Returns a walker with a frame's positions, which goes on in the sweep's direction.
@@ -283,7 +286,7 @@ pub fn Sweep.walker_at(self, frame: Int) -> Walker {
   }
 
   if @has_died_before(frame) {
-    var walker = Walker.new(@stage, @danger, @flow, frame, Checkpoint.nothing_lost())
+    var walker = Walker.new(@stage, @danger, @flow, frame, Bookmark.nothing_lost(@stage))
     walker.remove_all()
     proof if @solves(@stage) and 0 <= frame < @stage.frames {
       dead_before(@stage, frame, frame_of(@stage, @stretches[@stretches.size - 1].last))
@@ -292,8 +295,8 @@ pub fn Sweep.walker_at(self, frame: Int) -> Walker {
     return walker
   }
 
-  (from, checkpoint) = @checkpoint_for(frame)
-  var walker = Walker.new(@stage, @danger, @flow, from, checkpoint)
+  (from, bookmark) = @bookmark_for(frame)
+  var walker = Walker.new(@stage, @danger, @flow, from, bookmark)
   walker.advance_to(frame)
   walker
 }

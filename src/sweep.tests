@@ -1,8 +1,12 @@
 import random { Rng }
 import ./geometry { Point }
+import ./hand { Hand }
 import ./plain
 import ./plain_boards
-import ./samples { points_in, points_of, random_drawing, random_game, random_plan, random_stage }
+import ./plain_hold
+import ./samples {
+  points_in, points_of, random_drawing, random_game, random_plan, random_stage, with_random_hold,
+}
 import ./shape { Shape }
 
 fn all_frames(stage: Stage, flow: Flow, plan: Plan) -> List<List<Point>> {
@@ -148,7 +152,7 @@ test "checkpoints are thinned out to stay within their budget" {
 
   danger = Danger.new(stage)
   sweep = Sweep.new(stage, danger, :forward, Plan { interval: 1, stretch_count: 2, budget: 200 })
-  used = sweep.stretches.sum(stretch => stretch.checkpoints.sum(checkpoint => checkpoint.size()))
+  used = sweep.stretches.sum(stretch => stretch.bookmarks.sum(bookmark => bookmark.size()))
   expect 50 < used <= 200
 }
 
@@ -164,7 +168,7 @@ test "main's budget holds when checkpoints don't pack" {
 
   danger = Danger.new(stage)
   sweep = Sweep.new(stage, danger, :forward, Plan { ..Plan.new(stage), interval: 1 })
-  sizes = sweep.stretches.flat_map(stretch => stretch.checkpoints.map(each => each.size()))
+  sizes = sweep.stretches.flat_map(stretch => stretch.bookmarks.map(each => each.size()))
   expect sizes.all(size => size > 10_000) and sizes.sum() <= 16 << 20
 }
 
@@ -180,4 +184,25 @@ test "main's plan keeps memory small for each stage that README.md lists" {
   expect plan.budget <= megabytes << 20
   expect 2 * plan.stretch_count * width * height / 32 * 5 <= plan.budget
   expect frames / plan.interval < 1500
+}
+
+test "under a hold, every frame matches the plain model, whatever the plan" (seed: u32) {
+  var rng = random.new(seed)
+  stage = with_random_hold(edit rng, random_stage(edit rng))
+  expect safe_frames(stage, random_plan(edit rng)) == plain_hold.safe_positions(stage)
+
+  reached = all_frames(stage, :forward, random_plan(edit rng))
+  for frame, alive in plain_hold.survivors(stage) {
+    expect Set.of(reached[frame])
+      == Set.of(alive.filter(player => player.may_change(stage)).map(player => player.at))
+  }
+}
+
+test "raising the hold or the margin never adds a safe position" (seed: u32) {
+  var rng = random.new(seed)
+  stage = random_stage(edit rng)
+  lower = Hand { hold: rng.between(1, 4), margin: rng.between(0, 1) }
+  higher = Hand { hold: lower.hold + rng.below(3), margin: lower.margin + rng.below(2) }
+  (before, after) = (safe_frames(stage.for_hand(lower)), safe_frames(stage.for_hand(higher)))
+  for frame in 0..stage.frames { expect before[frame].has_all(after[frame]) }
 }

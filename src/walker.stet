@@ -1,5 +1,6 @@
 // Follows a set of positions through a stage, a frame at a time, in either direction.
 import ./board { Board }
+import ./bookmark { Bookmark }
 import ./checkpoint { Checkpoint }
 import ./danger { Danger, Painter, frames_at_once, has_hits }
 import ./geometry { Point }
@@ -7,6 +8,7 @@ import ./marking { Half, board_meets, checkpoint_meets }
 import ./motion { Flow, Motion }
 import ./rules { is_hit }
 import ./stage { Stage }
+import ./stints { Scene }
 
 // Boards with more pixels than this push each other out of the cache, so they're drawn singly.
 const small_field = 200_000
@@ -20,6 +22,8 @@ pub type Walker {
   // Frame f's are at f modulo the size, from when they're drawn until they're used.
   hits: List<Board>,
   cleared_count: Int = 0,  // how many of those have been used, which leaves them empty
+  // Under a hold, this frame's and then those that it has passed, as far as a stint can reach.
+  scenes: List<Scene> = [],
 }
 
 pub spec fn Walker.stage(self) -> Stage { @painter.danger.stage }
@@ -69,19 +73,20 @@ pub spec fn Walker.has_gone_back(self, before: Walker, frame: Int) -> Bool {
   }
 }
 
-// Begins with a checkpoint's positions.
+// Begins with a bookmark's positions.
 pub fn Walker.new(
   stage: Stage,
   danger: Danger,
   flow: Flow,
   frame: Int,
-  lost: Checkpoint,
+  bookmark: Bookmark,
 ) -> Walker {
   from danger
   claim if flow is :backward and danger.stage == stage and 0 <= frame < stage.frames {
-    result.goes_back() and result.stage() == stage and result.frame == frame and every half: Half {
-      result.meets(half) == checkpoint_meets(half, stage, frame, lost)
-    }
+    result.goes_back()
+      and result.stage() == stage
+      and result.frame == frame
+      and every half: Half { result.meets(half) == bookmark.meets(half, stage, frame) }
   }
 
   at_once = if stage.width * stage.height <= small_field { frames_at_once } else { 1 }
@@ -98,9 +103,15 @@ pub fn Walker.new(
   walker.draw_hits()
   swap(edit walker.positions, edit walker.hits[frame % at_once])
   walker.positions.invert()
-  walker.remove_lost(lost)
+  walker.remove_lost(bookmark.lost)
   proof if flow is :backward and danger.stage == stage and 0 <= frame < stage.frames {
-    marking.packing_keeps_halves(stage, frame, walker.positions, lost)
+    marking.packing_keeps_halves(stage, frame, walker.positions, bookmark.lost)
+  }
+
+  for index in 0..stage.scene_count() {
+    passed = if flow is :forward { frame - index } else { frame + index }
+    if not (0 <= passed < stage.frames) { break }
+    walker.scenes.push(Scene.unpack(edit walker.painter, passed, bookmark.recent[index]))
   }
 
   walker
@@ -111,13 +122,22 @@ pub fn Walker.remove_lost(edit self, checkpoint: Checkpoint) {
   checkpoint.remove_lost(@positions.height, Point { x: 0, y: 0 }, edit @positions)
 }
 
-pub fn Walker.remove_all(edit self) { @positions.clear() }
+pub fn Walker.remove_all(edit self) {
+  @positions.clear()
+  for edit scene in @scenes { scene.positions.clear() }
+}
+
+// Returns whether it has no positions, and none to come. Under a hold, one frame can be empty while
+// everyone is partway through a stint.
+pub fn Walker.has_died(self) -> Bool {
+  @positions.is_empty() and @scenes.all(scene => scene.positions.is_empty())
+}
 
 // Goes on by one frame, and returns the count that `Motion.advance` does.
 pub fn Walker.advance(edit self) -> Int {
   claim if (old self).goes_back() { @has_gone_back(old self, old @frame - 1) }
 
-  @move(@next_frame())
+  @step(@next_frame())
 }
 
 pub fn Walker.advance_to(edit self, frame: Int) {
@@ -135,19 +155,32 @@ pub fn Walker.advance_to(edit self, frame: Int) {
 pub fn Walker.advance_and_pack(edit self) -> (Int, Checkpoint) {
   claim if (old self).goes_back() {
     @has_gone_back(old self, old @frame - 1) and every half: Half {
-      @meets(half) == checkpoint_meets(half, @stage(), @frame, result.1)
+      board_meets(half, @stage(), @frame, @positions)
+        == checkpoint_meets(half, @stage(), @frame, result.1)
     }
   }
 
   slot = @next_frame()
   hits = copy @hits[slot]
-  count = @move(slot)
+  count = @step(slot)
   checkpoint = Checkpoint.new(hits, @positions)
   proof if (old self).goes_back() {
     marking.packing_keeps_halves(@stage(), @frame, @positions, checkpoint)
   }
 
   (count, checkpoint)
+}
+
+// Like `advance`, and also packs all that it would take to resume from the new frame.
+pub fn Walker.advance_and_mark(edit self) -> (Int, Bookmark) {
+  claim if (old self).goes_back() {
+    @has_gone_back(old self, old @frame - 1)
+      and every half: Half { @meets(half) == result.1.meets(half, @stage(), @frame) }
+  }
+
+  (count, lost) = @advance_and_pack()
+  recent = @scenes.map(scene => Checkpoint.new(scene.hits, scene.positions))
+  (count, Bookmark { lost, recent })
 }
 
 pub fn Walker.pack(edit self) -> Checkpoint {
@@ -187,6 +220,22 @@ fn Walker.draw_hits(edit self) {
   prove if can_draw { first == @frame - @slot() }
   @painter.draw(first, edit @hits)
   @cleared_count = 0
+}
+
+fn Walker.step(edit self, slot: Int) -> Int {
+  if @scenes.is_empty() { @move(slot) } else { @move_held(slot) }
+}
+
+fn Walker.move_held(edit self, slot: Int) -> Int {
+  stage = @painter.danger.stage
+  hits = replace(edit @hits[slot], stage.empty_board())
+  @cleared_count += 1
+  @positions = stints.spread(stage, @flow, stage.hold, hits, @scenes)
+
+  unhit = stage.width * stage.height - hits.count()
+  @scenes.insert(0, Scene { hits, positions: @positions })
+  @scenes.truncate(stage.scene_count())
+  if @flow is :forward { @positions.count() } else { unhit - @positions.count() }
 }
 
 fn Walker.move(edit self, slot: Int) -> Int {

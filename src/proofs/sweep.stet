@@ -1,6 +1,6 @@
 // Why a backward sweep is exact once its seams match, whatever its plan.
 //
-// Every checkpoint has all the safe positions, even if it comes from a guess. Within a stretch, one
+// Every bookmark has all the safe positions, even if it comes from a guess. Within a stretch, one
 // that's exact makes all the later ones exact. The first stretch begins exactly, and a seam that
 // matches passes that on to the next.
 part of sweep
@@ -13,7 +13,7 @@ spec fn is_dead(stage: Stage, frame: Int) -> Bool {
   }
 }
 
-// The step that a slot's checkpoint is for.
+// The step that a slot's bookmark is for.
 spec fn Stretch.step(self, slot: Int) -> Int { min(@first + steps_to(@interval, slot), @last) }
 
 // It's opaque, so that other proofs see no multiplication.
@@ -49,40 +49,40 @@ spec fn slot_for(interval: Int, steps: Int) -> Int {
 }
 
 spec fn Stretch.meets(self, half: Half, stage: Stage, slot: Int) -> Bool {
-  @checkpoints.get(slot) is some(checkpoint)
-    and checkpoint_meets(half, stage, frame_of(stage, @step(slot)), checkpoint)
+  @bookmarks.get(slot) is some(bookmark)
+    and bookmark.meets(half, stage, frame_of(stage, @step(slot)))
 }
 
-spec fn Stretch.is_complete(self) -> Bool { @checkpoints.size == @last_slot() + 1 }
+spec fn Stretch.is_complete(self) -> Bool { @bookmarks.size == @last_slot() + 1 }
 
 // What's true of a stretch at all times.
 spec fn Stretch.loses_nothing(self, stage: Stage) -> Bool {
   0 <= @first <= @last < stage.frames
     and (not @dies_out or is_dead(stage, frame_of(stage, @last)))
-    and every slot in 0..@checkpoints.size { @meets(:has_all_safe, stage, slot) }
+    and every slot in 0..@bookmarks.size { @meets(:has_all_safe, stage, slot) }
 }
 
 // What's true of it between two runs.
 spec fn Stretch.is_sound(self, stage: Stage) -> Bool {
   @loses_nothing(stage)
-    and (@checkpoints.size == 0 or @is_complete())
-    and every later in 0..@checkpoints.size {
+    and (@bookmarks.size == 0 or @is_complete())
+    and every later in 0..@bookmarks.size {
       every earlier in 0..later {
         if @meets(:has_only_safe, stage, earlier) { @meets(:has_only_safe, stage, later) }
       }
     }
 }
 
-// What's true of it when a run has got to `step`. The checkpoints so far are that run's, and any
+// What's true of it when a run has got to `step`. The bookmarks so far are that run's, and any
 // others are an earlier run's. `is_exact` says whether the walker is.
 spec fn Stretch.is_running(self, stage: Stage, step: Int, is_exact: Bool) -> Bool {
   opaque
 
   claim if result {
-    @first <= step <= @last and @checkpoints.size <= @last_slot() + 1
+    @first <= step <= @last and @bookmarks.size <= @last_slot() + 1
   }
 
-  count = @checkpoints.size
+  count = @bookmarks.size
   is_first_run =
     step < @last and steps_to(@interval, count - 1) <= step - @first < steps_to(@interval, count)
   @loses_nothing(stage)
@@ -102,12 +102,11 @@ spec fn Stretch.is_running(self, stage: Stage, step: Int, is_exact: Bool) -> Boo
 }
 
 spec fn Stretch.is_exact(self, stage: Stage) -> Bool {
-  @loses_nothing(stage)
-    and every slot in 0..@checkpoints.size { @meets(:has_only_safe, stage, slot) }
+  @loses_nothing(stage) and every slot in 0..@bookmarks.size { @meets(:has_only_safe, stage, slot) }
 }
 
-spec fn Stretch.can_begin_with(self, stage: Stage, seed: Checkpoint) -> Bool {
-  checkpoint_meets(:has_all_safe, stage, frame_of(stage, @first), seed)
+spec fn Stretch.can_begin_with(self, stage: Stage, seed: Bookmark) -> Bool {
+  seed.meets(:has_all_safe, stage, frame_of(stage, @first))
 }
 
 spec fn Stretch.replaces(self, before: Stretch) -> Bool {
@@ -123,30 +122,28 @@ spec fn are_joined(stage: Stage, stretches: [Stretch]) -> Bool {
 }
 
 spec fn Stretch.has_replaced(self, before: Stretch, slot: Int) -> Bool {
-  self == Stretch { ..before, checkpoints: @checkpoints }
-    and 0 <= slot <= before.checkpoints.size
-    and @checkpoints.size == max(before.checkpoints.size, slot + 1)
-    and every each, checkpoint in @checkpoints {
-      each == slot or checkpoint == before.checkpoints[each]
-    }
+  self == Stretch { ..before, bookmarks: @bookmarks }
+    and 0 <= slot <= before.bookmarks.size
+    and @bookmarks.size == max(before.bookmarks.size, slot + 1)
+    and every each, bookmark in @bookmarks { each == slot or bookmark == before.bookmarks[each] }
 }
 
 spec fn Stretch.is_thinned(self, before: Stretch) -> Bool {
-  count = before.checkpoints.size
+  count = before.bookmarks.size
   (@first, @last, @dies_out) == (before.first, before.last, before.dies_out)
     and @interval == 2 * before.interval
-    and @checkpoints.size
+    and @bookmarks.size
       == (if count > 0 and before.is_complete() { count / 2 + 1 } else { (count + 1) / 2 })
-    and every slot, checkpoint in @checkpoints {
-      checkpoint == before.checkpoints[min(2 * slot, count - 1)]
+    and every slot, bookmark in @bookmarks {
+      bookmark == before.bookmarks[min(2 * slot, count - 1)]
     }
 }
 
-proof fn nothing_lost_has_all(stage: Stage, checkpoint: Checkpoint) {
-  require checkpoint == Checkpoint.nothing_lost()
-  claim every frame in 0..stage.frames { checkpoint_meets(:has_all_safe, stage, frame, checkpoint) }
+proof fn nothing_lost_has_all(stage: Stage, bookmark: Bookmark) {
+  require bookmark == Bookmark.nothing_lost(stage)
+  claim every frame in 0..stage.frames { bookmark.meets(:has_all_safe, stage, frame) }
 
-  claim checkpoint_meets(:has_only_safe, stage, stage.frames - 1, checkpoint)
+  claim bookmark.meets(:has_only_safe, stage, stage.frames - 1)
 
   prove every x in 0..stage.width {
     every y in 0..stage.height {
@@ -190,7 +187,7 @@ proof fn finds_slot(stretch: Stretch, step: Int) {
 proof fn meets_old_run(stage: Stage, stretch: Stretch, step: Int, slot: Int, was_exact: Bool) {
   require stretch.is_running(stage, step - 1, was_exact),
     stretch.is_slot_of(slot, step),
-    slot < stretch.checkpoints.size
+    slot < stretch.bookmarks.size
   require stretch.meets(:has_only_safe, stage, slot) or not was_exact
   claim stretch.is_sound(stage)
 }
@@ -223,10 +220,10 @@ proof fn dies_at(
 ) {
   require before.is_running(stage, step, is_exact),
     before.is_slot_of(slot, step),
-    slot < before.checkpoints.size,
+    slot < before.bookmarks.size,
     is_dead(stage, frame_of(stage, step))
   require after
-    == Stretch { ..before, last: step, dies_out: true, checkpoints: before.checkpoints[..slot + 1] }
+    == Stretch { ..before, last: step, dies_out: true, bookmarks: before.bookmarks[..slot + 1] }
   claim after.is_sound(stage)
 }
 
@@ -238,17 +235,17 @@ proof fn thins_out(stage: Stage, before: Stretch, after: Stretch, step: Int, is_
     steps_to(after.interval, slot) == steps_to(before.interval, 2 * slot)
   }
 
-  prove every slot in 0..after.checkpoints.size {
-    after.step(slot) == before.step(min(2 * slot, before.checkpoints.size - 1))
+  prove every slot in 0..after.bookmarks.size {
+    after.step(slot) == before.step(min(2 * slot, before.bookmarks.size - 1))
   }
 }
 
 proof fn matching_seams_are_exact(stage: Stage, stretches: [Stretch], count: Int) {
   require are_joined(stage, stretches), 0 <= count <= stretches.size
-  require every stretch in stretches { stretch.is_sound(stage) and stretch.checkpoints.size > 0 }
+  require every stretch in stretches { stretch.is_sound(stage) and stretch.bookmarks.size > 0 }
   require stretches[0].meets(:has_only_safe, stage, 0)
   require every index in 1..stretches.size {
-    stretches[index].checkpoints.first() == stretches[index - 1].checkpoints.last()
+    stretches[index].bookmarks.first() == stretches[index - 1].bookmarks.last()
   }
 
   claim every index in 0..count { stretches[index].is_exact(stage) }
