@@ -1,6 +1,7 @@
 // Finds safe places to respawn. A player who has just come back needs time to react, so a place
 // only counts if it's calm: the player can keep still there for a grace period, and then still
-// finish the stage.
+// finish the stage. Under a hold, that wait is an input like any other, so it may have to be
+// longer.
 part proofs/respawns
 
 import parallel
@@ -11,6 +12,7 @@ import ./marking
 import ./motion { Motion, leads_to }
 import ./rules { can_keep_still, is_safe }
 import ./stage { Stage }
+import ./stints
 import ./swarm { Count }
 import ./sweep { Sweep }
 import ./tally { Tally }
@@ -47,7 +49,7 @@ pub fn find(stage: Stage, safe: Sweep, every: Count, grace: Size) -> List<Respaw
   frames = List.filled_by((stage.frames - 1) / every, index => Size((index + 1) * every))
 
   // If the grace periods are close or overlap, one walk does several of them.
-  per_walk = 4 * (grace + 16) / every + 1
+  per_walk = 4 * (grace + 16 * stage.hold) / every + 1
   parallel
     .map(frames.chunks(per_walk).list(), some_frames => {
       find_in_one_walk(stage, safe, some_frames, grace)
@@ -63,7 +65,8 @@ fn find_in_one_walk(stage: Stage, safe: Sweep, frames: [Size], grace: Size) -> L
     every respawn in result { respawn.is_calm(stage, grace) }
   }
 
-  wakes = frames.map(frame => min(frame + grace, stage.frames - 1))
+  wait = if grace == 0 { 0 } else { max(grace, stage.hold) }
+  wakes = frames.map(frame => min(frame + wait, stage.frames - 1))
   var walker = safe.walker_at(wakes[frames.size - 1]), tally = Tally.zeros
   var unopened = frames.size, unclosed = frames.size, found = List<Respawn>()
   for frame in reverse frames[0]..walker.frame + 1 {
@@ -73,16 +76,20 @@ fn find_in_one_walk(stage: Stage, safe: Sweep, frames: [Size], grace: Size) -> L
 
     walker.advance_to(frame)
     prove if safe.solves(stage) { marking.marks_safe(stage, frame, walker.positions) }
-    tally.keep_only(walker.positions)
+
+    // Under a hold, a player who can't begin an input may still go on with a wait.
+    resting = if stage.hold > 1 and grace > 0 { stints.resting(stage, walker.scenes) } else { none }
+    still = resting else walker.positions
+    tally.keep_only(still)
 
     while unopened > 0 and wakes[unopened - 1] == frame {
       invariant if safe.solves(stage) { counts_safe_periods(stage, tally, wakes, unopened, frame) }
       invariant every x: Int {
-        every y: Int { tally.at(x, y) == 0 or walker.positions.holds(x, y) }
+        every y: Int { tally.at(x, y) == 0 or still.holds(x, y) }
       }
 
       unopened -= 1
-      tally = tally.plus(walker.positions)
+      tally = tally.plus(still)
     }
 
     if frames[unclosed - 1] == frame {

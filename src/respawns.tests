@@ -1,7 +1,10 @@
 import random
 import ./danger { Danger }
 import ./plain
-import ./samples { points_in, points_of, random_board, random_stage, random_width }
+import ./plain_hold { Player }
+import ./samples {
+  points_in, points_of, random_board, random_stage, random_width, with_random_hold,
+}
 import ./sweep { Plan }
 
 fn respawns_of(stage: Stage, every: Count, grace: Size) -> List<Respawn> {
@@ -24,6 +27,30 @@ test "the calm places are those where a player can keep still and then finish" (
     calm = safe[wakes].filter(at => not hit[respawn.frame..wakes].any(danger => danger.has(at)))
     expect respawn.calm_count == calm.size
     expect if respawn.best is some(place) { calm.has(place.position) } else { calm.is_empty() }
+  }
+}
+
+test "under a hold, they're those where the plain model's player can wait and then win" (
+  seed: u32,
+) {
+  var rng = random.new(seed)
+  stage = with_random_hold(edit rng, random_stage(edit rng))
+  (every, grace) = (rng.between(1, 4), rng.between(0, 6))
+  winners = plain_hold.winners(stage)
+  found = respawns_of(stage, every, grace)
+  expect found.size == (stage.frames - 1) / every
+
+  for respawn in found {
+    var players = points_in(stage.field()).map(at => Player { at })
+    for alive in winners[respawn.frame..].first_items(grace + 1) {
+      players.retain(player => alive.has(player))
+      players = players.map(player => player.after(stage, Point { x: 0, y: 0 }))
+    }
+
+    var calm = stage.empty_board()
+    for player in players { calm.add(player.at) }
+    expect respawn.calm_count == players.size
+    expect respawn.best == best_place(calm, stage.home())
   }
 }
 

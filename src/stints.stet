@@ -45,3 +45,15 @@ pub fn spread(stage: Stage, flow: Flow, shortest: Int, hits: Board, scenes: [Sce
 
   found
 }
+
+// Returns the positions in the first scene from which a wait of any length, or none, leads to a
+// scene's positions with no hit on the way.
+pub fn resting(stage: Stage, scenes: [Scene]) -> Board {
+  var found = stage.empty_board()
+  for scene in reverse scenes {
+    found.subtract(scene.hits)
+    found.unite(scene.positions)
+  }
+
+  found
+}

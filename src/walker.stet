@@ -23,7 +23,7 @@ pub type Walker {
   hits: List<Board>,
   cleared_count: Int = 0,  // how many of those have been used, which leaves them empty
   // Under a hold, this frame's and then those that it has passed, as far as a stint can reach.
-  scenes: List<Scene> = [],
+  pub readonly scenes: List<Scene> = [],
 }
 
 pub spec fn Walker.stage(self) -> Stage { @painter.danger.stage }
