@@ -3,11 +3,14 @@
 // It flies a leg at a time, from one checkpoint to the next. In so few frames it can't get far, so
 // it works out the safe positions only in a view of the field around it. The view's edges act as
 // walls, which is wrong, but that error travels no faster than the pilot, and never meets it.
+//
+// Under a hold, the checkpoints are too far apart for that, so it looks ahead at the whole field.
 import ./board { Board }
 import ./checkpoint { Checkpoint }
 import ./danger { Danger, Painter, frames_at_once }
 import ./geometry { Area, Point }
 import ./joystick { Input, legal_inputs, moved }
+import ./lookahead { Lookahead }
 import ./motion { Motion }
 import ./recording { Recording }
 import ./stage { Stage }
@@ -15,6 +18,9 @@ import ./sweep { Sweep }
 
 // Shorter legs have smaller views, but take more checkpoints.
 pub const best_leg = 20
+
+// Under a hold, working out this many gaps at once keeps the cores busy.
+const gaps_at_once = 4
 
 type Pilot {
   stage: read Stage,
@@ -36,12 +42,31 @@ pub fn fly(stage: Stage, danger: Danger, safe: Sweep, start: Point) -> Recording
   }
 
   pilot.inputs.reserve_exact(stage.frames - 1)
-  while pilot.inputs.size < stage.frames - 1 {
-    (last, bookmark) = safe.bookmark_for(pilot.inputs.size + 1)
-    pilot.fly_leg(last, bookmark.lost)
-  }
-
+  if stage.hold == 1 { pilot.fly_legs(safe) } else { pilot.fly_held(safe) }
   Recording { start, inputs: take pilot.inputs }
+}
+
+fn Pilot.fly_held(edit self, safe: Sweep) {
+  var ahead = Lookahead.new(safe, 0, gaps_at_once)
+  while @inputs.size < @stage.frames - 1 {
+    input = @choose(each => ahead.can_keep(@position, each, @frames_owed(each)))
+    for _ in 0..min(@frames_owed(input), @stage.frames - 1 - @inputs.size) {
+      @give(input)
+      ahead.advance()
+    }
+  }
+}
+
+// Returns how long a choice of this input would bind the pilot for.
+fn Pilot.frames_owed(self, input: Input) -> Int {
+  if @inputs.last() == input { 1 } else { @stage.hold }
+}
+
+fn Pilot.fly_legs(edit self, safe: Sweep) {
+  while @inputs.size < @stage.frames - 1 {
+    (last, bookmark) = safe.bookmark_for(@inputs.size + 1)
+    @fly_leg(last, bookmark.lost)
+  }
 }
 
 // Flies until frame `last`, whose checkpoint is `doomed`.
@@ -65,10 +90,13 @@ fn Pilot.fly_leg(edit self, last: Int, doomed: Checkpoint) {
   }
 
   for offset in 0..length {
-    input = @choose(@views[offset], origin)
-    @position = moved(@stage.field(), @position, input)
-    @inputs.push(input)
+    @give(@choose(each => @is_safe(each, @views[offset], origin)))
   }
+}
+
+fn Pilot.give(edit self, input: Input) {
+  @position = moved(@stage.field(), @position, input)
+  @inputs.push(input)
 }
 
 // Draws the hits in the next `length` frames, wherever the pilot could be by then. Returns where
@@ -105,12 +133,12 @@ fn Pilot.draw_views(edit self, length: Int) -> Point {
   origin
 }
 
-// Returns an input that leads to a safe position. To keep the recording short, it waits if it can,
+// Returns an input that's safe. To keep the recording short, it waits if it can,
 // and otherwise tries holding the stick where it is.
-fn Pilot.choose(self, safe: Board, origin: Point) -> Input {
+fn Pilot.choose(self, is_safe: fn(Input) -> Bool) -> Input {
   held = @inputs.last() else Input.wait
-  [Input.wait, held].first_where(each => @is_safe(each, safe, origin))
-    else @legal.first_where(each => @is_safe(each, safe, origin))
+  [Input.wait, held].first_where(is_safe)
+    else @legal.first_where(is_safe)
     else panic("a safe position always has a safe move")
 }
 

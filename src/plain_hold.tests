@@ -1,7 +1,9 @@
 // A slow and obvious model of a hold, written from README.md's words. It follows each player with
 // the input that they're giving, and knows nothing of stints.
 import ./geometry { Point }
+import ./joystick { Input, legal_inputs }
 import ./plain
+import ./recording { Recording }
 import ./samples { points_in }
 import ./stage { Stage }
 
@@ -81,3 +83,22 @@ pub fn safe_positions(stage: Stage) -> List<Set<Point>> {
     Set.of(points_in(stage.field()).filter(at => players.has(Player { at })))
   })
 }
+
+// Waits if that's allowed and wins, or else holds the stick, or else takes the first input that
+// does.
+pub fn fly(stage: Stage, start: Point) -> Recording {
+  var inputs = List<Input>(), player = Player { at: start }
+  for winning in winners(stage)[1..] {
+    held = inputs.last() else Input.wait
+    var choices: List<Input> = [held]
+    if player.may_change(stage) { choices = [Input.wait, held] + legal_inputs(stage.speeds) }
+    input = choices.first_where(each => winning.has(player.after(stage, push_of(each))))
+      else panic("it's stuck")
+    player = player.after(stage, push_of(input))
+    inputs.push(input)
+  }
+
+  Recording { start, inputs }
+}
+
+fn push_of(input: Input) -> Point { Point { x: input.dx(), y: input.dy() } }

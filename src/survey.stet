@@ -60,7 +60,7 @@ pub fn Survey.new(stage: Stage, wanted: Wanted, plan: Plan) -> Survey {
   unfair.subtract(fair)
 
   if fair.is_empty() {
-    frame = Sweep.new(stage, danger, :forward, plan).counts.find(0)
+    frame = Sweep.new(stage, danger, :forward, plan).wipeout()
       else panic("a player survived from a start that isn't safe")
     return Survey { unfair, outcome: :impossible(frame), squeezes: [], respawns: [] }
   }

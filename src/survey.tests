@@ -1,11 +1,13 @@
 import random
+import ./hand { Hand }
 import ./joystick { Input, Speed, legal_inputs, moved }
 import ./motion { Motion }
 import ./plain
 import ./plain_boards
+import ./plain_hold
 import ./recording { Recording }
 import ./respawns { Place }
-import ./samples { points_in, points_of, random_game, random_plan, random_stage }
+import ./samples { points_in, points_of, random_game, random_plan, random_stage, with_random_hold }
 
 const wanted = Wanted { squeeze_count: 5, respawn_every: 2, grace: 3 }
 
@@ -38,6 +40,37 @@ test "the distance between checkpoints changes nothing" (seed: u32) {
   stage = random_stage(edit rng)
   single = Plan { interval: stage.frames, stretch_count: 1, budget: 0 }
   expect Survey.new(stage, wanted, random_plan(edit rng)) == Survey.new(stage, wanted, single)
+}
+
+test "under a hold, the unfair starts and the outcome match the plain model" (seed: u32) {
+  var rng = random.new(seed)
+  stage = with_random_hold(edit rng, random_stage(edit rng))
+  survey = Survey.new(stage, Wanted { ..wanted, squeeze_count: 0 }, random_plan(edit rng))
+  safe = plain_hold.safe_positions(stage)
+  expect points_of(survey.unfair) == starts_of(stage).filter(start => not safe[0].has(start))
+
+  home = stage.home()
+  fair = starts_of(stage).filter(start => safe[0].has(start))
+  if fair.min_by(at => (at.x - home.x).pow(2) + (at.y - home.y).pow(2)) is some(start) {
+    expect survey.outcome == :survivable(plain_hold.fly(stage, start).to_text())
+  } else {
+    expect plain_hold.survivors(stage).find_where(alive => alive.is_empty()) is some(frame)
+      and survey.outcome == :impossible(frame)
+  }
+}
+
+test "the recording gets through under the same hold and margin, and any lower ones" (seed: u32) {
+  var rng = random.new(seed)
+  stage = random_stage(edit rng)
+  hand = Hand { hold: rng.between(1, 5), margin: rng.below(3) }
+  survey =
+    Survey.new(stage.for_hand(hand), Wanted { ..wanted, squeeze_count: 0 }, random_plan(edit rng))
+  :survivable(text) = survey.outcome else return
+  for hold in 1..=hand.hold {
+    for margin in 0..=hand.margin {
+      expect referee.gets_through(stage.for_hand(Hand { hold, margin }), text)
+    }
+  }
 }
 
 // Waits if that's safe, or else holds the stick, or else takes the first safe input.

@@ -17,11 +17,12 @@ import parallel
 import ./board { Board }
 import ./bookmark { Bookmark }
 import ./checkpoint { Checkpoint }
-import ./danger { Danger }
+import ./danger { Danger, Painter }
 import ./marking { Half, board_meets, marks_safe }
 import ./motion { Flow }
 import ./rules { is_safe }
 import ./stage { Stage }
+import ./stints
 import ./swarm { Count }
 import ./walker { Walker }
 
@@ -65,8 +66,8 @@ type Stretch {
 }
 
 pub type Sweep {
-  stage: read Stage,
-  danger: read Danger,
+  pub readonly stage: read Stage,
+  pub readonly danger: read Danger,
   flow: Flow,
   stretches: List<Stretch>,
 
@@ -314,4 +315,21 @@ pub fn Sweep.positions_at(self, frame: Int) -> Board {
   claim if @solves(@stage) and 0 <= frame < @stage.frames { marks_safe(@stage, frame, result) }
 
   @walker_at(frame).positions
+}
+
+// Returns the first frame by which every player of a forward sweep has been hit, if there's one.
+pub fn Sweep.wipeout(self) -> Int? {
+  if @stage.hold == 1 { return @counts.find(0) }
+
+  // Players who are partway through a stint aren't counted, and can last a little longer.
+  end = @stretches[@stretches.size - 1].last + 1
+  last_counted = @counts[..end].find_last_where(count => count > 0) else return 0
+  var walker = @walker_at(last_counted), painter = Painter.new(@danger)
+  for frame in last_counted + 1..@stage.frames {
+    alive = stints.spread(@stage, :forward, 1, painter.hit_board(frame), walker.scenes)
+    if alive.is_empty() { return frame }
+    walker.advance_to(frame)
+  }
+
+  none
 }
