@@ -1,9 +1,11 @@
 // Reads a backward sweep forward in time, and shows as many frames as a stint can reach.
 import parallel
+import ./board { Board }
 import ./checkpoint { Checkpoint }
 import ./danger { Painter }
 import ./geometry { Point }
-import ./joystick { Input, moved }
+import ./joystick { Input, legal_inputs, moved }
+import ./motion
 import ./stints { Scene }
 import ./swarm { Count }
 import ./sweep { Sweep }
@@ -61,12 +63,34 @@ pub fn Lookahead.can_keep(self, from: Point, input: Input, shortest: Int) -> Boo
   for kept in 1..@scenes.size {
     at = moved(@safe.stage.field(), at, input)
     if @scenes[kept].hits.has(at) { return false }
-    if @can_end(kept, shortest) and @scenes[kept].positions.has(at) { return true }
+    can_end = kept >= shortest or @frame + kept == @safe.stage.frames - 1
+    if can_end and @scenes[kept].positions.has(at) { return true }
   }
 
   false
 }
 
-fn Lookahead.can_end(self, kept: Int, shortest: Int) -> Bool {
-  kept >= shortest or @frame + kept == @safe.stage.frames - 1
+// Adds to a board for each scene where the winning stints are that begin on one of `starts`.
+pub fn Lookahead.add_winning_stints(self, starts: Board, edit boards: [Board]) {
+  stage = @safe.stage
+  var safe_starts = copy starts, pushed = stage.empty_board()
+  safe_starts.intersect(@scenes[0].positions)
+  boards[0].unite(safe_starts)
+
+  // Where a player can still win, who has kept the input for each number of frames.
+  var hopeful = @scenes.map(scene => scene.positions)
+  for input in legal_inputs(stage.speeds) {
+    for kept in reverse 1..@scenes.size - 1 {
+      motion.push(:backward, input, hopeful[kept + 1], @scenes[kept].hits, edit hopeful[kept])
+      if kept >= stage.hold { hopeful[kept].unite(@scenes[kept].positions) }
+    }
+
+    var held = copy safe_starts
+    for kept in 1..@scenes.size {
+      motion.push(:forward, input, held, @scenes[kept].hits, edit pushed)
+      swap(edit held, edit pushed)
+      held.intersect(hopeful[kept])
+      boards[kept].unite(held)
+    }
+  }
 }

@@ -1,7 +1,8 @@
 import random
 import ./danger { Danger }
 import ./plain
-import ./samples { points_in, points_of, random_plan, random_stage }
+import ./plain_hold
+import ./samples { points_in, points_of, random_plan, random_stage, with_random_hold }
 
 test "the room is where the plain model's survivors are safe" (seed: u32) {
   var rng = random.new(seed)
@@ -26,9 +27,35 @@ test "the room is where the plain model's survivors are safe" (seed: u32) {
   expect not rooms.settle(limit)
   for at, room in expected {
     expect if room.size <= limit {
-      rooms.most[at] == u32(room.size)
+      rooms.estimates[at] == u32(room.size)
     } else {
-      rooms.most[at] >= u32(room.size)
+      rooms.estimates[at] >= u32(room.size)
     }
+  }
+}
+
+test "under a hold, it's where the plain model's survivors can still win" (seed: u32) {
+  var rng = random.new(seed)
+  stage = with_random_hold(edit rng, random_stage(edit rng))
+  (alive, winners) = (plain_hold.survivors(stage), plain_hold.winners(stage))
+  expected = List.filled_by(stage.frames, at => {
+    Set.of(alive[at].filter(player => winners[at].has(player)).map(player => player.at))
+  })
+
+  if expected[0].is_empty() { return }
+
+  danger = Danger.new(stage)
+  backward = Sweep.new(stage, danger, :backward, random_plan(edit rng))
+  forward = Sweep.new(stage, danger, :forward, random_plan(edit rng))
+  var rooms = Rooms.new(backward, forward), found = List<Set<geometry.Point>>()
+  first = rng.below(stage.frames)
+  rooms.each_room(first, stage.frames - 1, room => found.push(Set.of(points_of(room))))
+  expect found == expected[first..]
+
+  limit = expected[rng.below(stage.frames)].size
+  _ = rooms.settle(limit)
+  for at, room in expected {
+    estimate = Int(rooms.estimates[at])
+    expect if room.size <= limit { estimate == room.size } else { estimate > limit }
   }
 }

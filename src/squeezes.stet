@@ -1,7 +1,9 @@
 // Finds a stage's tightest moments.
 import parallel
 import ./geometry { Area }
+import ./hand { Hold }
 import ./rooms { Rooms }
+import ./stage { Stage }
 
 // Two squeezes that are closer than this many frames feel like one.
 const separation = 60
@@ -13,16 +15,18 @@ pub data Dip { first: u32, last: u32, room: u32 }
 pub data Squeeze { dip: Dip, bounds: Area }
 
 // Returns the tightest squeezes, in that order, leaving out any that's close to a tighter one.
-// `whole_field` is the room that a wide-open field has. `patience` affects only the speed.
-pub fn find(take rooms: Rooms, whole_field: Int, count: Size, patience: Int = 3) -> List<Squeeze> {
+// `patience` affects only the speed.
+pub fn find(take rooms: Rooms, stage: Stage, count: Size, patience: Int = 3) -> List<Squeeze> {
   require count > 0
+
+  whole_field = stage.width * stage.height
 
   // The choice can only depend on frames with no more room than its last dip has, so it's final
   // once those are exact. After `patience` rounds, each looks further down the list, so that there
   // are few more.
-  var considered = min(count, rooms.most.size), round = 0
+  var considered = min(count, rooms.estimates.size), round = 0
   loop {
-    chosen = tightest(rooms.most, whole_field, considered)
+    chosen = tightest(rooms.estimates, whole_field, considered, stage.hold)
     limit = if chosen.size == considered { Int(chosen[considered - 1].room) } else { whole_field }
     if not rooms.settle(limit) {
       return parallel.map(chosen.first_items(count), dip => Squeeze {
@@ -32,13 +36,17 @@ pub fn find(take rooms: Rooms, whole_field: Int, count: Size, patience: Int = 3)
     }
 
     round += 1
-    if round >= patience { considered = min(2 * considered, rooms.most.size) }
+    if round >= patience { considered = min(2 * considered, rooms.estimates.size) }
   }
 }
 
-// Chooses dips in the same way, given each frame's room.
-pub fn tightest(rooms: [u32], whole_field: Int, count: Int) -> List<Dip> {
+// Chooses dips in the same way, given each frame's room. `whole_field` is a wide-open field's.
+pub fn tightest(rooms: [u32], whole_field: Int, count: Int, hold: Hold = 1) -> List<Dip> {
   var dips = dips_in(rooms, whole_field), chosen = List<Dip>()
+
+  // The hold itself narrows the opening.
+  if hold > 1 { dips.retain(dip => dip.last > 3 * hold) }
+
   dips.sort_by_int(dip => dip.room)
   for dip in dips {
     if chosen.size == count { break }

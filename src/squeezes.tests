@@ -6,9 +6,9 @@ import ./sweep { Plan, Sweep }
 
 // Each pair is a number of frames, and their room on a field of 9. Returns (first, last, room) for
 // each squeeze.
-fn squeezes_in(runs: [(Int, Int)], count: Int = 9) -> List<(Int, Int, Int)> {
+fn squeezes_in(runs: [(Int, Int)], count: Int = 9, hold: Hold = 1) -> List<(Int, Int, Int)> {
   rooms = runs.flat_map(((frames, room)) => List.filled(frames, u32(room)))
-  tightest(rooms, 9, count).map(dip => (Int(dip.first), Int(dip.last), Int(dip.room)))
+  tightest(rooms, 9, count, hold).map(dip => (Int(dip.first), Int(dip.last), Int(dip.room)))
 }
 
 test "a squeeze is the bottom of a dip, and not the way down or up" {
@@ -36,6 +36,12 @@ test "a squeeze within 60 frames of a tighter one is left out" {
   expect squeezes_in([(9, 9), (1, 2), (59, 9), (1, 3)]) == [(9, 9, 2), (69, 69, 3)]
 }
 
+test "under a hold, a squeeze that ends within three holds is left out, and displaces no other" {
+  expect squeezes_in([(5, 9), (2, 1), (9, 9), (1, 3)], hold: 2) == [(16, 16, 3)]
+  expect squeezes_in([(5, 9), (3, 1), (9, 9), (1, 3)], hold: 2) == [(5, 7, 1)]
+  expect squeezes_in([(1, 9), (1, 1), (9, 9), (1, 3)], hold: 1) == [(1, 1, 1)]
+}
+
 // Bars flash along a corridor, and doom many positions. So the first estimates of the room are
 // poor, and it can take several rounds to settle the choice.
 test "counting only some frames exactly gives the same squeezes as counting all" (seed: u32) {
@@ -58,7 +64,7 @@ test "counting only some frames exactly gives the same squeezes as counting all"
   backward = Sweep.new(stage, danger, :backward, plan)
   forward = Sweep.new(stage, danger, :forward, plan)
   for count in 1..8 {
-    found = find(Rooms.new(backward, forward), 60, count, patience: rng.between(1, 3))
+    found = find(Rooms.new(backward, forward), stage, count, patience: rng.between(1, 3))
     expect found.map(squeeze => squeeze.dip) == tightest(counts, 60, count)
   }
 }

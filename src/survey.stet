@@ -80,7 +80,7 @@ pub fn Survey.new(stage: Stage, wanted: Wanted, plan: Plan) -> Survey {
   (found_squeezes, found_respawns) = parallel.both_complete(
     () => {
       reached = forward.take() else return List<Squeeze>()
-      squeezes.find(Rooms.new(backward, reached), stage.width * stage.height, wanted.squeeze_count)
+      squeezes.find(Rooms.new(backward, reached), stage, wanted.squeeze_count)
     },
     () => respawns.find(stage, backward, wanted.respawn_every, wanted.grace),
   )

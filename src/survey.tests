@@ -45,7 +45,7 @@ test "the distance between checkpoints changes nothing" (seed: u32) {
 test "under a hold, the unfair starts and the outcome match the plain model" (seed: u32) {
   var rng = random.new(seed)
   stage = with_random_hold(edit rng, random_stage(edit rng))
-  survey = Survey.new(stage, Wanted { ..wanted, squeeze_count: 0 }, random_plan(edit rng))
+  survey = Survey.new(stage, wanted, random_plan(edit rng))
   safe = plain_hold.safe_positions(stage)
   expect points_of(survey.unfair) == starts_of(stage).filter(start => not safe[0].has(start))
 
@@ -63,8 +63,7 @@ test "the recording gets through under the same hold and margin, and any lower o
   var rng = random.new(seed)
   stage = random_stage(edit rng)
   hand = Hand { hold: rng.between(1, 5), margin: rng.below(3) }
-  survey =
-    Survey.new(stage.for_hand(hand), Wanted { ..wanted, squeeze_count: 0 }, random_plan(edit rng))
+  survey = Survey.new(stage.for_hand(hand), wanted, random_plan(edit rng))
   :survivable(text) = survey.outcome else return
   for hold in 1..=hand.hold {
     for margin in 0..=hand.margin {
