@@ -4,7 +4,7 @@ import io
 import system
 import ./board
 import ./chart { Chart }
-import ./hand { Hand, Margin }
+import ./hand { Hand, Hold, Margin }
 import ./lines { Mistake }
 import ./recording { Recording }
 import ./referee
@@ -17,6 +17,7 @@ import ./sweep { Plan }
 
 // Finds out whether an arcade stage can be survived.
 data Arguments {
+  hold: Hold = 1,      // keep each input for at least N frames
   margin: Margin = 0,  // make the player larger by N pixels all around
   command: Command,
 }
@@ -201,9 +202,11 @@ fn run_replay(stage_file: cli.File, recording_file: cli.File, hand: Hand) -> u8 
 
 fn run(arguments: Arguments) -> u8 {
   // Every command judges the stage for the hand that was asked for.
-  claim before read_stage(_, used) { used.margin == arguments.margin }
+  claim before read_stage(_, used) {
+    used.hold == arguments.hold and used.margin == arguments.margin
+  }
 
-  hand = Hand { margin: arguments.margin }
+  hand = Hand { hold: arguments.hold, margin: arguments.margin }
   match arguments.command {
     :check(stage, options) => run_check(stage, hand, options)
     :map(stage, options) => run_map(stage, hand, options)

@@ -257,10 +257,121 @@ test "replay finds a hit in the margin" with scenarios {
 
 test "an option that's out of range is refused" with scenarios {
   command = each("check gate", "map gate", "replay gate run")
-  option = each("--margin -1", "--margin 64")
+  option = each("--margin -1", "--margin 64", "--hold 0", "--hold 31")
   with_tool(() => {
     write_file("run", "start 13,9\nwait for 13\n")
     refused = run_command("{command} {option}")
     expect refused.exit_code == 2 and refused.stdout == ""
+  })
+}
+
+test "under a hold, check reports on a stage, and saves a recording that obeys it" with scenarios {
+  doors = """
+    field 16 3
+    frames 26
+    joystick 1
+    joystick 2 diagonal 1
+    start 3,2
+    player
+      @
+    sprite door
+      @#######....####
+      ########....####
+      ########....####
+    sprite dot
+      @
+    swarm door
+      at 14  life 3
+    swarm dot
+      from 15,0  at 17  angle 180  speed 1  count 2  gap 0,1
+    """
+
+  expected = """
+    FAIR: the stage can be survived from every starting spot.
+    Judged with hold 3 and margin 0.
+    A recording gets through, and was replayed without a hit. --record FILE saves it.
+
+    Tightest moments
+      frames 14 to 16: 12 positions, within 8,0 to 11,2
+
+    Places to respawn
+      frame 6: 3,2, with 16 pixels to spare (best of 48)
+      frame 12: 9,2, with 1 pixel to spare (best of 12)
+      frame 18: 0,2, with 10 pixels to spare (best of 40)
+      frame 24: 0,2, with 6 pixels to spare (best of 44)
+
+    """
+
+  with_tool(() => {
+    write_file("doors", doors)
+    expect run_command("check doors --hold 3 --respawn-every 6 --grace 1 --record run")
+      == CommandResult { stdout: expected }
+    expect run_command("replay doors run --hold 3")
+      == CommandResult { stdout: "Got through frames 0 to 25 without a hit.\n" }
+  })
+}
+
+test "a slot that's one pixel away can't be reached under a hold" with scenarios {
+  expected = """
+    IMPOSSIBLE: whatever they do, every player is hit by frame 3.
+    Judged with hold 3 and margin 0.
+
+    Unfair starting spots
+      3,0
+
+    """
+
+  with_tool(() => {
+    write_file(
+      "slot",
+      "field 9 1\nframes 8\njoystick 1\nstart 3,0\nplayer\n @\n"
+        + "sprite slot\n @###.####\nswarm slot\n at 3 life 2",
+    )
+
+    expect run_command("check slot --hold 3") == CommandResult { exit_code: 1, stdout: expected }
+    expect run_command("map slot --hold 3") == CommandResult { stdout: "x.xx.xx.x\n" }
+  })
+}
+
+test "a hold and a margin combine" with scenarios {
+  expected = """
+    UNFAIR: the stage can't be survived from 10 of 20 starting spots.
+    Judged with hold 4 and margin 1.
+    A recording gets through, and was replayed without a hit. --record FILE saves it.
+
+    Places to respawn
+      frame 8: 11,0, with 5 pixels to spare (best of 148)
+
+    Unfair starting spots
+      2,9 to 5,9
+      11,9 to 13,9
+      15,9 to 17,9
+
+    """
+
+  with_tool(() => {
+    expect run_command("check gate --hold 4 --margin 1 --respawn-every 8")
+      == CommandResult { exit_code: 1, stdout: expected }
+  })
+}
+
+test "replay refuses an input that's shorter than the hold, even after a hit" with scenarios {
+  with_tool(() => {
+    write_file("good", "start 10,9\nright 1 for 2\nright 1 for 1\nwait for 9\nleft 1 for 1\n")
+    write_file("short", "start 11,9\nright 1 for 3\nwait for 1\nwait for 1\ndown 1 for 8\n")
+    write_file("hit", "start 2,9\nwait for 10\nup 1 for 1\nwait for 2\n")
+    expect run_command("replay gate good --hold 3")
+      == CommandResult { stdout: "Got through frames 0 to 13 without a hit.\n" }
+    expect run_command("replay gate short --hold 3")
+      == refusal("short:3: this input lasts 2 frames, but the hold is 3")
+    expect run_command("replay gate hit").exit_code == 1
+    expect run_command("replay gate hit --hold 3")
+      == refusal("hit:3: this input lasts 1 frame, but the hold is 3")
+  })
+}
+
+test "naming the default hold and margin changes nothing" with scenarios {
+  with_tool(() => {
+    expect run_command("check gate --hold 1 --margin 0") == run_command("check gate")
   })
 }
