@@ -84,6 +84,14 @@ pub fn safe_positions(stage: Stage) -> List<Set<Point>> {
   })
 }
 
+// Returns the positions that winning games are in, in each frame.
+pub fn rooms(stage: Stage) -> List<Set<Point>> {
+  (alive, winning) = (survivors(stage), winners(stage))
+  List.filled_by(stage.frames, frame => {
+    Set.of(alive[frame].filter(player => winning[frame].has(player)).map(player => player.at))
+  })
+}
+
 // Waits if that's allowed and wins, or else holds the stick, or else takes the first input that
 // does.
 pub fn fly(stage: Stage, start: Point) -> Recording {

@@ -3,7 +3,7 @@ import ./danger { Danger }
 import ./plain
 import ./plain_hold { Player }
 import ./samples {
-  points_in, points_of, random_board, random_stage, random_width, with_random_hold,
+  points_in, points_of, random_board, random_held_stage, random_stage, random_width,
 }
 import ./sweep { Plan }
 
@@ -34,7 +34,7 @@ test "under a hold, they're those where the plain model's player can wait and th
   seed: u32,
 ) {
   var rng = random.new(seed)
-  stage = with_random_hold(edit rng, random_stage(edit rng))
+  stage = random_held_stage(edit rng)
   (every, grace) = (rng.between(1, 4), rng.between(0, 6))
   winners = plain_hold.winners(stage)
   found = respawns_of(stage, every, grace)

@@ -1,8 +1,9 @@
 import random
 import ./danger { Danger }
+import ./geometry { Point }
 import ./plain
 import ./plain_hold
-import ./samples { points_in, points_of, random_plan, random_stage, with_random_hold }
+import ./samples { points_in, points_of, random_held_stage, random_plan, random_stage }
 
 test "the room is where the plain model's survivors are safe" (seed: u32) {
   var rng = random.new(seed)
@@ -36,18 +37,14 @@ test "the room is where the plain model's survivors are safe" (seed: u32) {
 
 test "under a hold, it's where the plain model's survivors can still win" (seed: u32) {
   var rng = random.new(seed)
-  stage = with_random_hold(edit rng, random_stage(edit rng))
-  (alive, winners) = (plain_hold.survivors(stage), plain_hold.winners(stage))
-  expected = List.filled_by(stage.frames, at => {
-    Set.of(alive[at].filter(player => winners[at].has(player)).map(player => player.at))
-  })
-
+  stage = random_held_stage(edit rng)
+  expected = plain_hold.rooms(stage)
   if expected[0].is_empty() { return }
 
   danger = Danger.new(stage)
   backward = Sweep.new(stage, danger, :backward, random_plan(edit rng))
   forward = Sweep.new(stage, danger, :forward, random_plan(edit rng))
-  var rooms = Rooms.new(backward, forward), found = List<Set<geometry.Point>>()
+  var rooms = Rooms.new(backward, forward), found = List<Set<Point>>()
   first = rng.below(stage.frames)
   rooms.each_room(first, stage.frames - 1, room => found.push(Set.of(points_of(room))))
   expect found == expected[first..]

@@ -152,8 +152,22 @@ pub fn random_stage(edit rng: Rng) -> Stage {
   Stage { width, height, frames, speeds, starts, player: random_shape(edit rng), sprites, swarms }
 }
 
+// A cramped stage that's many stints long, in which small blocks flash.
+fn random_corridor(edit rng: Rng) -> Stage {
+  (width, height, frames) = (rng.between(6, 14), rng.between(1, 2), rng.between(30, 160))
+  var text = "field {width} {height}\nframes {frames}\njoystick 1 diagonal {rng.below(3)}\n"
+  text.add("start 0,0 to {rng.below(width)},0\nplayer\n @\nsprite dot\n @\n")
+  for _ in 0..frames / 10 {
+    text.add("swarm dot\n from {rng.below(width)},{rng.below(height)} at {rng.below(frames)}\n")
+    text.add(" life {rng.between(1, 9)} count {rng.between(1, 6)} gap 1,0\n")
+  }
+
+  Stage.parse(text) catch mistake { panic("{mistake.message}") }
+}
+
 // Most holds are a small part of the stage, and some are longer than all of it.
-pub fn with_random_hold(edit rng: Rng, stage: Stage) -> Stage {
+pub fn random_held_stage(edit rng: Rng) -> Stage {
+  stage = if rng.chance(0.3) { random_corridor(edit rng) } else { random_stage(edit rng) }
   Stage { ..stage, hold: rng.between(2, if rng.chance(0.1) { 30 } else { 4 }) }
 }
 

@@ -1,7 +1,7 @@
 import random
 import ./plain_boards
 import ./plain_hold
-import ./samples { points_of, random_stage, with_random_hold }
+import ./samples { points_of, random_held_stage }
 
 // Steps through a whole stage, from the unhit ones of these positions.
 fn every_frame(stage: Stage, flow: Flow, take opening: Board) -> List<Board> {
@@ -21,7 +21,7 @@ fn every_frame(stage: Stage, flow: Flow, take opening: Board) -> List<Board> {
 
 test "going backward finds where the plain model's players can begin and survive" (seed: u32) {
   var rng = random.new(seed)
-  stage = with_random_hold(edit rng, random_stage(edit rng))
+  stage = random_held_stage(edit rng)
   var field = stage.empty_board()
   field.invert()
   expect every_frame(stage, :backward, field).map(board => Set.of(points_of(board)))
@@ -30,7 +30,7 @@ test "going backward finds where the plain model's players can begin and survive
 
 test "going forward finds where its survivors may change their input" (seed: u32) {
   var rng = random.new(seed)
-  stage = with_random_hold(edit rng, random_stage(edit rng))
+  stage = random_held_stage(edit rng)
   reached = every_frame(stage, :forward, stage.start_board())
   for frame, alive in plain_hold.survivors(stage) {
     expect Set.of(points_of(reached[frame]))

@@ -7,7 +7,7 @@ import ./plain_boards
 import ./plain_hold
 import ./recording { Recording }
 import ./respawns { Place }
-import ./samples { points_in, points_of, random_game, random_plan, random_stage, with_random_hold }
+import ./samples { points_in, points_of, random_game, random_held_stage, random_plan, random_stage }
 
 const wanted = Wanted { squeeze_count: 5, respawn_every: 2, grace: 3 }
 
@@ -44,7 +44,7 @@ test "the distance between checkpoints changes nothing" (seed: u32) {
 
 test "under a hold, the unfair starts and the outcome match the plain model" (seed: u32) {
   var rng = random.new(seed)
-  stage = with_random_hold(edit rng, random_stage(edit rng))
+  stage = random_held_stage(edit rng)
   survey = Survey.new(stage, wanted, random_plan(edit rng))
   safe = plain_hold.safe_positions(stage)
   expect points_of(survey.unfair) == starts_of(stage).filter(start => not safe[0].has(start))
@@ -56,6 +56,24 @@ test "under a hold, the unfair starts and the outcome match the plain model" (se
   } else {
     expect plain_hold.survivors(stage).find_where(alive => alive.is_empty()) is some(frame)
       and survey.outcome == :impossible(frame)
+  }
+}
+
+test "under a hold, so do the tightest moments" (seed: u32) {
+  var rng = random.new(seed)
+  stage = random_held_stage(edit rng)
+  count = rng.between(1, 3)
+  survey = Survey.new(stage, Wanted { ..wanted, squeeze_count: count }, random_plan(edit rng))
+  if survey.outcome is :impossible(_) { return }
+
+  rooms = plain_hold.rooms(stage)
+  counts = rooms.map(room => u32(room.size))
+  expect survey.squeezes.map(squeeze => squeeze.dip)
+    == squeezes.tightest(counts, stage.width * stage.height, count, stage.hold)
+  for squeeze in survey.squeezes {
+    var room = stage.empty_board()
+    for at in rooms[squeeze.dip.first] { room.add(at) }
+    expect room.bounds() == squeeze.bounds
   }
 }
 

@@ -5,7 +5,7 @@ import ./plain
 import ./plain_boards
 import ./plain_hold
 import ./samples {
-  points_in, points_of, random_drawing, random_game, random_plan, random_stage, with_random_hold,
+  points_in, points_of, random_drawing, random_game, random_held_stage, random_plan, random_stage,
 }
 import ./shape { Shape }
 
@@ -188,7 +188,7 @@ test "main's plan keeps memory small for each stage that README.md lists" {
 
 test "under a hold, every frame matches the plain model, whatever the plan" (seed: u32) {
   var rng = random.new(seed)
-  stage = with_random_hold(edit rng, random_stage(edit rng))
+  stage = random_held_stage(edit rng)
   expect safe_frames(stage, random_plan(edit rng)) == plain_hold.safe_positions(stage)
 
   reached = all_frames(stage, :forward, random_plan(edit rng))

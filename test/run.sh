@@ -74,6 +74,15 @@ dodge 1 replay "$stages/foundry.stage" idle.inputs
 dodge 0 map "$stages/foundry.stage"
 [ "$(sed -n 249,272p out | cut -c 17-208 | tr -d '.\n' | wc -c)" -eq 426 ]
 
+# A human hand has more unfair spots, or no way through.
+dodge 1 check "$stages/foundry.stage" --hold 8 --margin 1 --record human.inputs
+expect_line "UNFAIR: the stage can't be survived from 492 of 4608 starting spots."
+dodge 0 replay "$stages/foundry.stage" human.inputs --hold 8 --margin 1
+dodge 0 replay "$stages/foundry.stage" human.inputs
+dodge 2 replay "$stages/foundry.stage" foundry.inputs --hold 2
+dodge 1 check "$stages/foundry.stage" --hold 4 --margin 2
+expect_line "IMPOSSIBLE: whatever they do, every player is hit by frame 1556."
+
 survive_spiral 224 288 216000 30 # an hour on an arcade screen
 survive_spiral 4096 4096 300 10  # the largest field
 survive_spiral 64 64 1000000 3   # the longest stage
