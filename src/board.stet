@@ -459,7 +459,19 @@ pub simd fn Board.unite(edit self, other: Board) {
     }
   }
 
+  claim if (old self).is_trimmed() and other.is_trimmed() { @is_trimmed() }
+
   for strip in 0..@strip_count() {
+    invariant every each in 0..@strip_count() {
+      every y in 0..@height {
+        every bit in 0..32 {
+          has_bit(@word(each, y), bit)
+            == (has_bit((old self).word(each, y), bit)
+              or (each < strip and has_bit(other.word(each, y), bit)))
+        }
+      }
+    }
+
     edit ours = @strip(strip)
     theirs = other.strip(strip)[..ours.size]
     for y in 0..ours.size { ours[y] |= theirs[y] }

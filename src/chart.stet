@@ -2,6 +2,7 @@
 import ./board { Board }
 import ./danger { Danger }
 import ./geometry { Point }
+import ./hand { Hand }
 import ./rules { has_larger_player, is_hit, is_safe }
 import ./shape { Shape }
 import ./stage { Stage }
@@ -106,6 +107,28 @@ pub proof fn larger_player_gains_nothing(small: Stage, large: Stage, frame: Int,
   }
 
   if is_safe(large, frame, point.x, point.y) {
-    rules.larger_is_never_safer(small, large, frame, point.x, point.y)
+    rules.harder_is_never_safer(small, large, frame, point.x, point.y)
+  }
+}
+
+// Nor does raising the hold or the margin.
+pub proof fn raising_gains_nothing(
+  stage: Stage,
+  lower: Hand,
+  higher: Hand,
+  easy: Stage,
+  hard: Stage,
+  frame: Int,
+  point: Point,
+) {
+  require lower.is_within(higher), easy.is_for(stage, lower), hard.is_for(stage, higher)
+  require 0 <= frame < stage.frames, stage.field().has(point)
+  claim if Chart.new(easy, frame) returns before and Chart.new(hard, frame) returns after {
+    if after.cell(point) is :safe { before.cell(point) is :safe }
+  }
+
+  rules.raising_is_harder(stage, lower, higher, easy, hard)
+  if is_safe(hard, frame, point.x, point.y) {
+    rules.harder_is_never_safer(easy, hard, frame, point.x, point.y)
   }
 }

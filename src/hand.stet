@@ -9,3 +9,7 @@ pub type Hold = Int where 1 <= it <= 30
 pub type Margin = Int where 0 <= it <= max_margin
 
 pub data Hand { hold: Hold = 1, margin: Margin = 0 }
+
+pub spec fn Hand.is_within(self, other: Hand) -> Bool {
+  @hold <= other.hold and @margin <= other.margin
+}

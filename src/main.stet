@@ -115,6 +115,9 @@ fn run_check(file: cli.File, hand: Hand, options: CheckOptions) -> u8 {
     }
   }
 
+  claim before read_stage(_, used) { used == hand }
+  claim before report.write(_, named, _) { named == hand }
+
   // The places that are reported allow the grace period that was asked for.
   claim before report.write(_, _, survey) {
     any read_stage(_, _) returned read {
@@ -144,6 +147,8 @@ fn run_check(file: cli.File, hand: Hand, options: CheckOptions) -> u8 {
 }
 
 fn run_map(file: cli.File, hand: Hand, options: MapOptions) -> u8 {
+  claim before read_stage(_, used) { used == hand }
+
   // What's drawn is the frame that was asked for.
   claim before Chart.to_text(shown) {
     any read_stage(_, _) returned read { shown.shows(read, options.frame) }
@@ -177,6 +182,9 @@ fn run_map(file: cli.File, hand: Hand, options: MapOptions) -> u8 {
 
 fn run_replay(stage_file: cli.File, recording_file: cli.File, hand: Hand) -> u8 {
   claim before print(_) { Recording.parse returned _ }
+  claim before Recording.parse(_, judged) {
+    any read_stage(_, used) returned read { used == hand and read == judged }
+  }
 
   // The exit code is 0 exactly if the recording is never hit.
   claim if succeeds {

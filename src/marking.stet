@@ -73,7 +73,7 @@ pub proof fn stepping_keeps_half(
   hits: Board,
   earlier: Board,
 ) {
-  require 0 <= frame < stage.frames - 1, later.has_size(stage.width, stage.height)
+  require 0 <= frame < stage.frames - 1, stage.hold == 1, later.has_size(stage.width, stage.height)
   require has_hits(stage, frame, hits), is_step_back(stage.speeds, later, hits, earlier)
   require board_meets(half, stage, frame + 1, later)
   claim board_meets(half, stage, frame, earlier)

@@ -1,5 +1,6 @@
 // An input recording, and the text that it's saved as.
 import ./geometry { Point }
+import ./hand { Hand }
 import ./joystick { Direction, Input, is_legal, legal_inputs, stopped }
 import ./lines { Line, Mistake }
 import ./rules
@@ -28,6 +29,24 @@ pub spec fn Recording.wins(self, stage: Stage) -> Bool {
   stage.is_start(@start.x, @start.y)
     and rules.survives(stage, 0, @start.x, @start.y, @inputs)
     and rules.obeys(stage.hold, @inputs)
+}
+
+// A recording that wins also does under any lower hold and margin.
+pub proof fn wins_when_lowered(
+  recording: Recording,
+  stage: Stage,
+  lower: Hand,
+  higher: Hand,
+  easy: Stage,
+  hard: Stage,
+) {
+  require lower.is_within(higher), easy.is_for(stage, lower), hard.is_for(stage, higher)
+  require recording.wins(hard)
+  claim recording.wins(easy)
+
+  rules.raising_is_harder(stage, lower, higher, easy, hard)
+  rules.easier_survives(easy, hard, 0, recording.start.x, recording.start.y, recording.inputs)
+  rules.obeys_shorter(easy.hold, hard.hold, recording.inputs)
 }
 
 // Writes a line for each run of equal inputs.
@@ -68,6 +87,8 @@ pub fn Recording.parse(text: Str, stage: Stage) -> Recording {
   // Where the latest input began. It can go on for several lines.
   var begun_frame = 0, begun_line = 0
   while reader.next() is some(line) {
+    invariant obeys_so_far(stage.hold, inputs, begun_frame)
+
     (input, count) = read_run(line)
     if inputs.last() != input {
       kept = inputs.size - begun_frame
@@ -91,6 +112,18 @@ pub fn Recording.parse(text: Str, stage: Stage) -> Recording {
   }
 
   Recording { start, inputs }
+}
+
+// Whether the latest input began in this frame, and each one before it was kept for long enough.
+spec fn obeys_so_far(hold: Int, inputs: [Input], latest: Int) -> Bool {
+  0 <= latest < max(inputs.size, 1)
+    and (every later in latest..inputs.size { inputs[later] == inputs[latest] })
+    and every begun in 0..latest {
+      if begun == 0 or inputs[begun - 1] != inputs[begun] {
+        begun + hold <= latest
+          and every later in begun..begun + hold { inputs[later] == inputs[begun] }
+      }
+    }
 }
 
 fn too_short(line: Int, kept: Int, hold: Int) -> Mistake {

@@ -57,6 +57,10 @@ pub fn find(stage: Stage, safe: Sweep, every: Count, grace: Size) -> List<Respaw
     .flatten()
 }
 
+fn shortest_wait(stage: Stage, grace: Size) -> Size {
+  if grace == 0 { 0 } else { max(grace, stage.hold) }
+}
+
 // Works backward, so each grace period opens at its end. Any number of them can overlap, so they
 // don't get a board each. A position that has been safe since one opened has been since all those
 // that opened after it, and the tally says how many periods that makes.
@@ -65,13 +69,12 @@ fn find_in_one_walk(stage: Stage, safe: Sweep, frames: [Size], grace: Size) -> L
     every respawn in result { respawn.is_calm(stage, grace) }
   }
 
-  wait = if grace == 0 { 0 } else { max(grace, stage.hold) }
-  wakes = frames.map(frame => min(frame + wait, stage.frames - 1))
+  wakes = frames.map(frame => min(frame + shortest_wait(stage, grace), stage.frames - 1))
   var walker = safe.walker_at(wakes[frames.size - 1]), tally = Tally.zeros
   var unopened = frames.size, unclosed = frames.size, found = List<Respawn>()
   for frame in reverse frames[0]..walker.frame + 1 {
     invariant if safe.solves(stage) {
-      walker.is_exact(stage) and counts_safe_periods(stage, tally, wakes, unopened, frame)
+      walker.is_exact(stage) and counts_safe_periods(stage, grace, tally, wakes, unopened, frame)
     }
 
     walker.advance_to(frame)
@@ -80,10 +83,21 @@ fn find_in_one_walk(stage: Stage, safe: Sweep, frames: [Size], grace: Size) -> L
     // Under a hold, a player who can't begin an input may still go on with a wait.
     resting = if stage.hold > 1 and grace > 0 { stints.resting(stage, walker.scenes) } else { none }
     still = resting else walker.positions
+    prove if safe.solves(stage) {
+      every x in 0..stage.width {
+        every y in 0..stage.height {
+          if still.holds(x, y) { can_stay(stage, grace, frame, x, y) }
+        }
+      }
+    }
+
     tally.keep_only(still)
 
     while unopened > 0 and wakes[unopened - 1] == frame {
-      invariant if safe.solves(stage) { counts_safe_periods(stage, tally, wakes, unopened, frame) }
+      invariant if safe.solves(stage) {
+        counts_safe_periods(stage, grace, tally, wakes, unopened, frame)
+      }
+
       invariant every x: Int {
         every y: Int { tally.at(x, y) == 0 or still.holds(x, y) }
       }

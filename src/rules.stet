@@ -1,8 +1,9 @@
 // The rules of the game, as README.md gives them. The solver and the referee are proved against
 // these, and none of this is compiled. A position is an x and a y, since a proof's numbers needn't
 // fit in a Point.
-part proofs/rules
+part proofs/hold, proofs/rules
 
+import ./hand { Hand }
 import ./joystick { Input, is_legal, stopped }
 import ./shape { Shape }
 import ./stage { Stage }
@@ -112,4 +113,9 @@ pub spec fn has_larger_player(small: Stage, large: Stage) -> Bool {
       if small.player.is_solid(x, y) { large.player.is_solid(x, y) }
     }
   }
+}
+
+// The same, but the second's hold may be longer too.
+pub spec fn is_harder(easy: Stage, hard: Stage) -> Bool {
+  easy.hold <= hard.hold and has_larger_player(Stage { ..easy, hold: hard.hold }, hard)
 }

@@ -1,4 +1,6 @@
 // The hitbox of the player or of a spark.
+part proofs/shape
+
 import ./board { Board }
 import ./geometry { Area, Point, max_side }
 import ./hand { Margin, max_margin }
@@ -93,7 +95,30 @@ pub fn Shape.widened(self, margin: Margin) -> Shape {
 
   if margin == 0 { return self }
 
-  Shadow { area, pixels } = Shadow.new(self, Shape.square(margin))
+  square = Shape.square(margin)
+  shadow = Shadow.new(self, square)
+  prove every x: Int {
+    every y: Int { shadow.holds(x, y) == @is_near(margin, x, y) }
+  } by {
+    square_touches_near(self, square, margin, x, y)
+    prove shadow.holds(x, y) == touches(square, self, -x, -y)
+  }
+
+  shadow.to_shape()
+}
+
+fn Shadow.to_shape(self) -> Shape {
+  proved require @pixels.has_size(@area.right - @area.left + 1, @area.bottom - @area.top + 1)
+  claim every x: Int {
+    every y: Int { result.is_solid(x, y) == @holds(x, y) }
+  } by {
+    unfold result.is_solid(x, y)
+    if @area.holds(x, y) {
+      board.divides_back(y - @area.top, @pixels.width, x - @area.left)
+    }
+  }
+
+  Shadow { area, pixels } = self
   solid = List.filled_by(pixels.width * pixels.height, index => {
     pixels.has(Point { x: index % pixels.width, y: index / pixels.width })
   })
@@ -101,12 +126,14 @@ pub fn Shape.widened(self, margin: Margin) -> Shape {
   Shape { area, solid }
 }
 
-fn Shape.square(radius: Margin) -> Shape {
-  claim every x: Int {
-    every y: Int {
-      result.is_solid(x, y) == (x.abs() <= radius and y.abs() <= radius)
-    }
+spec fn Shape.is_square(self, radius: Int) -> Bool {
+  every x: Int {
+    every y: Int { @is_solid(x, y) == (x.abs() <= radius and y.abs() <= radius) }
   }
+}
+
+fn Shape.square(radius: Margin) -> Shape {
+  claim result.is_square(radius)
 
   area = Area { left: -radius, top: -radius, right: radius, bottom: radius }
   Shape { area, solid: List.filled(area.width() * area.height(), true) }

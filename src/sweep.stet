@@ -219,7 +219,7 @@ fn Stretch.run(edit self, sweep: Sweep, seed: Bookmark, budget: Int, edit counts
       (@last, @dies_out) = (step, true)
       @bookmarks.truncate(slot + 1)
       proof if is_covered {
-        blank_is_dead(stage, walker.frame, walker.positions)
+        blank_is_dead(stage, walker)
         dies_at(stage, kept, self, step, slot, walker.meets(:has_only_safe))
       }
 
@@ -290,7 +290,7 @@ pub fn Sweep.walker_at(self, frame: Int) -> Walker {
     var walker = Walker.new(@stage, @danger, @flow, frame, Bookmark.nothing_lost(@stage))
     walker.remove_all()
     proof if @solves(@stage) and 0 <= frame < @stage.frames {
-      dead_before(@stage, frame, frame_of(@stage, @stretches[@stretches.size - 1].last))
+      blank_is_exact(@stage, walker, frame_of(@stage, @stretches[@stretches.size - 1].last))
     }
 
     return walker

@@ -8,7 +8,7 @@ import ./marking { Half, board_meets, checkpoint_meets }
 import ./motion { Flow, Motion }
 import ./rules { is_hit }
 import ./stage { Stage }
-import ./stints { Scene }
+import ./stints { Scene, are_scenes, scenes_meet }
 
 // Boards with more pixels than this push each other out of the cache, so they're drawn singly.
 const small_field = 200_000
@@ -29,11 +29,13 @@ pub type Walker {
 pub spec fn Walker.stage(self) -> Stage { @painter.danger.stage }
 
 pub spec fn Walker.meets(self, half: Half) -> Bool {
-  board_meets(half, @stage(), @frame, @positions)
+  board_meets(half, @stage(), @frame, @positions) and scenes_meet(half, @stage(), @frame, @scenes)
 }
 
 // Whether it's going backward, with its boards in order. Nothing is claimed of going forward.
-pub spec fn Walker.goes_back(self) -> Bool { @has_boards() and @has_hits_below(@slot()) }
+pub spec fn Walker.goes_back(self) -> Bool {
+  @has_boards() and @has_hits_below(@slot()) and are_scenes(@stage(), @frame, @scenes)
+}
 
 spec fn Walker.slot(self) -> Int {
   if @hits.size == 1 { 0 } else { @frame % frames_at_once }
@@ -60,6 +62,10 @@ spec fn Walker.has_hits_below(self, end: Int) -> Bool {
       slot >= end + @cleared_count or board.is_blank()
     }
   }
+}
+
+pub spec fn Walker.is_blank(self) -> Bool {
+  @positions.is_blank() and every scene in @scenes { scene.positions.is_blank() }
 }
 
 pub spec fn Walker.is_exact(self, stage: Stage) -> Bool {
@@ -108,13 +114,37 @@ pub fn Walker.new(
     marking.packing_keeps_halves(stage, frame, walker.positions, bookmark.lost)
   }
 
-  for index in 0..stage.scene_count() {
-    passed = if flow is :forward { frame - index } else { frame + index }
-    if not (0 <= passed < stage.frames) { break }
-    walker.scenes.push(Scene.unpack(edit walker.painter, passed, bookmark.recent[index]))
+  walker.scenes = unpack_scenes(edit walker.painter, flow, frame, bookmark.recent)
+  walker
+}
+
+fn unpack_scenes(
+  edit painter: Painter,
+  flow: Flow,
+  frame: Int,
+  recent: [Checkpoint],
+) -> List<Scene> {
+  spec stage = old painter.danger.stage
+  spec is_covered = flow is :backward and 0 <= frame < stage.frames
+  claim if is_covered {
+    are_scenes(stage, frame, result) and every index, scene in result {
+      index < recent.size and scene.is_packed_as(stage, frame + index, recent[index])
+    }
   }
 
-  walker
+  passed = if flow is :forward { frame + 1 } else { painter.danger.stage.frames - frame }
+  var scenes = List<Scene>()
+  for index in 0..min(painter.danger.stage.scene_count(), passed) {
+    invariant scenes.size == index and index <= recent.size
+    invariant flow is :forward or every each, scene in scenes {
+      scene.is_of(stage, frame + each) and scene.is_packed_as(stage, frame + each, recent[each])
+    }
+
+    its_frame = if flow is :forward { frame - index } else { frame + index }
+    scenes.push(Scene.unpack(edit painter, its_frame, recent[index]))
+  }
+
+  scenes
 }
 
 // Takes out the positions that a checkpoint of this frame has lost.
@@ -123,13 +153,24 @@ pub fn Walker.remove_lost(edit self, checkpoint: Checkpoint) {
 }
 
 pub fn Walker.remove_all(edit self) {
+  claim @is_blank() and if (old self).goes_back() { @goes_back() }
+
   @positions.clear()
-  for edit scene in @scenes { scene.positions.clear() }
+  for index in 0..@scenes.size {
+    invariant every each, scene in @scenes {
+      identical(scene.hits, (old @scenes)[each].hits)
+        and (each >= index or scene.positions.is_blank())
+    }
+
+    @scenes[index].positions.clear()
+  }
 }
 
 // Returns whether it has no positions, and none to come. Under a hold, one frame can be empty while
 // everyone is partway through a stint.
 pub fn Walker.has_died(self) -> Bool {
+  claim result == @is_blank()
+
   @positions.is_empty() and @scenes.all(scene => scene.positions.is_empty())
 }
 
@@ -179,7 +220,7 @@ pub fn Walker.advance_and_mark(edit self) -> (Int, Bookmark) {
   }
 
   (count, lost) = @advance_and_pack()
-  recent = @scenes.map(scene => Checkpoint.new(scene.hits, scene.positions))
+  recent = @scenes.map(scene => scene.pack())
   (count, Bookmark { lost, recent })
 }
 
@@ -222,15 +263,53 @@ fn Walker.draw_hits(edit self) {
   @cleared_count = 0
 }
 
+// Whether it's in a new frame, with the positions and the scenes of the one after.
+spec fn Walker.can_step(self, slot: Int) -> Bool {
+  @has_boards()
+    and slot == @slot()
+    and @has_hits_below(slot + 1)
+    and @frame < @stage().frames - 1
+    and are_scenes(@stage(), @frame + 1, @scenes)
+}
+
+spec fn Walker.has_stepped(self, before: Walker) -> Bool {
+  @goes_back()
+    and (every x: Int {
+      every y: Int {
+        not (@positions.holds(x, y) and is_hit(@stage(), @frame, x, y))
+      }
+    })
+    and every half: Half {
+      if board_meets(half, @stage(), @frame + 1, before.positions)
+          and scenes_meet(half, @stage(), @frame + 1, before.scenes) {
+        @meets(half)
+      }
+    }
+}
+
 fn Walker.step(edit self, slot: Int) -> Int {
+  claim if (old self).can_step(slot) { @has_stepped(old self) }
+
   if @scenes.is_empty() { @move(slot) } else { @move_held(slot) }
 }
 
 fn Walker.move_held(edit self, slot: Int) -> Int {
+  spec can_move = (old self).can_step(slot)
+  claim if can_move { @has_stepped(old self) }
+
   stage = @painter.danger.stage
   hits = replace(edit @hits[slot], stage.empty_board())
   @cleared_count += 1
   @positions = stints.spread(stage, @flow, stage.hold, hits, @scenes)
+  prove if can_move { has_hits(stage, @frame, hits) }
+  prove if can_move { Scene { hits, positions: @positions }.is_of(stage, @frame) }
+  prove every half: Half {
+    if can_move and scenes_meet(half, stage, @frame + 1, @scenes) {
+      board_meets(half, stage, @frame, @positions)
+    }
+  } by {
+    stints.spreading_keeps_half(half, stage, @frame, @scenes, hits, @positions)
+  }
 
   unhit = stage.width * stage.height - hits.count()
   @scenes.insert(0, Scene { hits, positions: @positions })
@@ -239,11 +318,8 @@ fn Walker.move_held(edit self, slot: Int) -> Int {
 }
 
 fn Walker.move(edit self, slot: Int) -> Int {
-  spec can_move = (old self).has_boards()
-    and slot == (old self).slot()
-    and (old self).has_hits_below(slot + 1)
-    and old @frame < (old self).stage().frames - 1
-  claim if can_move { @goes_back() }
+  spec can_move = (old self).can_step(slot) and (old @scenes).size == 0
+  claim if can_move { @has_boards() and @has_hits_below(@slot()) }
   claim if can_move {
     every x: Int {
       every y: Int {
@@ -253,7 +329,9 @@ fn Walker.move(edit self, slot: Int) -> Int {
   }
 
   claim every half: Half {
-    if can_move and board_meets(half, @stage(), @frame + 1, old @positions) { @meets(half) }
+    if can_move and board_meets(half, @stage(), @frame + 1, old @positions) {
+      board_meets(half, @stage(), @frame, @positions)
+    }
   } by {
     marking.stepping_keeps_half(
       half,

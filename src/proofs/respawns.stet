@@ -1,14 +1,30 @@
 // Why a place to respawn is calm, and so is all that's within its clearance.
 part of respawns
 
-spec fn stays_safe(stage: Stage, first: Int, last: Int, x: Int, y: Int) -> Bool {
-  every frame in first..last + 1 { is_safe(stage, frame, x, y) }
+// Whether a respawned player can be here and survive. With a grace period, they're waiting.
+spec fn can_stay(stage: Stage, grace: Int, frame: Int, x: Int, y: Int) -> Bool {
+  opaque
+  if grace == 0 { is_safe(stage, frame, x, y) } else { rules.can_rest(stage, frame, x, y) }
+}
+
+proof fn safe_can_stay(stage: Stage, grace: Int, frame: Int, x: Int, y: Int) {
+  about can_stay(stage, grace, frame, x, y)
+  claim if is_safe(stage, frame, x, y) or (grace > 0 and rules.can_rest(stage, frame, x, y)) {
+    can_stay(stage, grace, frame, x, y)
+  }
+
+  if is_safe(stage, frame, x, y) { rules.safe_goes_on(stage, frame, x, y, :wait, 0) }
+}
+
+spec fn stays_safe(stage: Stage, grace: Int, first: Int, last: Int, x: Int, y: Int) -> Bool {
+  every frame in first..last + 1 { can_stay(stage, grace, frame, x, y) }
 }
 
 // Whether a position whose count is n is safe from frame `first` to the end of each of the n grace
 // periods that opened last. Those end at `wakes[newest]` and the ones after it.
 spec fn counts_safe_periods(
   stage: Stage,
+  grace: Int,
   tally: Tally,
   wakes: [Int],
   newest: Int,
@@ -17,7 +33,9 @@ spec fn counts_safe_periods(
   every x in 0..stage.width {
     every y in 0..stage.height {
       every period, wake in wakes {
-        if newest <= period < newest + tally.at(x, y) { stays_safe(stage, first, wake, x, y) }
+        if newest <= period < newest + tally.at(x, y) {
+          stays_safe(stage, grace, first, wake, x, y)
+        }
       }
     }
   }
@@ -113,8 +131,11 @@ proof fn closes_period(stage: Stage, grace: Size, calm: Board, respawn: Respawn)
   require 0 <= respawn.frame < stage.frames, calm.has_size(stage.width, stage.height)
   require every x in 0..stage.width {
     every y in 0..stage.height {
-      every frame in respawn.frame..min(respawn.frame + grace + 1, stage.frames) {
-        if calm.holds(x, y) { is_safe(stage, frame, x, y) }
+      every frame in respawn.frame..min(
+        respawn.frame + shortest_wait(stage, grace) + 1,
+        stage.frames,
+      ) {
+        if calm.holds(x, y) { can_stay(stage, grace, frame, x, y) }
       }
     }
   }
@@ -127,6 +148,23 @@ proof fn closes_period(stage: Stage, grace: Size, calm: Board, respawn: Respawn)
       if calm.holds(x, y) { can_keep_still(stage, respawn.frame, grace, x, y) }
     }
   } by {
-    rules.safe_throughout(stage, respawn.frame, grace, x, y)
+    staying_keeps_still(stage, respawn.frame, grace, x, y)
   }
+}
+
+proof fn staying_keeps_still(stage: Stage, frame: Int, grace: Size, x: Int, y: Int) {
+  require 0 <= frame < stage.frames
+  require stays_safe(
+    stage,
+    grace,
+    frame,
+    min(frame + shortest_wait(stage, grace), stage.frames - 1),
+    x,
+    y,
+  )
+  claim can_keep_still(stage, frame, grace, x, y)
+
+  prove can_stay(stage, grace, frame, x, y)
+
+  if grace > 0 { rules.resting_keeps_still(stage, frame, grace, x, y) }
 }

@@ -16,13 +16,15 @@ pub proof fn safe_is_unhit(stage: Stage, frame: Int, x: Int, y: Int) {
   claim if is_safe(stage, frame, x, y) { is_unhit(stage, frame, x, y) and frame < stage.frames }
 }
 
-// These two say why working backward finds the safe positions.
+// These two say why working backward finds the safe positions, if there's no hold.
 pub proof fn safe_at_the_end(stage: Stage, x: Int, y: Int) {
   claim is_safe(stage, stage.frames - 1, x, y) == is_unhit(stage, stage.frames - 1, x, y)
+
+  if is_unhit(stage, stage.frames - 1, x, y) { safe_by(stage, stage.frames - 1, x, y, []) }
 }
 
 pub proof fn safe_before_the_end(stage: Stage, frame: Int, x: Int, y: Int) {
-  require 0 <= frame < stage.frames - 1
+  require 0 <= frame < stage.frames - 1, stage.hold == 1
   claim is_safe(stage, frame, x, y)
     == (is_unhit(stage, frame, x, y)
       and any input: Input { is_safe_after(stage, frame, x, y, input) })
@@ -34,15 +36,22 @@ pub proof fn safe_before_the_end(stage: Stage, frame: Int, x: Int, y: Int) {
   } by {
     safe_by_first(stage, frame, x, y, input)
   }
+
+  prove every inputs: List<Input> {
+    if survives(stage, frame, x, y, inputs) { is_safe_after(stage, frame, x, y, inputs[0]) }
+  } by {
+    prove obeys(1, inputs[1..])
+  }
 }
 
 pub proof fn safe_by(stage: Stage, frame: Int, x: Int, y: Int, inputs: [Input]) {
-  require 0 <= frame, survives(stage, frame, x, y, inputs)
+  require 0 <= frame, survives(stage, frame, x, y, inputs), obeys(stage.hold, inputs)
   claim is_safe(stage, frame, x, y)
 }
 
 proof fn safe_by_first(stage: Stage, frame: Int, x: Int, y: Int, first: Input) {
   require 0 <= frame, is_unhit(stage, frame, x, y), is_safe_after(stage, frame, x, y, first)
+  require stage.hold == 1
   claim is_safe(stage, frame, x, y)
 
   (next_x, next_y) = (stopped(x + first.dx(), stage.width), stopped(y + first.dy(), stage.height))
@@ -50,59 +59,67 @@ proof fn safe_by_first(stage: Stage, frame: Int, x: Int, y: Int, first: Input) {
     if survives(stage, frame + 1, next_x, next_y, rest) { is_safe(stage, frame, x, y) }
   } by {
     prove ([first] + rest)[1..] == rest
+    safe_by(stage, frame, x, y, [first] + rest)
   }
 }
 
-pub proof fn safe_throughout(stage: Stage, frame: Int, grace: Int, x: Int, y: Int) {
-  require 0 <= frame < stage.frames, grace >= 0
-  require every later in frame..min(frame + grace + 1, stage.frames) { is_safe(stage, later, x, y) }
-  decreases grace
-  claim can_keep_still(stage, frame, grace, x, y)
-
-  if grace == 0 or frame == stage.frames - 1 { return }
-
-  safe_throughout(stage, frame + 1, grace - 1, x, y)
-  prove every rest: List<Input> {
-    waits = every index in 0..min(grace - 1, rest.size) { rest[index] is :wait }
-    if survives(stage, frame + 1, x, y, rest) and waits {
-      can_keep_still(stage, frame, grace, x, y)
-    }
-  } by {
-    prove ([Input.wait] + rest)[1..] == rest
-  }
-}
-
-// Whatever inputs get the larger player through get the smaller one through too.
-pub proof fn larger_is_never_safer(small: Stage, large: Stage, frame: Int, x: Int, y: Int) {
-  require has_larger_player(small, large), 0 <= frame, is_safe(large, frame, x, y)
-  claim is_safe(small, frame, x, y)
+// Whatever inputs get through the harder stage get through the easier one too.
+pub proof fn harder_is_never_safer(easy: Stage, hard: Stage, frame: Int, x: Int, y: Int) {
+  require is_harder(easy, hard), 0 <= frame, is_safe(hard, frame, x, y)
+  claim is_safe(easy, frame, x, y)
 
   prove every inputs: List<Input> {
-    if survives(large, frame, x, y, inputs) { is_safe(small, frame, x, y) }
+    if survives(hard, frame, x, y, inputs) and obeys(hard.hold, inputs) {
+      is_safe(easy, frame, x, y)
+    }
   } by {
-    smaller_survives(small, large, frame, x, y, inputs)
+    easier_survives(easy, hard, frame, x, y, inputs)
+    obeys_shorter(easy.hold, hard.hold, inputs)
   }
 }
 
-proof fn smaller_survives(small: Stage, large: Stage, frame: Int, x: Int, y: Int, inputs: [Input]) {
-  require has_larger_player(small, large), survives(large, frame, x, y, inputs)
-  decreases inputs.size
-  claim survives(small, frame, x, y, inputs)
+pub proof fn obeys_shorter(shorter: Int, longer: Int, inputs: [Input]) {
+  require shorter <= longer, obeys(longer, inputs)
+  claim obeys(shorter, inputs)
+}
 
-  larger_is_hit_too(small, large, frame, x, y)
+pub proof fn easier_survives(
+  easy: Stage,
+  hard: Stage,
+  frame: Int,
+  x: Int,
+  y: Int,
+  inputs: [Input],
+) {
+  require is_harder(easy, hard), survives(hard, frame, x, y, inputs)
+  decreases inputs.size
+  claim survives(easy, frame, x, y, inputs)
+
+  harder_is_hit_too(easy, hard, frame, x, y)
   if inputs.size > 0 {
-    smaller_survives(
-      small,
-      large,
+    easier_survives(
+      easy,
+      hard,
       frame + 1,
-      stopped(x + inputs[0].dx(), small.width),
-      stopped(y + inputs[0].dy(), small.height),
+      stopped(x + inputs[0].dx(), easy.width),
+      stopped(y + inputs[0].dy(), easy.height),
       inputs[1..],
     )
   }
 }
 
-proof fn larger_is_hit_too(small: Stage, large: Stage, frame: Int, x: Int, y: Int) {
-  require has_larger_player(small, large)
-  claim if is_hit(small, frame, x, y) { is_hit(large, frame, x, y) }
+proof fn harder_is_hit_too(easy: Stage, hard: Stage, frame: Int, x: Int, y: Int) {
+  require is_harder(easy, hard)
+  claim if is_hit(easy, frame, x, y) { is_hit(hard, frame, x, y) }
+}
+
+pub proof fn raising_is_harder(
+  written: Stage,
+  lower: Hand,
+  higher: Hand,
+  easy: Stage,
+  hard: Stage,
+) {
+  require lower.is_within(higher), easy.is_for(written, lower), hard.is_for(written, higher)
+  claim is_harder(easy, hard)
 }

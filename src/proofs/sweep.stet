@@ -5,9 +5,20 @@
 // matches passes that on to the next.
 part of sweep
 
+import ../joystick
+
 spec fn frame_of(stage: Stage, step: Int) -> Int { stage.frames - 1 - step }
 
+// Whether nothing is safe for as long as a stint can last, so that nobody gets past this frame.
 spec fn is_dead(stage: Stage, frame: Int) -> Bool {
+  opaque
+  every later in frame..min(frame + stage.longest_stint(), stage.frames) {
+    has_no_safe(stage, later)
+  }
+}
+
+spec fn has_no_safe(stage: Stage, frame: Int) -> Bool {
+  opaque
   every x in 0..stage.width {
     every y in 0..stage.height { not is_safe(stage, frame, x, y) }
   }
@@ -149,12 +160,57 @@ proof fn nothing_lost_has_all(stage: Stage, bookmark: Bookmark) {
     every y in 0..stage.height {
       if rules.is_unhit(stage, stage.frames - 1, x, y) { is_safe(stage, stage.frames - 1, x, y) }
     }
+  } by {
+    rules.safe_at_the_end(stage, x, y)
+  }
+
+  prove marking.checkpoint_meets(:has_only_safe, stage, stage.frames - 1, bookmark.lost)
+  prove every frame in 0..stage.frames {
+    marking.checkpoint_meets(:has_all_safe, stage, frame, bookmark.lost)
   }
 }
 
-proof fn blank_is_dead(stage: Stage, frame: Int, board: Board) {
-  require board.is_blank(), board_meets(:has_all_safe, stage, frame, board)
-  claim is_dead(stage, frame)
+proof fn blank_is_dead(stage: Stage, walker: Walker) {
+  require walker.goes_back(),
+    walker.stage() == stage,
+    walker.is_blank(),
+    walker.meets(:has_all_safe)
+  claim is_dead(stage, walker.frame)
+
+  prove every frame in walker.frame..min(walker.frame + stage.longest_stint(), stage.frames) {
+    has_no_safe(stage, frame)
+  } by {
+    board = if stage.hold == 1 {
+      walker.positions
+    } else {
+      walker.scenes[frame - walker.frame].positions
+    }
+
+    blank_meets(stage, frame, board)
+  }
+}
+
+proof fn blank_meets(stage: Stage, frame: Int, board: Board) {
+  require board.is_blank()
+  claim board_meets(:has_only_safe, stage, frame, board)
+  claim board_meets(:has_all_safe, stage, frame, board) == has_no_safe(stage, frame)
+}
+
+proof fn blank_is_exact(stage: Stage, walker: Walker, dead: Int) {
+  require walker.goes_back(), walker.stage() == stage, walker.is_blank()
+  require walker.frame <= dead < stage.frames, is_dead(stage, dead)
+  claim walker.is_exact(stage)
+
+  dead_before(stage, walker.frame, dead)
+  unfold is_dead(stage, walker.frame)
+  blank_meets(stage, walker.frame, walker.positions)
+  prove every index, scene in walker.scenes {
+    every half: Half {
+      board_meets(half, stage, walker.frame + index, scene.positions)
+    }
+  } by {
+    blank_meets(stage, walker.frame + index, scene.positions)
+  }
 }
 
 proof fn dead_before(stage: Stage, frame: Int, dead: Int) {
@@ -162,8 +218,46 @@ proof fn dead_before(stage: Stage, frame: Int, dead: Int) {
   decreases dead - frame
   claim is_dead(stage, frame)
 
-  // A safe position would lead to a safe one in the next frame.
-  if frame < dead { dead_before(stage, frame + 1, dead) }
+  if frame == dead { return }
+
+  // A safe position would have a stint that leads to another.
+  dead_before(stage, frame + 1, dead)
+  prove every x in 0..stage.width {
+    every y in 0..stage.height { not is_safe(stage, frame, x, y) }
+  } by {
+    rules.safe_by_stints(stage, frame, x, y)
+    prove every input: joystick.Input { not rules.has_safe_stint(stage, frame, x, y, input) } by {
+      unfold is_dead(stage, frame + 1)
+      no_stint_ends(stage, frame, x, y, input, stage.hold, stage.longest_stint())
+    }
+  }
+
+  prove has_no_safe(stage, frame)
+}
+
+proof fn no_stint_ends(
+  stage: Stage,
+  frame: Int,
+  x: Int,
+  y: Int,
+  held: joystick.Input,
+  least: Int,
+  most: Int,
+) {
+  require frame < stage.frames,
+    has_no_safe(stage, frame) or (least > 0 and frame < stage.frames - 1)
+  require every later in frame + 1..min(frame + most + 1, stage.frames) {
+    has_no_safe(stage, later)
+  }
+
+  decreases most
+  claim not rules.can_keep(stage, frame, x, y, held, least, most)
+
+  if most > 0 and frame < stage.frames - 1 {
+    next_x = joystick.stopped(x + held.dx(), stage.width)
+    next_y = joystick.stopped(y + held.dy(), stage.height)
+    no_stint_ends(stage, frame + 1, next_x, next_y, held, least - 1, most - 1)
+  }
 }
 
 proof fn passes_step(stage: Stage, stretch: Stretch, step: Int, was_exact: Bool, is_exact: Bool) {
