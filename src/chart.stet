@@ -127,6 +127,7 @@ pub proof fn raising_gains_nothing(
     if after.cell(point) is :safe { before.cell(point) is :safe }
   }
 
+  // A wider margin makes a larger player.
   rules.raising_is_harder(stage, lower, higher, easy, hard)
   if is_safe(hard, frame, point.x, point.y) {
     rules.harder_is_never_safer(easy, hard, frame, point.x, point.y)

@@ -44,9 +44,9 @@ pub proof fn wins_when_lowered(
   require recording.wins(hard)
   claim recording.wins(easy)
 
+  // A wider margin makes a larger player.
   rules.raising_is_harder(stage, lower, higher, easy, hard)
   rules.easier_survives(easy, hard, 0, recording.start.x, recording.start.y, recording.inputs)
-  rules.obeys_shorter(easy.hold, hard.hold, recording.inputs)
 }
 
 // Writes a line for each run of equal inputs.

@@ -101,7 +101,6 @@ pub fn Shape.widened(self, margin: Margin) -> Shape {
     every y: Int { shadow.holds(x, y) == @is_near(margin, x, y) }
   } by {
     square_touches_near(self, square, margin, x, y)
-    prove shadow.holds(x, y) == touches(square, self, -x, -y)
   }
 
   shadow.to_shape()
@@ -111,11 +110,6 @@ fn Shadow.to_shape(self) -> Shape {
   proved require @pixels.has_size(@area.right - @area.left + 1, @area.bottom - @area.top + 1)
   claim every x: Int {
     every y: Int { result.is_solid(x, y) == @holds(x, y) }
-  } by {
-    unfold result.is_solid(x, y)
-    if @area.holds(x, y) {
-      board.divides_back(y - @area.top, @pixels.width, x - @area.left)
-    }
   }
 
   Shadow { area, pixels } = self

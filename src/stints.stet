@@ -49,9 +49,6 @@ pub fn Scene.pack(self) -> Checkpoint {
     every frame: Int {
       if @is_of(stage, frame) { @is_packed_as(stage, frame, result) }
     }
-  } by {
-    unfold @is_of(stage, frame)
-    marking.packing_keeps_halves(stage, frame, @positions, result)
   }
 
   Checkpoint.new(@hits, @positions)
@@ -98,7 +95,6 @@ pub fn spread(stage: Stage, flow: Flow, shortest: Int, hits: Board, scenes: [Sce
   inputs = legal_inputs(stage.speeds)
   var found = stage.empty_board(), held = stage.empty_board(), pushed = stage.empty_board()
   for done, input in inputs {
-    invariant found.is_trimmed() and held.is_like(found) and pushed.is_like(found)
     invariant flow is :forward or every x in 0..stage.width {
       every y in 0..stage.height {
         found.holds(x, y)

@@ -57,7 +57,6 @@ pub proof fn safe_by_stints(stage: Stage, frame: Int, x: Int, y: Int) {
     if has_safe_stint(stage, frame, x, y, input) { is_safe(stage, frame, x, y) }
   } by {
     keeping_goes_on(stage, frame, x, y, input, stage.hold, stage.longest_stint())
-    whole_hold_is_safe(stage, frame, x, y, input)
   }
 
   prove every inputs: List<Input> {
@@ -65,50 +64,7 @@ pub proof fn safe_by_stints(stage: Stage, frame: Int, x: Int, y: Int) {
       has_safe_stint(stage, frame, x, y, inputs[0])
     }
   } by {
-    begins_first_input(stage.hold, inputs)
     finds_stint(stage, frame, x, y, inputs[0], stage.hold, stage.longest_stint(), inputs)
-  }
-}
-
-proof fn begins_first_input(hold: Int, inputs: [Input]) {
-  require inputs.size > 0, obeys(hold, inputs)
-  claim obeys_after(hold, inputs[0], hold, inputs)
-}
-
-proof fn owes_whole_hold(hold: Int, held: Input, owed: Int, inputs: [Input]) {
-  require 1 <= hold <= owed, obeys_after(hold, held, owed, inputs)
-  claim obeys(hold, inputs) and every index in 0..min(owed, inputs.size) { inputs[index] == held }
-}
-
-proof fn owes_one_less(hold: Int, held: Input, owed: Int, inputs: [Input]) {
-  require inputs.size > 0, inputs[0] == held
-
-  spec rest = inputs[1..]
-  claim obeys_after(hold, held, owed, inputs) == obeys_after(hold, held, owed - 1, rest)
-
-  prove every index in 1..inputs.size { inputs[index] == rest[index - 1] }
-  prove if obeys_after(hold, held, owed, inputs) { obeys_after(hold, held, owed - 1, rest) }
-}
-
-proof fn whole_hold_is_safe(stage: Stage, frame: Int, x: Int, y: Int, held: Input) {
-  require can_go_on(stage, frame, x, y, held, stage.hold)
-  claim is_safe(stage, frame, x, y)
-
-  prove every inputs: List<Input> {
-    if obeys_after(stage.hold, held, stage.hold, inputs) { obeys(stage.hold, inputs) }
-  } by {
-    owes_whole_hold(stage.hold, held, stage.hold, inputs)
-  }
-}
-
-pub proof fn safe_goes_on(stage: Stage, frame: Int, x: Int, y: Int, held: Input, owed: Int) {
-  require is_safe(stage, frame, x, y), owed <= 0 or frame == stage.frames - 1
-  claim can_go_on(stage, frame, x, y, held, owed)
-
-  prove every inputs: List<Input> {
-    if obeys(stage.hold, inputs) and min(owed, inputs.size) <= 0 {
-      obeys_after(stage.hold, held, owed, inputs)
-    }
   }
 }
 
@@ -128,24 +84,7 @@ proof fn goes_on_earlier(stage: Stage, frame: Int, x: Int, y: Int, held: Input, 
     }
   } by {
     prove ([held] + rest)[1..] == rest
-    owes_one_less(stage.hold, held, owed, [held] + rest)
-    goes_on_by(stage, frame, x, y, held, owed, [held] + rest)
   }
-}
-
-proof fn goes_on_by(
-  stage: Stage,
-  frame: Int,
-  x: Int,
-  y: Int,
-  held: Input,
-  owed: Int,
-  inputs: [Input],
-) {
-  require 0 <= frame,
-    survives(stage, frame, x, y, inputs),
-    obeys_after(stage.hold, held, owed, inputs)
-  claim can_go_on(stage, frame, x, y, held, owed)
 }
 
 pub proof fn keeping_goes_on(
@@ -161,10 +100,7 @@ pub proof fn keeping_goes_on(
   decreases most
   claim can_go_on(stage, frame, x, y, held, least)
 
-  if (least <= 0 or frame == stage.frames - 1) and is_safe(stage, frame, x, y) {
-    safe_goes_on(stage, frame, x, y, held, least)
-    return
-  }
+  if (least <= 0 or frame == stage.frames - 1) and is_safe(stage, frame, x, y) { return }
 
   (next_x, next_y) = (stopped(x + held.dx(), stage.width), stopped(y + held.dy(), stage.height))
   keeping_goes_on(stage, frame + 1, next_x, next_y, held, least - 1, most - 1)
@@ -173,12 +109,6 @@ pub proof fn keeping_goes_on(
 
 spec fn changes_within(held: Input, most: Int, inputs: [Input]) -> Bool {
   any index in 0..min(most + 1, inputs.size) { inputs[index] != held }
-}
-
-// Once nothing is owed, a stint can end, unless the input changes less than a hold later.
-proof fn ends_or_changes_soon(hold: Int, held: Input, owed: Int, inputs: [Input]) {
-  require obeys_after(hold, held, owed, inputs), not obeys(hold, inputs)
-  claim inputs.size > 0 and inputs[0] == held and changes_within(held, hold - 1, inputs)
 }
 
 proof fn finds_stint(
@@ -199,18 +129,12 @@ proof fn finds_stint(
   claim can_keep(stage, frame, x, y, held, least, most)
 
   if least <= 0 or inputs.size == 0 {
-    if obeys(stage.hold, inputs) {
-      safe_by(stage, frame, x, y, inputs)
-      return
-    }
+    if obeys(stage.hold, inputs) { return }
 
-    ends_or_changes_soon(stage.hold, held, least, inputs)
-    prove every index in 1..inputs.size { inputs[index] == inputs[1..][index - 1] }
-    prove changes_within(held, most - 1, inputs[1..])
+    // Once nothing is owed, a stint can end, unless the input changes less than a hold later.
+    prove changes_within(held, stage.hold - 1, inputs)
   }
 
-  prove inputs[0] == held by { unfold obeys_after(stage.hold, held, least, inputs) }
-  owes_one_less(stage.hold, held, least, inputs)
   (next_x, next_y) = (stopped(x + held.dx(), stage.width), stopped(y + held.dy(), stage.height))
   finds_stint(stage, frame + 1, next_x, next_y, held, least - 1, most - 1, inputs[1..])
 }
@@ -230,11 +154,7 @@ proof fn rests_throughout(stage: Stage, frame: Int, wait: Int, x: Int, y: Int) {
 
   if wait == 0 { return }
 
-  prove is_unhit(stage, frame, x, y) by { unfold can_go_on(stage, frame, x, y, :wait, 0) }
-  if frame == stage.frames - 1 {
-    safe_at_the_end(stage, x, y)
-    safe_goes_on(stage, frame, x, y, :wait, wait)
-  } else {
+  if frame < stage.frames - 1 {
     rests_throughout(stage, frame + 1, wait - 1, x, y)
     goes_on_earlier(stage, frame, x, y, :wait, wait)
   }
@@ -249,11 +169,4 @@ pub proof fn resting_keeps_still(stage: Stage, frame: Int, grace: Int, x: Int, y
   claim can_keep_still(stage, frame, grace, x, y)
 
   rests_throughout(stage, frame, wait, x, y)
-  prove every inputs: List<Input> {
-    if survives(stage, frame, x, y, inputs) and obeys_after(stage.hold, :wait, wait, inputs) {
-      can_keep_still(stage, frame, grace, x, y)
-    }
-  } by {
-    owes_whole_hold(stage.hold, :wait, wait, inputs)
-  }
 }

@@ -12,8 +12,6 @@ proof fn safe_can_stay(stage: Stage, grace: Int, frame: Int, x: Int, y: Int) {
   claim if is_safe(stage, frame, x, y) or (grace > 0 and rules.can_rest(stage, frame, x, y)) {
     can_stay(stage, grace, frame, x, y)
   }
-
-  if is_safe(stage, frame, x, y) { rules.safe_goes_on(stage, frame, x, y, :wait, 0) }
 }
 
 spec fn stays_safe(stage: Stage, grace: Int, first: Int, last: Int, x: Int, y: Int) -> Bool {
@@ -163,8 +161,6 @@ proof fn staying_keeps_still(stage: Stage, frame: Int, grace: Size, x: Int, y: I
     y,
   )
   claim can_keep_still(stage, frame, grace, x, y)
-
-  prove can_stay(stage, grace, frame, x, y)
 
   if grace > 0 { rules.resting_keeps_still(stage, frame, grace, x, y) }
 }

@@ -19,8 +19,6 @@ pub proof fn safe_is_unhit(stage: Stage, frame: Int, x: Int, y: Int) {
 // These two say why working backward finds the safe positions, if there's no hold.
 pub proof fn safe_at_the_end(stage: Stage, x: Int, y: Int) {
   claim is_safe(stage, stage.frames - 1, x, y) == is_unhit(stage, stage.frames - 1, x, y)
-
-  if is_unhit(stage, stage.frames - 1, x, y) { safe_by(stage, stage.frames - 1, x, y, []) }
 }
 
 pub proof fn safe_before_the_end(stage: Stage, frame: Int, x: Int, y: Int) {
@@ -35,12 +33,6 @@ pub proof fn safe_before_the_end(stage: Stage, frame: Int, x: Int, y: Int) {
     }
   } by {
     safe_by_first(stage, frame, x, y, input)
-  }
-
-  prove every inputs: List<Input> {
-    if survives(stage, frame, x, y, inputs) { is_safe_after(stage, frame, x, y, inputs[0]) }
-  } by {
-    prove obeys(1, inputs[1..])
   }
 }
 
@@ -59,7 +51,6 @@ proof fn safe_by_first(stage: Stage, frame: Int, x: Int, y: Int, first: Input) {
     if survives(stage, frame + 1, next_x, next_y, rest) { is_safe(stage, frame, x, y) }
   } by {
     prove ([first] + rest)[1..] == rest
-    safe_by(stage, frame, x, y, [first] + rest)
   }
 }
 
@@ -74,13 +65,7 @@ pub proof fn harder_is_never_safer(easy: Stage, hard: Stage, frame: Int, x: Int,
     }
   } by {
     easier_survives(easy, hard, frame, x, y, inputs)
-    obeys_shorter(easy.hold, hard.hold, inputs)
   }
-}
-
-pub proof fn obeys_shorter(shorter: Int, longer: Int, inputs: [Input]) {
-  require shorter <= longer, obeys(longer, inputs)
-  claim obeys(shorter, inputs)
 }
 
 pub proof fn easier_survives(

@@ -72,14 +72,6 @@ proof fn reaching_is_keeping(
     rules.can_keep(stage, first + index, x, y, input, least, most),
   )
 
-  prove half.allows(
-    scenes[index].positions.holds(x, y),
-    rules.is_safe(stage, first + index, x, y),
-  ) by {
-    unfold board_meets(half, stage, first + index, scenes[index].positions)
-  }
-
-  prove scenes[index].hits.holds(x, y) == rules.is_hit(stage, first + index, x, y)
   if index + 1 < scenes.size {
     (next_x, next_y) = (stopped(x + input.dx(), stage.width), stopped(y + input.dy(), stage.height))
     reaching_is_keeping(half, stage, first, scenes, input, least - 1, index + 1, next_x, next_y)

@@ -155,19 +155,6 @@ proof fn nothing_lost_has_all(stage: Stage, bookmark: Bookmark) {
   claim every frame in 0..stage.frames { bookmark.meets(:has_all_safe, stage, frame) }
 
   claim bookmark.meets(:has_only_safe, stage, stage.frames - 1)
-
-  prove every x in 0..stage.width {
-    every y in 0..stage.height {
-      if rules.is_unhit(stage, stage.frames - 1, x, y) { is_safe(stage, stage.frames - 1, x, y) }
-    }
-  } by {
-    rules.safe_at_the_end(stage, x, y)
-  }
-
-  prove marking.checkpoint_meets(:has_only_safe, stage, stage.frames - 1, bookmark.lost)
-  prove every frame in 0..stage.frames {
-    marking.checkpoint_meets(:has_all_safe, stage, frame, bookmark.lost)
-  }
 }
 
 proof fn blank_is_dead(stage: Stage, walker: Walker) {
@@ -202,7 +189,6 @@ proof fn blank_is_exact(stage: Stage, walker: Walker, dead: Int) {
   claim walker.is_exact(stage)
 
   dead_before(stage, walker.frame, dead)
-  unfold is_dead(stage, walker.frame)
   blank_meets(stage, walker.frame, walker.positions)
   prove every index, scene in walker.scenes {
     every half: Half {
@@ -227,12 +213,9 @@ proof fn dead_before(stage: Stage, frame: Int, dead: Int) {
   } by {
     rules.safe_by_stints(stage, frame, x, y)
     prove every input: joystick.Input { not rules.has_safe_stint(stage, frame, x, y, input) } by {
-      unfold is_dead(stage, frame + 1)
       no_stint_ends(stage, frame, x, y, input, stage.hold, stage.longest_stint())
     }
   }
-
-  prove has_no_safe(stage, frame)
 }
 
 proof fn no_stint_ends(
