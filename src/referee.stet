@@ -148,8 +148,13 @@ fn contact_area(player: Shape, sprite: Shape) -> Area {
 fn overlaps(player: Shape, sprite: Shape, offset: Point) -> Bool {
   claim result == touches(player, sprite, offset.x, offset.y)
 
-  for y in player.area.top..player.area.bottom + 1 {
-    for x in player.area.left..player.area.right + 1 {
+  // A margin can make the player far larger than the sprite, so this looks only where both are.
+  left = max(player.area.left, sprite.area.left + offset.x)
+  top = max(player.area.top, sprite.area.top + offset.y)
+  right = min(player.area.right, sprite.area.right + offset.x)
+  bottom = min(player.area.bottom, sprite.area.bottom + offset.y)
+  for y in top..bottom + 1 {
+    for x in left..right + 1 {
       invariant every column in player.area.left..x {
         not (player.is_solid(column, y) and sprite.is_solid(column - offset.x, y - offset.y))
       }

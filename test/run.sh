@@ -134,6 +134,11 @@ for every in 1 7 500; do
   done
 done
 
+# A spark stays just off a corner of the widest margin, so the replay tests it in every frame.
+printf 'field 1 1\nframes 1000000\njoystick 1\nstart 0,0\nplayer\n @#\n #.\nsprite dot\n @\n' > near.stage
+printf 'swarm dot\n from 64,64 count 10\n' >> near.stage
+dodge 0 check near.stage --margin 63
+
 dodge 2 check absent.stage
 
 # Output that's lost isn't mistaken for a verdict.
