@@ -44,6 +44,30 @@ the input, and 3 if output couldn't be written. A closed pipe ends it quietly, w
 | `+` | brown | is hit |
 | `#` | cream | is hit, and there's a spark on this pixel |
 
+## A human hand
+By default, FAIR means that perfect play survives. `check`, `map` and `replay` have two options,
+which combine, to ask whether a person could get through:
+
+- **`--margin P`**, from 0 (the default) to 63, makes the player larger. A pixel counts as theirs if
+  it's within P of a solid one, along both axes. The anchor stays where it is.
+- **`--hold N`**, from 1 (the default) to 30, keeps each input for at least N frames. It may then
+  change in any frame, and only the stage's end cuts it short. Waiting is an input. Another direction
+  or speed is another input, even against a wall, but the same push from two joystick lines is one.
+
+If either isn't its default, the report's second line says so, as in `Judged with hold 8 and margin
+1.` The foundry has 426 unfair spots for perfect play, and 492 with those options. With hold 4 and
+margin 2, it's IMPOSSIBLE.
+
+Under a hold, only games that obey it count:
+- The player begins an input in frame 0. `map` marks a position safe if a player who begins an input
+  there, in that frame, can survive.
+- A frame's room includes players who are partway through an input. The hold itself narrows the
+  opening, so if N is over 1, a tight moment that ends at or before frame 3N is left out.
+- A respawned player begins an input too. If the grace period is above 0, that's a wait, for at least
+  the grace period and at least N frames, or to the stage's end.
+- The recording obeys it. `replay` refuses one with an input that's too short, and names the line
+  where that begins. Neighboring lines with the same input count as one.
+
 ## Writing a stage
     field 224 288             // width and height, up to 4096
     frames 600                // up to 1,000,000, numbered from 0
@@ -69,6 +93,10 @@ A drawing's rows all have the same length and the same indent, with no blank lin
 A position is where the player's anchor is, and 0,0 is the top left. Between two frames, the player
 waits, or pushes in one direction at one speed. The field's edges stop the anchor. The player is hit
 in a frame if one of their solid pixels is also a spark's.
+
+**A player can pass through a thin wall.** Hits are tested once a frame, so a spark and a player that
+pass each other between two frames don't hit. A falling wall that's one pixel thick is FAIR even with
+no gap. Make a wall at least as thick as it and the player can close in one frame.
 
 | A swarm's setting | Default | Meaning |
 |-|-|-|
@@ -110,6 +138,20 @@ The fastest step needs a field that's over 32 pixels wide, and one or two speeds
 of which one is the same along its diagonals. Other stages use a general step, which is slower. So
 is a stage that keeps a part of the field cut off for long, since its stretches wait for each other.
 
+A margin costs what drawing the player that much larger would. A hold costs far more: each frame takes
+2N - 1 passes over the field for each of the joystick's inputs, and these games have 17.
+
+| Stage | Options | Time | Memory |
+|-|-|-|-|
+| The foundry | `--hold 8 --margin 1` | 0.4 s | 22 MB |
+| The hour | `--margin 1` | 0.5 s | 18 MB |
+| The hour | `--hold 2` | 8 s | 35 MB |
+| The hour | `--hold 8` | 33 s | 100 MB |
+| The hour | `--hold 8 --margin 1` | 33 s | 110 MB |
+| The hour | `--hold 16` | 90 s | 190 MB |
+| The game at 1920 by 1080 | `--hold 8` | 250 s | 410 MB |
+| 300 frames of the spiral at 4096 by 4096 | `--hold 8` | 200 s | 520 MB |
+
 Time and memory also grow with the sparks in flight: six million at once take 400 MB. Preparing a
 sprite takes time for each pair of its pixels and the player's, which comes to half a second if both
 are 512 pixels square, and 8 s at 1024.
@@ -118,12 +160,16 @@ are 512 pixels square, and 8 s at 1024.
 src/rules.stet says what it means to be hit and to survive, with no bitboards. The proofs tie the
 code that runs to those rules, including the vector code. Their lemmas are in src/proofs/.
 
-**Proved,** for every stage:
+**Proved,** for every stage, hold and margin, where inputs are legal only if they obey the hold:
+- Each command uses the hold that was asked for, and a player with exactly the pixels that are within
+  the margin of a drawn one.
 - The map marks a position safe exactly if some legal inputs survive from it to the end. That covers
-  drawing the sparks, both kinds of step backward, packing the checkpoints and mending the seams.
-- Making the player's shape larger never adds a safe position to the map.
-- A starting spot is found to be unfair exactly if no inputs survive from it. `check` gives exit
-  code 0 exactly if there's no such spot, and finds a stage impossible only if they all are.
+  drawing the sparks, each kind of step backward, packing the checkpoints and mending the seams.
+- Making the player's shape larger never adds a safe position to the map. Nor does raising the hold
+  or the margin.
+- A recording that's legal and never hit is still both under any lower hold and margin.
+- A starting spot is found to be unfair exactly if no legal inputs survive from it. `check` gives
+  exit code 0 exactly if there's no such spot, and finds a stage impossible only if they all are.
 - A player at a place to respawn, or off it by the pixels to spare, can keep still for the grace
   period and then finish.
 - All of that holds however the stage is cut into stretches, and whichever checkpoints are kept.
@@ -136,8 +182,8 @@ code that runs to those rules, including the vector code. Their lemmas are in sr
 
 **Where the proofs stop:**
 - They begin with the stage as it has been read, and end with what's found. Reading the files and
-  options as they're meant, finding each kind of mistake, wording the report, laying out the picture
-  and writing the output are only tested.
+  options as they're meant, finding each kind of mistake, accepting every good recording, wording
+  the report, laying out the picture and writing the output are only tested.
 - They're about runs that finish. That the program doesn't panic or hang is only tested.
 - The rules take a spark's first velocity from the same tables as the program does. It's proved to
   be what working out the sine and cosine gives, at any speed, if the tables are close for that
@@ -146,10 +192,10 @@ code that runs to those rules, including the vector code. Their lemmas are in sr
 **Checked on every run:** before a recording is handed over, its text is read back and replayed by
 the proved replay. If that failed, the program would stop with no verdict. That the pilot always
 finds a recording is only tested. Each sweep also checks that its budget for checkpoints is within
-16 MB, or else a thousand whole frames.
+16 MB, or else a thousand whole frames. A hold is allowed up to seven times that.
 
 **Only tested,** on random stages, against a plain model with no bitboards, and on longer ones
-against plain bitboards that keep every frame:
+against plain bitboards that keep every frame. A hold is tested against a plain model of its own:
 - Everything that goes forward in time: the tightest moments, and the frame by which every player of
   an impossible stage is hit.
 - That a place to respawn is found if there is one, that it's the best, and how many there are.
@@ -158,4 +204,5 @@ against plain bitboards that keep every frame:
 
 Examples test that checkpoints are thinned out to their budget, and the budget's size for the three
 stages above. test/run.sh puts time limits on stages with a million swarms, and on long grace periods.
+slow/hold.sh, which is run by hand, limits the hour with a hold of 8 to two minutes and 500 MB.
 Otherwise, time and memory are measured by hand.

@@ -43,8 +43,8 @@ pub fn Plan.is_thrifty(self, stage: Stage) -> Bool {
 // more than √n whole boards, which leaves about √n frames between them at the worst. More stretches
 // keep the cores busy to the end, but have more seams to mend.
 //
-// A hold makes bookmarks larger. That's shared evenly between their budget and the frames between
-// them. Those make a seam slower to mend, so there are fewer stretches.
+// Under a hold, a bookmark has k checkpoints. So the budget is √k times as large, and they're √k
+// times as far apart. That makes a seam slower to mend, so there are fewer stretches.
 pub fn Plan.new(stage: Stage) -> Plan {
   claim result.is_thrifty(stage)
 
