@@ -1,7 +1,10 @@
 # Notes
 
 ## Open questions
-None.
+- `--tile` moves a place to a tile's middle, "as near as it can be". What if a player can't keep still
+  on the nearest middle? Rule 5 decides it for now: that tile is passed over for the nearest where
+  they can, however far off it is. If there's none, the line says `nowhere to keep still`, even if
+  the frame has a place without the option. Should the line tell those two cases apart?
 
 ## Rules that must always hold
 They hold under any hold and margin, where inputs are legal only if they obey the hold.
@@ -14,6 +17,10 @@ They hold under any hold and margin, where inputs are legal only if they obey th
    finish the stage.
 6. Keeping only checkpoints never changes an answer.
 7. A mistake in a stage or a recording is refused and pointed out, and never gets a verdict.
+8. With `--tile`, each place that's reported is on the field, and is the middle of the tile that its
+   line names.
+9. `--tile` changes only the lines under "Places to respawn". The rest of the report, the exit code
+   and the recording stay the same.
 
 ## Other rules
 - A diagonal push slides along a wall. The player's shape may hang over the edge, and be hit there.
@@ -33,6 +40,9 @@ They hold under any hold and margin, where inputs are legal only if they obey th
   moment.
 - The best place to respawn has the most pixels to spare, up to 16, and then is nearest to home.
   The field's edge doesn't count against it. A grace period is cut short by the stage's end.
+- With `--tile`, the place is the tile's middle that's nearest to the best place, in a straight line,
+  of those that obey rule 5. A tie goes to the upper tile, and then to the left one. Its pixels to
+  spare are its own, and play no part in the choice.
 - Having nowhere to respawn is reported, but doesn't change the verdict or the exit code.
 - An impossible stage gets no tight moments, respawns or recording, and a file that `--record`
   names is left as it was.
