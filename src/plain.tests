@@ -1,9 +1,10 @@
 // A slow and obvious model of the game, written from README.md's words. It has no bitboards and no
 // checkpoints, and it moves each spark one frame at a time.
-import ./geometry { Point }
+import ./geometry { Area, Point }
 import ./recording { Recording }
 import ./samples { pixels_of, points_in }
 import ./stage { Stage }
+import ./tiling { Tile }
 
 fn rounded(value: F64) -> Int { value.round().to_int() else panic("it's a small number") }
 
@@ -113,4 +114,17 @@ pub fn frame_of_first_hit(stage: Stage, recording: Recording) -> Int? {
   }
 
   none
+}
+
+// Lists each tile whose middle is on the field, with that middle, in reading order.
+pub fn tiles_in(field: Area, size: Int) -> List<(Tile, Point)> {
+  var found = List<(Tile, Point)>()
+  for row in 0..field.height().ceil_div(size) {
+    for column in 0..field.width().ceil_div(size) {
+      middle = Point { x: column * size + size / 2, y: row * size + size / 2 }
+      if field.has(middle) { found.push((Tile { column, row }, middle)) }
+    }
+  }
+
+  found
 }

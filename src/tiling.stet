@@ -1,0 +1,37 @@
+// The square tiles by which a cabinet's table names a place to respawn. They have nothing to do
+// with the tiles that a board is stored in.
+import ./board { Board }
+import ./geometry { Area, Point, Side }
+
+// A tile's width and height, in pixels.
+pub type TileSize = Int where 1 <= it <= 64
+
+// Both are numbered from 0, at the top left.
+pub data Tile { column: Int, row: Int }
+
+// A field that's cut into tiles. `middles` has each tile's middle, unless that's off the field.
+pub type Tiling { pub readonly size: TileSize, pub readonly middles: Board }
+
+pub fn Tiling.new(size: TileSize, width: Side, height: Side) -> Tiling {
+  // The middles are where these upright and level lines cross.
+  var middles = Board.new(width, height), level = Board.new(width, height)
+  for x in 0..width {
+    if x % size == size / 2 {
+      middles.add_area(Area { left: x, top: 0, right: x, bottom: height - 1 })
+    }
+  }
+
+  for y in 0..height {
+    if y % size == size / 2 {
+      level.add_area(Area { left: 0, top: y, right: width - 1, bottom: y })
+    }
+  }
+
+  middles.intersect(level)
+  Tiling { size, middles }
+}
+
+// Returns the tile that a pixel of the field is in.
+pub fn Tiling.tile_at(self, pixel: Point) -> Tile {
+  Tile { column: pixel.x / @size, row: pixel.y / @size }
+}
