@@ -2,6 +2,7 @@
 // checkpoints, and it moves each spark one frame at a time.
 import ./geometry { Area, Point }
 import ./recording { Recording }
+import ./respawns { Place }
 import ./samples { pixels_of, points_in }
 import ./stage { Stage }
 import ./tiling { Tile }
@@ -127,4 +128,22 @@ pub fn tiles_in(field: Area, size: Int) -> List<(Tile, Point)> {
   }
 
   found
+}
+
+// Moves a place to respawn to the nearest tile's middle where a player can keep still.
+pub fn move_to_tile(place: Place?, field: Area, size: Int, is_calm: fn(Point) -> Bool) -> Place? {
+  from = try place?.position
+  usable = tiles_in(field, size).filter(((_, middle)) => is_calm(middle))
+  (tile, at) = try usable.min_by(((each, middle)) => {
+    ((middle.x - from.x).pow(2) + (middle.y - from.y).pow(2), each.row, each.column)
+  })
+
+  var clearance = 16
+  for other in points_in(field) {
+    if not is_calm(other) {
+      clearance = min(clearance, max((other.x - at.x).abs(), (other.y - at.y).abs()) - 1)
+    }
+  }
+
+  Place { position: at, clearance, tile }
 }

@@ -16,18 +16,20 @@ import ./stints
 import ./swarm { Count }
 import ./sweep { Sweep }
 import ./tally { Tally }
+import ./tiling { Tile, TileSize, Tiling }
 
 // A place with this much clearance is as good as any, so from there on the one nearest home wins.
 const ample_clearance = 16
 
-// Every position within `clearance` pixels of this one, along each axis, is calm too.
-pub data Place { position: Point, clearance: Int }
+// Every position within `clearance` pixels of this one, along each axis, is calm too. If there's a
+// tile, the position is its middle.
+pub data Place { position: Point, clearance: Int, tile: Tile? = none }
 
 pub data Respawn { frame: Int, calm_count: Int, best: Place? }
 
 // Whether a player at its place, or off it by the clearance, can keep still and then finish.
 pub spec fn Respawn.is_calm(self, stage: Stage, grace: Int) -> Bool {
-  Place { position, clearance } = @best else return true
+  Place { position, clearance, tile: _ } = @best else return true
   stage.field().has(position) and clearance >= 0 and every x in 0..stage.width {
     every y in 0..stage.height {
       if is_within(x, y, position.x, position.y, clearance) {
@@ -42,17 +44,24 @@ spec fn is_within(x: Int, y: Int, middle_x: Int, middle_y: Int, clearance: Int) 
 }
 
 // Finds a place in each frame that's a multiple of `every`, apart from frame 0. `safe` is the
-// stage's backward sweep.
-pub fn find(stage: Stage, safe: Sweep, every: Count, grace: Size) -> List<Respawn> {
+// stage's backward sweep. With a tile size, each place is moved to a tile's middle.
+pub fn find(
+  stage: Stage,
+  safe: Sweep,
+  every: Count,
+  grace: Size,
+  tile_size: TileSize?,
+) -> List<Respawn> {
   claim if safe.solves(stage) { result.all(respawn => respawn.is_calm(stage, grace)) }
 
   frames = List.filled_by((stage.frames - 1) / every, index => Size((index + 1) * every))
+  tiles = tile_size.map(size => Tiling.new(size, stage.width, stage.height))
 
   // If the grace periods are close or overlap, one walk does several of them.
   per_walk = 4 * (grace + 16 * stage.hold) / every + 1
   parallel
     .map(frames.chunks(per_walk).list(), some_frames => {
-      find_in_one_walk(stage, safe, some_frames, grace)
+      find_in_one_walk(stage, safe, some_frames, grace, tiles)
     })
     .flatten()
 }
@@ -64,7 +73,13 @@ fn shortest_wait(stage: Stage, grace: Size) -> Size {
 // Works backward, so each grace period opens at its end. Any number of them can overlap, so they
 // don't get a board each. A position that has been safe since one opened has been since all those
 // that opened after it, and the tally says how many periods that makes.
-fn find_in_one_walk(stage: Stage, safe: Sweep, frames: [Size], grace: Size) -> List<Respawn> {
+fn find_in_one_walk(
+  stage: Stage,
+  safe: Sweep,
+  frames: [Size],
+  grace: Size,
+  tiles: Tiling?,
+) -> List<Respawn> {
   claim if safe.solves(stage) {
     every respawn in result { respawn.is_calm(stage, grace) }
   }
@@ -110,7 +125,13 @@ fn find_in_one_walk(stage: Stage, safe: Sweep, frames: [Size], grace: Size) -> L
       unclosed -= 1
       calm = tally.over(unclosed - unopened, stage.empty_board())
       spec closed = calm
-      respawn = Respawn { frame, calm_count: calm.count(), best: best_place(calm, stage.home()) }
+      calm_count = calm.count()
+      best = match tiles {
+        some(grid) => best_tile(calm, stage.home(), grid)
+        none => best_place(calm, stage.home())
+      }
+
+      respawn = Respawn { frame, calm_count, best }
       proof if safe.solves(stage) { closes_period(stage, grace, closed, respawn) }
       found.push(respawn)
     }
@@ -151,4 +172,27 @@ fn best_place(take calm: Board, home: Point) -> Place? {
 
   rough.invert()
   Place { position: try rough.nearest(home), clearance }
+}
+
+// Moves the best place to the nearest middle that's calm. One that isn't would cost the player a
+// life, however near it is.
+fn best_tile(calm: Board, home: Point, tiles: Tiling) -> Place? {
+  best = try best_place(calm, home)
+  var calm_middles = copy tiles.middles
+  calm_middles.intersect(calm)
+  position = try calm_middles.nearest(best.position)
+  Place { position, clearance: clearance_at(calm, position), tile: tiles.tile_at(position) }
+}
+
+// Returns the clearance of one calm position, up to what's ample.
+fn clearance_at(calm: Board, at: Point) -> Int {
+  var clearance = ample_clearance
+  for y in max(at.y - ample_clearance, 0)..min(at.y + ample_clearance + 1, calm.height) {
+    for x in max(at.x - ample_clearance, 0)..min(at.x + ample_clearance + 1, calm.width) {
+      away = max((x - at.x).abs(), (y - at.y).abs())
+      if away <= clearance and not calm.has(Point { x, y }) { clearance = away - 1 }
+    }
+  }
+
+  clearance
 }

@@ -13,12 +13,18 @@ import ./squeezes { Squeeze }
 import ./stage { Stage }
 import ./swarm { Count }
 import ./sweep { Plan, Sweep }
+import ./tiling { TileSize }
 
 pub type Outcome =
   | survivable(Text)  // the text of a recording that gets through
   | impossible(Int)   // the frame in which the last player is hit
 
-pub data Wanted { squeeze_count: Size, respawn_every: Count, grace: Size }
+pub data Wanted {
+  squeeze_count: Size,
+  respawn_every: Count,
+  grace: Size,
+  tile_size: TileSize? = none,
+}
 
 pub data Survey {
   unfair: Board,  // the starting spots from which no inputs survive
@@ -82,7 +88,7 @@ pub fn Survey.new(stage: Stage, wanted: Wanted, plan: Plan) -> Survey {
       reached = forward.take() else return List<Squeeze>()
       squeezes.find(Rooms.new(backward, reached), stage, wanted.squeeze_count)
     },
-    () => respawns.find(stage, backward, wanted.respawn_every, wanted.grace),
+    () => respawns.find(stage, backward, wanted.respawn_every, wanted.grace, wanted.tile_size),
   )
 
   Survey {

@@ -90,6 +90,17 @@ test "the recording gets through under the same hold and margin, and any lower o
   }
 }
 
+test "tiles change nothing but the places to respawn" (seed: u32) {
+  var rng = random.new(seed)
+  stage = random_stage(edit rng).for_hand(Hand { hold: rng.between(1, 3), margin: rng.below(2) })
+  plan = random_plan(edit rng)
+  var without = Survey.new(stage, wanted, plan)
+  var tiled = Survey.new(stage, Wanted { ..wanted, tile_size: rng.between(1, 8) }, plan)
+  for edit respawn in without.respawns { respawn.best = none }
+  for edit respawn in tiled.respawns { respawn.best = none }
+  expect tiled == without
+}
+
 // Waits if that's safe, or else holds the stick, or else takes the first safe input.
 fn plain_recording(stage: Stage, safe: [Board], start: Point) -> Recording {
   var inputs = List<Input>(), at = start
