@@ -14,6 +14,7 @@ import ./stage { Stage }
 import ./survey { Survey, Wanted }
 import ./swarm
 import ./sweep { Plan }
+import ./tiling { TileSize }
 
 // Finds out whether an arcade stage can be survived.
 data Arguments {
@@ -28,10 +29,11 @@ type Command =
   | replay(stage: cli.File, recording: cli.File)  // play a recording, and report any hit
 
 data CheckOptions {
-  record: cli.File?,                 // save a recording that gets through, if there is one
-  moments: Size = 5,                 // how many of the tightest moments to list
+  record: cli.File?,  // save a recording that gets through, if there is one
+  moments: Size = 5,  // how many of the tightest moments to list
   respawn_every: swarm.Count = 600,  // find a place to respawn every N frames
-  grace: Size = 30,                  // how many frames a respawned player may keep still
+  grace: Size = 30,  // how many frames a respawned player may keep still
+  tile: TileSize?,  // respawn in the middle of the nearest safe tile, N pixels square
 }
 
 data MapOptions {
@@ -131,6 +133,7 @@ fn run_check(file: cli.File, hand: Hand, options: CheckOptions) -> u8 {
     squeeze_count: options.moments,
     respawn_every: options.respawn_every,
     grace: options.grace,
+    tile_size: options.tile,
   }
 
   found = Survey.new(stage, wanted, Plan.new(stage))

@@ -375,3 +375,138 @@ test "naming the default hold and margin changes nothing" with scenarios {
     expect run_command("check gate --hold 1 --margin 0") == run_command("check gate")
   })
 }
+
+test "with tiles, a place to respawn names its tile and not the count" with scenarios {
+  expected = """
+    UNFAIR: the stage can't be survived from 2 of 20 starting spots.
+    A recording gets through, and was replayed without a hit. --record FILE saves it.
+
+    Tightest moments
+      frame 6: 43 positions, within 10,3 to 18,9
+
+    Places to respawn
+      frame 8: 10,2, with 4 pixels to spare (tile 2,0)
+
+    Unfair starting spots
+      2,9 to 3,9
+
+    """
+
+  with_tool(() => {
+    expect run_command("check gate --respawn-every 8 --tile 4 --record run")
+      == CommandResult { exit_code: 1, stdout: expected }
+    expect read_file("run") == "start 11,9\nwait for 7\nright 1 for 2\nwait for 4\n"
+  })
+}
+
+// The report on a fair stage that has no tight moments.
+fn fair_report(respawns: [Str], judged: Str = "") -> CommandResult {
+  var stdout = "FAIR: the stage can be survived from every starting spot.\n{judged}"
+  stdout.add("A recording gets through, and was replayed without a hit. --record FILE saves it.\n")
+  stdout.add("\nPlaces to respawn\n")
+  for line in respawns { stdout.add("  {line}\n") }
+  CommandResult { stdout }
+}
+
+test "of four tiles that are equally near, the upper left one is chosen" with scenarios {
+  with_tool(() => {
+    write_file("open", "field 40 30\nframes 12\njoystick 1\nstart 16,16\nplayer\n @")
+    expect run_command("check open --respawn-every 6 --tile 8")
+      == fair_report(["frame 6: 12,12, with 16 pixels to spare (tile 1,1)"])
+  })
+}
+
+test "a tile may hang over the field's edge, but its middle may not" with scenarios {
+  with_tool(() => {
+    write_file("corner", "field 20 21\nframes 12\njoystick 1\nstart 19,20\nplayer\n @")
+    expect run_command("check corner --respawn-every 6 --tile 8")
+      == fair_report(["frame 6: 12,20, with 16 pixels to spare (tile 1,2)"])
+    expect run_command("check corner --respawn-every 6 --tile 64")
+      == fair_report(["frame 6: nowhere to keep still"])
+  })
+}
+
+test "tiles combine with a grace period, a hold and a margin" with scenarios {
+  with_tool(() => {
+    write_file(
+      "orb",
+      "field 48 20\nframes 40\njoystick 1\njoystick 2 diagonal 1\nstart 9,13\nplayer\n #@#\n"
+        + "sprite orb\n @#\n ##\nswarm orb\n from 2,12 speed 0.5 life 28",
+    )
+
+    expect run_command("check orb --respawn-every 10 --grace 4 --tile 5") == fair_report([
+      "frame 10: 27,12, with 15 pixels to spare (tile 5,2)",
+      "frame 20: 32,12, with 15 pixels to spare (tile 6,2)",
+      "frame 30: 7,12, with 16 pixels to spare (tile 1,2)",
+    ])
+
+    by_hand = [
+      "frame 10: 28,12, with 16 pixels to spare (tile 3,1)",
+      "frame 20: 36,12, with 16 pixels to spare (tile 4,1)",
+      "frame 30: 12,12, with 16 pixels to spare (tile 1,1)",
+    ]
+
+    expect run_command("check orb --respawn-every 10 --grace 2 --hold 3 --margin 1 --tile 8")
+      == fair_report(by_hand, "Judged with hold 3 and margin 1.\n")
+  })
+}
+
+test "a frame that has no place to respawn has no tile either" with scenarios {
+  expected = """
+    FAIR: the stage can be survived from every starting spot.
+    A recording gets through, and was replayed without a hit. --record FILE saves it.
+
+    Tightest moments
+      frames 11 to 14: 18 positions, within 6,0 to 8,5
+
+    Places to respawn
+      frame 10: nowhere to keep still
+      frame 20: 5,5, with 16 pixels to spare (tile 5,5)
+
+    """
+
+  with_tool(() => {
+    write_file(
+      "slabs",
+      "field 12 6\nframes 30\njoystick 1\nstart 5,5\nplayer\n @\nsprite slab\n @#####\n"
+        + " ######\n".repeat(5)
+        + "swarm slab\n at 11 life 1 volleys 2 every 3 drift 6,0",
+    )
+
+    expect run_command("check slabs --respawn-every 10 --grace 5 --tile 1")
+      == CommandResult { stdout: expected }
+  })
+}
+
+// The bars appear during the grace period, and spare only the pixels where x is 3, 4, 5 or 10.
+test "a tile where the player would be hit is passed over, even if that leaves none"
+    with scenarios {
+  with_tool(() => {
+    write_file(
+      "nook",
+      "field 12 3\nframes 10\njoystick 1\nstart 4,0\nplayer\n @\n"
+        + "sprite bar\n @##...####.#\nswarm bar\n at 8 count 3 gap 0,1",
+    )
+
+    command = "check nook --moments 0 --respawn-every 5"
+    expect run_command(command) == fair_report(["frame 5: 4,0, with 1 pixel to spare (best of 12)"])
+    expect run_command("{command} --tile 4")
+      == fair_report(["frame 5: 10,2, with 0 pixels to spare (tile 2,0)"])
+    expect run_command("{command} --tile 4 --margin 1")
+      == fair_report(["frame 5: nowhere to keep still"], "Judged with hold 1 and margin 1.\n")
+  })
+}
+
+test "only check takes a tile size, and only from 1 to 64" with scenarios {
+  command = each(
+    "check gate --tile 0",
+    "check gate --tile 65",
+    "map gate --tile 8",
+    "replay gate run --tile 8",
+  )
+  with_tool(() => {
+    write_file("run", "start 13,9\nwait for 13\n")
+    refused = run_command(command)
+    expect refused.exit_code == 2 and refused.stdout == "" and refused.stderr.contains("tile")
+  })
+}

@@ -58,7 +58,12 @@ fn describe_squeeze(squeeze: Squeeze) -> Text {
 fn describe_respawn(respawn: Respawn) -> Text {
   best = respawn.best else return "frame {respawn.frame}: nowhere to keep still"
   clearance = best.clearance.with_noun("pixel", "pixels")
-  "frame {respawn.frame}: {best.position}, with {clearance} to spare (best of {respawn.calm_count})"
+  detail = match best.tile {
+    some(tile) => "tile {tile.column},{tile.row}"
+    none => "best of {respawn.calm_count}"
+  }
+
+  "frame {respawn.frame}: {best.position}, with {clearance} to spare ({detail})"
 }
 
 // Writes an area as a stage's `start` statement does.
