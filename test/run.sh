@@ -62,6 +62,26 @@ survive_game() {
   [ "$(cat out game.inputs | cksum)" = "$5" ] || { echo "the answers changed: $(head out)"; exit 1; }
 }
 
+# Checks the latest game with each of the tile sizes that are given. Only the places to respawn may
+# change, and each has to be the middle of the tile that it names.
+tile_game() {
+  dodge 0 check game.stage
+  without_places < out > rest
+  for size in "$@"; do
+    dodge 0 check game.stage --tile "$size" --record tiled.inputs
+    cmp game.inputs tiled.inputs
+    without_places < out | cmp rest -
+    awk -F '[^0-9]+' -v size="$size" '/to spare/ {
+      places++
+      if (NF != 8 || $3 != $6 * size + int(size / 2) || $4 != $7 * size + int(size / 2)) wrong++
+    } END { exit wrong || !places }' out || { echo "wrong places with --tile $size"; exit 1; }
+  done
+}
+
+without_places() {
+  sed '/^Places to respawn$/,/^$/s/:.*//'
+}
+
 dodge 1 check "$stages/foundry.stage" --record foundry.inputs
 expect_line "UNFAIR: the stage can't be survived from 426 of 4608 starting spots."
 dodge 0 replay "$stages/foundry.stage" foundry.inputs
@@ -88,7 +108,9 @@ survive_spiral 4096 4096 300 10  # the largest field
 survive_spiral 64 64 1000000 3   # the longest stage
 
 survive_game 224 288 216000 1 "337372506 327675"
+tile_game 1 5 8 64
 survive_game 1920 1080 36000 4 "1506419208 44148"
+tile_game 16
 
 # Each of these takes about a second, and minutes if its time is quadratic.
 time_limit=30
@@ -133,6 +155,12 @@ for every in 1 7 500; do
     [ "$(grep -c '(best of 1)' out)" = "$expected" ] || { echo "wrong: $every $grace"; exit 1; }
   done
 done
+
+# In every frame, 0,0 is the only place. It's the middle of a tile of one pixel, but not of two.
+dodge 0 check corner.stage --respawn-every 1 --grace 1000000 --tile 1
+[ "$(grep -cF ': 0,0, with 0 pixels to spare (tile 0,0)' out)" = 999999 ]
+dodge 0 check corner.stage --respawn-every 1 --grace 1000000 --tile 2
+[ "$(grep -c 'nowhere to keep still' out)" = 999999 ]
 
 # A spark stays just off a corner of the widest margin, so the replay tests it in every frame.
 printf 'field 1 1\nframes 1000000\njoystick 1\nstart 0,0\nplayer\n @#\n #.\nsprite dot\n @\n' > near.stage
