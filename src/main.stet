@@ -127,6 +127,11 @@ fn run_check(file: cli.File, hand: Hand, options: CheckOptions) -> u8 {
     }
   }
 
+  // They're the middles of the tiles that they name, at the size that was asked for.
+  claim before report.write(_, _, survey) {
+    every respawn in survey.respawns { respawn.fits_tiles(options.tile) }
+  }
+
   stage = read_stage(file, hand)
   refuse_to_overwrite(file, options.record)
   wanted = Wanted {

@@ -39,6 +39,13 @@ pub spec fn Respawn.is_calm(self, stage: Stage, grace: Int) -> Bool {
   }
 }
 
+// Whether its place names a tile exactly if there's a tile size, and is then that tile's middle.
+pub spec fn Respawn.fits_tiles(self, tile_size: TileSize?) -> Bool {
+  place = @best else return true
+  size = tile_size else return place.tile is none
+  place.tile is some(tile) and tile.has_middle(size, place.position)
+}
+
 spec fn is_within(x: Int, y: Int, middle_x: Int, middle_y: Int, clearance: Int) -> Bool {
   (x - middle_x).abs() <= clearance and (y - middle_y).abs() <= clearance
 }
@@ -53,6 +60,7 @@ pub fn find(
   tile_size: TileSize?,
 ) -> List<Respawn> {
   claim if safe.solves(stage) { result.all(respawn => respawn.is_calm(stage, grace)) }
+  claim result.all(respawn => respawn.fits_tiles(tile_size))
 
   frames = List.filled_by((stage.frames - 1) / every, index => Size((index + 1) * every))
   tiles = tile_size.map(size => Tiling.new(size, stage.width, stage.height))
@@ -83,6 +91,8 @@ fn find_in_one_walk(
   claim if safe.solves(stage) {
     every respawn in result { respawn.is_calm(stage, grace) }
   }
+
+  claim every respawn in result { respawn.fits_tiles(tiles?.size) }
 
   wakes = frames.map(frame => min(frame + shortest_wait(stage, grace), stage.frames - 1))
   var walker = safe.walker_at(wakes[frames.size - 1]), tally = Tally.zeros
@@ -143,7 +153,7 @@ fn find_in_one_walk(
 
 // Wears the calm positions away from their edges, and picks from the last to go.
 fn best_place(take calm: Board, home: Point) -> Place? {
-  claim if result is some(place) { place.is_clear(calm) }
+  claim if result is some(place) { place.is_clear(calm) and place.tile is none }
 
   if calm.is_empty() { return none }
 
@@ -177,6 +187,11 @@ fn best_place(take calm: Board, home: Point) -> Place? {
 // Moves the best place to the nearest middle that's calm. One that isn't would cost the player a
 // life, however near it is.
 fn best_tile(calm: Board, home: Point, tiles: Tiling) -> Place? {
+  claim if result is some(place) { place.is_clear(calm) }
+  claim if result is some(place) {
+    place.tile is some(tile) and tile.has_middle(tiles.size, place.position)
+  }
+
   best = try best_place(calm, home)
   var calm_middles = copy tiles.middles
   calm_middles.intersect(calm)
@@ -186,9 +201,16 @@ fn best_tile(calm: Board, home: Point, tiles: Tiling) -> Place? {
 
 // Returns the clearance of one calm position, up to what's ample.
 fn clearance_at(calm: Board, at: Point) -> Int {
+  claim if calm.holds(at.x, at.y) { result >= 0 and has_clearance(calm, at.x, at.y, result) }
+  claim result == 16 or (result < 16 and not has_clearance(calm, at.x, at.y, result + 1))
+
   var clearance = ample_clearance
   for y in max(at.y - ample_clearance, 0)..min(at.y + ample_clearance + 1, calm.height) {
+    invariant is_clearance_so_far(calm, at, clearance, 0, y)
+
     for x in max(at.x - ample_clearance, 0)..min(at.x + ample_clearance + 1, calm.width) {
+      invariant is_clearance_so_far(calm, at, clearance, x, y)
+
       away = max((x - at.x).abs(), (y - at.y).abs())
       if away <= clearance and not calm.has(Point { x, y }) { clearance = away - 1 }
     }

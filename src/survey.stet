@@ -43,6 +43,7 @@ pub fn Survey.new(stage: Stage, wanted: Wanted, plan: Plan) -> Survey {
 
   claim result.unfair.is_trimmed()
   claim every respawn in result.respawns { respawn.is_calm(stage, wanted.grace) }
+  claim every respawn in result.respawns { respawn.fits_tiles(wanted.tile_size) }
   claim if result.outcome is :impossible(_) {
     every x: Int {
       every y: Int {

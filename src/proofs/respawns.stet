@@ -53,6 +53,24 @@ spec fn Place.is_clear(self, calm: Board) -> Bool {
     and has_clearance(calm, @position.x, @position.y, @clearance)
 }
 
+// Whether the positions that come before `end_x`,`end_y` in reading order allow this clearance, and
+// it's either ample or as much as there can be.
+spec fn is_clearance_so_far(
+  calm: Board,
+  at: Point,
+  clearance: Int,
+  end_x: Int,
+  end_y: Int,
+) -> Bool {
+  is_most = clearance < ample_clearance and not has_clearance(calm, at.x, at.y, clearance + 1)
+  (clearance == ample_clearance or is_most) and every x in 0..calm.width {
+    every y in 0..calm.height {
+      is_done = y < end_y or (y == end_y and x < end_x)
+      if is_done and is_within(x, y, at.x, at.y, clearance) { calm.holds(x, y) }
+    }
+  }
+}
+
 // Whether each position that isn't rough has this much clearance.
 spec fn is_worn(rough: Board, calm: Board, clearance: Int) -> Bool {
   rough.is_like(calm) and rough.is_trimmed() and every x in 0..calm.width {
