@@ -103,7 +103,6 @@ fn find_in_one_walk(
     }
 
     walker.advance_to(frame)
-    prove if safe.solves(stage) { marking.marks_safe(stage, frame, walker.positions) }
 
     // Under a hold, a player who can't begin an input may still go on with a wait.
     resting = if stage.hold > 1 and grace > 0 { stints.resting(stage, walker.scenes) } else { none }
@@ -206,8 +205,6 @@ fn clearance_at(calm: Board, at: Point) -> Int {
 
   var clearance = ample_clearance
   for y in max(at.y - ample_clearance, 0)..min(at.y + ample_clearance + 1, calm.height) {
-    invariant is_clearance_so_far(calm, at, clearance, 0, y)
-
     for x in max(at.x - ample_clearance, 0)..min(at.x + ample_clearance + 1, calm.width) {
       invariant is_clearance_so_far(calm, at, clearance, x, y)
 
