@@ -44,6 +44,24 @@ the input, and 3 if output couldn't be written. A closed pipe ends it quietly, w
 | `+` | brown | is hit |
 | `#` | cream | is hit, and there's a spark on this pixel |
 
+## Respawning on tiles
+A cabinet's table of respawns holds a tile's column and row. `check --tile N`, from 1 to 64, gives
+the places for square tiles of N pixels. With `--tile 4`, the report above has:
+
+    Places to respawn
+      frame 8: 10,2, with 4 pixels to spare (tile 2,0)
+
+- Columns and rows are numbered from 0, at the top left. The middle of tile C,R is the pixel at
+  C×N + H, R×N + H, where H is half of N, rounded down. A tile may hang over the field's edge, but one
+  whose middle is off the field is never used.
+- Each place moves to the nearest middle, in a straight line, **where a player can keep still and
+  then finish**. Nearer middles where they can't are passed over, so it may be far from the pixel
+  that's reported without the option. A tie goes to the upper tile, and then to the left one.
+- The pixels to spare are those of that middle, up to 16.
+- If no middle will do, the line says `nowhere to keep still`, even if some other pixel would.
+
+It combines with all of `check`'s other options, and changes nothing but these lines.
+
 ## A human hand
 By default, FAIR means that perfect play survives. `check`, `map` and `replay` have two options,
 which combine, to ask whether a person could get through:
@@ -171,7 +189,9 @@ code that runs to those rules, including the vector code. Their lemmas are in sr
 - A starting spot is found to be unfair exactly if no legal inputs survive from it. `check` gives
   exit code 0 exactly if there's no such spot, and finds a stage impossible only if they all are.
 - A player at a place to respawn, or off it by the pixels to spare, can keep still for the grace
-  period and then finish.
+  period and then finish. That holds with `--tile` too.
+- With `--tile`, each place is on the field, and is the middle of the tile that it names, at the size
+  that was asked for.
 - All of that holds however the stage is cut into stretches, and whichever checkpoints are kept.
 - The recording that's saved is the one that was replayed. No file is saved without a check that it
   isn't the stage, though that check itself is only tested.
@@ -199,6 +219,8 @@ against plain bitboards that keep every frame. A hold is tested against a plain 
 - Everything that goes forward in time: the tightest moments, and the frame by which every player of
   an impossible stage is hit.
 - That a place to respawn is found if there is one, that it's the best, and how many there are.
+- With `--tile`, that a tile is found if any will do, that it's the nearest, and that no pixels to
+  spare are left out. Also that the option changes neither the tightest moments nor the recording.
 - Which recording is chosen.
 - That checkpoints change none of these.
 
