@@ -181,44 +181,45 @@ code that runs to those rules, including the vector code. Their lemmas are in sr
 **Proved,** for every stage, hold and margin, where inputs are legal only if they obey the hold:
 - Each command uses the hold that was asked for, and a player with exactly the pixels that are within
   the margin of a drawn one.
-- The map marks a position safe exactly if some legal inputs survive from it to the end. That covers
-  drawing the sparks, each kind of step backward, packing the checkpoints and mending the seams.
+- The map marks a position safe exactly if some legal inputs survive from it to the end.
 - Making the player's shape larger never adds a safe position to the map. Nor does raising the hold
   or the margin.
-- A recording that's legal and never hit is still both under any lower hold and margin.
-- A starting spot is found to be unfair exactly if no legal inputs survive from it. `check` gives
-  exit code 0 exactly if there's no such spot, and finds a stage impossible only if they all are.
-- A player at a place to respawn, or off it by the pixels to spare, can keep still for the grace
-  period and then finish. That holds with `--tile` too.
+- A recording that's legal and never hit stays so under any lower hold and margin.
+- A starting spot is found to be unfair exactly if no legal inputs survive from it. A stage is found
+  to be fair exactly if no spot is unfair, and impossible only if they all are.
+- If a place to respawn is given, a player there, or off it by the pixels to spare, can keep still
+  for the grace period and then finish. That holds with `--tile` too.
 - With `--tile`, each place is on the field, and is the middle of the tile that it names, at the size
   that was asked for.
-- All of that holds however the stage is cut into stretches, and whichever checkpoints are kept.
-- The recording that's saved is the one that was replayed. No file is saved without a check that it
-  isn't the stage, though that check itself is only tested.
+- All of that holds however the work is shared among the cores, and whichever checkpoints are kept.
 - `replay` accepts a recording only if it begins on a starting spot, has exactly the stage's length
   and uses only legal inputs. It then finds the earliest hit, and finds none only if there's none.
 - No verdict is printed and no file is saved until the files have been read with no mistake found.
   A stage that's accepted has a joystick, starts that are on the field and a sprite for each swarm.
 
 **Where the proofs stop:**
-- They begin with the stage as it has been read, and end with what's found. Reading the files and
-  options as they're meant, finding each kind of mistake, accepting every good recording, wording
-  the report, laying out the picture and writing the output are only tested.
+- They begin with the stage and the recording as they have been read. Reading the files and options
+  as they're meant, finding each kind of mistake and accepting every good file are only tested.
+- They end with what's found. Turning that into the printed report, the picture and the program's
+  exit code is only tested, and so is writing the output.
+- They count hits once a frame, so they let a player pass through a thin wall.
 - They're about runs that finish. That the program doesn't panic or hang is only tested.
-- The rules take a spark's first velocity from the same tables as the program does. It's proved to
-  be what working out the sine and cosine gives, at any speed, if the tables are close for that
-  angle. A test tries that for each of the 3,600,000 angles.
+- They take a spark's first velocity from the program's own tables of sines and cosines. That those
+  are accurate enough is tested, for each of the 3,600,000 angles.
 
-**Checked on every run:** before a recording is handed over, its text is read back and replayed by
-the proved replay. If that failed, the program would stop with no verdict. That the pilot always
-finds a recording is only tested. Each sweep also checks that its budget for checkpoints is within
-16 MB, or else a thousand whole frames. A hold is allowed up to seven times that.
+**Checked on every run:**
+- A recording is saved only after its text has been read back and has passed the proved replay. If it
+  failed, the program would stop with no verdict. That a good one is always found is only tested.
+- No file is saved without a check that it isn't the stage. That check itself is only tested.
+- The budget for checkpoints is within 16 MB, or else a thousand whole frames. A hold is allowed up to
+  seven times that. The memory that's really used isn't checked.
 
 **Only tested,** on random stages, against a plain model with no bitboards, and on longer ones
 against plain bitboards that keep every frame. A hold is tested against a plain model of its own:
 - Everything that goes forward in time: the tightest moments, and the frame by which every player of
   an impossible stage is hit.
-- That a place to respawn is found if there is one, that it's the best, and how many there are.
+- Which frames get a place to respawn, that it's the best, and how many there are to choose from.
+  Also that `nowhere to keep still` is true.
 - With `--tile`, that a tile is found if any will do, that it's the nearest, and that no pixels to
   spare are left out. Also that the option changes neither the tightest moments nor the recording.
 - Which recording is chosen.
