@@ -50,3 +50,62 @@ Each of these was seen, and agrees with README.md and NOTES.md, but could hurt a
   and options out of range.
 - Output over the stage through links, to a folder and to a full disk, and input from pipes and from
   the program itself.
+
+## 2027-01-08, at 801e10d
+A second review of the same code, which looked where the first didn't. Two more bugs, both about time.
+No wrong answer or panic was found. The times are on four cores.
+
+### Bug: scenery that waits off the field makes `check` take minutes
+These give the hour's game side walls that scroll down. In one stage, the bricks are stacked above the
+field from frame 0. In the other, each is fired just before it comes into view.
+
+    awk -v width=224 -v height=288 -v frames=216000 -v scale=1 -v seed=1 -f test/game.awk > hour.stage
+    walls() { for x in 0 7 216 223; do printf 'swarm orb7\n  from %s,-8  angle 90  speed 2  %s\n' $x "$1"; done; }
+    { cat hour.stage; walls 'count 54000  gap 0,-8'; } > stacked.stage
+    { cat hour.stage; walls 'volleys 54000  every 4'; } > fired.stage
+    dodge check stacked.stage --record stacked.txt
+
+- **Right:** the report within seconds. Both stages have the same 150 or so bricks on the field in
+  each frame, and fired.stage gives the same report and recording, byte for byte, in 0.9 s.
+- **Seen:** the right report after 212 s, with no hold. `map` takes 41 s, against 0.4 s. README.md says
+  that time grows with the sparks in flight, but not that those far off the field count, or how to
+  avoid that.
+
+### Bug: under a hold, `check` takes minutes to say that a long stage is lost at once
+This adds a wall that bursts out of the floor to hd.stage, from the first review.
+
+    { cat hd.stage; printf 'swarm orb15\n  from 0,1140  angle 270  speed 40  count 61  gap 32,0  volleys 4\n'; } > early.stage
+    dodge check early.stage --hold 16
+
+- **Right:** IMPOSSIBLE by frame 7, within seconds, since no later frame can change a line of that
+  report. With `frames 300` in place of `frames 36000`, the same bytes come in 3.4 s.
+- **Seen:** the right report after 205 s, or 86 s with `--hold 8`. It's the lesser bug, since README.md
+  does say that a hold takes minutes on this game, though for a version that can be survived.
+
+### For the owner to decide
+Each of these was seen, and could hurt a user. The numbers go on from the first review's.
+
+8. **`--record` can destroy another stage.** With the file's name forgotten, `dodge check --record
+   stages/*.stage` replaces foundry.stage with gate.stage's recording, and says nothing of it. NOTES.md
+   allows that. Should only a recording be replaced?
+9. **Commenting out a `swarm` line gives its settings to the swarm above,** even across a blank line,
+   unless that swarm has one of them already. Add a second `swarm wall` with `at 13` to
+   stages/gate.stage, and it's still UNFAIR. Comment out just that heading, and the first wall waits
+   until frame 13, so it's FAIR.
+10. **A swarm that never appears gets no warning.** With `at 14` on its only swarm, stages/gate.stage is
+    FAIR. NOTES.md says that late sparks are ignored, but when a whole swarm is late, that's likely a typo.
+11. **A mistyped folder in `--record` costs the whole run.** `dodge check hour.stage --hold 8 --record
+    nodir/run.txt` works for 37 s, and then exits with 3 and prints no report.
+
+### What was tried
+- 1,787 long or large random stages against a new model that keeps every frame. They had up to 12,000
+  frames, fields up to 700 by 520 or 4096 long, sprites up to 200 by 170, far-off sparks, lasting walls
+  and late dead ends, with holds, margins and tiles, on one to four cores. The whole report, the exit
+  code and all four symbols of one map matched each time, and each recording was legal and unhit.
+- Three made-up recordings for each of those stages, with split lines and comments. `replay` gave the
+  model's frame, position and swarm for each hit, and its line for each input that was too short.
+- The time taken by empty stages, a single starting spot, a border drawn as one sprite, a tunnel with
+  the widest margin, and long lists of moments.
+- Repeated and misplaced options, exponents and foreign digits, and files that aren't UTF-8.
+- Saving to a named pipe, to standard output and over a hard link, six runs that save to one file at
+  once, an interrupted run, and a stage that's replaced during a run.
