@@ -1,10 +1,7 @@
 # Notes
 
 ## Open questions
-- `--tile` moves a place to a tile's middle, "as near as it can be". What if a player can't keep still
-  on the nearest middle? Rule 5 decides it for now: that tile is passed over for the nearest where
-  they can, however far off it is. If there's none, the line says `nowhere to keep still`, even if
-  the frame has a place without the option. Should the line tell those two cases apart?
+None.
 
 ## Rules that must always hold
 They hold under any hold and margin, where inputs are legal only if they obey the hold.
