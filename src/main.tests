@@ -510,3 +510,30 @@ test "only check takes a tile size, and only from 1 to 64" with scenarios {
     expect refused.exit_code == 2 and refused.stdout == "" and refused.stderr.contains("tile")
   })
 }
+
+test "with the output's name forgotten, the first of two stages isn't replaced" with scenarios {
+  first = "// The first stage.\nframes 12\nfield 20 10\njoystick 1\nstart 9,5\n\nplayer\n  @\n"
+  expected = """
+    FAIR: the stage can be survived from every starting spot.
+    A recording gets through, and was replayed without a hit. --record FILE saves it.
+
+    """
+
+  with_tool(() => {
+    write_file("first.stage", first)
+    expect run_command("check --record first.stage gate") == stage_is_kept("first.stage")
+    expect run_command("check first.stage") == CommandResult { stdout: expected }
+  })
+}
+
+test "a picture doesn't replace an unfinished stage, whatever its name" with scenarios {
+  with_tool(() => {
+    write_file("draft.txt", "// Not finished.\nfield 20\n")
+    expect run_command("map --picture draft.txt gate") == stage_is_kept("draft.txt")
+    expect read_file("draft.txt") == "// Not finished.\nfield 20\n"
+  })
+}
+
+fn stage_is_kept(name: Str) -> CommandResult {
+  refusal("{name} has a field line, as a stage does, and can't be the output")
+}
