@@ -1,6 +1,8 @@
 // These tests run the real main on a simulated machine.
+import file_details
+import random
 import server/scenarios {
-  CommandResult, read_file, read_file_bytes, run_command, start_command, write_file,
+  CommandResult, main_host, read_file, read_file_bytes, run_command, start_command, write_file,
 }
 
 const gate: [u8] = embed "../stages/gate.stage"
@@ -536,4 +538,48 @@ test "a picture doesn't replace an unfinished stage, whatever its name" with sce
 
 fn stage_is_kept(name: Str) -> CommandResult {
   refusal("{name} has a field line, as a stage does, and can't be the output")
+}
+
+const savers: List<Text> = ["check gate --record", "map gate --picture"]
+
+// A ? stands for a byte that isn't UTF-8.
+const field_lines: List<Text> = ["field 20 10", "field", "field\t9", "field// wide", "field ? // ?"]
+
+const other_lines: List<Text> = [
+  "", "// field", "//field 9 9", "fields 2", "field/2", "a field", "Field", "fiel d", "?field",
+]
+
+test "a file is replaced exactly if none of its lines begins with the word field" (seed: u32)
+    with scenarios {
+  var rng = random.new(seed)
+  var written = List.filled_by(rng.below(4), _ => other_lines[rng.below(other_lines.size)])
+  is_stage = rng.chance(0.5)
+  if is_stage {
+    written.insert(rng.between(0, written.size), field_lines[rng.below(field_lines.size)])
+  }
+
+  // The longest indent puts a word across two of the pieces that a file is read in.
+  indent = ["", "", "\t", " ".repeat(65_536 - rng.below(9))][rng.below(4)]
+  ending = ["\n", "\r\n", "\r"][rng.below(3)]
+  text = ["", "\u{feff}"][rng.below(2)]
+    + written.map(line => indent + line).join(ending)
+    + ending.repeat(rng.below(2))
+  contents = text.bytes.map(byte => if byte == '?' { u8(0xe9) } else { byte })
+  (command, name) = (savers[rng.below(2)], ["old", "link"][rng.below(2)])
+  with_tool(() => {
+    write_file("old", contents)
+    main_host().edit_disk(disk => {
+      with Fs, Disk, FileInfo, FileControl = edit disk {
+        file_details.make_symlink("old", "link") catch e { panic("{e}") }
+      }
+    })
+
+    outcome = run_command("{command} {name}")
+    if is_stage {
+      expect outcome == stage_is_kept(name) and read_file_bytes("old") == contents
+    } else {
+      expect outcome == run_command("{command} new")
+      expect read_file_bytes("old") == read_file_bytes("new")
+    }
+  })
 }
