@@ -18,6 +18,7 @@ They hold under any hold and margin, where inputs are legal only if they obey th
    line names.
 9. `--tile` changes only the lines under "Places to respawn". The rest of the report, the exit code
    and the recording stay the same.
+10. Saving a recording or a picture never replaces a stage.
 
 ## Other rules
 - A diagonal push slides along a wall. The player's shape may hang over the edge, and be hit there.
@@ -43,7 +44,8 @@ They hold under any hold and margin, where inputs are legal only if they obey th
 - Having nowhere to respawn is reported, but doesn't change the verdict or the exit code.
 - An impossible stage gets no tight moments, respawns or recording, and a file that `--record`
   names is left as it was.
-- `--record` and `--picture` replace a file that exists, unless it's the stage.
+- `--record` and `--picture` refuse an ordinary file that can't be read, since it may be a stage. They
+  look at the file again just before they save, so a stage that was put there during the run is kept.
 - Sparks that would be fired after the last frame are ignored.
 - A line of a stage or a recording ends at LF, CR LF or CR.
 - `replay` numbers the swarms from 1, in the order that they're written.

@@ -13,6 +13,10 @@ respawn and an input recording that gets through.
 The exit code is 0 if all is well, 1 for an unfair start or a replay that's hit, 2 for a mistake in
 the input, and 3 if output couldn't be written. A closed pipe ends it quietly, with 141.
 
+`--record` and `--picture` replace a file that exists, unless it's a stage. Any ordinary file with a
+line whose first word is `field` counts as one, whatever its name, and through a link too. That's
+refused before any solving, with exit code 2. They can also save to a pipe, a device or /dev/stdout.
+
 ## The report
 `./dodge check stages/gate.stage --respawn-every 8` prints:
 
@@ -210,7 +214,8 @@ code that runs to those rules, including the vector code. Their lemmas are in sr
 **Checked on every run:**
 - A recording is saved only after its text has been read back and has passed the proved replay. If it
   failed, the program would stop with no verdict. That a good one is always found is only tested.
-- No file is saved without a check that it isn't the stage. That check itself is only tested.
+- No file is saved without a check that it isn't this stage or another. That check itself is only
+  tested.
 - The budget for checkpoints is within 16 MB, or else a thousand whole frames. A hold is allowed up to
   seven times that. The memory that's really used isn't checked.
 

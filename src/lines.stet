@@ -1,6 +1,8 @@
 // What stages and recordings have in common: lines of words, with comments after `//`.
 import ./geometry { Point }
 
+const byte_order_mark = "\u{feff}"
+
 // `line` is none if the mistake is about the whole file.
 pub data Mistake { line: Int?, message: Text }
 
@@ -16,7 +18,9 @@ pub type Reader { lines: List<Str>, number: Size = 0 }
 
 // A line ends at LF, CR LF or CR, as it does in an editor.
 pub fn read(text: Str) -> Reader {
-  Reader { lines: text.trim_prefix("\u{feff}").lines().flat_map(line => line.split('\r').list()) }
+  Reader {
+    lines: text.trim_prefix(byte_order_mark).lines().flat_map(line => line.split('\r').list()),
+  }
 }
 
 pub fn Reader.next(edit self) -> Line? {
@@ -38,6 +42,35 @@ pub fn Reader.next(edit self) -> Line? {
   }
 
   none
+}
+
+// Looks for a line whose first word is `keyword`, in a file that may be huge and needn't be text.
+pub type KeywordSearch {
+  keyword: Str,
+  is_in_earlier_line: Bool = false,
+  head: List<u8> = [],  // the last line after its indent, as far as the keyword and `//` would go
+}
+
+pub fn KeywordSearch.new(keyword: Str) -> KeywordSearch { KeywordSearch { keyword } }
+
+// Reads the file's next piece.
+pub fn KeywordSearch.add(edit self, piece: [u8]) {
+  for byte in piece {
+    if byte is '\n' | '\r' {
+      @is_in_earlier_line = @is_found()
+      @head.clear()
+    } else if @head.size < @keyword.size + "//".size {
+      if not (@head.is_empty() and byte.is_space()) { @head.push(byte) }
+      if @head == byte_order_mark.bytes { @head.clear() }
+    }
+  }
+}
+
+// Returns the answer, if the file ends here.
+pub fn KeywordSearch.is_found(self) -> Bool {
+  if @is_in_earlier_line { return true }
+  rest = @head.strip_prefix(@keyword) else return false
+  rest.is_empty() or rest[0].is_space() or rest.starts_with("//")
 }
 
 pub fn Line.mistake(self, message: Text) -> Mistake { Mistake { line: @number, message } }

@@ -5,7 +5,7 @@ import system
 import ./board
 import ./chart { Chart }
 import ./hand { Hand, Hold, Margin }
-import ./lines { Mistake }
+import ./lines { KeywordSearch, Mistake }
 import ./recording { Recording }
 import ./referee
 import ./report
@@ -54,6 +54,10 @@ claim before save(_, _) { read_stage returned _ }
 claim never uses Stdout except [print, save, cli.read, cli.report]
 claim never uses files except [files.read, save, refuse_to_overwrite]
 
+// No stage is solved until its output has been checked.
+claim before Survey.new(_, _, _) { refuse_to_overwrite returned _ }
+claim before Chart.new(_, _) { refuse_to_overwrite returned _ }
+
 fn read_text(file: cli.File) -> Text {
   io.read_text(file.path()) catch e { fail Failure.bad_input("{e.unquoted()}") }
 }
@@ -78,6 +82,10 @@ fn print(output: [u8]) {
 }
 
 fn save(file: cli.File, contents: [u8]) {
+  claim before io.save_or_print(_, _) { last would_replace_stage(file) returned false }
+
+  // A designer may have saved a stage there while this one was being solved.
+  refuse_to_replace_stage(file)
   io.save_or_print(file.path(), add => add(contents)) catch e {
     fail Failure.write_failed("{e.unquoted()}")
   }
@@ -92,6 +100,30 @@ fn refuse_to_overwrite(stage: cli.File, output: cli.File?) {
   if is_stage {
     fail Failure.bad_input("{file.text()} is the stage, and can't be the output too")
   }
+
+  refuse_to_replace_stage(file)
+}
+
+fn refuse_to_replace_stage(output: cli.File) {
+  is_stage = would_replace_stage(output) catch e { fail Failure.bad_input("{e.unquoted()}") }
+  if is_stage {
+    fail Failure.bad_input(
+      "{output.text()} has a field line, as a stage does, and can't be the output"
+    )
+  }
+}
+
+// Any ordinary file with a field line counts as a stage, so that an unfinished one is safe too.
+fn would_replace_stage(output: cli.File) -> Bool {
+  path = output.path()
+  if io.stat(path)?.kind != :file { return false }
+
+  // A redirected stream, such as /dev/stdout, is a link whose file a save doesn't replace.
+  if io.stat_no_follow(path)?.kind == :link and Disk.save_target(path) is :same { return false }
+
+  var search = KeywordSearch.new("field")
+  io.open(path).read_with(piece => search.add(piece))
+  search.is_found()
 }
 
 fn run_check(file: cli.File, hand: Hand, options: CheckOptions) -> u8 {

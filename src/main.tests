@@ -583,3 +583,24 @@ test "a file is replaced exactly if none of its lines begins with the word field
     }
   })
 }
+
+test "a stage is refused as the output even if there's no recording to save" with scenarios {
+  with_tool(() => {
+    write_gate("wide", "#@#", "###@###")
+    expect run_command("check wide --record gate") == stage_is_kept("gate")
+  })
+}
+
+test "a file that can't be read may be a stage, so it isn't replaced" with scenarios {
+  command = each(savers)
+  with_tool(() => {
+    write_file("secret", gate)
+    main_host().edit_disk(disk => {
+      with Fs, Disk, FileInfo, FileControl = edit disk {
+        file_details.chmod("secret", 0o200) catch e { panic("{e}") }
+      }
+    })
+
+    expect run_command("{command} secret") == refusal("secret: access is denied")
+  })
+}

@@ -169,6 +169,35 @@ dodge 0 check near.stage --margin 63
 
 dodge 2 check absent.stage
 
+# A stage is refused as the output before any solving, which here would take many minutes.
+cp "$stages/gate.stage" kept.stage
+dodge 2 check game.stage --hold 30 --record kept.stage
+dodge 2 map game.stage --hold 30 --picture kept.stage
+cmp "$stages/gate.stage" kept.stage
+
+# A pipe or a device isn't searched for a field line.
+dodge 1 check "$stages/gate.stage" --record gate.inputs
+dodge 1 check "$stages/gate.stage" --record /dev/null
+mkfifo pipe
+timeout "$time_limit" cat pipe > piped.inputs &
+dodge 1 check "$stages/gate.stage" --record pipe
+wait
+cmp gate.inputs piped.inputs
+
+# Nor is a file that standard output is added to, unless it's named itself.
+dodge 0 map "$stages/gate.stage" --picture gate.bmp
+ln -s /dev/stdout stdout.link
+for output in /dev/stdout /dev/fd/1 stdout.link; do
+  cp "$stages/gate.stage" log
+  "$PROGRAM" map "$stages/gate.stage" --picture "$output" >> log
+  cat "$stages/gate.stage" gate.bmp | cmp log -
+done
+
+code=0
+"$PROGRAM" map "$stages/gate.stage" --picture kept.stage >> kept.stage 2> err || code=$?
+[ "$code" = 2 ]
+cmp "$stages/gate.stage" kept.stage
+
 # Output that's lost isn't mistaken for a verdict.
 if [ -w /dev/full ]; then
   code=0
