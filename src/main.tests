@@ -604,3 +604,27 @@ test "a file that can't be read may be a stage, so it isn't replaced" with scena
     expect run_command("{command} secret") == refusal("secret: access is denied")
   })
 }
+
+test "every command refuses a setting under a commented-out heading" with scenarios {
+  command = each("check heading", "map heading", "replay heading run")
+  with_tool(() => {
+    write_file("heading", concat([gate, "\n// swarm wall\n  at 13\n"]))
+    write_file("run", "start 13,9\nwait for 13\n")
+    expect run_command(command) == refusal("heading:18: this setting's swarm is commented out")
+  })
+}
+
+test "other comments end no swarm, and a whole swarm can be commented out" with scenarios {
+  with_tool(() => {
+    write_gate(
+      "whole",
+      "  angle 90  speed 1\n",
+      "\n//  at 5\n  // swarm falls slowly\n\n  angle 90  speed 1\n\n// swarm wall\n//   at 13\n",
+    )
+
+    write_file("run", "// An old run on a wider\n// field\nstart 2,9\nwait for 13\n")
+    expect run_command("check whole --record run") == run_command("check gate")
+    expect run_command("replay whole run")
+      == CommandResult { stdout: "Got through frames 0 to 13 without a hit.\n" }
+  })
+}
