@@ -153,3 +153,43 @@ test "a drawing is read as it looks or refused, whichever empty pixels are blank
 test "a comment ends at a carriage return, and doesn't hide the swarm below it" {
   expect Stage.parse(basics + "// the first wave\rswarm dot\r  from 3,4\r").swarms.size == 1
 }
+
+const comment_marks: List<Text> = ["//", "// ", "//\t  ", "/// ", "// // "]
+
+const asides: List<Text> = [
+  "", "\n", "//\n", "// swarms\n", "// the swarm\n", "  // swarm dot\n", "//  at 5\n\n",
+]
+
+test "commenting out any of one swarm's lines never changes another" (seed: u32) {
+  var rng = random.new(seed), text: Text = basics, kept: Text = basics, stray_line: Int? = none
+
+  // No two swarms share a setting, so none is refused for being a repeat.
+  for settings in [["at 1", "life 2"], ["speed 3", "fan 4"], ["count 5", "spin 6"]] {
+    has_heading = rng.chance(0.6)
+    if has_heading { kept.add("swarm dot\n") }
+    mark = comment_marks[rng.below(comment_marks.size)]
+    text.add(if has_heading { "swarm dot\n" } else { "{mark}swarm dot\n" })
+    for setting in settings {
+      text.add(asides[rng.below(asides.size)])
+      if rng.chance(if has_heading { 0.3 } else { 0.7 }) {
+        text.add(["", "  "][rng.below(2)] + mark)
+      } else if has_heading {
+        kept.add("  {setting}\n")
+      } else if stray_line is none {
+        stray_line = text.count("\n") + 1
+      }
+
+      text.add("  {setting}  // swarm setting\n")
+    }
+  }
+
+  if stray_line is some(line) {
+    expect complaint(text).starts_with("{line}: ")
+  } else {
+    expect Stage.parse(text) == Stage.parse(kept)
+  }
+}
+
+test "a comment that begins with swarm doesn't end a drawing" {
+  expect Stage.parse(basics + "// swarm dot\n  #") == Stage.parse(basics + "  #")
+}
