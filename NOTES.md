@@ -1,7 +1,8 @@
 # Notes
 
 ## Open questions
-None.
+- Is `/// swarm wall` or `// // swarm wall` a commented-out heading, or just another comment? Rule 11
+  decides it for now: extra slashes aren't a word, so each of those ends the swarm above it.
 
 ## Rules that must always hold
 They hold under any hold and margin, where inputs are legal only if they obey the hold.
@@ -19,6 +20,7 @@ They hold under any hold and margin, where inputs are legal only if they obey th
 9. `--tile` changes only the lines under "Places to respawn". The rest of the report, the exit code
    and the recording stay the same.
 10. Saving a recording or a picture never replaces a stage.
+11. A setting under a commented-out heading never changes another swarm.
 
 ## Other rules
 - A diagonal push slides along a wall. The player's shape may hang over the edge, and be hit there.

@@ -112,6 +112,11 @@ Under a hold, only games that obey it count:
 
 A drawing's rows all have the same length and the same indent, with no blank line between them.
 
+An unindented comment whose first word is `swarm`, as in `// swarm orb` or `//swarm orb`, ends the
+swarm above it. A setting that follows, before another heading, is a mistake, so comment out the whole
+swarm. Other comments and blank lines end no swarm. **A deleted heading can't be noticed:** its
+settings go to the swarm above.
+
 A position is where the player's anchor is, and 0,0 is the top left. Between two frames, the player
 waits, or pushes in one direction at one speed. The field's edges stop the anchor. The player is hit
 in a frame if one of their solid pixels is also a spark's.

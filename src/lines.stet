@@ -2,6 +2,7 @@
 import ./geometry { Point }
 
 const byte_order_mark = "\u{feff}"
+const slash_or_blank = ascii_set("/ \t")
 
 // `line` is none if the mistake is about the whole file.
 pub data Mistake { line: Int?, message: Text }
@@ -9,6 +10,7 @@ pub data Mistake { line: Int?, message: Text }
 pub data Line {
   number: Int,
   follows_blank: Bool,  // whether there's a blank line between it and the last one with words
+  follows_commented_swarm: Bool,  // the same, for a swarm's heading that's commented out
   indent: Str,
   words: List<Str>,  // never empty
 }
@@ -24,24 +26,34 @@ pub fn read(text: Str) -> Reader {
 }
 
 pub fn Reader.next(edit self) -> Line? {
-  var follows_blank = false
+  var follows_blank = false, follows_commented_swarm = false
   while @number < @lines.size {
     (content, comment) = @lines[@number].cut_text("//")
     @number += 1
     if content.is_blank() {
       if comment is none { follows_blank = true }
+      if content.is_empty() and comment is some(text) and first_word(text) == "swarm" {
+        follows_commented_swarm = true
+      }
+
       continue
     }
 
     return Line {
       number: @number,
       follows_blank,
+      follows_commented_swarm,
       indent: content[..content.size - content.trim_start().size],
       words: content.words().list(),
     }
   }
 
   none
+}
+
+// Extra slashes aren't a word, since a line may be commented out twice, or have its own comment.
+fn first_word(comment: Str) -> Str? {
+  comment.trim_start_chars(slash_or_blank).cut_text("//").0.words().first()
 }
 
 // Looks for a line whose first word is `keyword`, in a file that may be huge and needn't be text.

@@ -244,6 +244,7 @@ fn read_shape(heading: Line, body: [Line]) -> Shape {
 fn read_swarm(sprite: Size, body: [Line]) -> Swarm {
   var swarm = Swarm { sprite }, seen = List<Str>()
   for line in body {
+    if line.follows_commented_swarm { fail line.mistake("this setting's swarm is commented out") }
     for setting in line.words.chunks(2) {
       [name, value] = setting else fail line.mistake("\"{setting[0]}\" has no value")
       if seen.has(name) { fail line.mistake("this swarm's {name} is already set") }
