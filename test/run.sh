@@ -203,4 +203,11 @@ if [ -w /dev/full ]; then
   code=0
   "$PROGRAM" check "$stages/gate.stage" > /dev/full 2> err || code=$?
   [ "$code" = 3 ]
+
+  for command in "" check map replay; do
+    code=0
+    "$PROGRAM" $command --help > /dev/full 2> err || code=$?
+    [ "$code: $(cat err)" = "3: dodge: standard output: the disk is full" ] \
+      || { echo "dodge $command --help: $code: $(cat err)"; exit 1; }
+  done
 fi
