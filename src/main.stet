@@ -48,10 +48,10 @@ MapOptions is cli.Cli
 // Each case holds the message for the user.
 type Failure = bad_input(Text) | write_failed(Text)
 
-// Nothing is printed or saved until a stage has been read, with no mistake in it.
+// Nothing but help is printed or saved until a stage has been read, with no mistake in it.
 claim before print(_) { read_stage returned _ }
 claim before save(_, _) { read_stage returned _ }
-claim never uses Stdout except [print, save, cli.read, cli.report]
+claim never uses Stdout except [print, print_help, save, cli.read, cli.report]
 claim never uses files except [files.read, save, refuse_to_overwrite]
 
 // No stage is solved until its output has been checked.
@@ -79,6 +79,12 @@ fn read_stage(file: cli.File, hand: Hand) -> Stage {
 
 fn print(output: [u8]) {
   io.with_stdout(add => add(output)) catch e { fail Failure.write_failed("{e.unquoted()}") }
+}
+
+fn print_help(help: [LogLine]) {
+  io.with_stdout(add => for line in help { add("{line}\n") }) catch e {
+    fail Failure.write_failed("{e.unquoted()}")
+  }
 }
 
 fn save(file: cli.File, contents: [u8]) {
@@ -262,11 +268,20 @@ fn run(arguments: Arguments) -> u8 {
   }
 }
 
+fn run_command_line() -> u8 {
+  arguments = cli.read<Arguments>("dodge", prints_help: false) catch e {
+    if e.reason is not :help { return cli.report(e) }
+    print_help(e.help)
+    return 0
+  }
+
+  run(arguments)
+}
+
 fn main() -> u8 {
   claim if mistake_in called { result == 2 }
 
-  arguments = cli.read<Arguments>("dodge") catch e { return cli.report(e) }
-  run(arguments) catch failure {
+  run_command_line() catch failure {
     match failure {
       :bad_input(message) => io.report(2, "dodge: {system.unquoted_line(message)}")
       :write_failed(message) => io.report(3, "dodge: {system.unquoted_line(message)}")

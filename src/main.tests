@@ -228,8 +228,9 @@ test "every command refuses a bad stage, and saves nothing" with scenarios {
 }
 
 test "a reader that goes away ends the tool with 141" with scenarios {
+  command = each("map gate", "--help")
   with_tool(() => {
-    process = start_command("map gate")
+    process = start_command(command)
     process.close_output()
     expect process.wait_for_exit(1m) == 141
   })
@@ -626,5 +627,14 @@ test "other comments end no swarm, and a whole swarm can be commented out" with 
     expect run_command("check whole --record run") == run_command("check gate")
     expect run_command("replay whole run")
       == CommandResult { stdout: "Got through frames 0 to 13 without a hit.\n" }
+  })
+}
+
+test "help is printed, alone or after any command" with scenarios {
+  command = each("", "check ", "map ", "replay ")
+  with_tool(() => {
+    help = run_command("{command}--help")
+    expect help.exit_code == 0 and help.stderr == ""
+    expect help.stdout.starts_with("usage: dodge {command}") and help.stdout.ends_with("--help\n")
   })
 }
