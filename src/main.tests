@@ -638,3 +638,19 @@ test "help is printed, alone or after any command" with scenarios {
     expect help.stdout.starts_with("usage: dodge {command}") and help.stdout.ends_with("--help\n")
   })
 }
+
+test "under a hold, a map near the end of the longest stage comes at once" with scenarios {
+  row = "##################...###################"
+  with_tool(() => {
+    write_file(
+      "late",
+      "field 40 6\nframes 1000000\njoystick 1\njoystick 2 diagonal 1\nstart 20,5\nplayer\n @\n"
+        + "sprite door\n @{row[1..]}\n"
+        + " {row}\n".repeat(5)
+        + "swarm door\n at 999996 life 2",
+    )
+
+    expect run_command("map late --frame 999990 --hold 30")
+      == CommandResult { stdout: "xxxxxx.xxxxx..xxxx...xxxx..xxxxx.xxxxxxx\n".repeat(6) }
+  })
+}

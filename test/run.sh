@@ -115,6 +115,14 @@ tile_game 16
 # Each of these takes about a second, and minutes if its time is quadratic.
 time_limit=30
 
+# A map of the game's finale doesn't wait for the frames before it.
+dodge 0 map game.stage --frame 35999
+mv out last.map
+dodge 0 map game.stage --frame 35999 --hold 8
+cmp last.map out
+dodge 0 map game.stage --frame 35900 --hold 8
+[ "$(cksum < out)" = "2427179267 2074680" ]
+
 # Prints the longest stage, with a swarm that flashes in each frame. The first has the settings
 # that are given, and so does one in every so many after it.
 flashes() {
