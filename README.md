@@ -179,6 +179,9 @@ A margin costs what drawing the player that much larger would. A hold costs far 
 | The game at 1920 by 1080 | `--hold 8` | 250 s | 410 MB |
 | 300 frames of the spiral at 4096 by 4096 | `--hold 8` | 200 s | 520 MB |
 
+`map` solves only the frames from its own to the end. With `--hold 8`, frame 35,900 of the game at 1920
+by 1080 takes 0.7 s.
+
 Time and memory also grow with the sparks in flight: six million at once take 400 MB. Preparing a
 sprite takes time for each pair of its pixels and the player's, which comes to half a second if both
 are 512 pixels square, and 8 s at 1024.

@@ -34,8 +34,9 @@ pub fn Chart.new(stage: Stage, frame: Int) -> Chart {
   claim result.shows(stage, frame)
 
   danger = Danger.new(stage)
+  plan = Plan.new(stage, skipped: frame)
   Chart {
-    safe: Sweep.new(stage, danger, :backward, Plan.new(stage)).positions_at(frame),
+    safe: Sweep.new(stage, danger, :backward, plan, skipped: frame).positions_at(frame),
     hit: danger.hit_board(frame),
     sparks: Danger.new(Stage { ..stage, player: Shape.dot() }).hit_board(frame),
   }

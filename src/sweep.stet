@@ -1,4 +1,4 @@
-// Goes through a whole stage on all cores, and keeps only bookmarks and a count for each frame.
+// Goes through a stage on all cores, and keeps only bookmarks and a count for each frame.
 //
 // Backward, it finds the safe positions. A position is safe in the last frame if it isn't hit
 // there. In an earlier frame, it's safe if it isn't hit and some input leads to a safe position in
@@ -45,14 +45,17 @@ pub fn Plan.is_thrifty(self, stage: Stage) -> Bool {
 //
 // Under a hold, a bookmark has k checkpoints. So the budget is √k times as large, and they're √k
 // times as far apart. That makes a seam slower to mend, so there are fewer stretches.
-pub fn Plan.new(stage: Stage) -> Plan {
+//
+// `skipped` is the same as for `Sweep.new`.
+pub fn Plan.new(stage: Stage, skipped: Size = 0) -> Plan {
+  require skipped < stage.frames
   claim result.is_thrifty(stage)
 
+  root = (stage.frames - skipped).isqrt()
   Plan {
-    interval: max(stage.frames.isqrt() / 3, 1),
-    stretch_count: max((stage.frames.isqrt() / 7).ceil_div(stage.hold).round_up(4), 1),
-    budget: max(stage.frames.isqrt() * stage.width * stage.height / 8, 16 << 20)
-      * stage.longest_stint().isqrt(),
+    interval: max(root / 3, 1),
+    stretch_count: max((root / 7).ceil_div(stage.hold).round_up(4), 1),
+    budget: max(root * stage.width * stage.height / 8, 16 << 20) * stage.longest_stint().isqrt(),
   }
 }
 
@@ -69,10 +72,11 @@ pub type Sweep {
   pub readonly stage: read Stage,
   pub readonly danger: read Danger,
   flow: Flow,
+  steps: Int,  // how far it goes, unless it dies out
   stretches: List<Stretch>,
 
   // For each frame: forward, how many positions can be reached, and backward, how many are doomed.
-  // They mean nothing beyond a frame in which the sweep has died out.
+  // They mean nothing beyond a frame in which the sweep has ended or died out.
   pub counts: List<u32>,
 }
 
@@ -81,17 +85,18 @@ pub spec fn Sweep.solves(self, stage: Stage) -> Bool {
   @flow is :backward
     and @stage == stage
     and @danger.stage == stage
-    and are_joined(stage, @stretches)
+    and are_joined(@stretches, @steps)
     and every stretch in @stretches { stretch.is_exact(stage) }
 }
 
-pub fn Sweep.new(stage: Stage, danger: Danger, flow: Flow, plan: Plan) -> Sweep {
-  require plan.is_thrifty(stage)
+// It stops `skipped` frames short. Going backward, that's the number of the frame where it ends.
+pub fn Sweep.new(stage: Stage, danger: Danger, flow: Flow, plan: Plan, skipped: Size = 0) -> Sweep {
+  require plan.is_thrifty(stage), skipped < stage.frames
   spec is_covered = flow is :backward and danger.stage == stage
   claim if is_covered { result.solves(stage) }
 
-  sweep = Sweep { stage, danger, flow, stretches: [], counts: [] }
-  steps = stage.frames - 1
+  steps = stage.frames - 1 - skipped
+  sweep = Sweep { stage, danger, flow, steps, stretches: [], counts: [] }
   length = max(steps.ceil_div(plan.stretch_count), 1)
   var stretches = List.filled_by(max(steps.ceil_div(length), 1), index => Stretch {
     first: index * length,
@@ -108,7 +113,7 @@ pub fn Sweep.new(stage: Stage, danger: Danger, flow: Flow, plan: Plan) -> Sweep 
   proof if is_covered { nothing_lost_has_all(stage, opening) }
   loop {
     invariant if is_covered {
-      are_joined(stage, stretches) and every stretch in stretches { stretch.is_sound(stage) }
+      are_joined(stretches, steps) and every stretch in stretches { stretch.is_sound(stage) }
     }
 
     seeds = List.filled_by(stretches.size, index => {
@@ -123,7 +128,10 @@ pub fn Sweep.new(stage: Stage, danger: Danger, flow: Flow, plan: Plan) -> Sweep 
     var stale =
       List.filled_by(seeds.size, index => stretches[index].bookmarks.first() != seeds[index])
     first_stale = stale.find(true) else {
-      proof if is_covered { matching_seams_are_exact(stage, stretches, stretches.size) }
+      proof if is_covered {
+        matching_seams_are_exact(stage, stretches, steps, stretches.size)
+      }
+
       break
     }
 
@@ -152,7 +160,7 @@ pub fn Sweep.new(stage: Stage, danger: Danger, flow: Flow, plan: Plan) -> Sweep 
   }
 
   if flow is :backward { counts.reverse() }
-  Sweep { stage, danger, flow, stretches, counts }
+  Sweep { stage, danger, flow, steps, stretches, counts }
 }
 
 // Returns the first step's count and bookmark.
@@ -282,6 +290,7 @@ pub fn Sweep.bookmark_for(self, frame: Int) -> (Int, read Bookmark) {
 
 // Returns a walker with a frame's positions, which goes on in the sweep's direction.
 pub fn Sweep.walker_at(self, frame: Int) -> Walker {
+  require @renumber(frame) <= @steps
   claim if @solves(@stage) and 0 <= frame < @stage.frames {
     result.is_exact(@stage) and result.frame == frame
   }

@@ -135,6 +135,17 @@ test "a sweep of a long stage matches one that keeps every frame" (seed: u32) {
   }
 }
 
+test "a sweep that stops short has the same frames as a whole one, whatever the plan" (seed: u32) {
+  var rng = random.new(seed)
+  stage = if rng.chance(0.5) { random_held_stage(edit rng) } else { random_stage(edit rng) }
+  (danger, skipped) = (Danger.new(stage), rng.below(stage.frames))
+  sweep = Sweep.new(stage, danger, :backward, random_plan(edit rng), skipped)
+  expected = safe_frames(stage)
+  for frame in skipped..stage.frames {
+    expect Set.of(points_of(sweep.positions_at(frame))) == expected[frame]
+  }
+}
+
 // No guess is ever forgotten here, so each seam has to wait for the one before.
 test "a wall that lasts the whole stage keeps the player on one side" {
   stage = Stage.parse(
