@@ -82,6 +82,21 @@ without_places() {
   sed '/^Places to respawn$/,/^$/s/:.*//'
 }
 
+# Prints all the answers for the hour's game with scrolling side walls, given their last settings.
+answers_with_walls() {
+  cp game.stage walls.stage
+  for x in 0 7 216 223; do
+    printf 'swarm orb7\n from %s,-8 angle 90 speed 2 %s\n' "$x" "$1" >> walls.stage
+  done
+
+  dodge 0 check walls.stage --record walls.inputs >&2
+  cat out walls.inputs
+  dodge 0 map walls.stage --frame 1000 >&2
+  cat out
+  dodge 0 replay walls.stage walls.inputs >&2
+  cat out
+}
+
 dodge 1 check "$stages/foundry.stage" --record foundry.inputs
 expect_line "UNFAIR: the stage can't be survived from 426 of 4608 starting spots."
 dodge 0 replay "$stages/foundry.stage" foundry.inputs
@@ -109,6 +124,9 @@ survive_spiral 64 64 1000000 3   # the longest stage
 
 survive_game 224 288 216000 1 "337372506 327675"
 tile_game 1 5 8 64
+answers_with_walls "volleys 54000 every 4" > fired
+answers_with_walls "count 54000 gap 0,-8" > stacked
+cmp fired stacked
 survive_game 1920 1080 36000 4 "1506419208 44148"
 tile_game 16
 
@@ -122,6 +140,24 @@ dodge 0 map game.stage --frame 35999 --hold 8
 cmp last.map out
 dodge 0 map game.stage --frame 35900 --hold 8
 [ "$(cksum < out)" = "2427179267 2074680" ]
+
+# A shaft's bricks all wait above the field from frame 0.
+{
+  printf 'field 24 16\nframes 100000\njoystick 1\nstart 1,15 to 12,15\nplayer\n @\n'
+  printf 'sprite brick\n @###\n ####\n ####\n ####\n'
+  printf 'swarm brick\n from %s,-4 angle 90 speed 4 count 100000 gap 0,-4\n' 0 4 16 20
+} > shaft.stage
+dodge 1 check shaft.stage --moments 0 --respawn-every 50000
+cmp out - <<END
+UNFAIR: the stage can't be survived from 3 of 12 starting spots.
+A recording gets through, and was replayed without a hit. --record FILE saves it.
+
+Places to respawn
+  frame 50000: 11,15, with 3 pixels to spare (best of 128)
+
+Unfair starting spots
+  1,15 to 3,15
+END
 
 # Prints the longest stage, with a swarm that flashes in each frame. The first has the settings
 # that are given, and so does one in every so many after it.
