@@ -3,6 +3,7 @@ import ./plain
 import ./plain_boards
 import ./samples { points_of, random_stage }
 import ./swarm { unit }
+import ./heading
 
 fn drawn(stage: Stage, first: Int, count: Int) -> List<Board> {
   danger = Danger.new(stage)
@@ -127,4 +128,39 @@ test "a swarm that's cut into layers is drawn whole" {
   expect Danger.new(stage).layers.size > stage.swarms.size
   expect drawn(stage, 0, stage.frames).map(points_of)
     == plain_boards.hit_boards(stage).map(points_of)
+}
+
+test "a spark is drawn in every frame, however far off it began or has been" (seed: u32) {
+  var rng = random.new(seed)
+  stage = samples.random_distant_stage(edit rng)
+  expect drawn(stage, 0, stage.frames).map(board => board.areas())
+    == plain_boards.hit_boards(stage).map(board => board.areas())
+}
+
+// Each swarm has a hundred batches, which cross the field one after another.
+test "a painter holds few sparks that are far off, wherever they wait or are thrown" (seed: u32) {
+  var rng = random.new(seed)
+  angle = if rng.chance(0.5) { 45 * unit * rng.below(8) } else { rng.below(360 * unit) }
+  (dx, dy) = heading.velocity(2 * unit, angle)
+  aimed = Swarm { sprite: 0, angle, speed: 2 * unit }
+  behind = (-4 * dx, -4 * dy)
+  swarms = [
+    Swarm { ..aimed, count: 6400, gap: behind },
+    Swarm { ..aimed, volleys: 6400, drift: behind },
+    Swarm { ..aimed, count: 6400, gap: behind, pull: (dx.sign(), dy.sign()) },
+    Swarm { ..aimed, volleys: 6400, every: 4, pull: (-dx.sign(), -dy.sign()) },
+  ]
+
+  stage = Stage {
+    ..Stage.parse(column + "player\n @"),
+    frames: 70_000,
+    swarms: [swarms[rng.below(swarms.size)]],
+  }
+
+  danger = Danger.new(stage)
+  var painter = Painter.new(danger)
+  for _ in 0..10 {
+    _ = painter.hit_board(rng.below(stage.frames))
+    expect painter.batches.size <= 10
+  }
 }

@@ -2,7 +2,7 @@ import random
 import ./joystick { moved }
 import ./plain
 import ./plain_boards
-import ./samples { random_game, random_recording, random_stage }
+import ./samples { random_distant_stage, random_game, random_recording, random_stage }
 
 test "it finds the same first hit as the plain model" (seed: u32) {
   var rng = random.new(seed)
@@ -13,7 +13,7 @@ test "it finds the same first hit as the plain model" (seed: u32) {
 
 test "it finds the first hit in a stage of many runs" (seed: u32) {
   var rng = random.new(seed)
-  stage = random_game(edit rng)
+  stage = if each(true, false) { random_game(edit rng) } else { random_distant_stage(edit rng) }
   recording = random_recording(edit rng, stage)
   var path: List<Point> = [recording.start]
   for frame, input in recording.inputs { path.push(moved(stage.field(), path[frame], input)) }

@@ -2,6 +2,7 @@
 import random { Rng }
 import ./board { Board }
 import ./geometry { Area, Point }
+import ./heading
 import ./joystick { Speed }
 import ./recording { Recording }
 import ./shape { Shape }
@@ -228,6 +229,50 @@ pub fn random_game(edit rng: Rng) -> Stage {
     player: random_shape(edit rng),
     sprites,
     swarms,
+  }
+}
+
+// A long stage whose sparks spend most of their lives far off the field, on any side of it.
+pub fn random_distant_stage(edit rng: Rng) -> Stage {
+  stage = Stage { ..random_stage(edit rng), frames: rng.between(300, 1200) }
+  Stage { ..stage, swarms: List.filled_by(2, _ => random_distant_swarm(edit rng, stage)) }
+}
+
+// Its first spark is on the field at a late age. The others queue up behind that one, or fan out.
+fn random_distant_swarm(edit rng: Rng, stage: Stage) -> Swarm {
+  age = rng.between(100, stage.frames - 1)
+  angle = if rng.chance(0.5) { 90 * unit * rng.below(4) } else { rng.below(360 * unit) }
+  is_thrown = rng.chance(0.4)
+  speed = rng.between(unit / 2, if is_thrown and rng.chance(0.5) { 400 * unit } else { 4 * unit })
+  (dx, dy) = heading.velocity(speed, angle)
+  pull = if is_thrown {
+    (-2 * dx / (age - 1), -2 * dy / (age - 1))
+  } else {
+    (rng.between(-30, 30) * rng.below(2), rng.between(-30, 30) * rng.below(2))
+  }
+
+  pulled = age * (age - 1) / 2
+  delays = if is_thrown { [0, 0, 1, -1, 20] } else { [0, 3, -3, 300, 2000] }
+  (spark_delay, volley_delay) = (delays[rng.below(5)], delays[rng.below(5)])
+  count = [1, 3, 70, 150][rng.below(4)]
+  Swarm {
+    sprite: 0,
+    from: (
+      rng.below(stage.width * unit) - dx * age - pull.0 * pulled,
+      rng.below(stage.height * unit) - dy * age - pull.1 * pulled,
+    ),
+    at: rng.below(stage.frames - age),
+    angle,
+    speed,
+    pull,
+    life: if rng.chance(0.3) { age + rng.below(3) } else { swarm.max_count },
+    count,
+    gap: (-dx * spark_delay, -dy * spark_delay),
+    fan: [0, 0, 7, 90 * unit][rng.below(4)],
+    volleys: rng.between(1, 200 / count),
+    every: rng.between(1, 9),
+    drift: (-dx * volley_delay, -dy * volley_delay),
+    spin: [0, 0, 7][rng.below(3)],
   }
 }
 

@@ -159,6 +159,25 @@ Unfair starting spots
   1,15 to 3,15
 END
 
+# Sparks wait on each side, at a slant and under a pull. Others are thrown out and fall back,
+# together or one by one, or pass by far away. None comes near the player's corner.
+while read -r settings; do
+  printf 'field 40 8\nframes 500000\njoystick 1\nstart 0,0\nplayer\n @\nsprite dot\n @\n' > far.stage
+  printf 'swarm dot\n %s\n' "$settings" >> far.stage
+  dodge 0 check far.stage --record far.inputs
+  dodge 0 map far.stage
+  dodge 0 replay far.stage far.inputs
+done <<END
+from -9,4 angle 0 speed 1 count 500000 gap -1,0
+from 50,4 angle 180 speed 1 count 500000 gap 1,0
+from 20,9 angle 270 speed 1 volleys 250000 drift 0,1 count 2 gap 1,0
+from 20,0 angle 30 speed 2 count 500000 gap -1.7321,-1
+from 20,-9 pull 0,0.0001 count 1000000 gap 0,-12
+from 20,4 angle 270 speed 12 pull 0,0.0001 volleys 500000 count 2 gap 1,0
+from 20,4 angle 270 speed 12 pull 0,0.0001 volleys 20000 count 50 gap 0,-9000
+from -9000,4 angle 80 speed 1 count 1000000 gap 0,-0.1 volleys 2
+END
+
 # Prints the longest stage, with a swarm that flashes in each frame. The first has the settings
 # that are given, and so does one in every so many after it.
 flashes() {
