@@ -21,6 +21,8 @@ They hold under any hold and margin, where inputs are legal only if they obey th
    and the recording stay the same.
 10. Saving a recording or a picture never replaces a stage.
 11. A setting under a commented-out heading never changes another swarm.
+12. A spark hits in every frame of its life in which it touches the player, however far off the field
+    it began or has been.
 
 ## Other rules
 - A diagonal push slides along a wall. The player's shape may hang over the edge, and be hit there.

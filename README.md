@@ -182,9 +182,10 @@ A margin costs what drawing the player that much larger would. A hold costs far 
 `map` solves only the frames from its own to the end. With `--hold 8`, frame 35,900 of the game at 1920
 by 1080 takes 0.7 s.
 
-Time and memory also grow with the sparks in flight: six million at once take 400 MB. Preparing a
-sprite takes time for each pair of its pixels and the player's, which comes to half a second if both
-are 512 pixels square, and 8 s at 1024.
+Time and memory also grow with the sparks that are on or near the field: six million at once take
+400 MB. Those that wait or fly far off cost little. With 216,000 bricks stacked above the field as
+scrolling walls, the hour takes 1 s. Preparing a sprite takes time for each pair of its pixels and the
+player's, which comes to half a second if both are 512 pixels square, and 8 s at 1024.
 
 ## How far to trust it
 src/rules.stet says what it means to be hit and to survive, with no bitboards. The proofs tie the

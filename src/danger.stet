@@ -7,9 +7,10 @@ import ./flock { Flock, is_stamped, puts_pixel }
 import ./geometry { Area, Point, max_side }
 import ./rules { is_hit, spark_hits }
 import ./shape { Shadow, Shape }
+import ./span { Span }
 import ./stage { Stage }
 import ./stamps { Places, Stamp }
-import ./swarm { Cohort, Frame, Spark, Swarm, never_returns }
+import ./swarm { Cohort, Frame, Spark, Swarm }
 
 // A painter takes on and drops sparks once in this many frames.
 const window_length = 64
@@ -25,12 +26,13 @@ const group_size = 64
 
 type Look { shadow: Shadow, stamps: List<Stamp> }
 
-// Consecutive sparks of one swarm, numbered from `first` up to `end`, that last about as long.
+// Consecutive sparks of one swarm, numbered from `first` up to `end`, that are near the field
+// at about the same ages. Sparks that leave and come back can be in several layers.
 type Layer {
   swarm: Size,  // an index into the stage's swarms
   first: Int,
   end: Int,
-  life: Int,  // By this age, none of them can ever touch the player again.
+  ages: Span,
 }
 
 pub type Danger {
@@ -82,7 +84,7 @@ fn make_layers(stage: Stage, looks: [Look?]) -> List<Layer> {
     layers.extend(own)
   }
 
-  layers.sort_by_int(layer => stage.swarms[layer.swarm].born(layer.first))
+  layers.sort_by_int(layer => stage.swarms[layer.swarm].born(layer.first) + layer.ages.first)
   layers
 }
 
@@ -92,7 +94,7 @@ fn find_all_gone(stage: Stage, layers: [Layer]) -> List<u32> {
   var all_gone = List.filled(layers.size.ceil_div(group_size), u32(0))
   for number, layer in layers {
     edit latest = all_gone[number / group_size]
-    latest = max(latest, u32(stage.swarms[layer.swarm].born(layer.end - 1) + layer.life))
+    latest = max(latest, u32(stage.swarms[layer.swarm].born(layer.end - 1) + layer.ages.end))
   }
 
   all_gone
@@ -102,16 +104,14 @@ fn look_of(looks: [Look?], sprite: Size) -> read Look {
   looks[sprite] else panic("each swarm's sprite has a look")
 }
 
-// Most swarms are one layer. One is cut up if some of its sparks would otherwise be followed long
-// after they've left, for the sake of others that stay.
-fn layers_of(stage: Stage, index: Size, looks: [Look?]) -> List<Layer> {
+// Returns the area that a spark has to be in, to touch a player who's on the field.
+fn range_of(stage: Stage, index: Size, looks: [Look?]) -> Area {
   require index < stage.swarms.size
   proved require has_looks(stage, looks, stage.swarms.size)
-  claim every layer in result { layer.is_valid(stage) }
-  claim has_sparks(stage, result, index, stage.swarms[index].size())
+  claim is_range(stage, stage.swarms[index], result)
 
-  swarm = stage.swarms[index]
-  shadow = look_of(looks, swarm.sprite).shadow.area
+  look = look_of(looks, stage.swarms[index].sprite)
+  shadow = look.shadow.area
   range = Area {
     left: -shadow.right,
     top: -shadow.bottom,
@@ -119,55 +119,118 @@ fn layers_of(stage: Stage, index: Size, looks: [Look?]) -> List<Layer> {
     bottom: stage.height - 1 - shadow.top,
   }
 
-  proof hits_only_in_range(stage, swarm, look_of(looks, swarm.sprite), range)
+  proof hits_only_in_range(stage, stage.swarms[index], look, range)
+  range
+}
+
+// A layer that the next batch may join, and the length of the shortest span that has gone into it.
+type Opening { layer: Size, shortest: Int }
+
+// Most swarms are one layer. One is cut up if some of its sparks would otherwise be followed for
+// long while they're far off.
+fn layers_of(stage: Stage, index: Size, looks: [Look?]) -> List<Layer> {
+  require index < stage.swarms.size
+  proved require has_looks(stage, looks, stage.swarms.size)
+  claim every layer in result { layer.is_valid(stage) }
+  claim has_sparks(stage, result, index, stage.swarms[index].size())
+
+  swarm = stage.swarms[index]
+  range = range_of(stage, index, looks)
   fired = swarm.fired_before(stage.frames)
-  var layers = List<Layer>(), shortest = 0
+  var layers = List<Layer>(), openings = List<Opening>()
   for batch in 0..fired.ceil_div(flock.max_size) {
     spec done = min(batch * flock.max_size, fired)
 
-    invariant every layer in layers { layer.swarm == index and layer.is_valid(stage) }
+    invariant every layer in layers { layer.is_of(stage, index, done) }
     invariant has_sparks(stage, layers, index, done)
-    invariant if layers.last() is some(layer) { layer.end == done }
 
     first = batch * flock.max_size
     end = min(first + flock.max_size, fired)
-    life = life_of(stage, swarm, first, end, range)
-    shortest = min(shortest, life)
-    if edit layers.last() is some(layer) and max(layer.life, life) <= 2 * shortest + spare_life {
-      (layer.end, layer.life) = (end, max(layer.life, life))
-    } else {
-      layers.push(Layer { swarm: index, first, end, life })
-      shortest = life
+    earlier = replace(edit openings, [])
+    spans = ages_in_range(stage, swarm, first, end, range)
+    for count, ages in spans {
+      invariant every layer in layers { layer.is_of(stage, index, end) }
+      invariant has_sparks(stage, layers, index, first)
+      invariant every each in 0..count {
+        includes(layers, Layer { swarm: index, first, end, ages: spans[each] })
+      }
+
+      openings.push(add_layer(edit layers, earlier, Layer { swarm: index, first, end, ages }))
     }
   }
 
-  layers.retain(layer => layer.life > 0)
   layers.shrink_to_fit()
   layers
 }
 
-// Returns an age by which each of these sparks has burned out, or has left the range for good. It
-// may be a little more than the least such age.
-fn life_of(stage: Stage, swarm: Swarm, first: Int, end: Int, range: Area) -> Int {
-  proved require is_range(stage, swarm, range)
-  claim 0 <= result <= swarm.life
-    and every number in first..end { is_over(stage, swarm, number, result) }
-
-  // Only a spark that outlasts all the earlier ones takes more than one test.
-  var life = 0
-  swarm.each_numbered(first, end, (number, spark) => {
-    spec before = life
-    limit = min(swarm.life, stage.frames - spark.born)
-    while life < limit and not spark.has_left(life, range) {
-      invariant before <= life <= swarm.life
-
-      life = min(life + frames_at_once + life / 16, limit)
+// Adds one batch's layer to its swarm's, or joins it to an open one that has nearly the same ages.
+fn add_layer(edit layers: List<Layer>, openings: [Opening], added: Layer) -> Opening {
+  for opening in openings {
+    edit layer = layers[opening.layer]
+    ages = layer.ages.joined(added.ages)
+    shortest = min(opening.shortest, added.ages.length())
+    if ages.length() <= 2 * shortest + spare_life {
+      (layer.end, layer.ages) = (added.end, ages)
+      return Opening { ..opening, shortest }
     }
+  }
 
-    proof is_gone_for_good(stage, swarm, number, spark, life, range)
+  layers.push(added)
+  Opening { layer: layers.size - 1, shortest: added.ages.length() }
+}
+
+// Returns spans, in order, that have every age at which one of these sparks burns in the range.
+fn ages_in_range(stage: Stage, swarm: Swarm, first: Int, end: Int, range: Area) -> List<Span> {
+  proved require is_range(stage, swarm, range)
+  claim every span in result { span.is_within(0, swarm.life) }
+  claim every number in first..end { has_ages(stage, swarm, number, result, swarm.life) }
+
+  var spans = List<Span>()
+  swarm.each_numbered(first, end, (number, spark) => {
+    invariant every span in spans { span.is_within(0, swarm.life) }
+    invariant every done in first..number { has_ages(stage, swarm, done, spans, swarm.life) }
+
+    // Only the gaps between the spans so far are searched, so most sparks take one test.
+    limit = min(swarm.life, stage.frames - spark.born)
+    var age = 0
+    while age < limit {
+      invariant every span in spans { span.is_within(0, swarm.life) }
+      invariant every done in first..number { has_ages(stage, swarm, done, spans, swarm.life) }
+      invariant has_ages(stage, swarm, number, spans, age)
+
+      known = spans.first_where(span => span.end > age) else Span { first: limit, end: limit }
+      if spark.next_stay(age, min(known.first, limit), range) is some(stay) {
+        // Rounding leaves no gap before sparks that are fired from just off the field.
+        add_span(edit spans, Span { ..stay, first: stay.first.round_down(window_length) })
+        age = stay.end
+      } else {
+        age = known.end
+      }
+    }
   })
 
-  life
+  spans
+}
+
+// Joins a span to those that are close to it, and keeps them all in order.
+fn add_span(edit spans: List<Span>, added: Span) {
+  claim every age: Int {
+    if added.holds(age) or has_age(old spans, age) { has_age(spans, age) }
+  }
+
+  claim every end: Int {
+    if added.is_within(0, end) and every span in old spans { span.is_within(0, end) } {
+      every span in spans { span.is_within(0, end) }
+    }
+  }
+
+  var whole = added
+  for span in spans {
+    if span.gap_to(added) <= spare_life { whole = whole.joined(span) }
+  }
+
+  spans.retain(span => span.gap_to(added) > spare_life)
+  spans.insert(spans.count(span => span.first < whole.first), whole)
 }
 
 // Consecutive sparks of one layer, which matter from frame `first` up to `end`.
@@ -175,11 +238,14 @@ type Batch { first: Int, end: Int, sprite: Size, sparks: Sparks }
 
 type Sparks =
   | near(Flock)
-  | far(List<Spark>, life: Int)  // These go too far for a flock's lanes.
+  | far(List<Visit>)  // These go too far for a flock's lanes.
+
+// A spark, for one of its stays near the field.
+type Visit { spark: Spark, ages: Span }
 
 // Draws frames in any order, and is fastest if each is next to the last. It holds only the sparks
-// that are in flight in one window of frames. Their key is a layer's number, and which 64 of its
-// swarm's sparks they are.
+// that are near the field in one window of frames. Their key is a layer's number, and which 64 of
+// its swarm's sparks they are.
 pub type Painter {
   pub readonly danger: read Danger,
   window: Int? = none,
@@ -285,21 +351,21 @@ fn Painter.move_to(edit self, window: Int) {
 
     if gone <= first { continue }
     leader = @danger.layers[group * group_size]
-    if @danger.stage.swarms[leader.swarm].born(leader.first) >= end { break }
+    if @danger.stage.swarms[leader.swarm].born(leader.first) + leader.ages.first >= end { break }
 
     for number in group * group_size..min((group + 1) * group_size, @danger.layers.size) {
       invariant are_batches(@danger, @batches) and has_window(@danger, @batches, window, number)
 
       layer = @danger.layers[number]
       swarm = @danger.stage.swarms[layer.swarm]
-      oldest = max(swarm.fired_before(first - layer.life + 1), layer.first)
-      unborn = min(swarm.fired_before(end), layer.end)
+      oldest = max(swarm.fired_before(first - layer.ages.end + 1), layer.first)
+      unborn = min(swarm.fired_before(end - layer.ages.first), layer.end)
       if oldest >= unborn { continue }
       for part in oldest / flock.max_size..(unborn - 1) / flock.max_size + 1 {
         invariant are_batches(@danger, @batches) and has_window(@danger, @batches, window, number)
         invariant every done in oldest / flock.max_size..part { @batches.has((number, done)) }
 
-        _ = @batches.get_or_insert_by((number, part), () => layer.batch(swarm, part))
+        _ = @batches.get_or_insert_by((number, part), () => @danger.batch(layer, part))
       }
     }
   }
@@ -307,25 +373,56 @@ fn Painter.move_to(edit self, window: Int) {
   @window = window
 }
 
-fn Layer.batch(self, swarm: Swarm, part: Int) -> Batch {
-  claim result.is_of(@cohort(swarm, part))
+fn Danger.batch(self, layer: Layer, part: Int) -> Batch {
+  require layer.swarm < @stage.swarms.size
+  claim result.is_of(@stage, layer.cohort(@stage.swarms[layer.swarm], part))
 
+  swarm = @stage.swarms[layer.swarm]
   first = part * flock.max_size
-  end = min(first + flock.max_size, @end)
-  sparks = if flock.can_hold(swarm, @life) {
-    Sparks.near(Flock.new(swarm, first, end, @life))
+  end = min(first + flock.max_size, layer.end)
+  sparks = if flock.can_hold(swarm, layer.ages.end) {
+    Sparks.near(Flock.new(swarm, first, end, layer.ages))
   } else {
-    var list = List<Spark>()
-    swarm.each_numbered(first, end, (number, spark) => {
-      invariant list.size == number - first and are_sparks(swarm, first, list)
-
-      list.push(spark)
-    })
-
-    Sparks.far(list, @life)
+    Sparks.far(find_visits(swarm, first, end, layer.ages, range_of(@stage, layer.swarm, @looks)))
   }
 
-  Batch { first: swarm.born(first), end: swarm.born(end - 1) + @life, sprite: swarm.sprite, sparks }
+  Batch {
+    first: swarm.born(first) + layer.ages.first,
+    end: swarm.born(end - 1) + layer.ages.end,
+    sprite: swarm.sprite,
+    sparks,
+  }
+}
+
+fn find_visits(swarm: Swarm, first: Int, end: Int, ages: Span, range: Area) -> List<Visit> {
+  spec cohort = Cohort { swarm, first, end, ages }
+  claim every visit in result { visit.is_of(cohort) }
+  claim every number in first..end {
+    has_visits(swarm, number, range, result, ages.first, ages.end)
+  }
+
+  var visits = List<Visit>()
+  swarm.each_numbered(first, end, (number, spark) => {
+    invariant every visit in visits { visit.is_of(cohort) }
+    invariant every done in first..number {
+      has_visits(swarm, done, range, visits, ages.first, ages.end)
+    }
+
+    var age = ages.first
+    while spark.next_stay(age, ages.end, range) is some(stay) {
+      invariant every visit in visits { visit.is_of(cohort) }
+      invariant every done in first..number {
+        has_visits(swarm, done, range, visits, ages.first, ages.end)
+      }
+
+      invariant age >= ages.first and has_visits(swarm, number, range, visits, ages.first, age)
+
+      visits.push(Visit { spark, ages: stay })
+      age = stay.end
+    }
+  })
+
+  visits
 }
 
 fn Painter.add_sparks<n>(self, first: Frame, origin: Point, wanted: Area, edit boards: [Board]) {
@@ -349,7 +446,7 @@ fn Painter.add_sparks<n>(self, first: Frame, origin: Point, wanted: Area, edit b
 
     spec (cohort, before, earlier_keys) = (@danger.cohort(_key), easel, drawn)
     spec drawn = drawn + [_key]
-    proof unfold batch.is_of(cohort)
+    proof unfold batch.is_of(canvas.stage, cohort)
     if first + n <= batch.first or batch.end <= first {
       proof skips_batch(canvas, @danger, easel, earlier_keys, _key)
       continue
@@ -377,10 +474,10 @@ fn Painter.add_sparks<n>(self, first: Frame, origin: Point, wanted: Area, edit b
 
         proof adds_all_stamps(canvas, before, easel, cohort, look)
       }
-      :far(sparks, life) => {
-        add_far_frames(sparks, life, look.shadow, first, origin, edit boards)
+      :far(visits) => {
+        add_visits(visits, look.shadow, first, origin, edit boards)
         spec easel = Easel { ..before, boards }
-        proof adds_far_sparks(canvas, before, boards, cohort, look, sparks)
+        proof adds_far_sparks(canvas, before, boards, cohort, look, visits)
       }
     }
 
@@ -391,39 +488,41 @@ fn Painter.add_sparks<n>(self, first: Frame, origin: Point, wanted: Area, edit b
   proof shows_all(canvas, self, easel, boards, drawn)
 }
 
-fn add_far_frames(
-  sparks: [Spark],
-  life: Int,
+simd fn add_visits(
+  visits: [Visit],
   shadow: Shadow,
   first: Frame,
   origin: Point,
   edit boards: [Board],
 ) {
   claim every index, board in boards {
-    has_gained((old boards)[index], board, sparks, life, shadow, first + index, origin)
+    has_gained((old boards)[index], board, visits, shadow, first + index, origin)
   }
 
-  for index in 0..boards.size {
-    add_far_sparks(sparks, life, shadow, first + index, origin, edit boards[index])
+  for done, visit in visits {
+    invariant every index, board in boards {
+      has_gained((old boards)[index], board, visits[..done], shadow, first + index, origin)
+    }
+
+    add_visit(visit, shadow, first, origin, edit boards)
   }
 }
 
-simd fn add_far_sparks(
-  sparks: [Spark],
-  life: Int,
+inline fn add_visit(
+  visit: Visit,
   shadow: Shadow,
-  frame: Size,  // It can be a little past the longest stage's end.
+  first: Frame,
   origin: Point,
-  edit board: Board,
+  edit boards: [Board],
 ) {
-  claim has_gained(old board, board, sparks, life, shadow, frame, origin)
+  claim every index, board in boards {
+    has_gained((old boards)[index], board, [visit], shadow, first + index, origin)
+  }
 
-  for spark in sparks {
-    if not (0 <= frame - spark.born < life) { continue }
-    board.stamp(
-      shadow.pixels,
-      spark.position(frame - spark.born).plus(shadow.area.corner()).minus(origin),
-    )
+  age = first - visit.spark.born
+  for index in max(visit.ages.first - age, 0)..min(visit.ages.end - age, boards.size) {
+    corner = visit.spark.position(age + index).plus(shadow.area.corner())
+    boards[index].stamp(shadow.pixels, corner.minus(origin))
   }
 }
 

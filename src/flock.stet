@@ -8,8 +8,9 @@ part proofs/flock
 import masks
 import ./board { Stride, Tile, store, tile_height }
 import ./geometry { Area, Point, max_side }
+import ./span { Span }
 import ./stamps { Places, Stamp, has_copy }
-import ./swarm { Cohort, Count, Course, Frame, Pull, Swarm, Track, stays_near, unit }
+import ./swarm { Cohort, Course, Frame, Pull, Swarm, Track, stays_near, unit }
 
 pub const max_size = stamps.max_places
 
@@ -21,24 +22,27 @@ type Lanes { born: Tile = [swarm.max_count; tile_height], x: Axis = Axis {}, y: 
 pub type Flock {
   groups: List<Lanes>,
   pull: (Pull, Pull),
-  life: u32,
+  first_age: u32,
+  end_age: u32,
   pub readonly cohort: ProofOnly<Cohort>,
 } where groups.size <= max_size / tile_height
   claim @pull == @cohort.swarm.pull
-    and @life == @cohort.life
+    and @first_age == @cohort.ages.first
+    and @end_age == @cohort.ages.end
     and has_lanes(@groups, @cohort, @cohort.end)
 
 // Returns whether every spark of the swarm stays within 2^30 units of 0,0 up to this age. That's
 // about 100,000 pixels, and leaves room to add any field and any shadow.
 pub fn can_hold(swarm: Swarm, life: Int) -> Bool { swarm.farthest_place(life) < 1 << 30 }
 
-// Takes the swarm's sparks that are numbered from `first` up to `end`. Each lasts `life` frames.
-pub fn Flock.new(swarm: Swarm, first: Int, end: Int, life: Count) -> Flock {
+// Takes the swarm's sparks that are numbered from `first` up to `end`, to draw at these ages.
+pub fn Flock.new(swarm: Swarm, first: Int, end: Int, ages: Span) -> Flock {
   require 0 <= end - first <= max_size,
-    can_hold(swarm, life),
+    ages.end <= swarm.life,
+    can_hold(swarm, ages.end),
     0 <= first,
     end <= swarm.volleys * swarm.count
-  spec cohort = Cohort { swarm, first, end, life }
+  spec cohort = Cohort { swarm, first, end, ages }
   claim result.cohort == cohort
 
   var groups = List.filled((end - first).ceil_div(tile_height), Lanes {})
@@ -49,7 +53,7 @@ pub fn Flock.new(swarm: Swarm, first: Int, end: Int, life: Count) -> Flock {
       panic("a sine or cosine is between -1 and 1")
     }
 
-    proof stays_near(swarm, number, life, 1 << 30)
+    proof stays_near(swarm, number, ages.end, 1 << 30)
     edit lanes = groups[(number - first) / tile_height]
     lane = (number - first) % tile_height
     lanes.born[lane] = u32(spark.born)
@@ -57,7 +61,13 @@ pub fn Flock.new(swarm: Swarm, first: Int, end: Int, life: Count) -> Flock {
     lanes.y.set(lane, spark.y, spark.born)
   })
 
-  Flock { groups, pull: swarm.pull, life: u32(life), cohort: proof_only(cohort) }
+  Flock {
+    groups,
+    pull: swarm.pull,
+    first_age: u32(ages.first),
+    end_age: u32(ages.end),
+    cohort: proof_only(cohort),
+  }
 }
 
 inline fn Axis.set(edit self, lane: Int, track: Track, born: Frame) {
@@ -133,7 +143,8 @@ pub simd fn Flock.place<n>(
   for group, lanes in @groups {
     invariant places.suit(stamp) and @has_placed(sight, places, first, group)
 
-    if first + n <= lanes.born[0] or Int(lanes.born[tile_height - 1]) + @life <= first {
+    if first + n <= Int(lanes.born[0]) + @first_age
+        or Int(lanes.born[tile_height - 1]) + @end_age <= first {
       proof none_is_burning(self, sight, group, first, n)
       continue
     }
@@ -143,7 +154,7 @@ pub simd fn Flock.place<n>(
     prove every index in 0..n {
       every k in 0..tile_height {
         @lane_place(sight, lanes, k, first + index)
-          == sight.place(u32(first + index) -% lanes.born[k] < @life, xs[index][k], ys[index][k])
+          == sight.place(@draws(u32(first + index) -% lanes.born[k]), xs[index][k], ys[index][k])
       }
     }
 
@@ -175,7 +186,7 @@ pub simd fn Flock.place<n>(
       var found: Tile = [0; tile_height]
       for k in 0..tile_height {
         age = u32(first + index) -% lanes.born[k]
-        is_seen = (age < @life) & (xs[index][k] < end_x) & (ys[index][k] < end_y)
+        is_seen = @draws(age) & (xs[index][k] < end_x) & (ys[index][k] < end_y)
         place = stamp.place(stride, xs[index][k] / unit +% left, ys[index][k] / unit +% top)
         found[k] = if is_seen { place } else { 0 }
         any_place[k] |= found[k]
@@ -191,6 +202,8 @@ pub simd fn Flock.place<n>(
       << (group * tile_height)
   }
 }
+
+inline fn Flock.draws(self, age: u32) -> Bool { (@first_age <= age) & (age < @end_age) }
 
 // Returns the part of a position that's the same for the whole swarm. `offset` is in pixels.
 inline fn shared_term(pull: Pull, frame: Int, offset: Int) -> u32 {

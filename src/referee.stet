@@ -6,7 +6,7 @@ import ./recording { Recording }
 import ./rules { spark_hits, survives, swarm_hits, touches }
 import ./shape { Shape }
 import ./stage { Stage }
-import ./swarm { Spark, Swarm, never_returns, stays_outside }
+import ./swarm { Spark, Swarm, stays_outside }
 import ./trail { Trail, run_length }
 
 // `swarm` is an index into the stage's swarms.
@@ -80,8 +80,7 @@ fn frame_of_swarms_hit(stage: Stage, swarm: Swarm, trail: Trail) -> Int? {
   earliest
 }
 
-// Follows one spark up to frame `end`, for as long as it could touch a player anywhere on the
-// field.
+// Follows one spark up to frame `end`, wherever it could touch a player who's on the field.
 inline fn frame_of_hit(stage: Stage, swarm: Swarm, spark: Spark, trail: Trail, end: Int) -> Int? {
   require 0 <= end <= trail.size() <= stage.frames, swarm.sprite < stage.sprites.size
 
@@ -96,9 +95,13 @@ inline fn frame_of_hit(stage: Stage, swarm: Swarm, spark: Spark, trail: Trail, e
   range = Area { ..near, right: near.right + stage.width, bottom: near.bottom + stage.height }
   end_age = min(swarm.life, end - spark.born)
   var first = 0
-  while first < end_age and not spark.has_left(first, range) {
+  while first < end_age {
     // No frame that has been tested or skipped has a hit.
     invariant every frame in 0..spark.born + first { not is_hit(stage, swarm, spark, trail, frame) }
+
+    if not range.has(spark.position(first)) {
+      first = try spark.next_near(first, end_age, range, run_length)
+    }
 
     run = (spark.born + first) / run_length
     last = min((run + 1) * run_length - spark.born, end_age)
@@ -113,22 +116,10 @@ inline fn frame_of_hit(stage: Stage, swarm: Swarm, spark: Spark, trail: Trail, e
         if near.has(offset) and overlaps(stage.player, sprite, offset) { return spark.born + age }
       }
     } else {
-      prove every frame in spark.born + first..spark.born + last {
-        not is_hit(stage, swarm, spark, trail, frame)
-      } by {
-        stays_outside(spark, first, last - first, frame - spark.born, around_player)
-      }
+      proof stays_outside(spark, first, last - first, around_player)
     }
 
     first = last
-  }
-
-  if first < end_age {
-    prove every frame in spark.born + first..end {
-      not is_hit(stage, swarm, spark, trail, frame)
-    } by {
-      never_returns(spark, first, frame - spark.born, range)
-    }
   }
 
   none

@@ -2,6 +2,7 @@
 // playing the ones before it, which is what working backward needs.
 import ./geometry { Area, Point }
 import ./heading { full_turn }
+import ./span { Span }
 
 // Distances and angles are fixed-point numbers, in ten-thousandths of a pixel or a degree. So a
 // speed of 0.1 covers exactly one pixel in ten frames.
@@ -11,6 +12,10 @@ pub const unit = 10_000
 pub const max_count = 1_000_000
 pub const max_amount = 10_000
 pub const max_pull = 100
+
+// How many frames a search along a spark's path covers with one test.
+const first_stride = 64
+const least_stride = 4
 
 pub type Count = Int where 1 <= it <= max_count
 pub type Frame = Int where 0 <= it < max_count
@@ -102,11 +107,11 @@ pub spec fn Swarm.fires(self, number: Int, spark: Spark) -> Bool {
     and spark.y.course() == @course_y(number)
 }
 
-// Consecutive sparks of a swarm, each of which is followed for `life` frames.
-pub spec data Cohort { swarm: Swarm, first: Int, end: Int, life: Int }
+// Consecutive sparks of a swarm, each of which is followed at these ages.
+pub spec data Cohort { swarm: Swarm, first: Int, end: Int, ages: Span }
 
 pub spec fn Cohort.is_burning(self, number: Int, frame: Int) -> Bool {
-  @first <= number < @end and 0 <= frame - @swarm.birth(number) < @life
+  @first <= number < @end and @ages.holds(frame - @swarm.birth(number))
 }
 
 pub spec fn Cohort.x(self, number: Int, frame: Int) -> Int {
@@ -192,12 +197,6 @@ inline fn Track.pixel(self, age: Frame) -> Int {
   @place(age).floor_div(unit)
 }
 
-inline fn Track.has_left(self, age: Frame, low: Int, high: Int) -> Bool {
-  velocity = @velocity + @pull * age
-  ((@pixel(age) < low) & (velocity <= 0) & (@pull <= 0))
-    | ((@pixel(age) > high) & (velocity >= 0) & (@pull >= 0))
-}
-
 // Returns false only if the pixel is outside `low..=high` for `length` frames from this age.
 inline fn Track.may_enter(self, age: Frame, length: Count, low: Int, high: Int) -> Bool {
   by_velocity = (@velocity + @pull * age) * length
@@ -215,35 +214,60 @@ pub inline fn Spark.position(self, age: Frame) -> Point {
   Point { x: @x.pixel(age), y: @y.pixel(age) }
 }
 
-// Returns true only if the spark is outside the area and will never be in it again. Once that's
-// true, it stays true.
-pub inline fn Spark.has_left(self, age: Frame, area: Area) -> Bool {
-  @x.has_left(age, area.left, area.right) | @y.has_left(age, area.top, area.bottom)
-}
-
 // Returns false only if the spark is outside the area for `length` frames from this age.
 pub inline fn Spark.may_enter(self, age: Frame, length: Count, area: Area) -> Bool {
   @x.may_enter(age, length, area.left, area.right)
     & @y.may_enter(age, length, area.top, area.bottom)
 }
 
-// The rasterizer and the referee both stop following a spark that has left, so neither could catch
-// a mistake in that test.
-pub proof fn never_returns(spark: Spark, age: Frame, later: Frame, area: Area) {
-  require age <= later, spark.has_left(age, area)
-  claim not area.has(spark.position(later)) and spark.has_left(later, area)
+// Returns the next age, from `first` up to `end`, at which the spark may be in the area or within
+// `slack` frames of it. It takes longer strides the farther off the spark is.
+pub inline fn Spark.next_near(self, first: Size, end: Int, area: Area, slack: Count = 1) -> Int? {
+  require end <= max_count
+  claim if result is some(age) { first <= age < end }
 
-  keeps_going(spark.x, age, later)
-  keeps_going(spark.y, age, later)
+  // The rasterizer and the referee both skip these ages, so neither could catch a mistake here.
+  claim every age in first..(result else end) { not @is_in(area, age) }
+
+  var age = first, stride = first_stride
+  while age < end and @may_enter(age, end - age, area) {
+    invariant first <= age and every earlier in first..age { not @is_in(area, earlier) }
+
+    var length = min(stride, end - age)
+    while @may_enter(age, length, area) {
+      if length <= slack { return age }
+      length /= 2
+    }
+
+    proof stays_outside(self, age, length, area)
+    (age, stride) = (age + length, 2 * length)
+  }
+
+  proof if age < end { stays_outside(self, age, end - age, area) }
+  none
 }
 
-// The referee skips the frames in which a spark can't enter the area around the player.
-pub proof fn stays_outside(spark: Spark, age: Frame, length: Count, later: Frame, area: Area) {
-  require age <= later < age + length, not spark.may_enter(age, length, area)
-  claim not area.has(spark.position(later))
+// Like `next_near`, and also finds about how long the spark stays. It may come back after that.
+pub inline fn Spark.next_stay(self, first: Size, end: Int, area: Area) -> Span? {
+  claim if result is some(stay) { stay.is_within(first, end) }
+  claim every age in first..(result?.first else end) { not @is_in(area, age) }
 
-  moves_at_most(spark.x, age, length, later)
-  moves_at_most(spark.y, age, length, later)
+  arrival = try @next_near(first, end, area, least_stride)
+  var age = arrival + least_stride
+  while age < end and area.has(@position(age)) { age += least_stride + (age - arrival) / 16 }
+  Span { first: arrival, end: min(age, end) }
+}
+
+pub spec fn Spark.is_in(self, area: Area, age: Int) -> Bool {
+  area.holds(@x.course().pixel(age), @y.course().pixel(age))
+}
+
+pub proof fn stays_outside(spark: Spark, age: Frame, length: Count, area: Area) {
+  require age + length <= max_count, not spark.may_enter(age, length, area)
+  claim every later in age..age + length { not spark.is_in(area, later) } by {
+    moves_at_most(spark.x, age, length, later)
+    moves_at_most(spark.y, age, length, later)
+  }
 }
 
 proof fn moves_at_most(track: Track, age: Frame, length: Count, later: Frame) {
@@ -274,23 +298,6 @@ spec fn place(track: Track, age: Int) -> Int { track.course().place(age) }
 // The formula agrees with moving a frame at a time.
 pub proof fn moves_by_its_velocity(track: Track, age: Frame) {
   claim place(track, age + 1) == place(track, age) + track.velocity + track.pull * age
-}
-
-proof fn keeps_going(track: Track, age: Frame, later: Frame) {
-  require age <= later
-  claim if track.pull >= 0 and track.velocity + track.pull * age >= 0 {
-    place(track, later) >= place(track, age) and track.velocity + track.pull * later >= 0
-  }
-
-  claim if track.pull <= 0 and track.velocity + track.pull * age <= 0 {
-    place(track, later) <= place(track, age) and track.velocity + track.pull * later <= 0
-  }
-
-  // It's true of the frame before, and one more frame moves it the same way.
-  if age < later {
-    keeps_going(track, age, later - 1)
-    moves_by_its_velocity(track, later - 1)
-  }
 }
 
 pub proof fn born_in_order(swarm: Swarm, earlier: Int, later: Int) {

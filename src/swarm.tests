@@ -37,13 +37,13 @@ test "only the volleys in a range of frames are listed" {
   expect sparks_of(swarm, 0, 10).is_empty()
 }
 
-test "a spark that's thrown out of the area hasn't left if it will fall back" {
+test "a spark that's thrown out of the area is near it again when it falls back" {
   area = Area.of_size(10, 10)
   thrown = Swarm { sprite: 0, angle: 270 * unit, speed: 5 * unit, pull: (0, unit) }
   [spark] = sparks_of(thrown) else panic("there's one spark")
-  expect spark.position(5).y == -15 and not spark.has_left(5, area)
-  expect spark.position(12).y == 6 and not spark.has_left(12, area)
-  expect spark.has_left(13, area)
+  expect spark.position(5).y == -15 and spark.next_near(5, max_count, area) == 10
+  expect spark.position(12).y == 6 and spark.next_near(12, max_count, area) == 12
+  expect spark.next_near(13, max_count, area) is none
 }
 
 test "a spark may enter an area that it only touches at the top of its flight" {
@@ -67,5 +67,7 @@ test "the largest numbers don't overflow" {
     spin: most,
   }
 
-  expect swarm.spark(max_count - 1, max_count - 1).has_left(max_count - 1, Area.of_size(9, 9))
+  last = swarm.spark(max_count - 1, max_count - 1)
+  expect last.next_near(each(0, max_count / 2, max_count - 1), max_count, Area.of_size(9, 9))
+    is none
 }

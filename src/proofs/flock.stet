@@ -32,16 +32,16 @@ spec fn Lanes.has_spark(self, k: Int, cohort: Cohort, number: Int) -> Bool {
     and @born[k] == born
     and born < swarm.max_count
     and follows(@x.base[k], @x.rate[k], x, born)
-    and x.stays_within(1 << 30, cohort.life)
+    and x.stays_within(1 << 30, cohort.ages.end)
     and follows(@y.base[k], @y.rate[k], y, born)
-    and y.stays_within(1 << 30, cohort.life)
+    and y.stays_within(1 << 30, cohort.ages.end)
 }
 
 // Whether the lanes have the cohort's sparks that are numbered below `end`, and no others.
 spec fn has_lanes(groups: [Lanes], cohort: Cohort, end: Int) -> Bool {
   0 <= cohort.first
     and cohort.end - cohort.first <= groups.size * tile_height
-    and cohort.life <= swarm.max_count
+    and cohort.ages.end <= swarm.max_count
     and every group, lanes in groups {
       every k in 0..tile_height {
         number = cohort.first + group * tile_height + k
@@ -91,7 +91,7 @@ spec fn Flock.lane_place(self, sight: Sight, lanes: Lanes, k: Int, frame: Int) -
     +% shared_part(@pull.0, frame, sight.right())
   y = own_part(lanes.y.base[k], lanes.y.rate[k], frame)
     +% shared_part(@pull.1, frame, sight.bottom())
-  sight.place(wrapped(frame) -% lanes.born[k] < @life, x, y)
+  sight.place(@draws(wrapped(frame) -% lanes.born[k]), x, y)
 }
 
 // Whether the places are those of the first `done` groups. One that isn't used would be 0.
@@ -115,7 +115,8 @@ proof fn none_is_burning(flock: Flock, sight: Sight, group: Int, first: Frame, c
 
   spec lanes = flock.groups[group]
 
-  require first + count <= lanes.born[0] or lanes.born[tile_height - 1] + flock.life <= first
+  require first + count <= lanes.born[0] + flock.first_age
+    or lanes.born[tile_height - 1] + flock.end_age <= first
 
   claim every frame in first..first + count {
     every k in 0..tile_height { flock.lane_place(sight, lanes, k, frame) == 0 }
@@ -175,7 +176,7 @@ proof fn covers_its_spark(flock: Flock, sight: Sight, lane: Int, frame: Frame, x
   claim sight.stamp.covers(sight.stride, flock.lane_place(sight, lanes, k, frame), x, y)
     == puts_pixel(flock.cohort, number, sight.stamp, frame, sight.origin.x + x, sight.origin.y + y)
 
-  prove (wrapped(frame) -% lanes.born[k] < flock.life) == flock.cohort.is_burning(number, frame)
+  prove flock.draws(wrapped(frame) -% lanes.born[k]) == flock.cohort.is_burning(number, frame)
   if flock.cohort.is_burning(number, frame) {
     fired_by = flock.cohort.swarm
     born = fired_by.birth(number)
@@ -184,7 +185,7 @@ proof fn covers_its_spark(flock: Flock, sight: Sight, lane: Int, frame: Frame, x
       lanes.x.rate[k],
       fired_by.course_x(number),
       born,
-      flock.life,
+      flock.end_age,
       frame,
       sight.right(),
     )
@@ -193,7 +194,7 @@ proof fn covers_its_spark(flock: Flock, sight: Sight, lane: Int, frame: Frame, x
       lanes.y.rate[k],
       fired_by.course_y(number),
       born,
-      flock.life,
+      flock.end_age,
       frame,
       sight.bottom(),
     )

@@ -1,4 +1,4 @@
-// Why a stage's layers have every spark, for as long as it can hit a player.
+// Why a stage's layers have every spark, whenever it can hit a player.
 part of danger
 
 spec fn Look.is_of(self, sprite: Shape, player: Shape) -> Bool {
@@ -42,10 +42,15 @@ spec fn can_hit(stage: Stage, swarm: Swarm, number: Int, frame: Int) -> Bool {
   }
 }
 
-// Whether a spark can hit nobody from this age on.
-spec fn is_over(stage: Stage, swarm: Swarm, number: Int, age: Int) -> Bool {
+spec fn has_age(spans: [Span], age: Int) -> Bool {
+  any span in spans { span.holds(age) }
+}
+
+// Whether the spans have each age below `end` at which a spark can hit.
+spec fn has_ages(stage: Stage, swarm: Swarm, number: Int, spans: [Span], end: Int) -> Bool {
   every frame in 0..stage.frames {
-    if can_hit(stage, swarm, number, frame) { frame - swarm.birth(number) < age }
+    age = frame - swarm.birth(number)
+    if can_hit(stage, swarm, number, frame) and age < end { has_age(spans, age) }
   }
 }
 
@@ -53,11 +58,25 @@ spec fn Layer.is_valid(self, stage: Stage) -> Bool {
   @swarm < stage.swarms.size
     and 0 <= @first < @end <= stage.swarms[@swarm].size()
     and @first % flock.max_size == 0
-    and 0 <= @life <= stage.swarms[@swarm].life
+    and @ages.is_within(0, stage.swarms[@swarm].life)
+}
+
+// Whether it's a layer of one swarm's first `count` sparks.
+spec fn Layer.is_of(self, stage: Stage, index: Int, count: Int) -> Bool {
+  @is_valid(stage) and @swarm == index and @end <= count
+}
+
+spec fn includes(layers: [Layer], part: Layer) -> Bool {
+  any layer in layers {
+    layer.swarm == part.swarm
+      and layer.first <= part.first
+      and part.end <= layer.end
+      and part.ages.is_within(layer.ages.first, layer.ages.end)
+  }
 }
 
 spec fn Layer.has_spark(self, index: Int, number: Int, age: Int) -> Bool {
-  @swarm == index and @first <= number < @end and age < @life
+  @swarm == index and @first <= number < @end and @ages.holds(age)
 }
 
 // Whether a layer has each of one swarm's first `count` sparks, whenever that can hit.
@@ -77,15 +96,15 @@ spec fn are_layers(stage: Stage, layers: [Layer]) -> Bool {
     and every index, swarm in stage.swarms { has_sparks(stage, layers, index, swarm.size()) }
 }
 
-// The frame in which a layer's first spark is fired, and the one by which its last is over.
+// The frame in which a layer's first spark is taken on, and the one by which its last is over.
 spec fn Layer.begins(self, stage: Stage) -> Int {
   swarm = stage.swarms.get(@swarm) else return 0
-  swarm.birth(@first)
+  swarm.birth(@first) + @ages.first
 }
 
 spec fn Layer.gone(self, stage: Stage) -> Int {
   swarm = stage.swarms.get(@swarm) else return 0
-  swarm.birth(@end - 1) + @life
+  swarm.birth(@end - 1) + @ages.end
 }
 
 spec fn begin_in_order(stage: Stage, layers: [Layer]) -> Bool {
@@ -108,27 +127,4 @@ proof fn hits_only_in_range(stage: Stage, swarm: Swarm, look: Look, range: Area)
   require range.top == -area.bottom, range.bottom == stage.height - 1 - area.top
 
   claim is_range(stage, swarm, range)
-}
-
-proof fn is_gone_for_good(
-  stage: Stage,
-  swarm: Swarm,
-  number: Size,
-  spark: Spark,
-  age: Size,
-  range: Area,
-) {
-  require is_range(stage, swarm, range), swarm.fires(number, spark)
-
-  spec limit = min(swarm.life, stage.frames - spark.born)
-
-  require age >= limit or spark.has_left(age, range)
-
-  claim is_over(stage, swarm, number, age)
-
-  prove every frame in spark.born + age..spark.born + limit {
-    not can_hit(stage, swarm, number, frame)
-  } by {
-    never_returns(spark, age, frame - spark.born, range)
-  }
 }

@@ -3,7 +3,7 @@ part of danger
 
 spec fn Layer.cohort(self, swarm: Swarm, part: Int) -> Cohort {
   first = part * flock.max_size
-  Cohort { swarm, first, end: min(first + flock.max_size, @end), life: @life }
+  Cohort { swarm, first, end: min(first + flock.max_size, @end), ages: @ages }
 }
 
 spec fn Danger.has_key(self, key: (Int, Int)) -> Bool {
@@ -20,7 +20,7 @@ spec fn Danger.cohort(self, key: (Int, Int)) -> Cohort {
 
 spec fn is_cohort(stage: Stage, cohort: Cohort) -> Bool {
   0 <= cohort.first < cohort.end <= cohort.swarm.size()
-    and cohort.life <= cohort.swarm.life
+    and cohort.ages.is_within(0, cohort.swarm.life)
     and cohort.swarm.sprite < stage.sprites.size
 }
 
@@ -34,26 +34,58 @@ spec fn Danger.key_hits(self, key: (Int, Int), frame: Int, x: Int, y: Int) -> Bo
   @has_key(key) and cohort_hits(@stage, @cohort(key), frame, x, y)
 }
 
-spec fn are_sparks(swarm: Swarm, first: Int, sparks: [Spark]) -> Bool {
-  every index, spark in sparks { swarm.fires(first + index, spark) }
+spec fn Visit.is_of(self, cohort: Cohort) -> Bool {
+  @ages.is_within(cohort.ages.first, cohort.ages.end)
+    and any number in cohort.first..cohort.end { cohort.swarm.fires(number, @spark) }
 }
 
-spec fn Batch.is_of(self, cohort: Cohort) -> Bool {
+spec fn has_visit(swarm: Swarm, number: Int, visits: [Visit], age: Int) -> Bool {
+  any visit in visits { swarm.fires(number, visit.spark) and visit.ages.holds(age) }
+}
+
+// Whether a spark has a visit for each age, from `first` up to `end`, at which it's in the range.
+spec fn has_visits(
+  swarm: Swarm,
+  number: Int,
+  range: Area,
+  visits: [Visit],
+  first: Int,
+  end: Int,
+) -> Bool {
+  every age in first..end {
+    if range.holds(swarm.course_x(number).pixel(age), swarm.course_y(number).pixel(age)) {
+      has_visit(swarm, number, visits, age)
+    }
+  }
+}
+
+// Whether the visits are the cohort's, and have each of its sparks whenever that can hit.
+spec fn are_visits(stage: Stage, cohort: Cohort, visits: [Visit]) -> Bool {
+  (every visit in visits { visit.is_of(cohort) }) and every number in cohort.first..cohort.end {
+    every frame in 0..stage.frames {
+      if cohort.is_burning(number, frame) and can_hit(stage, cohort.swarm, number, frame) {
+        has_visit(cohort.swarm, number, visits, frame - cohort.swarm.birth(number))
+      }
+    }
+  }
+}
+
+spec fn Batch.is_of(self, stage: Stage, cohort: Cohort) -> Bool {
   opaque
-  Cohort { swarm, first, end, life } = cohort
-  @first == swarm.birth(first)
-    and @end == swarm.birth(end - 1) + life
+  Cohort { swarm, first, end, ages } = cohort
+  @first == swarm.birth(first) + ages.first
+    and @end == swarm.birth(end - 1) + ages.end
     and @sprite == swarm.sprite
     and match @sparks {
       :near(sparks) => sparks.cohort == cohort
-      :far(sparks, their_life) => their_life == life
-        and sparks.size == max(end - first, 0)
-        and are_sparks(swarm, first, sparks)
+      :far(visits) => are_visits(stage, cohort, visits)
     }
 }
 
 spec fn are_batches(danger: Danger, batches: Map<(Int, Int), Batch>) -> Bool {
-  every key, batch in batches { danger.has_key(key) and batch.is_of(danger.cohort(key)) }
+  every key, batch in batches {
+    danger.has_key(key) and batch.is_of(danger.stage, danger.cohort(key))
+  }
 }
 
 // A window runs a little into the next, for the frames that are drawn together with its last.
@@ -73,7 +105,7 @@ spec fn has_window(
   every index, layer in danger.layers {
     every number in layer.first..layer.end {
       born = danger.stage.swarms[layer.swarm].birth(number)
-      if index < count and born < end and first < born + layer.life {
+      if index < count and born + layer.ages.first < end and first < born + layer.ages.end {
         batches.has((index, number / flock.max_size))
       }
     }
@@ -167,17 +199,17 @@ spec fn Canvas.adds_stamps<n>(
   }
 }
 
-spec fn casts_shadow(spark: Spark, life: Int, shadow: Shadow, frame: Int, x: Int, y: Int) -> Bool {
+spec fn casts_shadow(visit: Visit, shadow: Shadow, frame: Int, x: Int, y: Int) -> Bool {
+  Visit { spark, ages } = visit
   age = frame - spark.born
-  0 <= age < life and shadow.holds(x - spark.x.course().pixel(age), y - spark.y.course().pixel(age))
+  ages.holds(age) and shadow.holds(x - spark.x.course().pixel(age), y - spark.y.course().pixel(age))
 }
 
 // Whether a board has gained just the shadows of these sparks.
 spec fn has_gained(
   before: Board,
   after: Board,
-  sparks: [Spark],
-  life: Int,
+  visits: [Visit],
   shadow: Shadow,
   frame: Int,
   origin: Point,
@@ -187,8 +219,8 @@ spec fn has_gained(
       every x in 0..after.width {
         every y in 0..after.height {
           after.holds(x, y)
-            == (before.holds(x, y) or any spark in sparks {
-              casts_shadow(spark, life, shadow, frame, origin.x + x, origin.y + y)
+            == (before.holds(x, y) or any visit in visits {
+              casts_shadow(visit, shadow, frame, origin.x + x, origin.y + y)
             })
         }
       }
@@ -340,20 +372,19 @@ proof fn adds_far_sparks<n>(
   boards: [Board],
   cohort: Cohort,
   look: Look,
-  sparks: [Spark],
+  visits: [Visit],
 ) {
   spec stage = canvas.stage
   spec after = Easel { ..before, boards }
 
   require is_cohort(stage, cohort), look.is_of(stage.sprites[cohort.swarm.sprite], stage.player)
-  require sparks.size == cohort.end - cohort.first, are_sparks(cohort.swarm, cohort.first, sparks)
-  require canvas.is_on(before), boards.size == n
+  require are_visits(stage, cohort, visits)
+  require canvas.is_on(before), canvas.first >= 0, boards.size == n
   require every index, board in boards {
     has_gained(
       before.boards[index],
       board,
-      sparks,
-      cohort.life,
+      visits,
       look.shadow,
       canvas.first + index,
       canvas.origin,
@@ -387,7 +418,7 @@ proof fn adds_far_sparks<n>(
       stage,
       cohort,
       look,
-      sparks,
+      visits,
       canvas.first + index,
       canvas.origin.x + x,
       canvas.origin.y + y,
@@ -401,15 +432,16 @@ proof fn shadows_are_hits(
   stage: Stage,
   cohort: Cohort,
   look: Look,
-  sparks: [Spark],
+  visits: [Visit],
   frame: Int,
   x: Int,
   y: Int,
 ) {
   require is_cohort(stage, cohort), look.is_of(stage.sprites[cohort.swarm.sprite], stage.player)
-  require sparks.size == cohort.end - cohort.first, are_sparks(cohort.swarm, cohort.first, sparks)
+  require are_visits(stage, cohort, visits)
+  require 0 <= frame < stage.frames, 0 <= x < stage.width, 0 <= y < stage.height
   claim cohort_hits(stage, cohort, frame, x, y)
-    == any spark in sparks { casts_shadow(spark, cohort.life, look.shadow, frame, x, y) }
+    == any visit in visits { casts_shadow(visit, look.shadow, frame, x, y) }
 }
 
 proof fn shows_nothing<n>(canvas: Canvas, danger: Danger, easel: Easel<n>) {
@@ -441,8 +473,8 @@ proof fn skips_batch<n>(
 
   spec cohort = danger.cohort(key)
 
-  require canvas.first + n <= cohort.swarm.birth(cohort.first)
-    or cohort.swarm.birth(cohort.end - 1) + cohort.life <= canvas.first
+  require canvas.first + n <= cohort.swarm.birth(cohort.first) + cohort.ages.first
+    or cohort.swarm.birth(cohort.end - 1) + cohort.ages.end <= canvas.first
 
   claim canvas.shows(danger, easel, keys + [key])
 }
@@ -496,7 +528,7 @@ proof fn batches_are_hits(painter: Painter, keys: [(Int, Int)], frame: Int, x: I
     every number in layer.first..layer.end {
       swarm = stage.swarms[layer.swarm]
       if spark_hits(stage, swarm, number, frame, x, y)
-          and frame - swarm.birth(number) < layer.life {
+          and layer.ages.holds(frame - swarm.birth(number)) {
         is_drawn
       }
     }
