@@ -24,6 +24,9 @@ const spare_life = 256
 // A painter passes over this many layers with one test, if they're all over.
 const group_size = 64
 
+// The cores share this many of a swarm's batches at a time, to find when they're near the field.
+const batches_at_once = 1024
+
 type Look { shadow: Shadow, stamps: List<Stamp> }
 
 // Consecutive sparks of one swarm, numbered from `first` up to `end`, that are near the field
@@ -137,17 +140,20 @@ fn layers_of(stage: Stage, index: Size, looks: [Look?]) -> List<Layer> {
   swarm = stage.swarms[index]
   range = range_of(stage, index, looks)
   fired = swarm.fired_before(stage.frames)
-  var layers = List<Layer>(), openings = List<Opening>()
+  var layers = List<Layer>(), openings = List<Opening>(), found = List<List<Span>>()
   for batch in 0..fired.ceil_div(flock.max_size) {
     spec done = min(batch * flock.max_size, fired)
 
     invariant every layer in layers { layer.is_of(stage, index, done) }
     invariant has_sparks(stage, layers, index, done)
+    invariant batch % batches_at_once == 0
+      or are_ages(stage, swarm, batch - batch % batches_at_once, fired, found)
 
     first = batch * flock.max_size
     end = min(first + flock.max_size, fired)
+    if batch % batches_at_once == 0 { found = ages_of_batches(stage, swarm, batch, fired, range) }
     earlier = replace(edit openings, [])
-    spans = ages_in_range(stage, swarm, first, end, range)
+    spans = found[batch % batches_at_once]
     for count, ages in spans {
       invariant every layer in layers { layer.is_of(stage, index, end) }
       invariant has_sparks(stage, layers, index, first)
@@ -177,6 +183,23 @@ fn add_layer(edit layers: List<Layer>, openings: [Opening], added: Layer) -> Ope
 
   layers.push(added)
   Opening { layer: layers.size - 1, shortest: added.ages.length() }
+}
+
+// Returns `ages_in_range` for some batches from this one on, of the swarm's first `fired` sparks.
+fn ages_of_batches(
+  stage: Stage,
+  swarm: Swarm,
+  batch: Size,
+  fired: Int,
+  range: Area,
+) -> List<List<Span>> {
+  proved require is_range(stage, swarm, range)
+  claim are_ages(stage, swarm, batch, fired, result)
+
+  parallel.filled_by(min(batches_at_once, fired.ceil_div(flock.max_size) - batch), each => {
+    first = (batch + each) * flock.max_size
+    ages_in_range(stage, swarm, first, min(first + flock.max_size, fired), range)
+  })
 }
 
 // Returns spans, in order, that have every age at which one of these sparks burns in the range.

@@ -54,6 +54,17 @@ spec fn has_ages(stage: Stage, swarm: Swarm, number: Int, spans: [Span], end: In
   }
 }
 
+// Whether these are the spans for some batches from this one on, of the first `fired` sparks.
+spec fn are_ages(stage: Stage, swarm: Swarm, batch: Int, fired: Int, found: [List<Span>]) -> Bool {
+  every each, spans in found {
+    first = (batch + each) * flock.max_size
+    (every span in spans { span.is_within(0, swarm.life) })
+      and every number in first..min(first + flock.max_size, fired) {
+        has_ages(stage, swarm, number, spans, swarm.life)
+      }
+  }
+}
+
 spec fn Layer.is_valid(self, stage: Stage) -> Bool {
   @swarm < stage.swarms.size
     and 0 <= @first < @end <= stage.swarms[@swarm].size()
