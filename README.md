@@ -184,8 +184,11 @@ by 1080 takes 0.7 s.
 
 Time and memory also grow with the sparks that are on or near the field: six million at once take
 400 MB. Those that wait or fly far off cost little. With 216,000 bricks stacked above the field as
-scrolling walls, the hour takes 1 s. Preparing a sprite takes time for each pair of its pixels and the
-player's, which comes to half a second if both are 512 pixels square, and 8 s at 1024.
+scrolling walls, the hour takes about 1 s. They cost most if a swarm's neighbors arrive hundreds of
+frames apart: ten million of those took 34 s and up to 800 MB.
+
+Preparing a sprite takes time for each pair of its pixels and the player's, which comes to half a
+second if both are 512 pixels square, and 8 s at 1024.
 
 ## How far to trust it
 src/rules.stet says what it means to be hit and to survive, with no bitboards. The proofs tie the
@@ -195,6 +198,8 @@ code that runs to those rules, including the vector code. Their lemmas are in sr
 - Each command uses the hold that was asked for, and a player with exactly the pixels that are within
   the margin of a drawn one.
 - The map marks a position safe exactly if some legal inputs survive from it to the end.
+- It marks a position hit exactly if a living spark touches a player there, however far off the field
+  that spark began or has been.
 - Making the player's shape larger never adds a safe position to the map. Nor does raising the hold
   or the margin.
 - A recording that's legal and never hit stays so under any lower hold and margin.
@@ -240,6 +245,7 @@ against plain bitboards that keep every frame. A hold is tested against a plain 
 - That checkpoints change none of these.
 
 Examples test that checkpoints are thinned out to their budget, and the budget's size for the three
-stages above. test/run.sh puts time limits on stages with a million swarms, and on long grace periods.
+stages above. test/run.sh puts time limits on stages with a million swarms, on sparks that are far off
+the field, on maps of late frames and on long grace periods.
 slow/hold.sh, which is run by hand, limits the hour with a hold of 8 to two minutes and 500 MB.
 Otherwise, time and memory are measured by hand.
