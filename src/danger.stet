@@ -113,17 +113,13 @@ fn range_of(stage: Stage, index: Size, looks: [Look?]) -> Area {
   proved require has_looks(stage, looks, stage.swarms.size)
   claim is_range(stage, stage.swarms[index], result)
 
-  look = look_of(looks, stage.swarms[index].sprite)
-  shadow = look.shadow.area
-  range = Area {
+  shadow = look_of(looks, stage.swarms[index].sprite).shadow.area
+  Area {
     left: -shadow.right,
     top: -shadow.bottom,
     right: stage.width - 1 - shadow.left,
     bottom: stage.height - 1 - shadow.top,
   }
-
-  proof hits_only_in_range(stage, stage.swarms[index], look, range)
-  range
 }
 
 // A layer that the next batch may join, and the length of the shortest span that has gone into it.
@@ -155,7 +151,6 @@ fn layers_of(stage: Stage, index: Size, looks: [Look?]) -> List<Layer> {
     earlier = replace(edit openings, [])
     spans = found[batch % batches_at_once]
     for count, ages in spans {
-      invariant every layer in layers { layer.is_of(stage, index, end) }
       invariant has_sparks(stage, layers, index, first)
       invariant every each in 0..count {
         includes(layers, Layer { swarm: index, first, end, ages: spans[each] })
@@ -210,14 +205,12 @@ fn ages_in_range(stage: Stage, swarm: Swarm, first: Int, end: Int, range: Area) 
 
   var spans = List<Span>()
   swarm.each_numbered(first, end, (number, spark) => {
-    invariant every span in spans { span.is_within(0, swarm.life) }
     invariant every done in first..number { has_ages(stage, swarm, done, spans, swarm.life) }
 
     // Only the gaps between the spans so far are searched, so most sparks take one test.
     limit = min(swarm.life, stage.frames - spark.born)
     var age = 0
     while age < limit {
-      invariant every span in spans { span.is_within(0, swarm.life) }
       invariant every done in first..number { has_ages(stage, swarm, done, spans, swarm.life) }
       invariant has_ages(stage, swarm, number, spans, age)
 

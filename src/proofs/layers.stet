@@ -128,14 +128,3 @@ spec fn are_gone_by(stage: Stage, layers: [Layer], all_gone: [u32]) -> Bool {
   all_gone.size == (layers.size + group_size - 1) / group_size
     and every number, layer in layers { layer.gone(stage) <= all_gone[number / group_size] }
 }
-
-proof fn hits_only_in_range(stage: Stage, swarm: Swarm, look: Look, range: Area) {
-  spec area = look.shadow.area
-
-  require swarm.sprite < stage.sprites.size
-    and look.is_of(stage.sprites[swarm.sprite], stage.player)
-  require range.left == -area.right, range.right == stage.width - 1 - area.left
-  require range.top == -area.bottom, range.bottom == stage.height - 1 - area.top
-
-  claim is_range(stage, swarm, range)
-}

@@ -327,8 +327,5 @@ proof fn matching_seams_are_exact(stage: Stage, stretches: [Stretch], steps: Int
 
   claim every index in 0..count { stretches[index].is_exact(stage) }
 
-  if count > 0 {
-    matching_seams_are_exact(stage, stretches, steps, count - 1)
-    prove stretches[count - 1].meets(:has_only_safe, stage, 0)
-  }
+  if count > 0 { matching_seams_are_exact(stage, stretches, steps, count - 1) }
 }
