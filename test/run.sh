@@ -175,7 +175,7 @@ from 20,0 angle 30 speed 2 count 500000 gap -1.7321,-1
 from 20,-9 pull 0,0.0001 count 1000000 gap 0,-12
 from 20,4 angle 270 speed 12 pull 0,0.0001 volleys 500000 count 2 gap 1,0
 from 20,4 angle 270 speed 12 pull 0,0.0001 volleys 20000 count 50 gap 0,-9000
-from -9000,4 angle 80 speed 1 count 1000000 gap 0,-0.1 volleys 2
+from -9000,4 angle 80 speed 1 count 1000000 gap 0,-0.01 volleys 2
 END
 
 # Prints the longest stage, with a swarm that flashes in each frame. The first has the settings
