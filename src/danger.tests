@@ -2,6 +2,7 @@ import random
 import ./plain
 import ./plain_boards
 import ./samples { points_of, random_stage }
+import ./stage_text { dot_sprite, opening }
 import ./swarm { unit }
 import ./heading
 
@@ -58,7 +59,7 @@ test "a shadow that's cut into several stamps is drawn whole" (x: i8, y: i8) {
   first_row = "@{row[1..]}"
   rows[0] = first_row
   stage = Stage {
-    ..Stage.parse("field 70 40\nframes 1\njoystick 1\nstart 0,0\nplayer\n @"),
+    ..Stage.parse(opening(70, 40, frames: 1)),
     sprites: [Shape.parse(rows)],
     swarms: [Swarm { sprite: 0, from: ((Int(x) - 85) * unit, (Int(y) - 65) * unit) }],
   }
@@ -66,30 +67,31 @@ test "a shadow that's cut into several stamps is drawn whole" (x: i8, y: i8) {
   expect drawn(stage, 0, 1)[0].areas() == plain_boards.hit_board(stage, 0).areas()
 }
 
-const column = "field 1 4\nframes 300\njoystick 1\nstart 0,0\nsprite dot\n @\n"
+// A stage on a field that's one pixel wide and four high.
+fn column(swarms: Str, frames: Int = 300, player: Str = "@") -> Stage {
+  Stage.parse(opening(1, 4, frames, player: player) + dot_sprite + swarms)
+}
 
 test "a spark that comes back after a long time is still drawn" {
-  stage = Stage.parse(column + "player\n @\nswarm dot\n from 0,2 angle 270 speed 100 pull 0,1")
+  stage = column("swarm dot\n from 0,2 angle 270 speed 100 pull 0,1")
   frames = drawn(stage, 200, 3).map(board => points_of(board).map(point => point.y))
   expect frames == [[], [2], []]
 }
 
 test "a spark beyond the edge hits the part of the player that hangs over it" {
-  stage = Stage.parse(column + "player\n @#\nswarm dot\n from 1,3")
+  stage = column("swarm dot\n from 1,3", player: "@#")
   expect points_of(drawn(stage, 299, 1)[0]).map(point => point.y) == [3]
 }
 
 test "a spark that goes too far for a flock is drawn only where it is" {
-  stage = Stage.parse(column + "player\n @\nswarm dot\n from 0,2 angle 270 speed 7400 pull 0,50")
+  stage = column("swarm dot\n from 0,2 angle 270 speed 7400 pull 0,50")
   expect not flock.can_hold(stage.swarms[0], 298)
   frames = drawn(stage, 0, 300)
   expect frames.count(board => not board.is_empty()) == 2 and points_of(frames[297])[0].y == 2
 }
 
 test "a spark that's fired late in the longest stage is in the right place" {
-  stage =
-    Stage.parse(column.replace("300", "1000000") + "player\n @\nswarm dot\n at 999996 pull 0,1")
-
+  stage = column("swarm dot\n at 999996 pull 0,1", frames: 1_000_000)
   frames = drawn(stage, 999_995, 5).map(board => points_of(board).map(point => point.y))
   expect frames == [[], [0], [0], [1], [3]]
 }
@@ -97,10 +99,8 @@ test "a spark that's fired late in the longest stage is in the right place" {
 test "frames that are drawn together can go past the end of any stage, with near or far sparks" {
   frames = each(5, 64, 999_998, 999_999, 1_000_000)
   first = frames - each(1..=frames_at_once)
-  stage = Stage.parse(
-    column.replace("300", "{frames}")
-      + "player\n @\nswarm dot\n at {frames - 4} angle 90 speed 1 count {each(1, 20)} gap 10000,0"
-  )
+  stage =
+    column("swarm dot\n at {frames - 4} angle 90 speed 1 count {each(1, 20)} gap 10000,0", frames)
 
   boards = drawn(stage, first, frames_at_once)
   for frame in first..frames {
@@ -109,20 +109,17 @@ test "frames that are drawn together can go past the end of any stage, with near
 }
 
 test "sparks that stay on the field don't keep the rest of their swarm in flight" {
-  stage = Stage.parse(
-    column.replace("300", "9000") + "player\n @\nswarm dot\n from 0,-3000 count 5000 gap 0,3"
-  )
-
+  stage = column("swarm dot\n from 0,-3000 count 5000 gap 0,3", frames: 9000)
   layers = Danger.new(stage).layers.map(layer => (layer.first, layer.end))
   expect layers == [(960, 1024)]
   expect points_of(drawn(stage, 8999, 1)[0]).map(point => point.y) == [0, 3]
 }
 
 test "a swarm that's cut into layers is drawn whole" {
-  stage = Stage.parse(
-    column.replace("300", "1500")
-      + "player\n @\nswarm dot\n from 0,{each("-1200 gap 0,7", "0 gap 0,-7")} count 200"
-      + " angle 90 speed 1 volleys 2 every 100\nswarm dot\n at 50 life 2"
+  stage = column(
+    "swarm dot\n from 0,{each("-1200 gap 0,7", "0 gap 0,-7")} count 200"
+      + " angle 90 speed 1 volleys 2 every 100\nswarm dot\n at 50 life 2",
+    frames: 1500,
   )
 
   expect Danger.new(stage).layers.size > stage.swarms.size
@@ -151,12 +148,7 @@ test "a painter holds few sparks that are far off, wherever they wait or are thr
     Swarm { ..aimed, volleys: 6400, every: 4, pull: (-dx.sign(), -dy.sign()) },
   ]
 
-  stage = Stage {
-    ..Stage.parse(column + "player\n @"),
-    frames: 70_000,
-    swarms: [swarms[rng.below(swarms.size)]],
-  }
-
+  stage = Stage { ..column("", frames: 70_000), swarms: [swarms[rng.below(swarms.size)]] }
   danger = Danger.new(stage)
   var painter = Painter.new(danger)
   for _ in 0..10 {

@@ -4,6 +4,7 @@ import random
 import server/scenarios {
   CommandResult, main_host, read_file, read_file_bytes, run_command, start_command, write_file,
 }
+import ./stage_text { dot_sprite, opening }
 
 const gate: [u8] = embed "../stages/gate.stage"
 
@@ -79,7 +80,7 @@ test "check says when a player would have to move at once" with scenarios {
   with_tool(() => {
     write_file(
       "sweep",
-      "field 3 1\nframes 4\njoystick 2\nstart 0,0\nplayer\n @\nsprite dot\n @\nswarm dot\n at 1 speed 1",
+      opening(3, 1, frames: 4, joystick: "2") + dot_sprite + "swarm dot\n at 1 speed 1",
     )
 
     expect run_command("check sweep --respawn-every 1 --grace 2").stdout
@@ -125,7 +126,9 @@ test "check words a single position, and has README.md's defaults" with scenario
   with_tool(() => {
     write_file(
       "ledge",
-      "field 5 1\nframes 1300\njoystick 1\nstart 3,0\nstart 0,0\nplayer\n @\nsprite dot\n @\n"
+      opening(5, 1, frames: 1300, start: "3,0")
+        + "start 0,0\n"
+        + dot_sprite
         + "sprite bar\n @###\nswarm dot\n life 1\nswarm bar\n at 630 life 2\nswarm bar\n at 1235 life 1",
     )
 
@@ -177,10 +180,7 @@ test "map shows who can still reach the gap" with scenarios {
 
 test "a picture has a header, a palette and padded rows from the bottom up" with scenarios {
   with_tool(() => {
-    write_file(
-      "tiny",
-      "field 3 2\nframes 1\njoystick 1\nstart 0,0\nplayer\n #@\nsprite dot\n @\nswarm dot",
-    )
+    write_file("tiny", opening(3, 2, frames: 1, player: "#@") + dot_sprite + "swarm dot")
     expect run_command("map tiny --picture out.bmp") == CommandResult {}
     file = read_file_bytes("out.bmp") else panic("it wasn't saved")
     expect file.starts_with("BM") and file.le32(2) == 78 and file.le32(10) == 70
@@ -220,7 +220,7 @@ test "a bad stage or frame is refused" with scenarios {
 test "every command refuses a bad stage, and saves nothing" with scenarios {
   command = each("check bad --record out", "map bad --picture out", "replay bad good")
   with_tool(() => {
-    write_file("bad", "field 3 3\nframes 1\njoystick 1\nstart 3,0\nplayer\n @")
+    write_file("bad", opening(3, 3, frames: 1, start: "3,0"))
     write_file("good", "start 3,0")
     expect run_command(command) == refusal("bad:4: the start is outside the field")
     expect read_file_bytes("out") is none
@@ -270,13 +270,7 @@ test "an option that's out of range is refused" with scenarios {
 
 test "under a hold, check reports on a stage, and saves a recording that obeys it" with scenarios {
   doors = """
-    field 16 3
-    frames 26
-    joystick 1
     joystick 2 diagonal 1
-    start 3,2
-    player
-      @
     sprite door
       @#######....####
       ########....####
@@ -306,7 +300,7 @@ test "under a hold, check reports on a stage, and saves a recording that obeys i
     """
 
   with_tool(() => {
-    write_file("doors", doors)
+    write_file("doors", opening(16, 3, frames: 26, start: "3,2") + doors)
     expect run_command("check doors --hold 3 --respawn-every 6 --grace 1 --record run")
       == CommandResult { stdout: expected }
     expect run_command("replay doors run --hold 3")
@@ -327,8 +321,7 @@ test "a slot that's one pixel away can't be reached under a hold" with scenarios
   with_tool(() => {
     write_file(
       "slot",
-      "field 9 1\nframes 8\njoystick 1\nstart 3,0\nplayer\n @\n"
-        + "sprite slot\n @###.####\nswarm slot\n at 3 life 2",
+      opening(9, 1, frames: 8, start: "3,0") + "sprite slot\n @###.####\nswarm slot\n at 3 life 2",
     )
 
     expect run_command("check slot --hold 3") == CommandResult { exit_code: 1, stdout: expected }
@@ -413,7 +406,7 @@ fn fair_report(respawns: [Str], judged: Str = "") -> CommandResult {
 
 test "of four tiles that are equally near, the upper left one is chosen" with scenarios {
   with_tool(() => {
-    write_file("open", "field 40 30\nframes 12\njoystick 1\nstart 16,16\nplayer\n @")
+    write_file("open", opening(40, 30, frames: 12, start: "16,16"))
     expect run_command("check open --respawn-every 6 --tile 8")
       == fair_report(["frame 6: 12,12, with 16 pixels to spare (tile 1,1)"])
   })
@@ -421,7 +414,7 @@ test "of four tiles that are equally near, the upper left one is chosen" with sc
 
 test "a tile may hang over the field's edge, but its middle may not" with scenarios {
   with_tool(() => {
-    write_file("corner", "field 20 21\nframes 12\njoystick 1\nstart 19,20\nplayer\n @")
+    write_file("corner", opening(20, 21, frames: 12, start: "19,20"))
     expect run_command("check corner --respawn-every 6 --tile 8")
       == fair_report(["frame 6: 12,20, with 16 pixels to spare (tile 1,2)"])
     expect run_command("check corner --respawn-every 6 --tile 64")
@@ -433,7 +426,8 @@ test "tiles combine with a grace period, a hold and a margin" with scenarios {
   with_tool(() => {
     write_file(
       "orb",
-      "field 48 20\nframes 40\njoystick 1\njoystick 2 diagonal 1\nstart 9,13\nplayer\n #@#\n"
+      opening(48, 20, frames: 40, start: "9,13", player: "#@#")
+        + "joystick 2 diagonal 1\n"
         + "sprite orb\n @#\n ##\nswarm orb\n from 2,12 speed 0.5 life 28",
     )
 
@@ -471,7 +465,8 @@ test "a frame that has no place to respawn has no tile either" with scenarios {
   with_tool(() => {
     write_file(
       "slabs",
-      "field 12 6\nframes 30\njoystick 1\nstart 5,5\nplayer\n @\nsprite slab\n @#####\n"
+      opening(12, 6, frames: 30, start: "5,5")
+        + "sprite slab\n @#####\n"
         + " ######\n".repeat(5)
         + "swarm slab\n at 11 life 1 volleys 2 every 3 drift 6,0",
     )
@@ -487,7 +482,7 @@ test "a tile where the player would be hit is passed over, even if that leaves n
   with_tool(() => {
     write_file(
       "nook",
-      "field 12 3\nframes 10\njoystick 1\nstart 4,0\nplayer\n @\n"
+      opening(12, 3, frames: 10, start: "4,0")
         + "sprite bar\n @##...####.#\nswarm bar\n at 8 count 3 gap 0,1",
     )
 
@@ -644,7 +639,8 @@ test "under a hold, a map near the end of the longest stage comes at once" with 
   with_tool(() => {
     write_file(
       "late",
-      "field 40 6\nframes 1000000\njoystick 1\njoystick 2 diagonal 1\nstart 20,5\nplayer\n @\n"
+      opening(40, 6, frames: 1_000_000, start: "20,5")
+        + "joystick 2 diagonal 1\n"
         + "sprite door\n @{row[1..]}\n"
         + " {row}\n".repeat(5)
         + "swarm door\n at 999996 life 2",

@@ -1,7 +1,8 @@
 import random
 import ./samples { random_recording, random_stage }
+import ./stage_text { opening }
 
-const small = "field 9 9\nframes 5\njoystick 3 diagonal 2\nstart 1,1 to 2,2\nplayer\n @"
+const small = opening(9, 9, frames: 5, start: "1,1 to 2,2", joystick: "3 diagonal 2")
 
 test "equal inputs share a line" {
   text = "start 1,2\nup-left 2 for 1\nwait for 2\ndown 3 for 1\n"

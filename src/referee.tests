@@ -3,6 +3,7 @@ import ./joystick { moved }
 import ./plain
 import ./plain_boards
 import ./samples { random_distant_stage, random_game, random_recording, random_stage }
+import ./stage_text { dot_sprite, opening }
 
 test "it finds the same first hit as the plain model" (seed: u32) {
   var rng = random.new(seed)
@@ -25,9 +26,7 @@ test "it finds the first hit in a stage of many runs" (seed: u32) {
 }
 
 test "it blames the first of two swarms that hit together" {
-  stage = Stage.parse(
-    "field 1 1\nframes 1\njoystick 1\nstart 0,0\nplayer\n @\nsprite dot\n @\nswarm dot\nswarm dot"
-  )
+  stage = Stage.parse(opening(1, 1, frames: 1) + dot_sprite + "swarm dot\nswarm dot")
 
   expect first_hit(stage, Recording { start: Point { x: 0, y: 0 }, inputs: [] })?.swarm == 0
 }
@@ -35,7 +34,8 @@ test "it blames the first of two swarms that hit together" {
 test "it blames the swarm that hits first, even in the first frame or the last" {
   frame = each(0, 2)
   stage = Stage.parse(
-    "field 1 1\nframes 3\njoystick 1\nstart 0,0\nplayer\n @\nsprite dot\n @\n"
+    opening(1, 1, frames: 3)
+      + dot_sprite
       + "swarm dot\n at 3\nswarm dot\n at {frame}\nswarm dot\n at 2"
   )
 
@@ -45,9 +45,7 @@ test "it blames the swarm that hits first, even in the first frame or the last" 
 }
 
 test "a recording that's hit, cut short or illegal doesn't get through" {
-  stage = Stage.parse(
-    "field 3 1\nframes 2\njoystick 1\nstart 0,0\nplayer\n @\nsprite dot\n @\nswarm dot\n at 1"
-  )
+  stage = Stage.parse(opening(3, 1, frames: 2) + dot_sprite + "swarm dot\n at 1")
 
   expect gets_through(stage, "start 0,0\nright 1 for 1")
   expect not gets_through(stage, "start 0,0\n" + each("wait for 1", "", "right 2 for 1"))

@@ -7,6 +7,7 @@ import ./joystick { Speed }
 import ./recording { Recording }
 import ./shape { Shape }
 import ./stage { Stage }
+import ./stage_text { dot_sprite, opening }
 import ./sweep { Plan }
 import ./swarm { Swarm, unit }
 
@@ -156,8 +157,8 @@ pub fn random_stage(edit rng: Rng) -> Stage {
 // A cramped stage that's many stints long, in which small blocks flash.
 fn random_corridor(edit rng: Rng) -> Stage {
   (width, height, frames) = (rng.between(6, 14), rng.between(1, 2), rng.between(30, 160))
-  var text = "field {width} {height}\nframes {frames}\njoystick 1 diagonal {rng.below(3)}\n"
-  text.add("start 0,0 to {rng.below(width)},0\nplayer\n @\nsprite dot\n @\n")
+  (speed, start) = ("1 diagonal {rng.below(3)}", "0,0 to {rng.below(width)},0")
+  var text = opening(width, height, frames, start, joystick: speed) + dot_sprite
   for _ in 0..frames / 10 {
     text.add("swarm dot\n from {rng.below(width)},{rng.below(height)} at {rng.below(frames)}\n")
     text.add(" life {rng.between(1, 9)} count {rng.between(1, 6)} gap 1,0\n")

@@ -2,6 +2,7 @@ import random
 import ./danger { Danger }
 import ./plain_boards
 import ./stage { Stage }
+import ./stage_text { opening }
 import ./sweep { Plan, Sweep }
 
 // Each pair is a number of frames, and their room on a field of 9. Returns (first, last, room) for
@@ -46,7 +47,7 @@ test "under a hold, a squeeze that ends within three holds is left out, and disp
 // poor, and it can take several rounds to settle the choice.
 test "counting only some frames exactly gives the same squeezes as counting all" (seed: u32) {
   var rng = random.new(seed)
-  var text = "field 60 1\nframes 700\njoystick 1\nstart 0,0 to 59,0\nplayer\n @\n"
+  var text = opening(60, 1, frames: 700, start: "0,0 to 59,0")
   for bar in 0..30 {
     length = rng.between(1, 40)
     text.add("sprite bar{bar}\n @{"#".repeat(length - 1)}\nswarm bar{bar}\n")

@@ -1,7 +1,8 @@
 import random
 import ./samples { pixels_of, random_drawing }
+import ./stage_text { dot_sprite, opening }
 
-const basics = "field 20 10\nframes 5\njoystick 1\nstart 3,4\nplayer\n  @\nsprite dot\n  @\n"
+const basics = opening(20, 10, frames: 5, start: "3,4") + dot_sprite
 
 const everything = """
   // Statements can come in any order.

@@ -8,6 +8,7 @@ import ./plain_hold
 import ./recording { Recording }
 import ./respawns { Place }
 import ./samples { points_in, points_of, random_game, random_held_stage, random_plan, random_stage }
+import ./stage_text { dot_sprite, opening }
 
 const wanted = Wanted { squeeze_count: 5, respawn_every: 2, grace: 3 }
 
@@ -174,7 +175,8 @@ test "a long stage's survey matches one that keeps every frame" (seed: u32) {
 test "the longest stage gets a recording, if a far spark burns in a last leg of 18 frames" {
   set_time_limit(120s)
   stage = Stage.parse(
-    "field 1 1\nframes 1000000\njoystick 1\nstart 0,0\nplayer\n @\nsprite dot\n @\n"
+    opening(1, 1, frames: 1_000_000)
+      + dot_sprite
       + "swarm dot\n from 1,0 at 999999 speed -1 count 20 gap 10000,0"
   )
 

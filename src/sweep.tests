@@ -8,6 +8,7 @@ import ./samples {
   points_in, points_of, random_drawing, random_game, random_held_stage, random_plan, random_stage,
 }
 import ./shape { Shape }
+import ./stage_text { dot_sprite, opening }
 
 fn all_frames(stage: Stage, flow: Flow, plan: Plan) -> List<List<Point>> {
   danger = Danger.new(stage)
@@ -94,9 +95,7 @@ test "the random stages often have a position that's doomed before it's hit" {
 }
 
 test "safety narrows toward the one gap in a wall" {
-  stage = Stage.parse(
-    "field 7 1\nframes 4\njoystick 1\nstart 0,0\nplayer\n @\nsprite wall\n @#.####\nswarm wall\n at 3"
-  )
+  stage = Stage.parse(opening(7, 1, frames: 4) + "sprite wall\n @#.####\nswarm wall\n at 3")
 
   expect safe_frames(stage).map(safe => safe.keys().map(point => point.x))
     == [[0, 1, 2, 3, 4, 5], [0, 1, 2, 3, 4], [1, 2, 3], [2]]
@@ -104,9 +103,7 @@ test "safety narrows toward the one gap in a wall" {
 
 test "a player can pass through a thin wall between two frames, but not through a thick one" {
   (wall, expected) = each(("@", 2), ("#@", 0))
-  stage = Stage.parse(
-    "field 3 1\nframes 5\njoystick 1\nstart 0,0\nplayer\n @\nsprite wall\n {wall}\nswarm wall\n speed 1"
-  )
+  stage = Stage.parse(opening(3, 1, frames: 5) + "sprite wall\n {wall}\nswarm wall\n speed 1")
 
   expect safe_frames(stage)[0].size == expected
 }
@@ -148,18 +145,14 @@ test "a sweep that stops short has the same frames as a whole one, whatever the 
 
 // No guess is ever forgotten here, so each seam has to wait for the one before.
 test "a wall that lasts the whole stage keeps the player on one side" {
-  stage = Stage.parse(
-    "field 5 1\nframes 40\njoystick 1\nstart 0,0\nplayer\n @\nsprite dot\n @\nswarm dot\n from 2,0"
-  )
+  stage = Stage.parse(opening(5, 1, frames: 40) + dot_sprite + "swarm dot\n from 2,0")
 
   plan = Plan { interval: 2, stretch_count: 8, budget: 1000 }
   expect all_frames(stage, :forward, plan)[39].map(point => point.x) == [0, 1]
 }
 
 test "checkpoints are thinned out to stay within their budget" {
-  stage = Stage.parse(
-    "field 5 1\nframes 1000\njoystick 1\nstart 0,0\nplayer\n @\nsprite dot\n @\nswarm dot\n from 2,0"
-  )
+  stage = Stage.parse(opening(5, 1, frames: 1000) + dot_sprite + "swarm dot\n from 2,0")
 
   danger = Danger.new(stage)
   sweep = Sweep.new(stage, danger, :forward, Plan { interval: 1, stretch_count: 2, budget: 200 })
@@ -173,8 +166,7 @@ test "main's budget holds when checkpoints don't pack" {
   set_time_limit(120s)
   lattice = " {"#".repeat(256)}\n {"#.".repeat(128)}\n".repeat(128)
   stage = Stage.parse(
-    "field 256 257\nframes 3000\njoystick 1\nstart 0,0\nplayer\n @\n"
-      + "sprite lattice\n @{lattice[2..]}swarm lattice\n from 0,1"
+    opening(256, 257, frames: 3000) + "sprite lattice\n @{lattice[2..]}swarm lattice\n from 0,1"
   )
 
   danger = Danger.new(stage)
@@ -188,9 +180,7 @@ test "main's plan keeps memory small for each stage that README.md lists" {
   (width, height, frames, megabytes) =
     each((224, 288, 216_000, 16), (1920, 1080, 36_000, 48), (4096, 4096, 50_000, 450))
 
-  plan = Plan.new(
-    Stage.parse("field {width} {height}\nframes {frames}\njoystick 1\nstart 0,0\nplayer\n @")
-  )
+  plan = Plan.new(Stage.parse(opening(width, height, frames)))
 
   expect plan.budget <= megabytes << 20
   expect 2 * plan.stretch_count * width * height / 32 * 5 <= plan.budget
