@@ -16,7 +16,7 @@ fn drawn(stage: Stage, first: Int, count: Int) -> List<Board> {
   boards
 }
 
-test "any run of frames matches the plain model" (seed: u32) {
+test "any run of frames is drawn as the plain model has it" (seed: u32) {
   var rng = random.new(seed)
   stage = random_stage(edit rng)
   first = rng.below(stage.frames)

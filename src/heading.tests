@@ -1,13 +1,13 @@
 import random
 
-test "a part that's a half, or nearly one, is rounded as it is without the tables" {
+test "a velocity that ends in a half, or nearly one, is rounded as it is without the tables" {
   speed = each(1, -1, 15_001, -15_001, 99_999_999)
   for angle in 0..full_turn by 300_000 {
     expect velocity(speed, angle) == plain_velocity(speed, angle)
   }
 }
 
-test "so is any other" (seed: u32) {
+test "any velocity is rounded as it is without the tables" (seed: u32) {
   var rng = random.new(seed)
   for _ in 0..200 {
     most = if rng.chance(0.5) { 30_000 } else { 100_000_000 }

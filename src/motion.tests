@@ -31,13 +31,13 @@ test "a step of the whole board matches moving each position by each input" (see
   expect_steps_match_single_moves(random_speeds(edit rng), positions)
 }
 
-test "so does a step from one position, when the band by the wall crosses two strips" {
+test "a step matches single moves, when the band by the wall crosses two strips" {
   var positions = Board.new(66, 5)
   positions.add(Point { x: each(0, 1, 61, 62, 63, 64, 65), y: each(0, 1, 4) })
   expect_steps_match_single_moves([Speed { straight: each(4, 63), diagonal: 3 }], positions)
 }
 
-test "so does a step of a tall board" {
+test "a step of a tall board matches moving each position by each input" {
   set_time_limit(120s)
   var rng = random.new(1), positions = Board.new(130, 2048)
   for _ in 0..9000 {

@@ -4,7 +4,7 @@ import ./geometry { Point }
 import ./joystick { Input, legal_inputs }
 import ./plain
 import ./recording { Recording }
-import ./samples { points_in }
+import ./samples { points_in, starts_of }
 import ./stage { Stage }
 
 // `push` is the pixels that the latest input heads for, and it has been kept for `kept` frames, or
@@ -60,7 +60,7 @@ fn play(stage: Stage, newcomers: fn(Int) -> List<Point>) -> List<List<Player>> {
 
 // Returns the players in each frame who began on a starting spot, and haven't been hit.
 pub fn survivors(stage: Stage) -> List<List<Player>> {
-  play(stage, frame => if frame == 0 { stage.starts.flat_map(area => points_in(area)) } else { [] })
+  play(stage, frame => if frame == 0 { starts_of(stage) } else { [] })
 }
 
 // Returns the players in each frame who can survive to the end, wherever and whenever they began.

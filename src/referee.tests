@@ -5,14 +5,14 @@ import ./plain_boards
 import ./samples { random_distant_stage, random_game, random_recording, random_stage }
 import ./stage_text { dot_sprite, opening }
 
-test "it finds the same first hit as the plain model" (seed: u32) {
+test "the referee finds the same first hit as the plain model" (seed: u32) {
   var rng = random.new(seed)
   stage = random_stage(edit rng)
   recording = random_recording(edit rng, stage)
   expect first_hit(stage, recording)?.frame == plain.frame_of_first_hit(stage, recording)
 }
 
-test "it finds the first hit in a stage of many runs" (seed: u32) {
+test "the referee finds the first hit in a stage of many runs" (seed: u32) {
   var rng = random.new(seed)
   stage = if each(true, false) { random_game(edit rng) } else { random_distant_stage(edit rng) }
   recording = random_recording(edit rng, stage)
@@ -25,13 +25,13 @@ test "it finds the first hit in a stage of many runs" (seed: u32) {
   expect first_hit(stage, recording)?.position == expected.map(frame => path[frame])
 }
 
-test "it blames the first of two swarms that hit together" {
+test "the referee blames the first of two swarms that hit together" {
   stage = Stage.parse(opening(1, 1, frames: 1) + dot_sprite + "swarm dot\nswarm dot")
 
   expect first_hit(stage, Recording { start: Point { x: 0, y: 0 }, inputs: [] })?.swarm == 0
 }
 
-test "it blames the swarm that hits first, even in the first frame or the last" {
+test "the referee blames the swarm that hits first, even in the first frame or the last" {
   frame = each(0, 2)
   stage = Stage.parse(
     opening(1, 1, frames: 3)

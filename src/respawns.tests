@@ -39,9 +39,7 @@ test "the calm places are those where a player can keep still and then finish" (
   }
 }
 
-test "under a hold, they're those where the plain model's player can wait and then win" (
-  seed: u32,
-) {
+test "under a hold, a place is calm if the plain model's player can wait and win" (seed: u32) {
   var rng = random.new(seed)
   stage = random_held_stage(edit rng)
   (every, grace) = (rng.between(1, 4), rng.between(0, 6))

@@ -3,12 +3,12 @@ import ./danger { Danger }
 import ./geometry { Point }
 import ./plain
 import ./plain_hold
-import ./samples { points_in, points_of, random_held_stage, random_plan, random_stage }
+import ./samples { points_of, random_held_stage, random_plan, random_stage, starts_of }
 
 test "the room is where the plain model's survivors are safe" (seed: u32) {
   var rng = random.new(seed)
   stage = random_stage(edit rng)
-  starts = stage.starts.flat_map(area => points_in(area))
+  starts = starts_of(stage)
   alive = plain.survivors(stage, plain.hit_positions(stage), 0, starts)
   safe = plain.safe_positions(stage)
   if not starts.any(start => safe[0].has(start)) { return }
@@ -35,7 +35,7 @@ test "the room is where the plain model's survivors are safe" (seed: u32) {
   }
 }
 
-test "under a hold, it's where the plain model's survivors can still win" (seed: u32) {
+test "under a hold, the room is where the plain model's survivors can still win" (seed: u32) {
   var rng = random.new(seed)
   stage = random_held_stage(edit rng)
   expected = plain_hold.rooms(stage)

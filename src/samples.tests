@@ -25,6 +25,11 @@ pub fn points_of(board: Board) -> List<Point> {
   points_in(board.area()).filter(point => board.has(point))
 }
 
+// Lists a stage's starting spots in reading order, each once.
+pub fn starts_of(stage: Stage) -> List<Point> {
+  points_in(stage.field()).filter(point => stage.starts.any(area => area.has(point)))
+}
+
 // Half of the widths end on or beside the boundary between two words.
 pub fn random_width(edit rng: Rng) -> Int {
   if rng.chance(0.5) { 32 * rng.between(1, 4) + rng.between(-1, 2) } else { rng.between(1, 140) }

@@ -28,7 +28,7 @@ test "going backward finds where the plain model's players can begin and survive
     == plain_hold.safe_positions(stage)
 }
 
-test "going forward finds where its survivors may change their input" (seed: u32) {
+test "going forward finds where the plain model's survivors may change their input" (seed: u32) {
   var rng = random.new(seed)
   stage = random_held_stage(edit rng)
   reached = every_frame(stage, :forward, stage.start_board())

@@ -7,14 +7,10 @@ import ./plain_boards
 import ./plain_hold
 import ./recording { Recording }
 import ./respawns { Place }
-import ./samples { points_in, points_of, random_game, random_held_stage, random_plan, random_stage }
+import ./samples { points_of, random_game, random_held_stage, random_plan, random_stage, starts_of }
 import ./stage_text { dot_sprite, opening }
 
 const wanted = Wanted { squeeze_count: 5, respawn_every: 2, grace: 3 }
-
-fn starts_of(stage: Stage) -> List<Point> {
-  points_in(stage.field()).filter(point => stage.starts.any(area => area.has(point)))
-}
 
 test "the unfair starts and the last player's frame match the plain model" (seed: u32) {
   var rng = random.new(seed)
@@ -60,7 +56,7 @@ test "under a hold, the unfair starts and the outcome match the plain model" (se
   }
 }
 
-test "under a hold, so do the tightest moments" (seed: u32) {
+test "under a hold, the tightest moments match the plain model" (seed: u32) {
   var rng = random.new(seed)
   stage = random_held_stage(edit rng)
   count = rng.between(1, 3)

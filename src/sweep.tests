@@ -6,6 +6,7 @@ import ./plain_boards
 import ./plain_hold
 import ./samples {
   points_in, points_of, random_drawing, random_game, random_held_stage, random_plan, random_stage,
+  starts_of,
 }
 import ./shape { Shape }
 import ./stage_text { dot_sprite, opening }
@@ -23,7 +24,9 @@ fn safe_frames(
   all_frames(stage, :backward, plan).map(points => Set.of(points))
 }
 
-test "every frame matches the plain model, however far apart the checkpoints are" (seed: u32) {
+test "every swept frame matches the plain model, however far apart the checkpoints are" (
+  seed: u32,
+) {
   var rng = random.new(seed)
   stage = random_stage(edit rng)
   expected = plain.safe_positions(stage)
@@ -67,7 +70,7 @@ test "making the player larger never adds a safe position" (seed: u32) {
 }
 
 // Growing by 20 pixels gives a stamp more tiles and strips, so the two are drawn by different code.
-test "nor does it on a long stage that's several tiles high" (seed: u32) {
+test "a larger player gains no safe position on a long, tall stage" (seed: u32) {
   var rng = random.new(seed)
   stage = random_game(edit rng)
   players = small_and_large(edit rng, [1, 4, 20][rng.below(3)])
@@ -111,7 +114,7 @@ test "a player can pass through a thin wall between two frames, but not through 
 test "a forward sweep has the plain model's survivors" (seed: u32) {
   var rng = random.new(seed)
   stage = random_stage(edit rng)
-  starts = stage.starts.flat_map(area => points_in(area))
+  starts = starts_of(stage)
   expect all_frames(stage, :forward, random_plan(edit rng)).map(points => Set.of(points))
     == plain.survivors(stage, plain.hit_positions(stage), 0, starts).map(points => Set.of(points))
 }
@@ -187,7 +190,7 @@ test "main's plan keeps memory small for each stage that README.md lists" {
   expect frames / plan.interval < 1500
 }
 
-test "under a hold, every frame matches the plain model, whatever the plan" (seed: u32) {
+test "under a hold, every swept frame matches the plain model, whatever the plan" (seed: u32) {
   var rng = random.new(seed)
   stage = random_held_stage(edit rng)
   expect safe_frames(stage, random_plan(edit rng)) == plain_hold.safe_positions(stage)

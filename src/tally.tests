@@ -5,7 +5,7 @@ fn Tally.board_count(self) -> Int {
   if self is :digits(_, halves) { 1 + halves.board_count() } else { 0 }
 }
 
-test "it matches a plain count for each pixel, with only a board for each digit" (seed: u32) {
+test "a tally matches a plain count for each pixel, with only a board for each digit" (seed: u32) {
   var rng = random.new(seed)
   blank = Board.new(random_width(edit rng), 2)
   points = points_in(blank.area())
