@@ -117,3 +117,34 @@ test "check words a single position, and has README.md's defaults" with scenario
     expect run_command("check ledge") == CommandResult { exit_code: 1, stdout: expected }
   })
 }
+
+test "check reports on a file from a Windows editor, with no grace period" with scenarios {
+  ledge = opening(12, 1, frames: 200, start: "5,0 to 6,0")
+    + "start 0,0\n"
+    + dot_sprite
+    + "swarm dot\n life 1\nswarm dot\n at 20 life 1 count 9 gap 1,0\n"
+    + "swarm dot\n at 79 life 2 count 11 gap 1,0\nswarm dot\n at 140 life 1 count 8 gap 1,0\n"
+
+  expected = """
+    UNFAIR: the stage can't be survived from 1 of 3 starting spots.
+    A recording gets through, and was replayed without a hit. --record FILE saves it.
+
+    Tightest moments
+      frames 79 to 80: 1 position, at 11,0
+      frame 140: 4 positions, within 8,0 to 11,0
+
+    Places to respawn
+      frame 70: 11,0, with 9 pixels to spare (best of 10)
+      frame 140: 11,0, with 3 pixels to spare (best of 4)
+
+    Unfair starting spots
+      0,0
+
+    """
+
+  with_tool(() => {
+    write_file("ledge", "\u{feff}" + ledge.replace("\n", "\r\n"))
+    expect run_command("check ledge --respawn-every 70 --grace 0")
+      == CommandResult { exit_code: 1, stdout: expected }
+  })
+}

@@ -36,6 +36,31 @@ test "a picture has a header, a palette and padded rows from the bottom up" with
   })
 }
 
+test "map draws a ring of sparks under a hold and a margin" with scenarios {
+  ring = opening(40, 9, frames: 30, start: "0,8", joystick: "1 diagonal 0")
+    + dot_sprite
+    + "swarm dot\n from 20,4 speed 1.5 count 8 fan 45\n volleys 3 every 4 spin 20"
+
+  expected = """
+    .............xxxx++++++.xxx.............
+    .............x+++..x...+++x.............
+    ..............+#+..xxx.+#+..............
+    ........+++...+++.xxxxx+++...+++........
+    .......x+#+...+++xxxxx.+++...+#+xx......
+    ........+++...+#+.xxx..+#+...+++........
+    .............x+++...x..+++x.............
+    .............xx..++++++x................
+    ..............x.x+#++#+.................
+
+    """
+
+  with_tool(() => {
+    write_file("ring", ring)
+    expect run_command("map ring --frame 7 --hold 3 --margin 1")
+      == CommandResult { stdout: expected }
+  })
+}
+
 test "under a hold, a map near the end of the longest stage comes at once" with scenarios {
   row = "##################...###################"
   with_tool(() => {

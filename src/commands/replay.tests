@@ -1,6 +1,7 @@
 // What `replay` accepts, and the hits that it finds.
 import server/scenarios { CommandResult, run_command, write_file }
 import ../main { refusal, with_tool }
+import ../stage_text { dot_sprite, opening }
 
 test "replay says whether a recording gets through" with scenarios {
   with_tool(() => {
@@ -13,6 +14,19 @@ test "replay says whether a recording gets through" with scenarios {
       == CommandResult { exit_code: 1, stdout: "Hit in frame 9 at 12,9, by swarm 1.\n" }
     expect run_command("replay gate cheat")
       == refusal("cheat:2: the stage's joystick can't make this move")
+  })
+}
+
+test "replay finds a hit by a spark that has been far off the field" with scenarios {
+  mortar = opening(9, 4, frames: 400, start: "0,2")
+    + dot_sprite
+    + "swarm dot\n from 8,0 life 3\nswarm dot\n from 4,2 angle 270 speed 7400 pull 0,50"
+
+  with_tool(() => {
+    write_file("mortar", mortar)
+    write_file("run", "start 0,2\nright 1 for 4\nwait for 395\n")
+    expect run_command("replay mortar run")
+      == CommandResult { exit_code: 1, stdout: "Hit in frame 297 at 4,2, by swarm 2.\n" }
   })
 }
 

@@ -5,6 +5,7 @@ import server/scenarios {
   CommandResult, main_host, read_file, read_file_bytes, run_command, write_file,
 }
 import ../main { gate, refusal, with_tool, write_gate }
+import ../stage_text { opening }
 
 const savers: List<Text> = ["check gate --record", "map gate --picture"]
 
@@ -37,6 +38,34 @@ test "no recording is saved for an impossible stage, or over the stage" with sce
       == refusal("./gate is the stage, and can't be the output too")
     expect read_file("gate") == gate.utf8_lossy()
     expect run_command("check gate --record absent/run").exit_code == 3
+  })
+}
+
+test "an impossible stage leaves an older recording as it was" with scenarios {
+  wall = opening(6, 8, frames: 12, start: "0,7 to 5,7") + "sprite wall\n"
+  falls = "swarm wall\n angle 90 speed 1"
+  older = "start 2,7\nwait for 6\nup 1 for 1\nwait for 4\n"
+  expected = """
+    IMPOSSIBLE: whatever they do, every player is hit by frame 7.
+
+    Unfair starting spots
+      0,7 to 5,7
+
+    """
+
+  with_tool(() => {
+    write_file("thick", "{wall} ######\n @#####\n{falls}")
+    write_file("thin", "{wall} @#####\n{falls}")
+    write_file("run", older)
+    expect run_command("check thick --record run") == CommandResult {
+      exit_code: 1,
+      stdout: expected,
+      stderr: "dodge: nothing gets through, so no recording was saved\n",
+    }
+
+    expect read_file("run") == older
+    expect run_command("replay thin run")
+      == CommandResult { stdout: "Got through frames 0 to 11 without a hit.\n" }
   })
 }
 

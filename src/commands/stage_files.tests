@@ -35,6 +35,14 @@ test "every command refuses a setting under a commented-out heading" with scenar
   })
 }
 
+test "a heading that's commented out with extra slashes ends its swarm too" with scenarios {
+  mark = each("///", "// //")
+  with_tool(() => {
+    write_file("twice", concat([gate, "\n{mark} swarm wall\n// an aside\n\n  at 13\n"]))
+    expect run_command("map twice") == refusal("twice:20: this setting's swarm is commented out")
+  })
+}
+
 test "other comments end no swarm, and a whole swarm can be commented out" with scenarios {
   with_tool(() => {
     write_gate(

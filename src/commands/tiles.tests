@@ -47,6 +47,19 @@ test "a tile may hang over the field's edge, but its middle may not" with scenar
 // The bars appear during the grace period, and spare only the pixels where x is 3, 4, 5 or 10.
 test "a tile where the player would be hit is passed over, even if that leaves none"
     with scenarios {
+  held = """
+    FAIR: the stage can be survived from every starting spot.
+    Judged with hold 2 and margin 0.
+    A recording gets through, and was replayed without a hit. --record FILE saves it.
+
+    Tightest moments
+      frame 8: 11 positions, within 3,0 to 10,2
+
+    Places to respawn
+      frame 5: 10,2, with 0 pixels to spare (tile 2,0)
+
+    """
+
   with_tool(() => {
     write_file(
       "nook",
@@ -60,6 +73,8 @@ test "a tile where the player would be hit is passed over, even if that leaves n
       == fair_report(["frame 5: 10,2, with 0 pixels to spare (tile 2,0)"])
     expect run_command("{command} --tile 4 --margin 1")
       == fair_report(["frame 5: nowhere to keep still"], "Judged with hold 1 and margin 1.\n")
+    expect run_command("check nook --respawn-every 5 --tile 4 --hold 2")
+      == CommandResult { stdout: held }
   })
 }
 
