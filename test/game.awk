@@ -1,5 +1,5 @@
-# Prints a whole game's stage, like the ones in TICKET.md. Every size and speed is multiplied by
-# `scale`, and the same seed gives the same stage.
+# Prints a whole game's stage, in which a new ring, fan or spiral begins every 20 to 40 frames.
+# Every size and speed is multiplied by `scale`, and the same seed gives the same stage.
 #
 #   awk -v width=224 -v height=288 -v frames=216000 -v scale=1 -v seed=1 -f test/game.awk
 

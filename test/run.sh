@@ -1,25 +1,33 @@
 #!/bin/sh
-# Tries the built program, $PROGRAM, on stages of real size. It runs in an empty folder.
+# Tries the built program, $PROGRAM, on stages of real size. The checks are listed at the bottom.
 set -eu
 
-stages=$(dirname "$0")/../stages
-time_limit=120
+tests=$(cd "$(dirname "$0")" && pwd)
+foundry=$tests/../stages/foundry.stage
+gate=$tests/../stages/gate.stage
+. "$tests/helpers.sh"
 
-# Runs dodge, saves what it prints in the file out, and checks its exit code. No run here
-# takes more than a few seconds, unless something has become quadratic.
-dodge() {
-  expected_code=$1
-  shift
-  code=0
-  timeout "$time_limit" "$PROGRAM" "$@" > out 2> err || code=$?
-  if [ "$code" != "$expected_code" ]; then
-    echo "dodge $*: expected exit code $expected_code, but got $code: $(cat err)"
-    exit 1
-  fi
-}
+foundry_is_unfair() {
+  dodge 1 check "$foundry" --record foundry.inputs
+  expect_line "UNFAIR: the stage can't be survived from 426 of 4608 starting spots."
+  dodge 0 replay "$foundry" foundry.inputs
 
-expect_line() {
-  grep -qxF -- "$1" out || { echo "expected '$1', but got: $(head -20 out)"; exit 1; }
+  # A player who keeps still doesn't get through.
+  printf 'start 111,259\nwait for 2399\n' > idle.inputs
+  dodge 1 replay "$foundry" idle.inputs
+
+  # The map of frame 0 has the same 426 spots.
+  dodge 0 map "$foundry"
+  [ "$(sed -n 249,272p out | cut -c 17-208 | tr -d '.\n' | wc -c)" -eq 426 ]
+
+  # A human hand has more unfair spots, or no way through.
+  dodge 1 check "$foundry" --hold 8 --margin 1 --record human.inputs
+  expect_line "UNFAIR: the stage can't be survived from 492 of 4608 starting spots."
+  dodge 0 replay "$foundry" human.inputs --hold 8 --margin 1
+  dodge 0 replay "$foundry" human.inputs
+  dodge 2 replay "$foundry" foundry.inputs --hold 2
+  dodge 1 check "$foundry" --hold 4 --margin 2
+  expect_line "IMPOSSIBLE: whatever they do, every player is hit by frame 1556."
 }
 
 # Prints a stage with an endless spiral, given its width, height, frames and sparks in a volley.
@@ -53,18 +61,26 @@ survive_spiral() {
   expect_line "Got through frames 0 to $(($3 - 1)) without a hit."
 }
 
-# Checks a whole game, given its width, height, frames and scale. The last argument is the checksum
-# of the report and the recording, as the program wrote them before it was tuned.
-survive_game() {
-  awk -v width="$1" -v height="$2" -v frames="$3" -v scale="$4" -v seed=1 \
-    -f "$(dirname "$0")/game.awk" > game.stage
-  dodge 0 check game.stage --record game.inputs
-  [ "$(cat out game.inputs | cksum)" = "$5" ] || { echo "the answers changed: $(head out)"; exit 1; }
+spirals_are_survived() {
+  survive_spiral 224 288 216000 30 # an hour on an arcade screen
+  survive_spiral 4096 4096 300 10  # the largest field
+  survive_spiral 64 64 1000000 3   # the longest stage
 }
 
-# Checks the latest game with each of the tile sizes that are given. Only the places to respawn may
+# Checks game.stage, and saves game.inputs. The argument is the checksum of the report and the
+# recording, as the program wrote them before it was tuned.
+expect_game_answers() {
+  dodge 0 check game.stage --record game.inputs
+  [ "$(cat out game.inputs | cksum)" = "$1" ] || fail "the answers changed: $(head out)"
+}
+
+without_places() {
+  sed '/^Places to respawn$/,/^$/s/:.*//'
+}
+
+# Checks game.stage again with each of the tile sizes that are given. Only the places to respawn may
 # change, and each has to be the middle of the tile that it names.
-tile_game() {
+expect_tiled_answers() {
   dodge 0 check game.stage
   without_places < out > rest
   for size in "$@"; do
@@ -74,81 +90,52 @@ tile_game() {
     awk -F '[^0-9]+' -v size="$size" '/to spare/ {
       places++
       if (NF != 8 || $3 != $6 * size + int(size / 2) || $4 != $7 * size + int(size / 2)) wrong++
-    } END { exit wrong || !places }' out || { echo "wrong places with --tile $size"; exit 1; }
+    } END { exit wrong || !places }' out || fail "wrong places with --tile $size"
   done
 }
 
-without_places() {
-  sed '/^Places to respawn$/,/^$/s/:.*//'
+hour_game_keeps_its_answers() {
+  hour_game > game.stage
+  expect_game_answers "337372506 327675"
+  expect_tiled_answers 1 5 8 64
+}
+
+wide_game_keeps_its_answers() {
+  wide_game > game.stage
+  expect_game_answers "1506419208 44148"
+  expect_tiled_answers 16
 }
 
 # Prints all the answers for the hour's game with scrolling side walls, given their last settings.
 answers_with_walls() {
-  cp game.stage walls.stage
+  hour_game > walls.stage
   for x in 0 7 216 223; do
     printf 'swarm orb7\n from %s,-8 angle 90 speed 2 %s\n' "$x" "$1" >> walls.stage
   done
 
-  dodge 0 check walls.stage --record walls.inputs >&2
+  dodge 0 check walls.stage --record walls.inputs
   cat out walls.inputs
-  dodge 0 map walls.stage --frame 1000 >&2
+  dodge 0 map walls.stage --frame 1000
   cat out
-  dodge 0 replay walls.stage walls.inputs >&2
+  dodge 0 replay walls.stage walls.inputs
   cat out
 }
 
-dodge 1 check "$stages/foundry.stage" --record foundry.inputs
-expect_line "UNFAIR: the stage can't be survived from 426 of 4608 starting spots."
-dodge 0 replay "$stages/foundry.stage" foundry.inputs
-
-# A player who keeps still doesn't get through.
-printf 'start 111,259\nwait for 2399\n' > idle.inputs
-dodge 1 replay "$stages/foundry.stage" idle.inputs
-
-# The map of frame 0 has the same 426 spots.
-dodge 0 map "$stages/foundry.stage"
-[ "$(sed -n 249,272p out | cut -c 17-208 | tr -d '.\n' | wc -c)" -eq 426 ]
-
-# A human hand has more unfair spots, or no way through.
-dodge 1 check "$stages/foundry.stage" --hold 8 --margin 1 --record human.inputs
-expect_line "UNFAIR: the stage can't be survived from 492 of 4608 starting spots."
-dodge 0 replay "$stages/foundry.stage" human.inputs --hold 8 --margin 1
-dodge 0 replay "$stages/foundry.stage" human.inputs
-dodge 2 replay "$stages/foundry.stage" foundry.inputs --hold 2
-dodge 1 check "$stages/foundry.stage" --hold 4 --margin 2
-expect_line "IMPOSSIBLE: whatever they do, every player is hit by frame 1556."
-
-survive_spiral 224 288 216000 30 # an hour on an arcade screen
-survive_spiral 4096 4096 300 10  # the largest field
-survive_spiral 64 64 1000000 3   # the longest stage
-
-survive_game 224 288 216000 1 "337372506 327675"
-tile_game 1 5 8 64
-answers_with_walls "volleys 54000 every 4" > fired
-answers_with_walls "count 54000 gap 0,-8" > stacked
-cmp fired stacked
-survive_game 1920 1080 36000 4 "1506419208 44148"
-tile_game 16
-
-# Each of these takes about a second, and minutes if its time is quadratic.
-time_limit=30
-
-# A map of the game's finale doesn't wait for the frames before it.
-dodge 0 map game.stage --frame 35999
-mv out last.map
-dodge 0 map game.stage --frame 35999 --hold 8
-cmp last.map out
-dodge 0 map game.stage --frame 35900 --hold 8
-[ "$(cksum < out)" = "2427179267 2074680" ]
+stacked_walls_match_fired_ones() {
+  answers_with_walls "volleys 54000 every 4" > fired
+  answers_with_walls "count 54000 gap 0,-8" > stacked
+  cmp fired stacked
+}
 
 # A shaft's bricks all wait above the field from frame 0.
-{
-  printf 'field 24 16\nframes 100000\njoystick 1\nstart 1,15 to 12,15\nplayer\n @\n'
-  printf 'sprite brick\n @###\n ####\n ####\n ####\n'
-  printf 'swarm brick\n from %s,-4 angle 90 speed 4 count 100000 gap 0,-4\n' 0 4 16 20
-} > shaft.stage
-dodge 1 check shaft.stage --moments 0 --respawn-every 50000
-cmp out - <<END
+waiting_bricks_are_quick() {
+  {
+    opening 24 16 100000 "1,15 to 12,15"
+    printf 'sprite brick\n @###\n ####\n ####\n ####\n'
+    printf 'swarm brick\n from %s,-4 angle 90 speed 4 count 100000 gap 0,-4\n' 0 4 16 20
+  } > shaft.stage
+  dodge 1 check shaft.stage --moments 0 --respawn-every 50000
+  cmp out - <<END
 UNFAIR: the stage can't be survived from 3 of 12 starting spots.
 A recording gets through, and was replayed without a hit. --record FILE saves it.
 
@@ -158,16 +145,17 @@ Places to respawn
 Unfair starting spots
   1,15 to 3,15
 END
+}
 
 # Sparks wait on each side, at a slant and under a pull. Others are thrown out and fall back,
 # together or one by one, or pass by far away. None comes near the player's corner.
-while read -r settings; do
-  printf 'field 40 8\nframes 500000\njoystick 1\nstart 0,0\nplayer\n @\nsprite dot\n @\n' > far.stage
-  printf 'swarm dot\n %s\n' "$settings" >> far.stage
-  dodge 0 check far.stage --record far.inputs
-  dodge 0 map far.stage
-  dodge 0 replay far.stage far.inputs
-done <<END
+far_sparks_are_quick() {
+  while read -r settings; do
+    { opening 40 8 500000 0,0; dot_sprite; printf 'swarm dot\n %s\n' "$settings"; } > far.stage
+    dodge 0 check far.stage --record far.inputs
+    dodge 0 map far.stage
+    dodge 0 replay far.stage far.inputs
+  done <<END
 from -9,4 angle 0 speed 1 count 500000 gap -1,0
 from 50,4 angle 180 speed 1 count 500000 gap 1,0
 from 20,9 angle 270 speed 1 volleys 250000 drift 0,1 count 2 gap 1,0
@@ -177,100 +165,153 @@ from 20,4 angle 270 speed 12 pull 0,0.0001 volleys 500000 count 2 gap 1,0
 from 20,4 angle 270 speed 12 pull 0,0.0001 volleys 20000 count 50 gap 0,-9000
 from -9000,4 angle 80 speed 1 count 1000000 gap 0,-0.01 volleys 2
 END
+}
 
 # Prints the longest stage, with a swarm that flashes in each frame. The first has the settings
 # that are given, and so does one in every so many after it.
 flashes() {
-  printf 'field 40 8\nframes 1000000\njoystick 1\nstart 0,0\nplayer\n @\nsprite dot\n @\n'
+  opening 40 8 1000000 0,0
+  dot_sprite
   awk -v settings="$1" -v period="$2" 'BEGIN {
     for (at = 0; at < 1000000; at++)
       print "swarm dot\n from 5,5 at", at, (at % period ? "life 2" : settings)
   }'
 }
 
-# One spark that stays doesn't slow the search for the swarms that are in flight.
-flashes "life 1000000" 1000000 > flashes.stage
-dodge 0 check flashes.stage
-
-# Nor do swarms all through the stage that last in any other way.
-for settings in "life 300000" "life 2 volleys 1000000" "life 2 volleys 2 every 300000"; do
-  flashes "$settings" 100000 > flashes.stage
+a_million_swarms_are_quick() {
+  # One spark that stays doesn't slow the search for the swarms that are in flight.
+  flashes "life 1000000" 1000000 > flashes.stage
   dodge 0 check flashes.stage
-done
 
-# Long grace periods overlap. Here a wall covers all but 0,0, in the last frame alone.
-{
-  printf 'field 8 8\nframes 1000000\njoystick 1\nstart 7,7\nplayer\n @\nsprite wall\n +#######\n'
+  # Nor do swarms all through the stage that last in any other way.
+  for settings in "life 300000" "life 2 volleys 1000000" "life 2 volleys 2 every 300000"; do
+    flashes "$settings" 100000 > flashes.stage
+    dodge 0 check flashes.stage
+  done
+}
+
+# A map of the game's finale doesn't wait for the frames before it.
+late_maps_are_quick() {
+  wide_game > game.stage
+  dodge 0 map game.stage --frame 35999
+  mv out last.map
+  dodge 0 map game.stage --frame 35999 --hold 8
+  cmp last.map out
+  dodge 0 map game.stage --frame 35900 --hold 8
+  [ "$(cksum < out)" = "2427179267 2074680" ]
+}
+
+# Prints the longest stage, in whose last frame alone a wall covers all but 0,0.
+corner() {
+  opening 8 8 1000000 7,7
+  printf 'sprite wall\n +#######\n'
   for _ in 1 2 3 4 5 6 7; do echo ' ########'; done
   printf 'swarm wall\n at 999999\n'
-} > corner.stage
-dodge 0 check corner.stage --respawn-every 60 --grace 1000000
-expect_line "  frame 60: 0,0, with 0 pixels to spare (best of 1)"
+}
 
-# It doesn't matter how many of them overlap, or whether the stage's end cuts them short.
-for every in 1 7 500; do
-  for grace in 0 5000 300000 72057594037927936; do
-    dodge 0 check corner.stage --respawn-every "$every" --grace "$grace"
-    expected=$(awk -v every="$every" -v grace="$grace" 'BEGIN {
-      for (frame = every; frame < 1000000; frame += every) count += frame + grace >= 999999
-      print count
-    }')
-    [ "$(grep -c '(best of 1)' out)" = "$expected" ] || { echo "wrong: $every $grace"; exit 1; }
+overlapping_grace_periods_are_quick() {
+  corner > corner.stage
+  dodge 0 check corner.stage --respawn-every 60 --grace 1000000
+  expect_line "  frame 60: 0,0, with 0 pixels to spare (best of 1)"
+
+  # It doesn't matter how many of them overlap, or whether the stage's end cuts them short.
+  for every in 1 7 500; do
+    for grace in 0 5000 300000 72057594037927936; do
+      dodge 0 check corner.stage --respawn-every "$every" --grace "$grace"
+      expected=$(awk -v every="$every" -v grace="$grace" 'BEGIN {
+        for (frame = every; frame < 1000000; frame += every) count += frame + grace >= 999999
+        print count
+      }')
+      [ "$(grep -c '(best of 1)' out)" = "$expected" ] || fail "wrong: $every $grace"
+    done
   done
-done
 
-# In every frame, 0,0 is the only place. It's the middle of a tile of one pixel, but not of two.
-dodge 0 check corner.stage --respawn-every 1 --grace 1000000 --tile 1
-[ "$(grep -cF ': 0,0, with 0 pixels to spare (tile 0,0)' out)" = 999999 ]
-dodge 0 check corner.stage --respawn-every 1 --grace 1000000 --tile 2
-[ "$(grep -c 'nowhere to keep still' out)" = 999999 ]
+  # In every frame, 0,0 is the only place. It's the middle of a tile of one pixel, but not of two.
+  dodge 0 check corner.stage --respawn-every 1 --grace 1000000 --tile 1
+  [ "$(grep -cF ': 0,0, with 0 pixels to spare (tile 0,0)' out)" = 999999 ]
+  dodge 0 check corner.stage --respawn-every 1 --grace 1000000 --tile 2
+  [ "$(grep -c 'nowhere to keep still' out)" = 999999 ]
+}
 
 # A spark stays just off a corner of the widest margin, so the replay tests it in every frame.
-printf 'field 1 1\nframes 1000000\njoystick 1\nstart 0,0\nplayer\n @#\n #.\nsprite dot\n @\n' > near.stage
-printf 'swarm dot\n from 64,64 count 10\n' >> near.stage
-dodge 0 check near.stage --margin 63
+the_widest_margin_is_quick() {
+  {
+    opening 1 1 1000000 0,0 '@#\n #.'
+    dot_sprite
+    printf 'swarm dot\n from 64,64 count 10\n'
+  } > near.stage
+  dodge 0 check near.stage --margin 63
+}
 
-dodge 2 check absent.stage
+a_missing_stage_is_refused() {
+  dodge 2 check absent.stage
+}
 
-# A stage is refused as the output before any solving, which here would take many minutes.
-cp "$stages/gate.stage" kept.stage
-dodge 2 check game.stage --hold 30 --record kept.stage
-dodge 2 map game.stage --hold 30 --picture kept.stage
-cmp "$stages/gate.stage" kept.stage
+# Solving would take many minutes here.
+a_stage_is_refused_as_the_output_before_solving() {
+  wide_game > game.stage
+  cp "$gate" kept.stage
+  dodge 2 check game.stage --hold 30 --record kept.stage
+  dodge 2 map game.stage --hold 30 --picture kept.stage
+  cmp "$gate" kept.stage
+}
 
 # A pipe or a device isn't searched for a field line.
-dodge 1 check "$stages/gate.stage" --record gate.inputs
-dodge 1 check "$stages/gate.stage" --record /dev/null
-mkfifo pipe
-timeout "$time_limit" cat pipe > piped.inputs &
-dodge 1 check "$stages/gate.stage" --record pipe
-wait
-cmp gate.inputs piped.inputs
+pipes_and_devices_can_be_saved_to() {
+  dodge 1 check "$gate" --record gate.inputs
+  dodge 1 check "$gate" --record /dev/null
+  mkfifo pipe
+  timeout "$time_limit" cat pipe > piped.inputs &
+  dodge 1 check "$gate" --record pipe
+  wait
+  cmp gate.inputs piped.inputs
+}
 
-# Nor is a file that standard output is added to, unless it's named itself.
-dodge 0 map "$stages/gate.stage" --picture gate.bmp
-ln -s /dev/stdout stdout.link
-for output in /dev/stdout /dev/fd/1 stdout.link; do
-  cp "$stages/gate.stage" log
-  "$PROGRAM" map "$stages/gate.stage" --picture "$output" >> log
-  cat "$stages/gate.stage" gate.bmp | cmp log -
-done
-
-code=0
-"$PROGRAM" map "$stages/gate.stage" --picture kept.stage >> kept.stage 2> err || code=$?
-[ "$code" = 2 ]
-cmp "$stages/gate.stage" kept.stage
-
-# Output that's lost isn't mistaken for a verdict.
-if [ -w /dev/full ]; then
-  code=0
-  "$PROGRAM" check "$stages/gate.stage" > /dev/full 2> err || code=$?
-  [ "$code" = 3 ]
-
-  for command in "" check map replay; do
-    code=0
-    "$PROGRAM" $command --help > /dev/full 2> err || code=$?
-    [ "$code: $(cat err)" = "3: dodge: standard output: the disk is full" ] \
-      || { echo "dodge $command --help: $code: $(cat err)"; exit 1; }
+# A file that standard output is added to isn't searched for a field line, unless it's named itself.
+redirected_output_can_be_saved_to() {
+  dodge 0 map "$gate" --picture gate.bmp
+  ln -s /dev/stdout stdout.link
+  for output in /dev/stdout /dev/fd/1 stdout.link; do
+    cp "$gate" log
+    "$PROGRAM" map "$gate" --picture "$output" >> log
+    cat "$gate" gate.bmp | cmp log -
   done
-fi
+
+  cp "$gate" kept.stage
+  expect_exit 2 map "$gate" --picture kept.stage >> kept.stage
+  cmp "$gate" kept.stage
+}
+
+lost_output_is_no_verdict() {
+  [ -w /dev/full ] || return 0
+
+  expect_exit 3 check "$gate" > /dev/full
+  for command in "" check map replay; do
+    expect_exit 3 $command --help > /dev/full
+    [ "$(cat err)" = "dodge: standard output: the disk is full" ] \
+      || fail "dodge $command --help: $(cat err)"
+  done
+}
+
+# The checks take turns, since each uses every core and has a time limit. No run in these first ones
+# takes more than a few seconds, unless something has become quadratic.
+check foundry_is_unfair 120
+check spirals_are_survived 120
+check hour_game_keeps_its_answers 120
+check wide_game_keeps_its_answers 120
+check stacked_walls_match_fired_ones 120
+
+# Each run in these takes about a second, and minutes if its time is quadratic.
+check waiting_bricks_are_quick 30
+check far_sparks_are_quick 30
+check a_million_swarms_are_quick 30
+check late_maps_are_quick 30
+check overlapping_grace_periods_are_quick 30
+check the_widest_margin_is_quick 30
+
+# These need real files, pipes and devices.
+check a_missing_stage_is_refused 30
+check a_stage_is_refused_as_the_output_before_solving 30
+check pipes_and_devices_can_be_saved_to 30
+check redirected_output_can_be_saved_to 30
+check lost_output_is_no_verdict 30
