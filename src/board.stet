@@ -11,9 +11,9 @@ import ./geometry { Area, Point }
 pub const strip_width = 32
 pub const tile_height = 16
 
-// The margin around a board, which lets the hot loops read and write past its edges.
-pub const margin_strips = 3
-pub const margin_rows = 80
+// The padding around a board, which lets the hot loops read and write past its edges.
+pub const padding_strips = 3
+pub const padding_rows = 80
 
 pub type Length = Int where 1 <= it <= 1 << 16
 pub type Stride = Int where 1 <= it <= 1 << 17
@@ -21,7 +21,7 @@ pub type Tile = [u32; tile_height]
 
 // Bit 0 of a word is its leftmost pixel. The last strip's bits beyond the board's width are 0.
 //
-// The margin isn't part of the set, and may hold anything, so don't compare boards with `==`.
+// The padding isn't part of the set, and may hold anything, so don't compare boards with `==`.
 pub type Board {
   pub readonly width: Length,
   pub readonly height: Length,
@@ -30,15 +30,15 @@ pub type Board {
 }
   where stride == stride_for(height),
     words.size
-      == ((width + strip_width - 1) / strip_width + 2 * margin_strips) * stride + margin_rows
+      == ((width + strip_width - 1) / strip_width + 2 * padding_strips) * stride + padding_rows
 
 // With an odd number of tiles to a strip, those that are side by side don't compete for a cache
 // set.
 inline fn stride_for(height: Length) -> Stride {
-  claim height + margin_rows <= result < height + margin_rows + 2 * tile_height
+  claim height + padding_rows <= result < height + padding_rows + 2 * tile_height
   claim result % tile_height == 0
 
-  ((height + margin_rows).ceil_div(tile_height) | 1) * tile_height
+  ((height + padding_rows).ceil_div(tile_height) | 1) * tile_height
 }
 
 pub fn Board.new(width: Length, height: Length) -> Board {
@@ -46,8 +46,8 @@ pub fn Board.new(width: Length, height: Length) -> Board {
   claim every word in result.words { word == 0 }
 
   stride = stride_for(height)
-  strips = width.ceil_div(strip_width) + 2 * margin_strips
-  Board { width, height, stride, words: List.filled(strips * stride + margin_rows, u32(0)) }
+  strips = width.ceil_div(strip_width) + 2 * padding_strips
+  Board { width, height, stride, words: List.filled(strips * stride + padding_rows, u32(0)) }
 }
 
 // Whether the set has this pixel.
@@ -84,11 +84,11 @@ pub spec fn Board.is_blank(self) -> Bool {
   }
 }
 
-// Returns where one row of a strip is in `words`. Both can be in the margin.
+// Returns where one row of a strip is in `words`. Both can be in the padding.
 pub inline fn Board.index(self, strip: Int, y: Int) -> Int {
   claim result == strip_start(@stride, strip) + y
 
-  (strip + margin_strips) * @stride + margin_rows + y
+  (strip + padding_strips) * @stride + padding_rows + y
 }
 
 pub inline fn load<n>(words: [u32], at: Int) -> [u32; n] {
@@ -138,7 +138,7 @@ pub inline fn Board.strip(self, strip: Int) -> edit [u32] {
   @words[@index(strip, 0)..@index(strip, @height)]
 }
 
-// A strip, and enough of the margin below it to make whole tiles.
+// A strip, and enough of the padding below it to make whole tiles.
 pub inline fn Board.tiles(self, strip: Int) -> edit [u32] {
   @words[@index(strip, 0)..@index(strip, @height.round_up(tile_height))]
 }

@@ -56,7 +56,7 @@ inline fn Strokes.reach_in_tiles(self) -> Int {
 }
 
 // Replaces the hit positions in `board` with the unhit ones that can lead to one of `later`.
-// Returns how many unhit ones can't. It overwrites the margin of `later`.
+// Returns how many unhit ones can't. It overwrites the padding of `later`.
 pub simd fn Strokes.backward(self, edit later: Board, edit board: Board, source: Source) -> Int {
   require fits(later), board.width == later.width, board.height == later.height
   claim if (old later).is_trimmed() { @has_stepped(old later, old board, board, board.height) }
@@ -151,7 +151,7 @@ inline fn keep_safe(
 }
 
 // Replaces the hit positions in `board` with the unhit ones that one of `earlier` can lead to.
-// Returns how many those are. It overwrites the margin of `earlier`.
+// Returns how many those are. It overwrites the padding of `earlier`.
 pub simd fn Strokes.forward(self, edit earlier: Board, edit board: Board, source: Source) -> Int {
   require fits(earlier), board.width == earlier.width, board.height == earlier.height
 
@@ -212,7 +212,7 @@ inline fn total(counts: [u32; band_height]) -> Int {
   sum
 }
 
-// Sets the margin above and below a strip, for this many tiles.
+// Sets the padding above and below a strip, for this many tiles.
 inline fn pad(edit positions: Board, strip: Int, tiles: Int, above: u32, below: u32) {
   proved require 0 <= strip < positions.strip_count()
   claim if 0 <= tiles <= 2 {

@@ -47,7 +47,7 @@ pub spec fn is_step_back(speeds: [Speed], later: Board, hits: Board, earlier: Bo
 
 // Replaces the hit positions in `board` with the unhit ones that are one input away from
 // `positions`. Going forward, it returns how many those are. Going backward, it returns how many
-// other unhit ones there are, which are the doomed ones. The margin of `positions` may change.
+// other unhit ones there are, which are the doomed ones. The padding of `positions` may change.
 pub fn Motion.advance(
   self,
   flow: Flow,
@@ -201,20 +201,20 @@ inline fn keep_unhit(spread: [u32], strip: Int, edit board: Board) {
 }
 
 // A run of columns or of rows, including both ends.
-data Span { first: Int, last: Int }
+data Extent { first: Int, last: Int }
 
 // Calls `link(from, to)` for each of an axis's two walls. If any position in `from` is set, then
 // all of those in `to` are one push away.
-inline fn each_wall(flow: Flow, length: Length, step: Step, link: fn(Span, Span)) {
+inline fn each_wall(flow: Flow, length: Length, step: Step, link: fn(Extent, Extent)) {
   for is_far in [false, true] { at_wall(flow, length, step, is_far, link) }
 }
 
 // The same for one wall.
-inline fn at_wall(flow: Flow, length: Length, step: Int, is_far: Bool, link: fn(Span, Span)) {
+inline fn at_wall(flow: Flow, length: Length, step: Int, is_far: Bool, link: fn(Extent, Extent)) {
   depth = min(step, length)
   at = if is_far { length - 1 } else { 0 }
-  wall = Span { first: at, last: at }
-  band = Span { first: max(at - depth + 1, 0), last: min(at + depth - 1, length - 1) }
+  wall = Extent { first: at, last: at }
+  band = Extent { first: max(at - depth + 1, 0), last: min(at + depth - 1, length - 1) }
   match flow {
     :forward => link(band, wall)
     :backward => link(wall, band)
@@ -275,7 +275,7 @@ inline fn add_shifted(positions: Board, strip: Int, blank: [u32], offset: Int, e
 }
 
 // In each row that has a position in the columns `from`, adds one strip's part of the columns `to`.
-inline fn link_columns(positions: Board, strip: Int, from: Span, to: Span, edit out: [u32]) {
+inline fn link_columns(positions: Board, strip: Int, from: Extent, to: Extent, edit out: [u32]) {
   proved require out.size == positions.height, 0 <= from.first <= from.last < positions.width
   claim if from.first == from.last {
     every y in 0..out.size {
@@ -350,7 +350,7 @@ inline fn spread_upright(flow: Flow, words: [u32], step: Step, edit out: [u32]) 
 }
 
 // In each column that has a position in the rows `from`, adds the rows `to`.
-inline fn link_rows(words: [u32], from: Span, to: Span, edit out: [u32]) {
+inline fn link_rows(words: [u32], from: Extent, to: Extent, edit out: [u32]) {
   proved require 0 <= from.first < words.size
   claim if from.first == from.last {
     every y in 0..out.size {

@@ -55,8 +55,8 @@ test "a wall can be reached from nearer than a full step, but not left by less" 
   expect points_of(stepped(:forward, speeds, wall)).map(point => point.x) == [0, 3]
 }
 
-// Fills the margin with noise, which no answer may depend on.
-fn with_dirty_margin(edit rng: Rng, clean: Board) -> Board {
+// Fills the padding with noise, which no answer may depend on.
+fn with_dirty_padding(edit rng: Rng, clean: Board) -> Board {
   var board = copy clean
   for edit word in board.words { word = u32(rng.below(1 << 32)) }
   for strip in 0..board.strip_count() { board.strip(strip).copy_from(clean.strip(strip)) }
@@ -82,7 +82,7 @@ test "the fused pass gives the plain one's positions and count" (seed: u32) {
     var expected = copy hits
     count = motion.plain_advance(flow, positions, edit expected)
     for source in Source.all {
-      var from = with_dirty_margin(edit rng, positions), board = with_dirty_margin(edit rng, hits)
+      var from = with_dirty_padding(edit rng, positions), board = with_dirty_padding(edit rng, hits)
       expect motion.advance(flow, edit from, edit board, source) == count
       expect board.areas() == expected.areas() and board.count() == expected.count()
       expect if source is :kept { from.areas() == positions.areas() } else { from.is_empty() }
@@ -95,7 +95,8 @@ test "a push of the whole board matches moving each position by that input" (see
   (width, height) = (random_width(edit rng), rng.between(1, [3, 20, 70][rng.below(3)]))
   (clean, clean_hits) =
     (random_board(edit rng, width, height), random_board(edit rng, width, height))
-  (positions, hits) = (with_dirty_margin(edit rng, clean), with_dirty_margin(edit rng, clean_hits))
+  (positions, hits) =
+    (with_dirty_padding(edit rng, clean), with_dirty_padding(edit rng, clean_hits))
   inputs = legal_inputs(random_speeds(edit rng))
   for input in rng.sample(inputs, 4) {
     var later = Board.new(width, height), earlier = copy later
@@ -105,7 +106,7 @@ test "a push of the whole board matches moving each position by that input" (see
       if positions.has(to) and not hits.has(from) { earlier.add(from) }
     }
 
-    var board = with_dirty_margin(edit rng, hits)
+    var board = with_dirty_padding(edit rng, hits)
     push(:forward, input, positions, hits, edit board)
     expect board.areas() == later.areas() and board.count() == later.count()
     push(:backward, input, positions, hits, edit board)

@@ -1,23 +1,23 @@
 // Draws many copies of one picture, a whole tile at a time. Nothing is cut off, since whatever
-// hangs over the board's edge lands in its margin.
+// hangs over the board's edge lands in its padding.
 part proofs/stamps
 
 import ./board {
-  Board, Stride, Tile, has_bit, load, margin_rows, margin_strips, store, strip_start, strip_width,
+  Board, Stride, Tile, has_bit, load, padding_rows, padding_strips, store, strip_start, strip_width,
   tile_height,
 }
 import ./geometry { Point }
 import ./shape { Shadow }
 
-const max_width = margin_strips * strip_width
-const max_height = margin_rows
+const max_width = padding_strips * strip_width
+const max_height = padding_rows
 
-// A piece of a shadow that's small enough for a board's margin.
+// A piece of a shadow that's small enough for a board's padding.
 pub type Stamp {
   pub readonly corner: Point,  // its top left, measured from the spark's anchor
   pub readonly width: Int where 1 <= it <= max_width,
   pub readonly height: Int where 1 <= it <= max_height,
-  strips: Int where 1 <= it <= margin_strips,
+  strips: Int where 1 <= it <= padding_strips,
   tiles: Int where 1 <= it <= 6,  // how many it can touch, from top to bottom
   words: List<u32>,  // Each strip begins with a blank tile, and is filled up with blank rows.
 }
@@ -107,7 +107,8 @@ fn Stamp.new(shadow: Shadow, from: Point) -> Stamp {
 pub const max_places = 64
 
 // Where copies of a stamp go, on each of n boards. A place is the index of the word that has the
-// stamp's top left corner, times 32, plus that corner's bit. Place 0 is out of sight in the margin.
+// stamp's top left corner, times 32, plus that corner's bit. Place 0 is out of sight in the
+// padding.
 pub data Places<n> {
   used: u64 = 0,      // a bit for each copy that's in sight on any of the boards
   spilling: u64 = 0,  // those that touch one more strip than the stamp has, on any of the boards
@@ -148,7 +149,7 @@ pub spec fn Places.suit<n>(self, stamp: Stamp) -> Bool {
 // Returns the place of a stamp whose bottom right corner is at x,y. That's at most a stamp's size
 // beyond the board's own, and for any other numbers the result means nothing.
 pub inline fn Stamp.place(self, stride: Stride, x: u32, y: u32) -> u32 {
-  claim if x < 1 << 13 and y + 1 - @height < stride - margin_rows {
+  claim if x < 1 << 13 and y + 1 - @height < stride - padding_rows {
     left_of(stride, result) == x + 1 - @width and top_of(stride, result) == y + 1 - @height
   }
 
@@ -290,7 +291,7 @@ inline fn Stamp.press_once(
   (word, shift) = (Int(place) / strip_width, Int(place) % strip_width)
   (corner, first_row) = (word / tile_height * tile_height, tile_height - word % tile_height)
   if corner + strips * stride + tiles * tile_height > words.size {
-    panic("a stamp stays within the margin")
+    panic("a stamp stays within the padding")
   }
 
   for tile in 0..tiles {

@@ -4,7 +4,7 @@ part of board
 // Where a strip's row 0 is. It's opaque, so that other proofs see no multiplication.
 pub spec fn strip_start(stride: Int, strip: Int) -> Int {
   opaque
-  (strip + margin_strips) * stride + margin_rows
+  (strip + padding_strips) * stride + padding_rows
 }
 
 pub proof fn strips_are_apart(stride: Int, left: Int, right: Int) {
@@ -20,9 +20,9 @@ pub proof fn strips_are_apart(stride: Int, left: Int, right: Int) {
 
 pub proof fn strip_is_inside(board: Board, strip: Int, y: Int) {
   about board.word(strip, y)
-  claim board.height + margin_rows <= board.stride
-  claim if -margin_strips <= strip < board.strip_count() + margin_strips {
-    margin_rows <= strip_start(board.stride, strip) <= board.words.size - board.stride
+  claim board.height + padding_rows <= board.stride
+  claim if -padding_strips <= strip < board.strip_count() + padding_strips {
+    padding_rows <= strip_start(board.stride, strip) <= board.words.size - board.stride
   }
 }
 

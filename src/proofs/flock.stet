@@ -63,7 +63,7 @@ pub spec fn Sight.is_in_range(self) -> Bool {
     and 0 <= @origin.x < max_side
     and 0 <= @origin.y < max_side
     and 0 <= @wanted.left <= @wanted.right < max_side
-    and 0 <= @wanted.top <= @wanted.bottom < min(@stride - board.margin_rows, max_side)
+    and 0 <= @wanted.top <= @wanted.bottom < min(@stride - board.padding_rows, max_side)
 }
 
 // From a spark's anchor to its stamp's bottom right corner, less where the wanted area begins.

@@ -102,7 +102,7 @@ spec fn is_kept_at(
 // One pass from left to right, along the rows from `top` of the board `later`.
 spec data Band { strokes: Strokes, later: Board, top: Int }
 
-// Whether the rows that the band reads are trimmed, and repeat the wall's row in the margin.
+// Whether the rows that the band reads are trimmed, and repeat the wall's row in the padding.
 spec fn Band.is_ready(self) -> Bool {
   opaque
   every strip in 0..@later.strip_count() {

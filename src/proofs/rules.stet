@@ -36,11 +36,6 @@ pub proof fn safe_before_the_end(stage: Stage, frame: Int, x: Int, y: Int) {
   }
 }
 
-pub proof fn safe_by(stage: Stage, frame: Int, x: Int, y: Int, inputs: [Input]) {
-  require 0 <= frame, survives(stage, frame, x, y, inputs), obeys(stage.hold, inputs)
-  claim is_safe(stage, frame, x, y)
-}
-
 proof fn safe_by_first(stage: Stage, frame: Int, x: Int, y: Int, first: Input) {
   require 0 <= frame, is_unhit(stage, frame, x, y), is_safe_after(stage, frame, x, y, first)
   require stage.hold == 1

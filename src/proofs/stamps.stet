@@ -51,17 +51,17 @@ proof fn lowest_copy(mask: u64) {
 spec fn strip_of(stride: Stride, place: u32) -> Int {
   opaque
 
-  claim if place == 0 { result == -margin_strips }
+  claim if place == 0 { result == -padding_strips }
 
-  Int(place) / strip_width / stride - margin_strips
+  Int(place) / strip_width / stride - padding_strips
 }
 
 pub spec fn top_of(stride: Stride, place: u32) -> Int {
   opaque
 
-  claim -margin_rows <= result < stride - margin_rows
+  claim -padding_rows <= result < stride - padding_rows
 
-  Int(place) / strip_width % stride - margin_rows
+  Int(place) / strip_width % stride - padding_rows
 }
 
 pub spec fn left_of(stride: Stride, place: u32) -> Int {
@@ -146,7 +146,7 @@ spec fn Pressing.has_reached(self, words: [u32], tile: Int, strip: Int) -> Bool 
   opaque
   top = top_of(@stride, @place) + @first_row(tile)
   words.size == @before.size and every each: Size {
-    every y in 0..@stride - margin_rows {
+    every y in 0..@stride - padding_rows {
       i = strip_start(@stride, each) + y
       is_done = y < top or (y < top + tile_height and each < strip_of(@stride, @place) + strip)
       if 0 <= i < words.size {
