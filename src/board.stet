@@ -2,14 +2,14 @@
 //
 // The board is cut into upright strips that are 32 pixels wide, and each strip has a word for each
 // row, from the top down. So moving a picture up or down only changes an index, and moving it
-// sideways shifts a run of words by one amount. Sixteen words of a strip make a tile, which is one
+// sideways shifts a run of words by one amount. Sixteen words of a strip make a patch, which is one
 // cache line and one vector.
 part proofs/board
 
 import ./geometry { Area, Point }
 
 pub const strip_width = 32
-pub const tile_height = 16
+pub const patch_height = 16
 
 // The padding around a board, which lets the hot loops read and write past its edges.
 pub const padding_strips = 3
@@ -17,7 +17,7 @@ pub const padding_rows = 80
 
 pub type Length = Int where 1 <= it <= 1 << 16
 pub type Stride = Int where 1 <= it <= 1 << 17
-pub type Tile = [u32; tile_height]
+pub type Patch = [u32; patch_height]
 
 // Bit 0 of a word is its leftmost pixel. The last strip's bits beyond the board's width are 0.
 //
@@ -32,13 +32,13 @@ pub type Board {
     words.size
       == ((width + strip_width - 1) / strip_width + 2 * padding_strips) * stride + padding_rows
 
-// With an odd number of tiles to a strip, those that are side by side don't compete for a cache
+// With an odd number of patches to a strip, those that are side by side don't compete for a cache
 // set.
 inline fn stride_for(height: Length) -> Stride {
-  claim height + padding_rows <= result < height + padding_rows + 2 * tile_height
-  claim result % tile_height == 0
+  claim height + padding_rows <= result < height + padding_rows + 2 * patch_height
+  claim result % patch_height == 0
 
-  ((height + padding_rows).ceil_div(tile_height) | 1) * tile_height
+  ((height + padding_rows).ceil_div(patch_height) | 1) * patch_height
 }
 
 pub fn Board.new(width: Length, height: Length) -> Board {
@@ -138,9 +138,9 @@ pub inline fn Board.strip(self, strip: Int) -> edit [u32] {
   @words[@index(strip, 0)..@index(strip, @height)]
 }
 
-// A strip, and enough of the padding below it to make whole tiles.
-pub inline fn Board.tiles(self, strip: Int) -> edit [u32] {
-  @words[@index(strip, 0)..@index(strip, @height.round_up(tile_height))]
+// A strip, and enough of the padding below it to make whole patches.
+pub inline fn Board.patches(self, strip: Int) -> edit [u32] {
+  @words[@index(strip, 0)..@index(strip, @height.round_up(patch_height))]
 }
 
 pub fn Board.area(self) -> Area { Area.of_size(@width, @height) }
@@ -274,16 +274,16 @@ pub simd fn Board.clear(edit self) {
       every y in 0..@height { @word(done, y) == 0 }
     }
 
-    edit words = @words[@index(strip, 0)..@index(strip, @height.round_up(tile_height))]
-    clear_tiles(edit words)
+    edit words = @words[@index(strip, 0)..@index(strip, @height.round_up(patch_height))]
+    clear_patches(edit words)
   }
 }
 
-inline fn clear_tiles(edit words: [u32]) {
-  claim every i in 0..words.size / tile_height * tile_height { words[i] == 0 }
+inline fn clear_patches(edit words: [u32]) {
+  claim every i in 0..words.size / patch_height * patch_height { words[i] == 0 }
 
-  for at in 0..words.size / tile_height {
-    store(edit words, at * tile_height, [u32(0); tile_height])
+  for at in 0..words.size / patch_height {
+    store(edit words, at * patch_height, [u32(0); patch_height])
   }
 }
 

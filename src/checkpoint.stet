@@ -10,7 +10,7 @@
 part proofs/checkpoint
 
 import leb128
-import ./board { Board, Length, column_mask, has_bit, load, lowest_bit, strip_width, tile_height }
+import ./board { Board, Length, column_mask, has_bit, load, lowest_bit, strip_width, patch_height }
 import ./geometry { Point }
 
 const long_gap = 15
@@ -49,8 +49,8 @@ pub simd fn Checkpoint.new(hits: Board, kept: Board) -> Checkpoint {
 
   // `lost[y + 1]` is row y. It has blank rows on both sides, so that each strip stands alone.
   height = hits.height
-  tiles = height / tile_height + 1
-  var lost = List.filled(tiles * tile_height + 1, u32(0)), checkpoint = Checkpoint { bytes: [] }
+  patches = height / patch_height + 1
+  var lost = List.filled(patches * patch_height + 1, u32(0)), checkpoint = Checkpoint { bytes: [] }
   var previous = 0
   spec frame = Frame { hits, kept }
   spec var cursor = Cursor {}
@@ -59,15 +59,15 @@ pub simd fn Checkpoint.new(hits: Board, kept: Board) -> Checkpoint {
 
     find_lost(hits, kept, strip, edit lost[1..height + 1])
     prove every i in 0..lost.size { lost[i] == frame.lost(strip, i - 1) }
-    for tile in 0..tiles {
-      top = tile * tile_height
+    for patch in 0..patches {
+      top = patch * patch_height
       var changed = changed_rows(lost, top)
       spec var done = 0
       while changed != 0 {
-        invariant 0 <= done <= tile_height
+        invariant 0 <= done <= patch_height
           and frame.is_packed(checkpoint.bytes, previous, cursor, strip, top + done)
         invariant every k in 0..32 {
-          has_bit(changed, k) == (done <= k < tile_height and frame.changes_at(strip, top + k))
+          has_bit(changed, k) == (done <= k < patch_height and frame.changes_at(strip, top + k))
         }
 
         proof lowest_bit(changed)
@@ -83,7 +83,7 @@ pub simd fn Checkpoint.new(hits: Board, kept: Board) -> Checkpoint {
         spec done = y - top + 1
       }
 
-      proof skips_rows(frame, checkpoint.bytes, previous, cursor, strip, top, done, tile_height)
+      proof skips_rows(frame, checkpoint.bytes, previous, cursor, strip, top, done, patch_height)
     }
   }
 
@@ -101,16 +101,16 @@ inline fn find_lost(hits: Board, kept: Board, strip: Int, edit lost: [u32]) {
   for y in 0..lost.size { lost[y] = inside & ~(hit_words[y] | kept_words[y]) }
 }
 
-// Returns a bit for each word of a tile that differs from the next.
+// Returns a bit for each word of a patch that differs from the next.
 inline fn changed_rows(words: [u32], top: Int) -> u32 {
-  require 0 <= top < words.size - tile_height
+  require 0 <= top < words.size - patch_height
   claim every k in 0..32 {
-    has_bit(result, k) == (k < tile_height and words[top + k] != words[top + k + 1])
+    has_bit(result, k) == (k < patch_height and words[top + k] != words[top + k + 1])
   }
 
-  (above, here) = (load<tile_height>(words, top), load<tile_height>(words, top + 1))
+  (above, here) = (load<patch_height>(words, top), load<patch_height>(words, top + 1))
   var changed: u32 = 0
-  for k in 0..tile_height {
+  for k in 0..patch_height {
     invariant every bit in 0..32 {
       has_bit(changed, bit) == (bit < k and above[bit] != here[bit])
     }

@@ -6,7 +6,7 @@
 part proofs/flock
 
 import masks
-import ./board { Stride, Tile, store, tile_height }
+import ./board { Stride, store }
 import ./geometry { Area, Point, max_side }
 import ./span { Span }
 import ./stamps { Places, Stamp, has_copy }
@@ -14,10 +14,15 @@ import ./swarm { Cohort, Course, Frame, Pull, Swarm, Track, stays_near, unit }
 
 pub const max_size = stamps.max_places
 
-type Axis { base: Tile = [0; tile_height], rate: Tile = [0; tile_height] }
+// A vector has this many lanes, and each has a number for one spark.
+const lane_count = 16
+
+type PerLane = [u32; lane_count]
+
+type Axis { base: PerLane = [0; lane_count], rate: PerLane = [0; lane_count] }
 
 // A lane with no spark is born after every stage has ended.
-type Lanes { born: Tile = [swarm.max_count; tile_height], x: Axis = Axis {}, y: Axis = Axis {} }
+type Lanes { born: PerLane = [swarm.max_count; lane_count], x: Axis = Axis {}, y: Axis = Axis {} }
 
 pub type Flock {
   groups: List<Lanes>,
@@ -25,7 +30,7 @@ pub type Flock {
   first_age: u32,
   end_age: u32,
   pub readonly cohort: ProofOnly<Cohort>,
-} where groups.size <= max_size / tile_height
+} where groups.size <= max_size / lane_count
   claim @pull == @cohort.swarm.pull
     and @first_age == @cohort.ages.first
     and @end_age == @cohort.ages.end
@@ -45,7 +50,7 @@ pub fn Flock.new(swarm: Swarm, first: Int, end: Int, ages: Span) -> Flock {
   spec cohort = Cohort { swarm, first, end, ages }
   claim result.cohort == cohort
 
-  var groups = List.filled((end - first).ceil_div(tile_height), Lanes {})
+  var groups = List.filled((end - first).ceil_div(lane_count), Lanes {})
   swarm.each_numbered(first, end, (number, spark) => {
     invariant has_lanes(groups, cohort, number)
 
@@ -54,8 +59,8 @@ pub fn Flock.new(swarm: Swarm, first: Int, end: Int, ages: Span) -> Flock {
     }
 
     proof stays_near(swarm, number, ages.end, 1 << 30)
-    edit lanes = groups[(number - first) / tile_height]
-    lane = (number - first) % tile_height
+    edit lanes = groups[(number - first) / lane_count]
+    lane = (number - first) % lane_count
     lanes.born[lane] = u32(spark.born)
     lanes.x.set(lane, spark.x, spark.born)
     lanes.y.set(lane, spark.y, spark.born)
@@ -73,7 +78,7 @@ pub fn Flock.new(swarm: Swarm, first: Int, end: Int, ages: Span) -> Flock {
 inline fn Axis.set(edit self, lane: Int, track: Track, born: Frame) {
   claim follows(@base[lane], @rate[lane], track.course(), born)
 
-  claim every k in 0..tile_height {
+  claim every k in 0..lane_count {
     k == lane or (@base[k], @rate[k]) == ((old @base)[k], (old @rate)[k])
   }
 
@@ -144,7 +149,7 @@ pub simd fn Flock.place<n>(
     invariant places.suit(stamp) and @has_placed(sight, places, first, group)
 
     if first + n <= Int(lanes.born[0]) + @first_age
-        or Int(lanes.born[tile_height - 1]) + @end_age <= first {
+        or Int(lanes.born[lane_count - 1]) + @end_age <= first {
       proof none_is_burning(self, sight, group, first, n)
       continue
     }
@@ -152,7 +157,7 @@ pub simd fn Flock.place<n>(
     xs = lanes.x.positions(first, shared_x)
     ys = lanes.y.positions(first, shared_y)
     prove every index in 0..n {
-      every k in 0..tile_height {
+      every k in 0..lane_count {
         @lane_place(sight, lanes, k, first + index)
           == sight.place(@draws(u32(first + index) -% lanes.born[k]), xs[index][k], ys[index][k])
       }
@@ -162,29 +167,29 @@ pub simd fn Flock.place<n>(
     if not is_any_near(xs, ys, end_x, end_y) { continue }
 
     spec before = places.on_board
-    var any_place: Tile = [0; tile_height], most_shift: Tile = [0; tile_height]
+    var any_place: PerLane = [0; lane_count], most_shift: PerLane = [0; lane_count]
     for index in 0..n {
       invariant every each in 0..n {
-        every number in 0..group * tile_height {
+        every number in 0..group * lane_count {
           places.on_board[each][number] == before[each][number]
         }
       }
 
-      invariant every k in 0..tile_height {
+      invariant every k in 0..lane_count {
         most_shift[k] < 32 and if most_shift[k] > 0 { any_place[k] != 0 }
       }
 
       invariant every each in 0..index {
-        every number in group * tile_height..(group + 1) * tile_height {
-          (k, place) = (number % tile_height, places.on_board[each][number])
+        every number in group * lane_count..(group + 1) * lane_count {
+          (k, place) = (number % lane_count, places.on_board[each][number])
           place == @lane_place(sight, lanes, k, first + each)
             and place % 32 <= most_shift[k]
             and if place != 0 { any_place[k] != 0 }
         }
       }
 
-      var found: Tile = [0; tile_height]
-      for k in 0..tile_height {
+      var found: PerLane = [0; lane_count]
+      for k in 0..lane_count {
         age = u32(first + index) -% lanes.born[k]
         is_seen = @draws(age) & (xs[index][k] < end_x) & (ys[index][k] < end_y)
         place = stamp.place(stride, xs[index][k] / unit +% left, ys[index][k] / unit +% top)
@@ -193,13 +198,13 @@ pub simd fn Flock.place<n>(
         most_shift[k] = max(most_shift[k], found[k] % 32)
       }
 
-      prove every k in 0..tile_height { found[k] == @lane_place(sight, lanes, k, first + index) }
-      store(edit places.on_board[index], group * tile_height, found)
+      prove every k in 0..lane_count { found[k] == @lane_place(sight, lanes, k, first + index) }
+      store(edit places.on_board[index], group * lane_count, found)
     }
 
-    places.used |= u64(masks.bitmask_x16(k => any_place[k] != 0)) << (group * tile_height)
+    places.used |= u64(masks.bitmask_x16(k => any_place[k] != 0)) << (group * lane_count)
     places.spilling |= u64(masks.bitmask_x16(k => stamp.spills_at(most_shift[k])))
-      << (group * tile_height)
+      << (group * lane_count)
   }
 }
 
@@ -213,26 +218,26 @@ inline fn shared_term(pull: Pull, frame: Int, offset: Int) -> u32 {
 }
 
 // Returns each lane's position, in n frames from `first` on.
-inline fn Axis.positions<n>(self, first: Frame, shared: [u32; n]) -> [Tile; n] {
+inline fn Axis.positions<n>(self, first: Frame, shared: [u32; n]) -> [PerLane; n] {
   claim every index in 0..n {
-    every k in 0..tile_height {
+    every k in 0..lane_count {
       result[index][k] == own_part(@base[k], @rate[k], first + index) +% shared[index]
     }
   }
 
-  var positions = [[u32(0); tile_height]; n], own: Tile = [0; tile_height]
-  for k in 0..tile_height { own[k] = @base[k] +% @rate[k] *% u32(first) }
-  prove every k in 0..tile_height { own[k] == own_part(@base[k], @rate[k], first) }
+  var positions = [[u32(0); lane_count]; n], own: PerLane = [0; lane_count]
+  for k in 0..lane_count { own[k] = @base[k] +% @rate[k] *% u32(first) }
+  prove every k in 0..lane_count { own[k] == own_part(@base[k], @rate[k], first) }
 
   for index in 0..n {
-    invariant every k in 0..tile_height { own[k] == own_part(@base[k], @rate[k], first + index) }
+    invariant every k in 0..lane_count { own[k] == own_part(@base[k], @rate[k], first + index) }
 
-    for k in 0..tile_height {
+    for k in 0..lane_count {
       positions[index][k] = own[k] +% shared[index]
       own[k] = own[k] +% @rate[k]
     }
 
-    prove every k in 0..tile_height {
+    prove every k in 0..lane_count {
       own[k] == own_part(@base[k], @rate[k], first + index + 1)
     } by {
       grows_by_rate(@base[k], @rate[k], first + index)
@@ -242,20 +247,20 @@ inline fn Axis.positions<n>(self, first: Frame, shared: [u32; n]) -> [Tile; n] {
   positions
 }
 
-inline fn is_any_near<n>(xs: [Tile; n], ys: [Tile; n], end_x: u32, end_y: u32) -> Bool {
+inline fn is_any_near<n>(xs: [PerLane; n], ys: [PerLane; n], end_x: u32, end_y: u32) -> Bool {
   claim result or every index in 0..n {
-    every k in 0..tile_height { xs[index][k] >= end_x or ys[index][k] >= end_y }
+    every k in 0..lane_count { xs[index][k] >= end_x or ys[index][k] >= end_y }
   }
 
-  var is_near: Tile = [0; tile_height]
+  var is_near: PerLane = [0; lane_count]
   for index in 0..n {
     invariant every done in 0..index {
-      every k in 0..tile_height {
+      every k in 0..lane_count {
         is_near[k] != 0 or xs[done][k] >= end_x or ys[done][k] >= end_y
       }
     }
 
-    for k in 0..tile_height {
+    for k in 0..lane_count {
       is_near[k] = if (xs[index][k] < end_x) & (ys[index][k] < end_y) { 1 } else { is_near[k] }
     }
   }

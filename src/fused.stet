@@ -1,20 +1,20 @@
 // Steps a board for the usual kind of joystick, in one pass that also takes out the hit positions
 // and counts. motion.stet has the plain version, which works for any joystick.
 //
-// The pass goes along a band of tiles from left to right. Pushes up and down are loads from a few
-// rows away, and pushes sideways are shifts, whose overflow is carried to the next tile in a
+// The pass goes along a band of patches from left to right. Pushes up and down are loads from a few
+// rows away, and pushes sideways are shifts, whose overflow is carried to the next patch in a
 // vector.
 part proofs/fused
 
 import ./board {
-  Board, Tile, column_mask, has_bit, load, store, strip_start, strip_width, tile_height,
+  Board, Patch, column_mask, has_bit, load, store, strip_start, strip_width, patch_height,
 }
 import ./geometry { max_side }
 import ./joystick { Speed, stopped }
 import ./motion { Flow, Source, lands_on, leads_by_first, leads_to, pushes_onto }
 
-// Going along two tiles at once halves the jumps between strips, which miss the cache.
-const band_height = 2 * tile_height
+// Going along two patches at once halves the jumps between strips, which miss the cache.
+const band_height = 2 * patch_height
 
 type Shift = Int where 1 <= it < strip_width
 
@@ -51,8 +51,8 @@ pub fn Strokes.of(speeds: [Speed]) -> Strokes? {
 // The first and last strips each have code for their wall, so they can't be the same one.
 pub fn fits(positions: Board) -> Bool { strip_width < positions.width <= max_side }
 
-inline fn Strokes.reach_in_tiles(self) -> Int {
-  max(@even, max(@straight, @diagonal)).ceil_div(tile_height)
+inline fn Strokes.reach_in_patches(self) -> Int {
+  max(@even, max(@straight, @diagonal)).ceil_div(patch_height)
 }
 
 // Replaces the hit positions in `board` with the unhit ones that can lead to one of `later`.
@@ -102,7 +102,7 @@ inline fn Strokes.extend_walls(self, edit later: Board) {
 
     top = later.words[later.index(strip, 0)]
     bottom = later.words[later.index(strip, later.height - 1)]
-    pad(edit later, strip, @reach_in_tiles(), top, bottom)
+    pad(edit later, strip, @reach_in_patches(), top, bottom)
   }
 }
 
@@ -130,7 +130,7 @@ inline fn Strokes.step_band_back(
   })
 }
 
-// Replaces the hit positions in one tile with the unhit ones that `spread` has, and counts the
+// Replaces the hit positions in one patch with the unhit ones that `spread` has, and counts the
 // rest.
 inline fn keep_safe(
   at: Int,
@@ -141,13 +141,13 @@ inline fn keep_safe(
 ) {
   claim is_kept_at(at, spread, inside, old words, words)
 
-  var tile = load<band_height>(words, at)
+  var patch = load<band_height>(words, at)
   for k in 0..band_height {
-    doomed[k] = doomed[k] +% u32((inside & ~tile[k] & ~spread[k]).count_ones())
-    tile[k] = inside & ~tile[k] & spread[k]
+    doomed[k] = doomed[k] +% u32((inside & ~patch[k] & ~spread[k]).count_ones())
+    patch[k] = inside & ~patch[k] & spread[k]
   }
 
-  store(edit words, at, tile)
+  store(edit words, at, patch)
 }
 
 // Replaces the hit positions in `board` with the unhit ones that one of `earlier` can lead to.
@@ -155,7 +155,7 @@ inline fn keep_safe(
 pub simd fn Strokes.forward(self, edit earlier: Board, edit board: Board, source: Source) -> Int {
   require fits(earlier), board.width == earlier.width, board.height == earlier.height
 
-  for strip in 0..earlier.strip_count() { pad(edit earlier, strip, 2 * @reach_in_tiles(), 0, 0) }
+  for strip in 0..earlier.strip_count() { pad(edit earlier, strip, 2 * @reach_in_patches(), 0, 0) }
 
   fill_last_band(edit board)
 
@@ -163,17 +163,17 @@ pub simd fn Strokes.forward(self, edit earlier: Board, edit board: Board, source
   // still has the hits.
   var landed = [[u32(0); max_side / strip_width]; 2]
   walls = [0, board.height - 1]
-  for beyond in 0..@reach_in_tiles() {
+  for beyond in 0..@reach_in_patches() {
     for side in 0..2 {
       top = if side == 0 {
-        -(beyond + 1) * tile_height
+        -(beyond + 1) * patch_height
       } else {
-        board.height + beyond * tile_height
+        board.height + beyond * patch_height
       }
 
-      @spread_band<tile_height>(:forward, edit earlier, :kept, top, (strip, _, spread, inside) => {
+      @spread_band<patch_height>(:forward, edit earlier, :kept, top, (strip, _, spread, inside) => {
         var columns: u32 = 0
-        for k in 0..tile_height { columns |= spread[k] }
+        for k in 0..patch_height { columns |= spread[k] }
         landed[side][strip] |= columns & inside & ~board.words[board.index(strip, walls[side])]
       })
     }
@@ -182,13 +182,13 @@ pub simd fn Strokes.forward(self, edit earlier: Board, edit board: Board, source
   var alive = [u32(0); band_height]
   for top in 0..board.height by band_height {
     @spread_band<band_height>(:forward, edit earlier, source, top, (_, at, spread, inside) => {
-      var tile = load<band_height>(board.words, at)
+      var patch = load<band_height>(board.words, at)
       for k in 0..band_height {
-        tile[k] = inside & ~tile[k] & spread[k]
-        alive[k] = alive[k] +% u32(tile[k].count_ones())
+        patch[k] = inside & ~patch[k] & spread[k]
+        alive[k] = alive[k] +% u32(patch[k].count_ones())
       }
 
-      store(edit board.words, at, tile)
+      store(edit board.words, at, patch)
     })
   }
 
@@ -212,21 +212,21 @@ inline fn total(counts: [u32; band_height]) -> Int {
   sum
 }
 
-// Sets the padding above and below a strip, for this many tiles.
-inline fn pad(edit positions: Board, strip: Int, tiles: Int, above: u32, below: u32) {
+// Sets the padding above and below a strip, for this many patches.
+inline fn pad(edit positions: Board, strip: Int, patches: Int, above: u32, below: u32) {
   proved require 0 <= strip < positions.strip_count()
-  claim if 0 <= tiles <= 2 {
-    is_padded(positions, old positions, strip, tiles * tile_height, above, below)
+  claim if 0 <= patches <= 2 {
+    is_padded(positions, old positions, strip, patches * patch_height, above, below)
   }
 
   (first, end) = (positions.index(strip, 0), positions.index(strip, positions.height))
-  for tile in 0..tiles {
-    invariant if 0 <= tiles <= 2 {
-      is_padded(positions, old positions, strip, tile * tile_height, above, below)
+  for patch in 0..patches {
+    invariant if 0 <= patches <= 2 {
+      is_padded(positions, old positions, strip, patch * patch_height, above, below)
     }
 
-    store(edit positions.words, first - (tile + 1) * tile_height, [above; tile_height])
-    store(edit positions.words, end + tile * tile_height, [below; tile_height])
+    store(edit positions.words, first - (patch + 1) * patch_height, [above; patch_height])
+    store(edit positions.words, end + patch * patch_height, [below; patch_height])
   }
 }
 
@@ -262,7 +262,7 @@ inline fn clear_last_band(edit positions: Board) {
 }
 
 // Finds what's one input away from `positions`, in the n rows from `top`. For each strip, it
-// calls `keep` with the strip's number, the tile's index, the tile, and the columns on the field.
+// calls `keep` with the strip's number, the patch's index, the patch, and the columns on the field.
 // If the source is cleared, that's done to the band above, which no later band reads.
 inline fn Strokes.spread_band<n>(
   self,
@@ -349,7 +349,7 @@ inline fn Strokes.spread_band<n>(
   }
 }
 
-// A tile after the up-and-down part of each push. `even`, `straight` and `diagonal` have yet to be
+// A patch after the up-and-down part of each push. `even`, `straight` and `diagonal` have yet to be
 // pushed sideways by that stroke, and `upright` is finished.
 type Lifted<n> { even: [u32; n], straight: [u32; n], diagonal: [u32; n], upright: [u32; n] }
 
@@ -366,7 +366,7 @@ inline fn Strokes.lift<n>(self, words: [u32], at: Int) -> Lifted<n> {
   }
 }
 
-// Returns the positions that end up in their own tile.
+// Returns the positions that end up in their own patch.
 inline fn Strokes.within<n>(self, lifted: Lifted<n>) -> [u32; n] {
   claim every k in 0..n {
     every bit in 0..32 {
@@ -383,7 +383,7 @@ inline fn Strokes.within<n>(self, lifted: Lifted<n>) -> [u32; n] {
   either(either(either(lifted.upright, lifted.even), leftward), rightward)
 }
 
-// These return the positions that end up in the tile on the left, or on the right.
+// These return the positions that end up in the patch on the left, or on the right.
 inline fn Strokes.over_left<n>(self, lifted: Lifted<n>) -> [u32; n] {
   claim every k in 0..n {
     every bit in 0..32 {
@@ -405,17 +405,17 @@ inline fn Strokes.over_right<n>(self, lifted: Lifted<n>) -> [u32; n] {
 }
 
 inline fn Strokes.pushed<n>(self, lifted: Lifted<n>, push: fn(u32, Shift) -> u32) -> [u32; n] {
-  var tile: [u32; n] = [0; n]
+  var patch: [u32; n] = [0; n]
   for k in 0..n {
-    tile[k] = push(lifted.even[k], @even)
+    patch[k] = push(lifted.even[k], @even)
       | push(lifted.straight[k], @straight)
       | push(lifted.diagonal[k], @diagonal)
   }
 
-  tile
+  patch
 }
 
-// Returns a tile beyond a wall, in which each column is the wall's. `wall` has that column's bit.
+// Returns a patch beyond a wall, in which each column is the wall's. `wall` has that column's bit.
 inline fn Lifted.beyond_wall<n>(self, wall: u32) -> Lifted<n> { @filled_past_wall(wall, 0) }
 
 // Copies the wall's column to those that aren't `inside`, and keeps the others.
@@ -443,9 +443,9 @@ inline fn Lifted.mapped<n>(self, f: fn(u32) -> u32) -> Lifted<n> {
   }
 }
 
-inline fn mapped<n>(tile: [u32; n], f: fn(u32) -> u32) -> [u32; n] {
+inline fn mapped<n>(patch: [u32; n], f: fn(u32) -> u32) -> [u32; n] {
   var out: [u32; n] = [0; n]
-  for k in 0..n { out[k] = f(tile[k]) }
+  for k in 0..n { out[k] = f(patch[k]) }
   out
 }
 

@@ -4,7 +4,7 @@
 // forward. They differ only at a wall, where a whole band of positions lands on one line.
 part push, proofs/motion
 
-import ./board { Board, Length, column_mask, has_bit, load, store, strip_width, tile_height }
+import ./board { Board, Length, column_mask, has_bit, load, store, strip_width, patch_height }
 import ./fused { Strokes }
 import ./joystick { Input, Speed, Step, is_legal, max_step, stopped }
 

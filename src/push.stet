@@ -2,7 +2,7 @@
 part of motion
 
 // A strip is pushed sideways into a column, which has this many rows beyond each wall.
-const overhang = max_step + 1 + tile_height
+const overhang = max_step + 1 + patch_height
 
 // Sets `board` to the unhit positions that are this input away from `positions`.
 pub simd fn push(flow: Flow, input: Input, positions: Board, hits: Board, edit board: Board) {
@@ -75,11 +75,11 @@ inline fn shift_strip(positions: Board, strip: Int, offset: Int, edit out: [u32]
 
   source = strip + offset.floor_div(strip_width)
   skipped = offset.floor_mod(strip_width)
-  lefts = positions.tiles(source)
-  rights = positions.tiles(source + 1)[..lefts.size]
+  lefts = positions.patches(source)
+  rights = positions.patches(source + 1)[..lefts.size]
   left_inside = column_mask(source, 0, positions.width - 1)
   right_inside = column_mask(source + 1, 0, positions.width - 1)
-  combine_tiles(lefts, rights, edit out[..lefts.size], (left, right) => {
+  combine_patches(lefts, rights, edit out[..lefts.size], (left, right) => {
     straddling(left & left_inside, right & right_inside, skipped)
   })
 }
@@ -133,28 +133,28 @@ inline fn store_unhit(rows: [u32], hits: Board, strip: Int, edit board: Board) {
   }
 
   inside = column_mask(strip, 0, board.width - 1)
-  edit words = board.tiles(strip)
-  combine_tiles(rows[..words.size], hits.tiles(strip)[..words.size], edit words, (row, hit) => {
+  edit words = board.patches(strip)
+  combine_patches(rows[..words.size], hits.patches(strip)[..words.size], edit words, (row, hit) => {
     row & inside & ~hit
   })
 }
 
-// Going a whole tile at a time is twice as fast as a plain loop, on a strip of a few hundred rows.
-inline fn combine_tiles(
+// Going a whole patch at a time is twice as fast as a plain loop, on a strip of a few hundred rows.
+inline fn combine_patches(
   firsts: [u32],
   seconds: [u32],
   edit out: [u32],
   combine: fn(u32, u32) -> u32,
 ) {
-  proved require firsts.size == out.size, seconds.size == out.size, out.size % tile_height == 0
+  proved require firsts.size == out.size, seconds.size == out.size, out.size % patch_height == 0
   claim every y in 0..out.size { out[y] == combine(firsts[y], seconds[y]) }
 
-  for at in 0..out.size / tile_height {
-    invariant every y in 0..at * tile_height { out[y] == combine(firsts[y], seconds[y]) }
+  for at in 0..out.size / patch_height {
+    invariant every y in 0..at * patch_height { out[y] == combine(firsts[y], seconds[y]) }
 
-    var tile = load<tile_height>(firsts, at * tile_height)
-    second = load<tile_height>(seconds, at * tile_height)
-    for k in 0..tile_height { tile[k] = combine(tile[k], second[k]) }
-    store(edit out, at * tile_height, tile)
+    var patch = load<patch_height>(firsts, at * patch_height)
+    second = load<patch_height>(seconds, at * patch_height)
+    for k in 0..patch_height { patch[k] = combine(patch[k], second[k]) }
+    store(edit out, at * patch_height, patch)
   }
 }

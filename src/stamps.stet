@@ -1,10 +1,10 @@
-// Draws many copies of one picture, a whole tile at a time. Nothing is cut off, since whatever
+// Draws many copies of one picture, a whole patch at a time. Nothing is cut off, since whatever
 // hangs over the board's edge lands in its padding.
 part proofs/stamps
 
 import ./board {
-  Board, Stride, Tile, has_bit, load, padding_rows, padding_strips, store, strip_start, strip_width,
-  tile_height,
+  Board, Stride, Patch, has_bit, load, padding_rows, padding_strips, store, strip_start,
+  strip_width, patch_height,
 }
 import ./geometry { Point }
 import ./shape { Shadow }
@@ -18,14 +18,14 @@ pub type Stamp {
   pub readonly width: Int where 1 <= it <= max_width,
   pub readonly height: Int where 1 <= it <= max_height,
   strips: Int where 1 <= it <= padding_strips,
-  tiles: Int where 1 <= it <= 6,  // how many it can touch, from top to bottom
-  words: List<u32>,  // Each strip begins with a blank tile, and is filled up with blank rows.
+  patches: Int where 1 <= it <= 6,  // how many it can touch, from top to bottom
+  words: List<u32>,  // Each strip begins with a blank patch, and is filled up with blank rows.
 }
   claim @strips == @width.ceil_div(strip_width)
-    and @height + tile_height - 1 <= @tiles * tile_height
+    and @height + patch_height - 1 <= @patches * patch_height
   claim every x: Int {
     every y: Int {
-      if is_drawn(@words, @strips, @tiles, x, y) { x < @width and 0 <= y < @height }
+      if is_drawn(@words, @strips, @patches, x, y) { x < @width and 0 <= y < @height }
     }
   }
 
@@ -35,7 +35,7 @@ pub spec fn Stamp.holds(self, x: Int, y: Int) -> Bool {
 
   claim if result { 0 <= x < @width and 0 <= y < @height }
 
-  is_drawn(@words, @strips, @tiles, x, y)
+  is_drawn(@words, @strips, @patches, x, y)
 }
 
 // Whether the stamps add up to the shadow.
@@ -81,13 +81,13 @@ fn Stamp.new(shadow: Shadow, from: Point) -> Stamp {
   width = min(shadow.pixels.width - from.x, max_width)
   height = min(shadow.pixels.height - from.y, max_height)
   strips = width.ceil_div(strip_width)
-  tiles = (height + tile_height - 1).ceil_div(tile_height)
+  patches = (height + patch_height - 1).ceil_div(patch_height)
   var words = List<u32>()
   for strip in 0..strips {
-    invariant words.size == strip * (tiles + 1) * tile_height
+    invariant words.size == strip * (patches + 1) * patch_height
     invariant every done in 0..strip {
-      every y in -tile_height..tiles * tile_height {
-        image_word(words, tiles, done, y)
+      every y in -patch_height..patches * patch_height {
+        image_word(words, patches, done, y)
           == if 0 <= y < height {
             shadow.pixels.word(from.x / strip_width + done, from.y + y)
           } else {
@@ -96,12 +96,12 @@ fn Stamp.new(shadow: Shadow, from: Point) -> Stamp {
       }
     }
 
-    words.grow_by(tile_height, 0)
+    words.grow_by(patch_height, 0)
     words.extend(shadow.pixels.strip(from.x / strip_width + strip)[from.y..from.y + height])
-    words.grow_by(tiles * tile_height - height, 0)
+    words.grow_by(patches * patch_height - height, 0)
   }
 
-  Stamp { corner: shadow.area.corner().plus(from), width, height, strips, tiles, words }
+  Stamp { corner: shadow.area.corner().plus(from), width, height, strips, patches, words }
 }
 
 pub const max_places = 64
@@ -164,7 +164,7 @@ pub inline fn Stamp.spills_at(self, place: u32) -> Bool {
 
 // Adds the stamp at each place. It may set bits beyond the boards' width, so trim them after.
 //
-// Sparks that overlap have to wait for each other's tiles to be stored. Taking several boards in
+// Sparks that overlap have to wait for each other's patches to be stored. Taking several boards in
 // turn gives the processor other work to do meanwhile.
 pub simd fn Stamp.press<n>(self, places: Places<n>, edit boards: [Board]) {
   require boards.size == n
@@ -172,37 +172,37 @@ pub simd fn Stamp.press<n>(self, places: Places<n>, edit boards: [Board]) {
   claim @is_pressed(places, places.used, old boards, boards)
 
   // Each size has its own copy of the loop, which is unrolled.
-  match (@strips, @tiles) {
+  match (@strips, @patches) {
     (1, 2) => @press_sized(1, 2, places, edit boards)
-    (1, _) => @press_sized(1, @tiles, places, edit boards)
-    (2, _) => @press_sized(2, @tiles, places, edit boards)
-    else => @press_sized(3, @tiles, places, edit boards)
+    (1, _) => @press_sized(1, @patches, places, edit boards)
+    (2, _) => @press_sized(2, @patches, places, edit boards)
+    else => @press_sized(3, @patches, places, edit boards)
   }
 }
 
 inline fn Stamp.press_sized<n>(
   self,
   strips: Int,
-  tiles: Int,
+  patches: Int,
   places: Places<n>,
   edit boards: [Board],
 ) {
-  proved require strips == @strips, tiles == @tiles, boards.size == n, places.suit(self)
+  proved require strips == @strips, patches == @patches, boards.size == n, places.suit(self)
   claim @is_pressed(places, places.used, old boards, boards)
 
   stride = boards[0].stride
-  image = @words[..strips * (tiles + 1) * tile_height]
+  image = @words[..strips * (patches + 1) * patch_height]
   @press_each(
     image,
     strips,
-    tiles,
+    patches,
     false,
     places,
     places.used & ~places.spilling,
     stride,
     edit boards,
   )
-  @press_each(image, strips, tiles, true, places, places.spilling, stride, edit boards)
+  @press_each(image, strips, patches, true, places, places.spilling, stride, edit boards)
 }
 
 // Presses the copies that `mask` has a bit for.
@@ -210,14 +210,14 @@ inline fn Stamp.press_each<n>(
   self,
   image: [u32],
   strips: Int,
-  tiles: Int,
+  patches: Int,
   spills: Bool,
   places: Places<n>,
   mask: u64,
   stride: Stride,
   edit boards: [Board],
 ) {
-  proved require @has_image(image, strips, tiles), boards.size == n, stride == boards[0].stride
+  proved require @has_image(image, strips, patches), boards.size == n, stride == boards[0].stride
   proved require spills or every number in 0..max_places {
     every index in 0..n {
       if has_copy(mask, number) { not @spills_at(places.on_board[index][number]) }
@@ -254,7 +254,7 @@ inline fn Stamp.press_each<n>(
       @press_once(
         image,
         strips,
-        tiles,
+        patches,
         spills,
         places.on_board[index][number],
         stride,
@@ -271,13 +271,13 @@ inline fn Stamp.press_once(
   self,
   image: [u32],
   strips: Int,
-  tiles: Int,
+  patches: Int,
   spills: Bool,
   place: u32,
   stride: Stride,
   edit board: Board,
 ) {
-  proved require @has_image(image, strips, tiles), spills or not @spills_at(place)
+  proved require @has_image(image, strips, patches), spills or not @spills_at(place)
   claim if board.stride == stride {
     every x in 0..board.width {
       every y in 0..board.height {
@@ -289,56 +289,57 @@ inline fn Stamp.press_once(
   spec pressing = Pressing { stamp: self, stride, place, before: board.words }
   edit words = board.words[..]
   (word, shift) = (Int(place) / strip_width, Int(place) % strip_width)
-  (corner, first_row) = (word / tile_height * tile_height, tile_height - word % tile_height)
-  if corner + strips * stride + tiles * tile_height > words.size {
+  (corner, first_row) = (word / patch_height * patch_height, patch_height - word % patch_height)
+  if corner + strips * stride + patches * patch_height > words.size {
     panic("a stamp stays within the padding")
   }
 
-  for tile in 0..tiles {
-    invariant pressing.has_reached(words, tile, 0)
+  for patch in 0..patches {
+    invariant pressing.has_reached(words, patch, 0)
 
-    at = corner + tile * tile_height
-    var carry: Tile = [0; tile_height]
+    at = corner + patch * patch_height
+    var carry: Patch = [0; patch_height]
     for strip in 0..strips {
-      invariant pressing.has_reached(words, tile, strip)
-        and pressing.is_tile(carry, tile, strip, shift)
+      invariant pressing.has_reached(words, patch, strip)
+        and pressing.is_patch(carry, patch, strip, shift)
 
-      picture = load<tile_height>(image, (strip * (tiles + 1) + tile) * tile_height + first_row)
-      proof loads_picture(self, image, strip, tile, first_row, picture)
-      moved = shifted_tile(picture, shift, edit carry)
+      picture =
+        load<patch_height>(image, (strip * (patches + 1) + patch) * patch_height + first_row)
+      proof loads_picture(self, image, strip, patch, first_row, picture)
+      moved = shifted_patch(picture, shift, edit carry)
       spec before = words
-      add_tile(edit words, at + strip * stride, moved)
-      proof adds_tile(pressing, before, words, tile, strip, at + strip * stride, moved)
+      add_patch(edit words, at + strip * stride, moved)
+      proof adds_patch(pressing, before, words, patch, strip, at + strip * stride, moved)
     }
 
     spec before_spill = words
-    if spills { add_tile(edit words, at + strips * stride, carry) }
+    if spills { add_patch(edit words, at + strips * stride, carry) }
     proof if spills {
-      adds_tile(pressing, before_spill, words, tile, strips, at + strips * stride, carry)
+      adds_patch(pressing, before_spill, words, patch, strips, at + strips * stride, carry)
     }
   }
 
   proof if board.stride == stride { ends(pressing, old board, board) }
 }
 
-// Moves a tile's pixels to the right. `carry` has those that come in from the tile on its left, and
-// then those that go out.
-inline fn shifted_tile(picture: Tile, shift: Int, edit carry: Tile) -> Tile {
+// Moves a patch's pixels to the right. `carry` has those that come in from the patch on its left,
+// and then those that go out.
+inline fn shifted_patch(picture: Patch, shift: Int, edit carry: Patch) -> Patch {
   require 0 <= shift < strip_width
-  claim every k in 0..tile_height {
+  claim every k in 0..patch_height {
     every bit in 0..32 {
       has_bit(result[k], bit) == (has_bit((old carry)[k], bit) or has_bit(picture[k], bit - shift))
     }
   }
 
-  claim every k in 0..tile_height {
+  claim every k in 0..patch_height {
     every bit in 0..32 {
       has_bit(carry[k], bit) == has_bit(picture[k], strip_width + bit - shift)
     }
   }
 
-  var moved: Tile = [0; tile_height]
-  for k in 0..tile_height {
+  var moved: Patch = [0; patch_height]
+  for k in 0..patch_height {
     moved[k] = carry[k] | (picture[k] <<% shift)
     carry[k] = picture[k].rotate_left(shift) ^ (picture[k] <<% shift)
   }
@@ -346,10 +347,10 @@ inline fn shifted_tile(picture: Tile, shift: Int, edit carry: Tile) -> Tile {
   moved
 }
 
-inline fn add_tile(edit words: [u32], at: Int, added: Tile) {
+inline fn add_patch(edit words: [u32], at: Int, added: Patch) {
   claim has_added(old words, words, at, added)
 
-  var tile = load<tile_height>(words, at)
-  for k in 0..tile_height { tile[k] |= added[k] }
-  store(edit words, at, tile)
+  var patch = load<patch_height>(words, at)
+  for k in 0..patch_height { patch[k] |= added[k] }
+  store(edit words, at, patch)
 }

@@ -69,7 +69,8 @@ test "making the player larger never adds a safe position" (seed: u32) {
   for frame in 0..stage.frames { expect small[frame].has_all(large[frame]) }
 }
 
-// Growing by 20 pixels gives a stamp more tiles and strips, so the two are drawn by different code.
+// Growing by 20 pixels gives a stamp more patches and strips, so the two are drawn by different
+// code.
 test "a larger player gains no safe position on a long, tall stage" (seed: u32) {
   var rng = random.new(seed)
   stage = random_game(edit rng)

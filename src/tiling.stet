@@ -1,5 +1,4 @@
-// The square tiles by which a cabinet's table names a place to respawn. They have nothing to do
-// with the tiles that a board is stored in.
+// The square tiles by which a cabinet's table names a place to respawn.
 import ./board { Board }
 import ./geometry { Area, Point, Side }
 

@@ -28,7 +28,7 @@ spec fn follows(base: u32, rate: u32, course: Course, born: Int) -> Bool {
 spec fn Lanes.has_spark(self, k: Int, cohort: Cohort, number: Int) -> Bool {
   (x, y) = (cohort.swarm.course_x(number), cohort.swarm.course_y(number))
   born = cohort.swarm.birth(number)
-  0 <= k < tile_height
+  0 <= k < lane_count
     and @born[k] == born
     and born < swarm.max_count
     and follows(@x.base[k], @x.rate[k], x, born)
@@ -40,11 +40,11 @@ spec fn Lanes.has_spark(self, k: Int, cohort: Cohort, number: Int) -> Bool {
 // Whether the lanes have the cohort's sparks that are numbered below `end`, and no others.
 spec fn has_lanes(groups: [Lanes], cohort: Cohort, end: Int) -> Bool {
   0 <= cohort.first
-    and cohort.end - cohort.first <= groups.size * tile_height
+    and cohort.end - cohort.first <= groups.size * lane_count
     and cohort.ages.end <= swarm.max_count
     and every group, lanes in groups {
-      every k in 0..tile_height {
-        number = cohort.first + group * tile_height + k
+      every k in 0..lane_count {
+        number = cohort.first + group * lane_count + k
         if number < end {
           lanes.has_spark(k, cohort, number)
         } else {
@@ -85,7 +85,7 @@ spec fn Sight.place(self, is_burning: Bool, x: u32, y: u32) -> u32 {
 spec fn Flock.lane_place(self, sight: Sight, lanes: Lanes, k: Int, frame: Int) -> u32 {
   opaque
 
-  require 0 <= k < tile_height
+  require 0 <= k < lane_count
 
   x = own_part(lanes.x.base[k], lanes.x.rate[k], frame)
     +% shared_part(@pull.0, frame, sight.right())
@@ -97,12 +97,12 @@ spec fn Flock.lane_place(self, sight: Sight, lanes: Lanes, k: Int, frame: Int) -
 // Whether the places are those of the first `done` groups. One that isn't used would be 0.
 spec fn Flock.has_placed<n>(self, sight: Sight, places: Places<n>, first: Int, done: Int) -> Bool {
   every number in 0..max_size {
-    (group, is_used) = (number / tile_height, has_copy(places.used, number))
+    (group, is_used) = (number / lane_count, has_copy(places.used, number))
     if group >= min(done, @groups.size) {
       not is_used
     } else {
       every index in 0..n {
-        @lane_place(sight, @groups[group], number % tile_height, first + index)
+        @lane_place(sight, @groups[group], number % lane_count, first + index)
           == if is_used { places.on_board[index][number] } else { 0 }
       }
     }
@@ -116,10 +116,10 @@ proof fn none_is_burning(flock: Flock, sight: Sight, group: Int, first: Frame, c
   spec lanes = flock.groups[group]
 
   require first + count <= lanes.born[0] + flock.first_age
-    or lanes.born[tile_height - 1] + flock.end_age <= first
+    or lanes.born[lane_count - 1] + flock.end_age <= first
 
   claim every frame in first..first + count {
-    every k in 0..tile_height { flock.lane_place(sight, lanes, k, frame) == 0 }
+    every k in 0..lane_count { flock.lane_place(sight, lanes, k, frame) == 0 }
   }
 }
 
@@ -169,9 +169,9 @@ proof fn finds_pixel(
 }
 
 proof fn covers_its_spark(flock: Flock, sight: Sight, lane: Int, frame: Frame, x: Int, y: Int) {
-  require sight.is_in_range(), sight.wanted.holds(x, y), 0 <= lane < flock.groups.size * tile_height
+  require sight.is_in_range(), sight.wanted.holds(x, y), 0 <= lane < flock.groups.size * lane_count
 
-  spec (lanes, k) = (flock.groups[lane / tile_height], lane % tile_height)
+  spec (lanes, k) = (flock.groups[lane / lane_count], lane % lane_count)
   spec number = flock.cohort.first + lane
   claim sight.stamp.covers(sight.stride, flock.lane_place(sight, lanes, k, frame), x, y)
     == puts_pixel(flock.cohort, number, sight.stamp, frame, sight.origin.x + x, sight.origin.y + y)

@@ -156,7 +156,7 @@ spec fn Strokes.is_pushed<n>(self, lifted: Lifted<n>, k: Int, bit: Int, sign: In
       or has_bit(lifted.diagonal[k], bit - sign * @diagonal))
 }
 
-// Whether this is a strip's lifted tile, with nothing from column `end` on.
+// Whether this is a strip's lifted patch, with nothing from column `end` on.
 spec fn Band.lifts_before<n>(self, lifted: Lifted<n>, strip: Int, end: Int) -> Bool {
   opaque
   every k in 0..min(n, @later.height - @top) {
@@ -176,12 +176,12 @@ spec fn Band.lifts<n>(self, lifted: Lifted<n>, strip: Int) -> Bool {
   @lifts_before(lifted, strip, (strip + 1) * strip_width)
 }
 
-// Whether a strip's tile has the positions that lead to `later` in the strips before `end`.
-spec fn Band.gathers<n>(self, tile: [u32; n], strip: Int, end: Int) -> Bool {
+// Whether a strip's patch has the positions that lead to `later` in the strips before `end`.
+spec fn Band.gathers<n>(self, patch: [u32; n], strip: Int, end: Int) -> Bool {
   opaque
   every k in 0..min(n, @later.height - @top) {
     every bit in 0..@later.bits_in(strip) {
-      has_bit(tile[k], bit)
+      has_bit(patch[k], bit)
         == @strokes.leads_before(@later, strip * strip_width + bit, @top + k, end * strip_width)
     }
   }
@@ -303,23 +303,23 @@ proof fn carries<n>(band: Band, lifted: Lifted<n>, strip: Int) {
 proof fn adds_own<n>(band: Band, carry: [u32; n], lifted: Lifted<n>, strip: Int) {
   require band.gathers(carry, strip, strip), band.lifts(lifted, strip), strip >= 0
 
-  spec tile = either(carry, band.strokes.within(lifted))
-  claim band.gathers(tile, strip, strip + 1)
+  spec patch = either(carry, band.strokes.within(lifted))
+  claim band.gathers(patch, strip, strip + 1)
 
   unfold band.lifts_before(lifted, strip, (strip + 1) * strip_width)
   unfold band.gathers(carry, strip, strip)
-  unfold band.gathers(tile, strip, strip + 1)
+  unfold band.gathers(patch, strip, strip + 1)
 }
 
 proof fn finishes<n>(band: Band, pending: [u32; n], lifted: Lifted<n>, strip: Int) {
   require band.gathers(pending, strip, strip + 1), band.lifts(lifted, strip + 1)
 
-  spec tile = either(pending, band.strokes.over_left(lifted))
-  claim band.gathers(tile, strip, strip + 2)
+  spec patch = either(pending, band.strokes.over_left(lifted))
+  claim band.gathers(patch, strip, strip + 2)
 
   unfold band.lifts_before(lifted, strip + 1, (strip + 2) * strip_width)
   unfold band.gathers(pending, strip, strip + 1)
-  unfold band.gathers(tile, strip, strip + 2)
+  unfold band.gathers(patch, strip, strip + 2)
 }
 
 proof fn keeps_one_more(

@@ -1,21 +1,21 @@
 // Why pressing a stamp adds its pixels to a board, and no others.
 part of stamps
 
-spec fn image_word(words: [u32], tiles: Int, strip: Int, y: Int) -> u32 {
+spec fn image_word(words: [u32], patches: Int, strip: Int, y: Int) -> u32 {
   // There are at most three strips, and cases are easier for a proof than a product.
-  rows = (tiles + 1) * tile_height
+  rows = (patches + 1) * patch_height
   start = if strip == 0 { 0 } else if strip == 1 { rows } else { 2 * rows }
-  words.get(start + tile_height + y) else 0
+  words.get(start + patch_height + y) else 0
 }
 
-spec fn is_drawn(words: [u32], strips: Int, tiles: Int, x: Int, y: Int) -> Bool {
+spec fn is_drawn(words: [u32], strips: Int, patches: Int, x: Int, y: Int) -> Bool {
   0 <= x < strips * strip_width
-    and -tile_height <= y < tiles * tile_height
-    and has_bit(image_word(words, tiles, x / strip_width, y), x % strip_width)
+    and -patch_height <= y < patches * patch_height
+    and has_bit(image_word(words, patches, x / strip_width, y), x % strip_width)
 }
 
-spec fn Stamp.has_image(self, image: [u32], strips: Int, tiles: Int) -> Bool {
-  strips == @strips and tiles == @tiles and image.is_prefix_of(@words)
+spec fn Stamp.has_image(self, image: [u32], strips: Int, patches: Int) -> Bool {
+  strips == @strips and patches == @patches and image.is_prefix_of(@words)
 }
 
 // Whether the stamps are the shadow's pieces before this column and row of them.
@@ -113,42 +113,42 @@ spec fn Stamp.has_pressed(
     }
 }
 
-spec fn has_added(before: [u32], after: [u32], at: Int, added: Tile) -> Bool {
+spec fn has_added(before: [u32], after: [u32], at: Int, added: Patch) -> Bool {
   after.size == before.size and every i in 0..after.size {
-    after[i] == if at <= i < at + tile_height { before[i] | added[i - at] } else { before[i] }
+    after[i] == if at <= i < at + patch_height { before[i] | added[i - at] } else { before[i] }
   }
 }
 
 // One copy of a stamp, on its way onto a board's words.
 spec data Pressing { stamp: Stamp, stride: Stride, place: u32, before: List<u32> }
 
-// The stamp's row that's at the top of one of the tiles which it touches.
-spec fn Pressing.first_row(self, tile: Int) -> Int {
-  tile * tile_height - Int(@place) / strip_width % tile_height
+// The stamp's row that's at the top of one of the patches which it touches.
+spec fn Pressing.first_row(self, patch: Int) -> Int {
+  patch * patch_height - Int(@place) / strip_width % patch_height
 }
 
-// Whether these are the pixels that go on one of those tiles, in its first `columns`.
-spec fn Pressing.is_tile(self, words: Tile, tile: Int, strip: Int, columns: Int) -> Bool {
-  every k in 0..tile_height {
+// Whether these are the pixels that go on one of those patches, in its first `columns`.
+spec fn Pressing.is_patch(self, words: Patch, patch: Int, strip: Int, columns: Int) -> Bool {
+  every k in 0..patch_height {
     every bit in 0..32 {
       has_bit(words[k], bit)
         == (bit < columns
           and @stamp.holds(
             strip * strip_width + bit - Int(@place) % strip_width,
-            @first_row(tile) + k,
+            @first_row(patch) + k,
           ))
     }
   }
 }
 
-// Whether it has been added to the tiles before this one, in reading order.
-spec fn Pressing.has_reached(self, words: [u32], tile: Int, strip: Int) -> Bool {
+// Whether it has been added to the patches before this one, in reading order.
+spec fn Pressing.has_reached(self, words: [u32], patch: Int, strip: Int) -> Bool {
   opaque
-  top = top_of(@stride, @place) + @first_row(tile)
+  top = top_of(@stride, @place) + @first_row(patch)
   words.size == @before.size and every each: Size {
     every y in 0..@stride - padding_rows {
       i = strip_start(@stride, each) + y
-      is_done = y < top or (y < top + tile_height and each < strip_of(@stride, @place) + strip)
+      is_done = y < top or (y < top + patch_height and each < strip_of(@stride, @place) + strip)
       if 0 <= i < words.size {
         every bit in 0..32 {
           has_bit(words[i], bit)
@@ -164,43 +164,43 @@ proof fn loads_picture(
   stamp: Stamp,
   image: [u32],
   strip: Int,
-  tile: Int,
+  patch: Int,
   first_row: Int,
-  picture: Tile,
+  picture: Patch,
 ) {
-  spec at = (strip * (stamp.tiles + 1) + tile) * tile_height + first_row
+  spec at = (strip * (stamp.patches + 1) + patch) * patch_height + first_row
 
   require image.is_prefix_of(stamp.words),
     0 <= strip < stamp.strips,
-    0 <= tile < stamp.tiles,
-    0 < first_row <= tile_height
-  require 0 <= at <= image.size - tile_height
-    and every k in 0..tile_height { picture[k] == image[at + k] }
+    0 <= patch < stamp.patches,
+    0 < first_row <= patch_height
+  require 0 <= at <= image.size - patch_height
+    and every k in 0..patch_height { picture[k] == image[at + k] }
 
-  claim every k in 0..tile_height {
+  claim every k in 0..patch_height {
     every bit in 0..32 {
       has_bit(picture[k], bit)
-        == stamp.holds(strip * strip_width + bit, (tile - 1) * tile_height + first_row + k)
+        == stamp.holds(strip * strip_width + bit, (patch - 1) * patch_height + first_row + k)
     }
   }
 }
 
-// A tile can run on into the next strip's rows, but only where the stamp is blank.
-proof fn adds_tile(
+// A patch can run on into the next strip's rows, but only where the stamp is blank.
+proof fn adds_patch(
   pressing: Pressing,
   before: [u32],
   after: [u32],
-  tile: Int,
+  patch: Int,
   strip: Int,
   at: Int,
-  added: Tile,
+  added: Patch,
 ) {
-  require pressing.has_reached(before, tile, strip),
-    pressing.is_tile(added, tile, strip, 32),
+  require pressing.has_reached(before, patch, strip),
+    pressing.is_patch(added, patch, strip, 32),
     has_added(before, after, at, added)
   require at
-    == Int(pressing.place) / strip_width + pressing.first_row(tile) + strip * pressing.stride
-  claim pressing.has_reached(after, tile, strip + 1)
+    == Int(pressing.place) / strip_width + pressing.first_row(patch) + strip * pressing.stride
+  claim pressing.has_reached(after, patch, strip + 1)
 
   finds_word(pressing.stride, pressing.place, strip)
 }
@@ -211,7 +211,7 @@ proof fn finds_word(stride: Stride, place: u32, strip: Int) {
 }
 
 proof fn ends(pressing: Pressing, was: Board, now: Board) {
-  require pressing.has_reached(now.words, pressing.stamp.tiles, 0),
+  require pressing.has_reached(now.words, pressing.stamp.patches, 0),
     was.words == pressing.before,
     now.is_like(was),
     now.stride == pressing.stride
