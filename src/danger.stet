@@ -2,15 +2,16 @@
 part proofs/layers, proofs/painter
 
 import parallel
+import ./batch { Batch, batch_size }
 import ./board { Board }
-import ./flock { Flock, is_stamped, puts_pixel }
 import ./geometry { Area, Point, max_side }
+import ./lanes { Lanes, is_stamped, puts_pixel }
 import ./rules { is_hit, spark_hits }
 import ./shape { Shadow, Shape }
 import ./span { Span }
 import ./stage { Stage }
 import ./stamps { Places, Stamp }
-import ./swarm { Cohort, Frame, Spark, Swarm }
+import ./swarm { Frame, Spark, Swarm }
 
 // A painter takes on and drops sparks once in this many frames.
 const window_length = 64
@@ -19,7 +20,7 @@ const window_length = 64
 pub const frames_at_once = 4
 
 // Following a spark for this many frames too long costs only a few times as much as making it.
-const spare_life = 256
+const spare_frames = 256
 
 // A painter passes over this many layers with one test, if they're all over.
 const group_size = 64
@@ -137,16 +138,16 @@ fn layers_of(stage: Stage, index: Size, looks: [Look?]) -> List<Layer> {
   range = range_of(stage, index, looks)
   fired = swarm.fired_before(stage.frames)
   var layers = List<Layer>(), openings = List<Opening>(), found = List<List<Span>>()
-  for batch in 0..fired.ceil_div(flock.max_size) {
-    spec done = min(batch * flock.max_size, fired)
+  for batch in 0..fired.ceil_div(batch_size) {
+    spec done = min(batch * batch_size, fired)
 
     invariant every layer in layers { layer.is_of(stage, index, done) }
     invariant has_sparks(stage, layers, index, done)
     invariant batch % batches_at_once == 0
       or are_ages(stage, swarm, batch - batch % batches_at_once, fired, found)
 
-    first = batch * flock.max_size
-    end = min(first + flock.max_size, fired)
+    first = batch * batch_size
+    end = min(first + batch_size, fired)
     if batch % batches_at_once == 0 { found = ages_of_batches(stage, swarm, batch, fired, range) }
     earlier = replace(edit openings, [])
     spans = found[batch % batches_at_once]
@@ -170,7 +171,7 @@ fn add_layer(edit layers: List<Layer>, openings: [Opening], added: Layer) -> Ope
     edit layer = layers[opening.layer]
     ages = layer.ages.joined(added.ages)
     shortest = min(opening.shortest, added.ages.length())
-    if ages.length() <= 2 * shortest + spare_life {
+    if ages.length() <= 2 * shortest + spare_frames {
       (layer.end, layer.ages) = (added.end, ages)
       return Opening { ..opening, shortest }
     }
@@ -191,9 +192,9 @@ fn ages_of_batches(
   proved require is_range(stage, swarm, range)
   claim are_ages(stage, swarm, batch, fired, result)
 
-  parallel.filled_by(min(batches_at_once, fired.ceil_div(flock.max_size) - batch), each => {
-    first = (batch + each) * flock.max_size
-    ages_in_range(stage, swarm, first, min(first + flock.max_size, fired), range)
+  parallel.filled_by(min(batches_at_once, fired.ceil_div(batch_size) - batch), each => {
+    first = (batch + each) * batch_size
+    ages_in_range(stage, swarm, first, min(first + batch_size, fired), range)
   })
 }
 
@@ -242,30 +243,30 @@ fn add_span(edit spans: List<Span>, added: Span) {
 
   var whole = added
   for span in spans {
-    if span.gap_to(added) <= spare_life { whole = whole.joined(span) }
+    if span.gap_to(added) <= spare_frames { whole = whole.joined(span) }
   }
 
-  spans.retain(span => span.gap_to(added) > spare_life)
+  spans.retain(span => span.gap_to(added) > spare_frames)
   spans.insert(spans.count(span => span.first < whole.first), whole)
 }
 
-// Consecutive sparks of one layer, which matter from frame `first` up to `end`.
-type Batch { first: Int, end: Int, sprite: Size, sparks: Sparks }
+// A batch that's ready to draw, and matters from frame `first` up to `end`.
+type LoadedBatch { first: Int, end: Int, sprite: Size, layout: Layout }
 
-type Sparks =
-  | near(Flock)
-  | far(List<Visit>)  // These go too far for a flock's lanes.
+type Layout =
+  | lanes(Lanes)
+  | visits(List<Visit>)  // for sparks that go too far for lanes
 
 // A spark, for one of its stays near the field.
 type Visit { spark: Spark, ages: Span }
 
 // Draws frames in any order, and is fastest if each is next to the last. It holds only the sparks
-// that are near the field in one window of frames. Their key is a layer's number, and which 64 of
-// its swarm's sparks they are.
+// that are near the field in one window of frames. Their key is a layer's number, and which of its
+// swarm's batches they are.
 pub type Painter {
   pub readonly danger: read Danger,
   window: Int? = none,
-  batches: Map<(Int, Int), Batch> = Map(),
+  batches: Map<(Int, Int), LoadedBatch> = Map(),
 }
   claim are_batches(@danger, @batches)
   claim if @window is some(window) { has_window(@danger, @batches, window, @danger.layers.size) }
@@ -359,7 +360,7 @@ fn Painter.move_to(edit self, window: Int) {
 
   first = window * window_length
   end = min(first + window_length + frames_at_once - 1, @danger.stage.frames)
-  @batches.retain((_, batch) => batch.first < end and first < batch.end)
+  @batches.retain((_, loaded) => loaded.first < end and first < loaded.end)
 
   for group, gone in @danger.all_gone {
     invariant are_batches(@danger, @batches)
@@ -377,11 +378,11 @@ fn Painter.move_to(edit self, window: Int) {
       oldest = max(swarm.fired_before(first - layer.ages.end + 1), layer.first)
       unborn = min(swarm.fired_before(end - layer.ages.first), layer.end)
       if oldest >= unborn { continue }
-      for part in oldest / flock.max_size..(unborn - 1) / flock.max_size + 1 {
+      for batch in oldest / batch_size..(unborn - 1) / batch_size + 1 {
         invariant are_batches(@danger, @batches) and has_window(@danger, @batches, window, number)
-        invariant every done in oldest / flock.max_size..part { @batches.has((number, done)) }
+        invariant every done in oldest / batch_size..batch { @batches.has((number, done)) }
 
-        _ = @batches.get_or_insert_by((number, part), () => @danger.batch(layer, part))
+        _ = @batches.get_or_insert_by((number, batch), () => @danger.load(layer, batch))
       }
     }
   }
@@ -389,44 +390,44 @@ fn Painter.move_to(edit self, window: Int) {
   @window = window
 }
 
-fn Danger.batch(self, layer: Layer, part: Int) -> Batch {
+fn Danger.load(self, layer: Layer, batch: Int) -> LoadedBatch {
   require layer.swarm < @stage.swarms.size
-  claim result.is_of(@stage, layer.cohort(@stage.swarms[layer.swarm], part))
+  claim result.is_of(@stage, layer.batch(@stage.swarms[layer.swarm], batch))
 
   swarm = @stage.swarms[layer.swarm]
-  first = part * flock.max_size
-  end = min(first + flock.max_size, layer.end)
-  sparks = if flock.can_hold(swarm, layer.ages.end) {
-    Sparks.near(Flock.new(swarm, first, end, layer.ages))
+  first = batch * batch_size
+  end = min(first + batch_size, layer.end)
+  layout = if lanes.can_hold(swarm, layer.ages.end) {
+    Layout.lanes(Lanes.new(swarm, first, end, layer.ages))
   } else {
-    Sparks.far(find_visits(swarm, first, end, layer.ages, range_of(@stage, layer.swarm, @looks)))
+    Layout.visits(find_visits(swarm, first, end, layer.ages, range_of(@stage, layer.swarm, @looks)))
   }
 
-  Batch {
+  LoadedBatch {
     first: swarm.born(first) + layer.ages.first,
     end: swarm.born(end - 1) + layer.ages.end,
     sprite: swarm.sprite,
-    sparks,
+    layout,
   }
 }
 
 fn find_visits(swarm: Swarm, first: Int, end: Int, ages: Span, range: Area) -> List<Visit> {
-  spec cohort = Cohort { swarm, first, end, ages }
-  claim every visit in result { visit.is_of(cohort) }
+  spec batch = Batch { swarm, first, end, ages }
+  claim every visit in result { visit.is_of(batch) }
   claim every number in first..end {
     has_visits(swarm, number, range, result, ages.first, ages.end)
   }
 
   var visits = List<Visit>()
   swarm.each_numbered(first, end, (number, spark) => {
-    invariant every visit in visits { visit.is_of(cohort) }
+    invariant every visit in visits { visit.is_of(batch) }
     invariant every done in first..number {
       has_visits(swarm, done, range, visits, ages.first, ages.end)
     }
 
     var age = ages.first
     while spark.next_stay(age, ages.end, range) is some(stay) {
-      invariant every visit in visits { visit.is_of(cohort) }
+      invariant every visit in visits { visit.is_of(batch) }
       invariant every done in first..number {
         has_visits(swarm, done, range, visits, ages.first, ages.end)
       }
@@ -455,29 +456,29 @@ fn Painter.add_sparks<n>(self, first: Frame, origin: Point, wanted: Area, edit b
   spec var easel = Easel { boards, waiting, places: places[1] }
   spec var drawn: List<(Int, Int)> = []
   proof shows_nothing(canvas, @danger, easel)
-  for _key, batch in @batches {
+  for _key, loaded in @batches {
     invariant 0 <= turn <= 1 and easel == Easel { boards, waiting, places: places[1 - turn] }
     invariant canvas.shows(@danger, easel, drawn)
     invariant every key: (Int, Int) { drawn.has(key) == (@batches.has(key) and not _rest.has(key)) }
 
-    spec (cohort, before, earlier_keys) = (@danger.cohort(_key), easel, drawn)
+    spec (batch, before, earlier_keys) = (@danger.batch(_key), easel, drawn)
     spec drawn = drawn + [_key]
-    proof unfold batch.is_of(canvas.stage, cohort)
-    if first + n <= batch.first or batch.end <= first {
+    proof unfold loaded.is_of(canvas.stage, batch)
+    if first + n <= loaded.first or loaded.end <= first {
       proof skips_batch(canvas, @danger, easel, earlier_keys, _key)
       continue
     }
 
-    look = look_of(@danger.looks, batch.sprite)
-    match batch.sparks {
-      :near(sparks) => {
-        spec sprite = canvas.stage.sprites[batch.sprite]
-        proof adds_no_stamps(canvas, easel, cohort, look.stamps)
+    look = look_of(@danger.looks, loaded.sprite)
+    match loaded.layout {
+      :lanes(lanes) => {
+        spec sprite = canvas.stage.sprites[loaded.sprite]
+        proof adds_no_stamps(canvas, easel, batch, look.stamps)
         for done, stamp in look.stamps {
           invariant 0 <= turn <= 1 and easel == Easel { boards, waiting, places: places[1 - turn] }
-          invariant canvas.adds_stamps(before, easel, cohort, look.stamps, done)
+          invariant canvas.adds_stamps(before, easel, batch, look.stamps, done)
 
-          sparks.place(first, stamp, origin, wanted, boards[0].stride, edit places[turn])
+          lanes.place(first, stamp, origin, wanted, boards[0].stride, edit places[turn])
           turn = 1 - turn
           if waiting is some(earlier) { earlier.press(places[turn], edit boards) }
           waiting = stamp
@@ -485,15 +486,15 @@ fn Painter.add_sparks<n>(self, first: Frame, origin: Point, wanted: Area, edit b
           spec so_far = easel
           spec easel = Easel { boards, waiting, places: places[1 - turn] }
           proof stamp_is_in_range(look, sprite, canvas.stage.player, done)
-          proof adds_next_stamp(canvas, before, so_far, easel, cohort, look.stamps, done)
+          proof adds_next_stamp(canvas, before, so_far, easel, batch, look.stamps, done)
         }
 
-        proof adds_all_stamps(canvas, before, easel, cohort, look)
+        proof adds_all_stamps(canvas, before, easel, batch, look)
       }
-      :far(visits) => {
+      :visits(visits) => {
         add_visits(visits, look.shadow, first, origin, edit boards)
         spec easel = Easel { ..before, boards }
-        proof adds_far_sparks(canvas, before, boards, cohort, look, visits)
+        proof adds_far_sparks(canvas, before, boards, batch, look, visits)
       }
     }
 

@@ -83,9 +83,9 @@ test "a spark beyond the edge hits the part of the player that hangs over it" {
   expect points_of(drawn(stage, 299, 1)[0]).map(point => point.y) == [3]
 }
 
-test "a spark that goes too far for a flock is drawn only where it is" {
+test "a spark that goes too far for lanes is drawn only where it is" {
   stage = column("swarm dot\n from 0,2 angle 270 speed 7400 pull 0,50")
-  expect not flock.can_hold(stage.swarms[0], 298)
+  expect not lanes.can_hold(stage.swarms[0], 298)
   frames = drawn(stage, 0, 300)
   expect frames.count(board => not board.is_empty()) == 2 and points_of(frames[297])[0].y == 2
 }
@@ -96,7 +96,7 @@ test "a spark that's fired late in the longest stage is in the right place" {
   expect frames == [[], [0], [0], [1], [3]]
 }
 
-test "frames that are drawn together can go past the end of any stage, with near or far sparks" {
+test "frames that are drawn together can go past the end of any stage, in either layout" {
   frames = each(5, 64, 999_998, 999_999, 1_000_000)
   first = frames - each(1..=frames_at_once)
   stage =

@@ -190,7 +190,7 @@ pub fn random_recording(edit rng: Rng, stage: Stage) -> Recording {
 }
 
 // A stage that's too large for the plain model. It has hundreds of frames, blocks that are several
-// patches across, and swarms with more sparks than a flock holds.
+// patches across, and swarms with more sparks than a batch holds.
 pub fn random_game(edit rng: Rng) -> Stage {
   (width, height, frames) = (rng.between(20, 150), rng.between(10, 70), rng.between(1, 200))
   var sprites = List<Shape>(), swarms = List<Swarm>()

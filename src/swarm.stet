@@ -107,21 +107,6 @@ pub spec fn Swarm.fires(self, number: Int, spark: Spark) -> Bool {
     and spark.y.course() == @course_y(number)
 }
 
-// Consecutive sparks of a swarm, each of which is followed at these ages.
-pub spec data Cohort { swarm: Swarm, first: Int, end: Int, ages: Span }
-
-pub spec fn Cohort.is_burning(self, number: Int, frame: Int) -> Bool {
-  @first <= number < @end and @ages.holds(frame - @swarm.birth(number))
-}
-
-pub spec fn Cohort.x(self, number: Int, frame: Int) -> Int {
-  @swarm.course_x(number).pixel(frame - @swarm.birth(number))
-}
-
-pub spec fn Cohort.y(self, number: Int, frame: Int) -> Int {
-  @swarm.course_y(number).pixel(frame - @swarm.birth(number))
-}
-
 // Returns the number of the first spark that isn't fired before the frame.
 pub fn Swarm.fired_before(self, frame: Int) -> Int {
   claim 0 <= result <= @size()
@@ -317,7 +302,7 @@ pub spec fn Course.stays_within(self, limit: Int, life: Int) -> Bool {
   every age in 0..life { -limit < @place(age) < limit }
 }
 
-pub proof fn stays_near(swarm: Swarm, number: Int, life: Int, limit: Int) {
+pub proof fn stays_bounded(swarm: Swarm, number: Int, life: Int, limit: Int) {
   spec (x, y) = (swarm.course_x(number), swarm.course_y(number))
 
   require 0 <= number < swarm.size(), swarm.farthest(life) < limit
@@ -330,11 +315,11 @@ pub proof fn stays_near(swarm: Swarm, number: Int, life: Int, limit: Int) {
   product_at_most(volley, swarm.drift.1, swarm.volleys - 1, longer(swarm.drift))
   product_at_most(index, swarm.gap.0, swarm.count - 1, longer(swarm.gap))
   product_at_most(index, swarm.gap.1, swarm.count - 1, longer(swarm.gap))
-  course_stays_near(x, swarm.speed.abs(), longer(swarm.pull), life, limit)
-  course_stays_near(y, swarm.speed.abs(), longer(swarm.pull), life, limit)
+  course_stays_bounded(x, swarm.speed.abs(), longer(swarm.pull), life, limit)
+  course_stays_bounded(y, swarm.speed.abs(), longer(swarm.pull), life, limit)
 }
 
-proof fn course_stays_near(course: Course, speed: Int, pull: Int, life: Int, limit: Int) {
+proof fn course_stays_bounded(course: Course, speed: Int, pull: Int, life: Int, limit: Int) {
   require course.velocity.abs() <= speed, course.pull.abs() <= pull
   require course.start.abs() + speed * life + pull * life * life / 2 < limit
   claim course.stays_within(limit, life)

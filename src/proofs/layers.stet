@@ -57,9 +57,9 @@ spec fn has_ages(stage: Stage, swarm: Swarm, number: Int, spans: [Span], end: In
 // Whether these are the spans for some batches from this one on, of the first `fired` sparks.
 spec fn are_ages(stage: Stage, swarm: Swarm, batch: Int, fired: Int, found: [List<Span>]) -> Bool {
   every each, spans in found {
-    first = (batch + each) * flock.max_size
+    first = (batch + each) * batch_size
     (every span in spans { span.is_within(0, swarm.life) })
-      and every number in first..min(first + flock.max_size, fired) {
+      and every number in first..min(first + batch_size, fired) {
         has_ages(stage, swarm, number, spans, swarm.life)
       }
   }
@@ -68,7 +68,7 @@ spec fn are_ages(stage: Stage, swarm: Swarm, batch: Int, fired: Int, found: [Lis
 spec fn Layer.is_valid(self, stage: Stage) -> Bool {
   @swarm < stage.swarms.size
     and 0 <= @first < @end <= stage.swarms[@swarm].size()
-    and @first % flock.max_size == 0
+    and @first % batch_size == 0
     and @ages.is_within(0, stage.swarms[@swarm].life)
 }
 
@@ -77,12 +77,12 @@ spec fn Layer.is_of(self, stage: Stage, index: Int, count: Int) -> Bool {
   @is_valid(stage) and @swarm == index and @end <= count
 }
 
-spec fn includes(layers: [Layer], part: Layer) -> Bool {
+spec fn includes(layers: [Layer], inner: Layer) -> Bool {
   any layer in layers {
-    layer.swarm == part.swarm
-      and layer.first <= part.first
-      and part.end <= layer.end
-      and part.ages.is_within(layer.ages.first, layer.ages.end)
+    layer.swarm == inner.swarm
+      and layer.first <= inner.first
+      and inner.end <= layer.end
+      and inner.ages.is_within(layer.ages.first, layer.ages.end)
   }
 }
 

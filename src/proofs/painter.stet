@@ -1,42 +1,42 @@
 // Why a painter draws exactly the positions that are hit.
 part of danger
 
-spec fn Layer.cohort(self, swarm: Swarm, part: Int) -> Cohort {
-  first = part * flock.max_size
-  Cohort { swarm, first, end: min(first + flock.max_size, @end), ages: @ages }
+spec fn Layer.batch(self, swarm: Swarm, batch: Int) -> Batch {
+  first = batch * batch_size
+  Batch { swarm, first, end: min(first + batch_size, @end), ages: @ages }
 }
 
 spec fn Danger.has_key(self, key: (Int, Int)) -> Bool {
-  @layers.get(key.0) is some(layer) and layer.first <= key.1 * flock.max_size < layer.end
+  @layers.get(key.0) is some(layer) and layer.first <= key.1 * batch_size < layer.end
 }
 
 // The sparks that a batch's key stands for.
-spec fn Danger.cohort(self, key: (Int, Int)) -> Cohort {
+spec fn Danger.batch(self, key: (Int, Int)) -> Batch {
   require @has_key(key)
-  claim @stage.swarms.has(result.swarm) and is_cohort(@stage, result)
+  claim @stage.swarms.has(result.swarm) and is_batch(@stage, result)
 
-  @layers[key.0].cohort(@stage.swarms[@layers[key.0].swarm], key.1)
+  @layers[key.0].batch(@stage.swarms[@layers[key.0].swarm], key.1)
 }
 
-spec fn is_cohort(stage: Stage, cohort: Cohort) -> Bool {
-  0 <= cohort.first < cohort.end <= cohort.swarm.size()
-    and cohort.ages.is_within(0, cohort.swarm.life)
-    and cohort.swarm.sprite < stage.sprites.size
+spec fn is_batch(stage: Stage, batch: Batch) -> Bool {
+  0 <= batch.first < batch.end <= batch.swarm.size()
+    and batch.ages.is_within(0, batch.swarm.life)
+    and batch.swarm.sprite < stage.sprites.size
 }
 
-spec fn cohort_hits(stage: Stage, cohort: Cohort, frame: Int, x: Int, y: Int) -> Bool {
-  any number in cohort.first..cohort.end {
-    cohort.is_burning(number, frame) and spark_hits(stage, cohort.swarm, number, frame, x, y)
+spec fn batch_hits(stage: Stage, batch: Batch, frame: Int, x: Int, y: Int) -> Bool {
+  any number in batch.first..batch.end {
+    batch.is_burning(number, frame) and spark_hits(stage, batch.swarm, number, frame, x, y)
   }
 }
 
 spec fn Danger.key_hits(self, key: (Int, Int), frame: Int, x: Int, y: Int) -> Bool {
-  @has_key(key) and cohort_hits(@stage, @cohort(key), frame, x, y)
+  @has_key(key) and batch_hits(@stage, @batch(key), frame, x, y)
 }
 
-spec fn Visit.is_of(self, cohort: Cohort) -> Bool {
-  @ages.is_within(cohort.ages.first, cohort.ages.end)
-    and any number in cohort.first..cohort.end { cohort.swarm.fires(number, @spark) }
+spec fn Visit.is_of(self, batch: Batch) -> Bool {
+  @ages.is_within(batch.ages.first, batch.ages.end)
+    and any number in batch.first..batch.end { batch.swarm.fires(number, @spark) }
 }
 
 spec fn has_visit(swarm: Swarm, number: Int, visits: [Visit], age: Int) -> Bool {
@@ -59,32 +59,32 @@ spec fn has_visits(
   }
 }
 
-// Whether the visits are the cohort's, and have each of its sparks whenever that can hit.
-spec fn are_visits(stage: Stage, cohort: Cohort, visits: [Visit]) -> Bool {
-  (every visit in visits { visit.is_of(cohort) }) and every number in cohort.first..cohort.end {
+// Whether the visits are the batch's, and have each of its sparks whenever that can hit.
+spec fn are_visits(stage: Stage, batch: Batch, visits: [Visit]) -> Bool {
+  (every visit in visits { visit.is_of(batch) }) and every number in batch.first..batch.end {
     every frame in 0..stage.frames {
-      if cohort.is_burning(number, frame) and can_hit(stage, cohort.swarm, number, frame) {
-        has_visit(cohort.swarm, number, visits, frame - cohort.swarm.birth(number))
+      if batch.is_burning(number, frame) and can_hit(stage, batch.swarm, number, frame) {
+        has_visit(batch.swarm, number, visits, frame - batch.swarm.birth(number))
       }
     }
   }
 }
 
-spec fn Batch.is_of(self, stage: Stage, cohort: Cohort) -> Bool {
+spec fn LoadedBatch.is_of(self, stage: Stage, batch: Batch) -> Bool {
   opaque
-  Cohort { swarm, first, end, ages } = cohort
+  Batch { swarm, first, end, ages } = batch
   @first == swarm.birth(first) + ages.first
     and @end == swarm.birth(end - 1) + ages.end
     and @sprite == swarm.sprite
-    and match @sparks {
-      :near(sparks) => sparks.cohort == cohort
-      :far(visits) => are_visits(stage, cohort, visits)
+    and match @layout {
+      :lanes(lanes) => lanes.batch == batch
+      :visits(visits) => are_visits(stage, batch, visits)
     }
 }
 
-spec fn are_batches(danger: Danger, batches: Map<(Int, Int), Batch>) -> Bool {
-  every key, batch in batches {
-    danger.has_key(key) and batch.is_of(danger.stage, danger.cohort(key))
+spec fn are_batches(danger: Danger, batches: Map<(Int, Int), LoadedBatch>) -> Bool {
+  every key, loaded in batches {
+    danger.has_key(key) and loaded.is_of(danger.stage, danger.batch(key))
   }
 }
 
@@ -96,7 +96,7 @@ spec fn is_in_window(window: Int, frame: Int) -> Bool {
 // Whether there's a batch for each spark of the first `count` layers that burns in the window.
 spec fn has_window(
   danger: Danger,
-  batches: Map<(Int, Int), Batch>,
+  batches: Map<(Int, Int), LoadedBatch>,
   window: Int,
   count: Int,
 ) -> Bool {
@@ -106,7 +106,7 @@ spec fn has_window(
     every number in layer.first..layer.end {
       born = danger.stage.swarms[layer.swarm].birth(number)
       if index < count and born + layer.ages.first < end and first < born + layer.ages.end {
-        batches.has((index, number / flock.max_size))
+        batches.has((index, number / batch_size))
       }
     }
   }
@@ -155,8 +155,8 @@ spec fn Canvas.shows<n>(self, danger: Danger, easel: Easel<n>, keys: [(Int, Int)
   }
 }
 
-// Whether it has gained just one cohort's hits.
-spec fn Canvas.adds_cohort<n>(self, before: Easel<n>, after: Easel<n>, cohort: Cohort) -> Bool {
+// Whether it has gained just one batch's hits.
+spec fn Canvas.adds_batch<n>(self, before: Easel<n>, after: Easel<n>, batch: Batch) -> Bool {
   opaque
   @is_on(after) and every index in 0..n {
     every x: Int {
@@ -164,19 +164,19 @@ spec fn Canvas.adds_cohort<n>(self, before: Easel<n>, after: Easel<n>, cohort: C
         if @wants(index, x, y) {
           after.holds(index, x, y)
             == (before.holds(index, x, y)
-              or cohort_hits(@stage, cohort, @first + index, @origin.x + x, @origin.y + y))
+              or batch_hits(@stage, batch, @first + index, @origin.x + x, @origin.y + y))
         }
       }
     }
   }
 }
 
-// Whether it has gained just the first `count` pieces of the cohort's shadows.
+// Whether it has gained just the first `count` pieces of the batch's shadows.
 spec fn Canvas.adds_stamps<n>(
   self,
   before: Easel<n>,
   after: Easel<n>,
-  cohort: Cohort,
+  batch: Batch,
   pieces: [Stamp],
   count: Int,
 ) -> Bool {
@@ -191,7 +191,7 @@ spec fn Canvas.adds_stamps<n>(
           after.holds(index, x, y)
             == (before.holds(index, x, y) or any piece, stamp in pieces {
               piece < count
-                and is_stamped(cohort, stamp, @first + index, @origin.x + x, @origin.y + y)
+                and is_stamped(batch, stamp, @first + index, @origin.x + x, @origin.y + y)
             })
         }
       }
@@ -232,9 +232,9 @@ proof fn stamp_is_in_range(look: Look, sprite: Shape, player: Shape, piece: Size
   claim max(look.stamps[piece].corner.x.abs(), look.stamps[piece].corner.y.abs()) <= 3 * max_side
 }
 
-proof fn adds_no_stamps<n>(canvas: Canvas, easel: Easel<n>, cohort: Cohort, pieces: [Stamp]) {
+proof fn adds_no_stamps<n>(canvas: Canvas, easel: Easel<n>, batch: Batch, pieces: [Stamp]) {
   require canvas.is_on(easel)
-  claim canvas.adds_stamps(easel, easel, cohort, pieces, 0)
+  claim canvas.adds_stamps(easel, easel, batch, pieces, 0)
 }
 
 proof fn adds_next_stamp<n>(
@@ -242,11 +242,11 @@ proof fn adds_next_stamp<n>(
   before: Easel<n>,
   so_far: Easel<n>,
   after: Easel<n>,
-  cohort: Cohort,
+  batch: Batch,
   pieces: [Stamp],
   done: Size,
 ) {
-  require done < pieces.size, canvas.adds_stamps(before, so_far, cohort, pieces, done)
+  require done < pieces.size, canvas.adds_stamps(before, so_far, batch, pieces, done)
   require is_flushed(so_far, after.boards),
     after.waiting == pieces[done],
     after.places.suit(pieces[done])
@@ -262,7 +262,7 @@ proof fn adds_next_stamp<n>(
             y,
           )
             == is_stamped(
-              cohort,
+              batch,
               pieces[done],
               canvas.first + index,
               canvas.origin.x + x,
@@ -273,11 +273,11 @@ proof fn adds_next_stamp<n>(
     }
   }
 
-  claim canvas.adds_stamps(before, after, cohort, pieces, done + 1)
+  claim canvas.adds_stamps(before, after, batch, pieces, done + 1)
 
   flushes(canvas, so_far, after.boards)
-  unfold canvas.adds_stamps(before, so_far, cohort, pieces, done)
-  unfold canvas.adds_stamps(before, after, cohort, pieces, done + 1)
+  unfold canvas.adds_stamps(before, so_far, batch, pieces, done)
+  unfold canvas.adds_stamps(before, after, batch, pieces, done + 1)
 }
 
 // Whether these are the easel's boards, once any waiting stamp has been pressed.
@@ -302,15 +302,15 @@ proof fn adds_all_stamps<n>(
   canvas: Canvas,
   before: Easel<n>,
   after: Easel<n>,
-  cohort: Cohort,
+  batch: Batch,
   look: Look,
 ) {
   spec stage = canvas.stage
 
-  require is_cohort(stage, cohort), look.is_of(stage.sprites[cohort.swarm.sprite], stage.player)
-  require canvas.adds_stamps(before, after, cohort, look.stamps, look.stamps.size)
+  require is_batch(stage, batch), look.is_of(stage.sprites[batch.swarm.sprite], stage.player)
+  require canvas.adds_stamps(before, after, batch, look.stamps, look.stamps.size)
 
-  claim canvas.adds_cohort(before, after, cohort)
+  claim canvas.adds_batch(before, after, batch)
 
   prove every index in 0..n {
     every x: Int {
@@ -318,9 +318,9 @@ proof fn adds_all_stamps<n>(
         if canvas.wants(index, x, y) {
           after.holds(index, x, y)
             == (before.holds(index, x, y)
-              or cohort_hits(
+              or batch_hits(
                 stage,
-                cohort,
+                batch,
                 canvas.first + index,
                 canvas.origin.x + x,
                 canvas.origin.y + y,
@@ -331,7 +331,7 @@ proof fn adds_all_stamps<n>(
   } by {
     stamps_are_hits(
       stage,
-      cohort,
+      batch,
       look,
       canvas.first + index,
       canvas.origin.x + x,
@@ -340,21 +340,21 @@ proof fn adds_all_stamps<n>(
   }
 }
 
-proof fn stamps_are_hits(stage: Stage, cohort: Cohort, look: Look, frame: Int, x: Int, y: Int) {
-  require is_cohort(stage, cohort), look.is_of(stage.sprites[cohort.swarm.sprite], stage.player)
-  claim cohort_hits(stage, cohort, frame, x, y)
-    == any stamp in look.stamps { is_stamped(cohort, stamp, frame, x, y) }
+proof fn stamps_are_hits(stage: Stage, batch: Batch, look: Look, frame: Int, x: Int, y: Int) {
+  require is_batch(stage, batch), look.is_of(stage.sprites[batch.swarm.sprite], stage.player)
+  claim batch_hits(stage, batch, frame, x, y)
+    == any stamp in look.stamps { is_stamped(batch, stamp, frame, x, y) }
 
-  prove every number in cohort.first..cohort.end {
-    (cohort.is_burning(number, frame) and spark_hits(stage, cohort.swarm, number, frame, x, y))
-      == any stamp in look.stamps { puts_pixel(cohort, number, stamp, frame, x, y) }
+  prove every number in batch.first..batch.end {
+    (batch.is_burning(number, frame) and spark_hits(stage, batch.swarm, number, frame, x, y))
+      == any stamp in look.stamps { puts_pixel(batch, number, stamp, frame, x, y) }
   } by {
     look_is_touch(
       look,
-      stage.sprites[cohort.swarm.sprite],
+      stage.sprites[batch.swarm.sprite],
       stage.player,
-      x - cohort.x(number, frame),
-      y - cohort.y(number, frame),
+      x - batch.x(number, frame),
+      y - batch.y(number, frame),
     )
   }
 }
@@ -370,15 +370,15 @@ proof fn adds_far_sparks<n>(
   canvas: Canvas,
   before: Easel<n>,
   boards: [Board],
-  cohort: Cohort,
+  batch: Batch,
   look: Look,
   visits: [Visit],
 ) {
   spec stage = canvas.stage
   spec after = Easel { ..before, boards }
 
-  require is_cohort(stage, cohort), look.is_of(stage.sprites[cohort.swarm.sprite], stage.player)
-  require are_visits(stage, cohort, visits)
+  require is_batch(stage, batch), look.is_of(stage.sprites[batch.swarm.sprite], stage.player)
+  require are_visits(stage, batch, visits)
   require canvas.is_on(before), canvas.first >= 0, boards.size == n
   require every index, board in boards {
     has_gained(
@@ -391,10 +391,10 @@ proof fn adds_far_sparks<n>(
     )
   }
 
-  claim canvas.adds_cohort(before, after, cohort)
+  claim canvas.adds_batch(before, after, batch)
 
   prove look.shadow.pixels.is_trimmed() by {
-    unfold look.is_of(stage.sprites[cohort.swarm.sprite], stage.player)
+    unfold look.is_of(stage.sprites[batch.swarm.sprite], stage.player)
   }
 
   prove every index in 0..n {
@@ -403,9 +403,9 @@ proof fn adds_far_sparks<n>(
         if canvas.wants(index, x, y) {
           after.holds(index, x, y)
             == (before.holds(index, x, y)
-              or cohort_hits(
+              or batch_hits(
                 stage,
-                cohort,
+                batch,
                 canvas.first + index,
                 canvas.origin.x + x,
                 canvas.origin.y + y,
@@ -416,7 +416,7 @@ proof fn adds_far_sparks<n>(
   } by {
     shadows_are_hits(
       stage,
-      cohort,
+      batch,
       look,
       visits,
       canvas.first + index,
@@ -425,22 +425,22 @@ proof fn adds_far_sparks<n>(
     )
   }
 
-  unfold canvas.adds_cohort(before, after, cohort)
+  unfold canvas.adds_batch(before, after, batch)
 }
 
 proof fn shadows_are_hits(
   stage: Stage,
-  cohort: Cohort,
+  batch: Batch,
   look: Look,
   visits: [Visit],
   frame: Int,
   x: Int,
   y: Int,
 ) {
-  require is_cohort(stage, cohort), look.is_of(stage.sprites[cohort.swarm.sprite], stage.player)
-  require are_visits(stage, cohort, visits)
+  require is_batch(stage, batch), look.is_of(stage.sprites[batch.swarm.sprite], stage.player)
+  require are_visits(stage, batch, visits)
   require 0 <= frame < stage.frames, 0 <= x < stage.width, 0 <= y < stage.height
-  claim cohort_hits(stage, cohort, frame, x, y)
+  claim batch_hits(stage, batch, frame, x, y)
     == any visit in visits { casts_shadow(visit, look.shadow, frame, x, y) }
 }
 
@@ -458,7 +458,7 @@ proof fn shows_batch<n>(
   key: (Int, Int),
 ) {
   require canvas.stage == danger.stage, danger.has_key(key), canvas.shows(danger, before, keys)
-  require canvas.adds_cohort(before, after, danger.cohort(key))
+  require canvas.adds_batch(before, after, danger.batch(key))
   claim canvas.shows(danger, after, keys + [key])
 }
 
@@ -471,10 +471,10 @@ proof fn skips_batch<n>(
 ) {
   require canvas.stage == danger.stage, danger.has_key(key), canvas.shows(danger, easel, keys)
 
-  spec cohort = danger.cohort(key)
+  spec batch = danger.batch(key)
 
-  require canvas.first + n <= cohort.swarm.birth(cohort.first) + cohort.ages.first
-    or cohort.swarm.birth(cohort.end - 1) + cohort.ages.end <= canvas.first
+  require canvas.first + n <= batch.swarm.birth(batch.first) + batch.ages.first
+    or batch.swarm.birth(batch.end - 1) + batch.ages.end <= canvas.first
 
   claim canvas.shows(danger, easel, keys + [key])
 }
@@ -533,7 +533,7 @@ proof fn batches_are_hits(painter: Painter, keys: [(Int, Int)], frame: Int, x: I
       }
     }
   } by {
-    key = (index, number / flock.max_size)
+    key = (index, number / batch_size)
     prove painter.batches.has(key) and keys.has(key)
     prove danger.key_hits(key, frame, x, y)
   }

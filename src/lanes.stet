@@ -1,18 +1,17 @@
-// Up to 64 sparks of one swarm, laid out so that a frame's positions are found sixteen at a time.
+// A batch of sparks, laid out so that a frame's positions are found sixteen at a time.
 //
 // A spark's place is `start + velocity * age + pull * age * (age - 1) / 2`. With `frame - born` for
 // the age, that's `base + rate * frame`, plus a term for the pull that the whole swarm shares. The
 // lanes work that out modulo 2^32, which is exact for as long as the place itself fits.
-part proofs/flock
+part proofs/lanes
 
 import masks
+import ./batch { Batch, batch_size }
 import ./board { Stride, store }
 import ./geometry { Area, Point, max_side }
 import ./span { Span }
 import ./stamps { Places, Stamp, has_copy }
-import ./swarm { Cohort, Course, Frame, Pull, Swarm, Track, stays_near, unit }
-
-pub const max_size = stamps.max_places
+import ./swarm { Course, Frame, Pull, Swarm, Track, stays_bounded, unit }
 
 // A vector has this many lanes, and each has a number for one spark.
 const lane_count = 16
@@ -22,56 +21,56 @@ type PerLane = [u32; lane_count]
 type Axis { base: PerLane = [0; lane_count], rate: PerLane = [0; lane_count] }
 
 // A lane with no spark is born after every stage has ended.
-type Lanes { born: PerLane = [swarm.max_count; lane_count], x: Axis = Axis {}, y: Axis = Axis {} }
+type Vector { born: PerLane = [swarm.max_count; lane_count], x: Axis = Axis {}, y: Axis = Axis {} }
 
-pub type Flock {
-  groups: List<Lanes>,
+pub type Lanes {
+  vectors: List<Vector>,
   pull: (Pull, Pull),
   first_age: u32,
   end_age: u32,
-  pub readonly cohort: ProofOnly<Cohort>,
-} where groups.size <= max_size / lane_count
-  claim @pull == @cohort.swarm.pull
-    and @first_age == @cohort.ages.first
-    and @end_age == @cohort.ages.end
-    and has_lanes(@groups, @cohort, @cohort.end)
+  pub readonly batch: ProofOnly<Batch>,
+} where vectors.size <= batch_size / lane_count
+  claim @pull == @batch.swarm.pull
+    and @first_age == @batch.ages.first
+    and @end_age == @batch.ages.end
+    and has_lanes(@vectors, @batch, @batch.end)
 
 // Returns whether every spark of the swarm stays within 2^30 units of 0,0 up to this age. That's
 // about 100,000 pixels, and leaves room to add any field and any shadow.
 pub fn can_hold(swarm: Swarm, life: Int) -> Bool { swarm.farthest_place(life) < 1 << 30 }
 
 // Takes the swarm's sparks that are numbered from `first` up to `end`, to draw at these ages.
-pub fn Flock.new(swarm: Swarm, first: Int, end: Int, ages: Span) -> Flock {
-  require 0 <= end - first <= max_size,
+pub fn Lanes.new(swarm: Swarm, first: Int, end: Int, ages: Span) -> Lanes {
+  require 0 <= end - first <= batch_size,
     ages.end <= swarm.life,
     can_hold(swarm, ages.end),
     0 <= first,
     end <= swarm.volleys * swarm.count
-  spec cohort = Cohort { swarm, first, end, ages }
-  claim result.cohort == cohort
+  spec batch = Batch { swarm, first, end, ages }
+  claim result.batch == batch
 
-  var groups = List.filled((end - first).ceil_div(lane_count), Lanes {})
+  var vectors = List.filled((end - first).ceil_div(lane_count), Vector {})
   swarm.each_numbered(first, end, (number, spark) => {
-    invariant has_lanes(groups, cohort, number)
+    invariant has_lanes(vectors, batch, number)
 
     if max(spark.x.velocity.abs(), spark.y.velocity.abs()) > swarm.speed.abs() {
       panic("a sine or cosine is between -1 and 1")
     }
 
-    proof stays_near(swarm, number, ages.end, 1 << 30)
-    edit lanes = groups[(number - first) / lane_count]
+    proof stays_bounded(swarm, number, ages.end, 1 << 30)
+    edit vector = vectors[(number - first) / lane_count]
     lane = (number - first) % lane_count
-    lanes.born[lane] = u32(spark.born)
-    lanes.x.set(lane, spark.x, spark.born)
-    lanes.y.set(lane, spark.y, spark.born)
+    vector.born[lane] = u32(spark.born)
+    vector.x.set(lane, spark.x, spark.born)
+    vector.y.set(lane, spark.y, spark.born)
   })
 
-  Flock {
-    groups,
+  Lanes {
+    vectors,
     pull: swarm.pull,
     first_age: u32(ages.first),
     end_age: u32(ages.end),
-    cohort: proof_only(cohort),
+    batch: proof_only(batch),
   }
 }
 
@@ -87,26 +86,26 @@ inline fn Axis.set(edit self, lane: Int, track: Track, born: Frame) {
 }
 
 // Whether one of the sparks puts a pixel of this stamp on the field's x,y.
-pub spec fn is_stamped(cohort: Cohort, stamp: Stamp, frame: Int, x: Int, y: Int) -> Bool {
-  any number in cohort.first..cohort.end { puts_pixel(cohort, number, stamp, frame, x, y) }
+pub spec fn is_stamped(batch: Batch, stamp: Stamp, frame: Int, x: Int, y: Int) -> Bool {
+  any number in batch.first..batch.end { puts_pixel(batch, number, stamp, frame, x, y) }
 }
 
 pub spec fn puts_pixel(
-  cohort: Cohort,
+  batch: Batch,
   number: Int,
   stamp: Stamp,
   frame: Int,
   x: Int,
   y: Int,
 ) -> Bool {
-  (left, top) = (cohort.x(number, frame) + stamp.corner.x, cohort.y(number, frame) + stamp.corner.y)
-  cohort.is_burning(number, frame) and stamp.holds(x - left, y - top)
+  (left, top) = (batch.x(number, frame) + stamp.corner.x, batch.y(number, frame) + stamp.corner.y)
+  batch.is_burning(number, frame) and stamp.holds(x - left, y - top)
 }
 
 // Finds where the stamp goes for each burning spark, in n frames from `first` on. The boards have
 // their top left at `origin`, and a stamp that doesn't touch `wanted` is left out. That's measured
 // from the origin, and has to be on the boards.
-pub simd fn Flock.place<n>(
+pub simd fn Lanes.place<n>(
   self,
   first: Frame,
   stamp: Stamp,
@@ -122,7 +121,7 @@ pub simd fn Flock.place<n>(
       every y in wanted.top..wanted.bottom + 1 {
         if sight.is_in_range() {
           stamp.any_covers(stride, places.used, places.on_board[index], x, y)
-            == is_stamped(@cohort, stamp, first + index, origin.x + x, origin.y + y)
+            == is_stamped(@batch, stamp, first + index, origin.x + x, origin.y + y)
         }
       }
     }
@@ -145,21 +144,21 @@ pub simd fn Flock.place<n>(
   }
 
   (places.used, places.spilling) = (0, 0)
-  for group, lanes in @groups {
-    invariant places.suit(stamp) and @has_placed(sight, places, first, group)
+  for slot, vector in @vectors {
+    invariant places.suit(stamp) and @has_placed(sight, places, first, slot)
 
-    if first + n <= Int(lanes.born[0]) + @first_age
-        or Int(lanes.born[lane_count - 1]) + @end_age <= first {
-      proof none_is_burning(self, sight, group, first, n)
+    if first + n <= Int(vector.born[0]) + @first_age
+        or Int(vector.born[lane_count - 1]) + @end_age <= first {
+      proof none_is_burning(self, sight, slot, first, n)
       continue
     }
 
-    xs = lanes.x.positions(first, shared_x)
-    ys = lanes.y.positions(first, shared_y)
+    xs = vector.x.positions(first, shared_x)
+    ys = vector.y.positions(first, shared_y)
     prove every index in 0..n {
       every k in 0..lane_count {
-        @lane_place(sight, lanes, k, first + index)
-          == sight.place(@draws(u32(first + index) -% lanes.born[k]), xs[index][k], ys[index][k])
+        @lane_place(sight, vector, k, first + index)
+          == sight.place(@draws(u32(first + index) -% vector.born[k]), xs[index][k], ys[index][k])
       }
     }
 
@@ -170,7 +169,7 @@ pub simd fn Flock.place<n>(
     var any_place: PerLane = [0; lane_count], most_shift: PerLane = [0; lane_count]
     for index in 0..n {
       invariant every each in 0..n {
-        every number in 0..group * lane_count {
+        every number in 0..slot * lane_count {
           places.on_board[each][number] == before[each][number]
         }
       }
@@ -180,9 +179,9 @@ pub simd fn Flock.place<n>(
       }
 
       invariant every each in 0..index {
-        every number in group * lane_count..(group + 1) * lane_count {
+        every number in slot * lane_count..(slot + 1) * lane_count {
           (k, place) = (number % lane_count, places.on_board[each][number])
-          place == @lane_place(sight, lanes, k, first + each)
+          place == @lane_place(sight, vector, k, first + each)
             and place % 32 <= most_shift[k]
             and if place != 0 { any_place[k] != 0 }
         }
@@ -190,7 +189,7 @@ pub simd fn Flock.place<n>(
 
       var found: PerLane = [0; lane_count]
       for k in 0..lane_count {
-        age = u32(first + index) -% lanes.born[k]
+        age = u32(first + index) -% vector.born[k]
         is_seen = @draws(age) & (xs[index][k] < end_x) & (ys[index][k] < end_y)
         place = stamp.place(stride, xs[index][k] / unit +% left, ys[index][k] / unit +% top)
         found[k] = if is_seen { place } else { 0 }
@@ -198,17 +197,17 @@ pub simd fn Flock.place<n>(
         most_shift[k] = max(most_shift[k], found[k] % 32)
       }
 
-      prove every k in 0..lane_count { found[k] == @lane_place(sight, lanes, k, first + index) }
-      store(edit places.on_board[index], group * lane_count, found)
+      prove every k in 0..lane_count { found[k] == @lane_place(sight, vector, k, first + index) }
+      store(edit places.on_board[index], slot * lane_count, found)
     }
 
-    places.used |= u64(masks.bitmask_x16(k => any_place[k] != 0)) << (group * lane_count)
+    places.used |= u64(masks.bitmask_x16(k => any_place[k] != 0)) << (slot * lane_count)
     places.spilling |= u64(masks.bitmask_x16(k => stamp.spills_at(most_shift[k])))
-      << (group * lane_count)
+      << (slot * lane_count)
   }
 }
 
-inline fn Flock.draws(self, age: u32) -> Bool { (@first_age <= age) & (age < @end_age) }
+inline fn Lanes.draws(self, age: u32) -> Bool { (@first_age <= age) & (age < @end_age) }
 
 // Returns the part of a position that's the same for the whole swarm. `offset` is in pixels.
 inline fn shared_term(pull: Pull, frame: Int, offset: Int) -> u32 {

@@ -1,5 +1,5 @@
 // Why sums that wrap at 2^32 put each spark where the rules do.
-part of flock
+part of lanes
 
 spec fn wrapped(number: Int) -> u32 { u32(number.floor_mod(1 << 32)) }
 
@@ -25,36 +25,36 @@ spec fn follows(base: u32, rate: u32, course: Course, born: Int) -> Bool {
     and rate == wrapped(course.velocity - course.pull * born)
 }
 
-spec fn Lanes.has_spark(self, k: Int, cohort: Cohort, number: Int) -> Bool {
-  (x, y) = (cohort.swarm.course_x(number), cohort.swarm.course_y(number))
-  born = cohort.swarm.birth(number)
+spec fn Vector.has_spark(self, k: Int, batch: Batch, number: Int) -> Bool {
+  (x, y) = (batch.swarm.course_x(number), batch.swarm.course_y(number))
+  born = batch.swarm.birth(number)
   0 <= k < lane_count
     and @born[k] == born
     and born < swarm.max_count
     and follows(@x.base[k], @x.rate[k], x, born)
-    and x.stays_within(1 << 30, cohort.ages.end)
+    and x.stays_within(1 << 30, batch.ages.end)
     and follows(@y.base[k], @y.rate[k], y, born)
-    and y.stays_within(1 << 30, cohort.ages.end)
+    and y.stays_within(1 << 30, batch.ages.end)
 }
 
-// Whether the lanes have the cohort's sparks that are numbered below `end`, and no others.
-spec fn has_lanes(groups: [Lanes], cohort: Cohort, end: Int) -> Bool {
-  0 <= cohort.first
-    and cohort.end - cohort.first <= groups.size * lane_count
-    and cohort.ages.end <= swarm.max_count
-    and every group, lanes in groups {
+// Whether the lanes have the batch's sparks that are numbered below `end`, and no others.
+spec fn has_lanes(vectors: [Vector], batch: Batch, end: Int) -> Bool {
+  0 <= batch.first
+    and batch.end - batch.first <= vectors.size * lane_count
+    and batch.ages.end <= swarm.max_count
+    and every slot, vector in vectors {
       every k in 0..lane_count {
-        number = cohort.first + group * lane_count + k
+        number = batch.first + slot * lane_count + k
         if number < end {
-          lanes.has_spark(k, cohort, number)
+          vector.has_spark(k, batch, number)
         } else {
-          lanes.born[k] == swarm.max_count
+          vector.born[k] == swarm.max_count
         }
       }
     }
 }
 
-// What `Flock.place` is asked to look for.
+// What `Lanes.place` is asked to look for.
 pub spec data Sight { stamp: Stamp, origin: Point, wanted: Area, stride: Stride }
 
 pub spec fn Sight.is_in_range(self) -> Bool {
@@ -82,44 +82,44 @@ spec fn Sight.place(self, is_burning: Bool, x: u32, y: u32) -> u32 {
   @stamp.place(@stride, x / unit +% wrapped(@wanted.left), y / unit +% wrapped(@wanted.top))
 }
 
-spec fn Flock.lane_place(self, sight: Sight, lanes: Lanes, k: Int, frame: Int) -> u32 {
+spec fn Lanes.lane_place(self, sight: Sight, vector: Vector, k: Int, frame: Int) -> u32 {
   opaque
 
   require 0 <= k < lane_count
 
-  x = own_part(lanes.x.base[k], lanes.x.rate[k], frame)
+  x = own_part(vector.x.base[k], vector.x.rate[k], frame)
     +% shared_part(@pull.0, frame, sight.right())
-  y = own_part(lanes.y.base[k], lanes.y.rate[k], frame)
+  y = own_part(vector.y.base[k], vector.y.rate[k], frame)
     +% shared_part(@pull.1, frame, sight.bottom())
-  sight.place(@draws(wrapped(frame) -% lanes.born[k]), x, y)
+  sight.place(@draws(wrapped(frame) -% vector.born[k]), x, y)
 }
 
-// Whether the places are those of the first `done` groups. One that isn't used would be 0.
-spec fn Flock.has_placed<n>(self, sight: Sight, places: Places<n>, first: Int, done: Int) -> Bool {
-  every number in 0..max_size {
-    (group, is_used) = (number / lane_count, has_copy(places.used, number))
-    if group >= min(done, @groups.size) {
+// Whether the places are those of the first `done` vectors. One that isn't used would be 0.
+spec fn Lanes.has_placed<n>(self, sight: Sight, places: Places<n>, first: Int, done: Int) -> Bool {
+  every number in 0..batch_size {
+    (slot, is_used) = (number / lane_count, has_copy(places.used, number))
+    if slot >= min(done, @vectors.size) {
       not is_used
     } else {
       every index in 0..n {
-        @lane_place(sight, @groups[group], number % lane_count, first + index)
+        @lane_place(sight, @vectors[slot], number % lane_count, first + index)
           == if is_used { places.on_board[index][number] } else { 0 }
       }
     }
   }
 }
 
-// A group's sparks are in the order of their birth, so its first and last speak for it.
-proof fn none_is_burning(flock: Flock, sight: Sight, group: Int, first: Frame, count: Int) {
-  require 0 <= group < flock.groups.size, count <= swarm.max_count
+// A vector's sparks are in the order of their birth, so its first and last speak for it.
+proof fn none_is_burning(lanes: Lanes, sight: Sight, slot: Int, first: Frame, count: Int) {
+  require 0 <= slot < lanes.vectors.size, count <= swarm.max_count
 
-  spec lanes = flock.groups[group]
+  spec vector = lanes.vectors[slot]
 
-  require first + count <= lanes.born[0] + flock.first_age
-    or lanes.born[lane_count - 1] + flock.end_age <= first
+  require first + count <= vector.born[0] + lanes.first_age
+    or vector.born[lane_count - 1] + lanes.end_age <= first
 
   claim every frame in first..first + count {
-    every k in 0..lane_count { flock.lane_place(sight, lanes, k, frame) == 0 }
+    every k in 0..lane_count { lanes.lane_place(sight, vector, k, frame) == 0 }
   }
 }
 
@@ -134,7 +134,7 @@ proof fn sums_to_place(base: u32, rate: u32, course: Course, born: Int, frame: I
   pulled = course.pull * (frame * (frame - 1) / 2)
   prove age * (age - 1) / 2 == frame * (frame - 1) / 2 - born * frame + born * (born + 1) / 2
 
-  // This is the formula at the top of flock.stet.
+  // This is the formula at the top of lanes.stet.
   prove course.place(age) == whole_base + whole_rate * frame + pulled
   wraps_alike(whole_base, whole_rate, frame, pulled + offset * unit)
 }
@@ -168,33 +168,33 @@ proof fn finds_pixel(
   sums_to_place(base, rate, course, born, frame, offset)
 }
 
-proof fn covers_its_spark(flock: Flock, sight: Sight, lane: Int, frame: Frame, x: Int, y: Int) {
-  require sight.is_in_range(), sight.wanted.holds(x, y), 0 <= lane < flock.groups.size * lane_count
+proof fn covers_its_spark(lanes: Lanes, sight: Sight, lane: Int, frame: Frame, x: Int, y: Int) {
+  require sight.is_in_range(), sight.wanted.holds(x, y), 0 <= lane < lanes.vectors.size * lane_count
 
-  spec (lanes, k) = (flock.groups[lane / lane_count], lane % lane_count)
-  spec number = flock.cohort.first + lane
-  claim sight.stamp.covers(sight.stride, flock.lane_place(sight, lanes, k, frame), x, y)
-    == puts_pixel(flock.cohort, number, sight.stamp, frame, sight.origin.x + x, sight.origin.y + y)
+  spec (vector, k) = (lanes.vectors[lane / lane_count], lane % lane_count)
+  spec number = lanes.batch.first + lane
+  claim sight.stamp.covers(sight.stride, lanes.lane_place(sight, vector, k, frame), x, y)
+    == puts_pixel(lanes.batch, number, sight.stamp, frame, sight.origin.x + x, sight.origin.y + y)
 
-  prove flock.draws(wrapped(frame) -% lanes.born[k]) == flock.cohort.is_burning(number, frame)
-  if flock.cohort.is_burning(number, frame) {
-    fired_by = flock.cohort.swarm
+  prove lanes.draws(wrapped(frame) -% vector.born[k]) == lanes.batch.is_burning(number, frame)
+  if lanes.batch.is_burning(number, frame) {
+    fired_by = lanes.batch.swarm
     born = fired_by.birth(number)
     finds_pixel(
-      lanes.x.base[k],
-      lanes.x.rate[k],
+      vector.x.base[k],
+      vector.x.rate[k],
       fired_by.course_x(number),
       born,
-      flock.end_age,
+      lanes.end_age,
       frame,
       sight.right(),
     )
     finds_pixel(
-      lanes.y.base[k],
-      lanes.y.rate[k],
+      vector.y.base[k],
+      vector.y.rate[k],
       fired_by.course_y(number),
       born,
-      flock.end_age,
+      lanes.end_age,
       frame,
       sight.bottom(),
     )
@@ -202,7 +202,7 @@ proof fn covers_its_spark(flock: Flock, sight: Sight, lane: Int, frame: Frame, x
 }
 
 proof fn covers_the_sparks<n>(
-  flock: Flock,
+  lanes: Lanes,
   sight: Sight,
   places: Places<n>,
   first: Frame,
@@ -214,25 +214,25 @@ proof fn covers_the_sparks<n>(
     sight.wanted.holds(x, y),
     0 <= index < n,
     first + index < swarm.max_count
-  require flock.has_placed(sight, places, first, flock.groups.size)
+  require lanes.has_placed(sight, places, first, lanes.vectors.size)
 
   spec (frame, field_x, field_y) = (first + index, sight.origin.x + x, sight.origin.y + y)
   spec is_covered = sight.stamp.any_covers(sight.stride, places.used, places.on_board[index], x, y)
-  spec is_due = is_stamped(flock.cohort, sight.stamp, frame, field_x, field_y)
+  spec is_due = is_stamped(lanes.batch, sight.stamp, frame, field_x, field_y)
   claim is_covered == is_due
 
-  prove every lane in 0..max_size {
+  prove every lane in 0..batch_size {
     if has_copy(places.used, lane)
         and sight.stamp.covers(sight.stride, places.on_board[index][lane], x, y) {
       is_due
     }
   } by {
-    covers_its_spark(flock, sight, lane, frame, x, y)
+    covers_its_spark(lanes, sight, lane, frame, x, y)
   }
 
-  prove every number in flock.cohort.first..flock.cohort.end {
-    if puts_pixel(flock.cohort, number, sight.stamp, frame, field_x, field_y) { is_covered }
+  prove every number in lanes.batch.first..lanes.batch.end {
+    if puts_pixel(lanes.batch, number, sight.stamp, frame, field_x, field_y) { is_covered }
   } by {
-    covers_its_spark(flock, sight, number - flock.cohort.first, frame, x, y)
+    covers_its_spark(lanes, sight, number - lanes.batch.first, frame, x, y)
   }
 }
