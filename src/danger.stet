@@ -2,7 +2,7 @@
 part proofs/layers, proofs/painter
 
 import parallel
-import ./batch { Batch, batch_size }
+import ./batch { Batch, batch_size, sparks_of_batch }
 import ./board { Board }
 import ./geometry { Area, Point, max_side }
 import ./lanes { Lanes, is_stamped, puts_pixel }
@@ -30,13 +30,18 @@ const batches_at_once = 1024
 
 type Look { shadow: Shadow, stamps: List<Stamp> }
 
-// Consecutive sparks of one swarm, numbered from `first` up to `end`, that are near the field
-// at about the same ages. Sparks that leave and come back can be in several layers.
+// Consecutive sparks of one swarm, which are near the field at about the same ages. Sparks that
+// leave and come back can be in several layers.
 type Layer {
   swarm: Size,  // an index into the stage's swarms
-  first: Int,
-  end: Int,
+  sparks: Span,
   ages: Span,
+}
+
+fn Layer.frames(self, stage: Stage) -> Span { stage.swarms[@swarm].frames_of(@sparks, @ages) }
+
+fn Layer.sparks_during(self, stage: Stage, frames: Span) -> Span {
+  stage.swarms[@swarm].sparks_during(frames, @ages).intersection(@sparks)
 }
 
 pub type Danger {
@@ -88,7 +93,7 @@ fn make_layers(stage: Stage, looks: [Look?]) -> List<Layer> {
     layers.extend(own)
   }
 
-  layers.sort_by_int(layer => stage.swarms[layer.swarm].born(layer.first) + layer.ages.first)
+  layers.sort_by_int(layer => layer.frames(stage).first)
   layers
 }
 
@@ -98,7 +103,7 @@ fn find_all_gone(stage: Stage, layers: [Layer]) -> List<u32> {
   var all_gone = List.filled(layers.size.ceil_div(group_size), u32(0))
   for number, layer in layers {
     edit latest = all_gone[number / group_size]
-    latest = max(latest, u32(stage.swarms[layer.swarm].born(layer.end - 1) + layer.ages.end))
+    latest = max(latest, u32(layer.frames(stage).end))
   }
 
   all_gone
@@ -146,18 +151,17 @@ fn layers_of(stage: Stage, index: Size, looks: [Look?]) -> List<Layer> {
     invariant batch % batches_at_once == 0
       or are_ages(stage, swarm, batch - batch % batches_at_once, fired, found)
 
-    first = batch * batch_size
-    end = min(first + batch_size, fired)
+    sparks = sparks_of_batch(batch, fired)
     if batch % batches_at_once == 0 { found = ages_of_batches(stage, swarm, batch, fired, range) }
     earlier = replace(edit openings, [])
     spans = found[batch % batches_at_once]
     for count, ages in spans {
-      invariant has_sparks(stage, layers, index, first)
+      invariant has_sparks(stage, layers, index, sparks.first)
       invariant every each in 0..count {
-        includes(layers, Layer { swarm: index, first, end, ages: spans[each] })
+        includes(layers, Layer { swarm: index, sparks, ages: spans[each] })
       }
 
-      openings.push(add_layer(edit layers, earlier, Layer { swarm: index, first, end, ages }))
+      openings.push(add_layer(edit layers, earlier, Layer { swarm: index, sparks, ages }))
     }
   }
 
@@ -172,7 +176,7 @@ fn add_layer(edit layers: List<Layer>, openings: [Opening], added: Layer) -> Ope
     ages = layer.ages.joined(added.ages)
     shortest = min(opening.shortest, added.ages.length())
     if ages.length() <= 2 * shortest + spare_frames {
-      (layer.end, layer.ages) = (added.end, ages)
+      (layer.sparks.end, layer.ages) = (added.sparks.end, ages)
       return Opening { ..opening, shortest }
     }
   }
@@ -193,26 +197,30 @@ fn ages_of_batches(
   claim are_ages(stage, swarm, batch, fired, result)
 
   parallel.filled_by(min(batches_at_once, fired.ceil_div(batch_size) - batch), each => {
-    first = (batch + each) * batch_size
-    ages_in_range(stage, swarm, first, min(first + batch_size, fired), range)
+    ages_in_range(stage, swarm, sparks_of_batch(batch + each, fired), range)
   })
 }
 
 // Returns spans, in order, that have every age at which one of these sparks burns in the range.
-fn ages_in_range(stage: Stage, swarm: Swarm, first: Int, end: Int, range: Area) -> List<Span> {
+fn ages_in_range(stage: Stage, swarm: Swarm, sparks: Span, range: Area) -> List<Span> {
   proved require is_range(stage, swarm, range)
   claim every span in result { span.is_within(0, swarm.life) }
-  claim every number in first..end { has_ages(stage, swarm, number, result, swarm.life) }
+  claim every number in sparks.first..sparks.end {
+    has_ages(stage, swarm, number, result, swarm.life)
+  }
 
   var spans = List<Span>()
-  swarm.each_numbered(first, end, (number, spark) => {
-    invariant every done in first..number { has_ages(stage, swarm, done, spans, swarm.life) }
+  swarm.each_numbered(sparks.first, sparks.end, (number, spark) => {
+    invariant every done in sparks.first..number { has_ages(stage, swarm, done, spans, swarm.life) }
 
     // Only the gaps between the spans so far are searched, so most sparks take one test.
     limit = min(swarm.life, stage.frames - spark.born)
     var age = 0
     while age < limit {
-      invariant every done in first..number { has_ages(stage, swarm, done, spans, swarm.life) }
+      invariant every done in sparks.first..number {
+        has_ages(stage, swarm, done, spans, swarm.life)
+      }
+
       invariant has_ages(stage, swarm, number, spans, age)
 
       known = spans.first_where(span => span.end > age) else Span { first: limit, end: limit }
@@ -250,8 +258,8 @@ fn add_span(edit spans: List<Span>, added: Span) {
   spans.insert(spans.count(span => span.first < whole.first), whole)
 }
 
-// A batch that's ready to draw, and matters from frame `first` up to `end`.
-type LoadedBatch { first: Int, end: Int, sprite: Size, layout: Layout }
+// A batch that's ready to draw, and the frames in which it matters.
+type LoadedBatch { frames: Span, sprite: Size, layout: Layout }
 
 type Layout =
   | lanes(Lanes)
@@ -359,28 +367,29 @@ fn Painter.move_to(edit self, window: Int) {
   claim @window == window
 
   first = window * window_length
-  end = min(first + window_length + frames_at_once - 1, @danger.stage.frames)
-  @batches.retain((_, loaded) => loaded.first < end and first < loaded.end)
+  frames = Span {
+    first,
+    end: min(first + window_length + frames_at_once - 1, @danger.stage.frames),
+  }
+
+  @batches.retain((_, loaded) => loaded.frames.overlaps(frames))
 
   for group, gone in @danger.all_gone {
     invariant are_batches(@danger, @batches)
     invariant has_window(@danger, @batches, window, group * group_size)
 
     if gone <= first { continue }
-    leader = @danger.layers[group * group_size]
-    if @danger.stage.swarms[leader.swarm].born(leader.first) + leader.ages.first >= end { break }
+    if @danger.layers[group * group_size].frames(@danger.stage).first >= frames.end { break }
 
     for number in group * group_size..min((group + 1) * group_size, @danger.layers.size) {
       invariant are_batches(@danger, @batches) and has_window(@danger, @batches, window, number)
 
       layer = @danger.layers[number]
-      swarm = @danger.stage.swarms[layer.swarm]
-      oldest = max(swarm.fired_before(first - layer.ages.end + 1), layer.first)
-      unborn = min(swarm.fired_before(end - layer.ages.first), layer.end)
-      if oldest >= unborn { continue }
-      for batch in oldest / batch_size..(unborn - 1) / batch_size + 1 {
+      sparks = layer.sparks_during(@danger.stage, frames)
+      if sparks.is_empty() { continue }
+      for batch in sparks.first / batch_size..sparks.end.ceil_div(batch_size) {
         invariant are_batches(@danger, @batches) and has_window(@danger, @batches, window, number)
-        invariant every done in oldest / batch_size..batch { @batches.has((number, done)) }
+        invariant every done in sparks.first / batch_size..batch { @batches.has((number, done)) }
 
         _ = @batches.get_or_insert_by((number, batch), () => @danger.load(layer, batch))
       }
@@ -390,45 +399,40 @@ fn Painter.move_to(edit self, window: Int) {
   @window = window
 }
 
-fn Danger.load(self, layer: Layer, batch: Int) -> LoadedBatch {
+fn Danger.load(self, layer: Layer, index: Int) -> LoadedBatch {
   require layer.swarm < @stage.swarms.size
-  claim result.is_of(@stage, layer.batch(@stage.swarms[layer.swarm], batch))
+  proved require 0 <= index * batch_size < layer.sparks.end
+  claim result.is_of(@stage, layer.batch(@stage.swarms[layer.swarm], index))
 
   swarm = @stage.swarms[layer.swarm]
-  first = batch * batch_size
-  end = min(first + batch_size, layer.end)
-  layout = if lanes.can_hold(swarm, layer.ages.end) {
-    Layout.lanes(Lanes.new(swarm, first, end, layer.ages))
+  batch = Batch { swarm, sparks: sparks_of_batch(index, layer.sparks.end), ages: layer.ages }
+  layout = if lanes.can_hold(swarm, batch.ages.end) {
+    Layout.lanes(Lanes.new(batch))
   } else {
-    Layout.visits(find_visits(swarm, first, end, layer.ages, range_of(@stage, layer.swarm, @looks)))
+    Layout.visits(find_visits(batch, range_of(@stage, layer.swarm, @looks)))
   }
 
-  LoadedBatch {
-    first: swarm.born(first) + layer.ages.first,
-    end: swarm.born(end - 1) + layer.ages.end,
-    sprite: swarm.sprite,
-    layout,
-  }
+  LoadedBatch { frames: swarm.frames_of(batch.sparks, batch.ages), sprite: swarm.sprite, layout }
 }
 
-fn find_visits(swarm: Swarm, first: Int, end: Int, ages: Span, range: Area) -> List<Visit> {
-  spec batch = Batch { swarm, first, end, ages }
+fn find_visits(batch: Batch, range: Area) -> List<Visit> {
   claim every visit in result { visit.is_of(batch) }
-  claim every number in first..end {
-    has_visits(swarm, number, range, result, ages.first, ages.end)
+  claim every number in batch.sparks.first..batch.sparks.end {
+    has_visits(batch.swarm, number, range, result, batch.ages.first, batch.ages.end)
   }
 
+  Batch { swarm, sparks, ages } = batch
   var visits = List<Visit>()
-  swarm.each_numbered(first, end, (number, spark) => {
+  swarm.each_numbered(sparks.first, sparks.end, (number, spark) => {
     invariant every visit in visits { visit.is_of(batch) }
-    invariant every done in first..number {
+    invariant every done in sparks.first..number {
       has_visits(swarm, done, range, visits, ages.first, ages.end)
     }
 
     var age = ages.first
     while spark.next_stay(age, ages.end, range) is some(stay) {
       invariant every visit in visits { visit.is_of(batch) }
-      invariant every done in first..number {
+      invariant every done in sparks.first..number {
         has_visits(swarm, done, range, visits, ages.first, ages.end)
       }
 
@@ -464,7 +468,7 @@ fn Painter.add_sparks<n>(self, first: Frame, origin: Point, wanted: Area, edit b
     spec (batch, before, earlier_keys) = (@danger.batch(_key), easel, drawn)
     spec drawn = drawn + [_key]
     proof unfold loaded.is_of(canvas.stage, batch)
-    if first + n <= loaded.first or loaded.end <= first {
+    if not loaded.frames.overlaps(Span { first, end: first + n }) {
       proof skips_batch(canvas, @danger, easel, earlier_keys, _key)
       continue
     }

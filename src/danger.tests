@@ -110,8 +110,7 @@ test "frames that are drawn together can go past the end of any stage, in either
 
 test "sparks that stay on the field don't keep the rest of their swarm in flight" {
   stage = column("swarm dot\n from 0,-3000 count 5000 gap 0,3", frames: 9000)
-  layers = Danger.new(stage).layers.map(layer => (layer.first, layer.end))
-  expect layers == [(960, 1024)]
+  expect Danger.new(stage).layers.map(layer => layer.sparks) == [Span { first: 960, end: 1024 }]
   expect points_of(drawn(stage, 8999, 1)[0]).map(point => point.y) == [0, 3]
 }
 

@@ -9,7 +9,6 @@ import masks
 import ./batch { Batch, batch_size }
 import ./board { Stride, store }
 import ./geometry { Area, Point, max_side }
-import ./span { Span }
 import ./stamps { Places, Stamp, has_copy }
 import ./swarm { Course, Frame, Pull, Swarm, Track, stays_bounded, unit }
 
@@ -33,24 +32,23 @@ pub type Lanes {
   claim @pull == @batch.swarm.pull
     and @first_age == @batch.ages.first
     and @end_age == @batch.ages.end
-    and has_lanes(@vectors, @batch, @batch.end)
+    and has_lanes(@vectors, @batch, @batch.sparks.end)
 
 // Returns whether every spark of the swarm stays within 2^30 units of 0,0 up to this age. That's
 // about 100,000 pixels, and leaves room to add any field and any shadow.
 pub fn can_hold(swarm: Swarm, life: Int) -> Bool { swarm.farthest_place(life) < 1 << 30 }
 
-// Takes the swarm's sparks that are numbered from `first` up to `end`, to draw at these ages.
-pub fn Lanes.new(swarm: Swarm, first: Int, end: Int, ages: Span) -> Lanes {
-  require 0 <= end - first <= batch_size,
-    ages.end <= swarm.life,
-    can_hold(swarm, ages.end),
-    0 <= first,
-    end <= swarm.volleys * swarm.count
-  spec batch = Batch { swarm, first, end, ages }
+pub fn Lanes.new(batch: Batch) -> Lanes {
+  require 0 <= batch.sparks.length() <= batch_size,
+    batch.ages.end <= batch.swarm.life,
+    can_hold(batch.swarm, batch.ages.end),
+    0 <= batch.sparks.first,
+    batch.sparks.end <= batch.swarm.volleys * batch.swarm.count
   claim result.batch == batch
 
-  var vectors = List.filled((end - first).ceil_div(lane_count), Vector {})
-  swarm.each_numbered(first, end, (number, spark) => {
+  Batch { swarm, sparks, ages } = batch
+  var vectors = List.filled(sparks.length().ceil_div(lane_count), Vector {})
+  swarm.each_numbered(sparks.first, sparks.end, (number, spark) => {
     invariant has_lanes(vectors, batch, number)
 
     if max(spark.x.velocity.abs(), spark.y.velocity.abs()) > swarm.speed.abs() {
@@ -58,8 +56,8 @@ pub fn Lanes.new(swarm: Swarm, first: Int, end: Int, ages: Span) -> Lanes {
     }
 
     proof stays_bounded(swarm, number, ages.end, 1 << 30)
-    edit vector = vectors[(number - first) / lane_count]
-    lane = (number - first) % lane_count
+    edit vector = vectors[(number - sparks.first) / lane_count]
+    lane = (number - sparks.first) % lane_count
     vector.born[lane] = u32(spark.born)
     vector.x.set(lane, spark.x, spark.born)
     vector.y.set(lane, spark.y, spark.born)
@@ -87,7 +85,9 @@ inline fn Axis.set(edit self, lane: Int, track: Track, born: Frame) {
 
 // Whether one of the sparks puts a pixel of this stamp on the field's x,y.
 pub spec fn is_stamped(batch: Batch, stamp: Stamp, frame: Int, x: Int, y: Int) -> Bool {
-  any number in batch.first..batch.end { puts_pixel(batch, number, stamp, frame, x, y) }
+  any number in batch.sparks.first..batch.sparks.end {
+    puts_pixel(batch, number, stamp, frame, x, y)
+  }
 }
 
 pub spec fn puts_pixel(

@@ -116,10 +116,24 @@ pub fn Swarm.fired_before(self, frame: Int) -> Int {
 }
 
 // Returns the frame in which a spark is fired, which may be after the stage has ended.
-pub fn Swarm.born(self, number: Int) -> Int {
+fn Swarm.born(self, number: Int) -> Int {
   claim result == @birth(number)
 
   @at + number / @count * @every
+}
+
+// Returns the frames from when the first of these sparks reaches these ages, until the last has
+// passed them.
+pub fn Swarm.frames_of(self, sparks: Span, ages: Span) -> Span {
+  Span { first: @born(sparks.first) + ages.first, end: @born(sparks.end - 1) + ages.end }
+}
+
+// Returns the sparks that have one of these ages in one of these frames.
+pub fn Swarm.sparks_during(self, frames: Span, ages: Span) -> Span {
+  Span {
+    first: @fired_before(frames.first - ages.end + 1),
+    end: @fired_before(frames.end - ages.first),
+  }
 }
 
 // Calls `visit` with each spark that's fired from frame `first` up to `end`, and its number.

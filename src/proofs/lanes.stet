@@ -39,12 +39,12 @@ spec fn Vector.has_spark(self, k: Int, batch: Batch, number: Int) -> Bool {
 
 // Whether the lanes have the batch's sparks that are numbered below `end`, and no others.
 spec fn has_lanes(vectors: [Vector], batch: Batch, end: Int) -> Bool {
-  0 <= batch.first
-    and batch.end - batch.first <= vectors.size * lane_count
+  0 <= batch.sparks.first
+    and batch.sparks.end - batch.sparks.first <= vectors.size * lane_count
     and batch.ages.end <= swarm.max_count
     and every slot, vector in vectors {
       every k in 0..lane_count {
-        number = batch.first + slot * lane_count + k
+        number = batch.sparks.first + slot * lane_count + k
         if number < end {
           vector.has_spark(k, batch, number)
         } else {
@@ -172,7 +172,7 @@ proof fn covers_its_spark(lanes: Lanes, sight: Sight, lane: Int, frame: Frame, x
   require sight.is_in_range(), sight.wanted.holds(x, y), 0 <= lane < lanes.vectors.size * lane_count
 
   spec (vector, k) = (lanes.vectors[lane / lane_count], lane % lane_count)
-  spec number = lanes.batch.first + lane
+  spec number = lanes.batch.sparks.first + lane
   claim sight.stamp.covers(sight.stride, lanes.lane_place(sight, vector, k, frame), x, y)
     == puts_pixel(lanes.batch, number, sight.stamp, frame, sight.origin.x + x, sight.origin.y + y)
 
@@ -230,9 +230,9 @@ proof fn covers_the_sparks<n>(
     covers_its_spark(lanes, sight, lane, frame, x, y)
   }
 
-  prove every number in lanes.batch.first..lanes.batch.end {
+  prove every number in lanes.batch.sparks.first..lanes.batch.sparks.end {
     if puts_pixel(lanes.batch, number, sight.stamp, frame, field_x, field_y) { is_covered }
   } by {
-    covers_its_spark(lanes, sight, number - lanes.batch.first, frame, x, y)
+    covers_its_spark(lanes, sight, number - lanes.batch.sparks.first, frame, x, y)
   }
 }

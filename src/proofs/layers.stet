@@ -67,27 +67,27 @@ spec fn are_ages(stage: Stage, swarm: Swarm, batch: Int, fired: Int, found: [Lis
 
 spec fn Layer.is_valid(self, stage: Stage) -> Bool {
   @swarm < stage.swarms.size
-    and 0 <= @first < @end <= stage.swarms[@swarm].size()
-    and @first % batch_size == 0
+    and @sparks.is_within(0, stage.swarms[@swarm].size())
+    and @sparks.first % batch_size == 0
     and @ages.is_within(0, stage.swarms[@swarm].life)
 }
 
 // Whether it's a layer of one swarm's first `count` sparks.
 spec fn Layer.is_of(self, stage: Stage, index: Int, count: Int) -> Bool {
-  @is_valid(stage) and @swarm == index and @end <= count
+  @is_valid(stage) and @swarm == index and @sparks.end <= count
 }
 
 spec fn includes(layers: [Layer], inner: Layer) -> Bool {
   any layer in layers {
     layer.swarm == inner.swarm
-      and layer.first <= inner.first
-      and inner.end <= layer.end
+      and layer.sparks.first <= inner.sparks.first
+      and inner.sparks.end <= layer.sparks.end
       and inner.ages.is_within(layer.ages.first, layer.ages.end)
   }
 }
 
 spec fn Layer.has_spark(self, index: Int, number: Int, age: Int) -> Bool {
-  @swarm == index and @first <= number < @end and @ages.holds(age)
+  @swarm == index and @sparks.holds(number) and @ages.holds(age)
 }
 
 // Whether a layer has each of one swarm's first `count` sparks, whenever that can hit.
@@ -110,12 +110,12 @@ spec fn are_layers(stage: Stage, layers: [Layer]) -> Bool {
 // The frame in which a layer's first spark is taken on, and the one by which its last is over.
 spec fn Layer.begins(self, stage: Stage) -> Int {
   swarm = stage.swarms.get(@swarm) else return 0
-  swarm.birth(@first) + @ages.first
+  swarm.birth(@sparks.first) + @ages.first
 }
 
 spec fn Layer.gone(self, stage: Stage) -> Int {
   swarm = stage.swarms.get(@swarm) else return 0
-  swarm.birth(@end - 1) + @ages.end
+  swarm.birth(@sparks.end - 1) + @ages.end
 }
 
 spec fn begin_in_order(stage: Stage, layers: [Layer]) -> Bool {

@@ -2,12 +2,14 @@
 part of danger
 
 spec fn Layer.batch(self, swarm: Swarm, batch: Int) -> Batch {
+  require 0 <= batch * batch_size < @sparks.end
+
   first = batch * batch_size
-  Batch { swarm, first, end: min(first + batch_size, @end), ages: @ages }
+  Batch { swarm, sparks: Span { first, end: min(first + batch_size, @sparks.end) }, ages: @ages }
 }
 
 spec fn Danger.has_key(self, key: (Int, Int)) -> Bool {
-  @layers.get(key.0) is some(layer) and layer.first <= key.1 * batch_size < layer.end
+  @layers.get(key.0) is some(layer) and layer.sparks.first <= key.1 * batch_size < layer.sparks.end
 }
 
 // The sparks that a batch's key stands for.
@@ -19,13 +21,13 @@ spec fn Danger.batch(self, key: (Int, Int)) -> Batch {
 }
 
 spec fn is_batch(stage: Stage, batch: Batch) -> Bool {
-  0 <= batch.first < batch.end <= batch.swarm.size()
+  0 <= batch.sparks.first < batch.sparks.end <= batch.swarm.size()
     and batch.ages.is_within(0, batch.swarm.life)
     and batch.swarm.sprite < stage.sprites.size
 }
 
 spec fn batch_hits(stage: Stage, batch: Batch, frame: Int, x: Int, y: Int) -> Bool {
-  any number in batch.first..batch.end {
+  any number in batch.sparks.first..batch.sparks.end {
     batch.is_burning(number, frame) and spark_hits(stage, batch.swarm, number, frame, x, y)
   }
 }
@@ -36,7 +38,7 @@ spec fn Danger.key_hits(self, key: (Int, Int), frame: Int, x: Int, y: Int) -> Bo
 
 spec fn Visit.is_of(self, batch: Batch) -> Bool {
   @ages.is_within(batch.ages.first, batch.ages.end)
-    and any number in batch.first..batch.end { batch.swarm.fires(number, @spark) }
+    and any number in batch.sparks.first..batch.sparks.end { batch.swarm.fires(number, @spark) }
 }
 
 spec fn has_visit(swarm: Swarm, number: Int, visits: [Visit], age: Int) -> Bool {
@@ -61,20 +63,21 @@ spec fn has_visits(
 
 // Whether the visits are the batch's, and have each of its sparks whenever that can hit.
 spec fn are_visits(stage: Stage, batch: Batch, visits: [Visit]) -> Bool {
-  (every visit in visits { visit.is_of(batch) }) and every number in batch.first..batch.end {
-    every frame in 0..stage.frames {
-      if batch.is_burning(number, frame) and can_hit(stage, batch.swarm, number, frame) {
-        has_visit(batch.swarm, number, visits, frame - batch.swarm.birth(number))
+  (every visit in visits { visit.is_of(batch) })
+    and every number in batch.sparks.first..batch.sparks.end {
+      every frame in 0..stage.frames {
+        if batch.is_burning(number, frame) and can_hit(stage, batch.swarm, number, frame) {
+          has_visit(batch.swarm, number, visits, frame - batch.swarm.birth(number))
+        }
       }
     }
-  }
 }
 
 spec fn LoadedBatch.is_of(self, stage: Stage, batch: Batch) -> Bool {
   opaque
-  Batch { swarm, first, end, ages } = batch
-  @first == swarm.birth(first) + ages.first
-    and @end == swarm.birth(end - 1) + ages.end
+  Batch { swarm, sparks, ages } = batch
+  @frames.first == swarm.birth(sparks.first) + ages.first
+    and @frames.end == swarm.birth(sparks.end - 1) + ages.end
     and @sprite == swarm.sprite
     and match @layout {
       :lanes(lanes) => lanes.batch == batch
@@ -103,7 +106,7 @@ spec fn has_window(
   first = window * window_length
   end = min(first + window_length + frames_at_once - 1, danger.stage.frames)
   every index, layer in danger.layers {
-    every number in layer.first..layer.end {
+    every number in layer.sparks.first..layer.sparks.end {
       born = danger.stage.swarms[layer.swarm].birth(number)
       if index < count and born + layer.ages.first < end and first < born + layer.ages.end {
         batches.has((index, number / batch_size))
@@ -345,7 +348,7 @@ proof fn stamps_are_hits(stage: Stage, batch: Batch, look: Look, frame: Int, x: 
   claim batch_hits(stage, batch, frame, x, y)
     == any stamp in look.stamps { is_stamped(batch, stamp, frame, x, y) }
 
-  prove every number in batch.first..batch.end {
+  prove every number in batch.sparks.first..batch.sparks.end {
     (batch.is_burning(number, frame) and spark_hits(stage, batch.swarm, number, frame, x, y))
       == any stamp in look.stamps { puts_pixel(batch, number, stamp, frame, x, y) }
   } by {
@@ -473,8 +476,8 @@ proof fn skips_batch<n>(
 
   spec batch = danger.batch(key)
 
-  require canvas.first + n <= batch.swarm.birth(batch.first) + batch.ages.first
-    or batch.swarm.birth(batch.end - 1) + batch.ages.end <= canvas.first
+  require canvas.first + n <= batch.swarm.birth(batch.sparks.first) + batch.ages.first
+    or batch.swarm.birth(batch.sparks.end - 1) + batch.ages.end <= canvas.first
 
   claim canvas.shows(danger, easel, keys + [key])
 }
@@ -525,7 +528,7 @@ proof fn batches_are_hits(painter: Painter, keys: [(Int, Int)], frame: Int, x: I
   claim is_hit(stage, frame, x, y) == is_drawn
 
   prove every index, layer in danger.layers {
-    every number in layer.first..layer.end {
+    every number in layer.sparks.first..layer.sparks.end {
       swarm = stage.swarms[layer.swarm]
       if spark_hits(stage, swarm, number, frame, x, y)
           and layer.ages.holds(frame - swarm.birth(number)) {
