@@ -142,31 +142,57 @@ fn layers_of(stage: Stage, index: Size, looks: [Look?]) -> List<Layer> {
   swarm = stage.swarms[index]
   range = range_of(stage, index, looks)
   fired = swarm.fired_before(stage.frames)
-  var layers = List<Layer>(), openings = List<Opening>(), found = List<List<Span>>()
-  for batch in 0..fired.ceil_div(batch_size) {
-    spec done = min(batch * batch_size, fired)
+  var layers = List<Layer>(), openings = List<Opening>(), done = 0
+  while done * batch_size < fired {
+    invariant done >= 0 and has_batches(stage, layers, index, done, fired)
 
-    invariant every layer in layers { layer.is_of(stage, index, done) }
-    invariant has_sparks(stage, layers, index, done)
-    invariant batch % batches_at_once == 0
-      or are_ages(stage, swarm, batch - batch % batches_at_once, fired, found)
+    found = ages_of_batches(stage, swarm, done, fired, range)
+    for each, spans in found {
+      invariant has_batches(stage, layers, index, done + each, fired)
 
-    sparks = sparks_of_batch(batch, fired)
-    if batch % batches_at_once == 0 { found = ages_of_batches(stage, swarm, batch, fired, range) }
-    earlier = replace(edit openings, [])
-    spans = found[batch % batches_at_once]
-    for count, ages in spans {
-      invariant has_sparks(stage, layers, index, sparks.first)
-      invariant every each in 0..count {
-        includes(layers, Layer { swarm: index, sparks, ages: spans[each] })
-      }
-
-      openings.push(add_layer(edit layers, earlier, Layer { swarm: index, sparks, ages }))
+      openings = add_batch(edit layers, openings, index, sparks_of_batch(done + each, fired), spans)
     }
+
+    done += found.size
   }
 
   layers.shrink_to_fit()
   layers
+}
+
+// Adds a batch's sparks to their swarm's layers, at each of these spans of ages. Returns the layers
+// that the next batch may join.
+fn add_batch(
+  edit layers: List<Layer>,
+  openings: [Opening],
+  swarm: Size,
+  sparks: Span,
+  spans: [Span],
+) -> List<Opening> {
+  claim every stage: Stage {
+    if can_add(stage, old layers, swarm, sparks, spans) {
+      (every layer in layers { layer.is_of(stage, swarm, sparks.end) })
+        and has_sparks(stage, layers, swarm, sparks.end)
+    }
+  }
+
+  var next = List<Opening>()
+  for count, ages in spans {
+    invariant every stage: Stage {
+      if can_add(stage, old layers, swarm, sparks, spans) {
+        (every layer in layers { layer.is_of(stage, swarm, sparks.end) })
+          and (every layer in layers { layer.sparks.first <= sparks.first })
+          and has_sparks(stage, layers, swarm, sparks.first)
+          and every each in 0..count {
+            includes(layers, Layer { swarm, sparks, ages: spans[each] })
+          }
+      }
+    }
+
+    next.push(add_layer(edit layers, openings, Layer { swarm, sparks, ages }))
+  }
+
+  next
 }
 
 // Adds one batch's layer to its swarm's, or joins it to an open one that has nearly the same ages.
@@ -195,6 +221,7 @@ fn ages_of_batches(
 ) -> List<List<Span>> {
   proved require is_range(stage, swarm, range)
   claim are_ages(stage, swarm, batch, fired, result)
+  claim (batch + result.size - 1) * batch_size < fired
 
   parallel.filled_by(min(batches_at_once, fired.ceil_div(batch_size) - batch), each => {
     ages_in_range(stage, swarm, sparks_of_batch(batch + each, fired), range)

@@ -102,6 +102,26 @@ spec fn has_sparks(stage: Stage, layers: [Layer], index: Int, count: Int) -> Boo
   }
 }
 
+// Whether they're the layers of one swarm's first `count` batches, of its first `fired` sparks.
+spec fn has_batches(stage: Stage, layers: [Layer], index: Int, count: Int, fired: Int) -> Bool {
+  end = min(count * batch_size, fired)
+  (every layer in layers { layer.is_of(stage, index, end) })
+    and has_sparks(stage, layers, index, end)
+}
+
+// Whether the layers have the sparks before this batch's, and these are the batch's spans.
+spec fn can_add(stage: Stage, layers: [Layer], index: Int, sparks: Span, spans: [Span]) -> Bool {
+  swarm = stage.swarms.get(index) else return false
+  sparks.is_within(0, swarm.size())
+    and sparks.first % batch_size == 0
+    and (every layer in layers { layer.is_of(stage, index, sparks.first) })
+    and has_sparks(stage, layers, index, sparks.first)
+    and (every span in spans { span.is_within(0, swarm.life) })
+    and every number in sparks.first..sparks.end {
+      has_ages(stage, swarm, number, spans, swarm.life)
+    }
+}
+
 spec fn are_layers(stage: Stage, layers: [Layer]) -> Bool {
   (every layer in layers { layer.is_valid(stage) })
     and every index, swarm in stage.swarms { has_sparks(stage, layers, index, swarm.size()) }
