@@ -285,6 +285,93 @@ fn add_span(edit spans: List<Span>, added: Span) {
   spans.insert(spans.count(span => span.first < whole.first), whole)
 }
 
+// Names one of a layer's batches. `index` says which of its swarm's that is.
+pub data BatchKey { layer: Int, index: Int }
+
+// Lists each batch that has a spark near the field in any of these frames.
+pub fn Danger.batches_during(self, frames: Span) -> List<BatchKey> {
+  claim every key in result { @has_key(key) }
+  claim @lists_batches(result, frames, @layers.size)
+
+  var keys = List<BatchKey>()
+  for group, gone in @all_gone {
+    invariant every key in keys { @has_key(key) }
+    invariant @lists_batches(keys, frames, group * group_size)
+
+    if gone <= frames.first { continue }
+    if @layers[group * group_size].frames(@stage).first >= frames.end { break }
+
+    for layer in group * group_size..min((group + 1) * group_size, @layers.size) {
+      invariant every key in keys { @has_key(key) }
+      invariant @lists_batches(keys, frames, layer)
+
+      sparks = @layers[layer].sparks_during(@stage, frames)
+      if sparks.is_empty() { continue }
+      for index in sparks.first / batch_size..sparks.end.ceil_div(batch_size) {
+        invariant every key in keys { @has_key(key) }
+        invariant @lists_batches(keys, frames, layer)
+        invariant every done in sparks.first / batch_size..index {
+          keys.has(BatchKey { layer, index: done })
+        }
+
+        keys.push(BatchKey { layer, index })
+      }
+    }
+  }
+
+  keys
+}
+
+pub fn Danger.batch(self, key: BatchKey) -> Batch {
+  proved require @has_key(key)
+  claim result == @batch_for(key)
+
+  Layer { swarm, sparks, ages } = @layers[key.layer]
+  Batch { swarm: @stage.swarms[swarm], sparks: sparks_of_batch(key.index, sparks.end), ages }
+}
+
+// A spark, for one of its stays near the field.
+pub data Visit { spark: Spark, ages: Span }
+
+// Follows each of a batch's sparks by itself.
+pub fn Danger.visits(self, key: BatchKey) -> List<Visit> {
+  proved require @has_key(key)
+  claim are_visits(@stage, @batch_for(key), result)
+
+  find_visits(@batch(key), range_of(@stage, @layers[key.layer].swarm, @looks))
+}
+
+fn find_visits(batch: Batch, range: Area) -> List<Visit> {
+  claim every visit in result { visit.is_of(batch) }
+  claim every number in batch.sparks.first..batch.sparks.end {
+    has_visits(batch.swarm, number, range, result, batch.ages.first, batch.ages.end)
+  }
+
+  Batch { swarm, sparks, ages } = batch
+  var visits = List<Visit>()
+  swarm.each_numbered(sparks.first, sparks.end, (number, spark) => {
+    invariant every visit in visits { visit.is_of(batch) }
+    invariant every done in sparks.first..number {
+      has_visits(swarm, done, range, visits, ages.first, ages.end)
+    }
+
+    var age = ages.first
+    while spark.next_stay(age, ages.end, range) is some(stay) {
+      invariant every visit in visits { visit.is_of(batch) }
+      invariant every done in sparks.first..number {
+        has_visits(swarm, done, range, visits, ages.first, ages.end)
+      }
+
+      invariant age >= ages.first and has_visits(swarm, number, range, visits, ages.first, age)
+
+      visits.push(Visit { spark, ages: stay })
+      age = stay.end
+    }
+  })
+
+  visits
+}
+
 // A batch that's ready to draw, and the frames in which it matters.
 type LoadedBatch { frames: Span, sprite: Size, layout: Layout }
 
@@ -292,16 +379,12 @@ type Layout =
   | lanes(Lanes)
   | visits(List<Visit>)  // for sparks that go too far for lanes
 
-// A spark, for one of its stays near the field.
-type Visit { spark: Spark, ages: Span }
-
 // Draws frames in any order, and is fastest if each is next to the last. It holds only the sparks
-// that are near the field in one window of frames. Their key is a layer's number, and which of its
-// swarm's batches they are.
+// that are near the field in one window of frames.
 pub type Painter {
   pub readonly danger: read Danger,
   window: Int? = none,
-  batches: Map<(Int, Int), LoadedBatch> = Map(),
+  batches: Map<BatchKey, LoadedBatch> = Map(),
 }
   claim are_batches(@danger, @batches)
   claim if @window is some(window) { has_window(@danger, @batches, window, @danger.layers.size) }
@@ -394,83 +477,33 @@ fn Painter.move_to(edit self, window: Int) {
   claim @window == window
 
   first = window * window_length
-  frames = Span {
-    first,
-    end: min(first + window_length + frames_at_once - 1, @danger.stage.frames),
-  }
-
+  end = min(first + window_length + frames_at_once - 1, @danger.stage.frames)
+  frames = Span { first, end }
   @batches.retain((_, loaded) => loaded.frames.overlaps(frames))
 
-  for group, gone in @danger.all_gone {
-    invariant are_batches(@danger, @batches)
-    invariant has_window(@danger, @batches, window, group * group_size)
+  keys = @danger.batches_during(frames)
+  for done, key in keys {
+    invariant are_batches(@danger, @batches) and every each in 0..done { @batches.has(keys[each]) }
 
-    if gone <= first { continue }
-    if @danger.layers[group * group_size].frames(@danger.stage).first >= frames.end { break }
-
-    for number in group * group_size..min((group + 1) * group_size, @danger.layers.size) {
-      invariant are_batches(@danger, @batches) and has_window(@danger, @batches, window, number)
-
-      layer = @danger.layers[number]
-      sparks = layer.sparks_during(@danger.stage, frames)
-      if sparks.is_empty() { continue }
-      for batch in sparks.first / batch_size..sparks.end.ceil_div(batch_size) {
-        invariant are_batches(@danger, @batches) and has_window(@danger, @batches, window, number)
-        invariant every done in sparks.first / batch_size..batch { @batches.has((number, done)) }
-
-        _ = @batches.get_or_insert_by((number, batch), () => @danger.load(layer, batch))
-      }
-    }
+    _ = @batches.get_or_insert_by(key, () => LoadedBatch.new(@danger, key))
   }
 
   @window = window
 }
 
-fn Danger.load(self, layer: Layer, index: Int) -> LoadedBatch {
-  require layer.swarm < @stage.swarms.size
-  proved require 0 <= index * batch_size < layer.sparks.end
-  claim result.is_of(@stage, layer.batch(@stage.swarms[layer.swarm], index))
+fn LoadedBatch.new(danger: Danger, key: BatchKey) -> LoadedBatch {
+  proved require danger.has_key(key)
+  claim result.is_of(danger.stage, danger.batch_for(key))
 
-  swarm = @stage.swarms[layer.swarm]
-  batch = Batch { swarm, sparks: sparks_of_batch(index, layer.sparks.end), ages: layer.ages }
-  layout = if lanes.can_hold(swarm, batch.ages.end) {
+  batch = danger.batch(key)
+  layout = if lanes.can_hold(batch.swarm, batch.ages.end) {
     Layout.lanes(Lanes.new(batch))
   } else {
-    Layout.visits(find_visits(batch, range_of(@stage, layer.swarm, @looks)))
+    Layout.visits(danger.visits(key))
   }
 
-  LoadedBatch { frames: swarm.frames_of(batch.sparks, batch.ages), sprite: swarm.sprite, layout }
-}
-
-fn find_visits(batch: Batch, range: Area) -> List<Visit> {
-  claim every visit in result { visit.is_of(batch) }
-  claim every number in batch.sparks.first..batch.sparks.end {
-    has_visits(batch.swarm, number, range, result, batch.ages.first, batch.ages.end)
-  }
-
-  Batch { swarm, sparks, ages } = batch
-  var visits = List<Visit>()
-  swarm.each_numbered(sparks.first, sparks.end, (number, spark) => {
-    invariant every visit in visits { visit.is_of(batch) }
-    invariant every done in sparks.first..number {
-      has_visits(swarm, done, range, visits, ages.first, ages.end)
-    }
-
-    var age = ages.first
-    while spark.next_stay(age, ages.end, range) is some(stay) {
-      invariant every visit in visits { visit.is_of(batch) }
-      invariant every done in sparks.first..number {
-        has_visits(swarm, done, range, visits, ages.first, ages.end)
-      }
-
-      invariant age >= ages.first and has_visits(swarm, number, range, visits, ages.first, age)
-
-      visits.push(Visit { spark, ages: stay })
-      age = stay.end
-    }
-  })
-
-  visits
+  frames = batch.swarm.frames_of(batch.sparks, batch.ages)
+  LoadedBatch { frames, sprite: batch.swarm.sprite, layout }
 }
 
 fn Painter.add_sparks<n>(self, first: Frame, origin: Point, wanted: Area, edit boards: [Board]) {
@@ -485,14 +518,14 @@ fn Painter.add_sparks<n>(self, first: Frame, origin: Point, wanted: Area, edit b
   // places.
   var places = [Places<n> {}; 2], turn = 0, waiting: read Stamp? = none
   spec var easel = Easel { boards, waiting, places: places[1] }
-  spec var drawn: List<(Int, Int)> = []
+  spec var drawn: List<BatchKey> = []
   proof shows_nothing(canvas, @danger, easel)
   for _key, loaded in @batches {
     invariant 0 <= turn <= 1 and easel == Easel { boards, waiting, places: places[1 - turn] }
     invariant canvas.shows(@danger, easel, drawn)
-    invariant every key: (Int, Int) { drawn.has(key) == (@batches.has(key) and not _rest.has(key)) }
+    invariant every key: BatchKey { drawn.has(key) == (@batches.has(key) and not _rest.has(key)) }
 
-    spec (batch, before, earlier_keys) = (@danger.batch(_key), easel, drawn)
+    spec (batch, before, earlier_keys) = (@danger.batch_for(_key), easel, drawn)
     spec drawn = drawn + [_key]
     proof unfold loaded.is_of(canvas.stage, batch)
     if not loaded.frames.overlaps(Span { first, end: first + n }) {

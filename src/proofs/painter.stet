@@ -1,23 +1,32 @@
 // Why a painter draws exactly the positions that are hit.
 part of danger
 
-spec fn Layer.batch(self, swarm: Swarm, batch: Int) -> Batch {
-  require 0 <= batch * batch_size < @sparks.end
-
-  first = batch * batch_size
-  Batch { swarm, sparks: Span { first, end: min(first + batch_size, @sparks.end) }, ages: @ages }
+spec fn Danger.has_key(self, key: BatchKey) -> Bool {
+  @layers.get(key.layer) is some(layer) and layer.sparks.holds(key.index * batch_size)
 }
 
-spec fn Danger.has_key(self, key: (Int, Int)) -> Bool {
-  @layers.get(key.0) is some(layer) and layer.sparks.first <= key.1 * batch_size < layer.sparks.end
-}
-
-// The sparks that a batch's key stands for.
-spec fn Danger.batch(self, key: (Int, Int)) -> Batch {
+// The sparks that a key stands for.
+spec fn Danger.batch_for(self, key: BatchKey) -> Batch {
   require @has_key(key)
   claim @stage.swarms.has(result.swarm) and is_batch(@stage, result)
 
-  @layers[key.0].batch(@stage.swarms[@layers[key.0].swarm], key.1)
+  (layer, first) = (@layers[key.layer], key.index * batch_size)
+  sparks = Span { first, end: min(first + batch_size, layer.sparks.end) }
+  Batch { swarm: @stage.swarms[layer.swarm], sparks, ages: layer.ages }
+}
+
+// Whether there's a key for each spark of the first `count` layers that burns in these frames.
+spec fn Danger.lists_batches(self, keys: [BatchKey], frames: Span, count: Int) -> Bool {
+  every index, layer in @layers {
+    every number in layer.sparks.first..layer.sparks.end {
+      born = @stage.swarms[layer.swarm].birth(number)
+      if index < count
+          and born + layer.ages.first < frames.end
+          and frames.first < born + layer.ages.end {
+        keys.has(BatchKey { layer: index, index: number / batch_size })
+      }
+    }
+  }
 }
 
 spec fn is_batch(stage: Stage, batch: Batch) -> Bool {
@@ -32,7 +41,7 @@ spec fn batch_hits(stage: Stage, batch: Batch, frame: Int, x: Int, y: Int) -> Bo
   }
 }
 
-spec fn Danger.key_hits(self, key: (Int, Int), frame: Int, x: Int, y: Int) -> Bool {
+spec fn Danger.key_hits(self, key: BatchKey, frame: Int, x: Int, y: Int) -> Bool {
   @has_key(key) and batch_hits(@stage, @batch(key), frame, x, y)
 }
 
@@ -85,9 +94,9 @@ spec fn LoadedBatch.is_of(self, stage: Stage, batch: Batch) -> Bool {
     }
 }
 
-spec fn are_batches(danger: Danger, batches: Map<(Int, Int), LoadedBatch>) -> Bool {
+spec fn are_batches(danger: Danger, batches: Map<BatchKey, LoadedBatch>) -> Bool {
   every key, loaded in batches {
-    danger.has_key(key) and loaded.is_of(danger.stage, danger.batch(key))
+    danger.has_key(key) and loaded.is_of(danger.stage, danger.batch_for(key))
   }
 }
 
@@ -99,7 +108,7 @@ spec fn is_in_window(window: Int, frame: Int) -> Bool {
 // Whether there's a batch for each spark of the first `count` layers that burns in the window.
 spec fn has_window(
   danger: Danger,
-  batches: Map<(Int, Int), LoadedBatch>,
+  batches: Map<BatchKey, LoadedBatch>,
   window: Int,
   count: Int,
 ) -> Bool {
@@ -109,7 +118,7 @@ spec fn has_window(
     every number in layer.sparks.first..layer.sparks.end {
       born = danger.stage.swarms[layer.swarm].birth(number)
       if index < count and born + layer.ages.first < end and first < born + layer.ages.end {
-        batches.has((index, number / batch_size))
+        batches.has(BatchKey { layer: index, index: number / batch_size })
       }
     }
   }
@@ -139,7 +148,7 @@ spec fn Canvas.wants(self, index: Int, x: Int, y: Int) -> Bool {
 }
 
 // Whether the easel has gained just the hits of the batches with these keys.
-spec fn Canvas.shows<n>(self, danger: Danger, easel: Easel<n>, keys: [(Int, Int)]) -> Bool {
+spec fn Canvas.shows<n>(self, danger: Danger, easel: Easel<n>, keys: [BatchKey]) -> Bool {
   opaque
 
   claim if result { @is_on(easel) }
@@ -457,11 +466,11 @@ proof fn shows_batch<n>(
   danger: Danger,
   before: Easel<n>,
   after: Easel<n>,
-  keys: [(Int, Int)],
-  key: (Int, Int),
+  keys: [BatchKey],
+  key: BatchKey,
 ) {
   require canvas.stage == danger.stage, danger.has_key(key), canvas.shows(danger, before, keys)
-  require canvas.adds_batch(before, after, danger.batch(key))
+  require canvas.adds_batch(before, after, danger.batch_for(key))
   claim canvas.shows(danger, after, keys + [key])
 }
 
@@ -469,12 +478,12 @@ proof fn skips_batch<n>(
   canvas: Canvas,
   danger: Danger,
   easel: Easel<n>,
-  keys: [(Int, Int)],
-  key: (Int, Int),
+  keys: [BatchKey],
+  key: BatchKey,
 ) {
   require canvas.stage == danger.stage, danger.has_key(key), canvas.shows(danger, easel, keys)
 
-  spec batch = danger.batch(key)
+  spec batch = danger.batch_for(key)
 
   require canvas.first + n <= batch.swarm.birth(batch.sparks.first) + batch.ages.first
     or batch.swarm.birth(batch.sparks.end - 1) + batch.ages.end <= canvas.first
@@ -487,7 +496,7 @@ proof fn shows_all<n>(
   painter: Painter,
   easel: Easel<n>,
   boards: [Board],
-  keys: [(Int, Int)],
+  keys: [BatchKey],
 ) {
   require canvas.stage == painter.danger.stage, canvas.first >= 0
   require painter.window is some(window)
@@ -517,7 +526,7 @@ proof fn shows_all<n>(
   }
 }
 
-proof fn batches_are_hits(painter: Painter, keys: [(Int, Int)], frame: Int, x: Int, y: Int) {
+proof fn batches_are_hits(painter: Painter, keys: [BatchKey], frame: Int, x: Int, y: Int) {
   spec (danger, stage) = (painter.danger, painter.danger.stage)
 
   require 0 <= frame < stage.frames, 0 <= x < stage.width, 0 <= y < stage.height
@@ -536,7 +545,7 @@ proof fn batches_are_hits(painter: Painter, keys: [(Int, Int)], frame: Int, x: I
       }
     }
   } by {
-    key = (index, number / batch_size)
+    key = BatchKey { layer: index, index: number / batch_size }
     prove painter.batches.has(key) and keys.has(key)
     prove danger.key_hits(key, frame, x, y)
   }
