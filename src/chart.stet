@@ -3,6 +3,7 @@ import ./board { Board }
 import ./danger { Danger }
 import ./geometry { Point }
 import ./hand { Hand }
+import ./painter { draw_frame }
 import ./rules { has_larger_player, is_hit, is_safe }
 import ./shape { Shape }
 import ./stage { Stage }
@@ -37,8 +38,8 @@ pub fn Chart.new(stage: Stage, frame: Int) -> Chart {
   plan = Plan.new(stage, skipped: frame)
   Chart {
     safe: Sweep.new(stage, danger, :backward, plan, skipped: frame).positions_at(frame),
-    hit: danger.hit_board(frame),
-    sparks: Danger.new(Stage { ..stage, player: Shape.dot() }).hit_board(frame),
+    hit: draw_frame(danger, frame),
+    sparks: draw_frame(Danger.new(Stage { ..stage, player: Shape.dot() }), frame),
   }
 }
 

@@ -2,10 +2,10 @@
 import parallel
 import ./board { Board }
 import ./checkpoint { Checkpoint }
-import ./danger { Painter }
 import ./geometry { Point }
 import ./joystick { Input, legal_inputs, moved }
 import ./motion
+import ./painter { Painter }
 import ./stints { Scene }
 import ./swarm { Count }
 import ./sweep { Sweep }

@@ -4,8 +4,8 @@
 // proof follows the two halves of being exact separately.
 import ./board { Board }
 import ./checkpoint { Checkpoint }
-import ./danger { has_hits }
 import ./motion { is_step_back, leads_to }
+import ./painter { has_hits }
 import ./rules { is_safe, is_unhit }
 import ./stage { Stage }
 

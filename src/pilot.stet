@@ -7,11 +7,12 @@
 // Under a hold, the checkpoints are too far apart for that, so it looks ahead at the whole field.
 import ./board { Board }
 import ./checkpoint { Checkpoint }
-import ./danger { Danger, Painter, frames_at_once }
+import ./danger { Danger }
 import ./geometry { Area, Point }
 import ./joystick { Input, legal_inputs, moved }
 import ./lookahead { Lookahead }
 import ./motion { Motion }
+import ./painter { Painter, frames_at_once }
 import ./recording { Recording }
 import ./stage { Stage }
 import ./sweep { Sweep }

@@ -8,11 +8,11 @@ part proofs/stints
 
 import ./board { Board }
 import ./checkpoint { Checkpoint }
-import ./danger { Painter, has_hits }
 import ./geometry { Point }
 import ./joystick { Input, is_legal, legal_inputs, stopped }
 import ./marking { Half, board_meets, checkpoint_meets }
 import ./motion { Flow }
+import ./painter { Painter, has_hits }
 import ./rules
 import ./stage { Stage }
 

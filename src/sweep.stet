@@ -17,9 +17,10 @@ import parallel
 import ./board { Board }
 import ./bookmark { Bookmark }
 import ./checkpoint { Checkpoint }
-import ./danger { Danger, Painter }
+import ./danger { Danger }
 import ./marking { Half, board_meets, marks_safe }
 import ./motion { Flow }
+import ./painter { Painter, draw_frame }
 import ./rules { is_safe }
 import ./stage { Stage }
 import ./stints
@@ -167,7 +168,7 @@ pub fn Sweep.new(stage: Stage, danger: Danger, flow: Flow, plan: Plan, skipped: 
 fn Sweep.opening(self) -> (Int, Bookmark) {
   if @flow is :backward { return (0, Bookmark.nothing_lost(@stage)) }
 
-  hits = @danger.hit_board(0)
+  hits = draw_frame(@danger, 0)
   var starts = @stage.start_board()
   starts.subtract(hits)
   (starts.count(), Bookmark.filled(@stage, Checkpoint.new(hits, starts)))

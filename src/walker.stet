@@ -2,10 +2,11 @@
 import ./board { Board }
 import ./bookmark { Bookmark }
 import ./checkpoint { Checkpoint }
-import ./danger { Danger, Painter, frames_at_once, has_hits }
+import ./danger { Danger }
 import ./geometry { Point }
 import ./marking { Half, board_meets, checkpoint_meets }
 import ./motion { Flow, Motion }
+import ./painter { Painter, frames_at_once, has_hits }
 import ./rules { is_hit }
 import ./stage { Stage }
 import ./stints { Scene, are_scenes, scenes_meet }

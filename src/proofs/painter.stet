@@ -1,86 +1,5 @@
 // Why a painter draws exactly the positions that are hit.
-part of danger
-
-spec fn Danger.has_key(self, key: BatchKey) -> Bool {
-  @layers.get(key.layer) is some(layer) and layer.sparks.holds(key.index * batch_size)
-}
-
-// The sparks that a key stands for.
-spec fn Danger.batch_for(self, key: BatchKey) -> Batch {
-  require @has_key(key)
-  claim @stage.swarms.has(result.swarm) and is_batch(@stage, result)
-
-  (layer, first) = (@layers[key.layer], key.index * batch_size)
-  sparks = Span { first, end: min(first + batch_size, layer.sparks.end) }
-  Batch { swarm: @stage.swarms[layer.swarm], sparks, ages: layer.ages }
-}
-
-// Whether there's a key for each spark of the first `count` layers that burns in these frames.
-spec fn Danger.lists_batches(self, keys: [BatchKey], frames: Span, count: Int) -> Bool {
-  every index, layer in @layers {
-    every number in layer.sparks.first..layer.sparks.end {
-      born = @stage.swarms[layer.swarm].birth(number)
-      if index < count
-          and born + layer.ages.first < frames.end
-          and frames.first < born + layer.ages.end {
-        keys.has(BatchKey { layer: index, index: number / batch_size })
-      }
-    }
-  }
-}
-
-spec fn is_batch(stage: Stage, batch: Batch) -> Bool {
-  0 <= batch.sparks.first < batch.sparks.end <= batch.swarm.size()
-    and batch.ages.is_within(0, batch.swarm.life)
-    and batch.swarm.sprite < stage.sprites.size
-}
-
-spec fn batch_hits(stage: Stage, batch: Batch, frame: Int, x: Int, y: Int) -> Bool {
-  any number in batch.sparks.first..batch.sparks.end {
-    batch.is_burning(number, frame) and spark_hits(stage, batch.swarm, number, frame, x, y)
-  }
-}
-
-spec fn Danger.key_hits(self, key: BatchKey, frame: Int, x: Int, y: Int) -> Bool {
-  @has_key(key) and batch_hits(@stage, @batch(key), frame, x, y)
-}
-
-spec fn Visit.is_of(self, batch: Batch) -> Bool {
-  @ages.is_within(batch.ages.first, batch.ages.end)
-    and any number in batch.sparks.first..batch.sparks.end { batch.swarm.fires(number, @spark) }
-}
-
-spec fn has_visit(swarm: Swarm, number: Int, visits: [Visit], age: Int) -> Bool {
-  any visit in visits { swarm.fires(number, visit.spark) and visit.ages.holds(age) }
-}
-
-// Whether a spark has a visit for each age, from `first` up to `end`, at which it's in the range.
-spec fn has_visits(
-  swarm: Swarm,
-  number: Int,
-  range: Area,
-  visits: [Visit],
-  first: Int,
-  end: Int,
-) -> Bool {
-  every age in first..end {
-    if range.holds(swarm.course_x(number).pixel(age), swarm.course_y(number).pixel(age)) {
-      has_visit(swarm, number, visits, age)
-    }
-  }
-}
-
-// Whether the visits are the batch's, and have each of its sparks whenever that can hit.
-spec fn are_visits(stage: Stage, batch: Batch, visits: [Visit]) -> Bool {
-  (every visit in visits { visit.is_of(batch) })
-    and every number in batch.sparks.first..batch.sparks.end {
-      every frame in 0..stage.frames {
-        if batch.is_burning(number, frame) and can_hit(stage, batch.swarm, number, frame) {
-          has_visit(batch.swarm, number, visits, frame - batch.swarm.birth(number))
-        }
-      }
-    }
-}
+part of painter
 
 spec fn LoadedBatch.is_of(self, stage: Stage, batch: Batch) -> Bool {
   opaque
@@ -105,22 +24,12 @@ spec fn is_in_window(window: Int, frame: Int) -> Bool {
   0 <= frame - window * window_length < window_length + frames_at_once - 1
 }
 
-// Whether there's a batch for each spark of the first `count` layers that burns in the window.
-spec fn has_window(
-  danger: Danger,
-  batches: Map<BatchKey, LoadedBatch>,
-  window: Int,
-  count: Int,
-) -> Bool {
+// Whether each batch that burns in the window is there.
+spec fn has_window(danger: Danger, batches: Map<BatchKey, LoadedBatch>, window: Int) -> Bool {
   first = window * window_length
   end = min(first + window_length + frames_at_once - 1, danger.stage.frames)
-  every index, layer in danger.layers {
-    every number in layer.sparks.first..layer.sparks.end {
-      born = danger.stage.swarms[layer.swarm].birth(number)
-      if index < count and born + layer.ages.first < end and first < born + layer.ages.end {
-        batches.has(BatchKey { layer: index, index: number / batch_size })
-      }
-    }
+  every key: BatchKey {
+    if danger.burns_during(key, first, end) { batches.has(key) }
   }
 }
 
@@ -378,7 +287,7 @@ proof fn look_is_touch(look: Look, sprite: Shape, player: Shape, dx: Int, dy: In
   claim stamps.any_holds(look.stamps, dx, dy) == look.shadow.holds(dx, dy)
 }
 
-proof fn adds_far_sparks<n>(
+proof fn adds_visits<n>(
   canvas: Canvas,
   before: Easel<n>,
   boards: [Board],
@@ -536,27 +445,5 @@ proof fn batches_are_hits(painter: Painter, keys: [BatchKey], frame: Int, x: Int
   spec is_drawn = any key in keys { danger.key_hits(key, frame, x, y) }
   claim is_hit(stage, frame, x, y) == is_drawn
 
-  prove every index, layer in danger.layers {
-    every number in layer.sparks.first..layer.sparks.end {
-      swarm = stage.swarms[layer.swarm]
-      if spark_hits(stage, swarm, number, frame, x, y)
-          and layer.ages.holds(frame - swarm.birth(number)) {
-        is_drawn
-      }
-    }
-  } by {
-    key = BatchKey { layer: index, index: number / batch_size }
-    prove painter.batches.has(key) and keys.has(key)
-    prove danger.key_hits(key, frame, x, y)
-  }
-
-  prove every swarm in stage.swarms {
-    every number in 0..swarm.size() {
-      if spark_hits(stage, swarm, number, frame, x, y) { is_drawn }
-    }
-  } by {
-    unfold can_hit(stage, swarm, number, frame)
-  }
-
-  unfold is_hit(stage, frame, x, y)
+  hits_are_in_batches(danger, frame, x, y)
 }
