@@ -1,7 +1,7 @@
 // What stages and recordings have in common: lines of words, with comments after `//`.
 import ./geometry { Point }
 
-const byte_order_mark = "\u{feff}"
+pub const byte_order_mark = "\u{feff}"
 const slash_or_blank = ascii_set("/ \t")
 
 // `line` is none if the mistake is about the whole file.
@@ -54,35 +54,6 @@ pub fn Reader.next(edit self) -> Line? {
 // Extra slashes aren't a word, since a line may be commented out twice, or have its own comment.
 fn first_word(comment: Str) -> Str? {
   comment.trim_start_chars(slash_or_blank).cut_text("//").0.words().first()
-}
-
-// Looks for a line whose first word is `keyword`, in a file that may be huge and needn't be text.
-pub type KeywordSearch {
-  keyword: Str,
-  is_in_earlier_line: Bool = false,
-  head: List<u8> = [],  // the last line after its indent, as far as the keyword and `//` would go
-}
-
-pub fn KeywordSearch.new(keyword: Str) -> KeywordSearch { KeywordSearch { keyword } }
-
-// Reads the file's next piece.
-pub fn KeywordSearch.add(edit self, piece: [u8]) {
-  for byte in piece {
-    if byte is '\n' | '\r' {
-      @is_in_earlier_line = @is_found()
-      @head.clear()
-    } else if @head.size < @keyword.size + "//".size {
-      if not (@head.is_empty() and byte.is_space()) { @head.push(byte) }
-      if @head == byte_order_mark.bytes { @head.clear() }
-    }
-  }
-}
-
-// Returns the answer, if the file ends here.
-pub fn KeywordSearch.is_found(self) -> Bool {
-  if @is_in_earlier_line { return true }
-  rest = @head.strip_prefix(@keyword) else return false
-  rest.is_empty() or rest[0].is_space() or rest.starts_with("//")
 }
 
 pub fn Line.mistake(self, message: Text) -> Mistake { Mistake { line: @number, message } }

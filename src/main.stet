@@ -5,12 +5,13 @@ import system
 import ./board
 import ./chart { Chart }
 import ./hand { Hand, Hold, Margin }
-import ./lines { KeywordSearch, Mistake }
+import ./lines { Mistake }
 import ./recording { Recording }
 import ./referee
 import ./report
 import ./rules
 import ./stage { Stage }
+import ./stage_file { is_stage_file }
 import ./survey { Survey, Wanted }
 import ./swarm
 import ./sweep { Plan }
@@ -52,14 +53,17 @@ type Failure = bad_input(Text) | write_failed(Text)
 claim before print(_) { read_stage returned _ }
 claim before save(_, _) { read_stage returned _ }
 claim never uses Stdout except [print, print_help, save, cli.read, cli.report]
-claim never uses files except [files.read, save, refuse_to_overwrite]
+claim never uses files except [files.read, save, check_output]
 
 // No stage is solved until its output has been checked.
-claim before Survey.new(_, _, _) { refuse_to_overwrite returned _ }
-claim before Chart.new(_, _) { refuse_to_overwrite returned _ }
+claim before Survey.new(_, _, _) { check_output returned _ }
+claim before Chart.new(_, _) { check_output returned _ }
+
+fn unreadable(error: io.Error) -> Failure { :bad_input("{error.unquoted()}") }
+fn unwritable(error: io.Error) -> Failure { :write_failed("{error.unquoted()}") }
 
 fn read_text(file: cli.File) -> Text {
-  io.read_text(file.path()) catch e { fail Failure.bad_input("{e.unquoted()}") }
+  io.read_text(file.path()) catch e { fail unreadable(e) }
 }
 
 fn mistake_in(file: cli.File, mistake: Mistake) -> Failure {
@@ -77,59 +81,43 @@ fn read_stage(file: cli.File, hand: Hand) -> Stage {
   written.for_hand(hand)
 }
 
-fn print(output: [u8]) {
-  io.with_stdout(add => add(output)) catch e { fail Failure.write_failed("{e.unquoted()}") }
-}
+// An answer and help each have a function, so that the claims above can tell them apart.
+fn print(answer: [u8]) { write_output(answer) }
+fn print_help(help: [LogLine]) { write_output(help.map(line => "{line}\n").join("")) }
 
-fn print_help(help: [LogLine]) {
-  io.with_stdout(add => for line in help { add("{line}\n") }) catch e {
-    fail Failure.write_failed("{e.unquoted()}")
-  }
+fn write_output(bytes: [u8]) {
+  io.with_stdout(add => add(bytes)) catch e { fail unwritable(e) }
 }
 
 fn save(file: cli.File, contents: [u8]) {
-  claim before io.save_or_print(_, _) { last would_replace_stage(file) returned false }
+  claim before io.save_or_print(_, _) { last is_stage_file(file) returned false }
 
   // A designer may have saved a stage there while this one was being solved.
-  refuse_to_replace_stage(file)
-  io.save_or_print(file.path(), add => add(contents)) catch e {
-    fail Failure.write_failed("{e.unquoted()}")
-  }
+  refuse_if_any_stage(file)
+  io.save_or_print(file.path(), add => add(contents)) catch e { fail unwritable(e) }
 }
 
-fn refuse_to_overwrite(stage: cli.File, output: cli.File?) {
+// Runs before any solving, so that a slip in the output's name costs no time.
+fn check_output(input: cli.File, output: cli.File?) {
   file = output else return
-  is_stage = io.is_same_file(stage.path(), file.path()) catch e {
-    fail Failure.bad_input("{e.unquoted()}")
-  }
-
-  if is_stage {
-    fail Failure.bad_input("{file.text()} is the stage, and can't be the output too")
-  }
-
-  refuse_to_replace_stage(file)
+  refuse_if_same_file(input, file)
+  refuse_if_any_stage(file)
 }
 
-fn refuse_to_replace_stage(output: cli.File) {
-  is_stage = would_replace_stage(output) catch e { fail Failure.bad_input("{e.unquoted()}") }
+fn refuse_if_same_file(input: cli.File, output: cli.File) {
+  is_same = io.is_same_file(input.path(), output.path()) catch e { fail unreadable(e) }
+  if is_same {
+    fail Failure.bad_input("{output.text()} is the stage, and can't be the output too")
+  }
+}
+
+fn refuse_if_any_stage(output: cli.File) {
+  is_stage = is_stage_file(output) catch e { fail unreadable(e) }
   if is_stage {
     fail Failure.bad_input(
       "{output.text()} has a field line, as a stage does, and can't be the output"
     )
   }
-}
-
-// Any ordinary file with a field line counts as a stage, so that an unfinished one is safe too.
-fn would_replace_stage(output: cli.File) -> Bool {
-  path = output.path()
-  if io.stat(path)?.kind != :file { return false }
-
-  // A redirected stream, such as /dev/stdout, is a link whose file a save doesn't replace.
-  if io.stat_no_follow(path)?.kind == :link and Disk.save_target(path) is :same { return false }
-
-  var search = KeywordSearch.new("field")
-  io.open(path).read_with(piece => search.add(piece))
-  search.is_found()
 }
 
 fn run_check(file: cli.File, hand: Hand, options: CheckOptions) -> u8 {
@@ -150,7 +138,7 @@ fn run_check(file: cli.File, hand: Hand, options: CheckOptions) -> u8 {
   }
 
   claim before save(output, _) {
-    any refuse_to_overwrite(kept, asked) returned _ {
+    any check_output(kept, asked) returned _ {
       identical(kept, file) and asked is some(named) and identical(named, output)
     }
   }
@@ -171,7 +159,7 @@ fn run_check(file: cli.File, hand: Hand, options: CheckOptions) -> u8 {
   }
 
   stage = read_stage(file, hand)
-  refuse_to_overwrite(file, options.record)
+  check_output(file, options.record)
   wanted = Wanted {
     squeeze_count: options.moments,
     respawn_every: options.respawn_every,
@@ -205,7 +193,7 @@ fn run_map(file: cli.File, hand: Hand, options: MapOptions) -> u8 {
   }
 
   claim before save(output, _) {
-    any refuse_to_overwrite(kept, asked) returned _ {
+    any check_output(kept, asked) returned _ {
       identical(kept, file) and asked is some(named) and identical(named, output)
     }
   }
@@ -215,7 +203,7 @@ fn run_map(file: cli.File, hand: Hand, options: MapOptions) -> u8 {
     fail Failure.bad_input("--frame is past the stage's last frame, which is {stage.frames - 1}")
   }
 
-  refuse_to_overwrite(file, options.picture)
+  check_output(file, options.picture)
   drawn = Chart.new(stage, options.frame)
   if options.picture is some(output) {
     save(output, drawn.to_bmp())

@@ -1,0 +1,51 @@
+// Recognizes a stage's file, so that saving never replaces one.
+import cli
+import io
+import ./lines { byte_order_mark }
+
+// Any ordinary file with a field line counts as a stage, so that an unfinished one is safe too.
+pub fn is_stage_file(file: cli.File) -> Bool {
+  is_ordinary_file(file.path()) and has_field_line(file.path())
+}
+
+fn is_ordinary_file(path: Path) -> Bool {
+  io.stat(path)?.kind == :file and not is_redirected_stream(path)
+}
+
+// A stream such as /dev/stdout is a link whose file a save doesn't replace.
+fn is_redirected_stream(path: Path) -> Bool {
+  io.stat_no_follow(path)?.kind == :link and Disk.save_target(path) is :same
+}
+
+fn has_field_line(path: Path) -> Bool {
+  var search = KeywordSearch { keyword: "field" }
+  io.open(path).read_with(piece => search.add(piece))
+  search.is_found()
+}
+
+// Looks for a line whose first word is `keyword`, in a file that may be huge and needn't be text.
+type KeywordSearch {
+  keyword: Str,
+  is_in_earlier_line: Bool = false,
+  head: List<u8> = [],  // the last line after its indent, as far as the keyword and `//` would go
+}
+
+// Reads the file's next piece.
+fn KeywordSearch.add(edit self, piece: [u8]) {
+  for byte in piece {
+    if byte is '\n' | '\r' {
+      @is_in_earlier_line = @is_found()
+      @head.clear()
+    } else if @head.size < @keyword.size + "//".size {
+      if not (@head.is_empty() and byte.is_space()) { @head.push(byte) }
+      if @head == byte_order_mark.bytes { @head.clear() }
+    }
+  }
+}
+
+// Returns the answer, if the file ends here.
+fn KeywordSearch.is_found(self) -> Bool {
+  if @is_in_earlier_line { return true }
+  rest = @head.strip_prefix(@keyword) else return false
+  rest.is_empty() or rest[0].is_space() or rest.starts_with("//")
+}
