@@ -2,15 +2,15 @@
 import ./geometry { Point }
 
 pub const byte_order_mark = "\u{feff}"
-const slash_or_blank = ascii_set("/ \t")
+pub const comment_mark = "//"
 
 // `line` is none if the mistake is about the whole file.
 pub data Mistake { line: Int?, message: Text }
 
 pub data Line {
   number: Int,
-  follows_blank: Bool,  // whether there's a blank line between it and the last one with words
-  follows_commented_swarm: Bool,  // the same, for a swarm's heading that's commented out
+  follows_blank: Bool,        // whether there's a blank line between it and the last one with words
+  comments_above: List<Str>,  // the whole lines between those two that have only a comment
   indent: Str,
   words: List<Str>,  // never empty
 }
@@ -26,23 +26,20 @@ pub fn read(text: Str) -> Reader {
 }
 
 pub fn Reader.next(edit self) -> Line? {
-  var follows_blank = false, follows_commented_swarm = false
+  var follows_blank = false, comments_above = List<Str>()
   while @number < @lines.size {
-    (content, comment) = @lines[@number].cut_text("//")
+    text = @lines[@number]
+    content = text[..comment_start(text)]
     @number += 1
     if content.is_blank() {
-      if comment is none { follows_blank = true }
-      if content.is_empty() and comment is some(text) and first_word(text) == "swarm" {
-        follows_commented_swarm = true
-      }
-
+      if content == text { follows_blank = true } else { comments_above.push(text) }
       continue
     }
 
     return Line {
       number: @number,
       follows_blank,
-      follows_commented_swarm,
+      comments_above,
       indent: content[..content.size - content.trim_start().size],
       words: content.words().list(),
     }
@@ -51,10 +48,11 @@ pub fn Reader.next(edit self) -> Line? {
   none
 }
 
-// Extra slashes aren't a word, since a line may be commented out twice, or have its own comment.
-fn first_word(comment: Str) -> Str? {
-  comment.trim_start_chars(slash_or_blank).cut_text("//").0.words().first()
-}
+// Returns the word that a reader would give first, for a line that needn't be text.
+pub fn first_word(line: [u8]) -> [u8]? { line[..comment_start(line)].words().first() }
+
+// Returns the line's size, if it has no comment.
+fn comment_start(line: [u8]) -> Int { line.find_bytes(comment_mark) else line.size }
 
 pub fn Line.mistake(self, message: Text) -> Mistake { Mistake { line: @number, message } }
 

@@ -7,6 +7,8 @@ import ./lines { Line, Mistake }
 import ./shape { Shape }
 import ./swarm { Amount, Count, Swarm, max_amount, max_count, max_pull, unit }
 
+const slash_or_blank = ascii_set("/ \t")
+
 // The frames are numbered from 0, and the player gives one input between each two.
 pub data Stage {
   width: Side,
@@ -244,7 +246,10 @@ fn read_shape(heading: Line, body: [Line]) -> Shape {
 fn read_swarm(sprite: Size, body: [Line]) -> Swarm {
   var swarm = Swarm { sprite }, seen = List<Str>()
   for line in body {
-    if line.follows_commented_swarm { fail line.mistake("this setting's swarm is commented out") }
+    if line.comments_above.any(is_commented_heading) {
+      fail line.mistake("this setting's swarm is commented out")
+    }
+
     for setting in line.words.chunks(2) {
       [name, value] = setting else fail line.mistake("\"{setting[0]}\" has no value")
       if seen.has(name) { fail line.mistake("this swarm's {name} is already set") }
@@ -254,6 +259,12 @@ fn read_swarm(sprite: Size, body: [Line]) -> Swarm {
   }
 
   swarm
+}
+
+// Extra slashes aren't a word, since a heading may be commented out twice.
+fn is_commented_heading(line: Str) -> Bool {
+  line.starts_with(lines.comment_mark)
+    and lines.first_word(line.trim_start_chars(slash_or_blank)) == "swarm".bytes
 }
 
 fn apply_setting(edit swarm: Swarm, line: Line, name: Str, value: Str) {

@@ -1,7 +1,7 @@
 // Recognizes a stage's file, so that saving never replaces one.
 import cli
 import io
-import ./lines { byte_order_mark }
+import ./lines { byte_order_mark, comment_mark, first_word }
 
 // Any ordinary file with a field line counts as a stage, so that an unfinished one is safe too.
 pub fn is_stage_file(file: cli.File) -> Bool {
@@ -36,7 +36,7 @@ fn KeywordSearch.add(edit self, piece: [u8]) {
     if byte is '\n' | '\r' {
       @is_in_earlier_line = @is_found()
       @head.clear()
-    } else if @head.size < @keyword.size + "//".size {
+    } else if @head.size < @keyword.size + comment_mark.size {
       if not (@head.is_empty() and byte.is_space()) { @head.push(byte) }
       if @head == byte_order_mark.bytes { @head.clear() }
     }
@@ -45,7 +45,5 @@ fn KeywordSearch.add(edit self, piece: [u8]) {
 
 // Returns the answer, if the file ends here.
 fn KeywordSearch.is_found(self) -> Bool {
-  if @is_in_earlier_line { return true }
-  rest = @head.strip_prefix(@keyword) else return false
-  rest.is_empty() or rest[0].is_space() or rest.starts_with("//")
+  @is_in_earlier_line or first_word(@head) == @keyword.bytes
 }
