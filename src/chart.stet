@@ -7,7 +7,7 @@ import ./painter { draw_frame }
 import ./rules { has_larger_player, is_hit, is_safe }
 import ./shape { Shape }
 import ./stage { Stage }
-import ./sweep { Plan, Sweep }
+import ./sweep { Route, Sweep }
 
 // A color is 0xRRGGBB.
 table Cell | symbol: Str | color: u32 {
@@ -35,9 +35,9 @@ pub fn Chart.new(stage: Stage, frame: Int) -> Chart {
   claim result.shows(stage, frame)
 
   danger = Danger.new(stage)
-  plan = Plan.new(stage, skipped: frame)
+  route = Route.back_to(stage, danger, frame)
   Chart {
-    safe: Sweep.new(stage, danger, :backward, plan, skipped: frame).positions_at(frame),
+    safe: Sweep.along(route, route.plan()).positions_at(frame),
     hit: draw_frame(danger, frame),
     sparks: draw_frame(Danger.new(Stage { ..stage, player: Shape.dot() }), frame),
   }

@@ -23,7 +23,7 @@ pub type Lookahead {
 
 // `safe` is the backward sweep of a stage that can be survived.
 pub fn Lookahead.new(safe: Sweep, frame: Int, gaps_at_once: Count) -> Lookahead {
-  var ahead = Lookahead { safe, painter: Painter.new(safe.danger), gaps_at_once, frame }
+  var ahead = Lookahead { safe, painter: Painter.new(safe.route.danger), gaps_at_once, frame }
   ahead.fill()
   ahead
 }
@@ -35,7 +35,7 @@ pub fn Lookahead.advance(edit self) {
 }
 
 fn Lookahead.fill(edit self) {
-  end = min(@frame + @safe.stage.longest_stint() + 1, @safe.stage.frames)
+  end = min(@frame + @safe.route.stage.longest_stint() + 1, @safe.route.stage.frames)
   for frame in @frame + @scenes.size..end {
     if @packed.is_empty() { @work_out_gaps(frame) }
     lost = @packed.pop() else panic("a gap has at least one frame")
@@ -46,7 +46,7 @@ fn Lookahead.fill(edit self) {
 fn Lookahead.work_out_gaps(edit self, from: Int) {
   safe = @safe
   var gaps = List<(Int, Int)>(), next = from
-  while gaps.size < @gaps_at_once and next < safe.stage.frames {
+  while gaps.size < @gaps_at_once and next < safe.route.stage.frames {
     (marked, _) = safe.bookmark_for(next)
     gaps.push((next, marked))
     next = marked + 1
@@ -61,9 +61,9 @@ fn Lookahead.work_out_gaps(edit self, from: Int) {
 pub fn Lookahead.can_keep(self, from: Point, input: Input, shortest: Int) -> Bool {
   var at = from
   for kept in 1..@scenes.size {
-    at = moved(@safe.stage.field(), at, input)
+    at = moved(@safe.route.stage.field(), at, input)
     if @scenes[kept].hits.has(at) { return false }
-    can_end = kept >= shortest or @frame + kept == @safe.stage.frames - 1
+    can_end = kept >= shortest or @frame + kept == @safe.route.stage.frames - 1
     if can_end and @scenes[kept].positions.has(at) { return true }
   }
 
@@ -72,7 +72,7 @@ pub fn Lookahead.can_keep(self, from: Point, input: Input, shortest: Int) -> Boo
 
 // Adds to a board for each scene where the winning stints are that begin on one of `starts`.
 pub fn Lookahead.add_winning_stints(self, starts: Board, edit boards: [Board]) {
-  stage = @safe.stage
+  stage = @safe.route.stage
   var safe_starts = copy starts, pushed = stage.empty_board()
   safe_starts.intersect(@scenes[0].positions)
   boards[0].unite(safe_starts)

@@ -1,10 +1,10 @@
 // Steers through the safe positions, and records its inputs.
 //
-// It flies a leg at a time, from one checkpoint to the next. In so few frames it can't get far, so
+// It flies a leg at a time, from one bookmark to the next. In so few frames it can't get far, so
 // it works out the safe positions only in a view of the field around it. The view's edges act as
 // walls, which is wrong, but that error travels no faster than the pilot, and never meets it.
 //
-// Under a hold, the checkpoints are too far apart for that, so it looks ahead at the whole field.
+// Under a hold, the bookmarks are too far apart for that, so it looks ahead at the whole field.
 import ./board { Board }
 import ./checkpoint { Checkpoint }
 import ./danger { Danger }
@@ -17,7 +17,7 @@ import ./recording { Recording }
 import ./stage { Stage }
 import ./sweep { Sweep }
 
-// Shorter legs have smaller views, but take more checkpoints.
+// Shorter legs have smaller views, but take more bookmarks.
 pub const best_leg = 20
 
 // Under a hold, working out this many gaps at once keeps the cores busy.
@@ -70,7 +70,7 @@ fn Pilot.fly_legs(edit self, safe: Sweep) {
   }
 }
 
-// Flies until frame `last`, whose checkpoint is `doomed`.
+// Flies until frame `last`, which has a bookmark. `doomed` is that frame's lost positions.
 fn Pilot.fly_leg(edit self, last: Int, doomed: Checkpoint) {
   length = last - @inputs.size
   origin = @draw_views(length)

@@ -26,7 +26,7 @@ pub type Rooms {
 // The stage has to be one that can be survived.
 pub fn Rooms.new(safe: Sweep, take reached: Sweep) -> Rooms {
   estimates = replace(edit reached.counts, [])
-  is_exact = safe.counts.map(doomed => doomed == 0 and safe.stage.hold == 1)
+  is_exact = safe.counts.map(doomed => doomed == 0 and safe.route.stage.hold == 1)
   Rooms { safe, reached, estimates, is_exact }
 }
 
@@ -36,7 +36,7 @@ pub fn Rooms.settle(edit self, limit: Int) -> Bool {
   var jobs = List<(Int, Int)>()
   for frame in 0..@estimates.size {
     if Int(@estimates[frame]) - @safe.counts[frame] > limit or @is_exact[frame] { continue }
-    if edit jobs.last() is some(job) and frame - job.0 < frames_per_job * @safe.stage.hold {
+    if edit jobs.last() is some(job) and frame - job.0 < frames_per_job * @safe.route.stage.hold {
       job.1 = frame
     } else {
       jobs.push((frame, frame))
@@ -65,7 +65,7 @@ pub fn Rooms.bounds(self, frame: Int) -> Area {
 }
 
 fn Rooms.each_room(self, first: Int, last: Int, visit: fn(Board)) {
-  if @safe.stage.hold > 1 { return @each_held_room(first, last, visit) }
+  if @safe.route.stage.hold > 1 { return @each_held_room(first, last, visit) }
 
   doomed = @safe.checkpoints(first, last)
   var walker = @reached.walker_at(first)
@@ -78,7 +78,7 @@ fn Rooms.each_room(self, first: Int, last: Int, visit: fn(Board)) {
 
 // A frame's room is complete once the stints that begin there or before it have been added.
 fn Rooms.each_held_room(self, first: Int, last: Int, visit: fn(Board)) {
-  stage = @safe.stage
+  stage = @safe.route.stage
   earliest = max(first - stage.longest_stint(), 0)
   var walker = @reached.walker_at(earliest), ahead = Lookahead.new(@safe, earliest, 1)
   var rooms = List.filled(stage.longest_stint(), stage.empty_board())

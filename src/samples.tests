@@ -282,7 +282,7 @@ fn random_distant_swarm(edit rng: Rng, stage: Stage) -> Swarm {
   }
 }
 
-// Its seams are close together, and its budget is often too small for any checkpoint.
+// Its seams are close together, and its budget is often too small for any bookmark.
 pub fn random_plan(edit rng: Rng) -> Plan {
   Plan {
     interval: rng.between(1, 16),

@@ -32,7 +32,7 @@ test "the plain model replays the recording without a hit" (seed: u32) {
   }
 }
 
-test "the distance between checkpoints changes nothing" (seed: u32) {
+test "the distance between bookmarks changes nothing" (seed: u32) {
   var rng = random.new(seed)
   stage = random_stage(edit rng)
   single = Plan { interval: stage.frames, stretch_count: 1, budget: 0 }

@@ -24,7 +24,7 @@ import ./painter { Painter, draw_frame }
 import ./rules { is_safe }
 import ./stage { Stage }
 import ./stints
-import ./swarm { Count }
+import ./swarm { Count, Frame }
 import ./walker { Walker }
 
 // How the work and the memory are divided. No answer depends on it.
@@ -40,24 +40,62 @@ pub fn Plan.is_thrifty(self, stage: Stage) -> Bool {
   @budget <= max(16 << 20, 1000 * stage.width * stage.height / 8) * stage.longest_stint().isqrt()
 }
 
+// Plans a sweep of the whole stage.
+pub fn Plan.new(stage: Stage) -> Plan {
+  claim result.is_thrifty(stage)
+
+  Plan.for_steps(stage, stage.frames)
+}
+
 // Bookmarks are tiny for a real game. If a stage's aren't, they're thinned out until they take no
 // more than √n whole boards, which leaves about √n frames between them at the worst. More stretches
 // keep the cores busy to the end, but have more seams to mend.
 //
 // Under a hold, a bookmark has k checkpoints. So the budget is √k times as large, and they're √k
 // times as far apart. That makes a seam slower to mend, so there are fewer stretches.
-//
-// `skipped` is the same as for `Sweep.new`.
-pub fn Plan.new(stage: Stage, skipped: Size = 0) -> Plan {
-  require skipped < stage.frames
+fn Plan.for_steps(stage: Stage, step_count: Count) -> Plan {
   claim result.is_thrifty(stage)
 
-  root = (stage.frames - skipped).isqrt()
+  root = step_count.isqrt()
   Plan {
     interval: max(root / 3, 1),
     stretch_count: max((root / 7).ceil_div(stage.hold).round_up(4), 1),
     budget: max(root * stage.width * stage.height / 8, 16 << 20) * stage.longest_stint().isqrt(),
   }
+}
+
+// What a sweep goes through, which is all that its stretches share.
+pub type Route {
+  pub readonly stage: read Stage,
+  pub readonly danger: read Danger,
+  flow: Flow,
+  step_count: Count,  // how far it goes, unless it dies out
+}
+
+// Goes backward from the stage's end, and stops at this frame.
+pub fn Route.back_to(stage: Stage, danger: Danger, frame: Frame) -> Route {
+  require frame < stage.frames
+
+  Route { stage, danger, flow: :backward, step_count: stage.frames - frame }
+}
+
+pub fn Route.plan(self) -> Plan { Plan.for_steps(@stage, @step_count) }
+
+pub spec fn Route.goes_back(self) -> Bool { @flow is :backward and @danger.stage == @stage }
+
+// Turns a frame into a step, or a step into a frame.
+fn Route.renumber(self, number: Int) -> Int {
+  if @flow is :forward { number } else { @stage.frames - 1 - number }
+}
+
+// Returns the first step's count and bookmark.
+fn Route.opening(self) -> (Int, Bookmark) {
+  if @flow is :backward { return (0, Bookmark.nothing_lost(@stage)) }
+
+  hits = draw_frame(@danger, 0)
+  var starts = @stage.start_board()
+  starts.subtract(hits)
+  (starts.count(), Bookmark.filled(@stage, Checkpoint.new(hits, starts)))
 }
 
 // The steps from `first` to `last`. The next stretch begins with this one's last.
@@ -70,10 +108,7 @@ type Stretch {
 }
 
 pub type Sweep {
-  pub readonly stage: read Stage,
-  pub readonly danger: read Danger,
-  flow: Flow,
-  steps: Int,  // how far it goes, unless it dies out
+  pub readonly route: Route,
   stretches: List<Stretch>,
 
   // For each frame: forward, how many positions can be reached, and backward, how many are doomed.
@@ -83,30 +118,35 @@ pub type Sweep {
 
 // Whether this is the stage's backward sweep, and each bookmark has exactly the safe positions.
 pub spec fn Sweep.solves(self, stage: Stage) -> Bool {
-  @flow is :backward
-    and @stage == stage
-    and @danger.stage == stage
-    and are_joined(@stretches, @steps)
+  @route.goes_back()
+    and @route.stage == stage
+    and are_joined(@stretches, @route.step_count - 1)
     and every stretch in @stretches { stretch.is_exact(stage) }
 }
 
-// It stops `skipped` frames short. Going backward, that's the number of the frame where it ends.
-pub fn Sweep.new(stage: Stage, danger: Danger, flow: Flow, plan: Plan, skipped: Size = 0) -> Sweep {
-  require plan.is_thrifty(stage), skipped < stage.frames
-  spec is_covered = flow is :backward and danger.stage == stage
-  claim if is_covered { result.solves(stage) }
+// Goes through the whole stage.
+pub fn Sweep.new(stage: Stage, danger: Danger, flow: Flow, plan: Plan) -> Sweep {
+  claim if flow is :backward and danger.stage == stage { result.solves(stage) }
 
-  steps = stage.frames - 1 - skipped
-  sweep = Sweep { stage, danger, flow, steps, stretches: [], counts: [] }
-  length = max(steps.ceil_div(plan.stretch_count), 1)
-  var stretches = List.filled_by(max(steps.ceil_div(length), 1), index => Stretch {
+  Sweep.along(Route { stage, danger, flow, step_count: stage.frames }, plan)
+}
+
+pub fn Sweep.along(route: Route, plan: Plan) -> Sweep {
+  require plan.is_thrifty(route.stage), route.step_count <= route.stage.frames
+  spec is_covered = route.goes_back()
+  claim if is_covered { result.solves(route.stage) }
+
+  stage = route.stage
+  last_step = route.step_count - 1
+  length = max(last_step.ceil_div(plan.stretch_count), 1)
+  var stretches = List.filled_by(max(last_step.ceil_div(length), 1), index => Stretch {
     first: index * length,
-    last: min((index + 1) * length, steps),
+    last: min((index + 1) * length, last_step),
     interval: plan.interval,
   })
 
   var counts = List.filled(stage.frames, u32(0))
-  (first_count, opening) = sweep.opening()
+  (first_count, opening) = route.opening()
   counts[0] = u32(first_count)
   budget = plan.budget / stretches.size
   guess = Bookmark.nothing_lost(stage)
@@ -114,7 +154,7 @@ pub fn Sweep.new(stage: Stage, danger: Danger, flow: Flow, plan: Plan, skipped: 
   proof if is_covered { nothing_lost_has_all(stage, opening) }
   loop {
     invariant if is_covered {
-      are_joined(stretches, steps) and every stretch in stretches { stretch.is_sound(stage) }
+      are_joined(stretches, last_step) and every stretch in stretches { stretch.is_sound(stage) }
     }
 
     seeds = List.filled_by(stretches.size, index => {
@@ -130,7 +170,7 @@ pub fn Sweep.new(stage: Stage, danger: Danger, flow: Flow, plan: Plan, skipped: 
       List.filled_by(seeds.size, index => stretches[index].bookmarks.first() != seeds[index])
     first_stale = stale.find(true) else {
       proof if is_covered {
-        matching_seams_are_exact(stage, stretches, steps, stretches.size)
+        matching_seams_are_exact(stage, stretches, last_step, stretches.size)
       }
 
       break
@@ -149,7 +189,7 @@ pub fn Sweep.new(stage: Stage, danger: Danger, flow: Flow, plan: Plan, skipped: 
 
       edit stretch = stretches[index]
       edit its_counts = later_counts.chunk_up_to(index, length)
-      if stale[index] { stretch.run(sweep, seeds[index], budget, edit its_counts) }
+      if stale[index] { stretch.run(route, seeds[index], budget, edit its_counts) }
     })
 
     // A guess never has too few positions, so if it dies out, the truth does too.
@@ -160,31 +200,19 @@ pub fn Sweep.new(stage: Stage, danger: Danger, flow: Flow, plan: Plan, skipped: 
     round += 1
   }
 
-  if flow is :backward { counts.reverse() }
-  Sweep { stage, danger, flow, steps, stretches, counts }
-}
-
-// Returns the first step's count and bookmark.
-fn Sweep.opening(self) -> (Int, Bookmark) {
-  if @flow is :backward { return (0, Bookmark.nothing_lost(@stage)) }
-
-  hits = draw_frame(@danger, 0)
-  var starts = @stage.start_board()
-  starts.subtract(hits)
-  (starts.count(), Bookmark.filled(@stage, Checkpoint.new(hits, starts)))
+  if route.flow is :backward { counts.reverse() }
+  Sweep { route, stretches, counts }
 }
 
 // Runs the stretch from a new first bookmark, until it meets an old one. `counts` begins with the
 // step after the first.
-fn Stretch.run(edit self, sweep: Sweep, seed: Bookmark, budget: Int, edit counts: [u32]) {
-  spec stage = sweep.stage
-  spec is_covered = sweep.flow is :backward
-    and sweep.danger.stage == stage
-    and (old self).is_sound(stage)
-    and (old self).can_begin_with(stage, seed)
+fn Stretch.run(edit self, route: Route, seed: Bookmark, budget: Int, edit counts: [u32]) {
+  spec stage = route.stage
+  spec is_covered =
+    route.goes_back() and (old self).is_sound(stage) and (old self).can_begin_with(stage, seed)
   claim if is_covered { @is_sound(stage) and @replaces(old self) }
 
-  var walker = Walker.new(sweep.stage, sweep.danger, sweep.flow, sweep.renumber(@first), seed)
+  var walker = Walker.new(route.stage, route.danger, route.flow, route.renumber(@first), seed)
   @keep(0, seed)
   var used = @bookmarks.sum(each => each.size())
   for step in @first + 1..@last + 1 {
@@ -264,79 +292,86 @@ fn Stretch.thin_out(edit self) {
   @interval *= 2
 }
 
-// Turns a frame into a step, or a step into a frame.
-fn Sweep.renumber(self, number: Int) -> Int {
-  if @flow is :forward { number } else { @stage.frames - 1 - number }
-}
-
 // Returns whether the sweep stopped short of this frame, because no positions were left.
 fn Sweep.has_died_before(self, frame: Int) -> Bool {
-  @renumber(frame) > @stretches[@stretches.size - 1].last
+  @route.renumber(frame) > @stretches[@stretches.size - 1].last
 }
 
 // Returns the last bookmark that the sweep made on its way to a frame, and that one's frame.
 pub fn Sweep.bookmark_for(self, frame: Int) -> (Int, read Bookmark) {
-  require 0 <= frame < @stage.frames, not @has_died_before(frame)
-  claim if @solves(@stage) {
-    frame <= result.0 < @stage.frames
-      and every half: Half { result.1.meets(half, @stage, result.0) }
+  require 0 <= frame < @route.stage.frames, not @has_died_before(frame)
+  claim if @solves(@route.stage) {
+    frame <= result.0 < @route.stage.frames
+      and every half: Half { result.1.meets(half, @route.stage, result.0) }
   }
 
-  step = @renumber(frame)
+  step = @route.renumber(frame)
   stretch = @stretches[@stretches.partition_point(each => each.first <= step) - 1]
   slot = (step - stretch.first) / stretch.interval
   proof unfold steps_to(stretch.interval, slot)
-  (@renumber(stretch.first + slot * stretch.interval), stretch.bookmarks[slot])
+  (@route.renumber(stretch.first + slot * stretch.interval), stretch.bookmarks[slot])
 }
 
 // Returns a walker with a frame's positions, which goes on in the sweep's direction.
 pub fn Sweep.walker_at(self, frame: Int) -> Walker {
-  require @renumber(frame) <= @steps
-  claim if @solves(@stage) and 0 <= frame < @stage.frames {
-    result.is_exact(@stage) and result.frame == frame
+  require @route.renumber(frame) < @route.step_count
+  claim if @solves(@route.stage) and 0 <= frame < @route.stage.frames {
+    result.is_exact(@route.stage) and result.frame == frame
   }
 
   if @has_died_before(frame) {
-    var walker = Walker.new(@stage, @danger, @flow, frame, Bookmark.nothing_lost(@stage))
+    var walker = Walker.new(
+      @route.stage,
+      @route.danger,
+      @route.flow,
+      frame,
+      Bookmark.nothing_lost(@route.stage),
+    )
     walker.remove_all()
-    proof if @solves(@stage) and 0 <= frame < @stage.frames {
-      blank_is_exact(@stage, walker, frame_of(@stage, @stretches[@stretches.size - 1].last))
+    proof if @solves(@route.stage) and 0 <= frame < @route.stage.frames {
+      blank_is_exact(
+        @route.stage,
+        walker,
+        frame_of(@route.stage, @stretches[@stretches.size - 1].last),
+      )
     }
 
     return walker
   }
 
   (from, bookmark) = @bookmark_for(frame)
-  var walker = Walker.new(@stage, @danger, @flow, from, bookmark)
+  var walker = Walker.new(@route.stage, @route.danger, @route.flow, from, bookmark)
   walker.advance_to(frame)
   walker
 }
 
 // Returns a checkpoint for each frame from `first` to `last`.
 pub fn Sweep.checkpoints(self, first: Int, last: Int) -> List<Checkpoint> {
-  var walker = @walker_at(if @flow is :forward { first } else { last })
+  var walker = @walker_at(if @route.flow is :forward { first } else { last })
   var checkpoints: List<Checkpoint> = [walker.pack()]
   for _ in first..last { checkpoints.push(walker.advance_and_pack().1) }
-  if @flow is :backward { checkpoints.reverse() }
+  if @route.flow is :backward { checkpoints.reverse() }
   checkpoints
 }
 
 pub fn Sweep.positions_at(self, frame: Int) -> Board {
-  claim if @solves(@stage) and 0 <= frame < @stage.frames { marks_safe(@stage, frame, result) }
+  claim if @solves(@route.stage) and 0 <= frame < @route.stage.frames {
+    marks_safe(@route.stage, frame, result)
+  }
 
   @walker_at(frame).positions
 }
 
 // Returns the first frame by which every player of a forward sweep has been hit, if there's one.
 pub fn Sweep.wipeout(self) -> Int? {
-  if @stage.hold == 1 { return @counts.find(0) }
+  if @route.stage.hold == 1 { return @counts.find(0) }
 
   // Players who are partway through a stint aren't counted, and can last a little longer.
   end = @stretches[@stretches.size - 1].last + 1
   last_counted = @counts[..end].find_last_where(count => count > 0) else return 0
-  var walker = @walker_at(last_counted), painter = Painter.new(@danger)
-  for frame in last_counted + 1..@stage.frames {
-    alive = stints.spread(@stage, :forward, 1, painter.hit_board(frame), walker.scenes)
+  var walker = @walker_at(last_counted), painter = Painter.new(@route.danger)
+  for frame in last_counted + 1..@route.stage.frames {
+    alive = stints.spread(@route.stage, :forward, 1, painter.hit_board(frame), walker.scenes)
     if alive.is_empty() { return frame }
     walker.advance_to(frame)
   }

@@ -24,9 +24,7 @@ fn safe_frames(
   all_frames(stage, :backward, plan).map(points => Set.of(points))
 }
 
-test "every swept frame matches the plain model, however far apart the checkpoints are" (
-  seed: u32,
-) {
+test "every swept frame matches the plain model, however far apart the bookmarks are" (seed: u32) {
   var rng = random.new(seed)
   stage = random_stage(edit rng)
   expected = plain.safe_positions(stage)
@@ -139,10 +137,10 @@ test "a sweep of a long stage matches one that keeps every frame" (seed: u32) {
 test "a sweep that stops short has the same frames as a whole one, whatever the plan" (seed: u32) {
   var rng = random.new(seed)
   stage = if rng.chance(0.5) { random_held_stage(edit rng) } else { random_stage(edit rng) }
-  (danger, skipped) = (Danger.new(stage), rng.below(stage.frames))
-  sweep = Sweep.new(stage, danger, :backward, random_plan(edit rng), skipped)
+  (danger, earliest) = (Danger.new(stage), rng.below(stage.frames))
+  sweep = Sweep.along(Route.back_to(stage, danger, earliest), random_plan(edit rng))
   expected = safe_frames(stage)
-  for frame in skipped..stage.frames {
+  for frame in earliest..stage.frames {
     expect Set.of(points_of(sweep.positions_at(frame))) == expected[frame]
   }
 }
@@ -155,7 +153,7 @@ test "a wall that lasts the whole stage keeps the player on one side" {
   expect all_frames(stage, :forward, plan)[39].map(point => point.x) == [0, 1]
 }
 
-test "checkpoints are thinned out to stay within their budget" {
+test "bookmarks are thinned out to stay within their budget" {
   stage = Stage.parse(opening(5, 1, frames: 1000) + dot_sprite + "swarm dot\n from 2,0")
 
   danger = Danger.new(stage)
@@ -165,8 +163,8 @@ test "checkpoints are thinned out to stay within their budget" {
 }
 
 // Most of the field is a lattice of one-pixel cells that can't be reached, so no two rows of a
-// checkpoint are alike. Each takes over 10 KB, so one for each frame would take over 30 MB.
-test "main's budget holds when checkpoints don't pack" {
+// bookmark are alike. Each takes over 10 KB, so one for each frame would take over 30 MB.
+test "main's budget holds when bookmarks don't pack" {
   set_time_limit(120s)
   lattice = " {"#".repeat(256)}\n {"#.".repeat(128)}\n".repeat(128)
   stage = Stage.parse(

@@ -124,11 +124,11 @@ spec fn Stretch.replaces(self, before: Stretch) -> Bool {
   @first == before.first and (@dies_out or (@last == before.last and not before.dies_out))
 }
 
-// Whether the stretches go from the first step to step `steps`, or until no positions are left.
-spec fn are_joined(stretches: [Stretch], steps: Int) -> Bool {
+// Whether the stretches go from the first step to `last_step`, or until no positions are left.
+spec fn are_joined(stretches: [Stretch], last_step: Int) -> Bool {
   final = stretches.last() else return false
   stretches[0].first == 0
-    and (final.dies_out or final.last == steps)
+    and (final.dies_out or final.last == last_step)
     and every index in 1..stretches.size { stretches[index].first == stretches[index - 1].last }
 }
 
@@ -317,8 +317,8 @@ proof fn thins_out(stage: Stage, before: Stretch, after: Stretch, step: Int, is_
   }
 }
 
-proof fn matching_seams_are_exact(stage: Stage, stretches: [Stretch], steps: Int, count: Int) {
-  require are_joined(stretches, steps), 0 <= count <= stretches.size
+proof fn matching_seams_are_exact(stage: Stage, stretches: [Stretch], last_step: Int, count: Int) {
+  require are_joined(stretches, last_step), 0 <= count <= stretches.size
   require every stretch in stretches { stretch.is_sound(stage) and stretch.bookmarks.size > 0 }
   require stretches[0].meets(:has_only_safe, stage, 0)
   require every index in 1..stretches.size {
@@ -327,5 +327,7 @@ proof fn matching_seams_are_exact(stage: Stage, stretches: [Stretch], steps: Int
 
   claim every index in 0..count { stretches[index].is_exact(stage) }
 
-  if count > 0 { matching_seams_are_exact(stage, stretches, steps, count - 1) }
+  if count > 0 {
+    matching_seams_are_exact(stage, stretches, last_step, count - 1)
+  }
 }
