@@ -43,7 +43,7 @@ pub fn fly(stage: Stage, danger: Danger, safe: Sweep, start: Point) -> Recording
   }
 
   pilot.inputs.reserve_exact(stage.frames - 1)
-  if stage.hold == 1 { pilot.fly_legs(safe) } else { pilot.fly_held(safe) }
+  if stage.has_hold() { pilot.fly_held(safe) } else { pilot.fly_legs(safe) }
   Recording { start, inputs: take pilot.inputs }
 }
 

@@ -105,7 +105,12 @@ fn find_in_one_walk(
     walker.advance_to(frame)
 
     // Under a hold, a player who can't begin an input may still go on with a wait.
-    resting = if stage.hold > 1 and grace > 0 { stints.resting(stage, walker.scenes) } else { none }
+    resting = if stage.has_hold() and grace > 0 {
+      stints.resting(stage, walker.scenes)
+    } else {
+      none
+    }
+
     still = resting else walker.positions
     prove if safe.solves(stage) {
       every x in 0..stage.width {

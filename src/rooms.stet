@@ -26,7 +26,7 @@ pub type Rooms {
 // The stage has to be one that can be survived.
 pub fn Rooms.new(safe: Sweep, take reached: Sweep) -> Rooms {
   estimates = replace(edit reached.counts, [])
-  is_exact = safe.counts.map(doomed => doomed == 0 and safe.route.stage.hold == 1)
+  is_exact = safe.counts.map(doomed => doomed == 0 and not safe.route.stage.has_hold())
   Rooms { safe, reached, estimates, is_exact }
 }
 
@@ -65,7 +65,7 @@ pub fn Rooms.bounds(self, frame: Int) -> Area {
 }
 
 fn Rooms.each_room(self, first: Int, last: Int, visit: fn(Board)) {
-  if @safe.route.stage.hold > 1 { return @each_held_room(first, last, visit) }
+  if @safe.route.stage.has_hold() { return @each_held_room(first, last, visit) }
 
   doomed = @safe.checkpoints(first, last)
   var walker = @reached.walker_at(first)

@@ -1,7 +1,6 @@
 // Finds a stage's tightest moments.
 import parallel
 import ./geometry { Area }
-import ./hand { Hold }
 import ./rooms { Rooms }
 import ./stage { Stage }
 
@@ -26,7 +25,7 @@ pub fn find(take rooms: Rooms, stage: Stage, count: Size, patience: Int = 3) -> 
   // are few more.
   var considered = min(count, rooms.estimates.size), round = 0
   loop {
-    chosen = tightest(rooms.estimates, whole_field, considered, stage.hold)
+    chosen = tightest(rooms.estimates, stage, considered)
     limit = if chosen.size == considered { Int(chosen[considered - 1].room) } else { whole_field }
     if not rooms.settle(limit) {
       return parallel.map(chosen.first_items(count), dip => Squeeze {
@@ -40,12 +39,12 @@ pub fn find(take rooms: Rooms, stage: Stage, count: Size, patience: Int = 3) -> 
   }
 }
 
-// Chooses dips in the same way, given each frame's room. `whole_field` is a wide-open field's.
-pub fn tightest(rooms: [u32], whole_field: Int, count: Int, hold: Hold = 1) -> List<Dip> {
-  var dips = dips_in(rooms, whole_field), chosen = List<Dip>()
+// Chooses dips in the same way, given each frame's room.
+pub fn tightest(rooms: [u32], stage: Stage, count: Int) -> List<Dip> {
+  var dips = dips_in(rooms, stage.width * stage.height), chosen = List<Dip>()
 
   // The hold itself narrows the opening.
-  if hold > 1 { dips.retain(dip => dip.last > 3 * hold) }
+  if stage.has_hold() { dips.retain(dip => dip.last > 3 * stage.hold) }
 
   dips.sort_by_int(dip => dip.room)
   for dip in dips {

@@ -1,5 +1,6 @@
 import random
 import ./danger { Danger }
+import ./hand { Hold }
 import ./plain_boards
 import ./stage { Stage }
 import ./stage_text { opening }
@@ -9,7 +10,8 @@ import ./sweep { Plan, Sweep }
 // each squeeze.
 fn squeezes_in(runs: [(Int, Int)], count: Int = 9, hold: Hold = 1) -> List<(Int, Int, Int)> {
   rooms = runs.flat_map(((frames, room)) => List.filled(frames, u32(room)))
-  tightest(rooms, 9, count, hold).map(dip => (Int(dip.first), Int(dip.last), Int(dip.room)))
+  stage = Stage { ..Stage.parse(opening(3, 3, frames: rooms.size)), hold }
+  tightest(rooms, stage, count).map(dip => (Int(dip.first), Int(dip.last), Int(dip.room)))
 }
 
 test "a squeeze is the bottom of a dip, and not the way down or up" {
@@ -66,6 +68,6 @@ test "counting only some frames exactly gives the same squeezes as counting all"
   forward = Sweep.new(stage, danger, :forward, plan)
   for count in 1..8 {
     found = find(Rooms.new(backward, forward), stage, count, patience: rng.between(1, 3))
-    expect found.map(squeeze => squeeze.dip) == tightest(counts, 60, count)
+    expect found.map(squeeze => squeeze.dip) == tightest(counts, stage, count)
   }
 }

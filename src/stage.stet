@@ -36,12 +36,16 @@ pub fn Stage.for_hand(take self, hand: Hand) -> Stage {
   self
 }
 
+// With no hold, a frame depends only on the one next to it, which allows much faster code. Where a
+// job has two ways, the one for a hold has `held` in its name.
+pub fn Stage.has_hold(self) -> Bool { @hold > 1 }
+
 // The most frames that a stint can last. stints.stet says what that is.
 pub fn Stage.longest_stint(self) -> Int { 2 * @hold - 1 }
 
 // How many frames a walker has to remember. With no hold, a faster step needs only its positions.
 pub fn Stage.scene_count(self) -> Int {
-  if @hold == 1 { 0 } else { @longest_stint() }
+  if @has_hold() { @longest_stint() } else { 0 }
 }
 
 // Returns the positions that the player's anchor can be in.

@@ -65,8 +65,7 @@ test "under a hold, the tightest moments match the plain model" (seed: u32) {
 
   rooms = plain_hold.rooms(stage)
   counts = rooms.map(room => u32(room.size))
-  expect survey.squeezes.map(squeeze => squeeze.dip)
-    == squeezes.tightest(counts, stage.width * stage.height, count, stage.hold)
+  expect survey.squeezes.map(squeeze => squeeze.dip) == squeezes.tightest(counts, stage, count)
   for squeeze in survey.squeezes {
     var room = stage.empty_board()
     for at in rooms[squeeze.dip.first] { room.add(at) }
@@ -154,7 +153,7 @@ test "a long stage's survey matches one that keeps every frame" (seed: u32) {
 
   counts = rooms.map(room => u32(room.count()))
   expect survey.squeezes.map(squeeze => squeeze.dip)
-    == squeezes.tightest(counts, stage.width * stage.height, asked.squeeze_count)
+    == squeezes.tightest(counts, stage, asked.squeeze_count)
   for squeeze in survey.squeezes { expect rooms[squeeze.dip.first].bounds() == squeeze.bounds }
 
   expect survey.respawns.size == (stage.frames - 1) / asked.respawn_every

@@ -364,9 +364,11 @@ pub fn Sweep.positions_at(self, frame: Int) -> Board {
 
 // Returns the first frame by which every player of a forward sweep has been hit, if there's one.
 pub fn Sweep.wipeout(self) -> Int? {
-  if @route.stage.hold == 1 { return @counts.find(0) }
+  if @route.stage.has_hold() { @held_wipeout() } else { @counts.find(0) }
+}
 
-  // Players who are partway through a stint aren't counted, and can last a little longer.
+// Players who are partway through a stint aren't counted, and can last a little longer.
+fn Sweep.held_wipeout(self) -> Int? {
   end = @stretches[@stretches.size - 1].last + 1
   last_counted = @counts[..end].find_last_where(count => count > 0) else return 0
   var walker = @walker_at(last_counted), painter = Painter.new(@route.danger)

@@ -291,7 +291,7 @@ spec fn Walker.has_stepped(self, before: Walker) -> Bool {
 fn Walker.step(edit self, slot: Int) -> Int {
   claim if (old self).can_step(slot) { @has_stepped(old self) }
 
-  if @scenes.is_empty() { @move(slot) } else { @move_held(slot) }
+  if @painter.danger.stage.has_hold() { @move_held(slot) } else { @move(slot) }
 }
 
 fn Walker.move_held(edit self, slot: Int) -> Int {

@@ -167,10 +167,10 @@ proof fn blank_is_dead(stage: Stage, walker: Walker) {
   prove every frame in walker.frame..min(walker.frame + stage.longest_stint(), stage.frames) {
     has_no_safe(stage, frame)
   } by {
-    board = if stage.hold == 1 {
-      walker.positions
-    } else {
+    board = if stage.has_hold() {
       walker.scenes[frame - walker.frame].positions
+    } else {
+      walker.positions
     }
 
     blank_meets(stage, frame, board)
