@@ -17,6 +17,7 @@ import ./swarm { Count }
 import ./sweep { Sweep }
 import ./tally { Tally }
 import ./tiling { Tile, TileSize, Tiling }
+import ./walker { Walker }
 
 // A place with this much clearance is as good as any, so from there on the one nearest home wins.
 const ample_clearance = 16
@@ -78,9 +79,6 @@ fn shortest_wait(stage: Stage, grace: Size) -> Size {
   if grace == 0 { 0 } else { max(grace, stage.hold) }
 }
 
-// Works backward, so each grace period opens at its end. Any number of them can overlap, so they
-// don't get a board each. A position that has been safe since one opened has been since all those
-// that opened after it, and the tally says how many periods that makes.
 fn find_in_one_walk(
   stage: Stage,
   safe: Sweep,
@@ -94,65 +92,104 @@ fn find_in_one_walk(
 
   claim every respawn in result { respawn.fits_tiles(tiles?.size) }
 
-  wakes = frames.map(frame => min(frame + shortest_wait(stage, grace), stage.frames - 1))
-  var walker = safe.walker_at(wakes[frames.size - 1]), tally = Tally.zeros
-  var unopened = frames.size, unclosed = frames.size, found = List<Respawn>()
+  var periods = Periods.new(stage, frames, grace), found = List<Respawn>()
+  var walker = safe.walker_at(periods.wakes[frames.size - 1])
   for frame in reverse frames[0]..walker.frame + 1 {
+    invariant periods.are_for(stage, frames, grace)
     invariant if safe.solves(stage) {
-      walker.is_exact(stage) and counts_safe_periods(stage, grace, tally, wakes, unopened, frame)
+      walker.is_exact(stage) and periods.are_safe_from(stage, grace, frame)
     }
 
     walker.advance_to(frame)
-
-    // Under a hold, a player who can't begin an input may still go on with a wait.
-    resting = if stage.has_hold() and grace > 0 {
-      stints.resting(stage, walker.scenes)
-    } else {
-      none
-    }
-
+    resting = held_resting(stage, walker, grace)
     still = resting else walker.positions
-    prove if safe.solves(stage) {
-      every x in 0..stage.width {
-        every y in 0..stage.height {
-          if still.holds(x, y) { can_stay(stage, grace, frame, x, y) }
-        }
-      }
-    }
+    prove if safe.solves(stage) { can_all_stay(stage, grace, frame, still) }
 
-    tally.keep_only(still)
-
-    while unopened > 0 and wakes[unopened - 1] == frame {
-      invariant if safe.solves(stage) {
-        counts_safe_periods(stage, grace, tally, wakes, unopened, frame)
-      }
-
-      invariant every x: Int {
-        every y: Int { tally.at(x, y) == 0 or still.holds(x, y) }
-      }
-
-      unopened -= 1
-      tally = tally.plus(still)
-    }
-
-    if frames[unclosed - 1] == frame {
-      unclosed -= 1
-      calm = tally.over(unclosed - unopened, stage.empty_board())
-      spec closed = calm
-      calm_count = calm.count()
-      best = match tiles {
-        some(grid) => best_tile(calm, stage.home(), grid)
-        none => best_place(calm, stage.home())
-      }
-
-      respawn = Respawn { frame, calm_count, best }
-      proof if safe.solves(stage) { closes_period(stage, grace, closed, respawn) }
-      found.push(respawn)
-    }
+    periods.go_back_to(frame, still)
+    calm = periods.close(stage, frame) else continue
+    spec closed = calm
+    respawn = choose(frame, calm, stage.home(), tiles)
+    proof if safe.solves(stage) { closes_period(stage, grace, closed, respawn) }
+    found.push(respawn)
   }
 
   found.reverse()
   found
+}
+
+// Under a hold, a player who can't begin an input may still go on with a wait. Returns where, or
+// none if a respawned player can only be where it's safe.
+fn held_resting(stage: Stage, walker: Walker, grace: Size) -> Board? {
+  if stage.has_hold() and grace > 0 { stints.resting(stage, walker.scenes) } else { none }
+}
+
+// The grace periods of one walk. That goes backward, so each period opens at its end. Any number of
+// them can overlap, so they don't get a board each. A position that has been safe since one opened
+// has been since all those that opened after it, and the tally says how many periods that makes.
+type Periods {
+  frames: [Size],    // where each begins, in order
+  wakes: List<Int>,  // where each ends
+  unopened: Int,
+  unclosed: Int,
+  tally: Tally = :zeros,
+}
+
+fn Periods.new(stage: Stage, frames: [Size], grace: Size) -> Periods {
+  wakes = frames.map(frame => min(frame + shortest_wait(stage, grace), stage.frames - 1))
+  Periods { frames, wakes, unopened: frames.size, unclosed: frames.size }
+}
+
+// Takes where a player can keep still in the next frame, and opens the periods that end there.
+fn Periods.go_back_to(edit self, frame: Int, still: Board) {
+  claim every stage: Stage {
+    every grace: Int {
+      if (old self).are_safe_from(stage, grace, frame + 1)
+          and can_all_stay(stage, grace, frame, still) {
+        @are_safe_from(stage, grace, frame)
+      }
+    }
+  }
+
+  @tally.keep_only(still)
+  while @unopened > 0 and @wakes[@unopened - 1] == frame {
+    invariant every stage: Stage {
+      every grace: Int {
+        if (old self).are_safe_from(stage, grace, frame + 1)
+            and can_all_stay(stage, grace, frame, still) {
+          @are_safe_from(stage, grace, frame)
+        }
+      }
+    }
+
+    invariant every x: Int {
+      every y: Int { @tally.at(x, y) == 0 or still.holds(x, y) }
+    }
+
+    @unopened -= 1
+    @tally = replace(edit @tally, :zeros).plus(still)
+  }
+}
+
+// If a period begins in this frame, closes it, and returns the positions that are calm for it.
+fn Periods.close(edit self, stage: Stage, frame: Int) -> Board? {
+  if @frames[@unclosed - 1] != frame { return none }
+
+  @unclosed -= 1
+  @tally.over(@unclosed - @unopened, stage.empty_board())
+}
+
+// Chooses a frame's place: a tile's middle if there are tiles, and otherwise any pixel.
+fn choose(frame: Int, take calm: Board, home: Point, tiles: Tiling?) -> Respawn {
+  claim result.frame == frame and result.fits_tiles(tiles?.size)
+  claim if result.best is some(place) { place.is_clear(calm) }
+
+  calm_count = calm.count()
+  best = match tiles {
+    some(grid) => best_tile(calm, home, grid)
+    none => best_place(calm, home)
+  }
+
+  Respawn { frame, calm_count, best }
 }
 
 // Wears the calm positions away from their edges, and picks from the last to go.

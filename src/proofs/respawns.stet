@@ -18,20 +18,28 @@ spec fn stays_safe(stage: Stage, grace: Int, first: Int, last: Int, x: Int, y: I
   every frame in first..last + 1 { can_stay(stage, grace, frame, x, y) }
 }
 
-// Whether a position whose count is n is safe from frame `first` to the end of each of the n grace
-// periods that opened last. Those end at `wakes[newest]` and the ones after it.
-spec fn counts_safe_periods(
-  stage: Stage,
-  grace: Int,
-  tally: Tally,
-  wakes: [Int],
-  newest: Int,
-  first: Int,
-) -> Bool {
+spec fn can_all_stay(stage: Stage, grace: Int, frame: Int, positions: Board) -> Bool {
   every x in 0..stage.width {
     every y in 0..stage.height {
-      every period, wake in wakes {
-        if newest <= period < newest + tally.at(x, y) {
+      if positions.holds(x, y) { can_stay(stage, grace, frame, x, y) }
+    }
+  }
+}
+
+// Whether they begin in these frames, and last for the shortest wait or to the stage's end.
+spec fn Periods.are_for(self, stage: Stage, frames: [Size], grace: Size) -> Bool {
+  @frames == frames and @wakes.size == frames.size and every period, wake in @wakes {
+    wake == min(frames[period] + shortest_wait(stage, grace), stage.frames - 1)
+  }
+}
+
+// Whether a position whose count is n is safe from frame `first` to the end of each of the n grace
+// periods that opened last.
+spec fn Periods.are_safe_from(self, stage: Stage, grace: Int, first: Int) -> Bool {
+  every x in 0..stage.width {
+    every y in 0..stage.height {
+      every period, wake in @wakes {
+        if @unopened <= period < @unopened + @tally.at(x, y) {
           stays_safe(stage, grace, first, wake, x, y)
         }
       }
