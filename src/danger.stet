@@ -34,7 +34,9 @@ type Layer {
   ages: Span,
 }
 
-fn Layer.frames(self, stage: Stage) -> Span { stage.swarms[@swarm].frames_of(@sparks, @ages) }
+inline fn Layer.frames(self, stage: Stage) -> Span {
+  stage.swarms[@swarm].frames_of(@sparks, @ages)
+}
 
 fn Layer.sparks_during(self, stage: Stage, frames: Span) -> Span {
   stage.swarms[@swarm].sparks_during(frames, @ages).intersection(@sparks)
@@ -281,7 +283,7 @@ fn add_span(edit spans: List<Span>, added: Span) {
   spans.insert(spans.count(span => span.first < whole.first), whole)
 }
 
-pub fn Danger.look(self, sprite: Size) -> read Look {
+pub inline fn Danger.look(self, sprite: Size) -> read Look {
   claim result.is_of(@stage.sprites[sprite], @stage.player)
 
   look_of(@looks, sprite)
@@ -297,15 +299,16 @@ pub fn Danger.batches_during(self, frames: Span) -> List<BatchKey> {
     if @burns_during(key, frames.first, frames.end) { result.has(key) }
   }
 
-  var keys = List<BatchKey>()
-  for group, gone in @all_gone {
+  var keys = List<BatchKey>(), searched = 0
+  while next_group(@all_gone, searched, frames.first) is some(group) {
     invariant every key in keys { @has_key(key) }
-    invariant @lists_batches(keys, frames, group * group_size)
+    invariant @lists_batches(keys, frames, searched * group_size)
 
-    if gone <= frames.first { continue }
-    if @layers[group * group_size].frames(@stage).first >= frames.end { break }
+    searched = group + 1
+    leader = group * group_size
+    if @layers[leader].frames(@stage).first >= frames.end { break }
 
-    for layer in group * group_size..min((group + 1) * group_size, @layers.size) {
+    for layer in leader..min(leader + group_size, @layers.size) {
       invariant every key in keys { @has_key(key) }
       invariant @lists_batches(keys, frames, layer)
 
@@ -326,7 +329,13 @@ pub fn Danger.batches_during(self, frames: Span) -> List<BatchKey> {
   keys
 }
 
-pub fn Danger.batch(self, key: BatchKey) -> Batch {
+// Returns the first group, from this one on, that isn't all over by the frame. With a million
+// swarms, a whole run is a tenth slower if this loop is part of its caller's.
+fn next_group(all_gone: [u32], from: Size, frame: Int) -> Int? {
+  from + try all_gone[from..].find_where(gone => gone > frame)
+}
+
+pub inline fn Danger.batch(self, key: BatchKey) -> Batch {
   proved require @has_key(key)
   claim result == @batch_for(key)
 

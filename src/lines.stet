@@ -52,7 +52,7 @@ pub fn Reader.next(edit self) -> Line? {
 pub fn first_word(line: [u8]) -> [u8]? { line[..comment_start(line)].words().first() }
 
 // Returns the line's size, if it has no comment.
-fn comment_start(line: [u8]) -> Int { line.find_bytes(comment_mark) else line.size }
+inline fn comment_start(line: [u8]) -> Int { line.find_bytes(comment_mark) else line.size }
 
 pub fn Line.mistake(self, message: Text) -> Mistake { Mistake { line: @number, message } }
 

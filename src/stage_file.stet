@@ -44,7 +44,7 @@ fn KeywordSearch.add(edit self, piece: [u8]) {
 }
 
 // Returns the answer, if the file ends here.
-fn KeywordSearch.is_found(self) -> Bool {
+inline fn KeywordSearch.is_found(self) -> Bool {
   // Ruling out most lines before they're split into words halves the search's time.
   @is_in_earlier_line or (@head.starts_with(@keyword) and first_word(@head) == @keyword.bytes)
 }

@@ -116,7 +116,7 @@ pub fn Swarm.fired_before(self, frame: Int) -> Int {
 }
 
 // Returns the frame in which a spark is fired, which may be after the stage has ended.
-fn Swarm.born(self, number: Int) -> Int {
+inline fn Swarm.born(self, number: Int) -> Int {
   claim result == @birth(number)
 
   @at + number / @count * @every
@@ -124,7 +124,7 @@ fn Swarm.born(self, number: Int) -> Int {
 
 // Returns the frames from when the first of these sparks reaches these ages, until the last has
 // passed them.
-pub fn Swarm.frames_of(self, sparks: Span, ages: Span) -> Span {
+pub inline fn Swarm.frames_of(self, sparks: Span, ages: Span) -> Span {
   Span { first: @born(sparks.first) + ages.first, end: @born(sparks.end - 1) + ages.end }
 }
 
