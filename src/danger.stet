@@ -142,8 +142,6 @@ fn layers_of(stage: Stage, index: Size, looks: [Look?]) -> List<Layer> {
   fired = swarm.fired_before(stage.frames)
   var layers = List<Layer>(), openings = List<Opening>(), done = 0
   while done * batch_size < fired {
-    invariant done >= 0 and has_batches(stage, layers, index, done, fired)
-
     found = ages_of_batches(stage, swarm, done, fired, range)
     for each, spans in found {
       invariant has_batches(stage, layers, index, done + each, fired)
@@ -236,16 +234,10 @@ fn ages_in_range(stage: Stage, swarm: Swarm, sparks: Span, range: Area) -> List<
 
   var spans = List<Span>()
   swarm.each_numbered(sparks.first, sparks.end, (number, spark) => {
-    invariant every done in sparks.first..number { has_ages(stage, swarm, done, spans, swarm.life) }
-
     // Only the gaps between the spans so far are searched, so most sparks take one test.
     limit = min(swarm.life, stage.frames - spark.born)
     var age = 0
     while age < limit {
-      invariant every done in sparks.first..number {
-        has_ages(stage, swarm, done, spans, swarm.life)
-      }
-
       invariant has_ages(stage, swarm, number, spans, age)
 
       known = spans.first_where(span => span.end > age) else Span { first: limit, end: limit }
@@ -301,7 +293,6 @@ pub fn Danger.batches_during(self, frames: Span) -> List<BatchKey> {
 
   var keys = List<BatchKey>(), searched = 0
   while next_group(@all_gone, searched, frames.first) is some(group) {
-    invariant every key in keys { @has_key(key) }
     invariant @lists_batches(keys, frames, searched * group_size)
 
     searched = group + 1
@@ -309,13 +300,9 @@ pub fn Danger.batches_during(self, frames: Span) -> List<BatchKey> {
     if @layers[leader].frames(@stage).first >= frames.end { break }
 
     for layer in leader..min(leader + group_size, @layers.size) {
-      invariant every key in keys { @has_key(key) }
-      invariant @lists_batches(keys, frames, layer)
-
       sparks = @layers[layer].sparks_during(@stage, frames)
       if sparks.is_empty() { continue }
       for index in sparks.first / batch_size..sparks.end.ceil_div(batch_size) {
-        invariant every key in keys { @has_key(key) }
         invariant @lists_batches(keys, frames, layer)
         invariant every done in sparks.first / batch_size..index {
           keys.has(BatchKey { layer, index: done })

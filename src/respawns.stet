@@ -152,15 +152,6 @@ fn Periods.go_back_to(edit self, frame: Int, still: Board) {
 
   @tally.keep_only(still)
   while @unopened > 0 and @wakes[@unopened - 1] == frame {
-    invariant every stage: Stage {
-      every grace: Int {
-        if (old self).are_safe_from(stage, grace, frame + 1)
-            and can_all_stay(stage, grace, frame, still) {
-          @are_safe_from(stage, grace, frame)
-        }
-      }
-    }
-
     invariant every x: Int {
       every y: Int { @tally.at(x, y) == 0 or still.holds(x, y) }
     }

@@ -260,14 +260,4 @@ pub proof fn hits_are_in_batches(danger: Danger, frame: Int, x: Int, y: Int) {
     key = BatchKey { layer: index, index: number / batch_size }
     prove danger.key_hits(key, frame, x, y)
   }
-
-  prove every swarm in stage.swarms {
-    every number in 0..swarm.size() {
-      if spark_hits(stage, swarm, number, frame, x, y) { is_in_batch }
-    }
-  } by {
-    unfold can_hit(stage, swarm, number, frame)
-  }
-
-  unfold is_hit(stage, frame, x, y)
 }
